@@ -1,0 +1,5 @@
+// The ways that a command can fail, apart from a failing disk. Each holds the message for the user.
+pub type Problem =
+  | unanswerable(Text)  // No ordering of the query's sources works.
+  | invalid(Text)       // Something that the user gave is wrong.
+  | damaged(Text)       // A file of the store isn't as it was written.
