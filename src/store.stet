@@ -1,0 +1,47 @@
+// The store's folder, which has sources/NAME.table for each source.
+import io
+import ./problems { Problem }
+import ./sources { Name, Source }
+import ./tables { Table }
+import ./values { Row }
+
+pub type Store { folder: Path }
+
+pub fn Store.new(take folder: Path) -> Store { Store { folder } }
+
+fn Store.table_path(self, name: Name) -> Path { "{@folder}/sources/{name}.table" }
+
+fn no_source(name: Str) -> Problem { :invalid("there's no source \"{name}\"") }
+
+// Returns the names of the files with this ending, without it.
+fn names_in(folder: Path, ending: Str) -> List<Name> {
+  files = io.list_names(folder) catch io.Error { reason: :missing, .. } { return [] }
+  files.filter_map(file => Name.of(try file.strip_suffix(ending)))
+}
+
+pub fn Store.source_names(self) -> List<Name> { names_in("{@folder}/sources", ".table") }
+
+pub fn Store.find_table(self, name: Name) -> Table? {
+  path = @table_path(name)
+  table = tables.open(path) catch io.Error { reason: :missing, .. } { return none }
+  if table.source.name != name {
+    fail Problem.damaged("{path} holds the source \"{table.source.name}\"")
+  }
+
+  table
+}
+
+pub fn Store.add_source(self, source: Source, rows: [Row], replaces: Bool) {
+  contents = tables.encode(source, rows)
+  io.make_folders("{@folder}/sources")
+  if replaces { return io.save(@table_path(source.name), contents) }
+  io.save_new(@table_path(source.name), contents) catch io.Error { reason: :exists, .. } {
+    fail Problem.invalid("there's already a source \"{source.name}\". To replace it, add --replace")
+  }
+}
+
+pub fn Store.remove_source(self, name: Name) {
+  _lock = io.lock("{@folder}/") catch io.Error { reason: :missing, .. } { fail no_source(name) }
+  if not io.exists(@table_path(name)) { fail no_source(name) }
+  io.remove(@table_path(name))
+}
