@@ -1,0 +1,61 @@
+fn named(alias: Text?, name: Text) -> ColumnName { ColumnName { alias, name } }
+
+test "a query with every part is read" {
+  statement = parse("""
+    SELECT name, r."net ""premium" AS price
+    FROM clients, towns AS t JOIN rates r ON r.postal = t.postal
+    WHERE broker IN ('O''Neil', 'b2') AND -1.50 <= r.premium AND name <> 'Ann';
+    """)
+
+  expect statement.selected == [
+    Selected { column: named(none, "name"), title: "name" },
+    Selected { column: named("r", "net \"premium"), title: "price" },
+  ]
+
+  expect statement.from.map(from => "{from.source} {from.alias}")
+    == ["clients clients", "towns t", "rates r"]
+  brokers = [Constant { kind: :text, value: "O'Neil" }, Constant { kind: :text, value: "b2" }]
+  expect statement.clauses == [
+    :with_column(named("r", "postal"), :equal, named("t", "postal")),
+    :one_of(named(none, "broker"), brokers),
+    :with_constant(named("r", "premium"), :at_least, Constant { kind: :number, value: "-1.5" }),
+    :with_constant(named(none, "name"), :not_equal, Constant { kind: :text, value: "Ann" }),
+  ]
+}
+
+test "each comparison is read by its symbol" {
+  comparison = each(Comparison.all)
+  expect parse("select * from t where a{comparison.symbol}b").clauses
+    == [:with_column(named(none, "a"), comparison, named(none, "b"))]
+}
+
+fn mistake(query: Str) -> Text {
+  _ = parse(query) catch :invalid(message) {
+    return message.trim_prefix("line 1, column ").replace(" of the query:", ":")
+  }
+
+  "none"
+}
+
+test "a mistake is reported where it is" {
+  expect mistake("") == "1: expected select"
+  expect mistake("select from t") == "8: expected a column"
+  expect mistake("select * from a join b") == "23: expected on"
+  expect mistake("select * from t where a = 'x") == "28: the quote isn't closed"
+  expect mistake("select * from t where a = ''") == "27: nothing can be compared with a blank"
+  expect mistake("select * from t where a = 1e3") == "27: expected a number such as 12.50"
+  expect mistake("select * from t where a in ()") == "29: expected a constant"
+  expect mistake("select * from t where 1 = 1") == "27: expected a column"
+}
+
+test "SQL that isn't supported is refused, and not taken for something else" {
+  expect mistake("select * from a left join b on x = y") == "17: expected the end of the query"
+  expect mistake("select * from t where a = 1 or a = 2") == "29: expected the end of the query"
+  expect mistake("select distinct a from t") == "8: expected a column"
+}
+
+test "a damaged query is read or refused" (position: u8, inserted: Text, removed: u8) {
+  query = `select a."b" as c, d from t u join v on e <= -1.5 where f in ('x', 2) and 'y' != g;`
+  at = Int(position) % query.size
+  _ = mistake("{query[..at]}{inserted}{query[min(at + removed, query.size)..]}")
+}
