@@ -1,0 +1,52 @@
+import ./samples { sample_query }
+
+test "columns that are equated through a third share a variable, and its conditions" {
+  query = sample_query("""
+    select risk from clients c, rates r, trades t
+    where t.trade > 'b' and c.trade = r.trade and t.trade = r.trade and risk < premium
+    """)
+
+  id = query.relations[0].variables[3]
+  expect query.relations[1].variables[1] == id and query.relations[2].variables[0] == id
+  expect query.variables[id]
+    == Variable { kind: :text, conditions: [:compare(:greater, "b")], is_joined: true }
+  expect query.links == [Link { left: 9, comparison: :less, right: 7 }]
+  expect query.outputs == [Output { title: "risk", place: Place { relation: 2, column: 1 } }]
+}
+
+test "a star selects every column" {
+  expect sample_query("select * from towns, trades t").outputs.map(output => output.title)
+    == ["towns.town", "towns.postal", "t.trade", "t.risk"]
+}
+
+fn risk_choices(clauses: Str) -> Text? {
+  risk = sample_query("select * from trades where {clauses}").variables[1]
+  expect risk.is_given() == (risk.choices() is not none)
+  (try risk.choices()).join(" ")
+}
+
+test "only = and in give a variable its values, and other conditions narrow them" {
+  expect risk_choices("risk = 2.0") == "2"
+  expect risk_choices("risk in (1, 2, 02, 3, 10) and risk > 1 and risk in (10, 2, 1)") == "2 10"
+  expect risk_choices("risk = 1 and risk = 2") == ""
+  expect risk_choices("risk >= 1 and risk <= 1") is none
+}
+
+fn mistake(text: Str) -> Text {
+  _ = sample_query(text) catch :invalid(message) { return message }
+  "none"
+}
+
+test "a name has to mean one thing" {
+  expect mistake("select * from zones") == "there's no source \"zones\""
+  expect mistake("select t.zip from towns t") == "the query's sources have no column \"t.zip\""
+  expect mistake("select town from towns, clients c") == "\"town\" could be towns.town or c.town"
+  expect mistake("select * from towns, towns")
+    == "two of the query's sources are called \"towns\", so give one an alias"
+}
+
+test "text and numbers can't be compared" {
+  clause = each("trade = 1", "trade < 1", "trade in ('a', 1)", "risk = trade", "risk < trade")
+  expect mistake("select * from trades where {clause}")
+    == "trades.trade is text, so it can't be compared with a number"
+}
