@@ -1,0 +1,140 @@
+// Finds an order in which earlier answers supply later inputs. An order is a list of positions in
+// the query's relations.
+//
+// Calling a source only ever adds to what's supplied. So no choice can be regretted, and there's no
+// need to search: if calling whatever is ready gets stuck, every other order does too.
+import ./queries { Query }
+import ./sources { Lookup }
+
+// The query lists the variable's values, or an earlier source returns them.
+pub spec fn supplied(query: Query, earlier: [Size], id: Size) -> Bool {
+  (query.variables.get(id) is some(variable) and variable.is_given()) or any at in earlier {
+    at < query.relations.size and query.relations[at].variables.has(id)
+  }
+}
+
+pub spec fn has_inputs(query: Query, earlier: [Size], at: Size, lookup: [Size]) -> Bool {
+  at < query.relations.size and every column in lookup {
+    query.relations[at].variables.get(column) is some(id) and supplied(query, earlier, id)
+  }
+}
+
+pub spec fn callable(query: Query, earlier: [Size], at: Size) -> Bool {
+  at < query.relations.size
+    and any lookup in query.relations[at].source.lookups { has_inputs(query, earlier, at, lookup) }
+}
+
+pub spec fn each_callable(query: Query, order: [Size]) -> Bool {
+  every turn in 0..order.size { callable(query, order[..turn], order[turn]) }
+}
+
+pub spec fn works(query: Query, order: [Size]) -> Bool {
+  each_callable(query, order) and every at in 0..query.relations.size { order.has(at) }
+}
+
+pub fn is_supplied(query: Query, earlier: [Size], id: Size) -> Bool {
+  claim result == supplied(query, earlier, id)
+
+  query.variables[id].is_given() or earlier.any(at => query.relations[at].variables.has(id))
+}
+
+fn can_use(query: Query, earlier: [Size], at: Size, lookup: Lookup) -> Bool {
+  require at < query.relations.size
+  claim result == has_inputs(query, earlier, at, lookup)
+
+  lookup.all(column => is_supplied(query, earlier, query.relations[at].variables[column]))
+}
+
+// Returns the first of the source's lookups whose inputs are all supplied.
+pub fn usable_lookup(query: Query, earlier: [Size], at: Size) -> Size? {
+  claim (result is not none) == callable(query, earlier, at)
+  claim if result is some(chosen) {
+    query.relations[at].source.lookups.get(chosen) is some(lookup)
+      and has_inputs(query, earlier, at, lookup)
+  }
+
+  for position, lookup in query.relations[at].source.lookups {
+    if can_use(query, earlier, at, lookup) { return position }
+  }
+
+  none
+}
+
+// The lowest rank goes next. First comes a source that's joined to an earlier one, to avoid pairing
+// every row with every other. Then comes the cheapest, since the rows that it rules out needn't be
+// looked up in dearer ones. One that needs no earlier answer costs the same at any turn.
+fn rank(query: Query, earlier: [Size], at: Size) -> (Bool, F64) {
+  relation = query.relations[at]
+  is_joined = earlier.any(other => {
+    query.relations[other].variables.any(id => relation.variables.has(id))
+  })
+
+  price_per_key = F64(relation.source.charge.units) / F64(relation.source.batch_size)
+  (not is_joined, if usable_lookup(query, [], at) is none { price_per_key } else { 0.0 })
+}
+
+fn choose_next(query: Query, earlier: [Size]) -> Size? {
+  claim if result is some(at) { not earlier.has(at) and callable(query, earlier, at) }
+  claim if result is none {
+    every at in 0..query.relations.size { earlier.has(at) or not callable(query, earlier, at) }
+  }
+
+  var best: Size? = none
+  for at in 0..query.relations.size {
+    if earlier.has(at) or usable_lookup(query, earlier, at) is none { continue }
+    if best is some(other) and rank(query, earlier, other) <= rank(query, earlier, at) { continue }
+    best = at
+  }
+
+  best
+}
+
+// No ordering of the sources works. `reachable` has all of those that some order could call.
+pub data Stuck { reachable: List<Size> }
+
+pub fn find_order(query: Query) -> List<Size> {
+  claim if succeeds { works(query, result) }
+  claim if succeeds {
+    every at in result { result.count_of(at) == 1 }
+  }
+
+  claim if fails {
+    every order: List<Size> { not works(query, order) }
+  }
+
+  var order = List<Size>()
+  while choose_next(query, order) is some(at) { order.push(at) }
+
+  for at in 0..query.relations.size {
+    if order.has(at) { continue }
+    prove every other: List<Size> { not works(query, other) } by {
+      stays_within(query, order, other, other.size)
+    }
+
+    fail Stuck { reachable: order }
+  }
+
+  order
+}
+
+// If nothing more can be called after `reachable`, no order ever gets beyond those sources.
+proof fn stays_within(query: Query, reachable: [Size], other: [Size], turns: Int) {
+  require 0 <= turns <= other.size
+  require every at in 0..query.relations.size {
+    reachable.has(at) or not callable(query, reachable, at)
+  }
+
+  claim if each_callable(query, other) {
+    every turn in 0..turns { reachable.has(other[turn]) }
+  }
+
+  if turns > 0 and each_callable(query, other) {
+    stays_within(query, reachable, other, turns - 1)
+    more_supplies_more(query, other[..turns - 1], reachable, other[turns - 1])
+  }
+}
+
+proof fn more_supplies_more(query: Query, fewer: [Size], more: [Size], at: Size) {
+  require every earlier in fewer { more.has(earlier) }
+  claim if callable(query, fewer, at) { callable(query, more, at) }
+}

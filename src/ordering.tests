@@ -1,0 +1,33 @@
+import ./samples { sample_query }
+
+fn order_of(from_and_where: Str) -> Text {
+  query = sample_query("select * from {from_and_where}")
+  order = find_order(query) catch stuck {
+    return "stuck after {stuck.reachable.map(at => query.relations[at].alias).join(" ")}".trim()
+  }
+
+  order.map(at => query.relations[at].alias).join(" ")
+}
+
+const chain = "r.postal = t.postal and r.trade = c.trade and t.town = c.town"
+
+test "sources are called in the order that supplies their inputs" {
+  expect order_of("rates r, towns t, clients c where {chain} and broker = 'b1'") == "c t r"
+  expect order_of("rates r, towns t, clients c where {chain} and name in ('Ann')") == "c t r"
+}
+
+test "a source can't be called without every input of one lookup" {
+  expect order_of("rates r, towns t, clients c where {chain}") == "stuck after"
+  expect order_of("rates r, towns t, clients c where {chain} and c.town = 'Alton'")
+    == "stuck after t"
+  expect order_of("clients where broker >= 'b1' and broker <= 'b1'") == "stuck after"
+  expect order_of("towns a, towns b where a.town = b.postal and b.town = a.postal") == "stuck after"
+}
+
+test "of the sources that are ready, a joined one goes first, and then the cheapest" {
+  ready = "r.postal = '1' and r.trade = c.trade and t.town = c.town and broker = 'b1'"
+  expect order_of("rates r, towns t, clients c where {ready}") == "c t r"
+  expect order_of("rates r, clients c, towns t, trades x where {ready}") == "c t r x"
+  expect order_of("rates r, clients c, towns t, trades x where {ready} and x.trade = c.trade")
+    == "c x t r"
+}
