@@ -3,10 +3,13 @@
 // Reads the command line, runs the command on the store, and turns a failure into an exit code.
 import cli
 import io
+import ./ordering
 import ./problems { Problem }
+import ./queries
 import ./reports
 import ./sources { BatchSize, Charge, Name, Terms }
 import ./store { Store }
+import ./syntax
 
 // Joins sources that answer only when certain fields are supplied.
 data Options {
@@ -18,6 +21,8 @@ type Command =
   | add(name: Name, csv: cli.File, Add)  // add a source from a CSV file
   | remove(name: Name)                   // remove a source
   | sources                              // list the sources and their terms
+  // print a query's plan, and call no source. - reads it from standard input
+  | explain(query: Text)
 
 data Add {
   lookups: List<Text>,     // columns that have to be supplied together. Repeat it for alternatives
@@ -64,11 +69,27 @@ fn list_sources(store: Store) {
   }
 }
 
+fn query_text(argument: Str) -> Text {
+  if argument != "-" { return argument }
+  io.read_stdin().into_text() else fail Problem.invalid("the query isn't UTF-8")
+}
+
+fn explain(store: Store, text: Str) {
+  statement = syntax.parse(text)
+  query = queries.resolve(statement, store.open_tables(statement).map(table => table.source))
+  order = ordering.find_order(query) catch stuck {
+    fail Problem.unanswerable(reports.stuck_text(query, stuck.reachable))
+  }
+
+  print(reports.plan_text(query, order))
+}
+
 fn run(store: Store, command: Command) {
   match command {
     :add(name, csv, options) => add_source(store, name, csv.path(), options)
     :remove(name) => store.remove_source(name)
     :sources => list_sources(store)
+    :explain(query) => explain(store, query_text(query))
   }
 }
 

@@ -113,6 +113,75 @@ test "two commands at once act as if one ran after the other" with scenarios {
   })
 }
 
+const quotes = """
+  select c.name, r.insurer, r.premium from rates r, towns t, clients c
+  where r.postal = t.postal and r.trade = c.trade and t.town = c.town and c.broker = 'b1'
+  """
+
+test "a plan says where each input comes from, and who applies each filter" with scenarios {
+  with_sources(() => {
+    query = "{quotes} and r.trade != 'it''s' and premium < 500.0 and insurer != name"
+    expect run_command("s explain -", input: query).stdout == """
+      1. clients c, by broker
+         input: c.broker = 'b1'
+         source filters: c.trade != 'it''s'
+         a call takes up to 1 key, and costs 0.00
+      2. towns t, by town
+         input: t.town = c.town
+         a call takes up to 10 keys, and costs 0.005
+      3. rates r, by postal and trade
+         input: r.postal = t.postal
+         input: r.trade = c.trade
+         planner filters: r.premium < 500
+         planner filters: r.insurer != c.name
+         a call takes up to 2 keys, and costs 0.25
+
+      """
+  })
+}
+
+test "a source that's mentioned twice is sent only the filters that both have" with scenarios {
+  with_sources(() => {
+    query = """
+      select * from clients, clients b where clients.name in ('Ann', 'Cy') and b.town = clients.town
+      and b.broker = clients.broker and b.trade < 'x' and clients.trade < 'x' and b.trade > 'c'
+      """
+
+    expect run_command("s explain -", input: query).stdout == """
+      1. clients, by name
+         input: clients.name in ('Ann', 'Cy')
+         source filters: clients.trade < 'x'
+         a call takes up to 1 key, and costs 0.00
+      2. clients b, by broker
+         input: b.broker = clients.broker
+         source filters: b.trade < 'x'
+         planner filters: b.trade > 'c'
+         planner filters: b.town = clients.town
+         a call takes up to 1 key, and costs 0.00
+
+      """
+  })
+}
+
+const unanswerable =
+  "select * from rates r, clients c, towns t where r.trade = c.trade and t.town = 'Bree'"
+
+const missing_inputs = """
+  no ordering of the query's sources works
+    to call r by postal and trade: nothing supplies r.postal
+    to call r by postal and trade: r.trade could only come from c.trade, whose source can't be called either
+    to call c by broker: nothing supplies c.broker
+    to call c by name: nothing supplies c.name
+  """
+
+test "an unanswerable query names the inputs that nothing supplies" with scenarios {
+  with_sources(() => {
+    expect run_command("s explain -", input: unanswerable) == refusal(1, missing_inputs)
+    expect run_command("s explain 'select * from zones'")
+      == refusal(2, "there's no source \"zones\"")
+  })
+}
+
 test "a reader that goes away ends the tool with 141" with scenarios {
   with_sources(() => {
     process = start_command("s sources")

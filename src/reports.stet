@@ -1,7 +1,11 @@
 // The text that the commands print for people.
 import decimal
 import printf
-import ./sources { Lookup, Money, Source }
+import ./ordering
+import ./plans { Step }
+import ./queries { Query, Relation }
+import ./sources { Filter, Lookup, Money, Source }
+import ./values { Kind, Value }
 
 // Has two decimal places, or as many more as the amount needs.
 fn money_text(units: i128) -> Text {
@@ -11,6 +15,11 @@ fn money_text(units: i128) -> Text {
 fn lookup_text(source: Source, lookup: Lookup) -> Text {
   if lookup.is_empty() { return "with no input" }
   "by {lookup.map(column => source.columns[column].name).join(" and ")}"
+}
+
+fn terms_text(source: Source) -> Text {
+  batch = source.batch_size.with_noun("key", "keys")
+  "a call takes up to {batch}, and costs {money_text(source.charge.units)}"
 }
 
 // A table's cells are other people's text, so they mustn't be able to control the terminal.
@@ -24,13 +33,106 @@ pub fn source_text(source: Source, row_count: Size) -> Text {
     "{column.name}{kind}{if column.is_filterable { " (filter)" } else { "" }}"
   })
 
-  batch = source.batch_size.with_noun("key", "keys")
   page([
     "{source.name}: {row_count.with_noun("row", "rows")}",
     "  columns: {columns.join(", ")}",
     "  lookups: {source.lookups.map(lookup => lookup_text(source, lookup)).join(", or ")}",
-    "  a call takes up to {batch}, and costs {money_text(source.charge.units)}",
+    "  {terms_text(source)}",
   ])
+}
+
+// Writes the value as a query would.
+fn value_text(kind: Kind, value: Value) -> Text {
+  if kind is :number { value } else { "'{value.replace("'", "''")}'" }
+}
+
+fn choices_text(kind: Kind, choices: [Value]) -> Text {
+  if choices is [only] { return "= {value_text(kind, only)}" }
+  "in ({choices.map(value => value_text(kind, value)).join(", ")})"
+}
+
+fn filter_text(relation: Relation, filter: Filter) -> Text {
+  kind = relation.source.columns[filter.column].kind
+  condition = match filter.condition {
+    :compare(comparison, value) => "{comparison.symbol} {value_text(kind, value)}"
+    :one_of(choices) => choices_text(kind, choices.keys())
+  }
+
+  "{relation.column_text(filter.column)} {condition}"
+}
+
+fn step_details(query: Query, step: Step) -> List<Text> {
+  relation = query.relations[step.relation]
+  lookup = relation.source.lookups[step.lookup]
+  var lines = List<Text>()
+  for position, input in step.inputs {
+    supply = match input {
+      :earlier(place) => "= {query.place_text(place)}"
+      :listed(choices) => choices_text(relation.source.columns[lookup[position]].kind, choices)
+      :same_as(other) => "= {relation.column_text(lookup[other])}"
+    }
+
+    lines.push("input: {relation.column_text(lookup[position])} {supply}")
+  }
+
+  for filter in step.sent_filters {
+    lines.push("source filters: {filter_text(relation, filter)}")
+  }
+
+  var own = step.filters
+    .filter(filter => not step.sent_filters.has(filter))
+    .map(filter => filter_text(relation, filter))
+  for each in step.matches {
+    if lookup.has(each.column) { continue }
+    own.push("{relation.column_text(each.column)} = {query.place_text(each.earlier)}")
+  }
+
+  for check in step.checks {
+    if check.left == check.right and check.comparison is :equal { continue }
+    (left, right) = (query.place_text(check.left), query.place_text(check.right))
+    own.push("{left} {check.comparison.symbol} {right}")
+  }
+
+  lines + own.map(text => "planner filters: {text}") + [terms_text(relation.source)]
+}
+
+pub fn plan_text(query: Query, order: [Size]) -> Text {
+  var lines = List<Text>()
+  for turn, at in order {
+    step = plans.step(query, order[..turn], at)
+    Relation { alias, source, .. } = query.relations[at]
+    name = if alias == source.name { alias } else { "{source.name} {alias}" }
+    lines.push("{turn + 1}. {name}, {lookup_text(source, source.lookups[step.lookup])}")
+    lines += step_details(query, step).map(line => "   {line}")
+  }
+
+  page(lines)
+}
+
+fn missing_input_text(query: Query, at: Size, column: Size) -> Text {
+  input = query.relations[at].column_text(column)
+  id = query.relations[at].variables[column]
+  others = query.places().filter(place => place.relation != at and query.variable_at(place) == id)
+  if others.is_empty() { return "nothing supplies {input}" }
+  columns = others.map(place => query.place_text(place)).join(" or ")
+  "{input} could only come from {columns}, whose source can't be called either"
+}
+
+// Names each missing input of each lookup of the sources that can't be reached.
+pub fn stuck_text(query: Query, reachable: [Size]) -> Text {
+  var lines: List<Text> = ["no ordering of the query's sources works"]
+  for at, relation in query.relations {
+    if reachable.has(at) { continue }
+    for lookup in relation.source.lookups {
+      for column in lookup {
+        if ordering.is_supplied(query, reachable, relation.variables[column]) { continue }
+        call = "{relation.alias} {lookup_text(relation.source, lookup)}"
+        lines.push("  to call {call}: {missing_input_text(query, at, column)}")
+      }
+    }
+  }
+
+  page(lines).trim_end()
 }
 
 expect money_text(0) == "0.00"

@@ -2,6 +2,7 @@
 import io
 import ./problems { Problem }
 import ./sources { Name, Source }
+import ./syntax { Statement }
 import ./tables { Table }
 import ./values { Row }
 
@@ -29,6 +30,17 @@ pub fn Store.find_table(self, name: Name) -> Table? {
   }
 
   table
+}
+
+// Opens each source that the query mentions, once.
+pub fn Store.open_tables(self, statement: Statement) -> List<Table> {
+  var found = List<Table>()
+  for text in Set.of(statement.from.map(from => from.source)) {
+    name = Name.of(text) else fail no_source(text)
+    found.push(@find_table(name) else fail no_source(name))
+  }
+
+  found
 }
 
 pub fn Store.add_source(self, source: Source, rows: [Row], replaces: Bool) {
