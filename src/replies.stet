@@ -1,0 +1,51 @@
+// The replies that one query has had.
+import ./sources { Answer, Key, Name }
+import ./values { Row }
+
+// What one call returned.
+pub data Reply { source: Name, lookup: Size, answers: List<Answer> }
+
+// This leaves out the filters, since a query sends the same ones for each use of a lookup.
+data Question { source: Name, lookup: Size, key: Key }
+
+data Position { reply: Size, answer: Size }
+
+pub type Replies { pub readonly all: List<Reply> = [], index: Map<Question, Position> = Map() }
+  // The index misses no answer.
+  claim every reply in @all {
+    every answer in reply.answers {
+      @index.has(Question { source: reply.source, lookup: reply.lookup, key: answer.key })
+    }
+  }
+
+pub fn Replies.new() -> Replies { Replies {} }
+
+pub spec fn is_answered(all: [Reply], source: Name, lookup: Size, key: Key) -> Bool {
+  any reply in all {
+    reply.source == source
+      and reply.lookup == lookup
+      and any answer in reply.answers { answer.key == key }
+  }
+}
+
+pub fn Replies.has(self, source: Name, lookup: Size, key: Key) -> Bool {
+  claim if is_answered(@all, source, lookup, key) { result }
+
+  @index.has(Question { source, lookup, key })
+}
+
+pub fn Replies.rows(self, source: Name, lookup: Size, key: Key) -> [Row]? {
+  position = try @index.get(Question { source, lookup, key })
+  @all[position.reply].answers[position.answer].rows
+}
+
+pub fn Replies.add(edit self, take reply: Reply) {
+  claim @all == old @all + [old reply]
+
+  for at, answer in reply.answers {
+    question = Question { source: reply.source, lookup: reply.lookup, key: answer.key }
+    @index[question] = Position { reply: @all.size, answer: at }
+  }
+
+  @all.push(reply)
+}
