@@ -18,6 +18,13 @@ pub type Replies { pub readonly all: List<Reply> = [], index: Map<Question, Posi
     }
   }
 
+  // And each of its positions is that of an answer to its question.
+  claim every question, position in @index {
+    @all.get(position.reply) is some(reply)
+      and reply.answers.get(position.answer) is some(answer)
+      and question == Question { source: reply.source, lookup: reply.lookup, key: answer.key }
+  }
+
 pub fn Replies.new() -> Replies { Replies {} }
 
 pub spec fn is_answered(all: [Reply], source: Name, lookup: Size, key: Key) -> Bool {
@@ -29,7 +36,7 @@ pub spec fn is_answered(all: [Reply], source: Name, lookup: Size, key: Key) -> B
 }
 
 pub fn Replies.has(self, source: Name, lookup: Size, key: Key) -> Bool {
-  claim if is_answered(@all, source, lookup, key) { result }
+  claim result == is_answered(@all, source, lookup, key)
 
   @index.has(Question { source, lookup, key })
 }

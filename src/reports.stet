@@ -4,7 +4,7 @@ import printf
 import ./ordering
 import ./plans { Step }
 import ./queries { Query, Relation }
-import ./sources { Filter, Lookup, Money, Source }
+import ./sources { Filter, Key, Lookup, Money, Source }
 import ./values { Kind, Value }
 
 // Has two decimal places, or as many more as the amount needs.
@@ -44,6 +44,18 @@ pub fn source_text(source: Source, row_count: Size) -> Text {
 // Writes the value as a query would.
 fn value_text(kind: Kind, value: Value) -> Text {
   if kind is :number { value } else { "'{value.replace("'", "''")}'" }
+}
+
+fn key_text(source: Source, lookup: Lookup, key: Key) -> Text {
+  parts = List.filled_by(key.size, at => value_text(source.columns[lookup[at]].kind, key[at]))
+  "({parts.join(", ")})"
+}
+
+pub fn call_text(source: Source, lookup: Size, keys: [Key]) -> Text {
+  inputs = source.lookups[lookup]
+  call = "{source.name} {lookup_text(source, inputs)}"
+  if inputs.is_empty() { return call }
+  printf.replace_control_chars("{call}: {keys.map(key => key_text(source, inputs, key)).join(" ")}")
 }
 
 fn choices_text(kind: Kind, choices: [Value]) -> Text {

@@ -28,7 +28,7 @@ pub type Key = List<Value>
 pub data Filter { column: Size, condition: Condition }
 
 // Asks for the rows that have one of these keys, and pass all of these filters.
-pub data Request { lookup: Size, keys: List<Key>, filters: List<Filter> }
+pub data Request { lookup: Size, keys: List<Key>, filters: [Filter] }
 
 // The rows that a source has for one key.
 pub data Answer { key: Key, rows: List<Row> }

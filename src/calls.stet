@@ -1,0 +1,77 @@
+// The only place where a source is called.
+import io
+import ./journals { Journal }
+import ./replies { Reply, is_answered }
+import ./reports
+import ./sources { Filter, Key, Request }
+import ./tables { Table }
+
+fn call_and_record(edit journal: Journal, table: Table, request: Request, is_traced: Bool) {
+  proved require table.source.accepts(request)
+  proved require every key in request.keys { request.keys.count_of(key) == 1 }
+  proved require every key in request.keys {
+    not is_answered(journal.history.replies.all, table.source.name, request.lookup, key)
+  }
+
+  // It makes just that call, and only returns once the reply is in the journal.
+  claim Table.call.calls.size <= 1
+  claim before Table.call(callee, sent) {
+    callee.source == table.source and sent.lookup == request.lookup and sent.keys == request.keys
+  }
+
+  claim if succeeds { Journal.record returned _ }
+  claim if succeeds {
+    every key: Key {
+      is_answered(journal.history.replies.all, table.source.name, request.lookup, key)
+        == (request.keys.has(key)
+          or is_answered(old journal.history.replies.all, table.source.name, request.lookup, key))
+    }
+  }
+
+  if is_traced {
+    io.print_error("calling {reports.call_text(table.source, request.lookup, request.keys)}")
+  }
+
+  answers = table.call(request)
+  journal.record(Reply { source: table.source.name, lookup: request.lookup, answers })
+}
+
+// Requests those of the keys that the journal has no answer for, in full batches.
+pub fn fetch(
+  edit journal: Journal,
+  table: Table,
+  lookup: Size,
+  keys: [Key],
+  filters: [Filter],
+  is_traced: Bool,
+) {
+  proved require table.source.lookups.get(lookup) is some(inputs)
+    and every key in keys { key.size == inputs.size }
+  claim if succeeds {
+    every key in keys {
+      is_answered(journal.history.replies.all, table.source.name, lookup, key)
+    }
+  }
+
+  var batch = Set<Key>()
+  for at, key in keys {
+    invariant batch.size < table.source.batch_size
+    invariant every waiting in batch {
+      waiting.size == table.source.lookups[lookup].size
+        and not is_answered(journal.history.replies.all, table.source.name, lookup, waiting)
+    }
+
+    invariant every seen in keys[..at] {
+      batch.has(seen) or is_answered(journal.history.replies.all, table.source.name, lookup, seen)
+    }
+
+    if journal.history.replies.has(table.source.name, lookup, key) { continue }
+    batch.add(key)
+    if batch.size < table.source.batch_size { continue }
+    call_and_record(edit journal, table, Request { lookup, keys: batch.keys(), filters }, is_traced)
+    batch = Set()
+  }
+
+  if batch.is_empty() { return }
+  call_and_record(edit journal, table, Request { lookup, keys: batch.keys(), filters }, is_traced)
+}
