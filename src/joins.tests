@@ -1,0 +1,49 @@
+import ./ordering
+import ./plans
+import ./samples { sample_query }
+
+fn rows_of(text: Str) -> List<Row> {
+  text.words().map(row => row.split(',').map(cell => copy cell))
+}
+
+// Gives each step in turn these rows. Returns the keys that each asked for, and then the answer.
+fn joined(text: Str, replies: [Str]) -> List<Text> {
+  query = sample_query(text)
+  order = ordering.find_order(query)
+  var join = Join(query), lines = List<Text>()
+  for turn, at in order {
+    step = plans.step(query, order[..turn], at)
+    lines.push(join.keys(step).map(key => key.join(",")).join(" "))
+    join.add(step, rows_of(replies[turn]))
+  }
+
+  join.each_row(cells => lines.push(cells.join(",")))
+  lines
+}
+
+test "keys come from the rows that are left, and from each listed value" {
+  query = """
+    select premium, name from clients c, rates r
+    where broker = 'b' and r.trade = c.trade and postal in ('2', '1') and name != 'Cy'
+    """
+
+  clients = "Bob,b,x,baker Ann,b,x,baker Cy,b,x,smith Di,b,x,"
+  expect joined(query, [clients, "1,baker,Acme,100 2,baker,Acme,99.0"])
+    == ["b", "1,baker 2,baker", "99.0,Ann", "99.0,Bob", "100,Ann", "100,Bob"]
+}
+
+test "two inputs that the query equates get the same value" {
+  query = "select insurer from rates where postal = trade and trade in ('a', 'b')"
+  expect joined(query, ["a,a,Acme,1 a,a,Acme,2"]) == ["a,a b,b", "Acme", "Acme"]
+}
+
+test "sources can be joined by a comparison alone" {
+  query = "select a.trade, b.trade from trades a, trades b where a.risk < b.risk"
+  expect joined(query, ["x,9 y,10 z,", "x,9 y,10 z,"]) == ["", "", "x,y"]
+}
+
+test "nothing is asked for once the answer has to be empty" {
+  query = "select * from clients c, towns t where broker = 'b' and t.town = 'x'"
+  expect joined(query, ["", ""]) == ["b", ""]
+  expect joined("{query} and postal = '1' and postal > '1'", ["", ""]) == ["", ""]
+}
