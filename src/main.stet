@@ -2,14 +2,19 @@
 //
 // Reads the command line, runs the command on the store, and turns a failure into an exit code.
 import cli
+import csv
 import io
-import ./ordering
+import ./calls
+import ./joins { Join }
 import ./problems { Problem }
-import ./queries
 import ./reports
+import ./runs
 import ./sources { BatchSize, Charge, Name, Terms }
 import ./store { Store }
-import ./syntax
+import ./tables
+
+// Every call of a source has to meet the conditions of call_and_record.
+claim never uses tables.Table.call except [calls.call_and_record]
 
 // Joins sources that answer only when certain fields are supplied.
 data Options {
@@ -18,11 +23,15 @@ data Options {
 }
 
 type Command =
-  | add(name: Name, csv: cli.File, Add)  // add a source from a CSV file
-  | remove(name: Name)                   // remove a source
-  | sources                              // list the sources and their terms
-  // print a query's plan, and call no source. - reads it from standard input
-  | explain(query: Text)
+  | add(name: Name, file: cli.File, Add)  // add a source from a CSV file
+  | remove(name: Name)                    // remove a source
+  | sources                               // list the sources and their terms
+  | explain(query: Text)                  // print a query's plan. A query of - is standard input
+  | run(name: Name, query: Text?, Run)    // run a query, or go on with the one of this name
+
+data Run {
+  trace: Bool,  // print each call on standard error, before it's made
+}
 
 data Add {
   lookups: List<Text>,     // columns that have to be supplied together. Repeat it for alternatives
@@ -46,7 +55,7 @@ fn column_names(list: Str) -> List<Text> {
   if list.is_empty() { [] } else { list.split(',').map(name => copy name) }
 }
 
-fn add_source(store: Store, name: Name, csv: Path, options: Add) {
+fn add_source(store: Store, name: Name, file: Path, options: Add) {
   terms = Terms {
     lookups: options.lookups.map(list => column_names(list)),
     numbers: options.numbers.flat_map(list => column_names(list)),
@@ -55,7 +64,7 @@ fn add_source(store: Store, name: Name, csv: Path, options: Add) {
     charge: options.charge,
   }
 
-  text = io.read_text(csv) catch e { fail Problem.invalid(e.unquoted()) }
+  text = io.read_text(file) catch e { fail Problem.invalid(e.unquoted()) }
   (source, rows) = sources.read_csv(name, text, terms)
   store.add_source(source, rows, options.replace)
 }
@@ -75,21 +84,38 @@ fn query_text(argument: Str) -> Text {
 }
 
 fn explain(store: Store, text: Str) {
-  statement = syntax.parse(text)
-  query = queries.resolve(statement, store.open_tables(statement).map(table => table.source))
-  order = ordering.find_order(query) catch stuck {
-    fail Problem.unanswerable(reports.stuck_text(query, stuck.reachable))
-  }
+  start = runs.plan(store, text)
+  print(reports.plan_text(runs.query_of(start), start.order))
+}
 
-  print(reports.plan_text(query, order))
+fn print_rows(titles: [Text], join: Join) {
+  var writer = csv.Writer.for_programs(',', line_ending: :lf)
+  writer.write_row(titles)
+  io.with_stdout(add => {
+    add(writer.take_text())
+    join.each_row(cells => {
+      for cell in cells { writer.write_cell(cell) }
+      add(writer.take_text())
+    })
+  })
+}
+
+fn run_query(store: Store, name: Name, text: Text?, options: Run) {
+  var journal = runs.open_journal(store, name, text)
+  query = runs.query_of(journal.history.start)
+  join = runs.answer(store, edit journal, query, options.trace)
+  _ = journal.close()  // A slow reader of the rows mustn't hold up other commands.
+  print_rows(query.outputs.map(output => output.title), join)
 }
 
 fn run(store: Store, command: Command) {
   match command {
-    :add(name, csv, options) => add_source(store, name, csv.path(), options)
+    :add(name, file, options) => add_source(store, name, file.path(), options)
     :remove(name) => store.remove_source(name)
     :sources => list_sources(store)
     :explain(query) => explain(store, query_text(query))
+    :run(name, query, options) =>
+      run_query(store, name, query.map(text => query_text(text)), options)
   }
 }
 

@@ -1,6 +1,6 @@
 // These tests run the real main on a simulated machine.
 import server/scenarios {
-  CommandResult, check_all_or_nothing, check_concurrent, run_command, start_command,
+  CommandResult, check_all_or_nothing, check_concurrent, read_file, run_command, start_command,
 }
 
 const clients_csv = """
@@ -179,6 +179,73 @@ test "an unanswerable query names the inputs that nothing supplies" with scenari
     expect run_command("s explain -", input: unanswerable) == refusal(1, missing_inputs)
     expect run_command("s explain 'select * from zones'")
       == refusal(2, "there's no source \"zones\"")
+  })
+}
+
+const quote_rows = """
+  name,insurer,premium
+  Ann,Acme,120.50
+  Ann,Zenith,99
+  Bob,Acme,120.50
+  Bob,Zenith,99
+  Cy,Acme,1000
+
+  """
+
+const quote_calls: List<Text> = [
+  "calling clients by broker: ('b1')",
+  "calling towns by town: ('Alton') ('Bree') ('Cobb')",
+  "calling rates by postal and trade: ('0101', 'baker') ('0202', 'smith')",
+  "calling rates by postal and trade: ('0303', 'baker')",
+]
+
+fn run_quotes() -> CommandResult { run_command("s run q - --trace", input: quotes) }
+
+fn calls_in(result: CommandResult) -> List<Text> {
+  result.stderr.lines().filter(line => line.starts_with("calling ")).map(line => copy line)
+}
+
+test "a query returns its rows, and asks for each key once" with scenarios {
+  with_sources(() => {
+    result = run_quotes()
+    expect result.exit_code == 0 and result.stdout == quote_rows
+    expect calls_in(result) == quote_calls
+  })
+}
+
+test "a finished query is answered from its journal, even without its sources" with scenarios {
+  with_sources(() => {
+    _ = run_quotes()
+    expect_silent("s remove rates")
+    for result in [run_quotes(), run_command("s run q --trace")] {
+      expect result.stdout == quote_rows and calls_in(result).is_empty()
+    }
+  })
+}
+
+test "two mentions of a source share its replies" with scenarios {
+  with_sources(() => {
+    query = """
+      select a.name, b.name as other from clients a join clients b on b.broker = a.broker
+      where a.broker = 'b1' and a.trade = 'smith' and b.trade = 'baker' and b.town != 'Alton'
+      """
+
+    result = run_command("s run q - --trace", input: query)
+    expect result.stdout == "name,other\nCy,Di\n"
+    expect calls_in(result) == ["calling clients by broker: ('b1')"]
+  })
+}
+
+test "a name stands for one query, and one that can't start doesn't take it" with scenarios {
+  with_sources(() => {
+    expect run_command("s run q - --trace", input: unanswerable) == refusal(1, missing_inputs)
+    expect run_command("s run q") == refusal(2, "there's no query \"q\"")
+    expect read_file("s/queries/q.journal") is none
+
+    expect run_quotes().stdout == quote_rows
+    expect run_command("s run q -", input: quotes.replace("from", "\nFROM")).stdout == quote_rows
+    expect run_command("s run q -", input: quotes.replace("b1", "b2"))
+      == refusal(2, "\"q\" is already the name of a different query")
   })
 }
 

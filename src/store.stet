@@ -1,5 +1,7 @@
-// The store's folder, which has sources/NAME.table for each source.
+// The store's folder, which has sources/NAME.table for each source, and queries/NAME.journal for
+// each query.
 import io
+import ./journals { Journal, Start }
 import ./problems { Problem }
 import ./sources { Name, Source }
 import ./syntax { Statement }
@@ -12,7 +14,11 @@ pub fn Store.new(take folder: Path) -> Store { Store { folder } }
 
 fn Store.table_path(self, name: Name) -> Path { "{@folder}/sources/{name}.table" }
 
+fn Store.journal_path(self, name: Name) -> Path { "{@folder}/queries/{name}.journal" }
+
 fn no_source(name: Str) -> Problem { :invalid("there's no source \"{name}\"") }
+
+pub fn no_query(name: Name) -> Problem { :invalid("there's no query \"{name}\"") }
 
 // Returns the names of the files with this ending, without it.
 fn names_in(folder: Path, ending: Str) -> List<Name> {
@@ -56,4 +62,11 @@ pub fn Store.remove_source(self, name: Name) {
   _lock = io.lock("{@folder}/") catch io.Error { reason: :missing, .. } { fail no_source(name) }
   if not io.exists(@table_path(name)) { fail no_source(name) }
   io.remove(@table_path(name))
+}
+
+pub fn Store.has_journal(self, name: Name) -> Bool { io.exists(@journal_path(name)) }
+
+pub fn Store.open_journal<E>(self, name: Name, plan: fn() -> Start fails E) -> Journal {
+  io.make_folders("{@folder}/queries")
+  journals.open(@journal_path(name), plan)
 }

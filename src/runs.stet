@@ -1,0 +1,103 @@
+// Runs a query. There's no separate way to resume one: it's run from the top, and whatever its
+// journal has already answered isn't requested.
+import ./calls
+import ./joins { Join }
+import ./journals { Edition, Journal, Start }
+import ./ordering
+import ./plans
+import ./problems { Problem }
+import ./queries { Query }
+import ./reports
+import ./sources { Key, Name }
+import ./store { Store, no_query }
+import ./syntax
+import ./tables { Table }
+import ./values { Row }
+
+fn workable_order(query: Query) -> List<Size> {
+  claim if succeeds { ordering.works(query, result) }
+  claim if fails {
+    every order: List<Size> { not ordering.works(query, order) }
+  }
+
+  ordering.find_order(query) catch stuck {
+    fail Problem.unanswerable(reports.stuck_text(query, stuck.reachable))
+  }
+}
+
+// Plans a query against the sources as they are now.
+pub fn plan(store: Store, text: Str) -> Start {
+  statement = syntax.parse(text)
+  found = store.open_tables(statement)
+  order = workable_order(queries.resolve(statement, found.map(table => table.source)))
+  editions = found.map(table => Edition { source: table.source, edition: table.edition })
+  Start { query: text, editions, order }
+}
+
+pub fn query_of(start: Start) -> Query {
+  queries.resolve(syntax.parse(start.query), start.editions.map(edition => edition.source))
+}
+
+// `text` may be left out for a query that has already started.
+pub fn open_journal(store: Store, name: Name, text: Text?) -> Journal {
+  // A query that can't start leaves nothing behind.
+  if not store.has_journal(name) { _ = plan(store, text else fail no_query(name)) }
+  journal = store.open_journal(name, () => plan(store, text else fail no_query(name)))
+  if text is some(given) and syntax.parse(given) != syntax.parse(journal.history.start.query) {
+    fail Problem.invalid("\"{name}\" is already the name of a different query")
+  }
+
+  journal
+}
+
+// An answer mustn't mix two editions of a source. All are checked before any call is paid for.
+fn open_same_editions(store: Store, start: Start) -> List<Table> {
+  var found = List<Table>()
+  for Edition { source, edition } in start.editions {
+    table = store.find_table(source.name)
+    if take table is some(same) and same.edition == edition {
+      found.push(same)
+    } else {
+      changed = "the source \"{source.name}\" has changed since this query started"
+      fail Problem.invalid("{changed}. Add it again as it was, or start a new query")
+    }
+  }
+
+  found
+}
+
+fn journaled_rows(journal: Journal, source: Name, lookup: Size, keys: [Key]) -> List<Row> {
+  var rows = List<Row>()
+  for key in keys {
+    answer = journal.history.replies.rows(source, lookup, key)
+    rows.extend(answer else fail journals.damage(journal.name()))
+  }
+
+  rows
+}
+
+// Makes the calls that the query still needs, and returns its answer. A finished query needs none,
+// and so it doesn't depend on the sources.
+pub fn answer(store: Store, edit journal: Journal, query: Query, is_traced: Bool) -> Join {
+  claim if old journal.history.is_finished { Table.call never called }
+
+  is_finished = journal.history.is_finished
+  start = journal.history.start
+  open_tables = if is_finished { [] } else { open_same_editions(store, start) }
+  var join = Join(query)
+  for turn, at in start.order {
+    step = plans.step(query, start.order[..turn], at)
+    source = query.relations[at].source
+    keys = join.keys(step)
+    if not is_finished {
+      table = open_tables.first_where(table => table.source == source)
+        else panic("the same edition has the same terms")
+      calls.fetch(edit journal, table, step.lookup, keys, step.sent_filters, is_traced)
+    }
+
+    join.add(step, journaled_rows(journal, source.name, step.lookup, keys))
+  }
+
+  journal.finish()
+  join
+}
