@@ -11,6 +11,8 @@ pub data Edition { source: Source, edition: Text }
 // The order is saved so that a later release, which might choose another, asks for nothing new.
 pub data Start { query: Text, editions: List<Edition>, order: List<Size> }
 
+pub fn Start.sources(self) -> List<Source> { @editions.map(edition => edition.source) }
+
 type Entry = start(Start) | reply(Reply) | finish
 Entry is Json { is_saved = true }
 

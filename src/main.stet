@@ -6,11 +6,12 @@ import csv
 import io
 import ./calls
 import ./joins { Join }
+import ./journals { History }
 import ./problems { Problem }
 import ./reports
 import ./runs
 import ./sources { BatchSize, Charge, Name, Terms }
-import ./store { Store }
+import ./store { Store, no_query }
 import ./tables
 
 // Every call of a source has to meet the conditions of call_and_record.
@@ -28,6 +29,7 @@ type Command =
   | sources                               // list the sources and their terms
   | explain(query: Text)                  // print a query's plan. A query of - is standard input
   | run(name: Name, query: Text?, Run)    // run a query, or go on with the one of this name
+  | bill(name: Name)                      // print what a query's calls have cost
 
 data Run {
   trace: Bool,  // print each call on standard error, before it's made
@@ -104,8 +106,13 @@ fn run_query(store: Store, name: Name, text: Text?, options: Run) {
   var journal = runs.open_journal(store, name, text)
   query = runs.query_of(journal.history.start)
   join = runs.answer(store, edit journal, query, options.trace)
-  _ = journal.close()  // A slow reader of the rows mustn't hold up other commands.
+  history = journal.close()  // A slow reader of the rows mustn't hold up other commands.
   print_rows(query.outputs.map(output => output.title), join)
+  io.print_error(reports.bill_text(history).trim_end())
+}
+
+fn history_of(store: Store, name: Name) -> History {
+  store.find_history(name) else fail no_query(name)
 }
 
 fn run(store: Store, command: Command) {
@@ -116,6 +123,7 @@ fn run(store: Store, command: Command) {
     :explain(query) => explain(store, query_text(query))
     :run(name, query, options) =>
       run_query(store, name, query.map(text => query_text(text)), options)
+    :bill(name) => print(reports.bill_text(history_of(store, name)))
   }
 }
 

@@ -213,6 +213,33 @@ test "a query returns its rows, and asks for each key once" with scenarios {
   })
 }
 
+const quote_bill = """
+  source   calls  keys  rows  charge
+  rates        2     3     3    0.50
+  towns        1     3     3   0.005
+  clients      1     1     5    0.00
+  total                        0.505
+
+  """
+
+test "the bill has each call once, at the charge that held when it was made" with scenarios {
+  with_sources(() => {
+    expect run_command("s bill q") == refusal(2, "there's no query \"q\"")
+    answered = CommandResult { stdout: quote_rows, stderr: quote_bill }
+    expect run_command("s run q -", input: quotes) == answered
+    expect_silent("{add_rates.replace("0.25", "7")} --replace")
+    expect run_command("s run q") == answered
+    expect run_command("s bill q") == CommandResult { stdout: quote_bill }
+  })
+}
+
+test "the largest charge adds up exactly" with scenarios {
+  with_sources(() => {
+    expect_silent("{add_rates.replace("0.25", "922337203685477.5807")} --replace")
+    expect run_quotes().stderr.ends_with(" 1844674407370955.1664\n")
+  })
+}
+
 test "a finished query is answered from its journal, even without its sources" with scenarios {
   with_sources(() => {
     _ = run_quotes()

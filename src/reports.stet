@@ -1,6 +1,9 @@
 // The text that the commands print for people.
 import decimal
 import printf
+import unicode
+import ./bills
+import ./journals { History }
 import ./ordering
 import ./plans { Step }
 import ./queries { Query, Relation }
@@ -145,6 +148,23 @@ pub fn stuck_text(query: Query, reachable: [Size]) -> Text {
   }
 
   page(lines).trim_end()
+}
+
+pub fn bill_text(history: History) -> Text {
+  bill = bills.bill(history.start.sources(), history.replies.all)
+  var rows: List<List<Text>> = [["source", "calls", "keys", "rows", "charge"]]
+  for line in bill.lines {
+    rows.push([line.source, "{line.calls}", "{line.keys}", "{line.rows}", money_text(line.amount)])
+  }
+
+  rows.push([
+    if history.is_finished { "total" } else { "so far" },
+    "",
+    "",
+    "",
+    money_text(bill.total),
+  ])
+  unicode.format_table(rows, [:left, :right, :right, :right, :right])
 }
 
 expect money_text(0) == "0.00"

@@ -35,7 +35,7 @@ pub fn plan(store: Store, text: Str) -> Start {
 }
 
 pub fn query_of(start: Start) -> Query {
-  queries.resolve(syntax.parse(start.query), start.editions.map(edition => edition.source))
+  queries.resolve(syntax.parse(start.query), start.sources())
 }
 
 // `text` may be left out for a query that has already started.

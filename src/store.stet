@@ -1,7 +1,7 @@
 // The store's folder, which has sources/NAME.table for each source, and queries/NAME.journal for
 // each query.
 import io
-import ./journals { Journal, Start }
+import ./journals { History, Journal, Start }
 import ./problems { Problem }
 import ./sources { Name, Source }
 import ./syntax { Statement }
@@ -69,4 +69,11 @@ pub fn Store.has_journal(self, name: Name) -> Bool { io.exists(@journal_path(nam
 pub fn Store.open_journal<E>(self, name: Name, plan: fn() -> Start fails E) -> Journal {
   io.make_folders("{@folder}/queries")
   journals.open(@journal_path(name), plan)
+}
+
+// Waits for a run of the query that's under way. Returns none if the query hasn't started.
+pub fn Store.find_history(self, name: Name) -> History? {
+  file = io.open(@journal_path(name)) catch io.Error { reason: :missing, .. } { return none }
+  file.lock(shared: true)
+  journals.read_history(file).0
 }

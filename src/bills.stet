@@ -1,0 +1,57 @@
+// What a query's calls have cost. It's worked out from the journal alone, so no kill can change it.
+import ./replies { Reply }
+import ./sources { Name, Source }
+
+// An amount is a count of Money's smallest unit, in a type that no number of calls can overflow.
+pub data Line { source: Name, calls: Size, keys: Int, rows: Int, amount: i128 }
+
+pub data Bill { lines: List<Line>, total: i128 }
+
+spec fn price_of(reply: Reply, sources: [Source]) -> Int {
+  sources.sum(source => if source.name == reply.source { source.charge.units } else { 0 })
+}
+
+fn line_for(source: Source, replies: [Reply]) -> Line {
+  claim result.source == source.name
+  claim result.calls == replies.count(reply => reply.source == source.name)
+  claim result.amount == result.calls * source.charge.units
+
+  var calls: Size = 0, keys = 0, rows = 0
+  for reply in replies {
+    if reply.source != source.name { continue }
+    calls += 1
+    keys += reply.answers.size
+    rows += reply.answers.sum(answer => answer.rows.size)
+  }
+
+  Line { source: source.name, calls, keys, rows, amount: i128(calls) * source.charge.units }
+}
+
+pub fn bill(sources: [Source], replies: [Reply]) -> Bill {
+  claim result.lines.size == sources.size
+  claim every at, source in sources { result.lines[at] == line_for(source, replies) }
+
+  // Each reply is paid for once, at its source's charge, and nothing else is.
+  claim result.total == replies.sum(reply => price_of(reply, sources))
+
+  var lines = List<Line>(), total: i128 = 0
+  for at, source in sources {
+    invariant total == replies.sum(reply => price_of(reply, sources[..at]))
+
+    proof one_more_source(sources, at, replies)
+    line = line_for(source, replies)
+    total += line.amount
+    lines.push(line)
+  }
+
+  Bill { lines, total }
+}
+
+proof fn one_more_source(sources: [Source], at: Int, replies: [Reply]) {
+  require 0 <= at < sources.size
+  claim replies.sum(reply => price_of(reply, sources[..at + 1]))
+    == replies.sum(reply => price_of(reply, sources[..at]))
+      + replies.count(reply => reply.source == sources[at].name) * sources[at].charge.units
+
+  if replies.size > 0 { one_more_source(sources, at, replies[..replies.size - 1]) }
+}
