@@ -24,18 +24,21 @@ data Options {
 }
 
 type Command =
-  | add(name: Name, file: cli.File, Add)  // add a source from a CSV file
-  | remove(name: Name)                    // remove a source
-  | sources                               // list the sources and their terms
-  | explain(query: Text)                  // print a query's plan. A query of - is standard input
-  | run(name: Name, query: Text?, Run)    // run a query, or go on with the one of this name
-  | bill(name: Name)                      // print what a query's calls have cost
+  | add(name: Name, file: cli.File, AddOptions)  // add a source from a CSV file
+  | remove(name: Name)                           // remove a source
+  | sources                                      // list the sources and their terms
+  | explain(query: Text)                         // print a query's plan (- reads standard input)
+  | run(name: Name, query: Text?, RunOptions)    // run a query, or resume the one with this name
+  | bill(name: Name)                             // print what a query's calls have cost
+  | journal(name: Name)                          // print a query and each of its calls
+  | queries                                      // list the queries, and how far each has got
+  | forget(name: Name)                           // remove a query's journal
 
-data Run {
+data RunOptions {
   trace: Bool,  // print each call on standard error, before it's made
 }
 
-data Add {
+data AddOptions {
   lookups: List<Text>,     // columns that have to be supplied together. Repeat it for alternatives
   batch: BatchSize = 1,    // the most keys in one call
   charge: Charge = 0,      // the price of one call
@@ -46,7 +49,7 @@ data Add {
 
 Options is cli.Cli { store as "STORE", command as "COMMAND" }
 
-Add is cli.Cli {
+AddOptions is cli.Cli {
   lookups as "--lookup COLUMNS"
   numbers as "--number COLUMNS"
   filterable as "--filter COLUMNS"
@@ -57,7 +60,7 @@ fn column_names(list: Str) -> List<Text> {
   if list.is_empty() { [] } else { list.split(',').map(name => copy name) }
 }
 
-fn add_source(store: Store, name: Name, file: Path, options: Add) {
+fn add_source(store: Store, name: Name, file: Path, options: AddOptions) {
   terms = Terms {
     lookups: options.lookups.map(list => column_names(list)),
     numbers: options.numbers.flat_map(list => column_names(list)),
@@ -86,8 +89,8 @@ fn query_text(argument: Str) -> Text {
 }
 
 fn explain(store: Store, text: Str) {
-  start = runs.plan(store, text)
-  print(reports.plan_text(runs.query_of(start), start.order))
+  planned = runs.plan(store, text)
+  print(reports.plan_text(runs.query_of(planned.start), planned.start.order))
 }
 
 fn print_rows(titles: [Text], join: Join) {
@@ -102,11 +105,11 @@ fn print_rows(titles: [Text], join: Join) {
   })
 }
 
-fn run_query(store: Store, name: Name, text: Text?, options: Run) {
-  var journal = runs.open_journal(store, name, text)
-  query = runs.query_of(journal.history.start)
-  join = runs.answer(store, edit journal, query, options.trace)
-  history = journal.close()  // A slow reader of the rows mustn't hold up other commands.
+fn run_query(store: Store, name: Name, text: Text?, options: RunOptions) {
+  var run = runs.open(store, name, text)
+  query = runs.query_of(run.journal.history.start)
+  join = run.answer(query, options.trace)
+  history = run.close()  // A slow reader of the rows mustn't hold up other commands.
   print_rows(query.outputs.map(output => output.title), join)
   io.print_error(reports.bill_text(history).trim_end())
 }
@@ -115,7 +118,25 @@ fn history_of(store: Store, name: Name) -> History {
   store.find_history(name) else fail no_query(name)
 }
 
-fn run(store: Store, command: Command) {
+// Returns none if the query hasn't started.
+fn query_status(store: Store, name: Name) -> Text? {
+  history = store.find_history(name, wait: 0s) catch failure {
+    return match failure {
+      Problem(_) => "damaged"
+      io.Error(e) => if e.reason is :busy { "running" } else { fail e }
+    }
+  }
+
+  reports.status_text(try history)
+}
+
+fn list_queries(store: Store) {
+  for name in store.query_names() {
+    if query_status(store, name) is some(status) { print("{name}: {status}\n") }
+  }
+}
+
+fn carry_out(store: Store, command: Command) {
   match command {
     :add(name, file, options) => add_source(store, name, file.path(), options)
     :remove(name) => store.remove_source(name)
@@ -124,6 +145,9 @@ fn run(store: Store, command: Command) {
     :run(name, query, options) =>
       run_query(store, name, query.map(text => query_text(text)), options)
     :bill(name) => print(reports.bill_text(history_of(store, name)))
+    :journal(name) => print(reports.journal_text(history_of(store, name)))
+    :queries => list_queries(store)
+    :forget(name) => store.forget_query(name)
   }
 }
 
@@ -134,7 +158,7 @@ fn report(exit_code: u8, message: Str) -> u8 {
 
 fn main() -> u8 {
   options = cli.read<Options>("planner") catch e { return cli.report(e) }
-  run(Store(options.store.path()), options.command) catch failure {
+  carry_out(Store(options.store.path()), options.command) catch failure {
     return match failure {
       Problem(:unanswerable(message)) => report(1, message)
       Problem(:invalid(message)) => report(2, message)

@@ -1,6 +1,7 @@
 // These tests run the real main on a simulated machine.
 import server/scenarios {
   CommandResult, check_all_or_nothing, check_concurrent, read_file, run_command, start_command,
+  write_file,
 }
 
 const clients_csv = """
@@ -273,6 +274,86 @@ test "a name stands for one query, and one that can't start doesn't take it" wit
     expect run_command("s run q -", input: quotes.replace("from", "\nFROM")).stdout == quote_rows
     expect run_command("s run q -", input: quotes.replace("b1", "b2"))
       == refusal(2, "\"q\" is already the name of a different query")
+  })
+}
+
+// Leaves the journal as a kill would have, after this many of its calls.
+fn keep_only_calls(count: Int) {
+  lines = (read_file("s/queries/q.journal") else panic("the query has run")).lines()
+  write_file("s/queries/q.journal", "{lines[..count + 1].join("\n")}\n")
+}
+
+test "queries are listed, shown and forgotten" with scenarios {
+  with_sources(() => {
+    expect_silent("s queries")
+    expect run_command("s forget q") == refusal(2, "there's no query \"q\"")
+    _ = run_quotes()
+    expect run_command("s queries").stdout == "q: finished, 4 calls, 0.505\n"
+
+    keep_only_calls(2)
+    expect run_command("s bill q").stdout.ends_with("so far                       0.005\n")
+    expect run_command("s journal q").stdout == """
+      > select c.name, r.insurer, r.premium from rates r, towns t, clients c
+      > where r.postal = t.postal and r.trade = c.trade and t.town = c.town and c.broker = 'b1'
+      1. clients by broker: ('b1') -> 5 rows
+      2. towns by town: ('Alton') ('Bree') ('Cobb') -> 3 rows
+      unfinished, 2 calls, 0.005
+
+      """
+
+    expect_silent("s forget q")
+    expect_silent("s queries")
+    expect calls_in(run_quotes()) == quote_calls
+  })
+}
+
+test "an unfinished query goes on only while its sources are as they were" with scenarios {
+  with_sources(() => {
+    _ = run_quotes()
+    keep_only_calls(1)
+    write_file("newer.csv", rates_csv.replace("99", "98"))
+    expect_silent(each("s remove rates", "{add_rates.replace("rates.csv", "newer.csv")} --replace"))
+    changed = "the source \"rates\" has changed since this query started"
+    expect run_quotes() == refusal(2, "{changed}. Add it again as it was, or start a new query")
+
+    expect_silent("{add_rates} --replace")
+    result = run_quotes()
+    expect result.stdout == quote_rows and calls_in(result) == quote_calls[1..]
+  })
+}
+
+test "a damaged journal is reported and kept, and no call is made" with scenarios {
+  with_sources(() => {
+    _ = run_quotes()
+    damaged =
+      (read_file("s/queries/q.journal") else panic("it has run")).replace("120.50", "120.51")
+    write_file("s/queries/q.journal", damaged)
+    expect run_quotes() == refusal(3, "s/queries/q.journal is damaged")
+    expect read_file("s/queries/q.journal") == damaged
+    expect run_command("s queries").stdout == "q: damaged\n"
+    expect_silent("s forget q")
+  })
+}
+
+table QueryCommand | arguments: Str {
+  run              | `s run q "select postal from towns where town = 'Bree'"`
+  run_other        | `s run q "select postal from towns where town = 'Cobb'"`
+  resume           | "s run q"
+  bill             | "s bill q"
+  forget           | "s forget q"
+  replace          | "s add towns towns.csv --replace"
+}
+
+test "two commands on one query act as if one ran after the other" with scenarios {
+  set_time_limit(600s)
+  (first, second, has_run) = (each(QueryCommand.all), each(QueryCommand.all), each(false, true))
+  with_files(() => {
+    expect_silent("s add towns towns.csv --lookup town --charge 1")
+    if has_run {
+      expect run_command(QueryCommand.run.arguments).exit_code == 0
+    }
+
+    check_concurrent(first.arguments, second.arguments, reads: ["s journal q", "s sources"])
   })
 }
 

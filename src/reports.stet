@@ -167,6 +167,26 @@ pub fn bill_text(history: History) -> Text {
   unicode.format_table(rows, [:left, :right, :right, :right, :right])
 }
 
+pub fn status_text(history: History) -> Text {
+  total = bills.bill(history.start.sources(), history.replies.all).total
+  calls = history.replies.all.size.with_noun("call", "calls")
+  "{if history.is_finished { "finished" } else { "unfinished" }}, {calls}, {money_text(total)}"
+}
+
+pub fn journal_text(history: History) -> Text {
+  known = history.start.sources()
+  var lines: List<Text> = history.start.query.lines().map(line => "> {line}")
+  for at, reply in history.replies.all {
+    source = known.first_where(source => source.name == reply.source)
+      else panic("a query only calls its own sources")
+    call = call_text(source, reply.lookup, reply.answers.map(answer => answer.key))
+    rows = reply.answers.sum(answer => answer.rows.size).with_noun("row", "rows")
+    lines.push("{at + 1}. {call} -> {rows}")
+  }
+
+  page(lines + [status_text(history)])
+}
+
 expect money_text(0) == "0.00"
 expect money_text(1_000_000) == "100.00"
 expect money_text(50) == "0.005"

@@ -2,7 +2,7 @@
 // journal has already answered isn't requested.
 import ./calls
 import ./joins { Join }
-import ./journals { Edition, Journal, Start }
+import ./journals { Edition, History, Journal, Start }
 import ./ordering
 import ./plans
 import ./problems { Problem }
@@ -25,29 +25,19 @@ fn workable_order(query: Query) -> List<Size> {
   }
 }
 
+pub data Planned { start: Start, open_tables: List<Table> }
+
 // Plans a query against the sources as they are now.
-pub fn plan(store: Store, text: Str) -> Start {
+pub fn plan(store: Store, text: Str) -> Planned {
   statement = syntax.parse(text)
   found = store.open_tables(statement)
   order = workable_order(queries.resolve(statement, found.map(table => table.source)))
   editions = found.map(table => Edition { source: table.source, edition: table.edition })
-  Start { query: text, editions, order }
+  Planned { start: Start { query: text, editions, order }, open_tables: found }
 }
 
 pub fn query_of(start: Start) -> Query {
   queries.resolve(syntax.parse(start.query), start.sources())
-}
-
-// `text` may be left out for a query that has already started.
-pub fn open_journal(store: Store, name: Name, text: Text?) -> Journal {
-  // A query that can't start leaves nothing behind.
-  if not store.has_journal(name) { _ = plan(store, text else fail no_query(name)) }
-  journal = store.open_journal(name, () => plan(store, text else fail no_query(name)))
-  if text is some(given) and syntax.parse(given) != syntax.parse(journal.history.start.query) {
-    fail Problem.invalid("\"{name}\" is already the name of a different query")
-  }
-
-  journal
 }
 
 // An answer mustn't mix two editions of a source. All are checked before any call is paid for.
@@ -66,6 +56,33 @@ fn open_same_editions(store: Store, start: Start) -> List<Table> {
   found
 }
 
+// A finished query needs no more calls, so it has no open tables and doesn't depend on its sources.
+pub type Run { pub readonly journal: Journal, open_tables: List<Table> }
+
+// `text` may be left out for a query that has already started.
+pub fn open(store: Store, name: Name, text: Text?) -> Run {
+  // A query that can't start leaves nothing behind.
+  if not store.has_journal(name) { _ = plan(store, text else fail no_query(name)) }
+
+  // A new query keeps the tables that it was planned with, in case they're replaced meanwhile.
+  var open_tables = List<Table>()
+  journal = store.open_journal(name, () => {
+    planned = plan(store, text else fail no_query(name))
+    open_tables = take planned.open_tables
+    take planned.start
+  })
+
+  if text is some(given) and syntax.parse(given) != syntax.parse(journal.history.start.query) {
+    fail Problem.invalid("\"{name}\" is already the name of a different query")
+  }
+
+  if open_tables.is_empty() and not journal.history.is_finished {
+    open_tables = open_same_editions(store, journal.history.start)
+  }
+
+  Run { journal, open_tables }
+}
+
 fn journaled_rows(journal: Journal, source: Name, lookup: Size, keys: [Key]) -> List<Row> {
   var rows = List<Row>()
   for key in keys {
@@ -76,28 +93,28 @@ fn journaled_rows(journal: Journal, source: Name, lookup: Size, keys: [Key]) -> 
   rows
 }
 
-// Makes the calls that the query still needs, and returns its answer. A finished query needs none,
-// and so it doesn't depend on the sources.
-pub fn answer(store: Store, edit journal: Journal, query: Query, is_traced: Bool) -> Join {
-  claim if old journal.history.is_finished { Table.call never called }
+// Makes the calls that the query still needs, and returns its answer.
+pub fn Run.answer(edit self, query: Query, is_traced: Bool) -> Join {
+  claim if old @journal.history.is_finished { Table.call never called }
 
-  is_finished = journal.history.is_finished
-  start = journal.history.start
-  open_tables = if is_finished { [] } else { open_same_editions(store, start) }
+  is_finished = @journal.history.is_finished
+  order = @journal.history.start.order
   var join = Join(query)
-  for turn, at in start.order {
-    step = plans.step(query, start.order[..turn], at)
+  for turn, at in order {
+    step = plans.step(query, order[..turn], at)
     source = query.relations[at].source
     keys = join.keys(step)
     if not is_finished {
-      table = open_tables.first_where(table => table.source == source)
+      table = @open_tables.first_where(table => table.source == source)
         else panic("the same edition has the same terms")
-      calls.fetch(edit journal, table, step.lookup, keys, step.sent_filters, is_traced)
+      calls.fetch(edit @journal, table, step.lookup, keys, step.sent_filters, is_traced)
     }
 
-    join.add(step, journaled_rows(journal, source.name, step.lookup, keys))
+    join.add(step, journaled_rows(@journal, source.name, step.lookup, keys))
   }
 
-  journal.finish()
+  @journal.finish()
   join
 }
+
+pub fn Run.close(take self) -> History { (take @journal).close() }

@@ -64,6 +64,8 @@ pub fn Store.remove_source(self, name: Name) {
   io.remove(@table_path(name))
 }
 
+pub fn Store.query_names(self) -> List<Name> { names_in("{@folder}/queries", ".journal") }
+
 pub fn Store.has_journal(self, name: Name) -> Bool { io.exists(@journal_path(name)) }
 
 pub fn Store.open_journal<E>(self, name: Name, plan: fn() -> Start fails E) -> Journal {
@@ -71,9 +73,23 @@ pub fn Store.open_journal<E>(self, name: Name, plan: fn() -> Start fails E) -> J
   journals.open(@journal_path(name), plan)
 }
 
-// Waits for a run of the query that's under way. Returns none if the query hasn't started.
-pub fn Store.find_history(self, name: Name) -> History? {
+// Returns none if the query hasn't started. Fails with `busy` if it's still running after `wait`.
+pub fn Store.find_history(self, name: Name, wait: Duration = forever) -> History? {
   file = io.open(@journal_path(name)) catch io.Error { reason: :missing, .. } { return none }
-  file.lock(shared: true)
+  file.lock(wait, shared: true)
   journals.read_history(file).0
+}
+
+// This doesn't read the journal, so that it can remove a damaged one.
+pub fn Store.forget_query(self, name: Name) {
+  _lock = io.lock("{@folder}/queries/") catch io.Error { reason: :missing, .. } {
+    fail no_query(name)
+  }
+
+  if not @has_journal(name) { fail no_query(name) }
+  turn = io.open_appender(@journal_path(name))  // This waits for a run that's under way.
+  io.remove(@journal_path(name))
+
+  // A run may have made the file, and not yet had its turn. It will make another.
+  if turn.size == 0 { fail no_query(name) }
 }
