@@ -21,7 +21,7 @@ pub data History { start: Start, replies: Replies, is_finished: Bool }
 pub fn damage(file: Str) -> Problem { :damaged("{file} is damaged") }
 
 // Returns the history, or none if the query never started, and the end of the last whole record.
-pub fn read_history(file: io.File) -> (History?, Size) {
+fn read_history(file: io.File) -> (History?, Size) {
   contents = file.read_all()
   scanned = records.scan(contents) else fail damage(file.name)
   var history: History? = none
@@ -44,6 +44,15 @@ pub fn read_history(file: io.File) -> (History?, Size) {
   (history, scanned.end)
 }
 
+// Reads a journal without changing it. Returns none if the query hasn't started, and fails with
+// `busy` if it's still running after `wait`.
+pub fn read(path: Path, wait: Duration) -> History? {
+  file = io.open(path)
+  file.lock(wait, shared: true)
+  file.sync()  // A killed run may not have synced its last reply, which is about to be reported.
+  read_history(file).0
+}
+
 // While one is open, other runs of the same query wait.
 pub type Journal { pub readonly history: History, log: io.Appender }
 
@@ -59,7 +68,10 @@ pub fn open<E>(path: Path, plan: fn() -> Start fails E) -> Journal {
   var log = io.open_appender(path)
   (found, end) = read_history(log.file)
   log.cut_to(end)  // A crash may have left part of a record.
-  if take found is some(history) { return Journal { history, log } }
+  if take found is some(history) {
+    log.sync()  // A killed run may not have synced its last reply, which is about to be relied on.
+    return Journal { history, log }
+  }
 
   start = plan()
   append(edit log, 0, :start(start))

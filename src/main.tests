@@ -1,7 +1,8 @@
 // These tests run the real main on a simulated machine.
+import tasks
 import server/scenarios {
-  CommandResult, check_all_or_nothing, check_concurrent, read_file, run_command, start_command,
-  write_file,
+  CommandResult, check_all_or_nothing, check_concurrent, power_loss, read_file, run_command,
+  start_command, write_file,
 }
 
 const clients_csv = """
@@ -332,6 +333,64 @@ test "a damaged journal is reported and kept, and no call is made" with scenario
     expect read_file("s/queries/q.journal") == damaged
     expect run_command("s queries").stdout == "q: damaged\n"
     expect_silent("s forget q")
+  })
+}
+
+// A run only goes on to its next call once the last reply is journaled. So only the call that it
+// had under way can ever be made again, and only if the run was cut short.
+fn expect_no_repeats(runs: [CommandResult]) {
+  var settled = List<Text>()
+  for run in runs {
+    made = calls_in(run)
+    expect not made.any(call => settled.has(call))
+    settled.extend(if run.exit_code == 0 { made } else { made.first_items(max(made.size - 1, 0)) })
+  }
+}
+
+test "whatever fails, no journaled reply is requested again" with scenarios {
+  set_time_limit(120s)
+  with_sources(() => {
+    first = simulate(() => run_quotes())
+    expect first.exit_code is 0 | 3 | 137 | 143  // done, a disk error, SIGKILL or SIGTERM
+    expect quote_rows.starts_with(first.stdout)
+    if first.exit_code == 0 { expect first.stdout == quote_rows }
+
+    kept = run_command("s journal q").stdout.count(" -> ")
+    second = run_quotes()
+    expect second.stdout == quote_rows and second.stderr.ends_with(quote_bill)
+    expect calls_in(second) == quote_calls[kept..]
+
+    power_loss()
+    third = run_quotes()
+    expect third == CommandResult { stdout: quote_rows, stderr: quote_bill }
+    expect_no_repeats([first, second, third])
+  })
+}
+
+test "a query that's resumed from a torn journal can fail again" with scenarios {
+  set_time_limit(120s)
+  with_sources(() => {
+    _ = run_quotes()
+    keep_only_calls(2)
+    torn = read_file("s/queries/q.journal") else panic("the query has run")
+    write_file("s/queries/q.journal", torn[..torn.size - 5])
+
+    resumed = simulate(() => run_quotes())
+    last = run_quotes()
+    expect last.stdout == quote_rows and last.stderr.ends_with(quote_bill)
+    expect not (calls_in(resumed) + calls_in(last)).has(quote_calls[0])
+    expect_no_repeats([resumed, last])
+  })
+}
+
+test "three runs of one query at once make each call once" with scenarios {
+  set_time_limit(120s)
+  with_sources(() => {
+    results = simulate(only: [], () => tasks.map_index(3, _ => run_quotes()))
+    expect results.all(
+      result => result.stdout == quote_rows and result.stderr.ends_with(quote_bill)
+    )
+    expect results.flat_map(result => calls_in(result)) == quote_calls
   })
 }
 

@@ -73,11 +73,8 @@ pub fn Store.open_journal<E>(self, name: Name, plan: fn() -> Start fails E) -> J
   journals.open(@journal_path(name), plan)
 }
 
-// Returns none if the query hasn't started. Fails with `busy` if it's still running after `wait`.
 pub fn Store.find_history(self, name: Name, wait: Duration = forever) -> History? {
-  file = io.open(@journal_path(name)) catch io.Error { reason: :missing, .. } { return none }
-  file.lock(wait, shared: true)
-  journals.read_history(file).0
+  journals.read(@journal_path(name), wait) catch io.Error { reason: :missing, .. } { none }
 }
 
 // This doesn't read the journal, so that it can remove a damaged one.
