@@ -13,12 +13,12 @@ import ./sources { Answer, Key, Lookup, Request, Source }
 import ./values { Row }
 
 const signature = "planner source 1\n"
-const block_bytes = 4096  // A block ends with the first key that takes it to this size.
+const block_bytes = 4096  // Only a block with a single key has more cells than fit in this.
 const trailer_bytes = 8 + 32
 
 type Digest = [u8; 32]
 
-data Extent { first_key: Key, at: Size, size: Size, digest: Digest }
+data Extent { first_key: Key, last_key: Key, at: Size, size: Size, digest: Digest }
 
 data Block { answers: List<Answer> }
 Block is Bytes { is_saved = true }
@@ -46,19 +46,17 @@ fn add_blocks(edit file: List<u8>, source: Source, rows: [Row], lookup: Lookup) 
 
   keyed.sort()
   var extents = List<Extent>(), block = Block { answers: [] }, size = 0
-  for position, (key, at) in keyed {
-    if position == 0 or keyed[position - 1].0 != key {
-      if size >= block_bytes {
-        extents.push(add_block(edit file, block))
-        block.answers.clear()
-        size = 0
-      }
-
-      block.answers.push(Answer { key, rows: [] })
+  for group in keyed.chunks_by(entry => entry.0) {
+    answer = Answer { key: group[0].0, rows: group.map(entry => rows[entry.1]) }
+    answer_size = answer.rows.sum(row => row.sum(cell => cell.size + 1))
+    if size + answer_size > block_bytes and not block.answers.is_empty() {
+      extents.push(add_block(edit file, block))
+      block.answers.clear()
+      size = 0
     }
 
-    block.answers[block.answers.size - 1].rows.push(rows[at])
-    size += rows[at].sum(cell => cell.size + 1)
+    block.answers.push(answer)
+    size += answer_size
   }
 
   if not block.answers.is_empty() { extents.push(add_block(edit file, block)) }
@@ -70,7 +68,8 @@ fn add_block(edit file: List<u8>, block: Block) -> Extent {
   encoded = bytes.encode(block)
   file.extend(encoded)
   digest = sha256.sha256(encoded)
-  Extent { first_key: block.answers[0].key, at, size: encoded.size, digest }
+  (first_key, last_key) = (block.answers[0].key, block.answers[block.answers.size - 1].key)
+  Extent { first_key, last_key, at, size: encoded.size, digest }
 }
 
 // Returns the contents of a source's file.
@@ -127,8 +126,8 @@ pub fn Table.call(self, request: Request) -> List<Answer> {
   extents = @extents_by_lookup[request.lookup]
   var answers = List<Answer>(), block = Block { answers: [] }, block_number = -1
   for key in request.keys {
-    number = extents.partition_point(extent => extent.first_key <= key) - 1
-    if number >= 0 and number != block_number {
+    number = extents.partition_point(extent => extent.last_key < key)
+    if number < extents.size and extents[number].first_key <= key and number != block_number {
       (block, block_number) = (@read_block(extents[number]), number)
     }
 

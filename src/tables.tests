@@ -54,6 +54,17 @@ test "keys are found in every block, in any order" {
   expect rates.rows_for(0, keys) == expected
 }
 
+test "a key with many rows isn't read for the keys beside it" {
+  var contents = encoded("a,1\n{"c,2\n".repeat(5000)}e,3\n")
+  table = opened(contents)
+  large = table.extents_by_lookup[0][1]
+  contents[large.at] ^= 1
+
+  rates = opened(contents)
+  expect rates.rows_for(0, [["a"], ["b"], ["d"], ["e"]]) == ["a:1", "", "", "e:3"]
+  expect rates.rows_for(0, [["c"]]) fails Problem.damaged(_)
+}
+
 test "the edition changes with the rows, and an open table keeps its own" {
   first = opened(encoded(small))
   expect opened(encoded(small)).edition == first.edition
