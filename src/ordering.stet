@@ -128,13 +128,5 @@ proof fn stays_within(query: Query, reachable: [Size], other: [Size], turns: Int
     every turn in 0..turns { reachable.has(other[turn]) }
   }
 
-  if turns > 0 and each_callable(query, other) {
-    stays_within(query, reachable, other, turns - 1)
-    more_supplies_more(query, other[..turns - 1], reachable, other[turns - 1])
-  }
-}
-
-proof fn more_supplies_more(query: Query, fewer: [Size], more: [Size], at: Size) {
-  require every earlier in fewer { more.has(earlier) }
-  claim if callable(query, fewer, at) { callable(query, more, at) }
+  if turns > 0 and each_callable(query, other) { stays_within(query, reachable, other, turns - 1) }
 }
