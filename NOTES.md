@@ -16,3 +16,24 @@
 4. The answer has just the rows that joining and filtering the whole tables would give.
 5. The bill has each journaled call once, at its source's charge, and nothing else.
 6. A kill, a power cut or a damaged file never leads to a wrong answer.
+
+## Other rules
+- Only `=` and `in` supply an input. `x >= 1 and x <= 1` doesn't.
+- A request is the same if its source, lookup and key are. So two mentions of a source share replies
+  if they use the same lookup, and a reply by one lookup never stands in for another's.
+- A source that's mentioned twice is sent only the filters that both mentions have.
+- Of the sources that are ready, one that's joined to an earlier source goes first, then the one with
+  the lowest charge per key, and then the first in the query. One that needs no earlier answer counts
+  as free.
+- No more calls are made once no rows are left, and none if a column's constants contradict each other.
+- A call with no rows is billed like any other. Another query pays again for the same keys.
+- A query's name can't be used for a different query until it's forgotten. Spacing and the case of
+  keywords don't make it different. A query that's unanswerable or invalid doesn't take the name.
+- A finished query keeps its rows and its bill, even if its sources are replaced or removed.
+- `run`, `bill`, `journal` and `forget` wait for a run of the same query that's under way.
+- `queries` lists a query as finished, unfinished, running or damaged, and exits with 0 for all four.
+- The name of a source or a query is a letter, and then letters, digits or `_`. Case matters in
+  names, and not in keywords.
+- A number is written as `-12.50` is, with no exponent or separators, and may have any number of
+  digits. Text is compared by its bytes. Comparing text with a number, or with `''`, is refused.
+- A charge has at most four decimal places. Empty lines in a CSV file are skipped.
