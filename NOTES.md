@@ -36,4 +36,6 @@
   names, and not in keywords.
 - A number is written as `-12.50` is, with no exponent or separators, and may have any number of
   digits. Text is compared by its bytes. Comparing text with a number, or with `''`, is refused.
+- Rows are sorted by their numbers' values, with blanks first. Spelling, as in `1.5` and `1.50`, only
+  decides between rows that tie in every column.
 - A charge has at most four decimal places. Empty lines in a CSV file are skipped.

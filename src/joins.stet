@@ -2,7 +2,7 @@
 import ./plans { Input, Step }
 import ./queries { Place, Query }
 import ./sources { Key }
-import ./values { Row }
+import ./values { Kind, Row }
 
 // Both lists have an item for each relation, which is empty until it's called. Combination n has
 // the row `rows[relation][picks[relation][n]]` of each.
@@ -113,24 +113,30 @@ pub fn Join.add(edit self, step: Step, take rows: List<Row>) {
   @rows[step.relation] = rows
 }
 
-// Numbers the rows of the place's relation, so that they sort by that column as their numbers do.
-fn Join.ranks(self, place: Place) -> List<Size> {
+// Numbers the rows of the place's relation, so that they sort as their cells there do, when those
+// are compared as `kind`. Equal cells have the same number, however they're spelled.
+fn Join.ranks(self, place: Place, kind: Kind) -> List<Size> {
   rows = @rows[place.relation]
-  kind = @query.kind_at(place)
   var cells = Set.of(rows.map(row => row[place.column])).keys()
-  cells.sort()  // This decides between two spellings of one number.
-  if kind is :number { cells.sort_with((a, b) => kind.is_less(a, b)) }
+  if kind is :text { cells.sort() } else { cells.sort_with((a, b) => kind.is_less(a, b)) }
 
-  var rank_of = Map<Text, Size>()
-  for rank, cell in cells { rank_of[cell] = rank }
+  var rank_of = Map<Text, Size>(), rank: Size = 0
+  for at, cell in cells {
+    if kind.is_less(cells[rank], cell) { rank = at }
+    rank_of[cell] = rank
+  }
+
   rows.map(row => rank_of[row[place.column]])
 }
 
 // Passes on the selected cells of each combination, sorted by the first, then the second and so on.
+// How its numbers are spelled only places a row among those that it ties with in every column.
 pub fn Join.each_row<E>(self, handle: fn([Str]) fails E) {
+  by_value = @query.outputs.map(output => (output.place, @query.kind_at(output.place)))
+  by_spelling = by_value.filter(key => key.1 is :number).map(key => (key.0, Kind.text))
   var order: List<Size> = List.filled_by(@count, combination => combination)
-  for output in reverse @query.outputs {
-    (ranks, picks) = (@ranks(output.place), @picks[output.place.relation])
+  for (place, kind) in reverse by_value + by_spelling {
+    (ranks, picks) = (@ranks(place, kind), @picks[place.relation])
     order.sort_by_int(combination => ranks[picks[combination]])
   }
 

@@ -32,6 +32,11 @@ test "keys come from the rows that are left, and from each listed value" {
     == ["b", "1,baker 2,baker", "99.0,Ann", "99.0,Bob", "100,Ann", "100,Bob"]
 }
 
+test "rows with the same number are sorted by the next column, however it's spelled" {
+  expect joined("select risk, trade from trades", ["c,1 b,1.0 a,2 b,01 a,1.00"])
+    == ["", "1.00,a", "01,b", "1.0,b", "1,c", "2,a"]
+}
+
 test "two inputs that the query equates get the same value" {
   query = "select insurer from rates where postal = trade and trade in ('a', 'b')"
   expect joined(query, ["a,a,Acme,1 a,a,Acme,2"]) == ["a,a b,b", "Acme", "Acme"]

@@ -8,22 +8,70 @@ import ./sources { Terms }
 
 with Fs, Disk, FileInfo, FileControl = FakeDisk.new()
 
-// Every source has the text columns c0 and c1, and the number columns c2 and c3. A cell is a small
-// number, or none for a blank.
+// Every source has the text columns c0 and c1, and the number columns c2 and c3.
 const column_count = 4
 
-data ModelSource { rows: List<List<Int?>>, lookups: List<List<Int>>, batch: Int, charge: Int }
+// `text` is how it's written, which is empty for a blank. A text cell has no thousandths.
+data Cell { text: Text, thousandths: Int = 0 }
+
+data ModelSource { rows: List<List<Cell>>, lookups: List<List<Int>>, batch: Int, charge: Int }
 data Spot { mention: Int, column: Int }
-type Operand = spot(Spot) | constants(List<Int>)
+type Operand = spot(Spot) | constants(List<Cell>)
 data ModelClause { left: Spot, symbol: Text, right: Operand }
 
-// `mentions` has the source for each of the query's aliases.
-data World { sources: List<ModelSource>, mentions: List<Int>, clauses: List<ModelClause> }
+// A world has only a few values, so that its rows and constants often have the same one.
+data Palette { texts: List<Text>, numbers: List<Int> }
+
+data World {
+  palette: Palette,
+  sources: List<ModelSource>,
+  mentions: List<Int>,  // the source for each of the query's aliases
+  clauses: List<ModelClause>,
+  selected: List<Spot>,  // empty for *
+}
+
+// These have pairs that sort one way as text and the other as numbers, that differ only in case or
+// in zeros, and that an F64 can't tell apart.
+const all_texts: List<Text> = [
+  "9", "10", "010", "a", "A", "a b", "ab", "O'Neil", "x,\"y\"", "line\nbreak", "é",
+]
+
+const all_numbers: List<Int> = [
+  -10_500, -10_050, -9000, -50, 0, 50, 500, 9000, 10_000, 10_250, 100_000,
+  900_719_925_474_099_200, 900_719_925_474_099_210,
+]
 
 fn is_number(column: Int) -> Bool { column >= 2 }
 
-// 9 and 10 are in one order as numbers, and in the other as text.
-fn random_value(edit rng: Rng) -> Int { 9 + rng.below(3) }
+// Writes a number with no zero that it could do without.
+fn plain_number(thousandths: Int) -> Cell {
+  var digits = "{thousandths.abs() / 1000}.{(thousandths.abs() % 1000).zero_pad(3)}"
+  while digits.ends_with("0") { _ = digits.pop() }
+  Cell { text: "{if thousandths < 0 { "-" } else { "" }}{digits.trim_suffix(".")}", thousandths }
+}
+
+fn random_spelling(edit rng: Rng, thousandths: Int) -> Cell {
+  digits = plain_number(thousandths.abs()).text
+  sign = if thousandths < 0 or (thousandths == 0 and rng.below(2) == 0) { "-" } else { "" }
+  before = "0".repeat(rng.below(3) / 2)
+  after = if rng.below(3) > 0 { "" } else if digits.has('.') { "0" } else { ".00" }
+  Cell { text: "{sign}{before}{digits}{after}", thousandths }
+}
+
+fn Palette.random_value(self, edit rng: Rng, column: Int) -> Cell {
+  if is_number(column) {
+    return random_spelling(edit rng, @numbers[rng.below(@numbers.size)])
+  }
+
+  Cell { text: @texts[rng.below(@texts.size)] }
+}
+
+fn random_palette(edit rng: Rng) -> Palette {
+  var texts = copy all_texts, numbers = copy all_numbers
+  rng.shuffle(edit texts)
+  rng.shuffle(edit numbers)
+  Palette { texts: texts.first_items(3), numbers: numbers.first_items(3) }
+}
 
 fn random_columns(edit rng: Rng) -> List<Int> {
   var columns: List<Int> = [0, 1, 2, 3]
@@ -31,11 +79,11 @@ fn random_columns(edit rng: Rng) -> List<Int> {
   columns.first_items([0, 1, 1, 1, 1, 2][rng.below(6)])
 }
 
-fn random_source(edit rng: Rng) -> ModelSource {
+fn random_source(edit rng: Rng, palette: Palette) -> ModelSource {
   rows = List.filled_by(
     [0, 6, 8, 10, 10, 12][rng.below(6)],
-    _ => List.filled_by(column_count, _ => {
-      if rng.below(10) == 0 { none } else { some(random_value(edit rng)) }
+    _ => List.filled_by(column_count, column => {
+      if rng.below(10) == 0 { Cell { text: "" } } else { palette.random_value(edit rng, column) }
     }),
   )
 
@@ -43,70 +91,84 @@ fn random_source(edit rng: Rng) -> ModelSource {
   ModelSource { rows, lookups, batch: 1 + rng.below(3), charge: rng.below(4) }
 }
 
-fn random_clause(edit rng: Rng, mentions: Int, left: Spot, symbol: Str) -> ModelClause {
+fn World.random_spot(self, edit rng: Rng) -> Spot {
+  Spot { mention: rng.below(@mentions.size), column: rng.below(column_count) }
+}
+
+fn World.random_clause(self, edit rng: Rng, left: Spot, symbol: Str) -> ModelClause {
   if rng.below(2) == 0 {
-    right = Spot { mention: rng.below(mentions), column: left.column / 2 * 2 + rng.below(2) }
+    right = Spot { mention: rng.below(@mentions.size), column: left.column / 2 * 2 + rng.below(2) }
     return ModelClause { left, symbol, right: :spot(right) }
   }
 
   count = if symbol == "=" { 1 + rng.below(4) } else { 1 }
-  ModelClause {
-    left,
-    symbol,
-    right: :constants(List.filled_by(count, _ => random_value(edit rng))),
-  }
+  constants = List.filled_by(count, _ => @palette.random_value(edit rng, left.column))
+  ModelClause { left, symbol, right: :constants(constants) }
 }
 
 fn random_world(edit rng: Rng) -> World {
-  models = List.filled_by(3, _ => random_source(edit rng))
+  palette = random_palette(edit rng)
+  models = List.filled_by(3, _ => random_source(edit rng, palette))
   mentions = List.filled_by(1 + rng.below(4), _ => rng.below(3))
+  var world = World { palette, sources: models, mentions, clauses: [], selected: [] }
 
   // Without an = on most inputs, few queries would be answerable.
-  var clauses = List<ModelClause>()
   for mention, source in mentions {
     for column in models[source].lookups[rng.below(models[source].lookups.size)] {
-      clauses.push(random_clause(edit rng, mentions.size, Spot { mention, column }, "="))
+      world.clauses.push(world.random_clause(edit rng, Spot { mention, column }, "="))
     }
   }
 
   for _ in 0..1 + rng.below(2) {
-    left = Spot { mention: rng.below(mentions.size), column: rng.below(column_count) }
+    left = world.random_spot(edit rng)
     symbol = ["=", "=", "!=", "<", "<=", ">", ">="][rng.below(7)]
-    clauses.push(random_clause(edit rng, mentions.size, left, symbol))
+    world.clauses.push(world.random_clause(edit rng, left, symbol))
   }
 
-  World { sources: models, mentions, clauses }
+  rng.shuffle(edit world.clauses)
+  world.selected = List.filled_by(rng.below(5), _ => world.random_spot(edit rng))
+  world
 }
 
 fn Spot.text(self) -> Text { "m{@mention}.c{@column}" }
 
-fn ModelClause.text(self) -> Text {
+// A clause may be written back to front, as `3 > x` is.
+fn ModelClause.text(self, is_reversed: Bool) -> Text {
   right = match @right {
     :spot(spot) => spot.text()
     :constants(constants) => {
-      listed =
-        constants.map(n => if is_number(@left.column) { "{n}.00" } else { "'{n}'" }).join(",")
-      if constants.size > 1 { return "{@left.text()} in ({listed})" }
-      listed
+      listed = constants.map(cell => {
+        if is_number(@left.column) { cell.text } else { "'{cell.text.replace("'", "''")}'" }
+      })
+
+      if listed.size > 1 { return "{@left.text()} in ({listed.join(",")})" }
+      listed[0]
     }
   }
 
-  "{@left.text()} {@symbol} {right}"
+  if not is_reversed { return "{@left.text()} {@symbol} {right}" }
+  symbol = if @symbol.has('<') { @symbol.replace("<", ">") } else { @symbol.replace(">", "<") }
+  "{right} {symbol} {@left.text()}"
 }
 
-fn World.query(self) -> Text {
-  from = List.filled_by(@mentions.size, at => "s{@mentions[at]} m{at}").join(", ")
-  "select * from {from} where {@clauses.map(clause => clause.text()).join(" and ")}"
+fn World.query(self, edit rng: Rng) -> Text {
+  columns = if @selected.is_empty() { "*" } else { @selected.map(spot => spot.text()).join(", ") }
+  var clauses = @clauses.map(clause => clause.text(rng.below(3) == 0))
+  var text = "select {columns} from s{@mentions[0]} m0"
+  for at in 1..@mentions.size {
+    mention = "s{@mentions[at]} m{at}"
+    if rng.below(3) == 0 and clauses.pop() is some(clause) {
+      text += " join {mention} on {clause}"
+    } else {
+      text += ", {mention}"
+    }
+  }
+
+  if clauses.is_empty() { text } else { "{text} where {clauses.join(" and ")}" }
 }
 
-// The two number columns spell the same numbers differently.
-fn row_text(row: [Int?]) -> Text {
-  cells = List.filled_by(column_count, column => {
-    n = row[column] else return ""
-    if column == 3 { "0{n}.0" } else { "{n}" }
-  })
-
-  cells.join(",")
+fn csv_line(row: [Cell]) -> Text {
+  row.map(cell => "\"{cell.text.replace("\"", "\"\"")}\"").join(",")
 }
 
 fn World.fill(self, store: Store, edit rng: Rng) {
@@ -119,7 +181,7 @@ fn World.fill(self, store: Store, edit rng: Rng) {
       charge: sources.Money.units(model.charge),
     }
 
-    csv = "c0,c1,c2,c3\n{model.rows.map(row => row_text(row)).join("\n")}"
+    csv = "c0,c1,c2,c3\n{model.rows.map(row => csv_line(row)).join("\n")}"
     (source, rows) = sources.read_csv("s{at}", csv, terms)
     store.add_source(source, rows, false)
   }
@@ -153,39 +215,75 @@ fn World.has_order(self, called: [Int]) -> Bool {
   false
 }
 
-fn compares(column: Int, left: Int?, symbol: Str, right: Int?) -> Bool {
-  (some(a), some(b)) = (left, right) else return false
-  is_less = if is_number(column) { a < b } else { "{a}" < "{b}" }
+// Cells are in the order of these, in which a blank comes first.
+fn Cell.sort_key(self, column: Int) -> (Bool, Int, Text) {
+  (not @text.is_empty(), @thousandths, if is_number(column) { "" } else { @text })
+}
+
+fn compares(column: Int, left: Cell, symbol: Str, right: Cell) -> Bool {
+  if left.text.is_empty() or right.text.is_empty() { return false }
+  (a, b) = (left.sort_key(column), right.sort_key(column))
   if a == b {
     symbol.has('=') and symbol != "!="
   } else {
-    symbol == "!=" or symbol.has(if is_less { '<' } else { '>' })
+    symbol == "!=" or symbol.has(if a < b { '<' } else { '>' })
   }
 }
 
-// Tries every combination of rows that starts with `chosen`.
-fn World.rows(self, chosen: [List<Int?>]) -> List<Text> {
+fn World.outputs(self) -> List<Spot> {
+  if not @selected.is_empty() { return @selected }
+  List.filled_by(@mentions.size * column_count, at => Spot {
+    mention: at / column_count,
+    column: at % column_count,
+  })
+}
+
+// Tries every combination of rows that starts with `chosen`, which has each row's position.
+fn World.rows(self, edit chosen: List<Int>) -> List<List<Cell>> {
   if chosen.size < @mentions.size {
-    return @sources[@mentions[chosen.size]].rows.flat_map(row => @rows(chosen + [row]))
+    var rows = List<List<Cell>>()
+    for row in 0..@sources[@mentions[chosen.size]].rows.size {
+      chosen.push(row)
+      rows += @rows(edit chosen)
+      _ = chosen.pop()
+    }
+
+    return rows
   }
 
   is_kept = @clauses.all(clause => {
     column = clause.left.column
-    left = chosen[clause.left.mention][column]
+    left = @cell(chosen, clause.left)
     match clause.right {
-      :spot(spot) => compares(column, left, clause.symbol, chosen[spot.mention][spot.column])
-      :constants(constants) => constants.any(n => compares(column, left, clause.symbol, n))
+      :spot(spot) => compares(column, left, clause.symbol, @cell(chosen, spot))
+      :constants(constants) => constants.any(cell => compares(column, left, clause.symbol, cell))
     }
   })
 
-  if is_kept { [chosen.map(row => row_text(row)).join(",")] } else { [] }
+  if is_kept { [@outputs().map(spot => @cell(chosen, spot))] } else { [] }
 }
 
-fn answered(store: Store, text: Str) -> (List<Text>, History) {
-  var run = open(store, "q", text), rows = List<Text>()
+fn World.cell(self, chosen: [Int], spot: Spot) -> read Cell {
+  @sources[@mentions[spot.mention]].rows[chosen[spot.mention]][spot.column]
+}
+
+// Rows are sorted by their values, and those that tie in every column by their spellings.
+fn World.answer(self) -> List<List<Text>> {
+  outputs = @outputs()
+  var chosen = List<Int>()
+  keyed = @rows(edit chosen).map(row => {
+    keys = List.filled_by(row.size, at => row[at].sort_key(outputs[at].column))
+    (keys, row.map(cell => cell.text))
+  })
+
+  keyed.sorted().map(entry => entry.1)
+}
+
+fn answered(store: Store, text: Str) -> (List<List<Text>>, History) {
+  var run = open(store, "q", text), rows = List<List<Text>>()
   query = query_of(run.journal.history.start)
   join = run.answer(query, false)
-  join.each_row(cells => rows.push(cells.join(",")))
+  join.each_row(cells => rows.push(cells.map(cell => copy cell)))
   (rows, run.close())
 }
 
@@ -197,9 +295,14 @@ fn World.check_calls(self, history: History) {
     total += model.charge
     for answer in reply.answers {
       expect answer.key.size == model.lookups[reply.lookup].size
-      question =
-        "{reply.source} {reply.lookup} {answer.key.map(value => value.to_float() else 0.0)}"
+      question = "{reply.source} {reply.lookup} {answer.key}"
       expect not asked.has(question)
+      for at, column in model.lookups[reply.lookup] {
+        // Each number has one spelling, or it could be asked for again by another.
+        expect not is_number(column)
+          or @palette.numbers.any(number => plain_number(number).text == answer.key[at])
+      }
+
       asked.add(question)
     }
   }
@@ -213,20 +316,21 @@ fn check_world(seed: u64) -> Size? {
   world = random_world(edit rng)
   store = Store("./w{seed}")
   world.fill(store, edit rng)
+  query = world.query(edit rng)
   if not world.has_order([]) {
-    expect answered(store, world.query()) fails Problem.unanswerable(_)
+    expect answered(store, query) fails Problem.unanswerable(_)
     return none
   }
 
-  (rows, history) = answered(store, world.query())
-  expect rows.sorted() == world.rows([]).sorted()
+  (rows, history) = answered(store, query)
+  expect rows == world.answer()
   world.check_calls(history)
 
   // Stopped at any byte, it gives the same rows, and ends with the very same journal.
   path: Path = "./w{seed}/queries/q.journal"
   whole = io.read(path)
   io.save(path, whole[..whole.size - rng.below(whole.size / 2)])
-  expect answered(store, world.query()).0 == rows
+  expect answered(store, query).0 == rows
   expect io.read(path) == whole
   rows.size
 }
