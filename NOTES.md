@@ -26,6 +26,11 @@
   the lowest charge per key, and then the first in the query. One that needs no earlier answer counts
   as free.
 - No more calls are made once no rows are left, and none if a column's constants contradict each other.
+- A key is sent only if the query's constants and a combination of rows that's left supply it. A row
+  that's blank in a compared column isn't left. A comparison such as `a.x < b.y` is made once both
+  sources have answered, so it doesn't narrow the values that `in` lists for `b.y`.
+- Each mention of a source makes the fewest calls that its new keys fit in. Two mentions don't share
+  a call.
 - A call with no rows is billed like any other. Another query pays again for the same keys.
 - A query's name can't be used for a different query until it's forgotten. Spacing and the case of
   keywords don't make it different. A query that's unanswerable or invalid doesn't take the name.

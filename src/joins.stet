@@ -11,7 +11,7 @@ pub type Join { query: read Query, rows: List<List<Row>>, picks: List<List<Size>
 // Starts with the one combination of no sources. If the query's constants contradict each other it
 // starts with none, so that nothing is paid for an answer that has to be empty.
 pub fn Join.new(query: Query) -> Join {
-  is_hopeless = query.variables.any(variable => variable.choices() is some([]))
+  is_hopeless = query.variables.any(variable => variable.is_contradictory())
   size = query.relations.size
   Join {
     query,

@@ -52,3 +52,20 @@ test "nothing is asked for once the answer has to be empty" {
   expect joined(query, ["", ""]) == ["b", ""]
   expect joined("{query} and postal = '1' and postal > '1'", ["", ""]) == ["", ""]
 }
+
+test "bounds that no value meets cost no call" {
+  query = "select risk from trades where risk >= 5 and"
+  for bound in ["risk < 3", "risk < 5.0", "risk <= 5 and risk != 5", "risk <= 5 and risk > 5"] {
+    expect Join(sample_query("{query} {bound}")).count == 0
+  }
+
+  expect Join(sample_query("{query} {each("risk <= 5", "risk < 10", "risk != 5")}")).count == 1
+}
+
+test "a row that's blank in a compared column supplies no key" {
+  query = """
+    select name from clients c, towns t where broker = 'b' and t.town = c.town and trade < postal
+    """
+
+  expect joined(query, ["Ann,b,x,1 Di,b,y,", "x,2"]) == ["b", "x", "Ann"]
+}

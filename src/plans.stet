@@ -72,7 +72,7 @@ fn checks_at(query: Query, earlier: [Size], at: Size) -> List<Check> {
   var checks = List<Check>()
   for column, id in query.relations[at].variables {
     // For the first column that holds the variable, this just rules out a blank.
-    if query.variables[id].is_joined
+    if query.variables[id].needs_value
         and origin(query, called, id) is some(left)
         and left.relation == at {
       checks.push(Check { left, comparison: :equal, right: Place { relation: at, column } })

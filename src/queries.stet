@@ -14,7 +14,7 @@ pub data Place { relation: Size, column: Size }
 pub data Variable {
   kind: Kind,
   conditions: List<Condition> = [],
-  is_joined: Bool = false,  // whether an = between columns names it, which rules out a blank
+  needs_value: Bool = false,  // whether it's compared with a column, which rules out a blank
 }
 
 // A comparison between two variables, other than =.
@@ -32,11 +32,29 @@ pub data Query {
 // Returns whether the query itself lists the values that this may have, by `=` or `in`.
 pub fn Variable.is_given(self) -> Bool { @conditions.any(condition => condition is :one_of(_)) }
 
+fn Variable.allows(self, value: Value) -> Bool {
+  @conditions.all(condition => condition.holds(@kind, value))
+}
+
 // Returns the listed values that meet all of the conditions, or none if there's no list.
 pub fn Variable.choices(self) -> List<Value>? {
   :one_of(listed) =
     try @conditions.first_where(condition => condition is :one_of(_)) else return none
-  listed.keys().filter(value => @conditions.all(condition => condition.holds(@kind, value)))
+  listed.keys().filter(value => @allows(value))
+}
+
+// Returns whether the conditions rule out each listed value, or have bounds that leave no value.
+pub fn Variable.is_contradictory(self) -> Bool {
+  if @choices() is some(choices) { return choices.is_empty() }
+  for lower in @conditions {
+    :compare(:greater | :at_least, low) = lower else continue
+    for upper in @conditions {
+      :compare(:less | :at_most, high) = upper else continue
+      if not @kind.is_less(low, high) and not @allows(low) { return true }
+    }
+  }
+
+  false
 }
 
 pub fn Relation.column_text(self, column: Size) -> Text {
@@ -117,7 +135,7 @@ fn Query.add_relation(edit self, alias: Str, source: Source) {
 
 // This leaves the second variable unused.
 fn Query.merge(edit self, kept: Size, dropped: Size) {
-  @variables[kept].is_joined = true
+  @variables[kept].needs_value = true
   for edit relation in @relations {
     relation.variables = relation.variables.map(id => if id == dropped { kept } else { id })
   }
@@ -136,6 +154,8 @@ fn Query.add_clause(edit self, clause: Clause) {
     :with_column(first, comparison, second) => {
       (left, right) = @find_pair(first, second)
       @links.push(Link { left, comparison, right })
+      @variables[left].needs_value = true
+      @variables[right].needs_value = true
     }
     :with_constant(name, :equal, constant) => @add_choices(name, [constant])
     :with_constant(name, comparison, constant) => {

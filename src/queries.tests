@@ -9,7 +9,7 @@ test "columns that are equated through a third share a variable, and its conditi
   id = query.relations[0].variables[3]
   expect query.relations[1].variables[1] == id and query.relations[2].variables[0] == id
   expect query.variables[id]
-    == Variable { kind: :text, conditions: [:compare(:greater, "b")], is_joined: true }
+    == Variable { kind: :text, conditions: [:compare(:greater, "b")], needs_value: true }
   expect query.links == [Link { left: 9, comparison: :less, right: 7 }]
   expect query.outputs == [Output { title: "risk", place: Place { relation: 2, column: 1 } }]
 }

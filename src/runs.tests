@@ -123,6 +123,11 @@ fn random_world(edit rng: Rng) -> World {
     left = world.random_spot(edit rng)
     symbol = ["=", "=", "!=", "<", "<=", ">", ">="][rng.below(7)]
     world.clauses.push(world.random_clause(edit rng, left, symbol))
+    if rng.below(5) > 0 { continue }
+
+    // A second clause on the same column may make a range, or contradict the first.
+    other = ["!=", "<", "<=", ">", ">="][rng.below(5)]
+    world.clauses.push(world.random_clause(edit rng, left, other))
   }
 
   rng.shuffle(edit world.clauses)
@@ -187,29 +192,42 @@ fn World.fill(self, store: Store, edit rng: Rng) {
   }
 }
 
-// A column is known if its source has been called, or a chain of = leads to one that has, or to
-// constants.
-fn World.is_known(self, spot: Spot, called: [Int], seen: [Spot]) -> Bool {
-  if called.has(spot.mention) { return true }
-  if seen.has(spot) { return false }
-  @clauses.any(
-    clause => clause.symbol == "=" and match clause.right {
-      :constants(_) => clause.left == spot
-      :spot(right) => (clause.left == spot and @is_known(right, called, seen + [spot]))
-        or (right == spot and @is_known(clause.left, called, seen + [spot]))
+// Returns the column, and those that a chain of = leads to.
+fn World.group(self, spot: Spot) -> List<Spot> {
+  var group: List<Spot> = [spot]
+  for _ in @clauses {
+    for clause in @clauses {
+      :spot(right) = clause.right else continue
+      if clause.symbol == "=" and (group.has(clause.left) or group.has(right)) {
+        group.push_unique(clause.left)
+        group.push_unique(right)
+      }
     }
-  )
+  }
+
+  group
+}
+
+// A column is known if one in its group has been returned, or is given constants by = or `in`.
+fn World.is_known(self, spot: Spot, called: [Int]) -> Bool {
+  group = @group(spot)
+  group.any(member => called.has(member.mention)) or @clauses.any(clause => {
+    clause.symbol == "=" and clause.right is :constants(_) and group.has(clause.left)
+  })
+}
+
+fn World.usable_lookup(self, mention: Int, called: [Int]) -> Int? {
+  @sources[@mentions[mention]].lookups.find_where(lookup => {
+    lookup.all(column => @is_known(Spot { mention, column }, called))
+  })
 }
 
 // Tries every ordering that starts with `called`.
 fn World.has_order(self, called: [Int]) -> Bool {
   if called.size == @mentions.size { return true }
-  for mention, source in @mentions {
-    is_ready = @sources[source].lookups.any(lookup => {
-      lookup.all(column => @is_known(Spot { mention, column }, called, []))
-    })
-
-    if is_ready and not called.has(mention) and @has_order(called + [mention]) { return true }
+  for mention in 0..@mentions.size {
+    if called.has(mention) or @usable_lookup(mention, called) is none { continue }
+    if @has_order(called + [mention]) { return true }
   }
 
   false
@@ -287,27 +305,129 @@ fn answered(store: Store, text: Str) -> (List<List<Text>>, History) {
   (rows, run.close())
 }
 
-fn World.check_calls(self, history: History) {
-  var asked = Set<Text>(), total = 0
-  for reply in history.replies.all {
-    model = @sources[reply.source[1..].to_int() else panic("the sources are numbered")]
-    expect 1 <= reply.answers.size <= model.batch
-    total += model.charge
-    for answer in reply.answers {
-      expect answer.key.size == model.lookups[reply.lookup].size
-      question = "{reply.source} {reply.lookup} {answer.key}"
-      expect not asked.has(question)
-      for at, column in model.lookups[reply.lookup] {
-        // Each number has one spelling, or it could be asked for again by another.
-        expect not is_number(column)
-          or @palette.numbers.any(number => plain_number(number).text == answer.key[at])
-      }
+// Returns whether the cell meets the constants of each column in the group.
+fn World.allows(self, group: [Spot], cell: Cell) -> Bool {
+  @clauses.all(clause => {
+    :constants(constants) = clause.right else return true
+    not group.has(clause.left)
+      or constants.any(constant => compares(clause.left.column, cell, clause.symbol, constant))
+  })
+}
 
-      asked.add(question)
+// Returns the palette's values for the column, as a key spells them.
+fn Palette.values(self, column: Int) -> List<Cell> {
+  if is_number(column) { return @numbers.map(number => plain_number(number)) }
+  @texts.map(text => Cell { text })
+}
+
+// Returns whether some column's constants allow no value at all. This tries each value of the
+// palette, one that's just above each, and one that's below them all.
+fn World.is_contradictory(self) -> Bool {
+  @clauses.any(clause => {
+    listed = @palette.values(clause.left.column)
+    step = Int(is_number(clause.left.column))
+    above = listed.map(cell => Cell { text: "{cell.text} ", thousandths: cell.thousandths + step })
+    lowest = Cell { text: " ", thousandths: -99_999 * step }
+    group = @group(clause.left)
+    not (listed + above + [lowest]).any(cell => @allows(group, cell))
+  })
+}
+
+// Returns the combinations of the called mentions' rows that no clause rules out yet, where a
+// column stands for all of its group. Each has the position of a row for every mention.
+fn World.rows_left(self, called: [Int]) -> List<List<Int>> {
+  var left: List<List<Int>> = if @is_contradictory() {
+    []
+  } else {
+    [List.filled(@mentions.size, 0)]
+  }
+
+  for mention in called {
+    count = @sources[@mentions[mention]].rows.size
+    left = left.flat_map(chosen => List.filled_by(count, row => {
+      var longer = copy chosen
+      longer[mention] = row
+      longer
+    }))
+  }
+
+  for clause in @clauses {
+    column = clause.left.column
+    firsts = @group(clause.left).filter(spot => called.has(spot.mention))
+    match clause.right {
+      :constants(constants) => left.retain(chosen => firsts.all(first => {
+        constants.any(cell => compares(column, @cell(chosen, first), clause.symbol, cell))
+      }))
+      :spot(right) => {
+        seconds = @group(right).filter(spot => called.has(spot.mention))
+        named = firsts + seconds
+        left.retain(chosen => named.all(spot => not @cell(chosen, spot).text.is_empty()))
+        left.retain(chosen => firsts.all(first => seconds.all(second => {
+          compares(column, @cell(chosen, first), clause.symbol, @cell(chosen, second))
+        })))
+      }
     }
   }
 
-  expect bills.bill(history.start.sources(), history.replies.all).total == total
+  left
+}
+
+// Tries every key that the palette can make. One is needed if its values are allowed by the
+// constants, and agree with each other and with some combination of rows that's left.
+fn World.needed_keys(self, mention: Int, lookup: [Int], called: [Int]) -> List<List<Text>> {
+  groups = lookup.map(column => @group(Spot { mention, column }))
+  var keys: List<List<Cell>> = [[]]
+  for at, column in lookup {
+    allowed = @palette.values(column).filter(cell => @allows(groups[at], cell))
+    keys = keys.flat_map(key => allowed.map(cell => key + [cell]))
+    for other in 0..at {
+      if groups[other].has(Spot { mention, column }) { keys.retain(key => key[at] == key[other]) }
+    }
+  }
+
+  left = @rows_left(called)
+  keys.retain(key => left.any(chosen => {
+    for at, column in lookup {
+      for spot in groups[at] {
+        if not called.has(spot.mention) { continue }
+        if not compares(column, key[at], "=", @cell(chosen, spot)) { return false }
+      }
+    }
+
+    true
+  }))
+
+  keys.map(key => key.map(cell => cell.text))
+}
+
+// Each turn has to ask for just the keys that it needs and that no earlier turn asked for, in the
+// fewest calls. The model takes the order of the turns from the program.
+fn World.check_calls(self, history: History) {
+  (order, replies) = (history.start.order.map(mention => Int(mention)), history.replies.all)
+  expect order.sorted() == List.filled_by(@mentions.size, mention => Int(mention))
+  var asked = Set<(Int, Int, List<Text>)>(), calls = 0, total = 0
+  for turn, mention in order {
+    source = @mentions[mention]
+    model = @sources[source]
+    lookup = @usable_lookup(mention, order[..turn]) else panic("the order doesn't work")
+    wanted = @needed_keys(mention, model.lookups[lookup], order[..turn])
+      .filter(key => not asked.has((source, lookup, key)))
+
+    var sent = List<List<Text>>()
+    for reply in replies[calls..].first_items(wanted.size.ceil_div(model.batch)) {
+      expect reply.source == "s{source}" and reply.lookup == lookup
+      expect 1 <= reply.answers.size <= model.batch
+      sent += reply.answers.map(answer => answer.key.map(value => "{value}"))
+      calls += 1
+      total += model.charge
+    }
+
+    expect sent.sorted() == wanted.sorted()
+    for key in sent { asked.add((source, lookup, key)) }
+  }
+
+  expect calls == replies.size
+  expect bills.bill(history.start.sources(), replies).total == total
 }
 
 // Returns how many rows the query had, or none if it was unanswerable.
