@@ -2,14 +2,62 @@
 //
 // A record is the byte 1E, a checksum of the rest, the record's number and a line of JSON. JSON
 // can't hold that byte or a line break, so the records after a damaged one can still be found.
+part proofs/records
+
+import codec
 import crc
 
 const mark: u8 = 0x1e
 
-fn checksum(body: [u8]) -> Text { crc.crc32c(0, body).hex(8) }
+pub spec fn framed(number: Int, payload: [u8]) -> [u8] {
+  body = signed_decimal(number) + [' '] + payload
+  [mark] + checksum_of(body) + [' '] + body + ['\n']
+}
+
+spec fn checksum_of(body: [u8]) -> [u8] {
+  opaque
+
+  claim result.size == 8 and not result.has(' ') and not result.has('\n') by {
+    codec.hex_digits_match_bytes(big_endian_bytes(crc.crc32c_of(0, body), 4))
+  }
+
+  codec.hex_of(big_endian_bytes(crc.crc32c_of(0, body), 4))
+}
+
+// What a file holds once these payloads have been written to it in turn.
+pub spec fn file_of(payloads: [[u8]]) -> [u8] {
+  last = payloads.last() else return []
+  file_of(payloads[..payloads.size - 1]) + framed(payloads.size - 1, last)
+}
+
+pub spec fn are_lines(payloads: [[u8]]) -> Bool {
+  every payload in payloads { not payload.has('\n') }
+}
+
+spec fn starts_with_record(rest: [u8]) -> Bool {
+  any number: Size, payload: List<u8> {
+    rest.starts_with(framed(number, payload)) and not payload.has('\n')
+  }
+}
+
+pub spec fn starts_with_records(contents: [u8], payloads: [[u8]]) -> Bool {
+  are_lines(payloads) and contents.starts_with(file_of(payloads))
+}
+
+// The file has these records, and after them at most a line that was never finished.
+pub spec fn has_just(contents: [u8], payloads: [[u8]]) -> Bool {
+  starts_with_records(contents, payloads) and not contents[file_of(payloads).size..].has('\n')
+}
+
+fn checksum(body: [u8]) -> Text {
+  claim result.bytes == checksum_of(body)
+
+  codec.hex(crc.crc32c(0, body).be_bytes())
+}
 
 pub fn frame(number: Size, payload: Str) -> Text {
   require not payload.has('\n') and not payload.has(mark)
+  claim result.bytes == framed(number, payload)
 
   body = "{number} {payload}"
   "{Char(mark)}{checksum(body)} {body}\n"
@@ -19,11 +67,24 @@ type Record { number: Int, payload: [u8], size: Size }
 
 // Reads the record at the start of `rest`, if that's whole.
 fn read_record(rest: [u8]) -> Record? {
+  claim if result is some(record) {
+    rest.starts_with(framed(record.number, record.payload))
+      and record.size == framed(record.number, record.payload).size
+      and not record.payload.has('\n')
+  }
+
+  claim every number: Size, payload: List<u8> {
+    if rest.starts_with(framed(number, payload)) and not payload.has('\n') {
+      result is some(record) and record.number == number and record.payload == payload
+    }
+  }
+
   line = rest[..try rest.find('\n')]
   (sum, some(body)) = (try line.strip_prefix([mark])).cut(' ') else return none
-  (number, some(payload)) = body.cut(' ') else return none
-  if sum != checksum(body).bytes { return none }
-  Record { number: try number.to_int(), payload, size: line.size + 1 }
+  (digits, some(payload)) = body.cut(' ') else return none
+  number = try digits.to_int()
+  if sum != checksum(body).bytes or digits != "{number}".bytes { return none }
+  Record { number, payload, size: line.size + 1 }
 }
 
 // `end` is where the last whole record ends.
@@ -32,10 +93,50 @@ pub data Scanned { payloads: List<[u8]>, end: Size }
 // Returns none if the journal is damaged. Each record is synced before the next is written, so a
 // crash can only tear the last. Dropping any other would have its reply requested again.
 pub fn scan(contents: [u8]) -> Scanned? {
+  // It makes up no record.
+  claim if result is some(scanned) {
+    scanned.end <= contents.size
+      and contents[..scanned.end] == file_of(scanned.payloads)
+      and are_lines(scanned.payloads)
+  }
+
+  // What it leaves out has no whole record anywhere in it.
+  claim if result is some(scanned) {
+    every at in scanned.end..contents.size { not starts_with_record(contents[at..]) }
+  }
+
+  // Whatever follows the records that were written, it loses none of them.
+  claim every written: List<List<u8>> {
+    if starts_with_records(contents, written) and result is some(scanned) {
+      written.size <= scanned.payloads.size and scanned.payloads[..written.size] == written
+    }
+  }
+
+  // If that's only part of a record, it gives back just those, and reports no damage.
+  claim every written: List<List<u8>> {
+    if has_just(contents, written) { result is some(scanned) and scanned.payloads == written }
+  }
+
   var payloads = List<[u8]>(), end: Size = 0
   while read_record(contents[end..]) is some(record) and record.number == payloads.size {
+    invariant end <= contents.size and contents[..end] == file_of(payloads) and are_lines(payloads)
+
     payloads.push(record.payload)
     end += record.size
+  }
+
+  prove every written: List<List<u8>> {
+    if starts_with_records(contents, written) {
+      written.size <= payloads.size and payloads[..written.size] == written
+    }
+  } by {
+    none_is_missed(contents, payloads, written)
+  }
+
+  prove every written: List<List<u8>> {
+    if has_just(contents, written) { payloads == written }
+  } by {
+    none_is_added(contents, payloads, written)
   }
 
   for at in end..contents.size {
@@ -43,4 +144,10 @@ pub fn scan(contents: [u8]) -> Scanned? {
   }
 
   Scanned { payloads, end }
+}
+
+// So a write that's cut short at any byte leaves the file with just its earlier records.
+pub proof fn cut_short(written: [[u8]], next: [u8], size: Int) {
+  require are_lines(written + [next]), 0 <= size < framed(written.size, next).size
+  claim has_just(file_of(written) + framed(written.size, next)[..size], written)
 }

@@ -6,6 +6,10 @@ fn payloads(contents: [u8]) -> Text? {
   (try scan(contents)).payloads.map(payload => payload.utf8_lossy()).join(" ")
 }
 
+test "a record is framed as earlier releases framed it" {
+  expect second == "\u{1e}70ac2a35 1 \{\"two\": 2}\n"
+}
+
 test "whole records are read back" {
   expect payloads("") == ""
   expect payloads(first + second + third) == `"one" {"two": 2} "three"`
