@@ -7,6 +7,7 @@ import ./sources { Filter, Key, Request }
 import ./tables { Table }
 
 fn call_and_record(edit journal: Journal, table: Table, request: Request, is_traced: Bool) {
+  proved require journal.is_saved()
   proved require table.source.accepts(request)
   proved require every key in request.keys { request.keys.count_of(key) == 1 }
   proved require every key in request.keys {
@@ -19,7 +20,7 @@ fn call_and_record(edit journal: Journal, table: Table, request: Request, is_tra
     callee.source == table.source and sent.lookup == request.lookup and sent.keys == request.keys
   }
 
-  claim if succeeds { Journal.record returned _ }
+  claim if succeeds { Journal.record returned _ and journal.is_saved() }
   claim if succeeds {
     every key: Key {
       is_answered(journal.history.replies.all, table.source.name, request.lookup, key)
@@ -45,8 +46,10 @@ pub fn fetch(
   filters: [Filter],
   is_traced: Bool,
 ) {
+  proved require journal.is_saved()
   proved require table.source.lookups.get(lookup) is some(inputs)
     and every key in keys { key.size == inputs.size }
+  claim if succeeds { journal.is_saved() }
   claim if succeeds {
     every key in keys {
       is_answered(journal.history.replies.all, table.source.name, lookup, key)
@@ -55,6 +58,7 @@ pub fn fetch(
 
   var batch = Set<Key>()
   for at, key in keys {
+    invariant journal.is_saved()
     invariant batch.size < table.source.batch_size
     invariant every waiting in batch {
       waiting.size == table.source.lookups[lookup].size

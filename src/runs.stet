@@ -61,6 +61,8 @@ pub type Run { pub readonly journal: Journal, open_tables: List<Table> }
 
 // `text` may be left out for a query that has already started.
 pub fn open(store: Store, name: Name, text: Text?) -> Run {
+  claim if succeeds { result.journal.is_saved() }
+
   // A query that can't start leaves nothing behind.
   if not store.has_journal(name) { _ = plan(store, text else fail no_query(name)) }
 
@@ -95,12 +97,16 @@ fn journaled_rows(journal: Journal, source: Name, lookup: Size, keys: [Key]) -> 
 
 // Makes the calls that the query still needs, and returns its answer.
 pub fn Run.answer(edit self, query: Query, is_traced: Bool) -> Join {
+  proved require @journal.is_saved()
+  claim if succeeds { @journal.is_saved() and @journal.history.is_finished }
   claim if old @journal.history.is_finished { Table.call never called }
 
   is_finished = @journal.history.is_finished
   order = @journal.history.start.order
   var join = Join(query)
   for turn, at in order {
+    invariant @journal.is_saved()
+
     step = plans.step(query, order[..turn], at)
     source = query.relations[at].source
     keys = join.keys(step)
