@@ -7,8 +7,13 @@ pub data Line { source: Name, calls: Size, keys: Int, rows: Int, amount: i128 }
 
 pub data Bill { lines: List<Line>, total: i128 }
 
+// Returns the source that gave the reply.
+spec fn source_of(reply: Reply, sources: [Source]) -> Source? {
+  sources.first_where(source => source.name == reply.source)
+}
+
 spec fn price_of(reply: Reply, sources: [Source]) -> Int {
-  sources.sum(source => if source.name == reply.source { source.charge.units } else { 0 })
+  if source_of(reply, sources) is some(source) { source.charge.units } else { 0 }
 }
 
 fn line_for(source: Source, replies: [Reply]) -> Line {
@@ -28,7 +33,17 @@ fn line_for(source: Source, replies: [Reply]) -> Line {
 }
 
 pub fn bill(sources: [Source], replies: [Reply]) -> Bill {
+  // No reply can be charged for twice, or not at all.
+  proved require sources.all_distinct(source => source.name)
+  proved require every reply in replies { source_of(reply, sources) is not none }
+
   claim result.lines.size == sources.size
+  claim every at, source in sources {
+    result.lines[at].source == source.name
+      and result.lines[at].calls == replies.count(reply => reply.source == source.name)
+      and result.lines[at].amount == result.lines[at].calls * source.charge.units
+  }
+
   claim every at, source in sources { result.lines[at] == line_for(source, replies) }
 
   // Each reply is paid for once, at its source's charge, and nothing else is.
@@ -48,7 +63,7 @@ pub fn bill(sources: [Source], replies: [Reply]) -> Bill {
 }
 
 proof fn one_more_source(sources: [Source], at: Int, replies: [Reply]) {
-  require 0 <= at < sources.size
+  require 0 <= at < sources.size, sources.all_distinct(source => source.name)
   claim replies.sum(reply => price_of(reply, sources[..at + 1]))
     == replies.sum(reply => price_of(reply, sources[..at]))
       + replies.count(reply => reply.source == sources[at].name) * sources[at].charge.units

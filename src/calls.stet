@@ -8,11 +8,16 @@ import ./tables { Table }
 
 fn call_and_record(edit journal: Journal, table: Table, request: Request, is_traced: Bool) {
   proved require journal.is_saved()
+
+  // The bill will have this call at the charge that its source has now.
+  proved require journal.history.start.has_source(table.source)
   proved require table.source.accepts(request)
   proved require every key in request.keys { request.keys.count_of(key) == 1 }
   proved require every key in request.keys {
     not is_answered(journal.history.replies.all, table.source.name, request.lookup, key)
   }
+
+  claim journal.history.start == old journal.history.start
 
   // It makes just that call, and only returns once the reply is in the journal.
   claim Table.call.calls.size <= 1
@@ -46,9 +51,10 @@ pub fn fetch(
   filters: [Filter],
   is_traced: Bool,
 ) {
-  proved require journal.is_saved()
+  proved require journal.is_saved() and journal.history.start.has_source(table.source)
   proved require table.source.lookups.get(lookup) is some(inputs)
     and every key in keys { key.size == inputs.size }
+  claim journal.history.start == old journal.history.start
   claim if succeeds { journal.is_saved() }
   claim if succeeds {
     every key in keys {

@@ -1,5 +1,5 @@
 import system { FakeDisk }
-import ./journals { Start }
+import ./journals { Edition, Start }
 import ./sources { Terms }
 import ./values
 
@@ -10,7 +10,7 @@ fn calls_after(towns: [values.Value], batch_size: sources.BatchSize) -> List<Tex
   terms = Terms { lookups: [["town"]], batch_size }
   (source, rows) = sources.read_csv("towns", "town,postal\na,1\nb,2\n", terms)
   io.save("towns", tables.encode(source, rows))
-  var journal = journals.open("journal", () => Start { query: "", editions: [], order: [] })
+  var journal = journals.open("journal", () => Start("", [Edition { source, edition: "1" }], []))
   fetch(edit journal, tables.open("towns"), 0, towns.map(town => Key.filled(1, town)), [], false)
   journal.history.replies.all.map(reply => reply.answers.map(answer => answer.key[0]).join(""))
 }

@@ -4,19 +4,48 @@ import json { Json }
 import ./problems { Problem }
 import ./records
 import ./replies { Replies, Reply }
-import ./sources { Source }
+import ./sources { Name, Source }
 
 pub data Edition { source: Source, edition: Text }
 
 // The order is saved so that a later release, which might choose another, asks for nothing new.
-pub data Start { query: Text, editions: List<Edition>, order: List<Size> }
+pub type Start {
+  pub readonly query: Text,
+  pub readonly editions: List<Edition>,
+  pub readonly order: List<Size>,
+}
+  // allow(slow-guard): a query has few sources
+  claim every at in 0..@editions.size {
+    every other in 0..at { @editions[other].source.name != @editions[at].source.name }
+  }
+
+Start is Json
+
+pub fn Start.new(take query: Text, take editions: List<Edition>, take order: List<Size>) -> Start {
+  proved require editions.all_distinct(edition => edition.source.name)
+
+  Start { query, editions, order }
+}
 
 pub fn Start.sources(self) -> List<Source> { @editions.map(edition => edition.source) }
+
+pub spec fn Start.has_source(self, source: Source) -> Bool {
+  any edition in @editions { edition.source == source }
+}
+
+pub fn Start.lists(self, name: Name) -> Bool {
+  @editions.any(edition => edition.source.name == name)
+}
 
 type Entry = start(Start) | reply(Reply) | finish
 Entry is Json { is_saved = true }
 
-pub data History { start: Start, replies: Replies, is_finished: Bool }
+pub type History {
+  pub readonly start: Start,
+  pub readonly replies: Replies,
+  pub readonly is_finished: Bool,
+}
+  claim every reply in @replies.all { @start.lists(reply.source) }
 
 spec fn means(payload: [u8], entry: Entry) -> Bool {
   is_utf8(json.unmarked(payload)) and json.means_as_saved(json.unmarked(payload), entry)
@@ -74,9 +103,9 @@ fn replay(payloads: [[u8]]) -> History? {
 
     if history.is_finished { return none }
     match try decode(payloads[at]) {
-      :start(_) => return none
-      :reply(reply) => history.replies.add(reply)
+      :reply(reply) if history.start.lists(reply.source) => history.replies.add(reply)
       :finish => history.is_finished = true
+      :start(_) | :reply(_) => return none
     }
   }
 
@@ -199,7 +228,8 @@ pub fn Journal.name(self) -> Str { @file.log.file.name }
 // When this returns, the reply will outlast a kill or a power cut.
 pub fn Journal.record(edit self, take reply: Reply) {
   require not @history.is_finished
-  proved require @is_saved()
+  proved require @is_saved() and @history.start.lists(reply.source)
+  claim @history.start == old @history.start
   claim if succeeds { @is_saved() }
   claim if succeeds {
     @history.replies.all == old @history.replies.all + [old reply]

@@ -51,7 +51,19 @@ test "a torn record is cut off before the next is added" {
 test "records that make no sense are refused, and left as they are" {
   start = json.encode(Entry.start(start_of("first")))
   finish = json.encode(Entry.finish)
-  cases: List<List<Text>> = [[finish], [start, start], [start, finish, finish], [start, "[]"]]
+  stranger = json.encode(Entry.reply(Reply { ..reply_for("Alton"), source: "rates" }))
+  editions = start_of("first").editions
+  other = Edition { source: Source { ..editions[0].source, name: "other" }, edition: "2" }
+  two_sources = json.encode(Entry.start(Start("first", editions + [other], [0])))
+  cases: List<List<Text>> = [
+    [finish],
+    [start, start],
+    [start, finish, finish],
+    [start, "[]"],
+    [start, stranger],
+    [two_sources.replace("other", "towns")],
+  ]
+
   for payloads in cases {
     contents = List.filled_by(payloads.size, at => records.frame(at, payloads[at])).join("")
     io.save("journal", contents)

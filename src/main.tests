@@ -1,8 +1,8 @@
 // These tests run the real main on a simulated machine.
 import tasks
 import server/scenarios {
-  CommandResult, check_all_or_nothing, check_concurrent, power_loss, read_file, run_command,
-  start_command, write_file,
+  CommandResult, check_all_or_nothing, check_concurrent, power_loss, read_file, read_file_bytes,
+  run_command, start_command, write_file,
 }
 
 const clients_csv = """
@@ -262,6 +262,7 @@ test "two mentions of a source share its replies" with scenarios {
     result = run_command("s run q - --trace", input: query)
     expect result.stdout == "name,other\nCy,Di\n"
     expect calls_in(result) == ["calling clients by broker: ('b1')"]
+    expect run_command("s bill q").stdout.count("clients") == 1
   })
 }
 
@@ -320,6 +321,14 @@ test "an unfinished query goes on only while its sources are as they were" with 
     expect_silent("{add_rates} --replace")
     result = run_quotes()
     expect result.stdout == quote_rows and calls_in(result) == quote_calls[1..]
+  })
+}
+
+test "a source's file isn't used under another's name" with scenarios {
+  with_sources(() => {
+    towns = read_file_bytes("s/sources/towns.table") else panic("it was added")
+    write_file("s/sources/rates.table", towns)
+    expect run_quotes() == refusal(3, "s/sources/rates.table holds the source \"towns\"")
   })
 }
 

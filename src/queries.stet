@@ -167,6 +167,10 @@ fn Query.add_clause(edit self, clause: Clause) {
 }
 
 pub fn resolve(statement: Statement, known: [Source]) -> Query {
+  claim if succeeds {
+    every relation in result.relations { known.has(relation.source) }
+  }
+
   var query = Query { relations: [], variables: [], links: [], outputs: [] }
   for from in statement.from {
     source = known.first_where(source => source.name == from.source)

@@ -33,10 +33,14 @@ pub fn plan(store: Store, text: Str) -> Planned {
   found = store.open_tables(statement)
   order = workable_order(queries.resolve(statement, found.map(table => table.source)))
   editions = found.map(table => Edition { source: table.source, edition: table.edition })
-  Planned { start: Start { query: text, editions, order }, open_tables: found }
+  Planned { start: Start(text, editions, order), open_tables: found }
 }
 
 pub fn query_of(start: Start) -> Query {
+  claim if succeeds {
+    every relation in result.relations { start.has_source(relation.source) }
+  }
+
   queries.resolve(syntax.parse(start.query), start.sources())
 }
 
@@ -98,6 +102,10 @@ fn journaled_rows(journal: Journal, source: Name, lookup: Size, keys: [Key]) -> 
 // Makes the calls that the query still needs, and returns its answer.
 pub fn Run.answer(edit self, query: Query, is_traced: Bool) -> Join {
   proved require @journal.is_saved()
+  proved require every relation in query.relations {
+    @journal.history.start.has_source(relation.source)
+  }
+
   claim if succeeds { @journal.is_saved() and @journal.history.is_finished }
   claim if old @journal.history.is_finished { Table.call never called }
 

@@ -29,6 +29,8 @@ fn names_in(folder: Path, ending: Str) -> List<Name> {
 pub fn Store.source_names(self) -> List<Name> { names_in("{@folder}/sources", ".table") }
 
 pub fn Store.find_table(self, name: Name) -> Table? {
+  claim if succeeds and result is some(table) { table.source.name == name }
+
   path = @table_path(name)
   table = tables.open(path) catch io.Error { reason: :missing, .. } { return none }
   if table.source.name != name {
@@ -40,8 +42,13 @@ pub fn Store.find_table(self, name: Name) -> Table? {
 
 // Opens each source that the query mentions, once.
 pub fn Store.open_tables(self, statement: Statement) -> List<Table> {
+  claim if succeeds { result.all_distinct(table => table.source.name) }
+
+  names = Set.of(statement.from.map(from => from.source)).keys()
   var found = List<Table>()
-  for text in Set.of(statement.from.map(from => from.source)) {
+  for at, text in names {
+    invariant found.size == at and every done in 0..at { found[done].source.name == names[done] }
+
     name = Name.of(text) else fail no_source(text)
     found.push(@find_table(name) else fail no_source(name))
   }
