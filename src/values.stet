@@ -1,5 +1,6 @@
 // Cells, and the conditions that can be put on them. A cell is kept as it was written, and its
 // column's kind says how it compares. A blank cell has no value, so it meets no condition.
+import ./numbers
 
 pub type Row = List<Text>
 
@@ -19,71 +20,85 @@ pub table Comparison | symbol: Str {
 
 pub type Condition = compare(Comparison, Value) | one_of(Set<Value>)
 
-// A decimal of any size, with no zeros in front of `whole` or at the end of `fraction`.
-type Number { is_negative: Bool, whole: Str, fraction: Str }
+// What a cell holds. Two cells are equal if these are.
+pub spec fn value_of(kind: Kind, cell: [u8]) -> [u8] {
+  claim result.is_empty() == cell.is_empty()
 
-fn is_digits(text: Str) -> Bool {
-  not text.is_empty() and text.bytes.all(byte => byte.is_digit())
+  if kind is :number and numbers.is_number(cell) { numbers.shortest(cell) } else { cell }
 }
 
-fn read_number(cell: Str) -> Number? {
-  (digits, places) = cell.trim_prefix("-").cut('.')
-  if not is_digits(digits) { return none }
-  if places is some(given) and not is_digits(given) { return none }
-
-  var whole = digits, fraction = places else ""
-  while whole.strip_prefix("0") is some(rest) { whole = rest }
-  while fraction.strip_suffix("0") is some(rest) { fraction = rest }
-  is_zero = whole.is_empty() and fraction.is_empty()
-  Number { is_negative: cell.starts_with("-") and not is_zero, whole, fraction }
+pub spec fn precedes(kind: Kind, left: [u8], right: [u8]) -> Bool {
+  match kind {
+    :text => left.less(right)
+    :number =>
+      numbers.is_number(left) and numbers.is_number(right) and numbers.is_smaller(left, right)
+  }
 }
 
-fn checked_number(cell: Str) -> Number {
-  read_number(cell) else panic("a number is checked when its table or its query is read")
+pub spec fn compares(kind: Kind, left: [u8], comparison: Comparison, right: [u8]) -> Bool {
+  is_equal = value_of(kind, left) == value_of(kind, right)
+  not left.is_empty() and not right.is_empty() and match comparison {
+    :equal => is_equal
+    :not_equal => not is_equal
+    :less => precedes(kind, left, right)
+    :at_most => precedes(kind, left, right) or is_equal
+    :greater => precedes(kind, right, left)
+    :at_least => precedes(kind, right, left) or is_equal
+  }
 }
 
-fn Number.is_nearer_zero(self, other: Number) -> Bool {
-  (@whole.size, @whole, @fraction) < (other.whole.size, other.whole, other.fraction)
-}
-
-fn Number.is_less(self, other: Number) -> Bool {
-  if @is_negative != other.is_negative { return @is_negative }
-  if @is_negative { other.is_nearer_zero(self) } else { @is_nearer_zero(other) }
+pub spec fn meets(kind: Kind, cell: [u8], condition: Condition) -> Bool {
+  match condition {
+    :compare(comparison, value) => compares(kind, cell, comparison, value)
+    :one_of(choices) => any choice in choices { choice.bytes == value_of(kind, cell) }
+  }
 }
 
 pub fn Kind.allows(self, cell: Str) -> Bool {
+  claim result == (self is :text or cell.is_empty() or numbers.is_number(cell))
+
   match self {
     :text => true
-    :number => cell.is_empty() or read_number(cell) is not none
+    :number => cell.is_empty() or numbers.is_valid(cell)
   }
 }
 
 // 1.50 and 1.5 have the same value, and so they're the same request.
 pub fn Kind.value(self, cell: Str) -> Value? {
+  claim (result is none) == cell.is_empty()
+  claim if result is some(value) { value.bytes == value_of(self, cell) }
+
   if cell.is_empty() { return none }
   match self {
     :text => cell
-    :number => {
-      number = checked_number(cell)
-      sign = if number.is_negative { "-" } else { "" }
-      whole = if number.whole.is_empty() { "0" } else { number.whole }
-      point = if number.fraction.is_empty() { "" } else { "." }
-      "{sign}{whole}{point}{number.fraction}"
-    }
+    :number => numbers.shorten(cell)
   }
 }
 
 // A blank cell comes before all others.
 pub fn Kind.is_less(self, left: Str, right: Str) -> Bool {
+  claim result
+    == if left.is_empty() or right.is_empty() {
+      not right.is_empty()
+    } else {
+      precedes(self, left, right)
+    }
+
   if left.is_empty() or right.is_empty() { return not right.is_empty() }
   match self {
     :text => left < right
-    :number => checked_number(left).is_less(checked_number(right))
+    :number => numbers.is_less(left, right)
   }
 }
 
 pub fn Comparison.holds(self, kind: Kind, left: Str, right: Str) -> Bool {
+  claim result == compares(kind, left, self, right)
+
   if left.is_empty() or right.is_empty() { return false }
+  proof if kind is :number and numbers.is_number(left) and numbers.is_number(right) {
+    numbers.one_spelling(left, right)
+  }
+
   match self {
     :equal => not kind.is_less(left, right) and not kind.is_less(right, left)
     :not_equal => kind.is_less(left, right) or kind.is_less(right, left)
@@ -105,8 +120,41 @@ pub table mirrored(comparison: Comparison) -> Comparison {
 }
 
 pub fn Condition.holds(self, kind: Kind, cell: Str) -> Bool {
+  claim result == meets(kind, cell, self)
+
   match self {
     :compare(comparison, value) => comparison.holds(kind, cell, value)
     :one_of(choices) => kind.value(cell) is some(value) and choices.has(value)
+  }
+}
+
+pub proof fn mirroring_keeps_the_meaning(
+  kind: Kind,
+  left: [u8],
+  comparison: Comparison,
+  right: [u8],
+) {
+  claim compares(kind, right, mirrored(comparison), left) == compares(kind, left, comparison, right)
+}
+
+// So equal cells meet the same conditions.
+pub proof fn only_values_are_compared(kind: Kind, left: [u8], comparison: Comparison, right: [u8]) {
+  claim compares(kind, value_of(kind, left), comparison, value_of(kind, right))
+    == compares(kind, left, comparison, right)
+  claim value_of(kind, value_of(kind, left)) == value_of(kind, left)
+
+  if numbers.is_number(left) {
+    numbers.shortest_is_equal(left)
+    numbers.spelling_is_ignored(left, left)
+  }
+
+  if numbers.is_number(right) {
+    numbers.shortest_is_equal(right)
+    numbers.spelling_is_ignored(right, right)
+  }
+
+  if numbers.is_number(left) and numbers.is_number(right) {
+    numbers.spelling_is_ignored(left, right)
+    numbers.spelling_is_ignored(right, left)
   }
 }
