@@ -1,6 +1,7 @@
 // The combinations of rows that still meet the query, among the sources that have been called.
 import ./plans { Input, Step }
-import ./queries { Place, Query }
+import ./queries { Query }
+import ./scopes { Place }
 import ./sources { Key }
 import ./values { Kind, Row }
 

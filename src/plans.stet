@@ -1,6 +1,7 @@
 // Works out what each source is asked, and what's done with its rows, for one order of calls.
 import ./ordering
-import ./queries { Place, Query }
+import ./queries { Query }
+import ./scopes { Place }
 import ./sources { Filter }
 import ./values { Comparison, Value }
 

@@ -1,15 +1,13 @@
 // A query with its names looked up. Columns that it equates, even indirectly, share one variable,
 // so whatever supplies or limits one of them does the same for the rest.
-import ./problems { Problem }
+import ./scopes { Output, Place, Rule, Scope }
 import ./sources { Source }
-import ./syntax { Clause, ColumnName, Constant, Statement }
+import ./syntax { Statement }
 import ./values { Comparison, Condition, Kind, Value }
 
 // One mention of a source. `variables` has the variable of each of its columns.
 pub data Relation { alias: Text, source: Source, variables: List<Size> }
   where variables.size == source.columns.size
-
-pub data Place { relation: Size, column: Size }
 
 pub data Variable {
   kind: Kind,
@@ -19,8 +17,6 @@ pub data Variable {
 
 // A comparison between two variables, other than =.
 pub data Link { left: Size, comparison: Comparison, right: Size }
-
-pub data Output { title: Text, place: Place }
 
 pub data Query {
   relations: List<Relation>,
@@ -82,48 +78,7 @@ pub fn Query.places(self) -> List<Place> {
   places
 }
 
-fn Query.find(self, wanted: ColumnName) -> Place {
-  found = @places().filter(place => {
-    relation = @relations[place.relation]
-    relation.source.columns[place.column].name == wanted.name
-      and (wanted.alias is none or wanted.alias == relation.alias)
-  })
-
-  if found is [place] { return place }
-  name = if wanted.alias is some(alias) { "{alias}.{wanted.name}" } else { wanted.name }
-  if found.is_empty() {
-    fail Problem.invalid("the query's sources have no column \"{name}\"")
-  }
-
-  fail Problem.invalid("\"{name}\" could be {found.map(place => @place_text(place)).join(" or ")}")
-}
-
-table kind_text(kind: Kind) -> Str {
-  :text   => "text"
-  :number => "a number"
-}
-
-// Returns the column's variable, once it's known to hold this kind of value.
-fn Query.find_of_kind(self, name: ColumnName, kind: Kind) -> Size {
-  place = @find(name)
-  if @kind_at(place) != kind {
-    held = "{@place_text(place)} is {kind_text(@kind_at(place))}"
-    fail Problem.invalid("{held}, so it can't be compared with {kind_text(kind)}")
-  }
-
-  @variable_at(place)
-}
-
-fn Query.find_pair(self, left: ColumnName, right: ColumnName) -> (Size, Size) {
-  place = @find(left)
-  (@variable_at(place), @find_of_kind(right, @kind_at(place)))
-}
-
 fn Query.add_relation(edit self, alias: Str, source: Source) {
-  if @relations.any(relation => relation.alias == alias) {
-    fail Problem.invalid("two of the query's sources are called \"{alias}\", so give one an alias")
-  }
-
   var variables = List<Size>()
   for column in source.columns {
     variables.push(@variables.size)
@@ -141,28 +96,16 @@ fn Query.merge(edit self, kept: Size, dropped: Size) {
   }
 }
 
-fn Query.add_choices(edit self, name: ColumnName, constants: [Constant]) {
-  for kind in Set.of(constants.map(constant => constant.kind)) {
-    id = @find_of_kind(name, kind)
-    @variables[id].conditions.push(:one_of(Set.of(constants.map(constant => constant.value))))
-  }
-}
-
-fn Query.add_clause(edit self, clause: Clause) {
-  match clause {
-    :with_column(_, :equal, _) => {}  // These columns already share a variable.
-    :with_column(first, comparison, second) => {
-      (left, right) = @find_pair(first, second)
+fn Query.add_rule(edit self, rule: Rule) {
+  match rule {
+    :between(_, :equal, _) => {}  // These columns already share a variable.
+    :between(first, comparison, second) => {
+      (left, right) = (@variable_at(first), @variable_at(second))
       @links.push(Link { left, comparison, right })
       @variables[left].needs_value = true
       @variables[right].needs_value = true
     }
-    :with_constant(name, :equal, constant) => @add_choices(name, [constant])
-    :with_constant(name, comparison, constant) => {
-      id = @find_of_kind(name, constant.kind)
-      @variables[id].conditions.push(:compare(comparison, constant.value))
-    }
-    :one_of(name, constants) => @add_choices(name, constants)
+    :on(place, condition) => @variables[@variable_at(place)].conditions.push(condition)
   }
 }
 
@@ -171,27 +114,16 @@ pub fn resolve(statement: Statement, known: [Source]) -> Query {
     every relation in result.relations { known.has(relation.source) }
   }
 
-  var query = Query { relations: [], variables: [], links: [], outputs: [] }
-  for from in statement.from {
-    source = known.first_where(source => source.name == from.source)
-      else fail Problem.invalid("there's no source \"{from.source}\"")
-    query.add_relation(from.alias, source)
+  Scope { mentions, rules, outputs } = scopes.look_up(statement, known)
+  var query = Query { relations: [], variables: [], links: [], outputs }
+  for mention in mentions { query.add_relation(mention.alias, mention.source) }
+
+  // Merging comes first, since the other rules refer to the variables that it leaves.
+  for rule in rules {
+    :between(left, :equal, right) = rule else continue
+    query.merge(query.variable_at(left), query.variable_at(right))
   }
 
-  // Merging comes first, since the other clauses refer to the variables that it leaves.
-  for clause in statement.clauses {
-    :with_column(left, :equal, right) = clause else continue
-    (kept, dropped) = query.find_pair(left, right)
-    query.merge(kept, dropped)
-  }
-
-  for clause in statement.clauses { query.add_clause(clause) }
-
-  query.outputs = if statement.selected.is_empty() {
-    query.places().map(place => Output { title: query.place_text(place), place })
-  } else {
-    statement.selected.map(each => Output { title: each.title, place: query.find(each.column) })
-  }
-
+  for rule in rules { query.add_rule(rule) }
   query
 }

@@ -1,0 +1,208 @@
+// Looks up the names in a statement, among the sources that it mentions.
+import ./problems { Problem }
+import ./sources { Column, Source }
+import ./syntax { Clause, ColumnName, Constant, From, Selected, Statement }
+import ./values { Comparison, Condition, Kind }
+
+pub data Mention { alias: Text, source: Source }
+
+// A column of one of the mentions.
+pub data Place { relation: Size, column: Size }
+
+// A clause, with its names looked up.
+pub type Rule = between(Place, Comparison, Place) | on(Place, Condition)
+
+pub data Output { title: Text, place: Place }
+
+pub data Scope { mentions: List<Mention>, rules: List<Rule>, outputs: List<Output> }
+
+pub spec fn has_place(mentions: [Mention], place: Place) -> Bool {
+  place.relation < mentions.size and place.column < mentions[place.relation].source.columns.size
+}
+
+pub spec fn kind_of(mentions: [Mention], place: Place) -> Kind {
+  if not has_place(mentions, place) { return :text }
+  mentions[place.relation].source.columns[place.column].kind
+}
+
+spec fn could_mean(mentions: [Mention], name: ColumnName, place: Place) -> Bool {
+  has_place(mentions, place)
+    and mentions[place.relation].source.columns[place.column].name == name.name
+    and (name.alias is none or name.alias == mentions[place.relation].alias)
+}
+
+// The name is that of this column, and of no other.
+spec fn means(mentions: [Mention], name: ColumnName, place: Place) -> Bool {
+  every other: Place { could_mean(mentions, name, other) == (other == place) }
+}
+
+// The condition allows just these constants, which are all of this kind.
+spec fn lists(condition: Condition, kind: Kind, constants: [Constant]) -> Bool {
+  condition is :one_of(choices)
+    and (every constant in constants { constant.kind == kind and choices.has(constant.value) })
+    and every choice in choices { constants.any(constant => constant.value == choice) }
+}
+
+spec fn says_the_same(mentions: [Mention], clause: Clause, rule: Rule) -> Bool {
+  match clause {
+    :with_column(first, comparison, second) => rule is :between(left, same, right)
+      and means(mentions, first, left)
+      and same == comparison
+      and means(mentions, second, right)
+    :with_constant(name, :equal, constant) => rule is :on(place, condition)
+      and means(mentions, name, place)
+      and lists(condition, kind_of(mentions, place), [constant])
+    :with_constant(name, comparison, constant) => rule is :on(place, condition)
+      and means(mentions, name, place)
+      and constant.kind == kind_of(mentions, place)
+      and condition == :compare(comparison, constant.value)
+    :one_of(name, constants) => rule is :on(place, condition)
+      and means(mentions, name, place)
+      and lists(condition, kind_of(mentions, place), constants)
+  }
+}
+
+// The scope has the statement's sources, a rule for each of its clauses, and its selected columns.
+pub spec fn stands_for(scope: Scope, statement: Statement) -> Bool {
+  opaque
+  Scope { mentions, rules, outputs } = scope
+  mentions.size == statement.from.size
+    and (every at, from in statement.from {
+      mentions[at].alias == from.alias and mentions[at].source.name == from.source
+    })
+    and rules.size == statement.clauses.size
+    and (every at, clause in statement.clauses { says_the_same(mentions, clause, rules[at]) })
+    and (statement.selected.is_empty() or outputs.size == statement.selected.size)
+    and every at, selected in statement.selected {
+      outputs[at].title == selected.title and means(mentions, selected.column, outputs[at].place)
+    }
+}
+
+// The rule's columns exist, and are of one kind.
+pub spec fn is_well_formed(mentions: [Mention], rule: Rule) -> Bool {
+  match rule {
+    :between(left, _, right) => has_place(mentions, left)
+      and has_place(mentions, right)
+      and kind_of(mentions, left) == kind_of(mentions, right)
+    :on(place, _) => has_place(mentions, place)
+  }
+}
+
+pub fn places(mentions: [Mention]) -> List<Place> {
+  claim every place: Place { result.has(place) == has_place(mentions, place) }
+
+  var found = List<Place>()
+  for relation, mention in mentions {
+    invariant every place: Place {
+      found.has(place) == (has_place(mentions, place) and place.relation < relation)
+    }
+
+    for column in 0..mention.source.columns.size {
+      invariant every place: Place {
+        found.has(place)
+          == (has_place(mentions, place) and (place.relation, place.column) < (relation, column))
+      }
+
+      found.push(Place { relation, column })
+    }
+  }
+
+  found
+}
+
+fn column_at(mentions: [Mention], place: Place) -> read Column {
+  mentions[place.relation].source.columns[place.column]
+}
+
+pub fn place_text(mentions: [Mention], place: Place) -> Text {
+  "{mentions[place.relation].alias}.{column_at(mentions, place).name}"
+}
+
+fn find(mentions: [Mention], wanted: ColumnName) -> Place {
+  claim if succeeds { means(mentions, wanted, result) }
+
+  found = places(mentions).filter(place => {
+    column_at(mentions, place).name == wanted.name
+      and (wanted.alias is none or wanted.alias == mentions[place.relation].alias)
+  })
+
+  if found is [place] { return place }
+  name = if wanted.alias is some(alias) { "{alias}.{wanted.name}" } else { wanted.name }
+  if found.is_empty() {
+    fail Problem.invalid("the query's sources have no column \"{name}\"")
+  }
+
+  choices = found.map(place => place_text(mentions, place)).join(" or ")
+  fail Problem.invalid("\"{name}\" could be {choices}")
+}
+
+table kind_text(kind: Kind) -> Str {
+  :text   => "text"
+  :number => "a number"
+}
+
+fn check_kind(mentions: [Mention], place: Place, kind: Kind) {
+  if column_at(mentions, place).kind == kind { return }
+  held = "{place_text(mentions, place)} is {kind_text(column_at(mentions, place).kind)}"
+  fail Problem.invalid("{held}, so it can't be compared with {kind_text(kind)}")
+}
+
+fn choices_rule(mentions: [Mention], name: ColumnName, constants: [Constant]) -> Rule {
+  place = find(mentions, name)
+  for constant in constants { check_kind(mentions, place, constant.kind) }
+  :on(place, :one_of(Set.of(constants.map(constant => constant.value))))
+}
+
+fn rule_for(mentions: [Mention], clause: Clause) -> Rule {
+  claim if succeeds {
+    says_the_same(mentions, clause, result) and is_well_formed(mentions, result)
+  }
+
+  match clause {
+    :with_column(first, comparison, second) => {
+      (left, right) = (find(mentions, first), find(mentions, second))
+      check_kind(mentions, right, column_at(mentions, left).kind)
+      :between(left, comparison, right)
+    }
+    :with_constant(name, :equal, constant) => choices_rule(mentions, name, [constant])
+    :with_constant(name, comparison, constant) => {
+      place = find(mentions, name)
+      check_kind(mentions, place, constant.kind)
+      :on(place, :compare(comparison, constant.value))
+    }
+    :one_of(name, constants) => choices_rule(mentions, name, constants)
+  }
+}
+
+pub fn look_up(statement: Statement, known: [Source]) -> Scope {
+  claim if succeeds { stands_for(result, statement) }
+  claim if succeeds {
+    every mention in result.mentions { known.has(mention.source) }
+  }
+
+  claim if succeeds {
+    every rule in result.rules { is_well_formed(result.mentions, rule) }
+  }
+
+  var mentions = List<Mention>()
+  for From { source: name, alias } in statement.from {
+    source = known.first_where(source => source.name == name)
+      else fail Problem.invalid("there's no source \"{name}\"")
+    if mentions.any(mention => mention.alias == alias) {
+      fail Problem.invalid(
+        "two of the query's sources are called \"{alias}\", so give one an alias"
+      )
+    }
+
+    mentions.push(Mention { alias, source })
+  }
+
+  rules = statement.clauses.map(clause => rule_for(mentions, clause))
+  outputs = if statement.selected.is_empty() {
+    places(mentions).map(place => Output { title: place_text(mentions, place), place })
+  } else {
+    statement.selected.map(each => Output { title: each.title, place: find(mentions, each.column) })
+  }
+
+  Scope { mentions, rules, outputs }
+}
