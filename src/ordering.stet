@@ -3,13 +3,41 @@
 //
 // Calling a source only ever adds to what's supplied. So no choice can be regretted, and there's no
 // need to search: if calling whatever is ready gets stuck, every other order does too.
-import ./queries { Query }
+import ./queries { Query, id_at }
+import ./scopes { Place, are_equated, has_place }
 import ./sources { Lookup }
 
 // The query lists the variable's values, or an earlier source returns them.
 pub spec fn supplied(query: Query, earlier: [Size], id: Size) -> Bool {
   (query.variables.get(id) is some(variable) and variable.is_given()) or any at in earlier {
     at < query.relations.size and query.relations[at].variables.has(id)
+  }
+}
+
+// An earlier source returns the column, or the user gave it values, by = or `in`.
+spec fn has_own_values(query: Query, earlier: [Size], place: Place) -> Bool {
+  has_place(query.scope.mentions, place)
+    and (earlier.has(place.relation)
+      or any rule in query.scope.rules { rule is :on(given, :one_of(_)) and given == place })
+}
+
+// A column is supplied just when the user's = conditions lead from it to one of those.
+pub proof fn supplied_as_written(query: Query, earlier: [Size], place: Place) {
+  require has_place(query.scope.mentions, place)
+  claim supplied(query, earlier, query.variable_at(place)) == any other: Place {
+    are_equated(query.scope.rules, place, other) and has_own_values(query, earlier, other)
+  }
+
+  id = query.variable_at(place)
+  if earlier.first_where(at => at < query.relations.size and query.relations[at].variables.has(id))
+        is some(relation)
+      and query.relations[relation].variables.find(id) is some(column) {
+    other = Place { relation, column }
+    prove are_equated(query.scope.rules, place, other) and has_own_values(query, earlier, other)
+  } else if query.variables[id].is_given() {
+    prove any rule in query.scope.rules {
+      rule is :on(other, :one_of(_)) and id_at(query.relations, other) == id
+    }
   }
 }
 

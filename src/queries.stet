@@ -1,6 +1,6 @@
 // A query with its names looked up. Columns that it equates, even indirectly, share one variable,
 // so whatever supplies or limits one of them does the same for the rest.
-import ./scopes { Output, Place, Rule, Scope }
+import ./scopes { Mention, Output, Place, Rule, Scope, are_equated, has_place, kind_of }
 import ./sources { Source }
 import ./syntax { Statement }
 import ./values { Comparison, Condition, Kind, Value }
@@ -18,11 +18,89 @@ pub data Variable {
 // A comparison between two variables, other than =.
 pub data Link { left: Size, comparison: Comparison, right: Size }
 
-pub data Query {
-  relations: List<Relation>,
-  variables: List<Variable>,
-  links: List<Link>,
-  outputs: List<Output>,
+// `scope` is the query as it was written. The claims say that the rest has that, and nothing else.
+pub type Query {
+  pub readonly relations: List<Relation>,
+  pub readonly variables: List<Variable>,
+  pub readonly links: List<Link>,
+  pub readonly outputs: List<Output>,
+  pub readonly scope: ProofOnly<Scope>,
+}
+  claim are_mentions(@relations, @scope.mentions) and @outputs == @scope.outputs
+  claim every rule in @scope.rules { scopes.is_well_formed(@scope.mentions, rule) }
+  claim have_kinds(@relations, @scope.mentions, @variables.map(variable => variable.kind))
+  claim share_if_equated(@relations, @scope.mentions, @scope.rules)
+  claim every id, variable in @variables { has_its_rules(variable, id, @relations, @scope.rules) }
+  claim are_links(@links, @relations, @scope.rules)
+
+// Returns the place's variable, or -1 if there's no such place.
+pub spec fn id_at(relations: [Relation], place: Place) -> Int {
+  relation = relations.get(place.relation) else return -1
+  id = relation.variables.get(place.column) else return -1
+  id
+}
+
+spec fn are_mentions(relations: [Relation], mentions: [Mention]) -> Bool {
+  relations.size == mentions.size and every at, relation in relations {
+    relation.alias == mentions[at].alias and relation.source == mentions[at].source
+  }
+}
+
+spec fn have_kinds(relations: [Relation], mentions: [Mention], kinds: [Kind]) -> Bool {
+  every place: Place {
+    if has_place(mentions, place) {
+      kinds.get(id_at(relations, place)) == kind_of(mentions, place)
+    }
+  }
+}
+
+spec fn share_if_equated(relations: [Relation], mentions: [Mention], rules: [Rule]) -> Bool {
+  opaque
+  every a: Place, b: Place {
+    if has_place(mentions, a) and has_place(mentions, b) {
+      (id_at(relations, a) == id_at(relations, b)) == are_equated(rules, a, b)
+    }
+  }
+}
+
+spec fn has_its_rules(variable: Variable, id: Int, relations: [Relation], rules: [Rule]) -> Bool {
+  opaque
+  (every rule in rules {
+    if rule is :on(place, condition) and id_at(relations, place) == id {
+      any kept in variable.conditions { identical(kept, condition) }
+    }
+  })
+    and (every kept in variable.conditions {
+      any rule in rules {
+        rule is :on(place, condition)
+          and id_at(relations, place) == id
+          and identical(kept, condition)
+      }
+    })
+    and variable.needs_value == any rule in rules {
+      rule is :between(left, _, right)
+        and (id_at(relations, left) == id or id_at(relations, right) == id)
+    }
+}
+
+spec fn is_link_for(link: Link, relations: [Relation], rule: Rule) -> Bool {
+  rule is :between(left, comparison, right)
+    and comparison is not :equal
+    and link.left == id_at(relations, left)
+    and link.comparison == comparison
+    and link.right == id_at(relations, right)
+}
+
+spec fn are_links(links: [Link], relations: [Relation], rules: [Rule]) -> Bool {
+  opaque
+  (every link in links {
+    any rule in rules { is_link_for(link, relations, rule) }
+  })
+    and every rule in rules {
+      if rule is :between(_, comparison, _) and comparison is not :equal {
+        any link in links { is_link_for(link, relations, rule) }
+      }
+    }
 }
 
 // Returns whether the query itself lists the values that this may have, by `=` or `in`.
@@ -78,52 +156,105 @@ pub fn Query.places(self) -> List<Place> {
   places
 }
 
-fn Query.add_relation(edit self, alias: Str, source: Source) {
-  var variables = List<Size>()
-  for column in source.columns {
-    variables.push(@variables.size)
-    @variables.push(Variable { kind: column.kind })
+// Gives each column a variable of its own, and returns the variables' kinds too.
+fn separate_variables(mentions: [Mention]) -> (List<Relation>, List<Kind>) {
+  claim are_mentions(result.0, mentions) and have_kinds(result.0, mentions, result.1)
+  claim share_if_equated(result.0, mentions, [])
+
+  var relations = List<Relation>(), kinds = List<Kind>()
+  for at, Mention { alias, source } in mentions {
+    invariant are_mentions(relations, mentions[..at])
+    invariant have_kinds(relations, mentions[..at], kinds)
+    invariant share_if_equated(relations, mentions[..at], [])
+
+    variables: List<Size> = List.filled_by(source.columns.size, column => kinds.size + column)
+    relations.push(Relation { alias, source, variables })
+    kinds += source.columns.map(column => column.kind)
   }
 
-  @relations.push(Relation { alias, source, variables })
+  (relations, kinds)
+}
+
+fn variable_at(relations: [Relation], place: Place) -> Size {
+  claim result == id_at(relations, place)
+
+  relations[place.relation].variables[place.column]
 }
 
 // This leaves the second variable unused.
-fn Query.merge(edit self, kept: Size, dropped: Size) {
-  @variables[kept].needs_value = true
-  for edit relation in @relations {
+fn merge(edit relations: List<Relation>, kept: Size, dropped: Size) {
+  claim relations.size == (old relations).size
+  claim every at, relation in old relations {
+    relations[at].alias == relation.alias and relations[at].source == relation.source
+  }
+
+  claim every place: Place {
+    id = id_at(old relations, place)
+    id_at(relations, place) == if id == dropped { kept } else { id }
+  }
+
+  for edit relation in relations {
     relation.variables = relation.variables.map(id => if id == dropped { kept } else { id })
   }
 }
 
-fn Query.add_rule(edit self, rule: Rule) {
-  match rule {
-    :between(_, :equal, _) => {}  // These columns already share a variable.
-    :between(first, comparison, second) => {
-      (left, right) = (@variable_at(first), @variable_at(second))
-      @links.push(Link { left, comparison, right })
-      @variables[left].needs_value = true
-      @variables[right].needs_value = true
+fn gather(id: Size, kind: Kind, relations: [Relation], rules: [Rule]) -> Variable {
+  claim result.kind == kind and has_its_rules(result, id, relations, rules)
+
+  var variable = Variable { kind }
+  for at, rule in rules {
+    invariant has_its_rules(variable, id, relations, rules[..at])
+
+    match rule {
+      :on(place, condition) => {
+        if variable_at(relations, place) == id { variable.conditions.push(condition) }
+      }
+      :between(left, _, right) => {
+        if variable_at(relations, left) == id or variable_at(relations, right) == id {
+          variable.needs_value = true
+        }
+      }
     }
-    :on(place, condition) => @variables[@variable_at(place)].conditions.push(condition)
   }
+
+  variable
+}
+
+fn links_of(relations: [Relation], rules: [Rule]) -> List<Link> {
+  claim are_links(result, relations, rules)
+
+  var links = List<Link>()
+  for at, rule in rules {
+    invariant are_links(links, relations, rules[..at])
+
+    :between(first, comparison, second) = rule else continue
+    if comparison is :equal { continue }
+    (left, right) = (variable_at(relations, first), variable_at(relations, second))
+    links.push(Link { left, comparison, right })
+  }
+
+  links
 }
 
 pub fn resolve(statement: Statement, known: [Source]) -> Query {
+  claim if succeeds { scopes.stands_for(result.scope, statement) }
   claim if succeeds {
     every relation in result.relations { known.has(relation.source) }
   }
 
-  Scope { mentions, rules, outputs } = scopes.look_up(statement, known)
-  var query = Query { relations: [], variables: [], links: [], outputs }
-  for mention in mentions { query.add_relation(mention.alias, mention.source) }
+  scope = scopes.look_up(statement, known)
+  var (relations, kinds) = separate_variables(scope.mentions)
+  for at, rule in scope.rules {
+    invariant are_mentions(relations, scope.mentions)
+    invariant have_kinds(relations, scope.mentions, kinds)
+    invariant share_if_equated(relations, scope.mentions, scope.rules[..at])
 
-  // Merging comes first, since the other rules refer to the variables that it leaves.
-  for rule in rules {
     :between(left, :equal, right) = rule else continue
-    query.merge(query.variable_at(left), query.variable_at(right))
+    (kept, dropped) = (variable_at(relations, left), variable_at(relations, right))
+    merge(edit relations, kept, dropped)
   }
 
-  for rule in rules { query.add_rule(rule) }
-  query
+  variables = List.filled_by(kinds.size, id => gather(id, kinds[id], relations, scope.rules))
+  links = links_of(relations, scope.rules)
+  Query { relations, variables, links, outputs: scope.outputs, scope: proof_only(scope) }
 }

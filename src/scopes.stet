@@ -88,6 +88,16 @@ pub spec fn is_well_formed(mentions: [Mention], rule: Rule) -> Bool {
   }
 }
 
+// The columns are the same one, or a chain of rules with = leads from one to the other.
+pub spec fn are_equated(rules: [Rule], a: Place, b: Place) -> Bool {
+  last = rules.last() else return a == b
+  others = rules[..rules.size - 1]
+  are_equated(others, a, b)
+    or (last is :between(left, :equal, right)
+      and ((are_equated(others, a, left) and are_equated(others, right, b))
+        or (are_equated(others, a, right) and are_equated(others, left, b))))
+}
+
 pub fn places(mentions: [Mention]) -> List<Place> {
   claim every place: Place { result.has(place) == has_place(mentions, place) }
 
