@@ -117,8 +117,66 @@ fn choose_next(query: Query, earlier: [Size]) -> Size? {
   best
 }
 
-// No ordering of the sources works. `reachable` has all of those that some order could call.
-pub data Stuck { reachable: List<Size> }
+// One of the columns of one of a relation's lookups.
+pub data Need { relation: Size, lookup: Size, column: Size }
+
+spec fn is_need(query: Query, need: Need) -> Bool {
+  query.relations.get(need.relation) is some(relation)
+    and relation.source.lookups.get(need.lookup) is some(columns)
+    and columns.has(need.column)
+}
+
+spec fn is_met(query: Query, called: [Size], need: Need) -> Bool {
+  called.has(need.relation)
+    or supplied(query, called, query.relations[need.relation].variables[need.column])
+}
+
+// No sequence of calls supplies this input, or gets to its source by another lookup.
+pub spec fn is_never_met(query: Query, need: Need) -> Bool {
+  is_need(query, need) and every order: List<Size> {
+    not (each_callable(query, order) and is_met(query, order, need))
+  }
+}
+
+fn unmet_needs(query: Query, called: [Size]) -> List<Need> {
+  claim every need: Need {
+    result.has(need) == (is_need(query, need) and not is_met(query, called, need))
+  }
+
+  claim every at in 0..query.relations.size {
+    if result.is_empty() { called.has(at) or callable(query, called, at) }
+  } by {
+    prove every column in query.relations[at].source.lookups[0] {
+      is_need(query, Need { relation: at, lookup: 0, column })
+    }
+  }
+
+  var needs = List<Need>()
+  for at, relation in query.relations {
+    invariant every need: Need {
+      needs.has(need)
+        == (need.relation < at and is_need(query, need) and not is_met(query, called, need))
+    }
+
+    if called.has(at) { continue }
+    for lookup, columns in relation.source.lookups {
+      invariant every need: Need {
+        needs.has(need)
+          == ((need.relation, need.lookup) < (at, lookup)
+            and is_need(query, need)
+            and not is_met(query, called, need))
+      }
+
+      missing = columns.filter(column => not is_supplied(query, called, relation.variables[column]))
+      needs += missing.map(column => Need { relation: at, lookup, column })
+    }
+  }
+
+  needs
+}
+
+// No ordering of the sources works, for want of these inputs.
+pub data Stuck { missing: List<Need> }
 
 pub fn find_order(query: Query) -> List<Size> {
   claim if succeeds { works(query, result) }
@@ -130,16 +188,26 @@ pub fn find_order(query: Query) -> List<Size> {
     every order: List<Size> { not works(query, order) }
   }
 
+  // It names some input, and just those that nothing can supply.
+  claim if fails Stuck(stuck) {
+    not stuck.missing.is_empty()
+      and every need: Need { stuck.missing.has(need) == is_never_met(query, need) }
+  }
+
   var order = List<Size>()
   while choose_next(query, order) is some(at) { order.push(at) }
 
   for at in 0..query.relations.size {
     if order.has(at) { continue }
-    prove every other: List<Size> { not works(query, other) } by {
+    prove every other: List<Size> {
+      if each_callable(query, other) {
+        every called in other { order.has(called) }
+      }
+    } by {
       stays_within(query, order, other, other.size)
     }
 
-    fail Stuck { reachable: order }
+    fail Stuck { missing: unmet_needs(query, order) }
   }
 
   order

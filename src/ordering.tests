@@ -3,7 +3,8 @@ import ./samples { sample_query }
 fn order_of(from_and_where: Str) -> Text {
   query = sample_query("select * from {from_and_where}")
   order = find_order(query) catch stuck {
-    return "stuck after {stuck.reachable.map(at => query.relations[at].alias).join(" ")}".trim()
+    inputs = stuck.missing.map(need => query.relations[need.relation].column_text(need.column))
+    return "needs {inputs.join(" ")}"
   }
 
   order.map(at => query.relations[at].alias).join(" ")
@@ -17,11 +18,14 @@ test "sources are called in the order that supplies their inputs" {
 }
 
 test "a source can't be called without every input of one lookup" {
-  expect order_of("rates r, towns t, clients c where {chain}") == "stuck after"
+  expect order_of("rates r, towns t, clients c where {chain}")
+    == "needs r.postal r.trade t.town c.broker c.name"
   expect order_of("rates r, towns t, clients c where {chain} and c.town = 'Alton'")
-    == "stuck after t"
-  expect order_of("clients where broker >= 'b1' and broker <= 'b1'") == "stuck after"
-  expect order_of("towns a, towns b where a.town = b.postal and b.town = a.postal") == "stuck after"
+    == "needs r.trade c.broker c.name"
+  expect order_of("clients where broker >= 'b1' and broker <= 'b1'")
+    == "needs clients.broker clients.name"
+  expect order_of("towns a, towns b where a.town = b.postal and b.town = a.postal")
+    == "needs a.town b.town"
 }
 
 test "of the sources that are ready, a joined one goes first, and then the cheapest" {

@@ -4,7 +4,7 @@ import printf
 import unicode
 import ./bills
 import ./journals { History }
-import ./ordering
+import ./ordering { Need }
 import ./plans { Step }
 import ./queries { Query, Relation }
 import ./sources { Filter, Key, Lookup, Money, Source }
@@ -133,18 +133,12 @@ fn missing_input_text(query: Query, at: Size, column: Size) -> Text {
   "{input} could only come from {columns}, whose source can't be called either"
 }
 
-// Names each missing input of each lookup of the sources that can't be reached.
-pub fn stuck_text(query: Query, reachable: [Size]) -> Text {
+pub fn stuck_text(query: Query, missing: [Need]) -> Text {
   var lines: List<Text> = ["no ordering of the query's sources works"]
-  for at, relation in query.relations {
-    if reachable.has(at) { continue }
-    for lookup in relation.source.lookups {
-      for column in lookup {
-        if ordering.is_supplied(query, reachable, relation.variables[column]) { continue }
-        call = "{relation.alias} {lookup_text(relation.source, lookup)}"
-        lines.push("  to call {call}: {missing_input_text(query, at, column)}")
-      }
-    }
+  for need in missing {
+    Relation { alias, source, .. } = query.relations[need.relation]
+    call = "{alias} {lookup_text(source, source.lookups[need.lookup])}"
+    lines.push("  to call {call}: {missing_input_text(query, need.relation, need.column)}")
   }
 
   page(lines).trim_end()

@@ -21,7 +21,7 @@ fn workable_order(query: Query) -> List<Size> {
   }
 
   ordering.find_order(query) catch stuck {
-    fail Problem.unanswerable(reports.stuck_text(query, stuck.reachable))
+    fail Problem.unanswerable(reports.stuck_text(query, stuck.missing))
   }
 }
 

@@ -233,6 +233,46 @@ fn World.has_order(self, called: [Int]) -> Bool {
   false
 }
 
+// Returns each sequence of calls that starts with `called`, whether or not it gets to every
+// mention.
+fn World.sequences(self, called: [Int]) -> List<List<Int>> {
+  var found: List<List<Int>> = [copy called]
+  for mention in 0..@mentions.size {
+    if called.has(mention) or @usable_lookup(mention, called) is none { continue }
+    found += @sequences(called + [mention])
+  }
+
+  found
+}
+
+// The refusal has a line for each input that no sequence supplies, of each mention that none calls.
+fn World.check_refusal(self, message: Str) {
+  sequences = @sequences([])
+  var lines = message.lines().reversed()
+  expect lines.pop() == "no ordering of the query's sources works"
+  for mention, source in @mentions {
+    if sequences.any(called => called.has(mention)) { continue }
+    for lookup in @sources[source].lookups {
+      for column in lookup {
+        spot = Spot { mention, column }
+        if sequences.any(called => @is_known(spot, called)) { continue }
+        others = @group(spot).filter(other => other.mention != mention).map(other => other.text())
+        reason = if others.is_empty() {
+          "nothing supplies {spot.text()}"
+        } else {
+          columns = others.sorted().join(" or ")
+          "{spot.text()} could only come from {columns}, whose source can't be called either"
+        }
+
+        inputs = lookup.map(input => "c{input}").join(" and ")
+        expect lines.pop() == "  to call m{mention} by {inputs}: {reason}"
+      }
+    }
+  }
+
+  expect lines.is_empty()
+}
+
 // Cells are in the order of these, in which a blank comes first.
 fn Cell.sort_key(self, column: Int) -> (Bool, Int, Text) {
   (not @text.is_empty(), @thousandths, if is_number(column) { "" } else { @text })
@@ -438,8 +478,12 @@ fn check_world(seed: u64) -> Size? {
   world.fill(store, edit rng)
   query = world.query(edit rng)
   if not world.has_order([]) {
-    expect answered(store, query) fails Problem.unanswerable(_)
-    return none
+    _ = answered(store, query) catch Problem.unanswerable(message) {
+      world.check_refusal(message)
+      return none
+    }
+
+    panic("it was answered, though no ordering works")
   }
 
   (rows, history) = answered(store, query)
