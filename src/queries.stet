@@ -1,9 +1,13 @@
 // A query with its names looked up. Columns that it equates, even indirectly, share one variable,
 // so whatever supplies or limits one of them does the same for the rest.
-import ./scopes { Mention, Output, Place, Rule, Scope, are_equated, has_place, kind_of }
+import ./scopes {
+  cell_at, value_at, Mention, Output, Place, Rule, Scope, are_equated, has_place, kind_of,
+}
 import ./sources { Source }
 import ./syntax { Statement }
-import ./values { Comparison, Condition, Kind, Value }
+import ./values { Comparison, Condition, Kind, Row, Value, compares, meets, value_of }
+
+part proofs/queries
 
 // One mention of a source. `variables` has the variable of each of its columns.
 pub data Relation { alias: Text, source: Source, variables: List<Size> }
@@ -103,15 +107,82 @@ spec fn are_links(links: [Link], relations: [Relation], rules: [Rule]) -> Bool {
     }
 }
 
+pub spec fn Variable.admits(self, cell: [u8]) -> Bool {
+  every condition in @conditions { meets(@kind, cell, condition) }
+}
+
+pub spec fn Query.has_called(self, called: [Size], place: Place) -> Bool {
+  has_place(@scope.mentions, place) and called.has(place.relation)
+}
+
+pub spec fn Query.cell_fits(self, rows: [Row], place: Place) -> Bool {
+  @variables.get(id_at(@relations, place)) is some(variable)
+    and variable.admits(cell_at(rows, place))
+    and not (variable.needs_value and cell_at(rows, place).is_empty())
+}
+
+pub spec fn Query.cells_agree(self, rows: [Row], a: Place, b: Place) -> Bool {
+  (left, right) = (id_at(@relations, a), id_at(@relations, b))
+  (left != right or value_at(@scope.mentions, rows, a) == value_at(@scope.mentions, rows, b))
+    and every link in @links {
+      if link.left == left and link.right == right {
+        compares(kind_of(@scope.mentions, a), cell_at(rows, a), link.comparison, cell_at(rows, b))
+      }
+    }
+}
+
+// Nothing rules the combination out yet, to judge by the rows of the relations in `called`.
+pub spec fn Query.fits(self, called: [Size], rows: [Row]) -> Bool {
+  opaque
+  (every place: Place {
+    if @has_called(called, place) { @cell_fits(rows, place) }
+  })
+    and every a: Place, b: Place {
+      if @has_called(called, a) and @has_called(called, b) { @cells_agree(rows, a, b) }
+    }
+}
+
+// A combination that's wanted is never ruled out, and in the end every other one is.
+pub proof fn fits_as_written(query: Query, called: [Size], rows: [Row]) {
+  claim if scopes.is_wanted(query.scope, rows) { query.fits(called, rows) } by {
+    wanted_rows_fit(query, called, rows)
+  }
+
+  claim if query.fits(called, rows) and every at in 0..query.relations.size { called.has(at) } {
+    scopes.is_wanted(query.scope, rows)
+  } by {
+    prove every rule in query.scope.rules { scopes.obeys(query.scope.mentions, rows, rule) } by {
+      fitting_rows_obey(query, called, rows, rule)
+    }
+  }
+}
+
 // Returns whether the query itself lists the values that this may have, by `=` or `in`.
 pub fn Variable.is_given(self) -> Bool { @conditions.any(condition => condition is :one_of(_)) }
 
 fn Variable.allows(self, value: Value) -> Bool {
+  claim result == @admits(value)
+
   @conditions.all(condition => condition.holds(@kind, value))
 }
 
 // Returns the listed values that meet all of the conditions, or none if there's no list.
 pub fn Variable.choices(self) -> List<Value>? {
+  claim (result is not none) == @is_given()
+  claim if result is some(choices) {
+    choices.all_distinct(choice => choice) and every choice in choices { @admits(choice) }
+  }
+
+  // None is left out.
+  claim every cell: List<u8> {
+    if result is some(choices) and @admits(cell) {
+      any choice in choices { choice.bytes == value_of(@kind, cell) }
+    }
+  } by {
+    values.only_values_are_compared(@kind, cell, :equal, cell)
+    values.only_values_matter(@kind, cell, value_of(@kind, cell))
+  }
+
   :one_of(listed) =
     try @conditions.first_where(condition => condition is :one_of(_)) else return none
   listed.keys().filter(value => @allows(value))
@@ -119,12 +190,24 @@ pub fn Variable.choices(self) -> List<Value>? {
 
 // Returns whether the conditions rule out each listed value, or have bounds that leave no value.
 pub fn Variable.is_contradictory(self) -> Bool {
+  claim if result {
+    every cell: List<u8> { not @admits(cell) }
+  }
+
   if @choices() is some(choices) { return choices.is_empty() }
   for lower in @conditions {
     :compare(:greater | :at_least, low) = lower else continue
     for upper in @conditions {
       :compare(:less | :at_most, high) = upper else continue
-      if not @kind.is_less(low, high) and not @allows(low) { return true }
+      if @kind.is_less(low, high) or @allows(low) { continue }
+      prove every cell: List<u8> { not @admits(cell) } by {
+        if @admits(cell) {
+          values.nothing_is_between(@kind, low, cell, high)
+          values.only_values_matter(@kind, cell, low)
+        }
+      }
+
+      return true
     }
   }
 

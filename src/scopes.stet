@@ -2,7 +2,7 @@
 import ./problems { Problem }
 import ./sources { Column, Source }
 import ./syntax { Clause, ColumnName, Constant, From, Selected, Statement }
-import ./values { Comparison, Condition, Kind }
+import ./values { Comparison, Condition, Kind, Row, compares, meets, value_of }
 
 pub data Mention { alias: Text, source: Source }
 
@@ -90,12 +90,42 @@ pub spec fn is_well_formed(mentions: [Mention], rule: Rule) -> Bool {
 
 // The columns are the same one, or a chain of rules with = leads from one to the other.
 pub spec fn are_equated(rules: [Rule], a: Place, b: Place) -> Bool {
+  claim if result and a != b {
+    any rule in rules {
+      rule is :between(left, _, right) and (left == a or right == a)
+    }
+  }
+
   last = rules.last() else return a == b
   others = rules[..rules.size - 1]
   are_equated(others, a, b)
     or (last is :between(left, :equal, right)
       and ((are_equated(others, a, left) and are_equated(others, right, b))
         or (are_equated(others, a, right) and are_equated(others, left, b))))
+}
+
+// `rows` is a combination, which has a row for each mention.
+pub spec fn cell_at(rows: [Row], place: Place) -> [u8] {
+  row = rows.get(place.relation) else return []
+  cell = row.get(place.column) else return []
+  cell.bytes
+}
+
+pub spec fn value_at(mentions: [Mention], rows: [Row], place: Place) -> [u8] {
+  value_of(kind_of(mentions, place), cell_at(rows, place))
+}
+
+pub spec fn obeys(mentions: [Mention], rows: [Row], rule: Rule) -> Bool {
+  match rule {
+    :between(left, comparison, right) =>
+      compares(kind_of(mentions, left), cell_at(rows, left), comparison, cell_at(rows, right))
+    :on(place, condition) => meets(kind_of(mentions, place), cell_at(rows, place), condition)
+  }
+}
+
+// The combination belongs in the query's answer.
+pub spec fn is_wanted(scope: Scope, rows: [Row]) -> Bool {
+  every rule in scope.rules { obeys(scope.mentions, rows, rule) }
 }
 
 pub fn places(mentions: [Mention]) -> List<Place> {

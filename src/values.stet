@@ -22,12 +22,15 @@ pub type Condition = compare(Comparison, Value) | one_of(Set<Value>)
 
 // What a cell holds. Two cells are equal if these are.
 pub spec fn value_of(kind: Kind, cell: [u8]) -> [u8] {
+  opaque
+
   claim result.is_empty() == cell.is_empty()
 
   if kind is :number and numbers.is_number(cell) { numbers.shortest(cell) } else { cell }
 }
 
 pub spec fn precedes(kind: Kind, left: [u8], right: [u8]) -> Bool {
+  opaque
   match kind {
     :text => left.less(right)
     :number =>
@@ -156,5 +159,43 @@ pub proof fn only_values_are_compared(kind: Kind, left: [u8], comparison: Compar
   if numbers.is_number(left) and numbers.is_number(right) {
     numbers.spelling_is_ignored(left, right)
     numbers.spelling_is_ignored(right, left)
+  }
+}
+
+pub proof fn equal_cells_compare_alike(kind: Kind, cell: [u8], equal: [u8], other: [u8]) {
+  require value_of(kind, cell) == value_of(kind, equal)
+  claim precedes(kind, cell, other) == precedes(kind, equal, other)
+  claim precedes(kind, other, cell) == precedes(kind, other, equal)
+
+  if numbers.is_number(cell) { numbers.shortest_is_equal(cell) }
+  if numbers.is_number(equal) { numbers.shortest_is_equal(equal) }
+  if numbers.is_number(cell) and numbers.is_number(equal) and numbers.is_number(other) {
+    numbers.spelling_is_ignored(cell, other)
+    numbers.spelling_is_ignored(other, cell)
+    numbers.spelling_is_ignored(equal, other)
+    numbers.spelling_is_ignored(other, equal)
+  }
+}
+
+// So whatever is true of a cell is true of its value.
+pub proof fn only_values_matter(kind: Kind, cell: [u8], equal: [u8]) {
+  require value_of(kind, cell) == value_of(kind, equal)
+  claim every condition: Condition {
+    meets(kind, cell, condition) == meets(kind, equal, condition)
+  } by {
+    if condition is :compare(_, value) { equal_cells_compare_alike(kind, cell, equal, value) }
+  }
+}
+
+pub proof fn nothing_is_between(kind: Kind, low: [u8], cell: [u8], high: [u8]) {
+  require compares(kind, cell, :at_least, low), compares(kind, cell, :at_most, high)
+  require not precedes(kind, low, high)
+  claim value_of(kind, cell) == value_of(kind, low)
+
+  if value_of(kind, cell) == value_of(kind, high) {
+    equal_cells_compare_alike(kind, cell, high, low)
+  } else if kind is :number and precedes(kind, low, cell) {
+    numbers.one_spelling(cell, high)
+    numbers.smaller_is_transitive(low, high, cell)
   }
 }
