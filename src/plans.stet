@@ -1,9 +1,11 @@
 // Works out what each source is asked, and what's done with its rows, for one order of calls.
 import ./ordering
-import ./queries { Query }
-import ./scopes { Place }
+import ./queries { Query, id_at }
+import ./scopes { Place, cell_at, has_place, kind_of, value_at }
 import ./sources { Filter }
-import ./values { Comparison, Value }
+import ./values { Comparison, Row, Value, compares, meets }
+
+part proofs/plans
 
 // Where one of a lookup's inputs comes from.
 pub type Input =
@@ -26,8 +28,97 @@ pub data Step {
   checks: List<Check>,  // comparisons that can be made once this source has answered
 }
 
+// Returns the columns of the step's lookup.
+pub spec fn Step.columns(self, query: Query) -> [Size] {
+  relation = query.relations.get(@relation) else return []
+  relation.source.lookups.get(@lookup) else []
+}
+
+pub spec fn Step.place(self, column: Size) -> Place { Place { relation: @relation, column } }
+
+// The combination's row of the step's source has this key. A claim spells a key in bytes.
+pub spec fn Step.has_key(self, query: Query, rows: [Row], key: [[u8]]) -> Bool {
+  key.size == @columns(query).size and every position, column in @columns(query) {
+    key[position] == value_at(query.scope.mentions, rows, @place(column))
+  }
+}
+
+pub spec fn supplies(query: Query, rows: [Row], inputs: [Input], key: [[u8]]) -> Bool {
+  key.size == inputs.size and every position, input in inputs {
+    match input {
+      :earlier(place) => key[position] == value_at(query.scope.mentions, rows, place)
+      :listed(choices) => any choice in choices { choice.bytes == key[position] }
+      :same_as(other) => other < position and key[position] == key[other]
+    }
+  }
+}
+
+// Each of the key's values meets the query's constants, and is in every earlier column and other
+// input that the query equates it with. If there's no such column, the query itself lists it.
+pub spec fn Step.is_needed(self, query: Query, earlier: [Size], rows: [Row], key: [[u8]]) -> Bool {
+  key.size == @columns(query).size
+    and every position in 0..key.size { is_needed_at(query, earlier, self, rows, key, position) }
+}
+
+spec fn is_needed_at(
+  query: Query,
+  earlier: [Size],
+  step: Step,
+  rows: [Row],
+  key: [[u8]],
+  position: Int,
+) -> Bool {
+  ids = step.columns(query).map(column => id_at(query.relations, step.place(column)))
+  id = ids.get(position) else return false
+  variable = query.variables.get(id) else return false
+  position < key.size
+    and variable.admits(key[position])
+    and (every other in 0..position { ids[other] != id or key[other] == key[position] })
+    and (every place: Place {
+      if holds_id(query, earlier, place, id) {
+        key[position] == value_at(query.scope.mentions, rows, place)
+      }
+    })
+    and (variable.is_given() or is_held(query, earlier, id))
+}
+
+pub spec fn passes(query: Query, rows: [Row], relation: Size, filters: [Filter]) -> Bool {
+  every filter in filters {
+    place = Place { relation, column: filter.column }
+    meets(kind_of(query.scope.mentions, place), cell_at(rows, place), filter.condition)
+  }
+}
+
+pub spec fn holds(
+  query: Query,
+  rows: [Row],
+  left: Place,
+  comparison: Comparison,
+  right: Place,
+) -> Bool {
+  compares(
+    kind_of(query.scope.mentions, left),
+    cell_at(rows, left),
+    comparison,
+    cell_at(rows, right),
+  )
+}
+
+// The combination passes all of the step's tests.
+pub spec fn Step.keeps(self, query: Query, rows: [Row]) -> Bool {
+  passes(query, rows, @relation, @filters)
+    and (every each in @matches {
+      holds(query, rows, @place(each.column), :equal, each.earlier)
+    })
+    and every check in @checks {
+      holds(query, rows, check.left, check.comparison, check.right)
+    }
+}
+
 // Returns the first column that holds the variable, among the sources that have been called.
 fn origin(query: Query, called: [Size], id: Size) -> Place? {
+  claim is_origin(query, called, id, result)
+
   for relation in called {
     if query.relations[relation].variables.find(id) is some(column) {
       return Place { relation, column }
@@ -38,6 +129,8 @@ fn origin(query: Query, called: [Size], id: Size) -> Place? {
 }
 
 fn input_for(query: Query, earlier: [Size], ids: [Size], position: Size) -> Input {
+  claim is_input(query, earlier, ids, position, result)
+
   id = ids[position]
   if origin(query, earlier, id) is some(place) { return :earlier(place) }
   if ids[..position].find(id) is some(first) { return :same_as(first) }
@@ -45,6 +138,9 @@ fn input_for(query: Query, earlier: [Size], ids: [Size], position: Size) -> Inpu
 }
 
 fn filters_on(query: Query, at: Size) -> List<Filter> {
+  claim every filter in result { is_filter(query, at, filter) }
+  claim every column, id in query.relations[at].variables { has_filters(query, result, column, id) }
+
   var filters = List<Filter>()
   for column, id in query.relations[at].variables {
     for condition in query.variables[id].conditions { filters.push(Filter { column, condition }) }
@@ -56,11 +152,24 @@ fn filters_on(query: Query, at: Size) -> List<Filter> {
 // All mentions of a source share its replies. So it's only sent the filters that they all have, or
 // one could miss rows that another had filtered out.
 fn filters_to_send(query: Query, at: Size) -> List<Filter> {
+  claim are_shared(query, at, result)
+
   source = query.relations[at].source
   var filters = filters_on(query, at).filter(filter => source.can_apply(filter))
   for other, relation in query.relations {
+    invariant every filter in filters { is_filter(query, at, filter) }
+    invariant every done in 0..other {
+      if query.relations[done].source.name == source.name {
+        every filter in filters { is_filter(query, done, filter) }
+      }
+    }
+
     if other == at or relation.source.name != source.name { continue }
     theirs = filters_on(query, other)
+    prove every filter in filters {
+      if theirs.has(filter) { is_filter(query, other, filter) }
+    }
+
     filters.retain(filter => theirs.has(filter))
   }
 
@@ -69,9 +178,16 @@ fn filters_to_send(query: Query, at: Size) -> List<Filter> {
 
 // Returns the comparisons whose last column comes from this source.
 fn checks_at(query: Query, earlier: [Size], at: Size) -> List<Check> {
+  claim are_checks(query, earlier, at, result)
+
   called = earlier + [at]
   var checks = List<Check>()
   for column, id in query.relations[at].variables {
+    invariant every check in checks { is_check(query, called, check) }
+    invariant every done in 0..column {
+      ties_column(query, earlier, checks, Place { relation: at, column: done })
+    }
+
     // For the first column that holds the variable, this just rules out a blank.
     if query.variables[id].needs_value
         and origin(query, called, id) is some(left)
@@ -80,7 +196,16 @@ fn checks_at(query: Query, earlier: [Size], at: Size) -> List<Check> {
     }
   }
 
-  for link in query.links {
+  for position, link in query.links {
+    invariant every check in checks { is_check(query, called, check) }
+    invariant every column in 0..query.relations[at].variables.size {
+      ties_column(query, earlier, checks, Place { relation: at, column })
+    }
+
+    invariant every done in query.links[..position] {
+      checks_link(query, earlier, at, checks, done)
+    }
+
     left = origin(query, called, link.left) else continue
     right = origin(query, called, link.right) else continue
     if left.relation == at or right.relation == at {
@@ -96,6 +221,7 @@ pub fn step(query: Query, earlier: [Size], at: Size) -> Step {
   claim result.relation == at
   claim query.relations[at].source.lookups.get(result.lookup) is some(columns)
     and result.inputs.size == columns.size
+  claim if not earlier.has(at) { is_plan(query, earlier, result) }
 
   relation = query.relations[at]
   lookup = ordering.usable_lookup(query, earlier, at) else panic("the order works")
@@ -116,4 +242,99 @@ pub fn step(query: Query, earlier: [Size], at: Size) -> Step {
   inputs = List.filled_by(ids.size, position => input_for(query, earlier, ids, position))
   checks = checks_at(query, earlier, at)
   Step { relation: at, lookup, inputs, sent_filters, filters, matches, checks }
+}
+
+// A key that a combination supplies is needed.
+pub proof fn supplied_keys_are_needed(
+  query: Query,
+  earlier: [Size],
+  step: Step,
+  rows: [Row],
+  key: [[u8]],
+) {
+  require is_plan(query, earlier, step), query.fits(earlier, rows)
+  require supplies(query, rows, step.inputs, key)
+  claim step.is_needed(query, earlier, rows, key)
+
+  prove are_inputs(query, earlier, step)
+  prove every position in 0..key.size {
+    is_needed_at(query, earlier, step, rows, key, position)
+  } by {
+    input_is_needed(query, earlier, step, rows, key, position)
+  }
+}
+
+// A combination that still fits once the step's source is called is never missed. Its key is asked
+// for, and the step keeps it.
+pub proof fn fitting_rows_are_kept(
+  query: Query,
+  earlier: [Size],
+  step: Step,
+  rows: [Row],
+  key: [[u8]],
+) {
+  require is_plan(query, earlier, step), query.fits(earlier + [step.relation], rows)
+  require step.has_key(query, rows, key)
+  claim query.fits(earlier, rows)
+  claim supplies(query, rows, step.inputs, key) by {
+    fitting_key_is_supplied(query, earlier, step, rows, key)
+  }
+
+  claim step.keeps(query, rows) by { fitting_rows_pass(query, earlier, step, rows) }
+}
+
+// Nor does the source filter it out, whichever of its mentions makes the call.
+pub proof fn sent_filters_lose_nothing(
+  query: Query,
+  earlier: [Size],
+  step: Step,
+  mention: Size,
+  rows: [Row],
+) {
+  require is_plan(query, earlier, step), mention < query.relations.size, query.fits([mention], rows)
+  require query.relations[mention].source.name == query.relations[step.relation].source.name
+  claim passes(query, rows, mention, step.sent_filters)
+
+  prove every filter in step.sent_filters {
+    is_filter(query, mention, filter)
+      and query.cell_fits(rows, Place { relation: mention, column: filter.column })
+  }
+}
+
+// The step keeps only combinations that still fit, as long as the source answers the keys that it's
+// asked. `asker` is the combination that the row's key came from.
+pub proof fn kept_rows_fit(
+  query: Query,
+  earlier: [Size],
+  step: Step,
+  rows: [Row],
+  key: [[u8]],
+  asker: [Row],
+) {
+  require is_plan(query, earlier, step), query.fits(earlier, rows), step.keeps(query, rows)
+  require step.has_key(query, rows, key), supplies(query, asker, step.inputs, key)
+  claim query.fits(earlier + [step.relation], rows)
+
+  called = earlier + [step.relation]
+  prove every place: Place {
+    if query.has_called(called, place) { query.cell_fits(rows, place) }
+  } by {
+    kept_cell_fits(query, earlier, step, rows, key, asker, place)
+  }
+
+  prove every a: Place, b: Place {
+    if query.has_called(called, a)
+        and query.has_called(called, b)
+        and id_at(query.relations, a) == id_at(query.relations, b) {
+      value_at(query.scope.mentions, rows, a) == value_at(query.scope.mentions, rows, b)
+    }
+  } by {
+    kept_cells_are_equal(query, earlier, step, rows, a, b)
+  }
+
+  prove every a: Place, b: Place {
+    if query.has_called(called, a) and query.has_called(called, b) { query.cells_agree(rows, a, b) }
+  } by {
+    kept_cells_agree(query, earlier, step, rows, a, b)
+  }
 }

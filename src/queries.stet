@@ -111,6 +111,18 @@ pub spec fn Variable.admits(self, cell: [u8]) -> Bool {
   every condition in @conditions { meets(@kind, cell, condition) }
 }
 
+// The list has the value of each cell that the variable admits, once, and nothing else.
+pub spec fn Variable.has_choices(self, choices: [Value]) -> Bool {
+  @is_given()
+    and choices.all_distinct(choice => choice)
+    and (every choice in choices { @admits(choice) })
+    and every cell: List<u8> {
+      if @admits(cell) {
+        any choice in choices { choice.bytes == value_of(@kind, cell) }
+      }
+    }
+}
+
 pub spec fn Query.has_called(self, called: [Size], place: Place) -> Bool {
   has_place(@scope.mentions, place) and called.has(place.relation)
 }
@@ -142,6 +154,24 @@ pub spec fn Query.fits(self, called: [Size], rows: [Row]) -> Bool {
     }
 }
 
+// What a variable's columns have in common.
+pub proof fn about_places(query: Query, a: Place, b: Place) {
+  require has_place(query.scope.mentions, a), has_place(query.scope.mentions, b)
+  require id_at(query.relations, a) == id_at(query.relations, b)
+  claim query.variables.get(id_at(query.relations, a)) is some(variable)
+    and variable.kind == kind_of(query.scope.mentions, a)
+    and variable.kind == kind_of(query.scope.mentions, b)
+    and (a == b or variable.needs_value)
+}
+
+pub proof fn about_links(query: Query) {
+  claim every link in query.links {
+    query.variables.get(link.left) is some(left)
+      and query.variables.get(link.right) is some(right)
+      and left.kind == right.kind
+  }
+}
+
 // A combination that's wanted is never ruled out, and in the end every other one is.
 pub proof fn fits_as_written(query: Query, called: [Size], rows: [Row]) {
   claim if scopes.is_wanted(query.scope, rows) { query.fits(called, rows) } by {
@@ -169,18 +199,12 @@ fn Variable.allows(self, value: Value) -> Bool {
 // Returns the listed values that meet all of the conditions, or none if there's no list.
 pub fn Variable.choices(self) -> List<Value>? {
   claim (result is not none) == @is_given()
-  claim if result is some(choices) {
-    choices.all_distinct(choice => choice) and every choice in choices { @admits(choice) }
-  }
-
-  // None is left out.
-  claim every cell: List<u8> {
-    if result is some(choices) and @admits(cell) {
-      any choice in choices { choice.bytes == value_of(@kind, cell) }
+  claim if result is some(choices) { @has_choices(choices) } by {
+    prove every cell: List<u8> {
+      if @admits(cell) { @admits(value_of(@kind, cell)) }
+    } by {
+      values.value_stands_for_cell(@kind, cell)
     }
-  } by {
-    values.only_values_are_compared(@kind, cell, :equal, cell)
-    values.only_values_matter(@kind, cell, value_of(@kind, cell))
   }
 
   :one_of(listed) =

@@ -177,7 +177,6 @@ pub proof fn equal_cells_compare_alike(kind: Kind, cell: [u8], equal: [u8], othe
   }
 }
 
-// So whatever is true of a cell is true of its value.
 pub proof fn only_values_matter(kind: Kind, cell: [u8], equal: [u8]) {
   require value_of(kind, cell) == value_of(kind, equal)
   claim every condition: Condition {
@@ -185,6 +184,16 @@ pub proof fn only_values_matter(kind: Kind, cell: [u8], equal: [u8]) {
   } by {
     if condition is :compare(_, value) { equal_cells_compare_alike(kind, cell, equal, value) }
   }
+}
+
+pub proof fn value_stands_for_cell(kind: Kind, cell: [u8]) {
+  claim value_of(kind, value_of(kind, cell)) == value_of(kind, cell)
+  claim every condition: Condition {
+    meets(kind, value_of(kind, cell), condition) == meets(kind, cell, condition)
+  }
+
+  only_values_are_compared(kind, cell, :equal, cell)
+  only_values_matter(kind, cell, value_of(kind, cell))
 }
 
 pub proof fn nothing_is_between(kind: Kind, low: [u8], cell: [u8], high: [u8]) {

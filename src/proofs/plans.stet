@@ -1,0 +1,402 @@
+// What each part of a step holds, and why that tests just what the query asks.
+part of plans
+
+spec fn holds_id(query: Query, called: [Size], place: Place, id: Int) -> Bool {
+  query.has_called(called, place) and id_at(query.relations, place) == id
+}
+
+spec fn is_held(query: Query, called: [Size], id: Int) -> Bool {
+  any place: Place { holds_id(query, called, place, id) }
+}
+
+// The last relation to be called is the origin only if no other holds the variable.
+spec fn is_origin(query: Query, called: [Size], id: Int, found: Place?) -> Bool {
+  place = found else return not is_held(query, called, id)
+  holds_id(query, called, place, id)
+    and query.relations[place.relation].variables.find_where(each => each == id) == place.column
+    and every turn in 0..called.size {
+      called[..turn].has(place.relation) or not is_held(query, called[..turn], id)
+    }
+}
+
+spec fn is_input(query: Query, earlier: [Size], ids: [Size], position: Int, input: Input) -> Bool {
+  id = ids.get(position) else return false
+  match input {
+    :earlier(place) => holds_id(query, earlier, place, id)
+    :same_as(other) => not is_held(query, earlier, id)
+      and other < position
+      and ids[other] == id
+      and not ids[..other].has(id)
+    :listed(choices) => not is_held(query, earlier, id)
+      and not ids[..position].has(id)
+      and query.variables.get(id) is some(variable)
+      and variable.has_choices(choices)
+  }
+}
+
+spec fn is_filter(query: Query, at: Size, filter: Filter) -> Bool {
+  place = Place { relation: at, column: filter.column }
+  has_place(query.scope.mentions, place)
+    and query.variables.get(id_at(query.relations, place)) is some(variable)
+    and variable.conditions.has(filter.condition)
+}
+
+spec fn has_filters(query: Query, filters: [Filter], column: Size, id: Int) -> Bool {
+  query.variables.get(id) is some(variable) and every condition in variable.conditions {
+    any filter in filters {
+      filter.column == column and identical(filter.condition, condition)
+    }
+  }
+}
+
+spec fn are_shared(query: Query, at: Size, filters: [Filter]) -> Bool {
+  at < query.relations.size and every other in 0..query.relations.size {
+    if query.relations[other].source.name == query.relations[at].source.name {
+      every filter in filters { is_filter(query, other, filter) }
+    }
+  }
+}
+
+spec fn is_check(query: Query, called: [Size], check: Check) -> Bool {
+  (left, right) = (id_at(query.relations, check.left), id_at(query.relations, check.right))
+  query.has_called(called, check.left)
+    and query.has_called(called, check.right)
+    and ((check.comparison is :equal
+        and left == right
+        and query.variables.get(left) is some(variable)
+        and variable.needs_value)
+      or any link in query.links {
+        link.left == left and link.comparison == check.comparison and link.right == right
+      })
+}
+
+// A new variable's columns are all compared with one of them.
+spec fn ties_column(query: Query, earlier: [Size], checks: [Check], place: Place) -> Bool {
+  id = id_at(query.relations, place)
+  if query.variables.get(id) is some(variable)
+      and variable.needs_value
+      and not is_held(query, earlier, id) {
+    any check in checks {
+      check.comparison is :equal
+        and check.right == place
+        and check.left.relation == place.relation
+        and query.relations[place.relation].variables.find_where(each => each == id)
+          == check.left.column
+    }
+  } else {
+    true
+  }
+}
+
+spec fn checks_link(
+  query: Query,
+  earlier: [Size],
+  at: Size,
+  checks: [Check],
+  link: queries.Link,
+) -> Bool {
+  called = earlier + [at]
+  not is_held(query, called, link.left)
+    or not is_held(query, called, link.right)
+    or (is_held(query, earlier, link.left) and is_held(query, earlier, link.right))
+    or any check in checks {
+      id_at(query.relations, check.left) == link.left
+        and check.comparison == link.comparison
+        and id_at(query.relations, check.right) == link.right
+    }
+}
+
+spec fn are_checks(query: Query, earlier: [Size], at: Size, checks: [Check]) -> Bool {
+  opaque
+  at < query.relations.size
+    and (every check in checks { is_check(query, earlier + [at], check) })
+    and (every column in 0..query.relations[at].variables.size {
+      ties_column(query, earlier, checks, Place { relation: at, column })
+    })
+    and every link in query.links { checks_link(query, earlier, at, checks, link) }
+}
+
+spec fn are_matches(query: Query, earlier: [Size], at: Size, matches: [Match]) -> Bool {
+  opaque
+  relation = query.relations.get(at) else return false
+  (every each in matches {
+    relation.variables.get(each.column) is some(id) and holds_id(query, earlier, each.earlier, id)
+  })
+    and every column, id in relation.variables {
+      if is_held(query, earlier, id) {
+        any each in matches { each.column == column }
+      }
+    }
+}
+
+spec fn are_filters(query: Query, earlier: [Size], step: Step) -> Bool {
+  opaque
+  relation = query.relations.get(step.relation) else return false
+  (every filter in step.filters { is_filter(query, step.relation, filter) })
+    and every column, id in relation.variables {
+      step.columns(query).has(column)
+        or is_held(query, earlier, id)
+        or has_filters(query, step.filters, column, id)
+    }
+}
+
+spec fn are_inputs(query: Query, earlier: [Size], step: Step) -> Bool {
+  opaque
+  relation = query.relations.get(step.relation) else return false
+  columns = relation.source.lookups.get(step.lookup) else return false
+  ids = columns.map(column => relation.variables[column])
+  step.inputs.size == ids.size
+    and every position, input in step.inputs { is_input(query, earlier, ids, position, input) }
+}
+
+pub spec fn is_plan(query: Query, earlier: [Size], step: Step) -> Bool {
+  opaque
+  not earlier.has(step.relation)
+    and are_inputs(query, earlier, step)
+    and are_shared(query, step.relation, step.sent_filters)
+    and are_filters(query, earlier, step)
+    and are_matches(query, earlier, step.relation, step.matches)
+    and are_checks(query, earlier, step.relation, step.checks)
+}
+
+proof fn input_is_needed(
+  query: Query,
+  earlier: [Size],
+  step: Step,
+  rows: [Row],
+  key: [[u8]],
+  position: Int,
+) {
+  require are_inputs(query, earlier, step), query.fits(earlier, rows)
+  require supplies(query, rows, step.inputs, key), 0 <= position < key.size
+  claim is_needed_at(query, earlier, step, rows, key, position)
+
+  relation = query.relations[step.relation]
+  ids = step.columns(query).map(column => relation.variables[column])
+  prove every at, input in step.inputs { is_input(query, earlier, ids, at, input) }
+  prove every other in 0..position {
+    ids[other] != ids[position] or key[other] == key[position]
+  } by {
+    if step.inputs[position] is :earlier(a) and step.inputs[other] is :earlier(b) {
+      prove query.cells_agree(rows, a, b)
+    }
+  }
+
+  match step.inputs[position] {
+    :earlier(place) => {
+      queries.about_places(query, place, place)
+      prove query.cell_fits(rows, place)
+      values.value_stands_for_cell(kind_of(query.scope.mentions, place), cell_at(rows, place))
+      prove every other: Place {
+        if query.has_called(earlier, other) { query.cells_agree(rows, place, other) }
+      }
+    }
+    :same_as(other) => prove step.inputs[other] is :listed(_)
+    :listed(_) => {}
+  }
+}
+
+proof fn fitting_key_is_supplied(
+  query: Query,
+  earlier: [Size],
+  step: Step,
+  rows: [Row],
+  key: [[u8]],
+) {
+  require are_inputs(query, earlier, step), query.fits(earlier + [step.relation], rows)
+  require step.has_key(query, rows, key)
+  claim supplies(query, rows, step.inputs, key)
+
+  columns = step.columns(query)
+  ids = columns.map(column => query.relations[step.relation].variables[column])
+  prove every position, input in step.inputs {
+    here = step.place(columns[position])
+    is_input(query, earlier, ids, position, input)
+      and query.has_called(earlier + [step.relation], here)
+      and query.cell_fits(rows, here)
+      and match input {
+        :earlier(place) => query.cells_agree(rows, here, place)
+        :same_as(other) => query.cells_agree(rows, here, step.place(columns[other]))
+        :listed(choices) => any choice in choices { choice.bytes == key[position] }
+      }
+  } by {
+    queries.about_places(query, step.place(columns[position]), step.place(columns[position]))
+  }
+}
+
+proof fn fitting_rows_pass(query: Query, earlier: [Size], step: Step, rows: [Row]) {
+  require is_plan(query, earlier, step), query.fits(earlier + [step.relation], rows)
+  claim step.keeps(query, rows)
+
+  called = earlier + [step.relation]
+  prove every filter in step.filters {
+    is_filter(query, step.relation, filter) and query.cell_fits(rows, step.place(filter.column))
+  }
+
+  prove passes(query, rows, step.relation, step.filters)
+  prove every each in step.matches {
+    holds(query, rows, step.place(each.column), :equal, each.earlier)
+  } by {
+    queries.about_places(query, step.place(each.column), each.earlier)
+    prove query.cell_fits(rows, each.earlier)
+      and query.cells_agree(rows, step.place(each.column), each.earlier)
+  }
+
+  prove every check in step.checks {
+    holds(query, rows, check.left, check.comparison, check.right)
+  } by {
+    prove is_check(query, called, check)
+    prove query.cell_fits(rows, check.left) and query.cells_agree(rows, check.left, check.right)
+  }
+}
+
+// A column of the step's source equals an earlier one, or else it's tied to the first of its own.
+proof fn kept_cell_is_tied(query: Query, earlier: [Size], step: Step, rows: [Row], place: Place) {
+  require is_plan(query, earlier, step), step.keeps(query, rows)
+  require has_place(query.scope.mentions, place), place.relation == step.relation
+  claim if is_held(query, earlier, id_at(query.relations, place)) {
+    any other: Place {
+      holds_id(query, earlier, other, id_at(query.relations, place))
+        and holds(query, rows, place, :equal, other)
+    }
+  } else if query.variables.get(id_at(query.relations, place)) is some(variable)
+      and variable.needs_value {
+    query.relations[place.relation].variables.find_where(
+      each => each == id_at(query.relations, place)
+    ) is some(first) and holds(query, rows, step.place(first), :equal, place)
+  } else {
+    true
+  }
+
+  prove are_matches(query, earlier, step.relation, step.matches)
+  prove ties_column(query, earlier, step.checks, place)
+}
+
+proof fn kept_cell_fits(
+  query: Query,
+  earlier: [Size],
+  step: Step,
+  rows: [Row],
+  key: [[u8]],
+  asker: [Row],
+  place: Place,
+) {
+  require is_plan(query, earlier, step), query.fits(earlier, rows), step.keeps(query, rows)
+  require step.has_key(query, rows, key), supplies(query, asker, step.inputs, key)
+  require query.has_called(earlier + [step.relation], place)
+  claim query.cell_fits(rows, place)
+
+  if place.relation == step.relation {
+    id = id_at(query.relations, place)
+    (kind, cell) = (kind_of(query.scope.mentions, place), cell_at(rows, place))
+    queries.about_places(query, place, place)
+    kept_cell_is_tied(query, earlier, step, rows, place)
+    if is_held(query, earlier, id) {
+      prove every other: Place {
+        if holds_id(query, earlier, other, id) and holds(query, rows, place, :equal, other) {
+          query.cell_fits(rows, place)
+        }
+      } by {
+        queries.about_places(query, place, other)
+        prove query.cell_fits(rows, other)
+        values.only_values_matter(kind, cell, cell_at(rows, other))
+      }
+    } else if step.columns(query).find(place.column) is some(position) {
+      ids = step.columns(query).map(column => query.relations[step.relation].variables[column])
+      prove are_inputs(query, earlier, step)
+      prove is_input(query, earlier, ids, position, step.inputs[position])
+      if step.inputs[position] is :same_as(first) {
+        prove is_input(query, earlier, ids, first, step.inputs[first])
+      }
+
+      prove query.variables[id].admits(key[position])
+      values.value_stands_for_cell(kind, cell)
+    } else {
+      prove has_filters(query, step.filters, place.column, id)
+    }
+  }
+}
+
+proof fn kept_cells_are_equal(
+  query: Query,
+  earlier: [Size],
+  step: Step,
+  rows: [Row],
+  a: Place,
+  b: Place,
+) {
+  require is_plan(query, earlier, step), query.fits(earlier, rows), step.keeps(query, rows)
+  require query.has_called(earlier + [step.relation], a),
+    query.has_called(earlier + [step.relation], b)
+  require id_at(query.relations, a) == id_at(query.relations, b)
+  claim value_at(query.scope.mentions, rows, a) == value_at(query.scope.mentions, rows, b)
+
+  id = id_at(query.relations, a)
+  queries.about_places(query, a, b)
+  if a.relation == step.relation { kept_cell_is_tied(query, earlier, step, rows, a) }
+  if b.relation == step.relation { kept_cell_is_tied(query, earlier, step, rows, b) }
+  prove every other: Place {
+    if holds_id(query, earlier + [step.relation], other, id) {
+      kind_of(query.scope.mentions, other) == kind_of(query.scope.mentions, a)
+    }
+  } by {
+    queries.about_places(query, a, other)
+  }
+
+  prove every c: Place, d: Place {
+    if holds_id(query, earlier, c, id) and holds_id(query, earlier, d, id) {
+      query.cells_agree(rows, c, d)
+    }
+  }
+}
+
+proof fn kept_cells_agree(
+  query: Query,
+  earlier: [Size],
+  step: Step,
+  rows: [Row],
+  a: Place,
+  b: Place,
+) {
+  require is_plan(query, earlier, step), query.fits(earlier, rows), step.keeps(query, rows)
+  require query.has_called(earlier + [step.relation], a),
+    query.has_called(earlier + [step.relation], b)
+  claim query.cells_agree(rows, a, b)
+
+  called = earlier + [step.relation]
+  (left, right) = (id_at(query.relations, a), id_at(query.relations, b))
+  if left == right { kept_cells_are_equal(query, earlier, step, rows, a, b) }
+  prove every link in query.links {
+    if link.left == left and link.right == right { holds(query, rows, a, link.comparison, b) }
+  } by {
+    prove checks_link(query, earlier, step.relation, step.checks, link)
+    prove any c: Place, d: Place {
+      holds_id(query, called, c, left)
+        and holds_id(query, called, d, right)
+        and holds(query, rows, c, link.comparison, d)
+    } by {
+      prove every c: Place, d: Place {
+        if holds_id(query, earlier, c, left) and holds_id(query, earlier, d, right) {
+          query.cells_agree(rows, c, d)
+        }
+      }
+
+      prove every check in step.checks { is_check(query, called, check) }
+    }
+
+    prove every c: Place, d: Place {
+      if holds_id(query, called, c, left) and holds_id(query, called, d, right) {
+        holds(query, rows, c, link.comparison, d) == holds(query, rows, a, link.comparison, b)
+      }
+    } by {
+      kind = kind_of(query.scope.mentions, a)
+      queries.about_links(query)
+      queries.about_places(query, a, c)
+      queries.about_places(query, b, d)
+      kept_cells_are_equal(query, earlier, step, rows, a, c)
+      kept_cells_are_equal(query, earlier, step, rows, b, d)
+      values.only_values_are_compared(kind, cell_at(rows, a), link.comparison, cell_at(rows, b))
+      values.only_values_are_compared(kind, cell_at(rows, c), link.comparison, cell_at(rows, d))
+    }
+  }
+}
