@@ -1,13 +1,29 @@
 // The combinations of rows that still meet the query, among the sources that have been called.
-import ./plans { Input, Step }
+import ./plans { Input, Step, supplies }
 import ./queries { Query }
-import ./scopes { Place }
-import ./sources { Key }
-import ./values { Kind, Row }
+import ./scopes { Place, cell_at, value_at }
+import ./sources { Key, spelling }
+import ./values { Kind, Row, Value }
 
 // Both lists have an item for each relation, which is empty until it's called. Combination n has
 // the row `rows[relation][picks[relation][n]]` of each.
-pub type Join { query: read Query, rows: List<List<Row>>, picks: List<List<Size>>, count: Size }
+pub type Join {
+  pub readonly query: read Query,
+  rows: List<List<Row>>,
+  picks: List<List<Size>>,
+  pub readonly count: Size,
+}
+  claim @rows.size == @query.relations.size and @picks.size == @query.relations.size
+
+spec fn picked(rows: [Row], picks: [Size], combination: Int) -> Row {
+  pick = picks.get(combination) else return []
+  rows.get(pick) else []
+}
+
+// Returns its row of each relation, which is empty for one that hasn't been called.
+pub spec fn Join.combination(self, number: Int) -> [Row] {
+  range_list(0, @rows.size).map(at => picked(@rows[at], @picks[at], number))
+}
 
 // Starts with the one combination of no sources. If the query's constants contradict each other it
 // starts with none, so that nothing is paid for an answer that has to be empty.
@@ -23,50 +39,134 @@ pub fn Join.new(query: Query) -> Join {
 }
 
 fn Join.cell(self, combination: Size, place: Place) -> Str {
+  claim result.bytes == cell_at(@combination(combination), place)
+
   @rows[place.relation][@picks[place.relation][combination]][place.column]
 }
 
-fn Join.values_at(self, combination: Size, places: [Place]) -> Key {
-  places.map(place => {
-    @query.kind_at(place).value(@cell(combination, place))
-      else panic("a row is dropped if it's blank in a joined column")
-  })
+fn Join.value(self, combination: Size, place: Place) -> Value {
+  claim result.bytes == value_at(@query.scope.mentions, @combination(combination), place)
+
+  @query.kind_at(place).value(@cell(combination, place))
+    else panic("a row is dropped if it's blank in a joined column")
 }
 
-// Returns each key that has these values for the inputs that earlier sources supply.
-fn complete_keys(inputs: [Input], supplied: Key) -> List<Key> {
-  claim every key in result { key.size == inputs.size }
+spec fn Join.spelled_at(self, combination: Int, places: [Place]) -> [[u8]] {
+  places.map(place => value_at(@query.scope.mentions, @combination(combination), place))
+}
 
-  var keys: List<Key> = [[]], used = 0
-  for position, input in inputs {
-    invariant every key in keys { key.size == position }
+fn Join.values_at(self, combination: Size, places: [Place]) -> Key {
+  claim spelling(result) == @spelled_at(combination, places)
 
-    var longer = List<Key>()
-    for key in keys {
-      match input {
-        :earlier(_) => longer.push(key + [supplied[used]])
-        :listed(choices) => for choice in choices { longer.push(key + [choice]) }
-        :same_as(other) => longer.push(key + [key[other]])
-      }
+  places.map(place => @value(combination, place))
+}
+
+// Returns each key with each value that can come next in it.
+fn Join.lengthen(self, keys: [Key], combination: Size, input: Input) -> List<Key> {
+  claim every key: Key {
+    result.has(key)
+      == (key.size > 0 and keys.has(key[..key.size - 1]) and @can_end(combination, input, key))
+  }
+
+  claim if keys.all_distinct(key => key) and plans.lists_each_once([input]) {
+    result.all_distinct(key => key)
+  }
+
+  var longer = List<Key>()
+  for at, start in keys {
+    invariant every key: Key {
+      longer.has(key)
+        == (key.size > 0
+          and keys[..at].has(key[..key.size - 1])
+          and @can_end(combination, input, key))
     }
 
-    if input is :earlier(_) { used += 1 }
-    keys = longer
+    invariant if keys.all_distinct(key => key) and plans.lists_each_once([input]) {
+      longer.all_distinct(key => key)
+    }
+
+    match input {
+      :earlier(place) => longer.push(start + [@value(combination, place)])
+      :listed(choices) => longer += choices.map(choice => start + [choice])
+      :same_as(other) => longer.push(start + [start[other]])
+    }
+  }
+
+  longer
+}
+
+spec fn Join.can_end(self, combination: Int, input: Input, key: [Value]) -> Bool {
+  last = key.last() else return false
+  match input {
+    :earlier(place) =>
+      last.bytes == value_at(@query.scope.mentions, @combination(combination), place)
+    :listed(choices) => choices.has(last)
+    :same_as(other) => other < key.size - 1 and last == key[other]
+  }
+}
+
+// Returns each key that has this combination's values for the inputs that earlier sources supply.
+fn Join.keys_from(self, combination: Size, inputs: [Input]) -> List<Key> {
+  claim every key: Key {
+    result.has(key) == supplies(@query, @combination(combination), inputs, spelling(key))
+  }
+
+  claim if plans.lists_each_once(inputs) { result.all_distinct(key => key) }
+
+  var keys: List<Key> = [[]]
+  for position, input in inputs {
+    invariant every key: Key {
+      keys.has(key)
+        == supplies(@query, @combination(combination), inputs[..position], spelling(key))
+    }
+
+    invariant if plans.lists_each_once(inputs) { keys.all_distinct(key => key) }
+
+    keys = @lengthen(keys, combination, input)
   }
 
   keys
 }
 
+// One of the first `count` combinations supplies the key.
+pub spec fn Join.asks_for(self, count: Int, inputs: [Input], key: [Value]) -> Bool {
+  any combination in 0..count {
+    supplies(@query, @combination(combination), inputs, spelling(key))
+  }
+}
+
 // Returns the keys that the step needs, in order and each once.
 pub fn Join.keys(self, step: Step) -> List<Key> {
   claim every key in result { key.size == step.inputs.size }
+  claim every key: Key { result.has(key) == @asks_for(@count, step.inputs, key) }
+  claim if plans.lists_each_once(step.inputs) { result.all_distinct(key => key) }
 
   places = step.inputs.filter_map(input => if input is :earlier(place) { place } else { none })
-  var distinct = Set<Key>()
-  for combination in 0..@count { distinct.add(@values_at(combination, places)) }
+  var seen = Set<Key>(), keys = List<Key>()
+  for combination in 0..@count {
+    invariant every key: Key { keys.has(key) == @asks_for(combination, step.inputs, key) }
+    invariant every values: Key {
+      seen.has(values)
+        == any done in 0..combination { spelling(values) == @spelled_at(done, places) }
+    }
 
-  var keys = List<Key>()
-  for supplied in distinct { keys += complete_keys(step.inputs, supplied) }
+    invariant if plans.lists_each_once(step.inputs) { keys.all_distinct(key => key) }
+
+    if not seen.add(@values_at(combination, places)) { continue }
+    more = @keys_from(combination, step.inputs)
+    prove every key in more { not keys.has(key) } by {
+      prove every done in 0..combination {
+        not supplies(@query, @combination(done), step.inputs, spelling(key))
+      } by {
+        prove if supplies(@query, @combination(done), step.inputs, spelling(key)) {
+          @spelled_at(done, places) == @spelled_at(combination, places)
+        }
+      }
+    }
+
+    keys += more
+  }
+
   keys.sort()
   keys
 }

@@ -43,6 +43,12 @@ pub spec fn Step.has_key(self, query: Query, rows: [Row], key: [[u8]]) -> Bool {
   }
 }
 
+pub spec fn lists_each_once(inputs: [Input]) -> Bool {
+  every input in inputs {
+    if input is :listed(choices) { choices.all_distinct(choice => choice) }
+  }
+}
+
 pub spec fn supplies(query: Query, rows: [Row], inputs: [Input], key: [[u8]]) -> Bool {
   key.size == inputs.size and every position, input in inputs {
     match input {
@@ -221,6 +227,7 @@ pub fn step(query: Query, earlier: [Size], at: Size) -> Step {
   claim result.relation == at
   claim query.relations[at].source.lookups.get(result.lookup) is some(columns)
     and result.inputs.size == columns.size
+  claim lists_each_once(result.inputs)
   claim if not earlier.has(at) { is_plan(query, earlier, result) }
 
   relation = query.relations[at]

@@ -25,6 +25,9 @@ pub data Source {
 // A value for each of a lookup's inputs.
 pub type Key = List<Value>
 
+// Claims work with a key's bytes.
+pub spec fn spelling(key: [Value]) -> [[u8]] { key.map(value => value.bytes) }
+
 pub data Filter { column: Size, condition: Condition }
 
 // Asks for the rows that have one of these keys, and pass all of these filters.
