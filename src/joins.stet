@@ -2,8 +2,10 @@
 import ./plans { Input, Step, supplies }
 import ./queries { Query }
 import ./scopes { Place, cell_at, value_at }
-import ./sources { Key, spelling }
+import ./sources { Key, Source, spelling }
 import ./values { Kind, Row, Value }
+
+part proofs/joins
 
 // Both lists have an item for each relation, which is empty until it's called. Combination n has
 // the row `rows[relation][picks[relation][n]]` of each.
@@ -23,6 +25,25 @@ spec fn picked(rows: [Row], picks: [Size], combination: Int) -> Row {
 // Returns its row of each relation, which is empty for one that hasn't been called.
 pub spec fn Join.combination(self, number: Int) -> [Row] {
   range_list(0, @rows.size).map(at => picked(@rows[at], @picks[at], number))
+}
+
+pub spec fn Join.combinations(self) -> [[Row]] {
+  range_list(0, @count).map(number => @combination(number))
+}
+
+// Tries the combination with each of the rows.
+pub spec fn extensions(query: Query, step: Step, combination: [Row], rows: [Row]) -> [[Row]] {
+  rows
+    .map(row => with_row(combination, step.relation, row))
+    .filter(longer => step.keeps(query, longer))
+}
+
+pub spec fn with_row(combination: [Row], relation: Int, row: Row) -> [Row] {
+  if 0 <= relation < combination.size {
+    combination.with_item_at(relation, row)
+  } else {
+    combination
+  }
 }
 
 // Starts with the one combination of no sources. If the query's constants contradict each other it
@@ -173,6 +194,10 @@ pub fn Join.keys(self, step: Step) -> List<Key> {
 
 // Returns whether a combination and a row of the step's source meet the step's comparisons.
 fn Join.passes_checks(self, step: Step, combination: Size, row: Row) -> Bool {
+  proved require step.relation < @rows.size
+  claim result
+    == step.passes_checks(@query, with_row(@combination(combination), step.relation, row))
+
   step.checks.all(check => {
     left = @cell_beside(combination, step.relation, row, check.left)
     right = @cell_beside(combination, step.relation, row, check.right)
@@ -181,37 +206,122 @@ fn Join.passes_checks(self, step: Step, combination: Size, row: Row) -> Bool {
 }
 
 fn Join.cell_beside(self, combination: Size, relation: Size, row: Row, place: Place) -> Str {
+  proved require relation < @rows.size
+  claim result.bytes == cell_at(with_row(@combination(combination), relation, row), place)
+
   if place.relation == relation { row[place.column] } else { @cell(combination, place) }
 }
 
-// Joins in the rows that the step's source has for its keys.
-pub fn Join.add(edit self, step: Step, take rows: List<Row>) {
-  source = @query.relations[step.relation].source
-  rows.retain(row => source.passes(row, step.filters))
+// Returns the positions of the rows, by their values in these columns.
+fn index_rows(source: Source, rows: [Row], columns: [Size]) -> Map<Key, List<Size>> {
+  claim every key: Key {
+    (result.get(key) else []) == positions_of(source, rows, columns, spelling(key))
+  }
 
-  columns = step.matches.map(each => each.column)
   var by_key = Map<Key, List<Size>>()
   for at, row in rows {
+    invariant every key: Key {
+      (by_key.get(key) else []) == positions_of(source, rows[..at], columns, spelling(key))
+    }
+
     if source.key(row, columns) is some(key) { by_key.get_or_insert(key, []).push(at) }
   }
 
+  by_key
+}
+
+// Returns the combinations that have a partner among the rows, once for each, and those partners.
+fn Join.pair_up(self, step: Step, rows: [Row]) -> (List<Size>, List<Size>) {
+  proved require step.matches_alike(@query)
+  proved require every row in rows {
+    @query.relations[step.relation].source.lets_through(row, step.filters)
+  }
+
+  claim are_pairs(
+    self,
+    step,
+    rows,
+    result.0,
+    result.1,
+    @combinations().flat_map(each => extensions(@query, step, each, rows)),
+  )
+
+  source = @query.relations[step.relation].source
+  by_key = index_rows(source, rows, step.matches.map(each => each.column))
   places = step.matches.map(each => each.earlier)
   var kept = List<Size>(), partners = List<Size>()
   for combination in 0..@count {
-    for at in by_key.get(@values_at(combination, places)) else continue {
+    invariant are_pairs(
+      self,
+      step,
+      rows,
+      kept,
+      partners,
+      @combinations()[..combination].flat_map(each => extensions(@query, step, each, rows)),
+    )
+
+    spec done =
+      @combinations()[..combination].flat_map(each => extensions(@query, step, each, rows))
+    key = @values_at(combination, places)
+    proof matching_rows_are_enough(@query, step, @combination(combination), rows, key)
+    found = by_key.get(key) else continue
+    for tried, at in found {
+      invariant are_pairs(
+        self,
+        step,
+        rows,
+        kept,
+        partners,
+        done + checked(@query, step, @combination(combination), rows, found[..tried]),
+      )
+
       if not @passes_checks(step, combination, rows[at]) { continue }
       kept.push(combination)
       partners.push(at)
     }
   }
 
-  for edit picks in @picks {
-    if not picks.is_empty() { picks = kept.map(combination => picks[combination]) }
-  }
+  (kept, partners)
+}
 
+fn keep_picks(edit picks: List<Size>, kept: [Size]) {
+  claim every at, combination in kept { picks.get(at) == (old picks).get(combination) }
+
+  if not picks.is_empty() { picks = kept.map(combination => picks[combination]) }
+}
+
+// Joins in the rows that the step's source has for its keys.
+pub fn Join.add(edit self, step: Step, take rows: List<Row>) {
+  proved require step.matches_alike(@query)
+  claim identical(@query, old @query)
+
+  // It's as if every combination were tried with every row.
+  claim @combinations()
+    == (old self).combinations().flat_map(each => extensions(@query, step, each, old rows))
+
+  source = @query.relations[step.relation].source
+  rows.retain(row => source.passes(row, step.filters))
+  prove rows == (old rows).filter(row => source.lets_through(row, step.filters))
+  proof filtering_first(@query, step, @combinations(), old rows)
+
+  (kept, partners) = @pair_up(step, rows)
+  for edit picks in @picks { keep_picks(edit picks, kept) }
   @count = kept.size
   @picks[step.relation] = partners
   @rows[step.relation] = rows
+  prove every number in 0..@count {
+    @combination(number) == with_row(
+      (old self).combination(kept[number]),
+      step.relation,
+      @rows[step.relation][@picks[step.relation][number]],
+    )
+  } by {
+    prove every at in 0..@rows.size {
+      at == step.relation
+        or picked(@rows[at], @picks[at], number)
+          == picked((old @rows)[at], (old @picks)[at], kept[number])
+    }
+  }
 }
 
 // Numbers the rows of the place's relation, so that they sort as their cells there do, when those

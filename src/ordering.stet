@@ -60,6 +60,22 @@ pub spec fn works(query: Query, order: [Size]) -> Bool {
   each_callable(query, order) and every at in 0..query.relations.size { order.has(at) }
 }
 
+pub fn has_each_once(query: Query, order: [Size]) -> Bool {
+  claim result
+    == ((every turn in 0..order.size { not order[..turn].has(order[turn]) })
+      and every at in 0..query.relations.size { order.has(at) })
+
+  for turn, at in order {
+    if order[..turn].has(at) { return false }
+  }
+
+  for at in 0..query.relations.size {
+    if not order.has(at) { return false }
+  }
+
+  true
+}
+
 pub fn is_supplied(query: Query, earlier: [Size], id: Size) -> Bool {
   claim result == supplied(query, earlier, id)
 

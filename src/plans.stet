@@ -110,15 +110,28 @@ pub spec fn holds(
   )
 }
 
+pub spec fn Step.passes_checks(self, query: Query, rows: [Row]) -> Bool {
+  every check in @checks {
+    holds(query, rows, check.left, check.comparison, check.right)
+  }
+}
+
 // The combination passes all of the step's tests.
 pub spec fn Step.keeps(self, query: Query, rows: [Row]) -> Bool {
   passes(query, rows, @relation, @filters)
     and (every each in @matches {
       holds(query, rows, @place(each.column), :equal, each.earlier)
     })
-    and every check in @checks {
-      holds(query, rows, check.left, check.comparison, check.right)
-    }
+    and @passes_checks(query, rows)
+}
+
+// Each column of the step's source is matched with one of another source, which is of its kind.
+pub spec fn Step.matches_alike(self, query: Query) -> Bool {
+  @relation < query.relations.size and every each in @matches {
+    each.earlier.relation != @relation
+      and kind_of(query.scope.mentions, each.earlier)
+        == kind_of(query.scope.mentions, @place(each.column))
+  }
 }
 
 // Returns the first column that holds the variable, among the sources that have been called.
@@ -182,6 +195,17 @@ fn filters_to_send(query: Query, at: Size) -> List<Filter> {
   filters
 }
 
+fn matches_at(query: Query, earlier: [Size], at: Size) -> List<Match> {
+  claim are_matches(query, earlier, at, result)
+
+  var matches = List<Match>()
+  for column, id in query.relations[at].variables {
+    if origin(query, earlier, id) is some(place) { matches.push(Match { column, earlier: place }) }
+  }
+
+  matches
+}
+
 // Returns the comparisons whose last column comes from this source.
 fn checks_at(query: Query, earlier: [Size], at: Size) -> List<Check> {
   claim are_checks(query, earlier, at, result)
@@ -235,10 +259,7 @@ pub fn step(query: Query, earlier: [Size], at: Size) -> Step {
   input_columns = relation.source.lookups[lookup]
   ids = input_columns.map(column => relation.variables[column])
 
-  var matches = List<Match>()
-  for column, id in relation.variables {
-    if origin(query, earlier, id) is some(place) { matches.push(Match { column, earlier: place }) }
-  }
+  matches = matches_at(query, earlier, at)
 
   // The keys have passed the filters on the inputs, and an earlier source those on what's matched.
   sent_filters = filters_to_send(query, at).filter(filter => not input_columns.has(filter.column))
@@ -248,7 +269,17 @@ pub fn step(query: Query, earlier: [Size], at: Size) -> Step {
 
   inputs = List.filled_by(ids.size, position => input_for(query, earlier, ids, position))
   checks = checks_at(query, earlier, at)
+  prove are_inputs(query, earlier, at, lookup, inputs)
+  prove are_shared(query, at, sent_filters)
+  prove are_filters(query, earlier, at, input_columns, filters)
   Step { relation: at, lookup, inputs, sent_filters, filters, matches, checks }
+}
+
+pub proof fn matched_columns_are_alike(query: Query, earlier: [Size], step: Step) {
+  require is_plan(query, earlier, step)
+  claim step.matches_alike(query)
+
+  prove are_matches(query, earlier, step.relation, step.matches)
 }
 
 // A key that a combination supplies is needed.
@@ -263,7 +294,7 @@ pub proof fn supplied_keys_are_needed(
   require supplies(query, rows, step.inputs, key)
   claim step.is_needed(query, earlier, rows, key)
 
-  prove are_inputs(query, earlier, step)
+  prove are_inputs(query, earlier, step.relation, step.lookup, step.inputs)
   prove every position in 0..key.size {
     is_needed_at(query, earlier, step, rows, key, position)
   } by {

@@ -111,11 +111,14 @@ pub fn Run.answer(edit self, query: Query, is_traced: Bool) -> Join {
 
   is_finished = @journal.history.is_finished
   order = @journal.history.start.order
+  if not ordering.has_each_once(query, order) { fail journals.damage(@journal.name()) }
+
   var join = Join(query)
   for turn, at in order {
     invariant @journal.is_saved()
 
     step = plans.step(query, order[..turn], at)
+    proof plans.matched_columns_are_alike(query, order[..turn], step)
     source = query.relations[at].source
     keys = join.keys(step)
     if not is_finished {

@@ -508,3 +508,27 @@ test "these seeds reach unanswerable queries, empty answers and others" {
   expect outcomes.count(rows => rows == 0) >= 60
   expect outcomes.count(rows => (rows else 0) > 1) >= 60
 }
+
+// Runs a query from a journal that no run would have written, though its checksums are right.
+fn answered_from(order: [Size], is_finished: Bool) -> List<List<Text>> {
+  store = Store("./forged")
+  (source, rows) = sources.read_csv("s", "c\n1\n", Terms {})
+  store.add_source(source, rows, false)
+  planned_2 = plan(store, "select * from s a, s b")
+  planned = planned_2.start
+  var journal = store.open_journal("q", () => Start(planned.query, planned.editions, order))
+  if is_finished { journal.finish() }
+  _ = journal.close()
+  answered(store, planned.query).0
+}
+
+test "a journal's order is followed" { expect answered_from([1, 0], false) == [["1", "1"]] }
+
+test "an order that leaves out a source, or repeats one, is damage" {
+  orders: List<List<Size>> = [[], [1], [0, 0], [0, 1, 0]]
+  expect answered_from(orders[each(0..orders.size)], false) fails Problem.damaged(_)
+}
+
+test "a finished journal that lacks a reply is damaged" {
+  expect answered_from([0, 1], true) fails Problem.damaged(_)
+}

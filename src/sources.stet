@@ -1,7 +1,7 @@
 // What a source declares about itself, and which requests it accepts.
 import csv
 import ./problems { Problem }
-import ./values { Condition, Kind, Row, Value }
+import ./values { Condition, Kind, Row, Value, meets, value_of }
 
 pub type Name = Text where is_name(it), "must be a letter, and then letters, digits or _"
 pub type BatchSize = Int where it >= 1
@@ -61,12 +61,31 @@ pub fn Source.can_apply(self, filter: Filter) -> Bool {
   @columns.get(filter.column) is some(column) and column.is_filterable
 }
 
+spec fn Source.kind_of(self, column: Int) -> Kind { @columns.get(column)?.kind else :text }
+
+spec fn cell_of(row: Row, column: Int) -> [u8] { row.get(column)?.bytes else [] }
+
+pub spec fn Source.lets_through(self, row: Row, filters: [Filter]) -> Bool {
+  every filter in filters {
+    meets(@kind_of(filter.column), cell_of(row, filter.column), filter.condition)
+  }
+}
+
+pub spec fn Source.values_in(self, row: Row, columns: [Size]) -> [[u8]] {
+  columns.map(column => value_of(@kind_of(column), cell_of(row, column)))
+}
+
 pub fn Source.passes(self, row: Row, filters: [Filter]) -> Bool {
+  claim result == @lets_through(row, filters)
+
   filters.all(filter => filter.condition.holds(@columns[filter.column].kind, row[filter.column]))
 }
 
 // Returns the values in these columns of a row, or none if one of them is blank.
 pub fn Source.key(self, row: Row, columns: [Size]) -> Key? {
+  claim if result is some(key) { spelling(key) == @values_in(row, columns) }
+  claim (result is none) == @values_in(row, columns).any(value => value.is_empty())
+
   var key = Key()
   for column in columns { key.push(try @columns[column].kind.value(row[column])) }
   key

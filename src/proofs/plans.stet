@@ -129,32 +129,36 @@ spec fn are_matches(query: Query, earlier: [Size], at: Size, matches: [Match]) -
     }
 }
 
-spec fn are_filters(query: Query, earlier: [Size], step: Step) -> Bool {
+spec fn are_filters(
+  query: Query,
+  earlier: [Size],
+  at: Size,
+  inputs: [Size],
+  filters: [Filter],
+) -> Bool {
   opaque
-  relation = query.relations.get(step.relation) else return false
-  (every filter in step.filters { is_filter(query, step.relation, filter) })
+  relation = query.relations.get(at) else return false
+  (every filter in filters { is_filter(query, at, filter) })
     and every column, id in relation.variables {
-      step.columns(query).has(column)
-        or is_held(query, earlier, id)
-        or has_filters(query, step.filters, column, id)
+      inputs.has(column) or is_held(query, earlier, id) or has_filters(query, filters, column, id)
     }
 }
 
-spec fn are_inputs(query: Query, earlier: [Size], step: Step) -> Bool {
+spec fn are_inputs(query: Query, earlier: [Size], at: Size, lookup: Size, inputs: [Input]) -> Bool {
   opaque
-  relation = query.relations.get(step.relation) else return false
-  columns = relation.source.lookups.get(step.lookup) else return false
+  relation = query.relations.get(at) else return false
+  columns = relation.source.lookups.get(lookup) else return false
   ids = columns.map(column => relation.variables[column])
-  step.inputs.size == ids.size
-    and every position, input in step.inputs { is_input(query, earlier, ids, position, input) }
+  inputs.size == ids.size
+    and every position, input in inputs { is_input(query, earlier, ids, position, input) }
 }
 
 pub spec fn is_plan(query: Query, earlier: [Size], step: Step) -> Bool {
   opaque
   not earlier.has(step.relation)
-    and are_inputs(query, earlier, step)
+    and are_inputs(query, earlier, step.relation, step.lookup, step.inputs)
     and are_shared(query, step.relation, step.sent_filters)
-    and are_filters(query, earlier, step)
+    and are_filters(query, earlier, step.relation, step.columns(query), step.filters)
     and are_matches(query, earlier, step.relation, step.matches)
     and are_checks(query, earlier, step.relation, step.checks)
 }
@@ -167,7 +171,8 @@ proof fn input_is_needed(
   key: [[u8]],
   position: Int,
 ) {
-  require are_inputs(query, earlier, step), query.fits(earlier, rows)
+  require are_inputs(query, earlier, step.relation, step.lookup, step.inputs),
+    query.fits(earlier, rows)
   require supplies(query, rows, step.inputs, key), 0 <= position < key.size
   claim is_needed_at(query, earlier, step, rows, key, position)
 
@@ -203,7 +208,8 @@ proof fn fitting_key_is_supplied(
   rows: [Row],
   key: [[u8]],
 ) {
-  require are_inputs(query, earlier, step), query.fits(earlier + [step.relation], rows)
+  require are_inputs(query, earlier, step.relation, step.lookup, step.inputs),
+    query.fits(earlier + [step.relation], rows)
   require step.has_key(query, rows, key)
   claim supplies(query, rows, step.inputs, key)
 
@@ -303,7 +309,7 @@ proof fn kept_cell_fits(
       }
     } else if step.columns(query).find(place.column) is some(position) {
       ids = step.columns(query).map(column => query.relations[step.relation].variables[column])
-      prove are_inputs(query, earlier, step)
+      prove are_inputs(query, earlier, step.relation, step.lookup, step.inputs)
       prove is_input(query, earlier, ids, position, step.inputs[position])
       if step.inputs[position] is :same_as(first) {
         prove is_input(query, earlier, ids, first, step.inputs[first])
