@@ -27,6 +27,10 @@ fn call_and_record(edit journal: Journal, table: Table, request: Request, is_tra
 
   claim if succeeds { Journal.record returned _ and journal.is_saved() }
   claim if succeeds {
+    (old journal.history.replies.all).is_prefix_of(journal.history.replies.all)
+  }
+
+  claim if succeeds {
     every key: Key {
       is_answered(journal.history.replies.all, table.source.name, request.lookup, key)
         == (request.keys.has(key)
@@ -57,6 +61,10 @@ pub fn fetch(
   claim journal.history.start == old journal.history.start
   claim if succeeds { journal.is_saved() }
   claim if succeeds {
+    (old journal.history.replies.all).is_prefix_of(journal.history.replies.all)
+  }
+
+  claim if succeeds {
     every key in keys {
       is_answered(journal.history.replies.all, table.source.name, lookup, key)
     }
@@ -65,6 +73,7 @@ pub fn fetch(
   var batch = Set<Key>()
   for at, key in keys {
     invariant journal.is_saved()
+    invariant (old journal.history.replies.all).is_prefix_of(journal.history.replies.all)
     invariant batch.size < table.source.batch_size
     invariant every waiting in batch {
       waiting.size == table.source.lookups[lookup].size

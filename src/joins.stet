@@ -1,7 +1,7 @@
 // The combinations of rows that still meet the query, among the sources that have been called.
 import ./plans { Input, Step, supplies }
 import ./queries { Query }
-import ./scopes { Place, cell_at, value_at }
+import ./scopes { Place, cell_at, is_wanted, value_at }
 import ./sources { Key, Source, spelling }
 import ./values { Kind, Row, Value }
 
@@ -31,6 +31,19 @@ pub spec fn Join.combinations(self) -> [[Row]] {
   range_list(0, @count).map(number => @combination(number))
 }
 
+pub spec fn Join.has_only_fitting(self, called: [Size]) -> Bool {
+  every combination in @combinations() { @query.fits(called, combination) }
+}
+
+// Some combination has these rows of the relations in `called`.
+pub spec fn Join.has_start_of(self, rows: [Row], called: [Size]) -> Bool {
+  any combination in @combinations() { agree_on(called, combination, rows) }
+}
+
+pub spec fn agree_on(called: [Size], rows: [Row], others: [Row]) -> Bool {
+  every at in called { rows.get(at) == others.get(at) }
+}
+
 // Tries the combination with each of the rows.
 pub spec fn extensions(query: Query, step: Step, combination: [Row], rows: [Row]) -> [[Row]] {
   rows
@@ -49,6 +62,14 @@ pub spec fn with_row(combination: [Row], relation: Int, row: Row) -> [Row] {
 // Starts with the one combination of no sources. If the query's constants contradict each other it
 // starts with none, so that nothing is paid for an answer that has to be empty.
 pub fn Join.new(query: Query) -> Join {
+  claim identical(result.query, query)
+  claim result.count <= 1 and result.has_only_fitting([])
+  claim every rows: List<Row> {
+    if is_wanted(query.scope, rows) { result.has_start_of(rows, []) }
+  } by {
+    if result.count == 0 { queries.contradiction_leaves_nothing(query, rows) }
+  }
+
   is_hopeless = query.variables.any(variable => variable.is_contradictory())
   size = query.relations.size
   Join {

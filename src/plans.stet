@@ -43,6 +43,11 @@ pub spec fn Step.has_key(self, query: Query, rows: [Row], key: [[u8]]) -> Bool {
   }
 }
 
+pub spec fn Step.key_of(self, query: Query, row: Row) -> [[u8]] {
+  relation = query.relations.get(@relation) else return []
+  relation.source.values_in(row, @columns(query))
+}
+
 pub spec fn lists_each_once(inputs: [Input]) -> Bool {
   every input in inputs {
     if input is :listed(choices) { choices.all_distinct(choice => choice) }
@@ -278,6 +283,11 @@ pub fn step(query: Query, earlier: [Size], at: Size) -> Step {
 pub proof fn matched_columns_are_alike(query: Query, earlier: [Size], step: Step) {
   require is_plan(query, earlier, step)
   claim step.matches_alike(query)
+  claim every input in step.inputs {
+    if input is :earlier(place) { earlier.has(place.relation) }
+  }
+
+  claim not earlier.has(step.relation)
 
   prove are_matches(query, earlier, step.relation, step.matches)
 }
@@ -319,6 +329,25 @@ pub proof fn fitting_rows_are_kept(
   }
 
   claim step.keeps(query, rows) by { fitting_rows_pass(query, earlier, step, rows) }
+}
+
+// A row that fits isn't blank in any of the lookup's columns.
+pub proof fn fitting_rows_have_a_key(query: Query, earlier: [Size], step: Step, rows: [Row]) {
+  require is_plan(query, earlier, step), query.fits(earlier + [step.relation], rows)
+  claim every column in step.columns(query) { not cell_at(rows, step.place(column)).is_empty() }
+
+  columns = step.columns(query)
+  ids = columns.map(column => query.relations[step.relation].variables[column])
+  prove are_inputs(query, earlier, step.relation, step.lookup, step.inputs)
+  prove every position, column in columns { not cell_at(rows, step.place(column)).is_empty() } by {
+    prove query.cell_fits(rows, step.place(column))
+    prove is_input(query, earlier, ids, position, step.inputs[position])
+    match step.inputs[position] {
+      :earlier(place) => queries.about_places(query, step.place(column), place)
+      :same_as(first) => prove is_input(query, earlier, ids, first, step.inputs[first])
+      :listed(_) => {}
+    }
+  }
 }
 
 // Nor does the source filter it out, whichever of its mentions makes the call.

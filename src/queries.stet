@@ -111,16 +111,22 @@ pub spec fn Variable.admits(self, cell: [u8]) -> Bool {
   every condition in @conditions { meets(@kind, cell, condition) }
 }
 
-// The list has the value of each cell that the variable admits, once, and nothing else.
+// These are the values of one of its lists that it admits, each once.
 pub spec fn Variable.has_choices(self, choices: [Value]) -> Bool {
-  @is_given()
-    and choices.all_distinct(choice => choice)
+  choices.all_distinct(choice => choice)
     and (every choice in choices { @admits(choice) })
-    and every cell: List<u8> {
-      if @admits(cell) {
-        any choice in choices { choice.bytes == value_of(@kind, cell) }
+    and any condition in @conditions {
+      condition is :one_of(listed) and every value in listed {
+        if @admits(value) { choices.has(value) }
       }
     }
+}
+
+pub proof fn no_choice_is_missing(variable: Variable, choices: [Value], cell: [u8]) {
+  require variable.has_choices(choices), variable.admits(cell)
+  claim any choice in choices { choice.bytes == value_of(variable.kind, cell) }
+
+  values.value_stands_for_cell(variable.kind, cell)
 }
 
 pub spec fn Query.has_called(self, called: [Size], place: Place) -> Bool {
@@ -152,6 +158,39 @@ pub spec fn Query.fits(self, called: [Size], rows: [Row]) -> Bool {
     and every a: Place, b: Place {
       if @has_called(called, a) and @has_called(called, b) { @cells_agree(rows, a, b) }
     }
+}
+
+pub proof fn only_called_rows_matter(query: Query, called: [Size], rows: [Row], others: [Row]) {
+  require query.fits(called, rows), every at in called { rows.get(at) == others.get(at) }
+  claim query.fits(called, others)
+
+  prove every place: Place {
+    if query.has_called(called, place) { cell_at(rows, place) == cell_at(others, place) }
+  }
+}
+
+pub proof fn contradiction_leaves_nothing(query: Query, rows: [Row]) {
+  require any variable in query.variables {
+    every cell: List<u8> { not variable.admits(cell) }
+  }
+
+  claim not scopes.is_wanted(query.scope, rows)
+
+  prove every id, variable in query.variables {
+    if scopes.is_wanted(query.scope, rows) {
+      any cell: List<u8> { variable.admits(cell) }
+    }
+  } by {
+    prove has_its_rules(variable, id, query.relations, query.scope.rules)
+    if query.scope.rules.first_where(
+      rule => rule is :on(place, _) and id_at(query.relations, place) == id
+    ) is some(:on(place, _)) {
+      fits_as_written(query, [place.relation], rows)
+      prove query.cell_fits(rows, place)
+    } else {
+      prove variable.admits([])
+    }
+  }
 }
 
 // What a variable's columns have in common.
@@ -199,13 +238,7 @@ fn Variable.allows(self, value: Value) -> Bool {
 // Returns the listed values that meet all of the conditions, or none if there's no list.
 pub fn Variable.choices(self) -> List<Value>? {
   claim (result is not none) == @is_given()
-  claim if result is some(choices) { @has_choices(choices) } by {
-    prove every cell: List<u8> {
-      if @admits(cell) { @admits(value_of(@kind, cell)) }
-    } by {
-      values.value_stands_for_cell(@kind, cell)
-    }
-  }
+  claim if result is some(choices) { @has_choices(choices) }
 
   :one_of(listed) =
     try @conditions.first_where(condition => condition is :one_of(_)) else return none
@@ -218,7 +251,16 @@ pub fn Variable.is_contradictory(self) -> Bool {
     every cell: List<u8> { not @admits(cell) }
   }
 
-  if @choices() is some(choices) { return choices.is_empty() }
+  if @choices() is some(choices) {
+    prove every cell: List<u8> {
+      if @admits(cell) { not choices.is_empty() }
+    } by {
+      no_choice_is_missing(self, choices, cell)
+    }
+
+    return choices.is_empty()
+  }
+
   for lower in @conditions {
     :compare(:greater | :at_least, low) = lower else continue
     for upper in @conditions {

@@ -41,7 +41,28 @@ pub fn Replies.has(self, source: Name, lookup: Size, key: Key) -> Bool {
   @index.has(Question { source, lookup, key })
 }
 
+// One of the replies gave just these rows for the key.
+pub spec fn was_given(all: [Reply], source: Name, lookup: Size, key: Key, rows: [Row]) -> Bool {
+  any reply in all {
+    reply.source == source
+      and reply.lookup == lookup
+      and any answer in reply.answers { answer.key == key and answer.rows == rows }
+  }
+}
+
+pub spec fn Replies.rows_for(self, source: Name, lookup: Size, key: Key) -> [Row] {
+  opaque
+
+  claim if is_answered(@all, source, lookup, key) { was_given(@all, source, lookup, key, result) }
+
+  position = @index.get(Question { source, lookup, key }) else return []
+  @all[position.reply].answers[position.answer].rows
+}
+
 pub fn Replies.rows(self, source: Name, lookup: Size, key: Key) -> [Row]? {
+  claim (result is not none) == is_answered(@all, source, lookup, key)
+  claim if result is some(rows) { rows == @rows_for(source, lookup, key) }
+
   position = try @index.get(Question { source, lookup, key })
   @all[position.reply].answers[position.answer].rows
 }

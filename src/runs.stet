@@ -1,5 +1,6 @@
 // Runs a query. There's no separate way to resume one: it's run from the top, and whatever its
 // journal has already answered isn't requested.
+import ./answers { is_answer, is_right }
 import ./calls
 import ./joins { Join }
 import ./journals { Edition, History, Journal, Start }
@@ -7,6 +8,7 @@ import ./ordering
 import ./plans
 import ./problems { Problem }
 import ./queries { Query }
+import ./replies
 import ./reports
 import ./sources { Key, Name }
 import ./store { Store, no_query }
@@ -90,6 +92,13 @@ pub fn open(store: Store, name: Name, text: Text?) -> Run {
 }
 
 fn journaled_rows(journal: Journal, source: Name, lookup: Size, keys: [Key]) -> List<Row> {
+  claim if succeeds {
+    result == keys.flat_map(key => journal.history.replies.rows_for(source, lookup, key))
+      and every key in keys {
+        replies.is_answered(journal.history.replies.all, source, lookup, key)
+      }
+  }
+
   var rows = List<Row>()
   for key in keys {
     answer = journal.history.replies.rows(source, lookup, key)
@@ -108,6 +117,9 @@ pub fn Run.answer(edit self, query: Query, is_traced: Bool) -> Join {
 
   claim if succeeds { @journal.is_saved() and @journal.history.is_finished }
   claim if old @journal.history.is_finished { Table.call never called }
+  claim if succeeds {
+    is_answer(result.combinations(), query, @journal.history.replies.all)
+  }
 
   is_finished = @journal.history.is_finished
   order = @journal.history.start.order
@@ -115,10 +127,13 @@ pub fn Run.answer(edit self, query: Query, is_traced: Bool) -> Join {
 
   var join = Join(query)
   for turn, at in order {
-    invariant @journal.is_saved()
+    invariant @journal.is_saved() and identical(join.query, query)
+    invariant is_right(join, order[..turn], @journal.history.replies.all)
 
-    step = plans.step(query, order[..turn], at)
-    proof plans.matched_columns_are_alike(query, order[..turn], step)
+    spec before = join
+    spec had = @journal.history.replies.all
+    earlier = order[..turn]
+    step = plans.step(query, earlier, at)
     source = query.relations[at].source
     keys = join.keys(step)
     if not is_finished {
@@ -127,9 +142,16 @@ pub fn Run.answer(edit self, query: Query, is_traced: Bool) -> Join {
       calls.fetch(edit @journal, table, step.lookup, keys, step.sent_filters, is_traced)
     }
 
-    join.add(step, journaled_rows(@journal, source.name, step.lookup, keys))
+    rows = journaled_rows(@journal, source.name, step.lookup, keys)
+    spec given = rows
+    spec now = @journal.history.replies
+    proof plans.matched_columns_are_alike(query, earlier, step)
+    join.add(step, rows)
+    proof answers.turn_keeps_it_right(before, join, earlier, step, keys, given, had, now)
+    prove earlier + [at] == order[..turn + 1]
   }
 
+  proof answers.last_turn_is_the_answer(join, order, @journal.history.replies.all)
   @journal.finish()
   join
 }

@@ -134,3 +134,16 @@ pub fn read_csv(name: Name, text: Str, terms: Terms) -> (Source, List<Row>) {
 
   (source, rows)
 }
+
+pub proof fn values_make_a_key(source: Source, row: Row, columns: [Size]) {
+  require columns.size <= Size.max_items(), every cell in row { cell.size <= Size.max_items() }
+  require every value in source.values_in(row, columns) { not value.is_empty() }
+  claim any key: Key { spelling(key) == source.values_in(row, columns) }
+
+  prove every value in source.values_in(row, columns) { is_utf8(value) and value.size <= 1 << 48 }
+
+  key = columns.map(
+    column => values.as_value(value_of(source.kind_of(column), cell_of(row, column)))
+  )
+  prove spelling(key) == source.values_in(row, columns)
+}

@@ -25,8 +25,13 @@ pub spec fn value_of(kind: Kind, cell: [u8]) -> [u8] {
   opaque
 
   claim result.is_empty() == cell.is_empty()
+  claim result.size <= cell.size and (is_utf8(result) or not is_utf8(cell))
 
   if kind is :number and numbers.is_number(cell) { numbers.shortest(cell) } else { cell }
+}
+
+pub spec fn as_value(bytes: [u8]) -> Value {
+  if 0 < bytes.size <= 1 << 48 and bytes.utf8() is some(text) { text } else { "?" }
 }
 
 pub spec fn precedes(kind: Kind, left: [u8], right: [u8]) -> Bool {

@@ -27,6 +27,7 @@ pub spec fn shortest(cell: [u8]) -> [u8] {
   opaque
 
   claim result.size > 0
+  claim if is_number(cell) { result.size <= cell.size and is_utf8(result) }
 
   sign: [u8] = if is_negative(cell) { ['-'] } else { [] }
   whole: [u8] = if short_whole(cell).is_empty() { ['0'] } else { short_whole(cell) }

@@ -221,12 +221,17 @@ proof fn fitting_key_is_supplied(
       and query.has_called(earlier + [step.relation], here)
       and query.cell_fits(rows, here)
       and match input {
-        :earlier(place) => query.cells_agree(rows, here, place)
+        :earlier(there) => query.cells_agree(rows, here, there)
         :same_as(other) => query.cells_agree(rows, here, step.place(columns[other]))
         :listed(choices) => any choice in choices { choice.bytes == key[position] }
       }
   } by {
-    queries.about_places(query, step.place(columns[position]), step.place(columns[position]))
+    place = step.place(columns[position])
+    queries.about_places(query, place, place)
+    prove is_input(query, earlier, ids, position, input) and query.cell_fits(rows, place)
+    if input is :listed(choices) {
+      queries.no_choice_is_missing(query.variables[ids[position]], choices, cell_at(rows, place))
+    }
   }
 }
 

@@ -1,0 +1,268 @@
+// Why each turn keeps the join right, so that the last one leaves the answer.
+part of answers
+
+// `after` is what `before` becomes when the step asks for these keys, and is given these rows.
+spec fn is_turn(
+  before: Join,
+  after: Join,
+  earlier: [Size],
+  step: Step,
+  keys: [Key],
+  rows: [Row],
+) -> Bool {
+  plans.is_plan(before.query, earlier, step)
+    and step.relation < before.query.relations.size
+    and step.columns(before.query).size <= Size.max_items()
+    and identical(after.query, before.query)
+    and (every key: Key {
+      keys.has(key) == before.asks_for(before.count, step.inputs, key)
+    })
+    and after.combinations()
+      == before.combinations().flat_map(each => extensions(before.query, step, each, rows))
+}
+
+proof fn each_is_a_kept_pair(query: Query, step: Step, starts: [[Row]], rows: [Row]) {
+  claim every longer in starts.flat_map(each => extensions(query, step, each, rows)) {
+    step.keeps(query, longer) and any start in starts {
+      any row in rows { identical(longer, with_row(start, step.relation, row)) }
+    }
+  }
+}
+
+proof fn kept_pair_fits(
+  query: Query,
+  earlier: [Size],
+  step: Step,
+  start: [Row],
+  row: Row,
+  asker: [Row],
+) {
+  require plans.is_plan(query, earlier, step),
+    query.fits(earlier, start),
+    start.size == query.relations.size
+  require supplies(query, asker, step.inputs, step.key_of(query, row))
+  require step.keeps(query, with_row(start, step.relation, row))
+  claim query.fits(earlier + [step.relation], with_row(start, step.relation, row))
+
+  longer = with_row(start, step.relation, row)
+  plans.matched_columns_are_alike(query, earlier, step)
+  queries.only_called_rows_matter(query, earlier, start, longer)
+  plans.kept_rows_fit(query, earlier, step, longer, step.key_of(query, row), asker)
+}
+
+proof fn wanted_pair_is_kept(
+  query: Query,
+  earlier: [Size],
+  step: Step,
+  start: [Row],
+  wanted: [Row],
+) {
+  require plans.is_plan(query, earlier, step),
+    is_wanted(query.scope, wanted),
+    step.relation < wanted.size
+  require start.size == query.relations.size, wanted.size == query.relations.size
+  require agree_on(earlier, start, wanted)
+  claim step.keeps(query, with_row(start, step.relation, wanted[step.relation]))
+  claim supplies(query, start, step.inputs, step.key_of(query, wanted[step.relation]))
+
+  (called, row) = (earlier + [step.relation], wanted[step.relation])
+  longer = with_row(start, step.relation, row)
+  plans.matched_columns_are_alike(query, earlier, step)
+  queries.fits_as_written(query, called, wanted)
+  queries.only_called_rows_matter(query, called, wanted, longer)
+  plans.fitting_rows_are_kept(query, earlier, step, longer, step.key_of(query, row))
+}
+
+proof fn wanted_row_has_a_key(query: Query, earlier: [Size], step: Step, wanted: [Row]) {
+  require plans.is_plan(query, earlier, step), is_wanted(query.scope, wanted)
+  require step.relation < wanted.size, wanted.size == query.relations.size
+  require step.columns(query).size <= Size.max_items(),
+    every cell in wanted[step.relation] { cell.size <= Size.max_items() }
+  claim any key: Key { spelling(key) == step.key_of(query, wanted[step.relation]) }
+
+  queries.fits_as_written(query, earlier + [step.relation], wanted)
+  plans.fitting_rows_have_a_key(query, earlier, step, wanted)
+  source = query.relations[step.relation].source
+  sources.values_make_a_key(source, wanted[step.relation], step.columns(query))
+}
+
+// If each of the rows has one of the keys, the step lets in no combination that it shouldn't.
+proof fn turn_adds_nothing_wrong(
+  before: Join,
+  after: Join,
+  earlier: [Size],
+  step: Step,
+  keys: [Key],
+  rows: [Row],
+) {
+  require is_turn(before, after, earlier, step, keys, rows), before.has_only_fitting(earlier)
+  require every row in rows {
+    any key in keys { step.key_of(before.query, row) == spelling(key) }
+  }
+
+  claim after.has_only_fitting(earlier + [step.relation])
+
+  query = before.query
+  each_is_a_kept_pair(query, step, before.combinations(), rows)
+  prove every start in before.combinations() {
+    every row in rows {
+      if step.keeps(query, with_row(start, step.relation, row)) {
+        query.fits(earlier + [step.relation], with_row(start, step.relation, row))
+      }
+    }
+  } by {
+    if before.combinations()
+          .first_where(asker => supplies(query, asker, step.inputs, step.key_of(query, row)))
+        is some(asker) {
+      kept_pair_fits(query, earlier, step, start, row, asker)
+    } else {
+      prove not any key in keys { step.key_of(query, row) == spelling(key) }
+    }
+  }
+}
+
+// A wanted combination's key is among the keys. If its row is then among the rows, it's kept.
+proof fn turn_loses_nothing(
+  before: Join,
+  after: Join,
+  earlier: [Size],
+  step: Step,
+  keys: [Key],
+  rows: [Row],
+  wanted: [Row],
+) {
+  require is_turn(before, after, earlier, step, keys, rows), before.has_start_of(wanted, earlier)
+  require wanted.size == before.query.relations.size, is_wanted(before.query.scope, wanted)
+  require every cell in wanted[step.relation] { cell.size <= Size.max_items() }
+  claim any key in keys {
+    step.key_of(before.query, wanted[step.relation]) == spelling(key)
+  }
+
+  claim if rows.has(wanted[step.relation]) { after.has_start_of(wanted, earlier + [step.relation]) }
+
+  row = wanted[step.relation]
+  wanted_row_has_a_key(before.query, earlier, step, wanted)
+  prove every start in before.combinations() {
+    if agree_on(earlier, start, wanted) {
+      (any key in keys { step.key_of(before.query, row) == spelling(key) })
+        and (not rows.has(row) or after.has_start_of(wanted, earlier + [step.relation]))
+    }
+  } by {
+    wanted_pair_is_kept(before.query, earlier, step, start, wanted)
+    if rows.has(row) {
+      longer = with_row(start, step.relation, row)
+      prove extensions(before.query, step, start, rows).has(longer)
+      prove after.combinations().has(longer) and agree_on(earlier + [step.relation], longer, wanted)
+    }
+  }
+}
+
+// After the turns of `called`, the join has no combination that's ruled out, and lacks none that's
+// wanted.
+pub spec fn is_right(join: Join, called: [Size], all: [Reply]) -> Bool {
+  opaque
+  (every rows in join.combinations() { was_returned(join.query, all, called, rows) })
+    and (not all_gave_only_asked(join.query, all) or join.has_only_fitting(called))
+    and every rows: List<Row> {
+      if is_wanted(join.query.scope, rows) and all_gave_when_asked(join.query, all, rows) {
+        join.has_start_of(rows, called)
+      }
+    }
+}
+
+proof fn more_replies_keep_it_right(join: Join, called: [Size], fewer: [Reply], all: [Reply]) {
+  require is_right(join, called, fewer), fewer.is_prefix_of(all)
+  claim is_right(join, called, all)
+
+  prove every reply in fewer { all.has(reply) }
+  prove if all_gave_only_asked(join.query, all) { all_gave_only_asked(join.query, fewer) }
+  prove every rows: List<Row> {
+    if all_gave_when_asked(join.query, all, rows) { all_gave_when_asked(join.query, fewer, rows) }
+  }
+}
+
+pub proof fn turn_keeps_it_right(
+  before: Join,
+  after: Join,
+  earlier: [Size],
+  step: Step,
+  keys: [Key],
+  rows: [Row],
+  fewer: [Reply],
+  had: Replies,
+) {
+  require is_right(before, earlier, fewer), fewer.is_prefix_of(had.all)
+  require is_turn(before, after, earlier, step, keys, rows)
+  require step.lookup < before.query.relations[step.relation].source.lookups.size
+  require every key in keys {
+    replies.is_answered(
+      had.all,
+      before.query.relations[step.relation].source.name,
+      step.lookup,
+      key,
+    )
+  }
+
+  require rows == keys.flat_map(
+    key => had.rows_for(before.query.relations[step.relation].source.name, step.lookup, key)
+  )
+  claim is_right(after, earlier + [step.relation], had.all)
+
+  more_replies_keep_it_right(before, earlier, fewer, had.all)
+  query = before.query
+  source = query.relations[step.relation].source
+  prove every row in rows {
+    any reply in had.all {
+      reply.source == source.name and any answer in reply.answers { answer.rows.has(row) }
+    }
+  }
+
+  prove every start in before.combinations() {
+    every row in rows {
+      was_returned(query, had.all, earlier + [step.relation], with_row(start, step.relation, row))
+    }
+  } by {
+    prove was_returned(query, had.all, earlier, start)
+  }
+
+  each_is_a_kept_pair(query, step, before.combinations(), rows)
+  prove every each in after.combinations() {
+    was_returned(query, had.all, earlier + [step.relation], each)
+  }
+
+  if all_gave_only_asked(query, had.all) {
+    prove gave_only_asked(source, had.all)
+    prove every key in keys {
+      every row in had.rows_for(source.name, step.lookup, key) {
+        step.key_of(query, row) == spelling(key)
+      }
+    }
+
+    turn_adds_nothing_wrong(before, after, earlier, step, keys, rows)
+  }
+
+  prove every wanted: List<Row> {
+    if is_wanted(query.scope, wanted) and all_gave_when_asked(query, had.all, wanted) {
+      after.has_start_of(wanted, earlier + [step.relation])
+    }
+  } by {
+    turn_loses_nothing(before, after, earlier, step, keys, rows, wanted)
+    prove gave_when_asked(source, had.all, wanted[step.relation])
+    prove any key in keys {
+      had.rows_for(source.name, step.lookup, key).has(wanted[step.relation])
+    }
+
+    prove rows.has(wanted[step.relation])
+  }
+}
+
+pub proof fn last_turn_is_the_answer(join: Join, order: [Size], all: [Reply]) {
+  require is_right(join, order, all), every at in 0..join.query.relations.size { order.has(at) }
+  claim is_answer(join.combinations(), join.query, all)
+
+  prove every rows in join.combinations() {
+    if all_gave_only_asked(join.query, all) { is_wanted(join.query.scope, rows) }
+  } by {
+    queries.fits_as_written(join.query, order, rows)
+  }
+}
