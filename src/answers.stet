@@ -1,11 +1,10 @@
-// What it means for a query's answer to be right, given the replies that it had. Only claims use
-// this.
+// What it means for a query's calls and its answer to be right. Only claims use this.
 import ./joins { Join, agree_on, extensions, with_row }
 import ./plans { Step, supplies }
 import ./queries { Query }
 import ./replies { Replies, Reply }
 import ./scopes { is_wanted }
-import ./sources { Key, Source, spelling }
+import ./sources { Filter, Key, Source, spelling }
 import ./values { Row }
 
 part proofs/answers
@@ -67,4 +66,51 @@ pub spec fn is_answer(combinations: [[Row]], query: Query, all: [Reply]) -> Bool
         combinations.has(rows)
       }
     }
+}
+
+spec data Combination { rows: List<Row> }
+
+// The rows that were returned before this turn have a combination that's not ruled out, and that
+// needs the key.
+spec fn is_needed_in_turn(
+  query: Query,
+  all: [Reply],
+  earlier: [Size],
+  ids: [Int],
+  key: Key,
+) -> Bool {
+  opaque
+  any found: Combination {
+    was_returned(query, all, earlier, found.rows)
+      and query.fits(earlier, found.rows)
+      and plans.is_needed(query, earlier, found.rows, ids, spelling(key))
+  }
+}
+
+pub spec fn are_needed(
+  query: Query,
+  all: [Reply],
+  order: [Size],
+  source: Source,
+  lookup: Size,
+  keys: [Key],
+) -> Bool {
+  opaque
+  not all_gave_only_asked(query, all) or any turn, at in order {
+    query.relations.get(at)?.source == source and every key in keys {
+      is_needed_in_turn(query, all, order[..turn], plans.input_ids(query, at, lookup), key)
+    }
+  }
+}
+
+// The filters let through every row that the answer needs, for any mention of the source.
+pub spec fn lose_nothing(query: Query, source: Source, filters: [Filter]) -> Bool {
+  opaque
+  every rows: List<Row> {
+    every at, relation in query.relations {
+      if relation.source == source and at < rows.size and is_wanted(query.scope, rows) {
+        source.lets_through(rows[at], filters)
+      }
+    }
+  }
 }

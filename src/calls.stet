@@ -22,12 +22,17 @@ fn call_and_record(edit journal: Journal, table: Table, request: Request, is_tra
   // It makes just that call, and only returns once the reply is in the journal.
   claim Table.call.calls.size <= 1
   claim before Table.call(callee, sent) {
-    callee.source == table.source and sent.lookup == request.lookup and sent.keys == request.keys
+    callee.source == table.source
+      and sent.lookup == request.lookup
+      and sent.keys == request.keys
+      and sent.filters == request.filters
   }
 
   claim if succeeds { Journal.record returned _ and journal.is_saved() }
   claim if succeeds {
-    (old journal.history.replies.all).is_prefix_of(journal.history.replies.all)
+    journal.history.replies.all.last() is some(reply)
+      and journal.history.replies.all == old journal.history.replies.all + [reply]
+      and reply.answers.size == request.keys.size
   }
 
   claim if succeeds {
@@ -70,13 +75,33 @@ pub fn fetch(
     }
   }
 
+  // It sends nothing else, and every call but its last is full. No key is sent twice, so no fewer
+  // calls would do.
+  claim before call_and_record(_, callee, request, _) {
+    callee.source == table.source
+      and request.lookup == lookup
+      and request.filters == filters
+      and every key in request.keys { keys.has(key) }
+  }
+
+  claim if succeeds {
+    every at in (old journal.history.replies.all).size..journal.history.replies.all.size - 1 {
+      journal.history.replies.all[at].answers.size == table.source.batch_size
+    }
+  }
+
   var batch = Set<Key>()
   for at, key in keys {
     invariant journal.is_saved()
     invariant (old journal.history.replies.all).is_prefix_of(journal.history.replies.all)
+    invariant every reply in journal.history.replies.all[(old journal.history.replies.all).size..] {
+      reply.answers.size == table.source.batch_size
+    }
+
     invariant batch.size < table.source.batch_size
     invariant every waiting in batch {
-      waiting.size == table.source.lookups[lookup].size
+      keys.has(waiting)
+        and waiting.size == table.source.lookups[lookup].size
         and not is_answered(journal.history.replies.all, table.source.name, lookup, waiting)
     }
 

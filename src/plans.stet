@@ -66,20 +66,20 @@ pub spec fn supplies(query: Query, rows: [Row], inputs: [Input], key: [[u8]]) ->
 
 // Each of the key's values meets the query's constants, and is in every earlier column and other
 // input that the query equates it with. If there's no such column, the query itself lists it.
-pub spec fn Step.is_needed(self, query: Query, earlier: [Size], rows: [Row], key: [[u8]]) -> Bool {
-  key.size == @columns(query).size
-    and every position in 0..key.size { is_needed_at(query, earlier, self, rows, key, position) }
+// `ids` has the variables of the lookup's columns.
+pub spec fn is_needed(query: Query, earlier: [Size], rows: [Row], ids: [Int], key: [[u8]]) -> Bool {
+  key.size == ids.size
+    and every position in 0..key.size { is_needed_at(query, earlier, rows, ids, key, position) }
 }
 
 spec fn is_needed_at(
   query: Query,
   earlier: [Size],
-  step: Step,
   rows: [Row],
+  ids: [Int],
   key: [[u8]],
   position: Int,
 ) -> Bool {
-  ids = step.columns(query).map(column => id_at(query.relations, step.place(column)))
   id = ids.get(position) else return false
   variable = query.variables.get(id) else return false
   position < key.size
@@ -91,6 +91,12 @@ spec fn is_needed_at(
       }
     })
     and (variable.is_given() or is_held(query, earlier, id))
+}
+
+// Returns the variables of the columns of one of a relation's lookups.
+pub spec fn input_ids(query: Query, at: Size, lookup: Size) -> [Int] {
+  columns = query.relations.get(at)?.source.lookups.get(lookup) else []
+  columns.map(column => id_at(query.relations, Place { relation: at, column }))
 }
 
 pub spec fn passes(query: Query, rows: [Row], relation: Size, filters: [Filter]) -> Bool {
@@ -302,11 +308,11 @@ pub proof fn supplied_keys_are_needed(
 ) {
   require is_plan(query, earlier, step), query.fits(earlier, rows)
   require supplies(query, rows, step.inputs, key)
-  claim step.is_needed(query, earlier, rows, key)
+  claim is_needed(query, earlier, rows, input_ids(query, step.relation, step.lookup), key)
 
   prove are_inputs(query, earlier, step.relation, step.lookup, step.inputs)
   prove every position in 0..key.size {
-    is_needed_at(query, earlier, step, rows, key, position)
+    is_needed_at(query, earlier, rows, input_ids(query, step.relation, step.lookup), key, position)
   } by {
     input_is_needed(query, earlier, step, rows, key, position)
   }

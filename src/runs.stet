@@ -121,6 +121,12 @@ pub fn Run.answer(edit self, query: Query, is_traced: Bool) -> Join {
     is_answer(result.combinations(), query, @journal.history.replies.all)
   }
 
+  claim before calls.fetch(journal, table, lookup, keys, filters, _) {
+    history = journal.history
+    answers.are_needed(query, history.replies.all, history.start.order, table.source, lookup, keys)
+      and answers.lose_nothing(query, table.source, filters)
+  }
+
   is_finished = @journal.history.is_finished
   order = @journal.history.start.order
   if not ordering.has_each_once(query, order) { fail journals.damage(@journal.name()) }
@@ -139,6 +145,7 @@ pub fn Run.answer(edit self, query: Query, is_traced: Bool) -> Join {
     if not is_finished {
       table = @open_tables.first_where(table => table.source == source)
         else panic("the same edition has the same terms")
+      proof answers.turn_asks_rightly(join, order, turn, step, keys, had)
       calls.fetch(edit @journal, table, step.lookup, keys, step.sent_filters, is_traced)
     }
 

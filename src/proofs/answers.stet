@@ -266,3 +266,54 @@ pub proof fn last_turn_is_the_answer(join: Join, order: [Size], all: [Reply]) {
     queries.fits_as_written(join.query, order, rows)
   }
 }
+
+pub proof fn turn_asks_rightly(
+  join: Join,
+  order: [Size],
+  turn: Int,
+  step: Step,
+  keys: [Key],
+  all: [Reply],
+) {
+  require 0 <= turn < order.size,
+    step.relation == order[turn],
+    step.relation < join.query.relations.size
+  require is_right(join, order[..turn], all), plans.is_plan(join.query, order[..turn], step)
+  require every key in keys { join.asks_for(join.count, step.inputs, key) }
+  claim are_needed(
+    join.query,
+    all,
+    order,
+    join.query.relations[step.relation].source,
+    step.lookup,
+    keys,
+  )
+  claim lose_nothing(join.query, join.query.relations[step.relation].source, step.sent_filters)
+
+  (query, earlier) = (join.query, order[..turn])
+  source = query.relations[step.relation].source
+  ids = plans.input_ids(query, step.relation, step.lookup)
+  prove every key in keys {
+    every number in 0..join.count {
+      if all_gave_only_asked(query, all)
+          and supplies(query, join.combination(number), step.inputs, spelling(key)) {
+        is_needed_in_turn(query, all, earlier, ids, key)
+      }
+    }
+  } by {
+    found = Combination { rows: join.combinations()[number] }
+    prove was_returned(query, all, earlier, found.rows) and query.fits(earlier, found.rows)
+    plans.supplied_keys_are_needed(query, earlier, step, found.rows, spelling(key))
+  }
+
+  prove every rows: List<Row> {
+    every at, relation in query.relations {
+      if relation.source == source and at < rows.size and is_wanted(query.scope, rows) {
+        source.lets_through(rows[at], step.sent_filters)
+      }
+    }
+  } by {
+    queries.fits_as_written(query, [at], rows)
+    plans.sent_filters_lose_nothing(query, earlier, step, at, rows)
+  }
+}

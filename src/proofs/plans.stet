@@ -174,7 +174,14 @@ proof fn input_is_needed(
   require are_inputs(query, earlier, step.relation, step.lookup, step.inputs),
     query.fits(earlier, rows)
   require supplies(query, rows, step.inputs, key), 0 <= position < key.size
-  claim is_needed_at(query, earlier, step, rows, key, position)
+  claim is_needed_at(
+    query,
+    earlier,
+    rows,
+    input_ids(query, step.relation, step.lookup),
+    key,
+    position,
+  )
 
   relation = query.relations[step.relation]
   ids = step.columns(query).map(column => relation.variables[column])
