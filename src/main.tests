@@ -165,6 +165,28 @@ test "a source that's mentioned twice is sent only the filters that both have" w
   })
 }
 
+test "a plan shows inputs that are equated, and a list that's only a filter" with scenarios {
+  with_sources(() => {
+    query = "select * from rates where postal = trade and trade = 'x' and premium in (1.50, 2)"
+    expect run_command("s explain -", input: query).stdout == """
+      1. rates, by postal and trade
+         input: rates.postal = 'x'
+         input: rates.trade = rates.postal
+         planner filters: rates.premium in (1.5, 2)
+         planner filters: rates.postal = rates.trade
+         a call takes up to 2 keys, and costs 0.25
+
+      """
+  })
+}
+
+test "a quoted source's name can't be a path" with scenarios {
+  with_sources(() => {
+    expect run_command("s explain -", input: `select * from "../sources/rates"`)
+      == refusal(2, `there's no source "../sources/rates"`)
+  })
+}
+
 const unanswerable =
   "select * from rates r, clients c, towns t where r.trade = c.trade and t.town = 'Bree'"
 
