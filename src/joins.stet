@@ -123,10 +123,6 @@ fn Join.lengthen(self, keys: [Key], combination: Size, input: Input) -> List<Key
           and @can_end(combination, input, key))
     }
 
-    invariant if keys.all_distinct(key => key) and plans.lists_each_once([input]) {
-      longer.all_distinct(key => key)
-    }
-
     match input {
       :earlier(place) => longer.push(start + [@value(combination, place)])
       :listed(choices) => longer += choices.map(choice => start + [choice])
@@ -161,8 +157,6 @@ fn Join.keys_from(self, combination: Size, inputs: [Input]) -> List<Key> {
       keys.has(key)
         == supplies(@query, @combination(combination), inputs[..position], spelling(key))
     }
-
-    invariant if plans.lists_each_once(inputs) { keys.all_distinct(key => key) }
 
     keys = @lengthen(keys, combination, input)
   }

@@ -128,7 +128,6 @@ pub proof fn one_spelling(left: [u8], right: [u8]) {
   shortest_parts(left)
   shortest_parts(right)
   digits_decide(left, right)
-  digits_decide(right, left)
 }
 
 pub proof fn spelling_is_ignored(left: [u8], right: [u8]) {

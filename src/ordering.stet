@@ -169,11 +169,6 @@ fn unmet_needs(query: Query, called: [Size]) -> List<Need> {
 
   var needs = List<Need>()
   for at, relation in query.relations {
-    invariant every need: Need {
-      needs.has(need)
-        == (need.relation < at and is_need(query, need) and not is_met(query, called, need))
-    }
-
     if called.has(at) { continue }
     for lookup, columns in relation.source.lookups {
       invariant every need: Need {

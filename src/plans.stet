@@ -188,11 +188,6 @@ fn filters_to_send(query: Query, at: Size) -> List<Filter> {
   var filters = filters_on(query, at).filter(filter => source.can_apply(filter))
   for other, relation in query.relations {
     invariant every filter in filters { is_filter(query, at, filter) }
-    invariant every done in 0..other {
-      if query.relations[done].source.name == source.name {
-        every filter in filters { is_filter(query, done, filter) }
-      }
-    }
 
     if other == at or relation.source.name != source.name { continue }
     theirs = filters_on(query, other)
@@ -224,7 +219,6 @@ fn checks_at(query: Query, earlier: [Size], at: Size) -> List<Check> {
   called = earlier + [at]
   var checks = List<Check>()
   for column, id in query.relations[at].variables {
-    invariant every check in checks { is_check(query, called, check) }
     invariant every done in 0..column {
       ties_column(query, earlier, checks, Place { relation: at, column: done })
     }
@@ -239,9 +233,6 @@ fn checks_at(query: Query, earlier: [Size], at: Size) -> List<Check> {
 
   for position, link in query.links {
     invariant every check in checks { is_check(query, called, check) }
-    invariant every column in 0..query.relations[at].variables.size {
-      ties_column(query, earlier, checks, Place { relation: at, column })
-    }
 
     invariant every done in query.links[..position] {
       checks_link(query, earlier, at, checks, done)
@@ -281,8 +272,6 @@ pub fn step(query: Query, earlier: [Size], at: Size) -> Step {
   inputs = List.filled_by(ids.size, position => input_for(query, earlier, ids, position))
   checks = checks_at(query, earlier, at)
   prove are_inputs(query, earlier, at, lookup, inputs)
-  prove are_shared(query, at, sent_filters)
-  prove are_filters(query, earlier, at, input_columns, filters)
   Step { relation: at, lookup, inputs, sent_filters, filters, matches, checks }
 }
 
@@ -294,8 +283,6 @@ pub proof fn matched_columns_are_alike(query: Query, earlier: [Size], step: Step
   }
 
   claim not earlier.has(step.relation)
-
-  prove are_matches(query, earlier, step.relation, step.matches)
 }
 
 // A key that a combination supplies is needed.
@@ -310,7 +297,6 @@ pub proof fn supplied_keys_are_needed(
   require supplies(query, rows, step.inputs, key)
   claim is_needed(query, earlier, rows, input_ids(query, step.relation, step.lookup), key)
 
-  prove are_inputs(query, earlier, step.relation, step.lookup, step.inputs)
   prove every position in 0..key.size {
     is_needed_at(query, earlier, rows, input_ids(query, step.relation, step.lookup), key, position)
   } by {
@@ -341,19 +327,6 @@ pub proof fn fitting_rows_are_kept(
 pub proof fn fitting_rows_have_a_key(query: Query, earlier: [Size], step: Step, rows: [Row]) {
   require is_plan(query, earlier, step), query.fits(earlier + [step.relation], rows)
   claim every column in step.columns(query) { not cell_at(rows, step.place(column)).is_empty() }
-
-  columns = step.columns(query)
-  ids = columns.map(column => query.relations[step.relation].variables[column])
-  prove are_inputs(query, earlier, step.relation, step.lookup, step.inputs)
-  prove every position, column in columns { not cell_at(rows, step.place(column)).is_empty() } by {
-    prove query.cell_fits(rows, step.place(column))
-    prove is_input(query, earlier, ids, position, step.inputs[position])
-    match step.inputs[position] {
-      :earlier(place) => queries.about_places(query, step.place(column), place)
-      :same_as(first) => prove is_input(query, earlier, ids, first, step.inputs[first])
-      :listed(_) => {}
-    }
-  }
 }
 
 // Nor does the source filter it out, whichever of its mentions makes the call.
@@ -393,16 +366,6 @@ pub proof fn kept_rows_fit(
     if query.has_called(called, place) { query.cell_fits(rows, place) }
   } by {
     kept_cell_fits(query, earlier, step, rows, key, asker, place)
-  }
-
-  prove every a: Place, b: Place {
-    if query.has_called(called, a)
-        and query.has_called(called, b)
-        and id_at(query.relations, a) == id_at(query.relations, b) {
-      value_at(query.scope.mentions, rows, a) == value_at(query.scope.mentions, rows, b)
-    }
-  } by {
-    kept_cells_are_equal(query, earlier, step, rows, a, b)
   }
 
   prove every a: Place, b: Place {

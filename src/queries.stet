@@ -163,10 +163,6 @@ pub spec fn Query.fits(self, called: [Size], rows: [Row]) -> Bool {
 pub proof fn only_called_rows_matter(query: Query, called: [Size], rows: [Row], others: [Row]) {
   require query.fits(called, rows), every at in called { rows.get(at) == others.get(at) }
   claim query.fits(called, others)
-
-  prove every place: Place {
-    if query.has_called(called, place) { cell_at(rows, place) == cell_at(others, place) }
-  }
 }
 
 pub proof fn contradiction_leaves_nothing(query: Query, rows: [Row]) {
@@ -181,14 +177,11 @@ pub proof fn contradiction_leaves_nothing(query: Query, rows: [Row]) {
       any cell: List<u8> { variable.admits(cell) }
     }
   } by {
-    prove has_its_rules(variable, id, query.relations, query.scope.rules)
     if query.scope.rules.first_where(
       rule => rule is :on(place, _) and id_at(query.relations, place) == id
     ) is some(:on(place, _)) {
       fits_as_written(query, [place.relation], rows)
       prove query.cell_fits(rows, place)
-    } else {
-      prove variable.admits([])
     }
   }
 }
@@ -312,7 +305,6 @@ fn separate_variables(mentions: [Mention]) -> (List<Relation>, List<Kind>) {
 
   var relations = List<Relation>(), kinds = List<Kind>()
   for at, Mention { alias, source } in mentions {
-    invariant are_mentions(relations, mentions[..at])
     invariant have_kinds(relations, mentions[..at], kinds)
     invariant share_if_equated(relations, mentions[..at], [])
 
@@ -351,9 +343,7 @@ fn gather(id: Size, kind: Kind, relations: [Relation], rules: [Rule]) -> Variabl
   claim result.kind == kind and has_its_rules(result, id, relations, rules)
 
   var variable = Variable { kind }
-  for at, rule in rules {
-    invariant has_its_rules(variable, id, relations, rules[..at])
-
+  for rule in rules {
     match rule {
       :on(place, condition) => {
         if variable_at(relations, place) == id { variable.conditions.push(condition) }
@@ -373,9 +363,7 @@ fn links_of(relations: [Relation], rules: [Rule]) -> List<Link> {
   claim are_links(result, relations, rules)
 
   var links = List<Link>()
-  for at, rule in rules {
-    invariant are_links(links, relations, rules[..at])
-
+  for rule in rules {
     :between(first, comparison, second) = rule else continue
     if comparison is :equal { continue }
     (left, right) = (variable_at(relations, first), variable_at(relations, second))
@@ -394,8 +382,9 @@ pub fn resolve(statement: Statement, known: [Source]) -> Query {
   scope = scopes.look_up(statement, known)
   var (relations, kinds) = separate_variables(scope.mentions)
   for at, rule in scope.rules {
-    invariant are_mentions(relations, scope.mentions)
     invariant have_kinds(relations, scope.mentions, kinds)
+
+    // Merging two variables joins their chains of =, and no others.
     invariant share_if_equated(relations, scope.mentions, scope.rules[..at])
 
     :between(left, :equal, right) = rule else continue

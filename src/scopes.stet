@@ -133,10 +133,6 @@ pub fn places(mentions: [Mention]) -> List<Place> {
 
   var found = List<Place>()
   for relation, mention in mentions {
-    invariant every place: Place {
-      found.has(place) == (has_place(mentions, place) and place.relation < relation)
-    }
-
     for column in 0..mention.source.columns.size {
       invariant every place: Place {
         found.has(place)

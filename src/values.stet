@@ -156,11 +156,6 @@ pub proof fn only_values_are_compared(kind: Kind, left: [u8], comparison: Compar
     numbers.spelling_is_ignored(left, left)
   }
 
-  if numbers.is_number(right) {
-    numbers.shortest_is_equal(right)
-    numbers.spelling_is_ignored(right, right)
-  }
-
   if numbers.is_number(left) and numbers.is_number(right) {
     numbers.spelling_is_ignored(left, right)
     numbers.spelling_is_ignored(right, left)
@@ -173,7 +168,6 @@ pub proof fn equal_cells_compare_alike(kind: Kind, cell: [u8], equal: [u8], othe
   claim precedes(kind, other, cell) == precedes(kind, other, equal)
 
   if numbers.is_number(cell) { numbers.shortest_is_equal(cell) }
-  if numbers.is_number(equal) { numbers.shortest_is_equal(equal) }
   if numbers.is_number(cell) and numbers.is_number(equal) and numbers.is_number(other) {
     numbers.spelling_is_ignored(cell, other)
     numbers.spelling_is_ignored(other, cell)
@@ -209,7 +203,6 @@ pub proof fn nothing_is_between(kind: Kind, low: [u8], cell: [u8], high: [u8]) {
   if value_of(kind, cell) == value_of(kind, high) {
     equal_cells_compare_alike(kind, cell, high, low)
   } else if kind is :number and precedes(kind, low, cell) {
-    numbers.one_spelling(cell, high)
     numbers.smaller_is_transitive(low, high, cell)
   }
 }

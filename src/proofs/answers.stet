@@ -45,7 +45,6 @@ proof fn kept_pair_fits(
   claim query.fits(earlier + [step.relation], with_row(start, step.relation, row))
 
   longer = with_row(start, step.relation, row)
-  plans.matched_columns_are_alike(query, earlier, step)
   queries.only_called_rows_matter(query, earlier, start, longer)
   plans.kept_rows_fit(query, earlier, step, longer, step.key_of(query, row), asker)
 }
@@ -173,12 +172,6 @@ pub spec fn is_right(join: Join, called: [Size], all: [Reply]) -> Bool {
 proof fn more_replies_keep_it_right(join: Join, called: [Size], fewer: [Reply], all: [Reply]) {
   require is_right(join, called, fewer), fewer.is_prefix_of(all)
   claim is_right(join, called, all)
-
-  prove every reply in fewer { all.has(reply) }
-  prove if all_gave_only_asked(join.query, all) { all_gave_only_asked(join.query, fewer) }
-  prove every rows: List<Row> {
-    if all_gave_when_asked(join.query, all, rows) { all_gave_when_asked(join.query, fewer, rows) }
-  }
 }
 
 pub proof fn turn_keeps_it_right(
@@ -221,17 +214,11 @@ pub proof fn turn_keeps_it_right(
     every row in rows {
       was_returned(query, had.all, earlier + [step.relation], with_row(start, step.relation, row))
     }
-  } by {
-    prove was_returned(query, had.all, earlier, start)
   }
 
   each_is_a_kept_pair(query, step, before.combinations(), rows)
-  prove every each in after.combinations() {
-    was_returned(query, had.all, earlier + [step.relation], each)
-  }
 
   if all_gave_only_asked(query, had.all) {
-    prove gave_only_asked(source, had.all)
     prove every key in keys {
       every row in had.rows_for(source.name, step.lookup, key) {
         step.key_of(query, row) == spelling(key)
@@ -247,7 +234,6 @@ pub proof fn turn_keeps_it_right(
     }
   } by {
     turn_loses_nothing(before, after, earlier, step, keys, rows, wanted)
-    prove gave_when_asked(source, had.all, wanted[step.relation])
     prove any key in keys {
       had.rows_for(source.name, step.lookup, key).has(wanted[step.relation])
     }
@@ -302,7 +288,6 @@ pub proof fn turn_asks_rightly(
     }
   } by {
     found = Combination { rows: join.combinations()[number] }
-    prove was_returned(query, all, earlier, found.rows) and query.fits(earlier, found.rows)
     plans.supplied_keys_are_needed(query, earlier, step, found.rows, spelling(key))
   }
 

@@ -46,15 +46,6 @@ proof fn keeps_by_parts(query: Query, step: Step, combination: [Row], row: Row, 
     == (query.relations[step.relation].source.values_in(row, step.matches.map(each => each.column))
         == spelling(key)
       and step.passes_checks(query, with_row(combination, step.relation, row)))
-
-  longer = with_row(combination, step.relation, row)
-  found =
-    query.relations[step.relation].source.values_in(row, step.matches.map(each => each.column))
-  prove plans.passes(query, longer, step.relation, step.filters)
-  prove every at, each in step.matches {
-    plans.holds(query, longer, step.place(each.column), :equal, each.earlier)
-      == (found[at] == spelling(key)[at])
-  }
 }
 
 proof fn matching_rows_are_enough(

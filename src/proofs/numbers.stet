@@ -74,12 +74,6 @@ proof fn digits_are_bounded(digits: [u8]) {
 proof fn less_by_parts(a: [u8], after_a: [u8], b: [u8], after_b: [u8]) {
   require a.size == b.size
   claim (a + after_a).less(b + after_b) == if a == b { after_a.less(after_b) } else { a.less(b) }
-
-  if a == b {
-    less_past(a + after_a, b + after_b, a.size)
-  } else {
-    less_before(a + after_a, b + after_b, a.size)
-  }
 }
 
 proof fn same_size_order(a: [u8], b: [u8]) {
@@ -119,7 +113,6 @@ proof fn scaled_by_short_parts(cell: [u8], places: Int) {
 
   fraction = short_fraction(cell) + repeated_byte('0', places - short_fraction(cell).size)
   count = whole_part(cell).size - short_whole(cell).size
-  prove fraction_part(cell) + repeated_byte('0', places - fraction_part(cell).size) == fraction
   leading_zeros_add_nothing(count, short_whole(cell) + fraction)
 }
 
@@ -128,7 +121,6 @@ proof fn magnitude_order(left: [u8], right: [u8], places: Int) {
   claim if has_lower_digits(left, right) { magnitude(left, places) < magnitude(right, places) }
 
   short_parts(left)
-  short_parts(right)
   a = short_fraction(left) + repeated_byte('0', places - short_fraction(left).size)
   b = short_fraction(right) + repeated_byte('0', places - short_fraction(right).size)
   if short_whole(left).size == short_whole(right).size {
@@ -150,7 +142,6 @@ proof fn only_zero_is_zero(cell: [u8], places: Int) {
   require is_number(cell), fraction_part(cell).size <= places
   claim (magnitude(cell, places) == 0) == (short_whole(cell).size + short_fraction(cell).size == 0)
 
-  short_parts(cell)
   digits = short_whole(cell)
     + (short_fraction(cell) + repeated_byte('0', places - short_fraction(cell).size))
   same_size_order(digits, repeated_byte('0', digits.size))
@@ -174,7 +165,6 @@ proof fn digits_decide(left: [u8], right: [u8]) {
   scaled_by_short_parts(left, places)
   scaled_by_short_parts(right, places)
   only_zero_is_zero(left, places)
-  only_zero_is_zero(right, places)
   magnitude_order(left, right, places)
   magnitude_order(right, left, places)
 }

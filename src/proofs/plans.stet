@@ -186,13 +186,6 @@ proof fn input_is_needed(
   relation = query.relations[step.relation]
   ids = step.columns(query).map(column => relation.variables[column])
   prove every at, input in step.inputs { is_input(query, earlier, ids, at, input) }
-  prove every other in 0..position {
-    ids[other] != ids[position] or key[other] == key[position]
-  } by {
-    if step.inputs[position] is :earlier(a) and step.inputs[other] is :earlier(b) {
-      prove query.cells_agree(rows, a, b)
-    }
-  }
 
   match step.inputs[position] {
     :earlier(place) => {
@@ -235,7 +228,6 @@ proof fn fitting_key_is_supplied(
   } by {
     place = step.place(columns[position])
     queries.about_places(query, place, place)
-    prove is_input(query, earlier, ids, position, input) and query.cell_fits(rows, place)
     if input is :listed(choices) {
       queries.no_choice_is_missing(query.variables[ids[position]], choices, cell_at(rows, place))
     }
@@ -246,26 +238,11 @@ proof fn fitting_rows_pass(query: Query, earlier: [Size], step: Step, rows: [Row
   require is_plan(query, earlier, step), query.fits(earlier + [step.relation], rows)
   claim step.keeps(query, rows)
 
-  called = earlier + [step.relation]
   prove every filter in step.filters {
     is_filter(query, step.relation, filter) and query.cell_fits(rows, step.place(filter.column))
   }
 
   prove passes(query, rows, step.relation, step.filters)
-  prove every each in step.matches {
-    holds(query, rows, step.place(each.column), :equal, each.earlier)
-  } by {
-    queries.about_places(query, step.place(each.column), each.earlier)
-    prove query.cell_fits(rows, each.earlier)
-      and query.cells_agree(rows, step.place(each.column), each.earlier)
-  }
-
-  prove every check in step.checks {
-    holds(query, rows, check.left, check.comparison, check.right)
-  } by {
-    prove is_check(query, called, check)
-    prove query.cell_fits(rows, check.left) and query.cells_agree(rows, check.left, check.right)
-  }
 }
 
 // A column of the step's source equals an earlier one, or else it's tied to the first of its own.
@@ -287,7 +264,6 @@ proof fn kept_cell_is_tied(query: Query, earlier: [Size], step: Step, rows: [Row
   }
 
   prove are_matches(query, earlier, step.relation, step.matches)
-  prove ties_column(query, earlier, step.checks, place)
 }
 
 proof fn kept_cell_fits(
@@ -350,16 +326,8 @@ proof fn kept_cells_are_equal(
   claim value_at(query.scope.mentions, rows, a) == value_at(query.scope.mentions, rows, b)
 
   id = id_at(query.relations, a)
-  queries.about_places(query, a, b)
   if a.relation == step.relation { kept_cell_is_tied(query, earlier, step, rows, a) }
   if b.relation == step.relation { kept_cell_is_tied(query, earlier, step, rows, b) }
-  prove every other: Place {
-    if holds_id(query, earlier + [step.relation], other, id) {
-      kind_of(query.scope.mentions, other) == kind_of(query.scope.mentions, a)
-    }
-  } by {
-    queries.about_places(query, a, other)
-  }
 
   prove every c: Place, d: Place {
     if holds_id(query, earlier, c, id) and holds_id(query, earlier, d, id) {
@@ -393,12 +361,6 @@ proof fn kept_cells_agree(
         and holds_id(query, called, d, right)
         and holds(query, rows, c, link.comparison, d)
     } by {
-      prove every c: Place, d: Place {
-        if holds_id(query, earlier, c, left) and holds_id(query, earlier, d, right) {
-          query.cells_agree(rows, c, d)
-        }
-      }
-
       prove every check in step.checks { is_check(query, called, check) }
     }
 
@@ -409,8 +371,6 @@ proof fn kept_cells_agree(
     } by {
       kind = kind_of(query.scope.mentions, a)
       queries.about_links(query)
-      queries.about_places(query, a, c)
-      queries.about_places(query, b, d)
       kept_cells_are_equal(query, earlier, step, rows, a, c)
       kept_cells_are_equal(query, earlier, step, rows, b, d)
       values.only_values_are_compared(kind, cell_at(rows, a), link.comparison, cell_at(rows, b))

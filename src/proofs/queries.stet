@@ -33,7 +33,6 @@ proof fn wanted_cell_fits(query: Query, rows: [Row], place: Place) {
 
   id = id_at(query.relations, place)
   variable = query.variables[id]
-  prove has_its_rules(variable, id, query.relations, query.scope.rules)
   prove every rule in query.scope.rules {
     if rule is :on(other, condition) and id_at(query.relations, other) == id {
       meets(variable.kind, cell_at(rows, place), condition)
@@ -70,7 +69,6 @@ proof fn wanted_rows_fit(query: Query, called: [Size], rows: [Row]) {
   claim query.fits(called, rows)
 
   equated_cells_are_equal(query.scope.mentions, query.scope.rules, rows)
-  prove has_one_value_each(query, rows)
   prove every place: Place {
     if query.has_called(called, place) { query.cell_fits(rows, place) }
   } by {
@@ -102,7 +100,6 @@ proof fn fitting_rows_obey(query: Query, called: [Size], rows: [Row], rule: Rule
   match rule {
     :between(left, _, right) => {
       prove query.cell_fits(rows, left) and query.cell_fits(rows, right)
-      prove query.cells_agree(rows, left, right)
     }
     :on(place, _) => prove query.cell_fits(rows, place)
   }

@@ -13,12 +13,6 @@ proof fn earlier_records(contents: [u8], payloads: [[u8]], count: Int) {
   if count < payloads.size { earlier_records(contents, payloads, count + 1) }
 }
 
-proof fn one_payload(rest: [u8], number: Int, a: [u8], b: [u8]) {
-  require rest.starts_with(framed(number, a)), rest.starts_with(framed(number, b))
-  require not a.has('\n'), not b.has('\n')
-  claim a == b
-}
-
 proof fn same_records(contents: [u8], a: [[u8]], b: [[u8]], count: Int) {
   require starts_with_records(contents, a), starts_with_records(contents, b)
   require 0 <= count <= a.size, count <= b.size
@@ -28,7 +22,6 @@ proof fn same_records(contents: [u8], a: [[u8]], b: [[u8]], count: Int) {
     same_records(contents, a, b, count - 1)
     earlier_records(contents, a, count - 1)
     earlier_records(contents, b, count - 1)
-    one_payload(contents[file_of(a[..count - 1]).size..], count - 1, a[count - 1], b[count - 1])
   }
 }
 
