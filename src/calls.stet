@@ -28,6 +28,7 @@ fn call_and_record(edit journal: Journal, table: Table, request: Request, is_tra
       and sent.filters == request.filters
   }
 
+  claim before Journal.record(_, reply) { Table.call returned reply.answers }
   claim if succeeds { Journal.record returned _ and journal.is_saved() }
   claim if succeeds {
     journal.history.replies.all.last() is some(reply)
