@@ -80,23 +80,53 @@ A call reads only the blocks of a source that have its keys, but a query holds i
 rows in memory. Joining 200,000 clients to a million rates takes about 2 s and 500 MB.
 
 ## What's proved, and what's only tested
+The proofs start from a query that has been parsed, and end at its combinations of rows and the bill's
+figures. They don't rule out a crash or a hang.
+
 Proved:
-- Every call has at least one key and no more than the source's batch size, and every key has a value
-  for each input of one of its lookups. That they're the right values is only tested.
-- The planner only gives up if no ordering of the sources works, and any order that it returns does
-  work. Reading the query, and working out which columns it equates or gives values to, is only tested.
-- No call has a key twice, or one that the query's replies already answer by that lookup. Saving those
-  replies and reading them back after a kill is only tested.
-- The bill's total is the sum of the charges for the query's replies. Printing it is only tested.
+- **Calls.** Every call has at least one key and no more than the source's batch size, and every key
+  has a value for each input of one of its lookups. For each mention of a source, every call but the
+  last is full. The filters that are sent never drop a row that the answer needs.
+- **Keys.** A mention's keys are just those that the query's constants and the rows that are left
+  supply. No call has a key twice, or one that the journal already answers by that lookup. If the
+  sources return only rows that have the keys they were asked for, every key that's sent meets the
+  query's constants, and is needed by a combination of returned rows that isn't ruled out yet.
+- **Unanswerable queries.** The planner only gives up if no ordering of the sources works, and any
+  order that it returns does work. An input counts as supplied just when the query's `=` conditions
+  lead from it to a column that an earlier source returns, or that `=` or `in` gives values to. The
+  refusal lists just the inputs that no sequence of calls supplies, of the sources that none reaches.
+  Its wording is only tested.
+- **The journal.** Each reply is written and synced before the next call is made. Opening a journal
+  gives back just the replies that were written to it, even if the last write was cut short at any
+  byte. So a reply that's journaled isn't requested again after a kill. Whatever else follows the
+  records, scanning the file loses none of them unless it reports damage. That the disk keeps what was
+  synced is assumed.
+- **The rows.** Each name in the query stands for the one column that it could mean. Each combination
+  in the answer is made of rows from the replies. If the sources answered what they were asked, each
+  meets all of the query's conditions, and none that does is missing. That they do answer so is only
+  tested. Each join pairs rows just as trying every pair would, duplicates included, but the number of
+  duplicates in a whole answer is only tested.
+- **Numbers.** They compare by their values, with any number of digits. Cells with equal numbers make
+  the same key, however they're spelled. A blank cell meets no condition.
+- **The bill.** Its total is the sum of the charges for the query's replies. Each reply's source is
+  listed just once, with the terms that it was called on. Printing the bill is only tested.
 
 Only tested:
-- The rows are right. Random queries are compared with a model that tries every ordering and every
-  combination of rows, and one large query with awk.
-- Kills, power cuts, disk errors and commands that run at once, on a simulated machine. A script also
-  kills the real program.
+- Parsing a query, accepting one that's valid, reading a CSV file, and storing a source's rows and
+  finding them again.
+- Selecting, sorting and printing the rows.
+- That a query whose constants contradict each other makes no call. It's proved that a query which is
+  taken for one has no rows.
+- Whole runs. Random queries are compared with a model that tries every ordering, every key and every
+  combination of rows. It checks the rows and their order, each key that's sent, the number of calls,
+  the bill and each line of a refusal. One large query is compared with awk.
+- Power cuts, disk errors, the locks that let commands run at once, and the refusal to go on with a
+  source that has changed. These run on a simulated machine, as kills do. A script also kills the real
+  program.
 
 Checked as it runs:
-- No input is blank.
+- No input is blank, and a source is sent only filters that it can apply.
+- The order that's saved in a journal has each of the query's sources once, and supplies their inputs.
 - Every block of a source and every record of a journal has a checksum, and damage is reported. But
   damage that reaches the very end of a journal looks like a write that was cut short, so those
   records are dropped and their calls are made again.
