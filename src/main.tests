@@ -354,16 +354,34 @@ test "a source's file isn't used under another's name" with scenarios {
   })
 }
 
+fn expect_damage_is_reported(damage: fn(Str) -> Text) {
+  damaged = damage(read_file("s/queries/q.journal") else panic("the query has run"))
+  write_file("s/queries/q.journal", damaged)
+  expect run_quotes() == refusal(3, "s/queries/q.journal is damaged")
+  expect read_file("s/queries/q.journal") == damaged
+  expect run_command("s queries").stdout == "q: damaged\n"
+  expect_silent("s forget q")
+}
+
 test "a damaged journal is reported and kept, and no call is made" with scenarios {
   with_sources(() => {
     _ = run_quotes()
-    damaged =
-      (read_file("s/queries/q.journal") else panic("it has run")).replace("120.50", "120.51")
-    write_file("s/queries/q.journal", damaged)
-    expect run_quotes() == refusal(3, "s/queries/q.journal is damaged")
-    expect read_file("s/queries/q.journal") == damaged
-    expect run_command("s queries").stdout == "q: damaged\n"
-    expect_silent("s forget q")
+    expect_damage_is_reported(journal => journal.replace("120.50", "120.51"))
+  })
+}
+
+test "a journal whose line endings were converted isn't taken for an empty one" with scenarios {
+  with_sources(() => {
+    _ = run_quotes()
+    expect_damage_is_reported(journal => journal.replace("\n", each("\r\n", "\r")))
+  })
+}
+
+test "damage to a killed query's last reply isn't taken for an unfinished write" with scenarios {
+  with_sources(() => {
+    _ = run_quotes()
+    keep_only_calls(3)
+    expect_damage_is_reported(journal => journal.replace("120.50", "120.51"))
   })
 }
 
