@@ -17,7 +17,7 @@ pub spec fn framed(number: Int, payload: [u8]) -> [u8] {
 spec fn checksum_of(body: [u8]) -> [u8] {
   opaque
 
-  claim result.size == 8 and not result.has(' ') and not result.has('\n') by {
+  claim result.size == 8 and every byte in result { byte is '0'..='9' | 'a'..='f' } by {
     codec.hex_digits_match_bytes(big_endian_bytes(crc.crc32c_of(0, body), 4))
   }
 
@@ -44,9 +44,13 @@ pub spec fn starts_with_records(contents: [u8], payloads: [[u8]]) -> Bool {
   are_lines(payloads) and contents.starts_with(file_of(payloads))
 }
 
-// The file has these records, and after them at most a line that was never finished.
+spec fn is_unfinished(rest: [u8]) -> Bool {
+  not rest.has('\n') and every at in 1..rest.size { rest[at] != mark }
+}
+
+// The file has these records, and after them at most one that was never finished.
 pub spec fn has_just(contents: [u8], payloads: [[u8]]) -> Bool {
-  starts_with_records(contents, payloads) and not contents[file_of(payloads).size..].has('\n')
+  starts_with_records(contents, payloads) and is_unfinished(contents[file_of(payloads).size..])
 }
 
 fn checksum(body: [u8]) -> Text {
@@ -105,6 +109,16 @@ pub fn scan(contents: [u8]) -> Scanned? {
     every at in scanned.end..contents.size { not starts_with_record(contents[at..]) }
   }
 
+  // It never leaves out a record that something was written after, since that one had been synced.
+  claim if result is some(scanned) {
+    every at in scanned.end + 1..contents.size { contents[at] != mark and contents[at - 1] != '\n' }
+  }
+
+  // Nor one that reached the disk in full, as it did if it has its end and no zeros.
+  claim if result is some(scanned) and contents.last() == '\n' {
+    scanned.end == contents.size or contents[scanned.end..].has(0)
+  }
+
   // Whatever follows the records that were written, it loses none of them.
   claim every written: List<List<u8>> {
     if starts_with_records(contents, written) and result is some(scanned) {
@@ -148,6 +162,7 @@ pub fn scan(contents: [u8]) -> Scanned? {
 
 // So a write that's cut short at any byte leaves the file with just its earlier records.
 pub proof fn cut_short(written: [[u8]], next: [u8], size: Int) {
-  require are_lines(written + [next]), 0 <= size < framed(written.size, next).size
+  require are_lines(written + [next]), not next.has(mark)
+  require 0 <= size < framed(written.size, next).size
   claim has_just(file_of(written) + framed(written.size, next)[..size], written)
 }

@@ -40,3 +40,27 @@ test "a changed byte in any other record is damage" {
 test "a missing or repeated record is damage" {
   expect scan(each(first + third, second + third, first + second + second)) is none
 }
+
+// Each piece is a size, and whether that much of the write reached the disk.
+test "whatever a crash leaves of one record isn't damage" (text: Text, pieces: List<(u8, Bool)>) {
+  record = frame(1, "{text.bytes.filter(byte => byte >= ' ').utf8_lossy()}")
+  var torn = List<u8>()
+  for (size, is_kept) in pieces {
+    piece = record.bytes[torn.size..].first_items(Int(size) % 16)
+    torn += piece.map(byte => if is_kept { byte } else { 0 })
+  }
+
+  expect scan(concat([first, torn]))?.end
+    == first.size + if torn == record.bytes { torn.size } else { 0 }
+}
+
+test "a journal is damaged by any other byte in its last record, short of its end" {
+  for at in 0..second.size - 1 {
+    for byte in 1..=255 {
+      var changed = copy second.bytes
+      if changed[at] == byte { continue }
+      changed[at] = u8(byte)
+      expect scan(concat([first, changed])) is none
+    }
+  }
+}
