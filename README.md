@@ -99,8 +99,9 @@ Proved:
 - **The journal.** Each reply is written and synced before the next call is made. Opening a journal
   gives back just the replies that were written to it, even if the last write was cut short at any
   byte. So a reply that's journaled isn't requested again after a kill. Whatever else follows the
-  records, scanning the file loses none of them unless it reports damage. That the disk keeps what was
-  synced is assumed.
+  records, scanning the file loses none of them unless it reports damage. It only ever drops an end
+  that has no line break, or has one at its very end and also a zero, and in which no later record
+  begins. That the disk keeps what was synced is assumed.
 - **The rows.** Each name in the query stands for the one column that it could mean. Each combination
   in the answer is made of rows from the replies. If the sources answered what they were asked, each
   meets all of the query's conditions, and none that does is missing. That they do answer so is only
@@ -127,6 +128,6 @@ Only tested:
 Checked as it runs:
 - No input is blank, and a source is sent only filters that it can apply.
 - The order that's saved in a journal has each of the query's sources once, and supplies their inputs.
-- Every block of a source and every record of a journal has a checksum, and damage is reported. But
-  damage that reaches the very end of a journal looks like a write that was cut short, so those
-  records are dropped and their calls are made again.
+- Every block of a source and every record of a journal has a checksum, and damage is reported. But a
+  journal that has lost its end, or has zeros in its last record, looks like one whose last write was
+  cut short. Those records are dropped, and their calls are made again.

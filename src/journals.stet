@@ -211,12 +211,12 @@ pub fn open<E>(path: Path, plan: fn() -> Start fails E) -> Journal {
   contents = log.file.read_all()
   Found { history, end, payloads } = find_history(contents, log.file.name)
   log.cut_to(end)  // A crash may have left part of a record.
+
+  // A killed run may not have synced its last reply, which is about to be relied on. And a power
+  // cut mustn't mix what was cut off with the next record, which would look like damage.
+  log.sync()
   var file = RecordFile { log, found: proof_only(contents), payloads }
-  if take history is some(so_far) {
-    // A killed run may not have synced its last reply, which is about to be relied on.
-    file.log.sync()
-    return Journal { history: so_far, file }
-  }
+  if take history is some(so_far) { return Journal { history: so_far, file } }
 
   start = plan()
   file.append(0, :start(start))

@@ -71,3 +71,14 @@ test "records that make no sense are refused, and left as they are" {
     expect io.read_text("journal") == contents
   }
 }
+
+test "a power cut doesn't mix a new start with a torn one" {
+  var torn = copy records.frame(0, "x".repeat(each(600, 3000))).bytes
+  for at in 0..512 { torn[at] = 0 }
+  io.save("journal", torn)
+
+  Disk.power_loss_after = each(0..6)
+  _ = opened("y".repeat(each(1, 1000))).close() catch io.Error(_) {}
+  Disk.restart(each(0..20))
+  expect opened().history.replies.all.is_empty()
+}

@@ -1,7 +1,7 @@
 // The framing of a journal's records, which tells a write that was cut short from damage.
 //
 // A record is the byte 1E, a checksum of the rest, the record's number and a line of JSON. JSON
-// can't hold that byte or a line break, so the records after a damaged one can still be found.
+// can't hold that byte, a line break or a zero, so even a damaged file shows where records were.
 part proofs/records
 
 import codec
@@ -91,6 +91,14 @@ fn read_record(rest: [u8]) -> Record? {
   Record { number, payload, size: line.size + 1 }
 }
 
+// A kill leaves the start of one record. A power cut may also leave zeros for any part of it.
+fn could_be_torn(rest: [u8]) -> Bool {
+  if rest.is_empty() { return true }
+  if rest[1..].has(mark) { return false }
+  line_end = rest.find('\n') else return true
+  line_end == rest.size - 1 and rest.has(0) and read_record(rest) is none
+}
+
 // `end` is where the last whole record ends.
 pub data Scanned { payloads: List<[u8]>, end: Size }
 
@@ -153,10 +161,7 @@ pub fn scan(contents: [u8]) -> Scanned? {
     none_is_added(contents, payloads, written)
   }
 
-  for at in end..contents.size {
-    if contents[at] == mark and read_record(contents[at..]) is not none { return none }
-  }
-
+  if not could_be_torn(contents[end..]) { return none }
   Scanned { payloads, end }
 }
 
