@@ -4,6 +4,10 @@
 - **Is a call billed if a kill comes before its reply is journaled?** Here it isn't. That one call is
   made again and billed once, so a query's bill is the same however often it's killed. The sources
   are local, so nobody else has counted the lost call. A remote insurer might have.
+- **Does a reply have to outlast a failed sync, a kill and a power cut, all three?** If the disk fails
+  to sync a reply and the kill comes before it's cut off again, it reads back as if it were saved.
+  `journal` and `bill` list it, but a power cut can still lose it, and then it's requested again or
+  the journal is damaged. To prevent that, every command would have to copy an unfinished journal.
 - **What if a source is replaced while a query is unfinished?** Here the query refuses to go on,
   since its answer would mix two editions of a table. Adding the earlier table again lets it finish.
 - **Does the order have to be the cheapest?** The spec asks for a workable one. The planner prefers

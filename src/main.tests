@@ -416,6 +416,23 @@ test "whatever fails, no journaled reply is requested again" with scenarios {
   })
 }
 
+// The disk fails to sync the first reply, and a kill comes before it's cut off again. It reads back
+// as if it were saved, until the power is cut after the next command. A long search can find this
+// in the test above, which it fails (see NOTES.md).
+const unsaved_reply = "error(Disk.sync_yielding, 6, failed(other)), "
+  + "crash(Disk.truncate_and_reopen, 1), late_power_loss(after_failed_sync, 1)"
+
+test "a reply that the disk only seemed to keep is requested again, and billed once"
+    with scenarios {
+  with_sources(() => {
+    expect calls_in(simulate(replay: unsaved_reply, () => run_quotes())) == quote_calls[..1]
+    expect run_command("s queries").stdout == "q: unfinished, 1 call, 0.00\n"
+    result = run_quotes()
+    expect result.stdout == quote_rows and result.stderr.ends_with(quote_bill)
+    expect calls_in(result) == quote_calls
+  })
+}
+
 test "a query that's resumed from a torn journal can fail again" with scenarios {
   set_time_limit(120s)
   with_sources(() => {
