@@ -35,3 +35,11 @@ test "of the sources that are ready, a joined one goes first, and then the cheap
   expect order_of("rates r, clients c, towns t, trades x where {ready} and x.trade = c.trade")
     == "c x t r"
 }
+
+test "two sources aren't paired row by row, if a third could be called between them" {
+  links = "t.town = c.town and t.postal = x.trade and broker = 'b1'"
+  expect order_of("trades x, clients c, towns t where {links}") == "c t x"
+
+  // One that no order could join keeps its place, since nothing is paid for if it has no rows.
+  expect order_of("trades y, trades x, clients c, towns t where {links}") == "y c t x"
+}

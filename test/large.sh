@@ -32,3 +32,12 @@ tail -n +2 rows | cmp - expected
 # That's 400 calls for the clients' 200,000 keys, and 101 for their 10,007 towns.
 grep -q '^total  *401\.01$' bill
 "$PROGRAM" store run q 2> /dev/null | cmp - rows
+
+# The query names first a source that leads to no other. Starting there would make two billion pairs.
+awk 'BEGIN { print "postal,risk"; for (i = 0; i < 10007; i++) print "p" i "," i % 7 }' > zones.csv
+"$PROGRAM" store add zones zones.csv
+query='select name, risk from zones z, clients c, towns t where t.town = c.town and t.postal = z.postal'
+"$PROGRAM" store explain "$query" | grep -q '^1\. clients'
+"$PROGRAM" store run risks "$query" > rows 2> bill
+awk -F, 'NR > 1 { print $1 "," substr($2, 2) % 7 }' clients.csv | sort -t, -k1,1 > expected
+tail -n +2 rows | cmp - expected
