@@ -60,6 +60,18 @@ pub spec fn works(query: Query, order: [Size]) -> Bool {
   each_callable(query, order) and every at in 0..query.relations.size { order.has(at) }
 }
 
+// The query equates one of the source's columns with one of an earlier source.
+spec fn joined(query: Query, earlier: [Size], at: Size) -> Bool {
+  at < query.relations.size and any other in earlier {
+    other < query.relations.size
+      and any id in query.relations[other].variables { query.relations[at].variables.has(id) }
+  }
+}
+
+spec fn each_joined(query: Query, order: [Size]) -> Bool {
+  every turn in 1..order.size { joined(query, order[..turn], order[turn]) }
+}
+
 pub fn has_each_once(query: Query, order: [Size]) -> Bool {
   claim result
     == ((every turn in 0..order.size { not order[..turn].has(order[turn]) })
@@ -193,6 +205,11 @@ pub fn find_order(query: Query) -> List<Size> {
   claim if succeeds { works(query, result) }
   claim if succeeds {
     every at in result { result.count_of(at) == 1 }
+  }
+
+  // It doesn't pair every row of a source with every earlier one, if any order avoids that.
+  claim every other: List<Size> {
+    if works(query, other) and each_joined(query, other) { succeeds and each_joined(query, result) }
   }
 
   claim if fails {
