@@ -12,6 +12,10 @@
   since its answer would mix two editions of a table. Adding the earlier table again lets it finish.
 - **Does the order have to be the cheapest?** The spec asks for a workable one. The planner prefers
   cheap sources first, but doesn't promise the lowest bill.
+- **Should the order save memory, even at a higher bill?** Here a free source that's joined goes before
+  a paid one. So if test/large.sh's rates needed no input, they'd be joined to the clients by trade
+  alone, before the towns, and the billions of pairs would use up the memory. Declaring the lookup
+  `postal,trade` avoids it. To choose by size, the planner would need counts of each column's values.
 
 ## Rules that must always hold
 1. No source is called without its required inputs, or with too large a batch.
@@ -28,7 +32,8 @@
 - A source that's mentioned twice is sent only the filters that both mentions have.
 - Of the sources that are ready, one that's joined to an earlier source goes first, then the one with
   the lowest charge per key, and then the first in the query. One that needs no earlier answer counts
-  as free.
+  as free. If none is joined, the first in the query goes, unless joining on from a later one would
+  get to it, and not the other way round.
 - No more calls are made once no rows are left, and none if a column's constants contradict each other.
 - A key is sent only if the query's constants and a combination of rows that's left supply it. A row
   that's blank in a compared column isn't left. A comparison such as `a.x < b.y` is made once both

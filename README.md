@@ -77,7 +77,9 @@ Rows are sorted by the selected columns, and duplicates are kept. A blank cell m
 and is never sent as an input.
 
 A call reads only the blocks of a source that have its keys, but a query holds its replies and joined
-rows in memory. Joining 200,000 clients to a million rates takes about 2 s and 500 MB.
+rows in memory. Joining 200,000 clients to a million rates takes about 2 s and 500 MB. The order doesn't
+depend on the sources' rows, so a join on a column with few values can come too early, and run out of
+memory (see NOTES.md).
 
 ## What's proved, and what's only tested
 The proofs start from a query that has been parsed, and end at its combinations of rows and the bill's
@@ -96,6 +98,8 @@ Proved:
   lead from it to a column that an earlier source returns, or that `=` or `in` gives values to. The
   refusal lists just the inputs that no sequence of calls supplies, of the sources that none reaches.
   Its wording is only tested.
+- **The order.** If some workable order has each source after the first share an `=` with an earlier
+  one, the chosen order does too. That doesn't bound how many combinations a join makes.
 - **The journal.** Each reply is written and synced before the next call is made. Opening a journal
   gives back just the replies that were written to it, even if the last write was cut short at any
   byte. So a reply that's journaled isn't requested again after a kill. Whatever else follows the

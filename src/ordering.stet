@@ -116,30 +116,122 @@ pub fn usable_lookup(query: Query, earlier: [Size], at: Size) -> Size? {
   none
 }
 
-// The lowest rank goes next. First comes a source that's joined to an earlier one, to avoid pairing
-// every row with every other. Then comes the cheapest, since the rows that it rules out needn't be
-// looked up in dearer ones. One that needs no earlier answer costs the same at any turn.
-fn rank(query: Query, earlier: [Size], at: Size) -> (Bool, F64) {
-  relation = query.relations[at]
-  is_joined = earlier.any(other => {
-    query.relations[other].variables.any(id => relation.variables.has(id))
-  })
+fn is_joined(query: Query, earlier: [Size], at: Size) -> Bool {
+  claim result == joined(query, earlier, at)
 
-  price_per_key = F64(relation.source.charge.units) / F64(relation.source.batch_size)
-  (not is_joined, if usable_lookup(query, [], at) is none { price_per_key } else { 0.0 })
+  variables = query.relations[at].variables
+  earlier.any(other => query.relations[other].variables.any(id => variables.has(id)))
 }
 
-fn choose_next(query: Query, earlier: [Size]) -> Size? {
+// One that needs no earlier answer costs the same at any turn.
+fn price_per_key(query: Query, at: Size) -> F64 {
+  if usable_lookup(query, [], at) is not none { return 0.0 }
+  source = query.relations[at].source
+  F64(source.charge.units) / F64(source.batch_size)
+}
+
+// No other source is both ready and joined to one of these.
+spec fn is_dead_end(query: Query, called: [Size]) -> Bool {
+  every at in 0..query.relations.size {
+    called.has(at) or not (joined(query, called, at) and callable(query, called, at))
+  }
+}
+
+// Returns the cheapest of the sources that are ready and joined to an earlier one, since the rows
+// that it rules out needn't be looked up in dearer ones.
+fn cheapest_joined(query: Query, earlier: [Size]) -> Size? {
+  claim if result is some(at) {
+    not earlier.has(at) and joined(query, earlier, at) and callable(query, earlier, at)
+  } else {
+    is_dead_end(query, earlier)
+  }
+
+  var best: Size? = none
+  for at in 0..query.relations.size {
+    if earlier.has(at) or not is_joined(query, earlier, at) { continue }
+    if usable_lookup(query, earlier, at) is none { continue }
+    if best is some(other) and price_per_key(query, other) <= price_per_key(query, at) { continue }
+    best = at
+  }
+
+  best
+}
+
+spec fn are_distinct(order: [Size]) -> Bool {
+  every at in order { order.count_of(at) == 1 }
+}
+
+spec fn are_within(called: [Size], others: [Size]) -> Bool {
+  every at in called { others.has(at) }
+}
+
+// Goes on from these calls for as long as a source is ready and joined to an earlier one.
+fn join_on(query: Query, start: [Size]) -> List<Size> {
+  claim is_dead_end(query, result) and are_within(start, result)
+  claim every end: List<Size> {
+    if is_dead_end(query, end) and are_within(start, end) { are_within(result, end) }
+  }
+
+  claim if each_callable(query, start) { each_callable(query, result) }
+  claim if each_joined(query, start) { each_joined(query, result) }
+  claim if are_distinct(start) { are_distinct(result) }
+
+  var order = copy start
+  while cheapest_joined(query, order) is some(at) { order.push(at) }
+  order
+}
+
+// Joining on from this source gets to all of the others.
+spec fn leads_to_all(query: Query, first: Size) -> Bool {
+  every end: List<Size> {
+    if is_dead_end(query, end) and end.has(first) {
+      every at in 0..query.relations.size { end.has(at) }
+    }
+  }
+}
+
+// Returns the first source that's ready. But if a later one leads to it, and it doesn't lead back,
+// the later one goes first, or their rows would all have to be paired.
+fn choose_start(query: Query, earlier: [Size]) -> Size? {
   claim if result is some(at) { not earlier.has(at) and callable(query, earlier, at) }
   claim if result is none {
     every at in 0..query.relations.size { earlier.has(at) or not callable(query, earlier, at) }
   }
 
-  var best: Size? = none
+  claim every first in 0..query.relations.size {
+    if earlier.is_empty() and callable(query, earlier, first) and leads_to_all(query, first) {
+      result is some(at) and leads_to_all(query, at)
+    }
+  }
+
+  var best: Size? = none, reached = List<Size>()
   for at in 0..query.relations.size {
-    if earlier.has(at) or usable_lookup(query, earlier, at) is none { continue }
-    if best is some(other) and rank(query, earlier, other) <= rank(query, earlier, at) { continue }
-    best = at
+    invariant if best is some(chosen) {
+      not earlier.has(chosen) and callable(query, earlier, chosen)
+    } else {
+      reached.is_empty()
+        and every tried in 0..at { earlier.has(tried) or not callable(query, earlier, tried) }
+    }
+
+    invariant every end: List<Size> {
+      if best is some(chosen)
+          and earlier.is_empty()
+          and is_dead_end(query, end)
+          and end.has(chosen) {
+        are_within(reached, end)
+      }
+    }
+
+    invariant every first in 0..at {
+      if earlier.is_empty() and callable(query, earlier, first) and leads_to_all(query, first) {
+        best is some(chosen) and leads_to_all(query, chosen)
+      }
+    }
+
+    if earlier.has(at) or reached.has(at) or usable_lookup(query, earlier, at) is none { continue }
+    further = join_on(query, earlier + [at])
+    if best is some(other) and not further.has(other) { continue }
+    (best, reached) = (at, further)
   }
 
   best
@@ -223,7 +315,28 @@ pub fn find_order(query: Query) -> List<Size> {
   }
 
   var order = List<Size>()
-  while choose_next(query, order) is some(at) { order.push(at) }
+  while choose_start(query, order) is some(at) {
+    invariant each_callable(query, order) and are_distinct(order)
+    invariant every first in 0..query.relations.size {
+      if callable(query, [], first) and leads_to_all(query, first) and not order.is_empty() {
+        each_joined(query, order) and every other in 0..query.relations.size { order.has(other) }
+      }
+    }
+
+    order = join_on(query, order + [at])
+  }
+
+  prove every other: List<Size> {
+    if works(query, other) and each_joined(query, other) and not other.is_empty() {
+      callable(query, [], other[0]) and leads_to_all(query, other[0])
+    }
+  } by {
+    prove every end: List<Size> {
+      if is_dead_end(query, end) and end.has(other[0]) { are_within(other, end) }
+    } by {
+      stays_joined(query, end, other, other.size)
+    }
+  }
 
   for at in 0..query.relations.size {
     if order.has(at) { continue }
@@ -253,4 +366,13 @@ proof fn stays_within(query: Query, reachable: [Size], other: [Size], turns: Int
   }
 
   if turns > 0 and each_callable(query, other) { stays_within(query, reachable, other, turns - 1) }
+}
+
+// Nor does an order in which each source is joined ever get out of a dead end that it starts in.
+proof fn stays_joined(query: Query, end: [Size], other: [Size], turns: Int) {
+  require 1 <= turns <= other.size, each_callable(query, other), each_joined(query, other)
+  require is_dead_end(query, end), end.has(other[0])
+  claim every turn in 0..turns { end.has(other[turn]) }
+
+  if turns > 1 { stays_joined(query, end, other, turns - 1) }
 }
