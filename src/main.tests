@@ -88,6 +88,20 @@ test "a source with bad terms isn't added" with scenarios {
   })
 }
 
+test "a disk that fails to read the CSV file isn't the user's mistake" with scenarios {
+  with_files(() => {
+    result = simulate(replay: "error(Fs.read, 1, failed(other))", () => run_command(add_rates))
+    expect result == refusal(3, "rates.csv: the system reported an error")
+  })
+}
+
+test "a store that's a file isn't a failing disk" with scenarios {
+  with_files(() => {
+    expect run_command("towns.csv add a rates.csv")
+      == refusal(2, "towns.csv/sources: it isn't a folder")
+  })
+}
+
 test "whatever fails, a new source is there whole or not at all" with scenarios {
   with_files(() => check_all_or_nothing(add_rates, reads: ["s sources"]))
 }
