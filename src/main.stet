@@ -60,6 +60,15 @@ fn column_names(list: Str) -> List<Text> {
   if list.is_empty() { [] } else { list.split(',').map(name => copy name) }
 }
 
+// Reads what the user gave. It's their mistake if that's no readable text, but not if the disk
+// fails.
+fn read_given<T>(read_input: fn() -> T fails io.Error) -> T {
+  read_input() catch e {
+    if e.reason is not :missing | :denied | :is_folder | :not_file | :not_utf8 { fail e }
+    fail Problem.invalid(e.unquoted())
+  }
+}
+
 fn add_source(store: Store, name: Name, file: Path, options: AddOptions) {
   terms = Terms {
     lookups: options.lookups.map(list => column_names(list)),
@@ -69,7 +78,7 @@ fn add_source(store: Store, name: Name, file: Path, options: AddOptions) {
     charge: options.charge,
   }
 
-  text = io.read_text(file) catch e { fail Problem.invalid(e.unquoted()) }
+  text = read_given(() => io.read_text(file))
   (source, rows) = sources.read_csv(name, text, terms)
   store.add_source(source, rows, options.replace)
 }
@@ -85,7 +94,7 @@ fn list_sources(store: Store) {
 
 fn query_text(argument: Str) -> Text {
   if argument != "-" { return argument }
-  io.read_stdin().into_text() else fail Problem.invalid("the query isn't UTF-8")
+  read_given(() => io.read_stdin()).into_text() else fail Problem.invalid("the query isn't UTF-8")
 }
 
 fn explain(store: Store, text: Str) {
@@ -163,6 +172,9 @@ fn main() -> u8 {
       Problem(:unanswerable(message)) => report(1, message)
       Problem(:invalid(message)) => report(2, message)
       Problem(:damaged(message)) => report(3, message)
+
+      // A path goes through a file, or a name is too long for one.
+      io.Error(e) if e.reason is :not_folder | :invalid => report(2, e.unquoted())
       io.Error(e) => report(3, e.unquoted())
     }
   }

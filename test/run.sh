@@ -26,5 +26,9 @@ expect_text out 'towns: 1 row'
 expect_exit 2 "$PROGRAM" store add other missing.csv
 expect_text err 'no such file or folder'
 
+printf 'town\n\377\n' > latin.csv
+for file in . latin.csv towns.csv/x; do expect_exit 2 "$PROGRAM" store add other $file; done
+expect_exit 2 "$PROGRAM" store explain - < .
+
 expect_exit 0 "$PROGRAM" --help
 expect_text out usage
