@@ -30,5 +30,10 @@ printf 'town\n\377\n' > latin.csv
 for file in . latin.csv towns.csv/x; do expect_exit 2 "$PROGRAM" store add other $file; done
 expect_exit 2 "$PROGRAM" store explain - < .
 
+# Neither the rows nor the bill can be lost to a full disk without a failure.
+expect_exit 0 "$PROGRAM" store run q "select postal from towns where town = 'Alton'"
+expect_exit 3 sh -c '"$PROGRAM" store run q > /dev/full'
+expect_exit 3 sh -c '"$PROGRAM" store run q 2> /dev/full'
+
 expect_exit 0 "$PROGRAM" --help
 expect_text out usage
