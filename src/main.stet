@@ -114,13 +114,20 @@ fn print_rows(titles: [Text], join: Join) {
   })
 }
 
+// The bill is part of the answer, so losing it is a failure, unless its reader has gone away.
+fn print_bill(history: History) {
+  if Stderr.write(reports.bill_text(history)) is :failed(reason) and reason is not :closed {
+    fail io.error("standard error", reason)
+  }
+}
+
 fn run_query(store: Store, name: Name, text: Text?, options: RunOptions) {
   var run = runs.open(store, name, text)
   query = runs.query_of(run.journal.history.start)
   join = run.answer(query, options.trace)
   history = run.close()  // A slow reader of the rows mustn't hold up other commands.
   print_rows(query.outputs.map(output => output.title), join)
-  io.print_error(reports.bill_text(history).trim_end())
+  print_bill(history)
 }
 
 fn history_of(store: Store, name: Name) -> History {
