@@ -8,10 +8,16 @@
   to sync a reply and the kill comes before it's cut off again, it reads back as if it were saved.
   `journal` and `bill` list it, but a power cut can still lose it, and then it's requested again or
   the journal is damaged. To prevent that, every command would have to copy an unfinished journal.
+- **Should a journal that has lost its end be noticed?** Here it's taken for a crash, as README.md
+  says, and the lost calls are made again. Telling them apart would take a second sync for each call.
+  Any other damage stops the query until it's forgotten. So does a power cut on a disk that leaves
+  stale bytes, and not zeros, in a write that it loses.
 - **What if a source is replaced while a query is unfinished?** Here the query refuses to go on,
   since its answer would mix two editions of a table. Adding the earlier table again lets it finish.
 - **Does the order have to be the cheapest?** The spec asks for a workable one. The planner prefers
-  cheap sources first, but doesn't promise the lowest bill.
+  cheap sources first, but doesn't promise the lowest bill. Nor does it skip keys that only a
+  comparison of two columns rules out: with `a.x < b.y and b.y in (1, 9)` it pays for 1 even if every
+  `a.x` is 5.
 - **Should the order save memory, even at a higher bill?** Here a free source that's joined goes before
   a paid one. So if test/large.sh's rates needed no input, they'd be joined to the clients by trade
   alone, before the towns, and the billions of pairs would use up the memory. Declaring the lookup
@@ -44,7 +50,9 @@
 - A query's name can't be used for a different query until it's forgotten. Spacing and the case of
   keywords don't make it different. A query that's unanswerable or invalid doesn't take the name.
 - A finished query keeps its rows and its bill, even if its sources are replaced or removed.
-- `run`, `bill`, `journal` and `forget` wait for a run of the same query that's under way.
+- `run`, `bill`, `journal` and `forget` wait for a run of the same query that's under way. A `forget`
+  also waits for any other `forget`.
+- `run` exits with 3 if it can't write the bill, unless its reader has gone away.
 - `queries` lists a query as finished, unfinished, running or damaged, and exits with 0 for all four.
 - The name of a source or a query is a letter, and then letters, digits or `_`. Case matters in
   names, and not in keywords.

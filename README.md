@@ -83,7 +83,7 @@ memory (see NOTES.md).
 
 ## What's proved, and what's only tested
 The proofs start from a query that has been parsed, and end at its combinations of rows and the bill's
-figures. They don't rule out a crash or a hang.
+charges. They don't rule out a crash or a hang.
 
 Proved:
 - **Calls.** Every call has at least one key and no more than the source's batch size, and every key
@@ -98,28 +98,31 @@ Proved:
   lead from it to a column that an earlier source returns, or that `=` or `in` gives values to. The
   refusal lists just the inputs that no sequence of calls supplies, of the sources that none reaches.
   Its wording is only tested.
-- **The order.** If some workable order has each source after the first share an `=` with an earlier
-  one, the chosen order does too. That doesn't bound how many combinations a join makes.
+- **The order.** If there's a workable order in which `=` conditions tie each source after the first
+  to an earlier one, the chosen order is like that too. This doesn't bound the size of a join.
 - **The journal.** Each reply is written and synced before the next call is made. Opening a journal
   gives back just the replies that were written to it, even if the last write was cut short at any
-  byte. So a reply that's journaled isn't requested again after a kill. Whatever else follows the
-  records, scanning the file loses none of them unless it reports damage. It only ever drops an end
-  that has no line break, or has one at its very end and also a zero, and in which no later record
-  begins. That the disk keeps what was synced is assumed.
+  byte. So a run that opens it after a kill requests none of them again. That a query's name always
+  leads to that file, and that only `forget` removes it, is only tested. Whatever else follows the
+  records, scanning the file loses none of them unless it reports damage. It never drops a record that
+  another is seen to follow, or one that has its line break and no zero byte. That the disk keeps what
+  was synced is assumed.
 - **The rows.** Each name in the query stands for the one column that it could mean. Each combination
   in the answer is made of rows from the replies. If the sources answered what they were asked, each
   meets all of the query's conditions, and none that does is missing. That they do answer so is only
   tested. Each join pairs rows just as trying every pair would, duplicates included, but the number of
   duplicates in a whole answer is only tested.
 - **Numbers.** They compare by their values, with any number of digits. Cells with equal numbers make
-  the same key, however they're spelled. A blank cell meets no condition.
+  the same key, however they're spelled. A blank cell meets no condition. That the numbers in a query's
+  `=` and `in` match however they're spelled is only tested.
 - **The bill.** Its total is the sum of the charges for the query's replies. Each reply's source is
-  listed just once, with the terms that it was called on. Printing the bill is only tested.
+  listed just once, with the terms that it was called on. Its counts of keys and rows, and printing
+  it, are only tested.
 
 Only tested:
-- Parsing a query, accepting one that's valid, reading a CSV file, and storing a source's rows and
-  finding them again.
-- Selecting, sorting and printing the rows.
+- Parsing a query, accepting one that's valid, reading a CSV file, turning the options of `add` into a
+  source's terms, and storing its rows and finding them again.
+- Selecting, sorting and printing the rows, and the exit codes.
 - That a query whose constants contradict each other makes no call. It's proved that a query which is
   taken for one has no rows.
 - Whole runs. Random queries are compared with a model that tries every ordering, every key and every
@@ -133,5 +136,6 @@ Checked as it runs:
 - No input is blank, and a source is sent only filters that it can apply.
 - The order that's saved in a journal has each of the query's sources once, and supplies their inputs.
 - Every block of a source and every record of a journal has a checksum, and damage is reported. But a
-  journal that has lost its end, or has zeros in its last record, looks like one whose last write was
-  cut short. Those records are dropped, and their calls are made again.
+  journal whose end is lost or has become zeros looks like one whose last write was cut short, and so
+  does one with a zero in its last record or without its last line break. Those records are dropped,
+  and their calls are made again.
