@@ -181,11 +181,9 @@ pub proof fn contradiction_leaves_nothing(query: Query, rows: [Row]) {
       rule => rule is :on(place, _) and id_at(query.relations, place) == id
     ) is some(:on(place, _)) {
       fits_as_written(query, [place.relation], rows)
-      prove query.cell_fits(rows, place)
     } else {
       // No rule is on it, so it has no conditions, and admits any cell.
       prove has_its_rules(variable, id, query.relations, query.scope.rules)
-      prove variable.admits([])
     }
   }
 }

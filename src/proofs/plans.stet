@@ -190,11 +190,7 @@ proof fn input_is_needed(
   match step.inputs[position] {
     :earlier(place) => {
       queries.about_places(query, place, place)
-      prove query.cell_fits(rows, place)
       values.value_stands_for_cell(kind_of(query.scope.mentions, place), cell_at(rows, place))
-      prove every other: Place {
-        if query.has_called(earlier, other) { query.cells_agree(rows, place, other) }
-      }
     }
     :same_as(other) => prove step.inputs[other] is :listed(_)
     :listed(_) => {}
