@@ -4,8 +4,8 @@
 - **Is a call billed if a kill comes before its reply is journaled?** Here it isn't. That one call is
   made again and billed once, so a query's bill is the same however often it's killed. The sources
   are local, so nobody else has counted the lost call. A remote insurer might have.
-- **Does a reply have to outlast a failed sync, a kill and a power cut, all three?** If the disk fails
-  to sync a reply and the kill comes before it's cut off again, it reads back as if it were saved.
+- **Does a reply have to outlast a failed sync and then a power cut?** A reply that the disk fails to
+  sync is cut off again. If a kill or a second error stops that, it reads back as if it were saved.
   `journal` and `bill` list it, but a power cut can still lose it, and then it's requested again or
   the journal is damaged. To prevent that, every command would have to copy an unfinished journal.
 - **Should a journal that has lost its end be noticed?** Here it's taken for a crash, as README.md
