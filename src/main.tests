@@ -302,6 +302,74 @@ test "two mentions of a source share its replies" with scenarios {
   })
 }
 
+const shops_and_depots = """
+  select name, a.premium as shop, b.premium as depot from clients c, towns t, rates a, rates b
+  where t.town = c.town and a.postal = t.postal and a.trade = c.trade
+  and b.postal = t.depot and b.trade = c.trade
+  """
+
+// Nearly all of the clients and the rates are for bakers, and the rates need no input.
+fn with_bakers(scene: fn()) {
+  var clients = "name,town,trade\n", bakers = ""
+  for n in 1..=500 {
+    clients += "c{n},t{n},{if n < 499 { "baker" } else { "smith" }}\n"
+    bakers += "p{n},baker,{100 + n}\n"
+  }
+
+  smiths = "p499,smith,900\np500,smith,950\n"
+  files: [(Str, [u8])] = [
+    ("clients.csv", clients),
+    ("towns.csv", "town,postal,depot\nt1,p1,p2\nt2,p2,p500\nt499,p499,p500\nt500,p500,p1\n"),
+    ("rates.csv", "postal,trade,premium\n{bakers}{smiths}"),
+    ("smiths.csv", "postal,trade,premium\n{smiths}"),
+  ]
+
+  scenarios.run(main, autostart: false, files: files, () => {
+    expect_silent("s add clients clients.csv")
+    expect_silent("s add towns towns.csv --lookup town --batch 50 --charge 0.10")
+    expect_silent("s add rates rates.csv --number premium")
+    scene()
+  })
+}
+
+// Returns the sources in the order that `explain` prints them.
+fn explained_order(query: Str) -> Text {
+  lines = run_command("s explain -", input: query).stdout.lines().map(line => copy line)
+  lines.filter(line => not line.starts_with(" ")).map(line => copy line.cut(',').0).join(" ")
+}
+
+test "sources aren't joined early on a column with few values" with scenarios {
+  with_bakers(() => {
+    expect explained_order(shops_and_depots) == "1. clients c 2. towns t 3. rates a 4. rates b"
+    expect run_command("s run wide -", input: shops_and_depots).stdout
+      == "name,shop,depot\nc1,101,102\nc2,102,600\nc499,900,950\n"
+    expect run_command("s bill wide").stdout == """
+      source   calls  keys  rows  charge
+      clients      1     1   500    0.00
+      towns       10   500     4    1.00
+      rates        1     1   502    0.00
+      total                         1.00
+
+      """
+  })
+}
+
+test "a join that's small still goes before a paid source" with scenarios {
+  with_bakers(() => {
+    expect_silent("s add rates smiths.csv --number premium --replace")
+    expect run_command("s run narrow -", input: shops_and_depots).stdout
+      == "name,shop,depot\nc499,900,950\n"
+    expect run_command("s bill narrow").stdout == """
+      source   calls  keys  rows  charge
+      clients      1     1   500    0.00
+      towns        1     2     2    0.10
+      rates        1     1     2    0.00
+      total                         0.10
+
+      """
+  })
+}
+
 test "a name stands for one query, and one that can't start doesn't take it" with scenarios {
   with_sources(() => {
     expect run_command("s run q - --trace", input: unanswerable) == refusal(1, missing_inputs)

@@ -18,8 +18,9 @@ awk 'BEGIN {
 "$PROGRAM" store add clients clients.csv
 "$PROGRAM" store add towns towns.csv --lookup town --batch 100 --charge 0.01
 "$PROGRAM" store add rates rates.csv --lookup postal,trade --batch 500 --charge 1 --number premium
-"$PROGRAM" store run q 'select premium, name, insurer from rates r, towns t, clients c
-  where r.postal = t.postal and r.trade = c.trade and t.town = c.town and premium < 1000' > rows 2> bill
+query='select premium, name, insurer from rates r, towns t, clients c
+  where r.postal = t.postal and r.trade = c.trade and t.town = c.town and premium < 1000'
+"$PROGRAM" store run q "$query" > rows 2> bill
 
 awk -F, '
   FNR == 1 { next }
@@ -32,6 +33,12 @@ tail -n +2 rows | cmp - expected
 # That's 400 calls for the clients' 200,000 keys, and 101 for their 10,007 towns.
 grep -q '^total  *401\.01$' bill
 "$PROGRAM" store run q 2> /dev/null | cmp - rows
+
+# Rates that need no input could be joined to the clients by trade alone, in billions of pairs.
+"$PROGRAM" store add rates rates.csv --number premium --replace
+"$PROGRAM" store explain "$query" | grep -q '^3\. rates'
+"$PROGRAM" store run whole "$query" 2> bill | cmp - rows
+grep -q '^total  *1\.01$' bill
 
 # The query names first a source that leads to no other. Starting there would make two billion pairs.
 awk 'BEGIN { print "postal,risk"; for (i = 0; i < 10007; i++) print "p" i "," i % 7 }' > zones.csv
