@@ -1,4 +1,5 @@
 // These tests run the real main on a simulated machine.
+import codec
 import tasks
 import server/scenarios {
   CommandResult, check_all_or_nothing, check_concurrent, power_loss, read_file, read_file_bytes,
@@ -425,6 +426,43 @@ test "an unfinished query goes on only while its sources are as they were" with 
     expect_silent("{add_rates} --replace")
     result = run_quotes()
     expect result.stdout == quote_rows and calls_in(result) == quote_calls[1..]
+  })
+}
+
+// The release that kept no counts wrote this table, and this journal of a query that has made one
+// of its two calls.
+const uncounted_table = """
+  cGxhbm5lciBzb3VyY2UgMQqBbCiiAq+ZeaBhYkVBbHRvbkQwMTAxYUVBbHRvbmFiREJyZWVEMDIwMmFEQnJlZYMX
+  MlNSSnCF3zCdNo+QMr2740V0b3ducwGiA98wUDvw4ER0b3duwNjzAEZwb3N0YWzA2PMAYUEAGRAnAmGhBa1C10b5
+  rEO0/PoRYUVBbHRvblggrJ63Kt0+ALj/DzjmS+Qk97FLsncQ9dGCF+h+4mT/gqNhREJyZWUYLwAAAAAAAABA/nsH
+  SLNvVQ031c0e3ETUd09dW/tBjX0TsKnvK2ZgXas=
+  """
+
+const earlier_records: List<Text> = [
+  `77d9dfcb 0 {"start":{"query":"select postal from towns where town in ('Alton', 'Bree')",`
+    + `"editions":[{"source":{"name":"towns","columns":[{"name":"town","kind":"text",`
+    + `"is_filterable":false},{"name":"postal","kind":"text","is_filterable":false}],`
+    + `"lookups":[[0]],"batch_size":1,"charge":1.0000},`
+    + `"edition":"fe7b0748b36f550d37d5cd1edc44d4774f5d5bfb418d7d13b0a9ef2b66605dab"}],"order":[0]}}`,
+  `e8ed5401 1 {"reply":{"source":"towns","lookup":0,`
+    + `"answers":[{"key":["Alton"],"rows":[["Alton","0101"]]}]}}`,
+]
+
+test "an earlier release's query goes on, even if its table is added again" with scenarios {
+  is_added_again = each(false, true)
+  with_files(() => {
+    write_file("s/sources/towns.table", codec.from_base64(uncounted_table) else panic("it's valid"))
+    write_file("s/queries/q.journal", earlier_records.map(line => "\u{1e}{line}\n").join(""))
+    if is_added_again {
+      write_file("towns.csv", "town,postal\nAlton,0101\nBree,0202\n")
+      expect_silent("s add towns towns.csv --lookup town --charge 1 --replace")
+    }
+
+    result = run_command("s run q --trace")
+    expect result.stdout == "postal\n0101\n0202\n"
+    expect calls_in(result) == ["calling towns by town: ('Bree')"]
+    expect run_command(`s run new "select postal from towns where town = 'Bree'"`).stdout
+      == "postal\n0202\n"
   })
 }
 

@@ -1,20 +1,25 @@
 // A source's file, which is written once and then answers calls.
 //
 // After a signature, it has all of the rows once for each lookup, sorted by that lookup's key and
-// cut into blocks, so that a call reads only the blocks with its keys. Then come the index, the
-// index's offset and its SHA-256. The index has each block's SHA-256, so that last one stands for
-// the whole table.
+// cut into blocks, so that a call reads only the blocks with its keys. Then come the counts and
+// their SHA-256, the index, the index's offset and its SHA-256. The index has each block's SHA-256,
+// so that last one stands for the whole table.
+//
+// An earlier release wrote no counts. They're kept out of the index so that a table has the same
+// edition with or without them, since a query only goes on with the edition that it started with.
 import bytes { Bytes }
 import codec
 import io
 import sha256
+import ./counts { Counts }
 import ./problems { Problem }
 import ./sources { Answer, Key, Lookup, Request, Source }
 import ./values { Row }
 
 const signature = "planner source 1\n"
 const block_bytes = 4096  // Only a block with a single key has more cells than fit in this.
-const trailer_bytes = 8 + 32
+const digest_bytes = 32
+const trailer_bytes = 8 + digest_bytes
 
 type Digest = [u8; 32]
 
@@ -31,6 +36,7 @@ Index is Bytes { is_saved = true }
 pub type Table {
   pub readonly source: Source,
   pub readonly row_count: Size,
+  pub readonly counts: Counts?,
   pub readonly edition: Text,  // changes if the source's rows or terms do
   extents_by_lookup: List<List<Extent>>,
   file: io.File,
@@ -76,6 +82,10 @@ fn add_block(edit file: List<u8>, block: Block) -> Extent {
 pub fn encode(source: Source, rows: [Row]) -> List<u8> {
   var file = copy signature.bytes
   extents_by_lookup = source.lookups.map(lookup => add_blocks(edit file, source, rows, lookup))
+  counted = bytes.encode(counts.count(source, rows))
+  file.extend(counted)
+  file.extend(sha256.sha256(counted))
+
   index_at = file.size
   index = bytes.encode(Index { source, row_count: rows.size, extents_by_lookup })
   file.extend(index)
@@ -92,6 +102,19 @@ fn read_checked(file: io.File, at: Size, size: Size, digest: [u8]) -> List<u8> {
   contents
 }
 
+// The counts are whatever lies between the last block and the index.
+fn read_counts(file: io.File, index: Index, index_at: Size) -> Counts? {
+  last_blocks = index.extents_by_lookup.filter_map(extents => extents.last())
+  at = last_blocks.map(extent => extent.at + extent.size).max() else signature.size
+  if at == index_at { return none }
+
+  size = Size.of(index_at - digest_bytes - at) else fail damage(file)
+  digest = file.read_exact(at + size, digest_bytes) else fail damage(file)
+  found = bytes.try_decode<Counts>(read_checked(file, at, size, digest)) else fail damage(file)
+  if found.columns.size != index.source.columns.size { fail damage(file) }
+  found
+}
+
 // The table goes on reading the same edition, even if its name is then given to another.
 pub fn open(path: Path) -> Table {
   file = io.open(path)
@@ -104,8 +127,10 @@ pub fn open(path: Path) -> Table {
 
   encoded = read_checked(file, index_at, trailer_at - index_at, trailer[8..])
   index = bytes.try_decode<Index>(encoded) else fail damage(file)
+  counted = read_counts(file, index, index_at)
   Index { source, row_count, extents_by_lookup } = take index
-  Table { source, row_count, edition: codec.hex(trailer[8..]), extents_by_lookup, file }
+  edition = codec.hex(trailer[8..])
+  Table { source, row_count, counts: counted, edition, extents_by_lookup, file }
 }
 
 fn Table.read_block(self, extent: Extent) -> Block {

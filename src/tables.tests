@@ -1,4 +1,5 @@
 import system { FakeDisk }
+import ./counts { ColumnCounts }
 import ./sources { Filter, Terms }
 
 with Fs, Disk, FileInfo, FileControl = FakeDisk.new()
@@ -34,6 +35,12 @@ test "each lookup finds its rows, and a key with none gets an empty answer" {
   expect rates.rows_for(1, [["2"]]) == ["b:2.0 :2"]
   expect rates.rows_for(2, [[]]) == ["b:2.0 a:1 b:3 :2"]
   expect opened(encoded("")).rows_for(2, [[]]) == [""]
+}
+
+test "a table has counts of its values, in which blanks and spellings don't count" {
+  columns = [ColumnCounts { filled: 3, pairs: 4 + 1 }, ColumnCounts { filled: 4, pairs: 4 + 1 + 1 }]
+  expect opened(encoded(small)).counts == Counts { rows: 4, columns }
+  expect opened(encoded("")).counts?.rows == 0
 }
 
 test "the source applies the filters that it's sent" {
