@@ -18,28 +18,51 @@
   cheap sources first, but doesn't promise the lowest bill. Nor does it skip keys that only a
   comparison of two columns rules out: with `a.x < b.y and b.y in (1, 9)` it pays for 1 even if every
   `a.x` is 5.
-- **Should the order save memory, even at a higher bill?** Here a free source that's joined goes before
-  a paid one. So if test/large.sh's rates needed no input, they'd be joined to the clients by trade
-  alone, before the towns, and the billions of pairs would use up the memory. Declaring the lookup
-  `postal,trade` avoids it. To choose by size, the planner would need counts of each column's values.
 
 ## Rules that must always hold
 1. No source is called without its required inputs, or with too large a batch.
 2. A query is declared unanswerable only when no ordering of its sources works.
-3. A reply that's been journaled is never requested again during that query, even after a kill.
+3. A reply that's been journaled is never requested again during that query, even after a kill,
+   and whichever version of the program began the query.
 4. The answer has just the rows that joining and filtering the whole tables would give.
 5. The bill has each journaled call once, at its source's charge, and nothing else.
 6. A kill, a power cut or a damaged file never leads to a wrong answer.
+7. Counts never change a query's rows, or whether it's answerable.
+8. Counts never move a paid source, which is one whose charge isn't 0, to a different lookup.
 
 ## Other rules
 - Only `=` and `in` supply an input. `x >= 1 and x <= 1` doesn't.
 - A request is the same if its source, lookup and key are. So two mentions of a source share replies
   if they use the same lookup, and a reply by one lookup never stands in for another's.
 - A source that's mentioned twice is sent only the filters that both mentions have.
-- Of the sources that are ready, one that's joined to an earlier source goes first, then the one with
-  the lowest charge per key, and then the first in the query. One that needs no earlier answer counts
-  as free. If none is joined, the first in the query goes, unless joining on from a later one would
-  get to it, and not the other way round.
+- In the usual order, of the sources that are ready, one that's joined to an earlier source goes
+  first, then the one with the lowest charge per key, and then the first in the query. One that needs
+  no earlier answer counts as free. If none is joined, the first in the query goes, unless joining on
+  from a later one would get to it, and not the other way round.
+- The usual order is used unless it's expected to hold more than a million combinations of rows after
+  some turn. The most that an order is expected to hold is its peak. Above a million, memory comes
+  before the bill:
+  - Each source is tried as the first, in the usual order. Each later turn goes to the ready source
+    that's expected to leave the fewest combinations, and a tie to the one that's usually earlier.
+  - A source is passed over if it's paid and would use another lookup than in the usual order, or if
+    it would complete the inputs of a lookup that an uncalled paid source lists before its usual one.
+    If the usual order joins each source to an earlier one, one that isn't joined is passed over too.
+    A try is dropped if it can't go on.
+  - A try replaces the best order so far, which is at first the usual one, if its peak is under half
+    of that one's.
+- The combinations that are expected after a turn are the product of the rows of the mentions so far,
+  adjusted as follows. Columns that `=` ties together share their conditions. `!=`, `<`, `<=`, `>`
+  and `>=` are taken to pass every cell that isn't blank.
+  - For each column that's in a condition, multiply by the share of its cells that aren't blank.
+  - A column has V = n² / (f₁² + f₂² + …) values, where n of its cells aren't blank and each f is how
+    many have one value. That's the number of different values if they're equally common, and fewer if
+    they aren't. If n is 0, V is 1.
+  - If `=` or `in` lists values for a column, k of them meet all of its constants and k < V, multiply
+    by k / V, and take V to be k, or 1 if k is 0.
+  - For each group of columns that `=` ties together, divide by each one's V except the smallest.
+- `add` does the counting, which isn't a call, so it's never billed, traced or journaled. A query
+  keeps the usual order if any of its sources was added by a version that didn't count.
+- `explain` prints the order that a new run would use. A query that has started keeps its own.
 - No more calls are made once no rows are left, and none if a column's constants contradict each other.
 - A key is sent only if the query's constants and a combination of rows that's left supply it. A row
   that's blank in a compared column isn't left. A comparison such as `a.x < b.y` is made once both

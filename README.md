@@ -77,9 +77,18 @@ Rows are sorted by the selected columns, and duplicates are kept. A blank cell m
 and is never sent as an input.
 
 A call reads only the blocks of a source that have its keys, but a query holds its replies and joined
-rows in memory. Joining 200,000 clients to a million rates takes about 2 s and 500 MB. The order doesn't
-depend on the sources' rows, so a join on a column with few values can come too early, and run out of
-memory (see NOTES.md).
+rows in memory. Joining 200,000 clients to a million rates takes about 2 s and 500 MB.
+
+`add` counts each column's values. If the counts suggest that the usual order would hold more than a
+million combinations of rows, the planner looks for one that holds far fewer, even at a higher bill.
+NOTES.md has the rule. It's a guess, so a query can still run out of memory if:
+- its answer, one source's replies or the keys that its `in` lists make are too large in any order.
+- a source was added by a version that didn't count. Add it again, with `--replace`. A query that has
+  already started keeps its order until it's forgotten.
+- each smaller order would move a paid source to another lookup, or pair sources that `=` doesn't tie.
+- the counts mislead. They do if it joins on columns that go together, such as a trade and its sector,
+  or if the value that it joins on or lists is far more common than the others in a column of many.
+- a smaller order exists, but taking the smallest join at each turn doesn't lead to it.
 
 ## What's proved, and what's only tested
 The proofs start from a query that has been parsed, and end at its combinations of rows and the bill's
@@ -99,7 +108,8 @@ Proved:
   refusal lists just the inputs that no sequence of calls supplies, of the sources that none reaches.
   Its wording is only tested.
 - **The order.** If there's a workable order in which `=` conditions tie each source after the first
-  to an earlier one, the chosen order is like that too. This doesn't bound the size of a join.
+  to an earlier one, the chosen order is like that too. Whatever the counts are, each paid source is
+  planned with the lookup that it has in the usual order. None of this bounds the size of a join.
 - **The journal.** Each reply is written and synced before the next call is made. Opening a journal
   gives back just the replies that were written to it, even if the last write was cut short at any
   byte. So a run that opens it after a kill requests none of them again. That a query's name always
@@ -122,6 +132,8 @@ Proved:
 Only tested:
 - Parsing a query, accepting one that's valid, reading a CSV file, turning the options of `add` into a
   source's terms, and storing its rows and finding them again.
+- Counting, guessing a join's size, keeping the usual order up to a million combinations, and finding
+  a smaller one beyond that. A table and a journal from the version that didn't count are tried too.
 - Selecting, sorting and printing the rows, and the exit codes.
 - That a query whose constants contradict each other makes no call. It's proved that a query which is
   taken for one has no rows.

@@ -61,14 +61,14 @@ pub spec fn works(query: Query, order: [Size]) -> Bool {
 }
 
 // The query equates one of the source's columns with one of an earlier source.
-spec fn joined(query: Query, earlier: [Size], at: Size) -> Bool {
+pub spec fn joined(query: Query, earlier: [Size], at: Size) -> Bool {
   at < query.relations.size and any other in earlier {
     other < query.relations.size
       and any id in query.relations[other].variables { query.relations[at].variables.has(id) }
   }
 }
 
-spec fn each_joined(query: Query, order: [Size]) -> Bool {
+pub spec fn each_joined(query: Query, order: [Size]) -> Bool {
   every turn in 1..order.size { joined(query, order[..turn], order[turn]) }
 }
 
@@ -101,8 +101,14 @@ fn can_use(query: Query, earlier: [Size], at: Size, lookup: Lookup) -> Bool {
   lookup.all(column => is_supplied(query, earlier, query.relations[at].variables[column]))
 }
 
+pub spec fn lookup_after(query: Query, earlier: [Size], at: Size) -> Int? {
+  lookups = query.relations.get(at)?.source.lookups else return none
+  lookups.find_where(lookup => has_inputs(query, earlier, at, lookup))
+}
+
 // Returns the first of the source's lookups whose inputs are all supplied.
 pub fn usable_lookup(query: Query, earlier: [Size], at: Size) -> Size? {
+  claim result == lookup_after(query, earlier, at)
   claim (result is not none) == callable(query, earlier, at)
   claim if result is some(chosen) {
     query.relations[at].source.lookups.get(chosen) is some(lookup)
@@ -116,7 +122,7 @@ pub fn usable_lookup(query: Query, earlier: [Size], at: Size) -> Size? {
   none
 }
 
-fn is_joined(query: Query, earlier: [Size], at: Size) -> Bool {
+pub fn is_joined(query: Query, earlier: [Size], at: Size) -> Bool {
   claim result == joined(query, earlier, at)
 
   variables = query.relations[at].variables
@@ -157,7 +163,7 @@ fn cheapest_joined(query: Query, earlier: [Size]) -> Size? {
   best
 }
 
-spec fn are_distinct(order: [Size]) -> Bool {
+pub spec fn are_distinct(order: [Size]) -> Bool {
   every at in order { order.count_of(at) == 1 }
 }
 

@@ -250,7 +250,7 @@ fn checks_at(query: Query, earlier: [Size], at: Size) -> List<Check> {
 
 // Plans the call of the relation at `at`, after those in `earlier`.
 pub fn step(query: Query, earlier: [Size], at: Size) -> Step {
-  claim result.relation == at
+  claim result.relation == at and ordering.lookup_after(query, earlier, at) == result.lookup
   claim query.relations[at].source.lookups.get(result.lookup) is some(columns)
     and result.inputs.size == columns.size
   claim lists_each_once(result.inputs)

@@ -2,6 +2,7 @@
 // journal has already answered isn't requested.
 import ./answers { is_answer, is_right }
 import ./calls
+import ./counts { Counts }
 import ./joins { Join }
 import ./journals { Edition, History, Journal, Start }
 import ./ordering
@@ -10,21 +11,31 @@ import ./problems { Problem }
 import ./queries { Query }
 import ./replies
 import ./reports
+import ./sizes
 import ./sources { Key, Name }
 import ./store { Store, no_query }
 import ./syntax
 import ./tables { Table }
 import ./values { Row }
 
-fn workable_order(query: Query) -> List<Size> {
+// The counts only choose among the orders that work.
+fn workable_order(query: Query, counted: Map<Name, Counts>) -> List<Size> {
   claim if succeeds { ordering.works(query, result) }
   claim if fails {
     every order: List<Size> { not ordering.works(query, order) }
   }
 
-  ordering.find_order(query) catch stuck {
+  claim every other: List<Size> {
+    if ordering.works(query, other) and ordering.each_joined(query, other) {
+      succeeds and ordering.each_joined(query, result)
+    }
+  }
+
+  usual = ordering.find_order(query) catch stuck {
     fail Problem.unanswerable(reports.stuck_text(query, stuck.missing))
   }
+
+  sizes.choose_order(query, counted, usual)
 }
 
 pub data Planned { start: Start, open_tables: List<Table> }
@@ -33,7 +44,8 @@ pub data Planned { start: Start, open_tables: List<Table> }
 pub fn plan(store: Store, text: Str) -> Planned {
   statement = syntax.parse(text)
   found = store.open_tables(statement)
-  order = workable_order(queries.resolve(statement, found.map(table => table.source)))
+  counted = Map.of_pairs(found.filter_map(table => (table.source.name, try table.counts)))
+  order = workable_order(queries.resolve(statement, found.map(table => table.source)), counted)
   editions = found.map(table => Edition { source: table.source, edition: table.edition })
   Planned { start: Start(text, editions, order), open_tables: found }
 }

@@ -1,0 +1,76 @@
+// Guesses from the sources' counts how many combinations of rows a join will hold. NOTES.md has the
+// rule. The numbers are floats, since a product of a few sources' rows can overflow an Int.
+import ./counts { ColumnCounts, Counts }
+import ./queries { Query, Relation }
+import ./sources { Name }
+
+// `values` has how many different values each variable is taken to have.
+pub type Estimate { pub readonly combinations: F64, values: Map<Size, F64> }
+
+// There's one combination of no sources.
+pub fn Estimate.new() -> Estimate { Estimate { combinations: 1.0, values: Map() } }
+
+// How many equally common values would make as many pairs. So rare values add little to it.
+fn value_count(column: ColumnCounts) -> F64 {
+  if column.filled == 0 { return 1.0 }
+  F64(column.filled) * F64(column.filled) / F64(column.pairs)
+}
+
+// Of two columns that have to be equal, the one with more values is taken to have all the other's.
+pub fn Estimate.combinations_with(self, other: Estimate) -> F64 {
+  var pairs = @combinations * other.combinations
+  for id, theirs in other.values {
+    if @values.get(id) is some(ours) { pairs /= max(ours, theirs) }
+  }
+
+  pairs
+}
+
+pub fn Estimate.join(edit self, other: Estimate) {
+  @combinations = @combinations_with(other)
+  for id, theirs in other.values { @values[id] = min(@values.get(id) else theirs, theirs) }
+}
+
+// The rows of one mention that meet the query's conditions on it alone.
+fn estimate_of(query: Query, relation: Relation, counted: Counts) -> Estimate {
+  var estimate = Estimate { combinations: F64(counted.rows), values: Map() }
+  for at, id in relation.variables {
+    (variable, column) = (query.variables[id], counted.columns[at])
+    if not variable.needs_value and variable.conditions.is_empty() { continue }
+    if column.filled < counted.rows {
+      estimate.combinations = estimate.combinations * F64(column.filled) / F64(counted.rows)
+    }
+
+    var values = value_count(column)
+    if variable.choices() is some(choices) and F64(choices.size) < values {
+      estimate.combinations = estimate.combinations * F64(choices.size) / values
+      values = F64(max(choices.size, 1))
+    }
+
+    // The query may equate two of the mention's own columns.
+    estimate.join(Estimate { combinations: 1.0, values: Map.of_pairs([(id, values)]) })
+  }
+
+  estimate
+}
+
+// Returns an estimate for each of the query's relations, or none if a source has no counts.
+pub fn for_relations(query: Query, counted: Map<Name, Counts>) -> List<Estimate>? {
+  var estimates = List<Estimate>()
+  for relation in query.relations {
+    estimates.push(estimate_of(query, relation, try counted.get(relation.source.name)))
+  }
+
+  estimates
+}
+
+// Returns the most combinations that the order is expected to hold after any turn.
+pub fn peak(estimates: [Estimate], order: [Size]) -> F64 {
+  var held = Estimate(), most = 0.0
+  for at in order {
+    held.join(estimates[at])
+    if held.combinations > most { most = held.combinations }
+  }
+
+  most
+}
