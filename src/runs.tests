@@ -4,6 +4,7 @@ import io
 import random { Rng }
 import system { FakeDisk }
 import ./bills
+import ./counts { ColumnCounts }
 import ./sources { Terms }
 
 with Fs, Disk, FileInfo, FileControl = FakeDisk.new()
@@ -507,6 +508,54 @@ test "these seeds reach unanswerable queries, empty answers and others" {
   expect outcomes.count(rows => rows is none) >= 100
   expect outcomes.count(rows => rows == 0) >= 60
   expect outcomes.count(rows => (rows else 0) > 1) >= 60
+}
+
+// Counts that have nothing to do with the rows, and that often make the usual order look large.
+fn random_counts(edit rng: Rng) -> Counts {
+  rows: Size = [0, 10, 5000, 5000, 3_000_000, 3_000_000][rng.below(6)]
+  columns = List.filled_by(column_count, _ => {
+    filled: Size = rows / (1 + rng.below(2))
+    ColumnCounts { filled, pairs: filled * max(filled / [1, 20, 3_000_000][rng.below(3)], 1) }
+  })
+
+  Counts { rows, columns }
+}
+
+fn World.paid_lookups(self, order: [Size]) -> Map<Int, Int?> {
+  var lookups = Map<Int, Int?>()
+  for turn, mention in order {
+    if @sources[@mentions[mention]].charge == 0 { continue }
+    lookups[mention] = @usable_lookup(mention, order[..turn].map(earlier => Int(earlier)))
+  }
+
+  lookups
+}
+
+// Returns whether the counts changed the order.
+fn check_misleading_counts(seed: u64) -> Bool {
+  var rng = random.new(seed)
+  world = random_world(edit rng)
+  if not world.has_order([]) { return false }
+  store = Store("./w{seed}")
+  world.fill(store, edit rng)
+  planned = plan(store, world.query(edit rng))
+  usual = planned.start
+  counted = Map.of(usual.sources(), source => (source.name, random_counts(edit rng)))
+  order = workable_order(query_of(usual), counted)
+  if order == usual.order { return false }
+
+  expect world.paid_lookups(order) == world.paid_lookups(usual.order)
+  _ = store.open_journal("q", () => Start(usual.query, usual.editions, order)).close()
+  (rows, history) = answered(store, usual.query)
+  expect rows == world.answer() and history.start.order == order
+  world.check_calls(history)
+  true
+}
+
+test "whatever the counts are, the rows are the same and no paid source changes its lookup" {
+  set_time_limit(120s)
+  expect List.filled_by(3000, seed => check_misleading_counts(u64(seed))).count(moved => moved)
+    >= 60
 }
 
 // Runs a query from a journal that no run would have written, though its checksums are right.

@@ -1,10 +1,89 @@
 import random { Rng }
 import system { FakeDisk }
+import ./counts { ColumnCounts }
 import ./runs
 import ./sources { Terms }
 import ./store { Store }
+import ./syntax
 
 with Fs, Disk, FileInfo, FileControl = FakeDisk.new()
+
+// `values` has how many equally common values each column has, and is empty if it wasn't counted.
+data Sample { name: Name, header: Text, rows: Size, values: List<Int>, terms: Terms = Terms {} }
+
+fn order_of(samples: [Sample], from_and_where: Str) -> Text {
+  var counted = Map<Name, Counts>()
+  for Sample { name, rows, values, .. } in samples {
+    columns = values.map(count => ColumnCounts { filled: rows, pairs: rows * rows / count })
+    if not columns.is_empty() { counted[name] = Counts { rows, columns } }
+  }
+
+  known = samples.map(each => sources.read_csv(each.name, each.header, each.terms).0)
+  query = queries.resolve(syntax.parse("select * from {from_and_where}"), known)
+  order = choose_order(query, counted, ordering.find_order(query))
+  order.map(at => query.relations[at].alias).join(" ")
+}
+
+fn clients(rows: Size) -> Sample {
+  Sample { name: "c", header: "name,town,trade", rows, values: [rows, rows, 20] }
+}
+
+fn towns() -> Sample {
+  terms = Terms { lookups: [["town"]], batch_size: 100, charge: 0.01 }
+  Sample { name: "t", header: "town,postal", rows: 10_000, values: [10_000, 10_000], terms }
+}
+
+fn rates(take terms: Terms = Terms {}) -> Sample {
+  Sample { name: "r", header: "postal,trade", rows: 200_000, values: [10_000, 20], terms }
+}
+
+const chain = "t.town = c.town and r.postal = t.postal and r.trade = c.trade"
+
+test "the usual order is kept up to a million combinations" {
+  expect order_of([clients(100), towns(), rates()], "c, t, r where {chain}") == "c r t"
+  expect order_of([clients(101), towns(), rates()], "c, t, r where {chain}") == "c t r"
+  expect order_of([clients(5000), towns(), rates()], "c, t, r where {chain} and name = 'Ann'")
+    == "c r t"
+}
+
+test "the usual order is kept if a source has no counts" {
+  uncounted = Sample { ..towns(), values: [] }
+  expect order_of([clients(5000), uncounted, rates()], "c, t, r where {chain}") == "c r t"
+}
+
+test "the usual order is kept unless another holds under half as much" {
+  for (rows, order) in [(50_000_000, "c r t"), (49_990_000, "c t r")] {
+    many = Sample { ..towns(), rows }
+    expect order_of([clients(5000), many, rates()], "c, t, r where {chain}") == order
+  }
+}
+
+test "a free source may move to another lookup, and a paid one may not" {
+  lookups: List<List<Text>> = [["postal", "trade"], ["trade"]]
+  cheap = Terms { lookups, batch_size: 500, charge: 0.0001 }
+  text = "c, t, r where {chain}"
+  expect order_of([clients(5000), towns(), rates(Terms { lookups })], text) == "c t r"
+  expect order_of([clients(5000), towns(), rates(cheap)], text) == "c r t"
+
+  by_trade = Terms { ..cheap, lookups: lookups.reversed() }
+  expect order_of([clients(5000), towns(), rates(by_trade)], text) == "c t r"
+}
+
+test "a paid source is called before the inputs of a lookup that it would prefer" {
+  terms = Terms { lookups: [["county"], ["name"]], batch_size: 500, charge: 0.0001 }
+  policies = Sample { name: "p", header: "name,county", rows: 10_000, values: [5000, 50], terms }
+  counties = Sample { ..towns(), header: "town,postal,county", values: [10_000, 10_000, 50] }
+  by_trade = rates(Terms { lookups: [["trade"]], batch_size: 200, charge: 0.0001 })
+
+  // The usual order is c p r t. The towns would leave fewer combinations than the policies do.
+  text = "c, t, r, p where {chain} and p.name = c.name and p.county = t.county"
+  expect order_of([clients(5000), counties, by_trade, policies], text) == "c p t r"
+}
+
+test "a source that's joined to no other doesn't stop the rest from being ordered" {
+  zones = Sample { name: "z", header: "zone", rows: 3, values: [3] }
+  expect order_of([clients(5000), towns(), rates(), zones], "c, t, r, z where {chain}") == "c t r z"
+}
 
 // A source of two columns, which the query equates with all others of the same name.
 data Drawn { columns: List<Text>, rows: List<List<Int>>, terms: Terms }
