@@ -4,10 +4,6 @@
 - **Is a call billed if a kill comes before its reply is journaled?** Here it isn't. That one call is
   made again and billed once, so a query's bill is the same however often it's killed. The sources
   are local, so nobody else has counted the lost call. A remote insurer might have.
-- **Does a reply have to outlast a failed sync and then a power cut?** A reply that the disk fails to
-  sync is cut off again. If a kill or a second error stops that, it reads back as if it were saved.
-  `journal` and `bill` list it, but a power cut can still lose it, and then it's requested again or
-  the journal is damaged. To prevent that, every command would have to copy an unfinished journal.
 - **Should a journal that has lost its end be noticed?** Here it's taken for a crash, as README.md
   says, and the lost calls are made again. Telling them apart would take a second sync for each call.
   Any other damage stops the query until it's forgotten. So does a power cut on a disk that leaves
@@ -31,6 +27,10 @@
 8. Counts never move a paid source, which is one whose charge isn't 0, to a different lookup.
 
 ## Other rules
+- A reply is journaled once its sync has succeeded.
+- A record whose sync fails is cut off again. If a kill or a second error stops that, `journal` and
+  `bill` list it. After a power cut, that one call may then be made again, or the journal may be
+  reported as damaged.
 - Only `=` and `in` supply an input. `x >= 1 and x <= 1` doesn't.
 - A request is the same if its source, lookup and key are. So two mentions of a source share replies
   if they use the same lookup, and a reply by one lookup never stands in for another's.

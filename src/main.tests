@@ -1,9 +1,10 @@
 // These tests run the real main on a simulated machine.
 import codec
+import sim { Sim }
 import tasks
 import server/scenarios {
-  CommandResult, check_all_or_nothing, check_concurrent, power_loss, read_file, read_file_bytes,
-  run_command, start_command, write_file,
+  CommandResult, check_all_or_nothing, check_concurrent, main_host, power_loss, read_file,
+  read_file_bytes, run_command, start_command, write_file,
 }
 
 const clients_csv = """
@@ -516,29 +517,56 @@ fn expect_no_repeats(runs: [CommandResult]) {
   }
 }
 
+fn has_unsaved_bytes() -> Bool { main_host().edit_disk(disk => disk.has_lost_writes()) }
+
+// A record whose sync fails is cut off again, unless a kill or a second error stops that. Then it
+// reads back as if it were saved, until the power is cut. It never counted as journaled, so only
+// its own call may be made again, or else the journal may be reported as damaged.
+fn expect_to_resume(first: CommandResult) {
+  expect first.exit_code is 0 | 3 | 137 | 143  // done, a disk error, SIGKILL or SIGTERM
+  expect quote_rows.starts_with(first.stdout)
+  if first.exit_code == 0 { expect first.stdout == quote_rows }
+
+  failed_twice = first.exit_code is 137 | 143 or Sim.disk_error_count() >= 2
+  was_left_unsaved = failed_twice and has_unsaved_bytes()
+  listing = run_command("s journal q").stdout
+  was_lost = was_left_unsaved and not has_unsaved_bytes()  // Only a power cut clears them.
+
+  second = run_quotes()
+  if was_lost and second == refusal(3, "s/queries/q.journal is damaged") { return }
+  expect second.stdout == quote_rows and second.stderr.ends_with(quote_bill)
+
+  // The lost record is the last. It's a reply unless it's the query's start or its finish.
+  kept = listing.count(" -> ")
+  is_reply = kept > 0 and kept == calls_in(first).size and listing.contains("\nunfinished, ")
+  expect calls_in(second) == quote_calls[kept..]
+    or (was_lost and is_reply and calls_in(second) == quote_calls[kept - 1..])
+
+  power_loss()
+  third = run_quotes()
+  expect third == CommandResult { stdout: quote_rows, stderr: quote_bill }
+  expect_no_repeats([first, second, third])
+}
+
 test "whatever fails, no journaled reply is requested again" with scenarios {
   set_time_limit(120s)
+  with_sources(() => expect_to_resume(simulate(() => run_quotes())))
+}
+
+// Only a long search gets to these in the test above. Syncs 5 to 10 are those of the six records.
+test "a record that's left unsaved costs no other reply" with scenarios {
+  failed_sync = "error(Disk.sync_yielding, {each(5..=10)}, failed(other))"
+  failed_cut =
+    each("crash(Disk.truncate_and_reopen, 1)", "error(Disk.truncate_and_reopen, 1, failed(other))")
+  faults = "{failed_sync}, {failed_cut}, late_power_loss(after_failed_sync, 1)"
   with_sources(() => {
-    first = simulate(() => run_quotes())
-    expect first.exit_code is 0 | 3 | 137 | 143  // done, a disk error, SIGKILL or SIGTERM
-    expect quote_rows.starts_with(first.stdout)
-    if first.exit_code == 0 { expect first.stdout == quote_rows }
-
-    kept = run_command("s journal q").stdout.count(" -> ")
-    second = run_quotes()
-    expect second.stdout == quote_rows and second.stderr.ends_with(quote_bill)
-    expect calls_in(second) == quote_calls[kept..]
-
-    power_loss()
-    third = run_quotes()
-    expect third == CommandResult { stdout: quote_rows, stderr: quote_bill }
-    expect_no_repeats([first, second, third])
+    first = simulate(replay: faults, () => run_quotes())
+    expect has_unsaved_bytes()
+    expect_to_resume(first)
   })
 }
 
-// The disk fails to sync the first reply, and a kill comes before it's cut off again. It reads back
-// as if it were saved, until the power is cut after the next command. A long search can find this
-// in the test above, which it fails (see NOTES.md).
+// The disk fails to sync the first reply, and a kill comes before it's cut off again.
 const unsaved_reply = "error(Disk.sync_yielding, 6, failed(other)), "
   + "crash(Disk.truncate_and_reopen, 1), late_power_loss(after_failed_sync, 1)"
 
