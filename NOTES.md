@@ -1,19 +1,12 @@
 # Notes
 
 ## Open questions about the spec
-- **Is a call billed if a kill comes before its reply is journaled?** Here it isn't. That one call is
-  made again and billed once, so a query's bill is the same however often it's killed. The sources
-  are local, so nobody else has counted the lost call. A remote insurer might have.
-- **Should a journal that has lost its end be noticed?** Here it's taken for a crash, as README.md
-  says, and the lost calls are made again. Telling them apart would take a second sync for each call.
-  Any other damage stops the query until it's forgotten. So does a power cut on a disk that leaves
-  stale bytes, and not zeros, in a write that it loses.
-- **What if a source is replaced while a query is unfinished?** Here the query refuses to go on,
-  since its answer would mix two editions of a table. Adding the earlier table again lets it finish.
-- **Does the order have to be the cheapest?** The spec asks for a workable one. The planner prefers
-  cheap sources first, but doesn't promise the lowest bill. Nor does it skip keys that only a
-  comparison of two columns rules out: with `a.x < b.y and b.y in (1, 9)` it pays for 1 even if every
-  `a.x` is 5.
+- **May a run go on from a record that was never saved?** Today it does, since it can't tell. Say a
+  sync fails, a kill or a second error leaves the record in place, the query is run again, and only
+  then is the power cut. If that record began a new 4 KB block, the disk may zero the whole block, with
+  the later replies that were synced into it. If the journal goes on past the block, that's reported as
+  damage. If not, it has lost its end, so those calls are made again too, and not just the one. The rows
+  and the bill stay right. To prevent it, a run would have to copy the journal that it resumes.
 
 ## Rules that must always hold
 1. No source is called without its required inputs, or with too large a batch.
@@ -27,10 +20,17 @@
 8. Counts never move a paid source, which is one whose charge isn't 0, to a different lookup.
 
 ## Other rules
-- A reply is journaled once its sync has succeeded.
+- A reply is journaled once its sync has succeeded. A call that's killed before then is made again, and
+  billed once.
 - A record whose sync fails is cut off again. If a kill or a second error stops that, `journal` and
   `bill` list it. After a power cut, that one call may then be made again, or the journal may be
   reported as damaged.
+- A journal that has lost its end is taken for a crash, and the lost calls are made again. Any other
+  damage stops the query until it's forgotten. So does a power cut on a disk that leaves stale bytes,
+  and not zeros, in a write that it loses.
+- An unfinished query refuses to go on with a source that has changed. Adding the table again as it
+  was lets it finish, even if another version first added it.
+- The order needn't be the cheapest.
 - Only `=` and `in` supply an input. `x >= 1 and x <= 1` doesn't.
 - A request is the same if its source, lookup and key are. So two mentions of a source share replies
   if they use the same lookup, and a reply by one lookup never stands in for another's.

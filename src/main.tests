@@ -581,6 +581,19 @@ test "a reply that the disk only seemed to keep is requested again, and billed o
   })
 }
 
+// The query's start is left unsaved, and the power is cut after a run has gone on from it. That
+// zeroes the whole journal, which is taken for one that has lost its end (see NOTES.md).
+test "a query that went on from an unsaved record still has the right rows and bill"
+    with scenarios {
+  faults = unsaved_reply.replace("sync_yielding, 6", "sync_yielding, 5")
+  with_sources(() => {
+    expect calls_in(simulate(replay: faults, () => run_quotes())).is_empty()
+    for result in [run_quotes(), run_quotes()] {
+      expect result.stdout == quote_rows and result.stderr.ends_with(quote_bill)
+    }
+  })
+}
+
 test "a query that's resumed from a torn journal can fail again" with scenarios {
   set_time_limit(120s)
   with_sources(() => {
