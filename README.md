@@ -79,9 +79,10 @@ and is never sent as an input.
 A call reads only the blocks of a source that have its keys, but a query holds its replies and joined
 rows in memory. Joining 200,000 clients to a million rates takes about 2 s and 500 MB.
 
-`add` counts each column's values. If the counts suggest that the usual order would hold more than a
-million combinations of rows, the planner looks for one that holds far fewer, even at a higher bill.
-NOTES.md has the rule. It's a guess, so a query can still run out of memory if:
+`add` counts each column's values. The usual order calls cheap sources first. If the counts suggest
+that it would hold more than a million combinations of rows, the planner looks for one that holds far
+fewer, even at a higher bill. NOTES.md has the rule. It's a guess, so a query can still run out of
+memory if:
 - its answer, one source's replies or the keys that its `in` lists make are too large in any order.
 - a source was added by a version that didn't count. Add it again, with `--replace`. A query that has
   already started keeps its order until it's forgotten.

@@ -70,11 +70,7 @@ spec fn Usual.may_follow(self, query: Query, earlier: [Size], at: Size) -> Bool 
 
 fn Usual.allows_next(self, query: Query, earlier: [Size], at: Size) -> Bool {
   proved require @is_for(query)
-  claim if result {
-    callable(query, earlier, at) and keeps_lookup(query, @order, earlier, at)
-  }
-
-  claim if result and @is_each_joined { earlier.is_empty() or joined(query, earlier, at) }
+  claim if result { @may_follow(query, earlier, at) }
 
   if @is_each_joined and not earlier.is_empty() and not is_joined(query, earlier, at) {
     return false
@@ -106,10 +102,6 @@ fn Usual.smallest_next(
 
   var best: Size? = none, fewest = 0.0
   for at in @order {
-    invariant if best is some(other) {
-      not earlier.has(other) and @may_follow(query, earlier, other)
-    }
-
     if earlier.has(at) { continue }
     left = held.combinations_with(sizes[at])
     if (best is none or left < fewest) and @allows_next(query, earlier, at) {
@@ -146,7 +138,6 @@ pub fn choose_order(query: Query, counted: Map<Name, Counts>, usual: [Size]) -> 
   claim can_replace(query, usual, result)
 
   prove every turn in 0..usual.size { not usual[..turn].has(usual[turn]) }
-  prove keeps_lookups(query, usual, usual)
 
   sizes = estimates.for_relations(query, counted) else return usual
   var best = copy usual, least = peak(sizes, usual)
@@ -154,8 +145,6 @@ pub fn choose_order(query: Query, counted: Map<Name, Counts>, usual: [Size]) -> 
 
   kept = Usual(query, usual)
   for first in usual {
-    invariant can_replace(query, usual, best)
-
     order = kept.smallest_from(query, sizes, first) else continue
 
     // A small gain is within the error of a guess, and isn't worth a bill that may be higher.
