@@ -88,7 +88,8 @@ memory if:
   already started keeps its order until it's forgotten.
 - each smaller order would move a paid source to another lookup, or pair sources that `=` doesn't tie.
 - the counts mislead. They do if it joins on columns that go together, such as a trade and its sector,
-  or if the value that it joins on or lists is far more common than the others in a column of many.
+  if the value that it joins on or lists is far more common than the others in a column of many, or if
+  three or more sources meet on a column whose values are uneven.
 - a smaller order exists, but taking the smallest join at each turn doesn't lead to it.
 
 ## What's proved, and what's only tested
