@@ -1,12 +1,7 @@
 # Notes
 
 ## Open questions about the spec
-- **May a run go on from a record that was never saved?** Today it does, since it can't tell. Say a
-  sync fails, a kill or a second error leaves the record in place, the query is run again, and only
-  then is the power cut. If that record began a new 4 KB block, the disk may zero the whole block, with
-  the later replies that were synced into it. If the journal goes on past the block, that's reported as
-  damage. If not, it has lost its end, so those calls are made again too, and not just the one. The rows
-  and the bill stay right. To prevent it, a run would have to copy the journal that it resumes.
+None.
 
 ## Rules that must always hold
 1. No source is called without its required inputs, or with too large a batch.
@@ -18,6 +13,10 @@
 6. A kill, a power cut or a damaged file never leads to a wrong answer.
 7. Counts never change a query's rows, or whether it's answerable.
 8. Counts never move a paid source, which is one whose charge isn't 0, to a different lookup.
+9. A left join never loses a combination of the sources before it, unless `where` drops it, and never
+   changes the keys that they're asked for.
+10. A match is shown as missing only if no row of the whole table meets the `on`, even with shared
+    replies or after a kill.
 
 ## Other rules
 - A reply is journaled once its sync has succeeded. A call that's killed before then is made again, and
@@ -25,6 +24,10 @@
 - A record whose sync fails is cut off again. If a kill or a second error stops that, `journal` and
   `bill` list it. After a power cut, that one call may then be made again, or the journal may be
   reported as damaged.
+- A run may go on from such a record, since it can't tell that it was never saved. If the power is then
+  cut, and the record began a new 4 KB block, the disk may zero the later replies in that block too. If
+  the journal goes on past the block, that's reported as damage. If not, those calls are made again.
+  The rows and the bill stay right.
 - A journal that has lost its end is taken for a crash, and the lost calls are made again. Any other
   damage stops the query until it's forgotten. So does a power cut on a disk that leaves stale bytes,
   and not zeros, in a write that it loses.
@@ -34,7 +37,15 @@
 - Only `=` and `in` supply an input. `x >= 1 and x <= 1` doesn't.
 - A request is the same if its source, lookup and key are. So two mentions of a source share replies
   if they use the same lookup, and a reply by one lookup never stands in for another's.
-- A source that's mentioned twice is sent only the filters that both mentions have.
+- A source that's mentioned twice is sent only the filters that both mentions have, even if one is
+  left-joined. So a left join can add to the rows that an earlier mention is sent, but not to its keys.
+- A left-joined mention has the filters that a plain join with its `on` would have. So `on a.trade =
+  c.trade` gives `a.trade` the conditions that `where` puts on `c.trade`. It gets none from the `on`
+  of another left join.
+- A null test is about its own column, and isn't a constant. So it isn't shared by `=`, and
+  `x = 1 and x is null` still calls the source, and then drops every row.
+- `is` and `null` aren't reserved. `x = null` compares x with a column that's called null.
+- A name without an alias has to mean one column of all the query's sources, even in an `on`.
 - In the usual order, of the sources that are ready, one that's joined to an earlier source goes
   first, then the one with the lowest charge per key, and then the first in the query. One that needs
   no earlier answer counts as free. If none is joined, the first in the query goes, unless joining on
@@ -61,7 +72,8 @@
     by k / V, and take V to be k, or 1 if k is 0.
   - For each group of columns that `=` ties together, divide by each one's V except the smallest.
 - `add` does the counting, which isn't a call, so it's never billed, traced or journaled. A query
-  keeps the usual order if any of its sources was added by a version that didn't count.
+  keeps the usual order if any of its sources was added by a version that didn't count. Left-joined
+  sources play no part in that, or in the guess.
 - `explain` prints the order that a new run would use. A query that has started keeps its own.
 - No more calls are made once no rows are left, and none if a column's constants contradict each other.
 - A key is sent only if the query's constants and a combination of rows that's left supply it. A row
@@ -70,8 +82,9 @@
 - Each mention of a source makes the fewest calls that its new keys fit in. Two mentions don't share
   a call.
 - A call with no rows is billed like any other. Another query pays again for the same keys.
-- A query's name can't be used for a different query until it's forgotten. Spacing and the case of
-  keywords don't make it different. A query that's unanswerable or invalid doesn't take the name.
+- A query's name can't be used for a different query until it's forgotten. Spacing, the case of
+  keywords, `inner` and `outer` don't make it different. A query that's unanswerable or invalid doesn't
+  take the name.
 - A finished query keeps its rows and its bill, even if its sources are replaced or removed.
 - `run`, `bill`, `journal` and `forget` wait for a run of the same query that's under way. A `forget`
   also waits for any other `forget`.
