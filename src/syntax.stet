@@ -172,6 +172,12 @@ fn read_from(edit input: Scanner) -> From {
   From { source, alias: eat_name(edit input) else source }
 }
 
+fn eat_plain_join(edit input: Scanner) -> Bool {
+  if not eat_keyword(edit input, "inner") { return eat_keyword(edit input, "join") }
+  expect_keyword(edit input, "join")
+  true
+}
+
 fn read_statement(edit input: Scanner) -> Statement {
   expect_keyword(edit input, "select")
   selected = read_selected(edit input)
@@ -180,7 +186,7 @@ fn read_statement(edit input: Scanner) -> Statement {
   loop {
     if input.eat_token(",") {
       from.push(read_from(edit input))
-    } else if eat_keyword(edit input, "join") {
+    } else if eat_plain_join(edit input) {
       from.push(read_from(edit input))
       expect_keyword(edit input, "on")
       clauses += read_clauses(edit input)

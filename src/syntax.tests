@@ -37,6 +37,11 @@ fn mistake(query: Str) -> Text {
   "none"
 }
 
+test "an inner join is a join" {
+  expect parse("select * from a INNER join b on x = y") == parse("select * from a join b on x = y")
+  expect mistake("select * from a inner b on x = y") == "23: expected join"
+}
+
 test "a mistake is reported where it is" {
   expect mistake("") == "1: expected select"
   expect mistake("select from t") == "8: expected a column"
