@@ -49,6 +49,10 @@ test "blanks are left out of a column that's in a condition" {
   expect expected("gaps a, few b where a.k = b.k") == 4.0
 }
 
+test "a null test doesn't affect the guess" {
+  expect expected("gaps where k is {each("null", "not null")}") == 4.0
+}
+
 test "nothing is expected of an empty source, a blank column or a contradiction" {
   expect expected("empty a, empty b where a.k = b.k") == 0.0
   expect expected("gaps a, gaps b where a.n = b.n") == 0.0

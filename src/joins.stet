@@ -1,7 +1,7 @@
 // The combinations of rows that still meet the query, among the sources that have been called.
 import ./plans { Input, Step, supplies }
 import ./queries { Query }
-import ./scopes { Place, cell_at, is_wanted, value_at }
+import ./scopes { Place, cell_at, is_wanted, passes_tests, value_at }
 import ./sources { Key, Source, spelling }
 import ./values { Kind, Row, Value }
 
@@ -248,9 +248,7 @@ fn index_rows(source: Source, rows: [Row], columns: [Size]) -> Map<Key, List<Siz
 // Returns the combinations that have a partner among the rows, once for each, and those partners.
 fn Join.pair_up(self, step: Step, rows: [Row]) -> (List<Size>, List<Size>) {
   proved require step.matches_alike(@query)
-  proved require every row in rows {
-    @query.relations[step.relation].source.lets_through(row, step.filters)
-  }
+  proved require every row in rows { step.lets_through(@query, row) }
 
   claim are_pairs(
     self,
@@ -315,8 +313,8 @@ pub fn Join.add(edit self, step: Step, take rows: List<Row>) {
     == (old self).combinations().flat_map(each => extensions(@query, step, each, old rows))
 
   source = @query.relations[step.relation].source
-  rows.retain(row => source.passes(row, step.filters))
-  prove rows == (old rows).filter(row => source.lets_through(row, step.filters))
+  rows.retain(row => source.passes(row, step.filters) and passes_tests(row, step.null_tests))
+  prove rows == (old rows).filter(row => step.lets_through(@query, row))
   proof filtering_first(@query, step, @combinations(), old rows)
 
   (kept, partners) = @pair_up(step, rows)

@@ -69,3 +69,9 @@ test "a row that's blank in a compared column supplies no key" {
 
   expect joined(query, ["Ann,b,x,1 Di,b,y,", "x,2"]) == ["b", "x", "Ann"]
 }
+
+test "a null test drops rows before they supply keys" {
+  query = "select name from clients c, towns t where broker = 'b' and t.town = c.town and trade is"
+  expect joined("{query} null", ["Ann,b,x,1 Di,b,y,", "y,2"]) == ["b", "y", "Di"]
+  expect joined("{query} not null", ["Ann,b,x,1 Di,b,y,", "x,2"]) == ["b", "x", "Ann"]
+}

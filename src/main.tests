@@ -196,6 +196,21 @@ test "a plan shows inputs that are equated, and a list that's only a filter" wit
   })
 }
 
+test "a null test supplies no input, and isn't sent to a source" with scenarios {
+  with_sources(() => {
+    query = "select * from clients where broker is not null and trade is null"
+    expect run_command("s explain -", input: query).exit_code == 1
+    expect run_command("s explain -", input: "{query} and name = 'Ed'").stdout == """
+      1. clients, by name
+         input: clients.name = 'Ed'
+         planner filters: clients.broker is not null
+         planner filters: clients.trade is null
+         a call takes up to 1 key, and costs 0.00
+
+      """
+  })
+}
+
 test "a quoted source's name can't be a path" with scenarios {
   with_sources(() => {
     expect run_command("s explain -", input: `select * from "../sources/rates"`)

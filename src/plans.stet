@@ -1,7 +1,7 @@
 // Works out what each source is asked, and what's done with its rows, for one order of calls.
 import ./ordering
 import ./queries { Query, id_at }
-import ./scopes { Place, cell_at, has_place, kind_of, value_at }
+import ./scopes { NullTest, Place, cell_at, has_place, kind_of, value_at }
 import ./sources { Filter }
 import ./values { Comparison, Row, Value, compares, meets }
 
@@ -24,6 +24,7 @@ pub data Step {
   inputs: List<Input>,
   sent_filters: List<Filter>,  // for the source to apply
   filters: List<Filter>,       // for the planner, which doesn't rely on what the source applied
+  null_tests: List<NullTest>,
   matches: List<Match>,
   checks: List<Check>,  // comparisons that can be made once this source has answered
 }
@@ -130,10 +131,18 @@ pub spec fn Step.passes_checks(self, query: Query, rows: [Row]) -> Bool {
 // The combination passes all of the step's tests.
 pub spec fn Step.keeps(self, query: Query, rows: [Row]) -> Bool {
   passes(query, rows, @relation, @filters)
+    and scopes.meets_tests(rows.get(@relation) else [], @null_tests)
     and (every each in @matches {
       holds(query, rows, @place(each.column), :equal, each.earlier)
     })
     and @passes_checks(query, rows)
+}
+
+// The row passes those of the step's tests that need no other row.
+pub spec fn Step.lets_through(self, query: Query, row: Row) -> Bool {
+  query.relations.get(@relation) is some(relation)
+    and relation.source.lets_through(row, @filters)
+    and scopes.meets_tests(row, @null_tests)
 }
 
 // Each column of the step's source is matched with one of another source, which is of its kind.
@@ -269,10 +278,11 @@ pub fn step(query: Query, earlier: [Size], at: Size) -> Step {
     not input_columns.has(filter.column) and not matches.any(each => each.column == filter.column)
   })
 
+  null_tests = query.null_tests.filter(test => test.place.relation == at)
   inputs = List.filled_by(ids.size, position => input_for(query, earlier, ids, position))
   checks = checks_at(query, earlier, at)
   prove are_inputs(query, earlier, at, lookup, inputs)
-  Step { relation: at, lookup, inputs, sent_filters, filters, matches, checks }
+  Step { relation: at, lookup, inputs, sent_filters, filters, null_tests, matches, checks }
 }
 
 pub proof fn matched_columns_are_alike(query: Query, earlier: [Size], step: Step) {

@@ -1,7 +1,7 @@
 // A query with its names looked up. Columns that it equates, even indirectly, share one variable,
 // so whatever supplies or limits one of them does the same for the rest.
 import ./scopes {
-  cell_at, value_at, Mention, Output, Place, Rule, Scope, are_equated, has_place, kind_of,
+  cell_at, value_at, Mention, NullTest, Output, Place, Rule, Scope, are_equated, has_place, kind_of,
 }
 import ./sources { Source }
 import ./syntax { Statement }
@@ -27,6 +27,7 @@ pub type Query {
   pub readonly relations: List<Relation>,
   pub readonly variables: List<Variable>,
   pub readonly links: List<Link>,
+  pub readonly null_tests: List<NullTest>,
   pub readonly outputs: List<Output>,
   pub readonly scope: ProofOnly<Scope>,
 }
@@ -36,6 +37,7 @@ pub type Query {
   claim share_if_equated(@relations, @scope.mentions, @scope.rules)
   claim every id, variable in @variables { has_its_rules(variable, id, @relations, @scope.rules) }
   claim are_links(@links, @relations, @scope.rules)
+  claim are_null_tests(@null_tests, @scope.rules)
 
 // Returns the place's variable, or -1 if there's no such place.
 pub spec fn id_at(relations: [Relation], place: Place) -> Int {
@@ -107,6 +109,16 @@ spec fn are_links(links: [Link], relations: [Relation], rules: [Rule]) -> Bool {
     }
 }
 
+spec fn are_null_tests(tests: [NullTest], rules: [Rule]) -> Bool {
+  opaque
+  (every test in tests {
+    any rule in rules { rule is :null_test(written) and written == test }
+  })
+    and every rule in rules {
+      if rule is :null_test(test) { tests.has(test) }
+    }
+}
+
 pub spec fn Variable.admits(self, cell: [u8]) -> Bool {
   every condition in @conditions { meets(@kind, cell, condition) }
 }
@@ -157,6 +169,9 @@ pub spec fn Query.fits(self, called: [Size], rows: [Row]) -> Bool {
   })
     and every a: Place, b: Place {
       if @has_called(called, a) and @has_called(called, b) { @cells_agree(rows, a, b) }
+    }
+    and every test in @null_tests {
+      if called.has(test.place.relation) { test.is_met(rows) }
     }
 }
 
@@ -355,6 +370,7 @@ fn gather(id: Size, kind: Kind, relations: [Relation], rules: [Rule]) -> Variabl
           variable.needs_value = true
         }
       }
+      :null_test(_) => {}
     }
   }
 
@@ -373,6 +389,12 @@ fn links_of(relations: [Relation], rules: [Rule]) -> List<Link> {
   }
 
   links
+}
+
+fn null_tests_of(rules: [Rule]) -> List<NullTest> {
+  claim are_null_tests(result, rules)
+
+  rules.filter_map(rule => if rule is :null_test(test) { test } else { none })
 }
 
 pub fn resolve(statement: Statement, known: [Source]) -> Query {
@@ -396,5 +418,13 @@ pub fn resolve(statement: Statement, known: [Source]) -> Query {
 
   variables = List.filled_by(kinds.size, id => gather(id, kinds[id], relations, scope.rules))
   links = links_of(relations, scope.rules)
-  Query { relations, variables, links, outputs: scope.outputs, scope: proof_only(scope) }
+  null_tests = null_tests_of(scope.rules)
+  Query {
+    relations,
+    variables,
+    links,
+    null_tests,
+    outputs: scope.outputs,
+    scope: proof_only(scope),
+  }
 }

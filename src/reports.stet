@@ -7,6 +7,7 @@ import ./journals { History }
 import ./ordering { Need }
 import ./plans { Step }
 import ./queries { Query, Relation }
+import ./scopes { NullTest }
 import ./sources { Filter, Key, Lookup, Money, Source }
 import ./values { Kind, Value }
 
@@ -76,6 +77,10 @@ fn filter_text(relation: Relation, filter: Filter) -> Text {
   "{relation.column_text(filter.column)} {condition}"
 }
 
+fn null_test_text(query: Query, test: NullTest) -> Text {
+  "{query.place_text(test.place)} is {if test.is_null { "null" } else { "not null" }}"
+}
+
 fn step_details(query: Query, step: Step) -> List<Text> {
   relation = query.relations[step.relation]
   lookup = relation.source.lookups[step.lookup]
@@ -97,6 +102,7 @@ fn step_details(query: Query, step: Step) -> List<Text> {
   var own = step.filters
     .filter(filter => not step.sent_filters.has(filter))
     .map(filter => filter_text(relation, filter))
+  own += step.null_tests.map(test => null_test_text(query, test))
   for each in step.matches {
     if lookup.has(each.column) { continue }
     own.push("{relation.column_text(each.column)} = {query.place_text(each.earlier)}")

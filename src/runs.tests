@@ -19,6 +19,7 @@ data ModelSource { rows: List<List<Cell>>, lookups: List<List<Int>>, batch: Int,
 data Spot { mention: Int, column: Int }
 type Operand = spot(Spot) | constants(List<Cell>)
 data ModelClause { left: Spot, symbol: Text, right: Operand }
+data ModelNullTest { spot: Spot, is_null: Bool }
 
 // A world has only a few values, so that its rows and constants often have the same one.
 data Palette { texts: List<Text>, numbers: List<Int> }
@@ -29,6 +30,7 @@ data World {
   mentions: List<Int>,  // the source for each of the query's aliases
   clauses: List<ModelClause>,
   selected: List<Spot>,  // empty for *
+  null_tests: List<ModelNullTest> = [],
 }
 
 // These have pairs that sort one way as text and the other as numbers, that differ only in case or
@@ -107,6 +109,14 @@ fn World.random_clause(self, edit rng: Rng, left: Spot, symbol: Str) -> ModelCla
   ModelClause { left, symbol, right: :constants(constants) }
 }
 
+// Few cells are blank, so `is null` seldom leaves a row.
+fn World.random_null_tests(self, edit rng: Rng) -> List<ModelNullTest> {
+  List.filled_by([0, 0, 0, 0, 1, 2][rng.below(6)], _ => ModelNullTest {
+    spot: @random_spot(edit rng),
+    is_null: rng.below(3) == 0,
+  })
+}
+
 fn random_world(edit rng: Rng) -> World {
   palette = random_palette(edit rng)
   models = List.filled_by(3, _ => random_source(edit rng, palette))
@@ -133,6 +143,7 @@ fn random_world(edit rng: Rng) -> World {
 
   rng.shuffle(edit world.clauses)
   world.selected = List.filled_by(rng.below(5), _ => world.random_spot(edit rng))
+  world.null_tests = world.random_null_tests(edit rng)
   world
 }
 
@@ -157,9 +168,15 @@ fn ModelClause.text(self, is_reversed: Bool) -> Text {
   "{right} {symbol} {@left.text()}"
 }
 
+fn ModelNullTest.text(self) -> Text { "{@spot.text()} is {if @is_null { "" } else { "not " }}null" }
+
+fn World.conditions(self, edit rng: Rng) -> List<Text> {
+  @clauses.map(clause => clause.text(rng.below(3) == 0)) + @null_tests.map(test => test.text())
+}
+
 fn World.query(self, edit rng: Rng) -> Text {
   columns = if @selected.is_empty() { "*" } else { @selected.map(spot => spot.text()).join(", ") }
-  var clauses = @clauses.map(clause => clause.text(rng.below(3) == 0))
+  var clauses = @conditions(edit rng)
   var text = "select {columns} from s{@mentions[0]} m0"
   for at in 1..@mentions.size {
     mention = "s{@mentions[at]} m{at}"
@@ -310,7 +327,7 @@ fn World.rows(self, edit chosen: List<Int>) -> List<List<Cell>> {
     return rows
   }
 
-  is_kept = @clauses.all(clause => {
+  is_kept = @null_tests.all(test => @passes(chosen, test)) and @clauses.all(clause => {
     column = clause.left.column
     left = @cell(chosen, clause.left)
     match clause.right {
@@ -324,6 +341,10 @@ fn World.rows(self, edit chosen: List<Int>) -> List<List<Cell>> {
 
 fn World.cell(self, chosen: [Int], spot: Spot) -> read Cell {
   @sources[@mentions[spot.mention]].rows[chosen[spot.mention]][spot.column]
+}
+
+fn World.passes(self, chosen: [Int], test: ModelNullTest) -> Bool {
+  @cell(chosen, test.spot).text.is_empty() == test.is_null
 }
 
 // Rows are sorted by their values, and those that tie in every column by their spellings.
@@ -390,6 +411,10 @@ fn World.rows_left(self, called: [Int]) -> List<List<Int>> {
       longer[mention] = row
       longer
     }))
+  }
+
+  for test in @null_tests {
+    if called.has(test.spot.mention) { left.retain(chosen => @passes(chosen, test)) }
   }
 
   for clause in @clauses {

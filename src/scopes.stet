@@ -9,8 +9,11 @@ pub data Mention { alias: Text, source: Source }
 // A column of one of the mentions.
 pub data Place { relation: Size, column: Size }
 
+// `is null`, or else `is not null`. Unlike a condition, it's about its own column alone.
+pub data NullTest { place: Place, is_null: Bool }
+
 // A clause, with its names looked up.
-pub type Rule = between(Place, Comparison, Place) | on(Place, Condition)
+pub type Rule = between(Place, Comparison, Place) | on(Place, Condition) | null_test(NullTest)
 
 pub data Output { title: Text, place: Place }
 
@@ -59,6 +62,8 @@ spec fn says_the_same(mentions: [Mention], clause: Clause, rule: Rule) -> Bool {
     :one_of(name, constants) => rule is :on(place, condition)
       and means(mentions, name, place)
       and lists(condition, kind_of(mentions, place), constants)
+    :null_test(name, is_null) =>
+      rule is :null_test(test) and means(mentions, name, test.place) and test.is_null == is_null
   }
 }
 
@@ -85,6 +90,7 @@ pub spec fn is_well_formed(mentions: [Mention], rule: Rule) -> Bool {
       and has_place(mentions, right)
       and kind_of(mentions, left) == kind_of(mentions, right)
     :on(place, _) => has_place(mentions, place)
+    :null_test(test) => has_place(mentions, test.place)
   }
 }
 
@@ -115,17 +121,35 @@ pub spec fn value_at(mentions: [Mention], rows: [Row], place: Place) -> [u8] {
   value_of(kind_of(mentions, place), cell_at(rows, place))
 }
 
+pub spec fn NullTest.is_met(self, rows: [Row]) -> Bool {
+  cell_at(rows, @place).is_empty() == @is_null
+}
+
 pub spec fn obeys(mentions: [Mention], rows: [Row], rule: Rule) -> Bool {
   match rule {
     :between(left, comparison, right) =>
       compares(kind_of(mentions, left), cell_at(rows, left), comparison, cell_at(rows, right))
     :on(place, condition) => meets(kind_of(mentions, place), cell_at(rows, place), condition)
+    :null_test(test) => test.is_met(rows)
   }
 }
 
 // The combination belongs in the query's answer.
 pub spec fn is_wanted(scope: Scope, rows: [Row]) -> Bool {
   every rule in scope.rules { obeys(scope.mentions, rows, rule) }
+}
+
+pub spec fn meets_tests(row: Row, tests: [NullTest]) -> Bool {
+  every test in tests {
+    (row.get(test.place.column)?.bytes else []).is_empty() == test.is_null
+  }
+}
+
+// The tests are all of the row's mention.
+pub fn passes_tests(row: Row, tests: [NullTest]) -> Bool {
+  claim result == meets_tests(row, tests)
+
+  tests.all(test => row[test.place.column].is_empty() == test.is_null)
 }
 
 pub fn places(mentions: [Mention]) -> List<Place> {
@@ -207,6 +231,7 @@ fn rule_for(mentions: [Mention], clause: Clause) -> Rule {
       :on(place, :compare(comparison, constant.value))
     }
     :one_of(name, constants) => choices_rule(mentions, name, constants)
+    :null_test(name, is_null) => :null_test(NullTest { place: find(mentions, name), is_null })
   }
 }
 

@@ -17,12 +17,13 @@ pub type Clause =
   | with_column(ColumnName, Comparison, ColumnName)
   | with_constant(ColumnName, Comparison, Constant)
   | one_of(ColumnName, List<Constant>)
+  | null_test(ColumnName, is_null: Bool)
 
 // `selected` is empty for `select *`.
 pub data Statement { selected: List<Selected>, from: List<From>, clauses: List<Clause> }
 
 // This has SQL's words that aren't supported too. Otherwise `a left join b` would be taken for an
-// inner join in which a is called left.
+// inner join in which a is called left. `is` and `null` aren't here, since they may be names.
 const keywords: List<Text> = [
   "and", "anti", "as", "cross", "distinct", "from", "full", "group", "in", "inner", "join", "left",
   "limit", "natural", "not", "on", "or", "order", "outer", "right", "select", "semi", "where",
@@ -133,6 +134,12 @@ fn read_clause(edit input: Scanner) -> Clause {
 
   column = read_column(edit input)
   if eat_keyword(edit input, "in") { return :one_of(column, read_choices(edit input)) }
+  if eat_keyword(edit input, "is") {
+    is_null = not eat_keyword(edit input, "not")
+    expect_keyword(edit input, "null")
+    return :null_test(column, is_null)
+  }
+
   comparison = read_comparison(edit input)
   match eat_constant(edit input) {
     some(constant) => :with_constant(column, comparison, constant)

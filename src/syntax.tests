@@ -42,6 +42,18 @@ test "an inner join is a join" {
   expect mistake("select * from a inner b on x = y") == "23: expected join"
 }
 
+test "a null test is read, and its words can still be names" {
+  statement = parse("select is from null is where is IS NULL and is.null is not null and is = null")
+  expect statement.from == [From { source: "null", alias: "is" }]
+  expect statement.clauses == [
+    :null_test(named(none, "is"), true),
+    :null_test(named("is", "null"), false),
+    :with_column(named(none, "is"), :equal, named(none, "null")),
+  ]
+
+  expect mistake("select * from t where a is not 1") == "32: expected null"
+}
+
 test "a mistake is reported where it is" {
   expect mistake("") == "1: expected select"
   expect mistake("select from t") == "8: expected a column"

@@ -41,7 +41,7 @@ proof fn keeps_by_parts(query: Query, step: Step, combination: [Row], row: Row, 
   require step.matches_alike(query), combination.size == query.relations.size
   require spelling(key)
     == step.matches.map(each => value_at(query.scope.mentions, combination, each.earlier))
-  require query.relations[step.relation].source.lets_through(row, step.filters)
+  require step.lets_through(query, row)
   claim step.keeps(query, with_row(combination, step.relation, row))
     == (query.relations[step.relation].source.values_in(row, step.matches.map(each => each.column))
         == spelling(key)
@@ -58,9 +58,7 @@ proof fn matching_rows_are_enough(
   require step.matches_alike(query), combination.size == query.relations.size
   require spelling(key)
     == step.matches.map(each => value_at(query.scope.mentions, combination, each.earlier))
-  require every row in rows {
-    query.relations[step.relation].source.lets_through(row, step.filters)
-  }
+  require every row in rows { step.lets_through(query, row) }
 
   claim extensions(query, step, combination, rows) == checked(
     query,
@@ -92,12 +90,8 @@ proof fn matching_rows_are_enough(
 
 proof fn filtering_one(query: Query, step: Step, combination: [Row], rows: [Row]) {
   require step.relation < query.relations.size, combination.size == query.relations.size
-  claim extensions(query, step, combination, rows) == extensions(
-    query,
-    step,
-    combination,
-    rows.filter(row => query.relations[step.relation].source.lets_through(row, step.filters)),
-  )
+  claim extensions(query, step, combination, rows)
+    == extensions(query, step, combination, rows.filter(row => step.lets_through(query, row)))
 
   if rows.size > 0 {
     filtering_one(query, step, combination, rows[..rows.size - 1])
@@ -108,12 +102,7 @@ proof fn filtering_first(query: Query, step: Step, combinations: [[Row]], rows: 
   require step.relation < query.relations.size
   require every each in combinations { each.size == query.relations.size }
   claim combinations.flat_map(each => extensions(query, step, each, rows)) == combinations.flat_map(
-    each => extensions(
-      query,
-      step,
-      each,
-      rows.filter(row => query.relations[step.relation].source.lets_through(row, step.filters)),
-    )
+    each => extensions(query, step, each, rows.filter(row => step.lets_through(query, row)))
   )
 
   if combinations.last() is some(last) {

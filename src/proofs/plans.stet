@@ -159,6 +159,7 @@ pub spec fn is_plan(query: Query, earlier: [Size], step: Step) -> Bool {
     and are_inputs(query, earlier, step.relation, step.lookup, step.inputs)
     and are_shared(query, step.relation, step.sent_filters)
     and are_filters(query, earlier, step.relation, step.columns(query), step.filters)
+    and step.null_tests == query.null_tests.filter(test => test.place.relation == step.relation)
     and are_matches(query, earlier, step.relation, step.matches)
     and are_checks(query, earlier, step.relation, step.checks)
 }

@@ -102,5 +102,6 @@ proof fn fitting_rows_obey(query: Query, called: [Size], rows: [Row], rule: Rule
       prove query.cell_fits(rows, left) and query.cell_fits(rows, right)
     }
     :on(place, _) => prove query.cell_fits(rows, place)
+    :null_test(_) => {}
   }
 }
