@@ -4,7 +4,7 @@ import ./plans { Step, supplies }
 import ./queries { Query }
 import ./replies { Replies, Reply }
 import ./scopes { is_wanted }
-import ./sources { Filter, Key, Source, spelling }
+import ./sources { Key, Source, spelling }
 import ./values { Row }
 
 part proofs/answers
@@ -99,18 +99,6 @@ pub spec fn are_needed(
   not all_gave_only_asked(query, all) or any turn, at in order {
     query.relations.get(at)?.source == source and every key in keys {
       is_needed_in_turn(query, all, order[..turn], plans.input_ids(query, at, lookup), key)
-    }
-  }
-}
-
-// The filters let through every row that the answer needs, for any mention of the source.
-pub spec fn lose_nothing(query: Query, source: Source, filters: [Filter]) -> Bool {
-  opaque
-  every rows: List<Row> {
-    every at, relation in query.relations {
-      if relation.source == source and at < rows.size and is_wanted(query.scope, rows) {
-        source.lets_through(rows[at], filters)
-      }
     }
   }
 }

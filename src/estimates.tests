@@ -1,5 +1,6 @@
 import ./counts
 import ./sources { Terms }
+import ./stages
 import ./syntax
 
 const files: List<(Text, Text)> = [
@@ -15,7 +16,7 @@ fn expected(from_and_where: Str) -> F64 {
   read = files.map(file => sources.read_csv(file.0, file.1, Terms { numbers: ["n"] }))
   counted = Map.of(read, each => (each.0.name, counts.count(each.0, each.1)))
   statement = syntax.parse("select * from {from_and_where}")
-  query = queries.resolve(statement, read.map(each => each.0))
+  query = stages.resolve(statement, read.map(each => each.0)).plain
   var held = Estimate()
   for size in for_relations(query, counted) else panic("they're all counted") { held.join(size) }
   held.combinations

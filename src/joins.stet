@@ -1,7 +1,7 @@
 // The combinations of rows that still meet the query, among the sources that have been called.
 import ./plans { Input, Step, supplies }
 import ./queries { Query }
-import ./scopes { Place, cell_at, is_wanted, passes_tests, value_at }
+import ./scopes { Output, Place, cell_at, is_wanted, passes_tests, value_at }
 import ./sources { Key, Source, spelling }
 import ./values { Kind, Row, Value }
 
@@ -355,8 +355,8 @@ fn Join.ranks(self, place: Place, kind: Kind) -> List<Size> {
 
 // Passes on the selected cells of each combination, sorted by the first, then the second and so on.
 // How its numbers are spelled only places a row among those that it ties with in every column.
-pub fn Join.each_row<E>(self, handle: fn([Str]) fails E) {
-  by_value = @query.outputs.map(output => (output.place, @query.kind_at(output.place)))
+pub fn Join.each_row<E>(self, outputs: [Output], handle: fn([Str]) fails E) {
+  by_value = outputs.map(output => (output.place, @query.kind_at(output.place)))
   by_spelling = by_value.filter(key => key.1 is :number).map(key => (key.0, Kind.text))
   var order: List<Size> = List.filled_by(@count, combination => combination)
   for (place, kind) in reverse by_value + by_spelling {
@@ -365,6 +365,6 @@ pub fn Join.each_row<E>(self, handle: fn([Str]) fails E) {
   }
 
   for combination in order {
-    handle(@query.outputs.map(output => @cell(combination, output.place)))
+    handle(outputs.map(output => @cell(combination, output.place)))
   }
 }

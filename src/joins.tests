@@ -1,6 +1,6 @@
 import ./ordering
 import ./plans
-import ./samples { sample_query }
+import ./samples { sample_query, sample_stages }
 
 fn rows_of(text: Str) -> List<Row> {
   text.words().map(row => row.split(',').map(cell => copy cell))
@@ -8,7 +8,8 @@ fn rows_of(text: Str) -> List<Row> {
 
 // Gives each step in turn these rows. Returns the keys that each asked for, and then the answer.
 fn joined(text: Str, replies: [Str]) -> List<Text> {
-  query = sample_query(text)
+  stages = sample_stages(text)
+  query = stages.plain
   order = ordering.find_order(query)
   var join = Join(query), lines = List<Text>()
   for turn, at in order {
@@ -17,7 +18,7 @@ fn joined(text: Str, replies: [Str]) -> List<Text> {
     join.add(step, rows_of(replies[turn]))
   }
 
-  join.each_row(cells => lines.push(cells.join(",")))
+  join.each_row(stages.outputs, cells => lines.push(cells.join(",")))
   lines
 }
 

@@ -10,6 +10,7 @@ import ./journals { History }
 import ./problems { Problem }
 import ./reports
 import ./runs
+import ./scopes { Output }
 import ./sources { BatchSize, Charge, Name, Terms }
 import ./store { Store, no_query }
 import ./tables
@@ -99,15 +100,15 @@ fn query_text(argument: Str) -> Text {
 
 fn explain(store: Store, text: Str) {
   planned = runs.plan(store, text)
-  print(reports.plan_text(runs.query_of(planned.start), planned.start.order))
+  print(reports.plan_text(runs.stages_of(planned.start), planned.start.order))
 }
 
-fn print_rows(titles: [Text], join: Join) {
+fn print_rows(outputs: [Output], join: Join) {
   var writer = csv.Writer.for_programs(',', line_ending: :lf)
-  writer.write_row(titles)
+  writer.write_row(outputs.map(output => output.title))
   io.with_stdout(add => {
     add(writer.take_text())
-    join.each_row(cells => {
+    join.each_row(outputs, cells => {
       for cell in cells { writer.write_cell(cell) }
       add(writer.take_text())
     })
@@ -123,10 +124,10 @@ fn print_bill(history: History) {
 
 fn run_query(store: Store, name: Name, text: Text?, options: RunOptions) {
   var run = runs.open(store, name, text)
-  query = runs.query_of(run.journal.history.start)
-  join = run.answer(query, options.trace)
+  stages = runs.stages_of(run.journal.history.start)
+  join = run.answer(stages, options.trace)
   history = run.close()  // A slow reader of the rows mustn't hold up other commands.
-  print_rows(query.outputs.map(output => output.title), join)
+  print_rows(stages.outputs, join)
   print_bill(history)
 }
 

@@ -22,8 +22,7 @@ pub data Step {
   relation: Size,
   lookup: Size,
   inputs: List<Input>,
-  sent_filters: List<Filter>,  // for the source to apply
-  filters: List<Filter>,       // for the planner, which doesn't rely on what the source applied
+  filters: List<Filter>,  // for the planner, which doesn't rely on what the source applied
   null_tests: List<NullTest>,
   matches: List<Match>,
   checks: List<Check>,  // comparisons that can be made once this source has answered
@@ -176,35 +175,13 @@ fn input_for(query: Query, earlier: [Size], ids: [Size], position: Size) -> Inpu
   :listed(query.variables[id].choices() else panic("the lookup's inputs are all supplied"))
 }
 
-fn filters_on(query: Query, at: Size) -> List<Filter> {
+pub fn filters_on(query: Query, at: Size) -> List<Filter> {
   claim every filter in result { is_filter(query, at, filter) }
   claim every column, id in query.relations[at].variables { has_filters(query, result, column, id) }
 
   var filters = List<Filter>()
   for column, id in query.relations[at].variables {
     for condition in query.variables[id].conditions { filters.push(Filter { column, condition }) }
-  }
-
-  filters
-}
-
-// All mentions of a source share its replies. So it's only sent the filters that they all have, or
-// one could miss rows that another had filtered out.
-fn filters_to_send(query: Query, at: Size) -> List<Filter> {
-  claim are_shared(query, at, result)
-
-  source = query.relations[at].source
-  var filters = filters_on(query, at).filter(filter => source.can_apply(filter))
-  for other, relation in query.relations {
-    invariant every filter in filters { is_filter(query, at, filter) }
-
-    if other == at or relation.source.name != source.name { continue }
-    theirs = filters_on(query, other)
-    prove every filter in filters {
-      if theirs.has(filter) { is_filter(query, other, filter) }
-    }
-
-    filters.retain(filter => theirs.has(filter))
   }
 
   filters
@@ -273,7 +250,6 @@ pub fn step(query: Query, earlier: [Size], at: Size) -> Step {
   matches = matches_at(query, earlier, at)
 
   // The keys have passed the filters on the inputs, and an earlier source those on what's matched.
-  sent_filters = filters_to_send(query, at).filter(filter => not input_columns.has(filter.column))
   filters = filters_on(query, at).filter(filter => {
     not input_columns.has(filter.column) and not matches.any(each => each.column == filter.column)
   })
@@ -282,7 +258,7 @@ pub fn step(query: Query, earlier: [Size], at: Size) -> Step {
   inputs = List.filled_by(ids.size, position => input_for(query, earlier, ids, position))
   checks = checks_at(query, earlier, at)
   prove are_inputs(query, earlier, at, lookup, inputs)
-  Step { relation: at, lookup, inputs, sent_filters, filters, null_tests, matches, checks }
+  Step { relation: at, lookup, inputs, filters, null_tests, matches, checks }
 }
 
 pub proof fn matched_columns_are_alike(query: Query, earlier: [Size], step: Step) {
@@ -339,21 +315,15 @@ pub proof fn fitting_rows_have_a_key(query: Query, earlier: [Size], step: Step, 
   claim every column in step.columns(query) { not cell_at(rows, step.place(column)).is_empty() }
 }
 
-// Nor does the source filter it out, whichever of its mentions makes the call.
-pub proof fn sent_filters_lose_nothing(
-  query: Query,
-  earlier: [Size],
-  step: Step,
-  mention: Size,
-  rows: [Row],
-) {
-  require is_plan(query, earlier, step), mention < query.relations.size, query.fits([mention], rows)
-  require query.relations[mention].source.name == query.relations[step.relation].source.name
-  claim passes(query, rows, mention, step.sent_filters)
-
-  prove every filter in step.sent_filters {
-    is_filter(query, mention, filter)
-      and query.cell_fits(rows, Place { relation: mention, column: filter.column })
+pub proof fn filter_loses_nothing(query: Query, at: Size, filter: Filter) {
+  require is_filter(query, at, filter)
+  claim every rows: List<Row> {
+    if at < rows.size and scopes.is_wanted(query.scope, rows) {
+      query.relations[at].source.lets_through(rows[at], [filter])
+    }
+  } by {
+    queries.fits_as_written(query, [at], rows)
+    prove query.cell_fits(rows, Place { relation: at, column: filter.column })
   }
 }
 

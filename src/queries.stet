@@ -1,10 +1,9 @@
 // A query with its names looked up. Columns that it equates, even indirectly, share one variable,
 // so whatever supplies or limits one of them does the same for the rest.
 import ./scopes {
-  cell_at, value_at, Mention, NullTest, Output, Place, Rule, Scope, are_equated, has_place, kind_of,
+  cell_at, value_at, Mention, NullTest, Place, Rule, Scope, are_equated, has_place, kind_of,
 }
 import ./sources { Source }
-import ./syntax { Statement }
 import ./values { Comparison, Condition, Kind, Row, Value, compares, meets, value_of }
 
 part proofs/queries
@@ -28,10 +27,9 @@ pub type Query {
   pub readonly variables: List<Variable>,
   pub readonly links: List<Link>,
   pub readonly null_tests: List<NullTest>,
-  pub readonly outputs: List<Output>,
   pub readonly scope: ProofOnly<Scope>,
 }
-  claim are_mentions(@relations, @scope.mentions) and @outputs == @scope.outputs
+  claim are_mentions(@relations, @scope.mentions)
   claim every rule in @scope.rules { scopes.is_well_formed(@scope.mentions, rule) }
   claim have_kinds(@relations, @scope.mentions, @variables.map(variable => variable.kind))
   claim share_if_equated(@relations, @scope.mentions, @scope.rules)
@@ -397,34 +395,24 @@ fn null_tests_of(rules: [Rule]) -> List<NullTest> {
   rules.filter_map(rule => if rule is :null_test(test) { test } else { none })
 }
 
-pub fn resolve(statement: Statement, known: [Source]) -> Query {
-  claim if succeeds { scopes.stands_for(result.scope, statement) }
-  claim if succeeds {
-    every relation in result.relations { known.has(relation.source) }
-  }
+pub fn Query.new(mentions: [Mention], rules: [Rule]) -> Query {
+  proved require every rule in rules { scopes.is_well_formed(mentions, rule) }
+  claim identical(result.scope.mentions, mentions) and identical(result.scope.rules, rules)
 
-  scope = scopes.look_up(statement, known)
-  var (relations, kinds) = separate_variables(scope.mentions)
-  for at, rule in scope.rules {
-    invariant have_kinds(relations, scope.mentions, kinds)
+  var (relations, kinds) = separate_variables(mentions)
+  for at, rule in rules {
+    invariant have_kinds(relations, mentions, kinds)
 
     // Merging two variables joins their chains of =, and no others.
-    invariant share_if_equated(relations, scope.mentions, scope.rules[..at])
+    invariant share_if_equated(relations, mentions, rules[..at])
 
     :between(left, :equal, right) = rule else continue
     (kept, dropped) = (variable_at(relations, left), variable_at(relations, right))
     merge(edit relations, kept, dropped)
   }
 
-  variables = List.filled_by(kinds.size, id => gather(id, kinds[id], relations, scope.rules))
-  links = links_of(relations, scope.rules)
-  null_tests = null_tests_of(scope.rules)
-  Query {
-    relations,
-    variables,
-    links,
-    null_tests,
-    outputs: scope.outputs,
-    scope: proof_only(scope),
-  }
+  variables = List.filled_by(kinds.size, id => gather(id, kinds[id], relations, rules))
+  links = links_of(relations, rules)
+  null_tests = null_tests_of(rules)
+  Query { relations, variables, links, null_tests, scope: proof_only(Scope { mentions, rules }) }
 }

@@ -1,21 +1,23 @@
-import ./samples { sample_query }
+import ./samples { sample_query, sample_stages }
 
 test "columns that are equated through a third share a variable, and its conditions" {
-  query = sample_query("""
+  stages = sample_stages("""
     select risk from clients c, rates r, trades t
     where t.trade > 'b' and c.trade = r.trade and t.trade = r.trade and risk < premium
     """)
 
+  query = stages.plain
   id = query.relations[0].variables[3]
   expect query.relations[1].variables[1] == id and query.relations[2].variables[0] == id
   expect query.variables[id]
     == Variable { kind: :text, conditions: [:compare(:greater, "b")], needs_value: true }
   expect query.links == [Link { left: 9, comparison: :less, right: 7 }]
-  expect query.outputs == [Output { title: "risk", place: Place { relation: 2, column: 1 } }]
+  expect stages.outputs
+    == [scopes.Output { title: "risk", place: Place { relation: 2, column: 1 } }]
 }
 
 test "a star selects every column" {
-  expect sample_query("select * from towns, trades t").outputs.map(output => output.title)
+  expect sample_stages("select * from towns, trades t").outputs.map(output => output.title)
     == ["towns.town", "towns.postal", "t.trade", "t.risk"]
 }
 

@@ -9,6 +9,7 @@ import ./plans { Step }
 import ./queries { Query, Relation }
 import ./scopes { NullTest }
 import ./sources { Filter, Key, Lookup, Money, Source }
+import ./stages { Stages }
 import ./values { Kind, Value }
 
 // Has two decimal places, or as many more as the amount needs.
@@ -81,7 +82,7 @@ fn null_test_text(query: Query, test: NullTest) -> Text {
   "{query.place_text(test.place)} is {if test.is_null { "null" } else { "not null" }}"
 }
 
-fn step_details(query: Query, step: Step) -> List<Text> {
+fn step_details(query: Query, step: Step, sent_filters: [Filter]) -> List<Text> {
   relation = query.relations[step.relation]
   lookup = relation.source.lookups[step.lookup]
   var lines = List<Text>()
@@ -95,12 +96,12 @@ fn step_details(query: Query, step: Step) -> List<Text> {
     lines.push("input: {relation.column_text(lookup[position])} {supply}")
   }
 
-  for filter in step.sent_filters {
+  for filter in sent_filters {
     lines.push("source filters: {filter_text(relation, filter)}")
   }
 
   var own = step.filters
-    .filter(filter => not step.sent_filters.has(filter))
+    .filter(filter => not sent_filters.has(filter))
     .map(filter => filter_text(relation, filter))
   own += step.null_tests.map(test => null_test_text(query, test))
   for each in step.matches {
@@ -117,14 +118,16 @@ fn step_details(query: Query, step: Step) -> List<Text> {
   lines + own.map(text => "planner filters: {text}") + [terms_text(relation.source)]
 }
 
-pub fn plan_text(query: Query, order: [Size]) -> Text {
+pub fn plan_text(stages: Stages, order: [Size]) -> Text {
+  query = stages.plain
   var lines = List<Text>()
   for turn, at in order {
     step = plans.step(query, order[..turn], at)
     Relation { alias, source, .. } = query.relations[at]
     name = if alias == source.name { alias } else { "{source.name} {alias}" }
     lines.push("{turn + 1}. {name}, {lookup_text(source, source.lookups[step.lookup])}")
-    lines += step_details(query, step).map(line => "   {line}")
+    sent_filters = stages.filters_to_send(at, step.lookup)
+    lines += step_details(query, step, sent_filters).map(line => "   {line}")
   }
 
   page(lines)

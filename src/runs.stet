@@ -13,6 +13,7 @@ import ./replies
 import ./reports
 import ./sizes
 import ./sources { Key, Name }
+import ./stages { Stages, resolve }
 import ./store { Store, no_query }
 import ./syntax
 import ./tables { Table }
@@ -45,17 +46,17 @@ pub fn plan(store: Store, text: Str) -> Planned {
   statement = syntax.parse(text)
   found = store.open_tables(statement)
   counted = Map.of_pairs(found.filter_map(table => (table.source.name, try table.counts)))
-  order = workable_order(queries.resolve(statement, found.map(table => table.source)), counted)
+  order = workable_order(resolve(statement, found.map(table => table.source)).plain, counted)
   editions = found.map(table => Edition { source: table.source, edition: table.edition })
   Planned { start: Start(text, editions, order), open_tables: found }
 }
 
-pub fn query_of(start: Start) -> Query {
+pub fn stages_of(start: Start) -> Stages {
   claim if succeeds {
-    every relation in result.relations { start.has_source(relation.source) }
+    every mention in result.mentions { start.has_source(mention.source) }
   }
 
-  queries.resolve(syntax.parse(start.query), start.sources())
+  resolve(syntax.parse(start.query), start.sources())
 }
 
 // An answer mustn't mix two editions of a source. All are checked before any call is paid for.
@@ -121,24 +122,26 @@ fn journaled_rows(journal: Journal, source: Name, lookup: Size, keys: [Key]) -> 
 }
 
 // Makes the calls that the query still needs, and returns its answer.
-pub fn Run.answer(edit self, query: Query, is_traced: Bool) -> Join {
+pub fn Run.answer(edit self, stages: Stages, is_traced: Bool) -> Join {
   proved require @journal.is_saved()
-  proved require every relation in query.relations {
-    @journal.history.start.has_source(relation.source)
+  proved require every mention in stages.mentions {
+    @journal.history.start.has_source(mention.source)
   }
 
   claim if succeeds { @journal.is_saved() and @journal.history.is_finished }
   claim if old @journal.history.is_finished { Table.call never called }
   claim if succeeds {
-    is_answer(result.combinations(), query, @journal.history.replies.all)
+    is_answer(result.combinations(), stages.plain, @journal.history.replies.all)
   }
 
   claim before calls.fetch(journal, table, lookup, keys, filters, _) {
     history = journal.history
-    answers.are_needed(query, history.replies.all, history.start.order, table.source, lookup, keys)
-      and answers.lose_nothing(query, table.source, filters)
+    answers.are_needed(
+      stages.plain, history.replies.all, history.start.order, table.source, lookup, keys,
+    ) and stages.loses_nothing(table.source, filters)
   }
 
+  query = stages.plain
   is_finished = @journal.history.is_finished
   order = @journal.history.start.order
   if not ordering.has_each_once(query, order) { fail journals.damage(@journal.name()) }
@@ -158,7 +161,8 @@ pub fn Run.answer(edit self, query: Query, is_traced: Bool) -> Join {
       table = @open_tables.first_where(table => table.source == source)
         else panic("the same edition has the same terms")
       proof answers.turn_asks_rightly(join, order, turn, step, keys, had)
-      calls.fetch(edit @journal, table, step.lookup, keys, step.sent_filters, is_traced)
+      filters = stages.filters_to_send(at, step.lookup)
+      calls.fetch(edit @journal, table, step.lookup, keys, filters, is_traced)
     }
 
     rows = journaled_rows(@journal, source.name, step.lookup, keys)

@@ -361,9 +361,9 @@ fn World.answer(self) -> List<List<Text>> {
 
 fn answered(store: Store, text: Str) -> (List<List<Text>>, History) {
   var run = open(store, "q", text), rows = List<List<Text>>()
-  query = query_of(run.journal.history.start)
-  join = run.answer(query, false)
-  join.each_row(cells => rows.push(cells.map(cell => copy cell)))
+  stages = stages_of(run.journal.history.start)
+  join = run.answer(stages, false)
+  join.each_row(stages.outputs, cells => rows.push(cells.map(cell => copy cell)))
   (rows, run.close())
 }
 
@@ -566,7 +566,7 @@ fn check_misleading_counts(seed: u64) -> Bool {
   planned = plan(store, world.query(edit rng))
   usual = planned.start
   counted = Map.of(usual.sources(), source => (source.name, random_counts(edit rng)))
-  order = workable_order(query_of(usual), counted)
+  order = workable_order(stages_of(usual).plain, counted)
   if order == usual.order { return false }
 
   expect world.paid_lookups(order) == world.paid_lookups(usual.order)

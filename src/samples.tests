@@ -1,13 +1,14 @@
 // Sources with no rows, for the tests of planning.
 import ./queries { Query }
 import ./sources { Source, Terms }
+import ./stages { Stages }
 import ./syntax
 
 fn source(name: sources.Name, header: Str, terms: Terms) -> Source {
   sources.read_csv(name, header, terms).0
 }
 
-pub fn sample_query(text: Str) -> Query {
+pub fn sample_stages(text: Str) -> Stages {
   rate_terms = Terms {
     lookups: [["postal", "trade"]],
     numbers: ["premium"],
@@ -23,5 +24,7 @@ pub fn sample_query(text: Str) -> Query {
     source("trades", "trade,risk", Terms { numbers: ["risk"], charge: 9 }),
   ]
 
-  queries.resolve(syntax.parse(text), known)
+  stages.resolve(syntax.parse(text), known)
 }
+
+pub fn sample_query(text: Str) -> Query { sample_stages(text).plain }

@@ -17,7 +17,11 @@ pub type Rule = between(Place, Comparison, Place) | on(Place, Condition) | null_
 
 pub data Output { title: Text, place: Place }
 
-pub data Scope { mentions: List<Mention>, rules: List<Rule>, outputs: List<Output> }
+// Some mentions, and the rules that a combination of their rows has to obey.
+pub data Scope { mentions: List<Mention>, rules: List<Rule> }
+
+// A statement, with its names looked up.
+pub data Whole { mentions: List<Mention>, rules: List<Rule>, outputs: List<Output> }
 
 pub spec fn has_place(mentions: [Mention], place: Place) -> Bool {
   place.relation < mentions.size and place.column < mentions[place.relation].source.columns.size
@@ -67,10 +71,10 @@ spec fn says_the_same(mentions: [Mention], clause: Clause, rule: Rule) -> Bool {
   }
 }
 
-// The scope has the statement's sources, a rule for each of its clauses, and its selected columns.
-pub spec fn stands_for(scope: Scope, statement: Statement) -> Bool {
+// It has the statement's sources, a rule for each of its clauses, and its selected columns.
+pub spec fn stands_for(whole: Whole, statement: Statement) -> Bool {
   opaque
-  Scope { mentions, rules, outputs } = scope
+  Whole { mentions, rules, outputs } = whole
   mentions.size == statement.from.size
     and (every at, from in statement.from {
       mentions[at].alias == from.alias and mentions[at].source.name == from.source
@@ -235,7 +239,7 @@ fn rule_for(mentions: [Mention], clause: Clause) -> Rule {
   }
 }
 
-pub fn look_up(statement: Statement, known: [Source]) -> Scope {
+pub fn look_up(statement: Statement, known: [Source]) -> Whole {
   claim if succeeds { stands_for(result, statement) }
   claim if succeeds {
     every mention in result.mentions { known.has(mention.source) }
@@ -265,5 +269,5 @@ pub fn look_up(statement: Statement, known: [Source]) -> Scope {
     statement.selected.map(each => Output { title: each.title, place: find(mentions, each.column) })
   }
 
-  Scope { mentions, rules, outputs }
+  Whole { mentions, rules, outputs }
 }

@@ -4,6 +4,7 @@ import ./counts { ColumnCounts }
 import ./runs
 import ./sources { Terms }
 import ./store { Store }
+import ./stages
 import ./syntax
 
 with Fs, Disk, FileInfo, FileControl = FakeDisk.new()
@@ -19,7 +20,7 @@ fn order_of(samples: [Sample], from_and_where: Str) -> Text {
   }
 
   known = samples.map(each => sources.read_csv(each.name, each.header, each.terms).0)
-  query = queries.resolve(syntax.parse("select * from {from_and_where}"), known)
+  query = stages.resolve(syntax.parse("select * from {from_and_where}"), known).plain
   order = choose_order(query, counted, ordering.find_order(query))
   order.map(at => query.relations[at].alias).join(" ")
 }
@@ -168,7 +169,7 @@ fn expect_no_turn_over(limit: Int, drawn: [Drawn], order: [Size]) {
 }
 
 fn is_guessed_small(planned: runs.Planned) -> Bool {
-  query = runs.query_of(planned.start)
+  query = runs.stages_of(planned.start).plain
   counted =
     Map.of_pairs(planned.open_tables.filter_map(each => (each.source.name, try each.counts)))
   sizes = estimates.for_relations(query, counted) else panic("they were all counted")

@@ -274,10 +274,8 @@ pub proof fn turn_asks_rightly(
     step.lookup,
     keys,
   )
-  claim lose_nothing(join.query, join.query.relations[step.relation].source, step.sent_filters)
 
   (query, earlier) = (join.query, order[..turn])
-  source = query.relations[step.relation].source
   ids = plans.input_ids(query, step.relation, step.lookup)
   prove every key in keys {
     every number in 0..join.count {
@@ -289,16 +287,5 @@ pub proof fn turn_asks_rightly(
   } by {
     found = Combination { rows: join.combinations()[number] }
     plans.supplied_keys_are_needed(query, earlier, step, found.rows, spelling(key))
-  }
-
-  prove every rows: List<Row> {
-    every at, relation in query.relations {
-      if relation.source == source and at < rows.size and is_wanted(query.scope, rows) {
-        source.lets_through(rows[at], step.sent_filters)
-      }
-    }
-  } by {
-    queries.fits_as_written(query, [at], rows)
-    plans.sent_filters_lose_nothing(query, earlier, step, at, rows)
   }
 }

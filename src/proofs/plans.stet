@@ -49,14 +49,6 @@ spec fn has_filters(query: Query, filters: [Filter], column: Size, id: Int) -> B
   }
 }
 
-spec fn are_shared(query: Query, at: Size, filters: [Filter]) -> Bool {
-  at < query.relations.size and every other in 0..query.relations.size {
-    if query.relations[other].source.name == query.relations[at].source.name {
-      every filter in filters { is_filter(query, other, filter) }
-    }
-  }
-}
-
 spec fn is_check(query: Query, called: [Size], check: Check) -> Bool {
   (left, right) = (id_at(query.relations, check.left), id_at(query.relations, check.right))
   query.has_called(called, check.left)
@@ -157,7 +149,6 @@ pub spec fn is_plan(query: Query, earlier: [Size], step: Step) -> Bool {
   opaque
   not earlier.has(step.relation)
     and are_inputs(query, earlier, step.relation, step.lookup, step.inputs)
-    and are_shared(query, step.relation, step.sent_filters)
     and are_filters(query, earlier, step.relation, step.columns(query), step.filters)
     and step.null_tests == query.null_tests.filter(test => test.place.relation == step.relation)
     and are_matches(query, earlier, step.relation, step.matches)
