@@ -389,14 +389,14 @@ fn links_of(relations: [Relation], rules: [Rule]) -> List<Link> {
   links
 }
 
-fn null_tests_of(rules: [Rule]) -> List<NullTest> {
+pub fn null_tests_of(rules: [Rule]) -> List<NullTest> {
   claim are_null_tests(result, rules)
 
   rules.filter_map(rule => if rule is :null_test(test) { test } else { none })
 }
 
 pub fn Query.new(mentions: [Mention], rules: [Rule]) -> Query {
-  proved require every rule in rules { scopes.is_well_formed(mentions, rule) }
+  proved require scopes.are_well_formed(mentions, rules)
   claim identical(result.scope.mentions, mentions) and identical(result.scope.rules, rules)
 
   var (relations, kinds) = separate_variables(mentions)

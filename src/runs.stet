@@ -44,6 +44,7 @@ pub data Planned { start: Start, open_tables: List<Table> }
 // Plans a query against the sources as they are now.
 pub fn plan(store: Store, text: Str) -> Planned {
   statement = syntax.parse(text)
+  if not statement.left_ons.is_empty() { fail Problem.invalid("a left join can't be run yet") }
   found = store.open_tables(statement)
   counted = Map.of_pairs(found.filter_map(table => (table.source.name, try table.counts)))
   order = workable_order(resolve(statement, found.map(table => table.source)).plain, counted)

@@ -21,7 +21,12 @@ pub data Output { title: Text, place: Place }
 pub data Scope { mentions: List<Mention>, rules: List<Rule> }
 
 // A statement, with its names looked up.
-pub data Whole { mentions: List<Mention>, rules: List<Rule>, outputs: List<Output> }
+pub data Whole {
+  mentions: List<Mention>,
+  left_ons: List<List<Rule>>,
+  rules: List<Rule>,
+  outputs: List<Output>,
+}
 
 pub spec fn has_place(mentions: [Mention], place: Place) -> Bool {
   place.relation < mentions.size and place.column < mentions[place.relation].source.columns.size
@@ -71,16 +76,22 @@ spec fn says_the_same(mentions: [Mention], clause: Clause, rule: Rule) -> Bool {
   }
 }
 
+spec fn all_say_the_same(mentions: [Mention], clauses: [Clause], rules: [Rule]) -> Bool {
+  rules.size == clauses.size
+    and every at, clause in clauses { says_the_same(mentions, clause, rules[at]) }
+}
+
 // It has the statement's sources, a rule for each of its clauses, and its selected columns.
 pub spec fn stands_for(whole: Whole, statement: Statement) -> Bool {
   opaque
-  Whole { mentions, rules, outputs } = whole
+  Whole { mentions, left_ons, rules, outputs } = whole
   mentions.size == statement.from.size
     and (every at, from in statement.from {
       mentions[at].alias == from.alias and mentions[at].source.name == from.source
     })
-    and rules.size == statement.clauses.size
-    and (every at, clause in statement.clauses { says_the_same(mentions, clause, rules[at]) })
+    and left_ons.size == statement.left_ons.size
+    and (every at, on in statement.left_ons { all_say_the_same(mentions, on, left_ons[at]) })
+    and all_say_the_same(mentions, statement.clauses, rules)
     and (statement.selected.is_empty() or outputs.size == statement.selected.size)
     and every at, selected in statement.selected {
       outputs[at].title == selected.title and means(mentions, selected.column, outputs[at].place)
@@ -96,6 +107,10 @@ pub spec fn is_well_formed(mentions: [Mention], rule: Rule) -> Bool {
     :on(place, _) => has_place(mentions, place)
     :null_test(test) => has_place(mentions, test.place)
   }
+}
+
+pub spec fn are_well_formed(mentions: [Mention], rules: [Rule]) -> Bool {
+  every rule in rules { is_well_formed(mentions, rule) }
 }
 
 // The columns are the same one, or a chain of rules with = leads from one to the other.
@@ -239,6 +254,14 @@ fn rule_for(mentions: [Mention], clause: Clause) -> Rule {
   }
 }
 
+fn rules_for(mentions: [Mention], clauses: [Clause]) -> List<Rule> {
+  claim if succeeds {
+    all_say_the_same(mentions, clauses, result) and are_well_formed(mentions, result)
+  }
+
+  clauses.map(clause => rule_for(mentions, clause))
+}
+
 pub fn look_up(statement: Statement, known: [Source]) -> Whole {
   claim if succeeds { stands_for(result, statement) }
   claim if succeeds {
@@ -246,7 +269,8 @@ pub fn look_up(statement: Statement, known: [Source]) -> Whole {
   }
 
   claim if succeeds {
-    every rule in result.rules { is_well_formed(result.mentions, rule) }
+    are_well_formed(result.mentions, result.rules)
+      and every on in result.left_ons { are_well_formed(result.mentions, on) }
   }
 
   var mentions = List<Mention>()
@@ -262,12 +286,13 @@ pub fn look_up(statement: Statement, known: [Source]) -> Whole {
     mentions.push(Mention { alias, source })
   }
 
-  rules = statement.clauses.map(clause => rule_for(mentions, clause))
+  left_ons = statement.left_ons.map(on => rules_for(mentions, on))
+  rules = rules_for(mentions, statement.clauses)
   outputs = if statement.selected.is_empty() {
     places(mentions).map(place => Output { title: place_text(mentions, place), place })
   } else {
     statement.selected.map(each => Output { title: each.title, place: find(mentions, each.column) })
   }
 
-  Whole { mentions, rules, outputs }
+  Whole { mentions, left_ons, rules, outputs }
 }

@@ -1,20 +1,125 @@
-// A whole query, as the stages that it runs in.
+// A whole query, as the stages that it runs in: its plain joins, and then each left join in turn.
+// Each stage has a Query of its own, so an `on` can't supply or narrow an earlier stage.
 import ./plans
+import ./problems { Problem }
 import ./queries { Query }
-import ./scopes { Mention, Output, Whole, is_wanted }
+import ./scopes {
+  Mention, NullTest, Output, Place, Rule, Whole, are_well_formed, is_wanted, place_text,
+}
 import ./sources { Filter, Source }
 import ./syntax { Statement }
 import ./values { Row }
 
-// `whole` is the query as it was written.
+// Both queries have the left-joined source, and all of those before it.
+pub data LeftJoin {
+  relation: Size,
+  on: List<Rule>,
+  query: Query,                // with the rules of the `on` alone
+  as_plain: Query,             // with those of the plain joins too, which may give it more filters
+  null_tests: List<NullTest>,  // those that `where` has for this source
+} where query.relations.size == relation + 1
+
+// `whole` is the query as it was written. The claims say that the stages have just its rules.
 pub type Stages {
   pub readonly mentions: List<Mention>,
-  pub readonly plain: Query,
+  pub readonly plain: Query,  // the query without its left joins
+  pub readonly left_joins: List<LeftJoin>,
   pub readonly outputs: List<Output>,
   pub readonly whole: ProofOnly<Whole>,
 }
   claim @mentions == @whole.mentions and @outputs == @whole.outputs
-  claim @plain.scope.mentions == @mentions and identical(@plain.scope.rules, @whole.rules)
+  claim @left_joins.size == @whole.left_ons.size
+    and @plain.relations.size + @left_joins.size == @mentions.size
+  claim has_just(
+    @plain,
+    @whole,
+    @plain.relations.size,
+    rules_before(@whole.rules, @plain.relations.size),
+  )
+  claim every rule in @whole.rules {
+    is_before(rule, @plain.relations.size) or rule is :null_test(_)
+  }
+  claim every number, left in @left_joins { is_stage(left, @whole, number) }
+
+// The rule names only the first `count` mentions.
+spec fn is_before(rule: Rule, count: Int) -> Bool {
+  match rule {
+    :between(left, _, right) => left.relation < count and right.relation < count
+    :on(place, _) => place.relation < count
+    :null_test(test) => test.place.relation < count
+  }
+}
+
+spec fn rules_before(rules: [Rule], count: Int) -> [Rule] {
+  rules.filter(rule => is_before(rule, count))
+}
+
+// The query has the first `count` mentions, and these rules.
+spec fn has_just(query: Query, whole: Whole, count: Int, rules: [Rule]) -> Bool {
+  0 <= count <= whole.mentions.size
+    and query.scope.mentions == whole.mentions[..count]
+    and identical(query.scope.rules, rules)
+}
+
+spec fn is_stage(left: LeftJoin, whole: Whole, number: Int) -> Bool {
+  on = whole.left_ons.get(number) else return false
+  first = whole.mentions.size - whole.left_ons.size
+  left.relation == first + number
+    and identical(left.on, on)
+    and has_just(left.query, whole, left.relation + 1, on)
+    and has_just(left.as_plain, whole, left.relation + 1, rules_before(whole.rules, first) + on)
+    and every test: NullTest {
+      left.null_tests.has(test)
+        == (test.place.relation == left.relation and whole.rules.has(:null_test(test)))
+    }
+}
+
+// Returns the rule's column of the latest mention.
+fn last_place(rule: Rule) -> Place {
+  match rule {
+    :between(left, _, right) => if left.relation < right.relation { right } else { left }
+    :on(place, _) => place
+    :null_test(test) => test.place
+  }
+}
+
+// An `on` may name the first `count` mentions.
+fn check_on(mentions: [Mention], rule: Rule, count: Size) {
+  place = last_place(rule)
+  if place.relation < count { return }
+  fail Problem.invalid(
+    "an \"on\" can't name {place_text(mentions, place)}, whose left join comes later"
+  )
+}
+
+fn check_where(mentions: [Mention], rule: Rule, plain_count: Size) {
+  place = last_place(rule)
+  if place.relation < plain_count or rule is :null_test(_) { return }
+  harm = "comparing {place_text(mentions, place)} in \"where\" would drop the rows that its left join keeps"
+  fail Problem.invalid("{harm}. Move the condition to the \"on\", or use \"join\"")
+}
+
+fn left_join(whole: Whole, plain_rules: [Rule], number: Size) -> LeftJoin {
+  proved require number < whole.left_ons.size <= whole.mentions.size
+  proved require are_well_formed(whole.mentions, whole.rules)
+    and are_well_formed(whole.mentions, whole.left_ons[number])
+  proved require identical(
+    plain_rules,
+    rules_before(whole.rules, whole.mentions.size - whole.left_ons.size),
+  )
+  claim if succeeds { is_stage(result, whole, number) }
+
+  relation = whole.mentions.size - whole.left_ons.size + number
+  (mentions, on) = (whole.mentions[..relation + 1], whole.left_ons[number])
+  for rule in on { check_on(whole.mentions, rule, mentions.size) }
+  LeftJoin {
+    relation,
+    on,
+    query: Query(mentions, on),
+    as_plain: Query(mentions, plain_rules + on),
+    null_tests: queries.null_tests_of(whole.rules).filter(test => test.place.relation == relation),
+  }
+}
 
 pub fn resolve(statement: Statement, known: [Source]) -> Stages {
   claim if succeeds { scopes.stands_for(result.whole, statement) }
@@ -23,8 +128,30 @@ pub fn resolve(statement: Statement, known: [Source]) -> Stages {
   }
 
   whole = scopes.look_up(statement, known)
-  plain = Query(whole.mentions, whole.rules)
-  Stages { whole: proof_only(whole), mentions: whole.mentions, plain, outputs: whole.outputs }
+  plain_count = whole.mentions.size - whole.left_ons.size
+  for at, rule in whole.rules {
+    if at < statement.before_left_join {
+      check_on(whole.mentions, rule, plain_count)
+    } else {
+      check_where(whole.mentions, rule, plain_count)
+    }
+  }
+
+  plain_rules = whole.rules.filter(rule => last_place(rule).relation < plain_count)
+  plain = Query(whole.mentions[..plain_count], plain_rules)
+  left_joins = List.filled_by(whole.left_ons.size, number => left_join(whole, plain_rules, number))
+  Stages {
+    whole: proof_only(whole),
+    mentions: whole.mentions,
+    plain,
+    left_joins,
+    outputs: whole.outputs,
+  }
+}
+
+// Returns a query whose rules every combination obeys, if it has one of the mention's rows.
+fn Stages.query_for(self, at: Size) -> read Query {
+  if at < @plain.relations.size { @plain } else { @left_joins[at - @plain.relations.size].as_plain }
 }
 
 // The filters let through every row that the answer needs, for any mention of the source.
@@ -39,7 +166,7 @@ pub spec fn Stages.loses_nothing(self, source: Source, filters: [Filter]) -> Boo
 
 spec fn Stages.can_filter(self, at: Size, filter: Filter) -> Bool {
   every rows: List<Row> {
-    if at < @mentions.size and at < rows.size and is_wanted(@plain.scope, rows) {
+    if at < @mentions.size and at < rows.size and is_wanted(@query_for(at).scope, rows) {
       @mentions[at].source.lets_through(rows[at], [filter])
     }
   }
@@ -49,10 +176,10 @@ fn Stages.filters_on(self, at: Size) -> List<Filter> {
   claim every filter: Filter {
     if result.has(filter) { @can_filter(at, filter) }
   } by {
-    plans.filter_loses_nothing(@plain, at, filter)
+    plans.filter_loses_nothing(@query_for(at), at, filter)
   }
 
-  plans.filters_on(@plain, at)
+  plans.filters_on(@query_for(at), at)
 }
 
 // All mentions of a source share its replies. So it's only sent the filters that they all have, or

@@ -2,7 +2,8 @@
 //
 //     select c.name, r.premium as price
 //     from clients c join rates r on r.postal = c.postal
-//     where c.broker in ('b1', 'b2') and r.premium < 500
+//     left join claims x on x.name = c.name
+//     where c.broker in ('b1', 'b2') and r.premium < 500 and x.name is null
 import scan { Scanner }
 import ./problems { Problem }
 import ./sources { name_bytes }
@@ -19,11 +20,16 @@ pub type Clause =
   | one_of(ColumnName, List<Constant>)
   | null_test(ColumnName, is_null: Bool)
 
-// `selected` is empty for `select *`.
-pub data Statement { selected: List<Selected>, from: List<From>, clauses: List<Clause> }
+pub data Statement {
+  selected: List<Selected>,      // empty for `select *`
+  from: List<From>,              // The left-joined ones come last.
+  left_ons: List<List<Clause>>,  // the `on` of each of those
+  clauses: List<Clause>,         // those of each plain join's `on`, and then those of `where`
+  before_left_join: Size,        // how many of them a left join follows
+} where left_ons.size < from.size
 
-// This has SQL's words that aren't supported too. Otherwise `a left join b` would be taken for an
-// inner join in which a is called left. `is` and `null` aren't here, since they may be names.
+// This has SQL's words that aren't supported too. Otherwise `a full join b` would be taken for an
+// inner join in which a is called full. `is` and `null` aren't here, since they may be names.
 const keywords: List<Text> = [
   "and", "anti", "as", "cross", "distinct", "from", "full", "group", "in", "inner", "join", "left",
   "limit", "natural", "not", "on", "or", "order", "outer", "right", "select", "semi", "where",
@@ -185,6 +191,13 @@ fn eat_plain_join(edit input: Scanner) -> Bool {
   true
 }
 
+fn eat_left_join(edit input: Scanner) -> Bool {
+  if not eat_keyword(edit input, "left") { return false }
+  _ = eat_keyword(edit input, "outer")
+  expect_keyword(edit input, "join")
+  true
+}
+
 fn read_statement(edit input: Scanner) -> Statement {
   expect_keyword(edit input, "select")
   selected = read_selected(edit input)
@@ -202,10 +215,27 @@ fn read_statement(edit input: Scanner) -> Statement {
     }
   }
 
+  var left_ons = List<List<Clause>>()
+  while eat_left_join(edit input) {
+    from.push(read_from(edit input))
+    expect_keyword(edit input, "on")
+    left_ons.push(read_clauses(edit input))
+
+    _ = input.skip_to_token()
+    next = input.offset()
+    if input.eat_token(",") or eat_plain_join(edit input) {
+      fail input.error_at(
+        next,
+        "a comma or a plain join can't follow a left join, so list it earlier",
+      )
+    }
+  }
+
+  before_left_join = if left_ons.is_empty() { 0 } else { clauses.size }
   if eat_keyword(edit input, "where") { clauses += read_clauses(edit input) }
   _ = input.eat_token(";")
   if input.skip_to_token() is not none { fail expected(edit input, "the end of the query") }
-  Statement { selected, from, clauses }
+  Statement { selected, from, left_ons, clauses, before_left_join }
 }
 
 pub fn parse(text: Str) -> Statement {

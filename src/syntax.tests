@@ -54,6 +54,26 @@ test "a null test is read, and its words can still be names" {
   expect mistake("select * from t where a is not 1") == "32: expected null"
 }
 
+test "a left join keeps its own clauses" {
+  statement = parse("""
+    select * from a join b on w is null
+    left join c on x is null LEFT OUTER JOIN d e on y is null where z is null
+    """)
+
+  expect statement.from.map(from => from.alias) == ["a", "b", "c", "e"]
+  expect statement.left_ons
+    == [[:null_test(named(none, "x"), true)], [:null_test(named(none, "y"), true)]]
+  expect statement.clauses
+    == [:null_test(named(none, "w"), true), :null_test(named(none, "z"), true)]
+  expect statement.before_left_join == 1
+}
+
+test "only a left join can follow a left join" {
+  next = each(", c", "join c on x = z", "inner join c on x = z")
+  expect mistake("select * from a left join b on x = y {next}")
+    == "38: a comma or a plain join can't follow a left join, so list it earlier"
+}
+
 test "a mistake is reported where it is" {
   expect mistake("") == "1: expected select"
   expect mistake("select from t") == "8: expected a column"
@@ -66,7 +86,9 @@ test "a mistake is reported where it is" {
 }
 
 test "SQL that isn't supported is refused, and not taken for something else" {
-  expect mistake("select * from a left join b on x = y") == "17: expected the end of the query"
+  kind = each("right", "full")
+  expect mistake("select * from a {kind} join b on x = y") == "17: expected the end of the query"
+  expect mistake("select * from a left semi join b on x = y") == "22: expected join"
   expect mistake("select * from t where a = 1 or a = 2") == "29: expected the end of the query"
   expect mistake("select distinct a from t") == "8: expected a column"
 }
