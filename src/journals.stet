@@ -9,6 +9,7 @@ import ./sources { Name, Source }
 pub data Edition { source: Source, edition: Text }
 
 // The order is saved so that a later release, which might choose another, asks for nothing new.
+// It leaves out the left joins, which always follow as they're listed.
 pub type Start {
   pub readonly query: Text,
   pub readonly editions: List<Edition>,

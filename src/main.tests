@@ -387,6 +387,101 @@ test "a join that's small still goes before a paid source" with scenarios {
   })
 }
 
+fn with_insurers(scene: fn()) {
+  clients = """
+    name,broker,postal,trade
+    Ann,b1,0101,baker
+    Bob,b1,0101,baker
+    Cy,b1,0202,smith
+    Di,b1,0303,baker
+    Ed,b1,,baker
+    Flo,b1,0404,mason
+    Gus,b2,0505,baker
+    """
+
+  rates = """
+    insurer,postal,trade,premium
+    Acme,0101,baker,120.50
+    Acme,0202,smith,1000
+    Acme,0505,baker,70
+    Brio,0101,baker,99
+    Brio,0202,smith,450
+    Brio,0202,smith,80
+    Brio,0303,baker,300
+    """
+
+  files: [(Str, [u8])] = [("clients.csv", clients), ("rates.csv", rates)]
+  terms = "--lookup insurer,postal,trade --batch 3 --charge 0.25 --number premium --filter premium"
+  scenarios.run(main, autostart: false, files: files, () => {
+    expect_silent("s add clients clients.csv --lookup broker")
+    expect_silent("s add rates rates.csv {terms}")
+    scene()
+  })
+}
+
+const both_premiums = "select name, a.premium as acme, b.premium as brio from clients c"
+const acme = "left join rates a on a.insurer = 'Acme' and a.postal = c.postal and a.trade = c.trade"
+const brio = "left join rates b on b.insurer = 'Brio' and b.postal = c.postal and b.trade = c.trade"
+
+test "a plan tells what decides a match from what drops rows" with scenarios {
+  with_insurers(() => {
+    query =
+      "select name from clients c {acme} and premium < 500 and name != 'Di' and name is not null"
+    tests = "where broker = 'b1' and premium is null and c.trade is not null"
+    expect run_command("s explain -", input: "{query} {tests}").stdout == """
+      1. clients c, by broker
+         input: c.broker = 'b1'
+         planner filters: c.trade is not null
+         a call takes up to 1 key, and costs 0.00
+      2. rates a, by insurer and postal and trade (left join)
+         input: a.insurer = 'Acme'
+         input: a.postal = c.postal
+         input: a.trade = c.trade
+         source filters: a.premium < 500
+         matches only if: a.insurer = 'Acme'
+         matches only if: a.postal = c.postal
+         matches only if: a.trade = c.trade
+         matches only if: a.premium < 500
+         matches only if: c.name != 'Di'
+         matches only if: c.name is not null
+         drops rows unless: a.premium is null
+         a call takes up to 3 keys, and costs 0.25
+
+      """
+  })
+}
+
+test "an on supplies no earlier source" with scenarios {
+  with_insurers(() => {
+    query = "select name, premium from clients c {acme} and c.broker = 'b1'"
+    expect run_command("s run stuck -", input: query) == refusal(1, """
+      no ordering of the query's sources works
+        to call c by broker: nothing supplies c.broker
+        to call a by insurer and postal and trade: a.postal could only come from c.postal, whose source can't be called either
+        to call a by insurer and postal and trade: a.trade could only come from c.trade, whose source can't be called either
+      """)
+  })
+}
+
+test "a left join that lacks an input is unanswerable, whatever a later on says" with scenarios {
+  with_insurers(() => {
+    first = "left join rates a on a.postal = c.postal and a.trade = c.trade"
+    query = "{both_premiums} {first} {brio} and a.insurer = 'Acme' where broker = 'b1'"
+    expect run_command("s run stuck - --trace", input: query) == refusal(1, """
+      no ordering of the query's sources works
+        to call a by insurer and postal and trade: nothing supplies a.insurer
+      """)
+  })
+}
+
+test "comparing a left-joined column in where is a mistake" with scenarios {
+  with_insurers(() => {
+    query = "select name, premium from clients c {acme} where broker = 'b1' and a.premium < 500"
+    result = run_command("s run trap -", input: query)
+    expect result.exit_code == 2 and result.stdout == "" and result.stderr.contains("left join")
+  })
+}
+
 test "a name stands for one query, and one that can't start doesn't take it" with scenarios {
   with_sources(() => {
     expect run_command("s run q - --trace", input: unanswerable) == refusal(1, missing_inputs)

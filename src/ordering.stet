@@ -264,7 +264,7 @@ pub spec fn is_never_met(query: Query, need: Need) -> Bool {
   }
 }
 
-fn unmet_needs(query: Query, called: [Size]) -> List<Need> {
+pub fn unmet_needs(query: Query, called: [Size]) -> List<Need> {
   claim every need: Need {
     result.has(need) == (is_need(query, need) and not is_met(query, called, need))
   }

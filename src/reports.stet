@@ -7,10 +7,10 @@ import ./journals { History }
 import ./ordering { Need }
 import ./plans { Step }
 import ./queries { Query, Relation }
-import ./scopes { NullTest }
+import ./scopes { NullTest, Place, Rule }
 import ./sources { Filter, Key, Lookup, Money, Source }
-import ./stages { Stages }
-import ./values { Kind, Value }
+import ./stages { LeftJoin, Stages }
+import ./values { Comparison, Kind, Value }
 
 // Has two decimal places, or as many more as the amount needs.
 fn money_text(units: i128) -> Text {
@@ -82,7 +82,20 @@ fn null_test_text(query: Query, test: NullTest) -> Text {
   "{query.place_text(test.place)} is {if test.is_null { "null" } else { "not null" }}"
 }
 
-fn step_details(query: Query, step: Step, sent_filters: [Filter]) -> List<Text> {
+fn comparison_text(query: Query, left: Place, comparison: Comparison, right: Place) -> Text {
+  "{query.place_text(left)} {comparison.symbol} {query.place_text(right)}"
+}
+
+fn rule_text(query: Query, rule: Rule) -> Text {
+  match rule {
+    :between(left, comparison, right) => comparison_text(query, left, comparison, right)
+    :on(place, condition) =>
+      filter_text(query.relations[place.relation], Filter { column: place.column, condition })
+    :null_test(test) => null_test_text(query, test)
+  }
+}
+
+fn request_lines(query: Query, step: Step, sent_filters: [Filter]) -> List<Text> {
   relation = query.relations[step.relation]
   lookup = relation.source.lookups[step.lookup]
   var lines = List<Text>()
@@ -100,6 +113,12 @@ fn step_details(query: Query, step: Step, sent_filters: [Filter]) -> List<Text> 
     lines.push("source filters: {filter_text(relation, filter)}")
   }
 
+  lines
+}
+
+fn plain_join_lines(query: Query, step: Step, sent_filters: [Filter]) -> List<Text> {
+  relation = query.relations[step.relation]
+  lookup = relation.source.lookups[step.lookup]
   var own = step.filters
     .filter(filter => not sent_filters.has(filter))
     .map(filter => filter_text(relation, filter))
@@ -111,23 +130,39 @@ fn step_details(query: Query, step: Step, sent_filters: [Filter]) -> List<Text> 
 
   for check in step.checks {
     if check.left == check.right and check.comparison is :equal { continue }
-    (left, right) = (query.place_text(check.left), query.place_text(check.right))
-    own.push("{left} {check.comparison.symbol} {right}")
+    own.push(comparison_text(query, check.left, check.comparison, check.right))
   }
 
-  lines + own.map(text => "planner filters: {text}") + [terms_text(relation.source)]
+  own.map(text => "planner filters: {text}")
+}
+
+fn left_join_lines(left: LeftJoin) -> List<Text> {
+  left.on.map(rule => "matches only if: {rule_text(left.query, rule)}")
+    + left.null_tests.map(test => "drops rows unless: {null_test_text(left.query, test)}")
+}
+
+fn turn_lines(stages: Stages, turn: Size, query: Query, step: Step) -> List<Text> {
+  Relation { alias, source, .. } = query.relations[step.relation]
+  name = if alias == source.name { alias } else { "{source.name} {alias}" }
+  sent_filters = stages.filters_to_send(step.relation, step.lookup)
+  (ending, conditions) = match stages.left_join_at(step.relation) {
+    some(left) => (" (left join)", left_join_lines(left))
+    none => ("", plain_join_lines(query, step, sent_filters))
+  }
+
+  heading = "{turn + 1}. {name}, {lookup_text(source, source.lookups[step.lookup])}{ending}"
+  details = request_lines(query, step, sent_filters) + conditions + [terms_text(source)]
+  [heading] + details.map(line => "   {line}")
 }
 
 pub fn plan_text(stages: Stages, order: [Size]) -> Text {
-  query = stages.plain
   var lines = List<Text>()
   for turn, at in order {
-    step = plans.step(query, order[..turn], at)
-    Relation { alias, source, .. } = query.relations[at]
-    name = if alias == source.name { alias } else { "{source.name} {alias}" }
-    lines.push("{turn + 1}. {name}, {lookup_text(source, source.lookups[step.lookup])}")
-    sent_filters = stages.filters_to_send(at, step.lookup)
-    lines += step_details(query, step, sent_filters).map(line => "   {line}")
+    lines += turn_lines(stages, turn, stages.plain, plans.step(stages.plain, order[..turn], at))
+  }
+
+  for LeftJoin { query, earlier, relation, .. } in stages.left_joins {
+    lines += turn_lines(stages, earlier.size, query, plans.step(query, earlier, relation))
   }
 
   page(lines)
@@ -142,9 +177,10 @@ fn missing_input_text(query: Query, at: Size, column: Size) -> Text {
   "{input} could only come from {columns}, whose source can't be called either"
 }
 
-pub fn stuck_text(query: Query, missing: [Need]) -> Text {
+pub fn stuck_text(stages: Stages, missing: [Need]) -> Text {
   var lines: List<Text> = ["no ordering of the query's sources works"]
   for need in missing {
+    query = if stages.left_join_at(need.relation) is some(left) { left.query } else { stages.plain }
     Relation { alias, source, .. } = query.relations[need.relation]
     call = "{alias} {lookup_text(source, source.lookups[need.lookup])}"
     lines.push("  to call {call}: {missing_input_text(query, need.relation, need.column)}")

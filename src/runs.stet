@@ -8,7 +8,6 @@ import ./journals { Edition, History, Journal, Start }
 import ./ordering
 import ./plans
 import ./problems { Problem }
-import ./queries { Query }
 import ./replies
 import ./reports
 import ./sizes
@@ -20,23 +19,23 @@ import ./tables { Table }
 import ./values { Row }
 
 // The counts only choose among the orders that work.
-fn workable_order(query: Query, counted: Map<Name, Counts>) -> List<Size> {
-  claim if succeeds { ordering.works(query, result) }
+fn workable_order(stages: Stages, counted: Map<Name, Counts>) -> List<Size> {
+  claim if succeeds { stages.works(result) }
   claim if fails {
-    every order: List<Size> { not ordering.works(query, order) }
+    every order: List<Size> { not stages.works(order) }
   }
 
   claim every other: List<Size> {
-    if ordering.works(query, other) and ordering.each_joined(query, other) {
-      succeeds and ordering.each_joined(query, result)
+    if stages.works(other) and ordering.each_joined(stages.plain, other) {
+      succeeds and ordering.each_joined(stages.plain, result)
     }
   }
 
-  usual = ordering.find_order(query) catch stuck {
-    fail Problem.unanswerable(reports.stuck_text(query, stuck.missing))
+  usual = stages.find_order() catch stuck {
+    fail Problem.unanswerable(reports.stuck_text(stages, stuck.missing))
   }
 
-  sizes.choose_order(query, counted, usual)
+  sizes.choose_order(stages.plain, counted, usual)
 }
 
 pub data Planned { start: Start, open_tables: List<Table> }
@@ -44,10 +43,9 @@ pub data Planned { start: Start, open_tables: List<Table> }
 // Plans a query against the sources as they are now.
 pub fn plan(store: Store, text: Str) -> Planned {
   statement = syntax.parse(text)
-  if not statement.left_ons.is_empty() { fail Problem.invalid("a left join can't be run yet") }
   found = store.open_tables(statement)
   counted = Map.of_pairs(found.filter_map(table => (table.source.name, try table.counts)))
-  order = workable_order(resolve(statement, found.map(table => table.source)).plain, counted)
+  order = workable_order(resolve(statement, found.map(table => table.source)), counted)
   editions = found.map(table => Edition { source: table.source, edition: table.edition })
   Planned { start: Start(text, editions, order), open_tables: found }
 }
@@ -142,6 +140,7 @@ pub fn Run.answer(edit self, stages: Stages, is_traced: Bool) -> Join {
     ) and stages.loses_nothing(table.source, filters)
   }
 
+  if not stages.left_joins.is_empty() { fail Problem.invalid("a left join can't be run yet") }
   query = stages.plain
   is_finished = @journal.history.is_finished
   order = @journal.history.start.order

@@ -566,7 +566,7 @@ fn check_misleading_counts(seed: u64) -> Bool {
   planned = plan(store, world.query(edit rng))
   usual = planned.start
   counted = Map.of(usual.sources(), source => (source.name, random_counts(edit rng)))
-  order = workable_order(stages_of(usual).plain, counted)
+  order = workable_order(stages_of(usual), counted)
   if order == usual.order { return false }
 
   expect world.paid_lookups(order) == world.paid_lookups(usual.order)

@@ -1,5 +1,6 @@
 // A whole query, as the stages that it runs in: its plain joins, and then each left join in turn.
 // Each stage has a Query of its own, so an `on` can't supply or narrow an earlier stage.
+import ./ordering { Need, Stuck, callable, usable_lookup }
 import ./plans
 import ./problems { Problem }
 import ./queries { Query }
@@ -13,6 +14,7 @@ import ./values { Row }
 // Both queries have the left-joined source, and all of those before it.
 pub data LeftJoin {
   relation: Size,
+  earlier: List<Size>,  // every relation before it
   on: List<Rule>,
   query: Query,                // with the rules of the `on` alone
   as_plain: Query,             // with those of the plain joins too, which may give it more filters
@@ -65,6 +67,7 @@ spec fn is_stage(left: LeftJoin, whole: Whole, number: Int) -> Bool {
   on = whole.left_ons.get(number) else return false
   first = whole.mentions.size - whole.left_ons.size
   left.relation == first + number
+    and (every at: Size { left.earlier.has(at) == (at < left.relation) })
     and identical(left.on, on)
     and has_just(left.query, whole, left.relation + 1, on)
     and has_just(left.as_plain, whole, left.relation + 1, rules_before(whole.rules, first) + on)
@@ -114,6 +117,7 @@ fn left_join(whole: Whole, plain_rules: [Rule], number: Size) -> LeftJoin {
   for rule in on { check_on(whole.mentions, rule, mentions.size) }
   LeftJoin {
     relation,
+    earlier: List.filled_by(relation, at => at),
     on,
     query: Query(mentions, on),
     as_plain: Query(mentions, plain_rules + on),
@@ -149,9 +153,53 @@ pub fn resolve(statement: Statement, known: [Source]) -> Stages {
   }
 }
 
+// A left-joined source comes after all that its `on` may name, so no order could supply it more.
+pub spec fn Stages.works(self, order: [Size]) -> Bool {
+  ordering.works(@plain, order)
+    and every left in @left_joins { callable(left.query, left.earlier, left.relation) }
+}
+
+// Adds the inputs that the left joins lack to those that the plain ones do.
+fn Stages.stuck_for(self, take missing: List<Need>) -> Stuck {
+  for left in @left_joins {
+    reached = left.earlier.filter(at => not missing.any(need => need.relation == at))
+    if usable_lookup(left.query, reached, left.relation) is not none { continue }
+    missing += ordering.unmet_needs(left.query, reached)
+      .filter(need => need.relation == left.relation)
+  }
+
+  Stuck { missing }
+}
+
+// Returns the usual order of the plain joins. The left joins follow it, as they're listed.
+pub fn Stages.find_order(self) -> List<Size> {
+  claim if succeeds { @works(result) and ordering.are_distinct(result) }
+  claim if fails {
+    every order: List<Size> { not @works(order) }
+  }
+
+  claim every other: List<Size> {
+    if @works(other) and ordering.each_joined(@plain, other) {
+      succeeds and ordering.each_joined(@plain, result)
+    }
+  }
+
+  order = ordering.find_order(@plain) catch stuck { fail @stuck_for(stuck.missing) }
+  for left in @left_joins {
+    if usable_lookup(left.query, left.earlier, left.relation) is none { fail @stuck_for([]) }
+  }
+
+  order
+}
+
+// Returns none for a mention that isn't left-joined.
+pub fn Stages.left_join_at(self, at: Size) -> read LeftJoin? {
+  @left_joins.get(at - @plain.relations.size)
+}
+
 // Returns a query whose rules every combination obeys, if it has one of the mention's rows.
-fn Stages.query_for(self, at: Size) -> read Query {
-  if at < @plain.relations.size { @plain } else { @left_joins[at - @plain.relations.size].as_plain }
+spec fn Stages.query_for(self, at: Size) -> Query {
+  if @left_joins.get(at - @plain.relations.size) is some(left) { left.as_plain } else { @plain }
 }
 
 // The filters let through every row that the answer needs, for any mention of the source.
@@ -179,7 +227,8 @@ fn Stages.filters_on(self, at: Size) -> List<Filter> {
     plans.filter_loses_nothing(@query_for(at), at, filter)
   }
 
-  plans.filters_on(@query_for(at), at)
+  left = @left_join_at(at) else return plans.filters_on(@plain, at)
+  plans.filters_on(left.as_plain, at)
 }
 
 // All mentions of a source share its replies. So it's only sent the filters that they all have, or
