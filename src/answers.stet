@@ -3,7 +3,7 @@ import ./joins { Join, agree_on, extensions, with_row }
 import ./plans { Step, supplies }
 import ./queries { Query }
 import ./replies { Replies, Reply }
-import ./scopes { is_wanted }
+import ./scopes { Combination, is_wanted }
 import ./sources { Key, Source, spelling }
 import ./values { Row }
 
@@ -67,8 +67,6 @@ pub spec fn is_answer(combinations: [[Row]], query: Query, all: [Reply]) -> Bool
       }
     }
 }
-
-spec data Combination { rows: List<Row> }
 
 // The rows that were returned before this turn have a combination that's not ruled out, and that
 // needs the key.

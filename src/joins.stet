@@ -1,7 +1,7 @@
 // The combinations of rows that still meet the query, among the sources that have been called.
 import ./plans { Input, Step, supplies }
 import ./queries { Query }
-import ./scopes { Output, Place, cell_at, is_wanted, passes_tests, value_at }
+import ./scopes { Output, Place, Rule, cell_at, is_wanted, obeys_all, passes_tests, value_at }
 import ./sources { Key, Source, spelling }
 import ./values { Kind, Row, Value }
 
@@ -78,6 +78,20 @@ pub fn Join.new(query: Query) -> Join {
     picks: List.filled(size, List<Size>()),
     count: if is_hopeless { 0 } else { 1 },
   }
+}
+
+pub spec fn widened(combinations: [[Row]]) -> [[Row]] { combinations.map(each => each + [[]]) }
+
+// Goes on to a query that has one more relation.
+pub fn Join.widen(take self, query: Query) -> Join {
+  require query.relations.size == @query.relations.size + 1
+  claim identical(result.query, query)
+  claim result.combinations() == widened((old self).combinations())
+
+  var rows = take @rows, picks = take @picks
+  rows.push([])
+  picks.push([])
+  Join { query, rows, picks, count: @count }
 }
 
 fn Join.cell(self, combination: Size, place: Place) -> Str {
@@ -164,35 +178,60 @@ fn Join.keys_from(self, combination: Size, inputs: [Input]) -> List<Key> {
   keys
 }
 
-// One of the first `count` combinations supplies the key.
-pub spec fn Join.asks_for(self, count: Int, inputs: [Input], key: [Value]) -> Bool {
-  any combination in 0..count {
-    supplies(@query, @combination(combination), inputs, spelling(key))
+fn Join.obeys(self, combination: Size, rule: Rule) -> Bool {
+  claim result == scopes.obeys(@query.scope.mentions, @combination(combination), rule)
+
+  match rule {
+    :between(left, comparison, right) =>
+      comparison.holds(@query.kind_at(left), @cell(combination, left), @cell(combination, right))
+    :on(place, condition) => condition.holds(@query.kind_at(place), @cell(combination, place))
+    :null_test(test) => @cell(combination, test.place).is_empty() == test.is_null
   }
 }
 
-// Returns the keys that the step needs, in order and each once.
-pub fn Join.keys(self, step: Step) -> List<Key> {
+fn Join.passes_gate(self, combination: Size, gate: [Rule]) -> Bool {
+  claim result == obeys_all(@query.scope.mentions, @combination(combination), gate)
+
+  gate.all(rule => @obeys(combination, rule))
+}
+
+// One of the first `count` combinations passes the gate, and supplies the key.
+pub spec fn Join.asks_for(self, count: Int, inputs: [Input], gate: [Rule], key: [Value]) -> Bool {
+  any combination in 0..count {
+    obeys_all(@query.scope.mentions, @combination(combination), gate)
+      and supplies(@query, @combination(combination), inputs, spelling(key))
+  }
+}
+
+// Returns the keys that the step needs, in order and each once. Only a left join has a gate.
+pub fn Join.keys(self, step: Step, gate: [Rule] = []) -> List<Key> {
   claim every key in result { key.size == step.inputs.size }
-  claim every key: Key { result.has(key) == @asks_for(@count, step.inputs, key) }
+  claim every key: Key { result.has(key) == @asks_for(@count, step.inputs, gate, key) }
   claim if plans.lists_each_once(step.inputs) { result.all_distinct(key => key) }
 
   places = step.inputs.filter_map(input => if input is :earlier(place) { place } else { none })
   var seen = Set<Key>(), keys = List<Key>()
   for combination in 0..@count {
-    invariant every key: Key { keys.has(key) == @asks_for(combination, step.inputs, key) }
+    invariant every key: Key {
+      keys.has(key) == @asks_for(combination, step.inputs, gate, key)
+    }
+
     invariant every values: Key {
-      seen.has(values)
-        == any done in 0..combination { spelling(values) == @spelled_at(done, places) }
+      seen.has(values) == any done in 0..combination {
+        obeys_all(@query.scope.mentions, @combination(done), gate)
+          and spelling(values) == @spelled_at(done, places)
+      }
     }
 
     invariant if plans.lists_each_once(step.inputs) { keys.all_distinct(key => key) }
 
+    if not @passes_gate(combination, gate) { continue }
     if not seen.add(@values_at(combination, places)) { continue }
     more = @keys_from(combination, step.inputs)
     prove every key in more { not keys.has(key) } by {
       prove every done in 0..combination {
-        not supplies(@query, @combination(done), step.inputs, spelling(key))
+        not obeys_all(@query.scope.mentions, @combination(done), gate)
+          or not supplies(@query, @combination(done), step.inputs, spelling(key))
       } by {
         prove if supplies(@query, @combination(done), step.inputs, spelling(key)) {
           @spelled_at(done, places) == @spelled_at(combination, places)

@@ -1,3 +1,4 @@
+import ./gates
 import ./ordering
 import ./plans
 import ./samples { sample_query, sample_stages }
@@ -75,4 +76,26 @@ test "a null test drops rows before they supply keys" {
   query = "select name from clients c, towns t where broker = 'b' and t.town = c.town and trade is"
   expect joined("{query} null", ["Ann,b,x,1 Di,b,y,", "y,2"]) == ["b", "y", "Di"]
   expect joined("{query} not null", ["Ann,b,x,1 Di,b,y,", "x,2"]) == ["b", "x", "Ann"]
+}
+
+// Returns the towns that are asked for by a left join with this `on`.
+fn left_keys(on: Str) -> Text {
+  stages = sample_stages("select * from clients c left join towns t on {on} where broker = 'b'")
+  left = stages.left_joins[0]
+  var plain = Join(stages.plain)
+  plain.add(plans.step(stages.plain, [], 0), rows_of("Ann,b,x,x Bob,b,y,x Cy,b,z, Di,b,,x"))
+  join = plain.widen(left.query)
+  keys = join.keys(plans.step(left.query, [0], 1), gates.gate(left.query, [0]))
+  keys.map(key => key.join(",")).join(" ")
+}
+
+test "a left join asks only about the combinations that its on doesn't rule out" {
+  expect left_keys("t.town = c.town") == "x y z"
+  expect left_keys("t.town = c.town and name != 'Bob'") == "x z"
+  expect left_keys("t.town = c.town and t.town > 'x'") == "y z"
+  expect left_keys("t.town = c.town and trade is null") == "z"
+  expect left_keys("t.town = c.town and postal < trade") == "x y"
+  expect left_keys("t.town = c.town and t.town = trade") == "x"
+  expect left_keys("t.town = c.town and t.town > trade") == "y"
+  expect left_keys("t.town = 'w' and name = 'Ed'") == ""
 }

@@ -305,9 +305,18 @@ pub fn Query.place_text(self, place: Place) -> Text {
 }
 
 pub fn Query.places(self) -> List<Place> {
+  claim every place: Place { result.has(place) == has_place(@scope.mentions, place) }
+
   var places = List<Place>()
   for at, relation in @relations {
-    for column in 0..relation.variables.size { places.push(Place { relation: at, column }) }
+    for column in 0..relation.variables.size {
+      invariant every place: Place {
+        places.has(place)
+          == (has_place(@scope.mentions, place) and (place.relation, place.column) < (at, column))
+      }
+
+      places.push(Place { relation: at, column })
+    }
   }
 
   places

@@ -129,6 +129,8 @@ pub spec fn are_equated(rules: [Rule], a: Place, b: Place) -> Bool {
         or (are_equated(others, a, right) and are_equated(others, left, b))))
 }
 
+pub spec data Combination { rows: List<Row> }
+
 // `rows` is a combination, which has a row for each mention.
 pub spec fn cell_at(rows: [Row], place: Place) -> [u8] {
   row = rows.get(place.relation) else return []
@@ -151,6 +153,10 @@ pub spec fn obeys(mentions: [Mention], rows: [Row], rule: Rule) -> Bool {
     :on(place, condition) => meets(kind_of(mentions, place), cell_at(rows, place), condition)
     :null_test(test) => test.is_met(rows)
   }
+}
+
+pub spec fn obeys_all(mentions: [Mention], rows: [Row], rules: [Rule]) -> Bool {
+  every rule in rules { obeys(mentions, rows, rule) }
 }
 
 // The combination belongs in the query's answer.

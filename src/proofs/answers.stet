@@ -15,7 +15,7 @@ spec fn is_turn(
     and step.columns(before.query).size <= Size.max_items()
     and identical(after.query, before.query)
     and (every key: Key {
-      keys.has(key) == before.asks_for(before.count, step.inputs, key)
+      keys.has(key) == before.asks_for(before.count, step.inputs, [], key)
     })
     and after.combinations()
       == before.combinations().flat_map(each => extensions(before.query, step, each, rows))
@@ -265,7 +265,7 @@ pub proof fn turn_asks_rightly(
     step.relation == order[turn],
     step.relation < join.query.relations.size
   require is_right(join, order[..turn], all), plans.is_plan(join.query, order[..turn], step)
-  require every key in keys { join.asks_for(join.count, step.inputs, key) }
+  require every key in keys { join.asks_for(join.count, step.inputs, [], key) }
   claim are_needed(
     join.query,
     all,
