@@ -1,11 +1,13 @@
 // The combinations of rows that still meet the query, among the sources that have been called.
 import ./plans { Input, Step, supplies }
 import ./queries { Query }
-import ./scopes { Output, Place, Rule, cell_at, is_wanted, obeys_all, passes_tests, value_at }
+import ./scopes {
+  NullTest, Output, Place, Rule, cell_at, is_wanted, obeys_all, passes_tests, value_at,
+}
 import ./sources { Key, Source, spelling }
 import ./values { Kind, Row, Value }
 
-part proofs/joins
+part left_joins, proofs/joins
 
 // Both lists have an item for each relation, which is empty until it's called. Combination n has
 // the row `rows[relation][picks[relation][n]]` of each.
@@ -70,13 +72,12 @@ pub fn Join.new(query: Query) -> Join {
     if result.count == 0 { queries.contradiction_leaves_nothing(query, rows) }
   }
 
-  is_hopeless = query.variables.any(variable => variable.is_contradictory())
   size = query.relations.size
   Join {
     query,
     rows: List.filled(size, List<Row>()),
     picks: List.filled(size, List<Size>()),
-    count: if is_hopeless { 0 } else { 1 },
+    count: if query.is_contradictory() { 0 } else { 1 },
   }
 }
 
@@ -342,21 +343,23 @@ fn keep_picks(edit picks: List<Size>, kept: [Size]) {
   if not picks.is_empty() { picks = kept.map(combination => picks[combination]) }
 }
 
-// Joins in the rows that the step's source has for its keys.
-pub fn Join.add(edit self, step: Step, take rows: List<Row>) {
-  proved require step.matches_alike(@query)
-  claim identical(@query, old @query)
+fn Join.keep_pairs(
+  edit self,
+  step: Step,
+  take rows: List<Row>,
+  kept: [Size],
+  take partners: List<Size>,
+) {
+  proved require kept.size == partners.size and every at in partners { at < rows.size }
+  claim identical(@query, old @query) and @count == kept.size
+  claim every number in 0..@count {
+    @combination(number) == with_row(
+      (old self).combination(kept[number]),
+      step.relation,
+      (old rows)[(old partners)[number]],
+    )
+  }
 
-  // It's as if every combination were tried with every row.
-  claim @combinations()
-    == (old self).combinations().flat_map(each => extensions(@query, step, each, old rows))
-
-  source = @query.relations[step.relation].source
-  rows.retain(row => source.passes(row, step.filters) and passes_tests(row, step.null_tests))
-  prove rows == (old rows).filter(row => step.lets_through(@query, row))
-  proof filtering_first(@query, step, @combinations(), old rows)
-
-  (kept, partners) = @pair_up(step, rows)
   for edit picks in @picks { keep_picks(edit picks, kept) }
   @count = kept.size
   @picks[step.relation] = partners
@@ -374,6 +377,24 @@ pub fn Join.add(edit self, step: Step, take rows: List<Row>) {
           == picked((old @rows)[at], (old @picks)[at], kept[number])
     }
   }
+}
+
+// Joins in the rows that the step's source has for its keys.
+pub fn Join.add(edit self, step: Step, take rows: List<Row>) {
+  proved require step.matches_alike(@query)
+  claim identical(@query, old @query)
+
+  // It's as if every combination were tried with every row.
+  claim @combinations()
+    == (old self).combinations().flat_map(each => extensions(@query, step, each, old rows))
+
+  source = @query.relations[step.relation].source
+  rows.retain(row => source.passes(row, step.filters) and passes_tests(row, step.null_tests))
+  prove rows == (old rows).filter(row => step.lets_through(@query, row))
+  proof filtering_first(@query, step, @combinations(), old rows)
+
+  (kept, partners) = @pair_up(step, rows)
+  @keep_pairs(step, rows, kept, partners)
 }
 
 // Numbers the rows of the place's relation, so that they sort as their cells there do, when those

@@ -423,6 +423,68 @@ const both_premiums = "select name, a.premium as acme, b.premium as brio from cl
 const acme = "left join rates a on a.insurer = 'Acme' and a.postal = c.postal and a.trade = c.trade"
 const brio = "left join rates b on b.insurer = 'Brio' and b.postal = c.postal and b.trade = c.trade"
 
+test "a left join keeps the clients that an insurer declines" with scenarios {
+  with_insurers(() => {
+    result = run_command("s run side -", input: "{both_premiums} {acme} {brio} where broker = 'b1'")
+    expect result.exit_code == 0 and result.stdout == """
+      name,acme,brio
+      Ann,120.50,99
+      Bob,120.50,99
+      Cy,1000,80
+      Cy,1000,450
+      Di,,300
+      Ed,,
+      Flo,,
+
+      """
+  })
+}
+
+test "Brio is asked only about those whom Acme declined, wherever a run is stopped" with scenarios {
+  query = "{both_premiums} {acme} and a.premium < 500 {brio} and a.premium is null"
+  rows = "name,acme,brio\nAnn,120.50,\nBob,120.50,\nCy,,80\nCy,,450\nDi,,300\nEd,,\nFlo,,\n"
+  bill = """
+    source   calls  keys  rows  charge
+    clients      1     1     6    0.00
+    rates        3     7     5    0.75
+    total                         0.75
+
+    """
+
+  with_insurers(() => {
+    first = run_command("s run q - --trace", input: "{query} where broker = 'b1'")
+    expect first.exit_code == 0 and first.stdout == rows
+    expect run_command("s bill q") == CommandResult { stdout: bill }
+
+    kept = each(0..=4)
+    keep_only_calls(kept)
+    resumed = run_command("s run q --trace")
+    expect resumed.stdout == rows and resumed.stderr.ends_with(bill)
+    expect calls_in(resumed) == calls_in(first)[kept..]
+  })
+}
+
+test "null tests list who got no quote, and later sources aren't paid for the rest" with scenarios {
+  with_insurers(() => {
+    from = "clients c {acme} {brio.replace("left", "left outer")}"
+    tests = "broker = 'b1' and a.premium is null and b.premium is null"
+    result =
+      run_command("s run q - --trace", input: "select name, c.postal from {from} where {tests}")
+    expect result.exit_code == 0 and result.stdout == "name,postal\nEd,\nFlo,0404\n"
+    expect result.stderr.count("'Brio'") == 2
+  })
+}
+
+test "constants that contradict each other in an on stop just that mention's calls" with scenarios {
+  with_insurers(() => {
+    query = "{both_premiums} {acme} and a.premium < 5 and a.premium > 7 {brio}"
+    result = run_command("s run q - --trace", input: "{query} where broker = 'b1' and name = 'Ann'")
+    expect result.stdout == "name,acme,brio\nAnn,,99\n"
+    expect calls_in(result)[1..]
+      == ["calling rates by insurer and postal and trade: ('Brio', '0101', 'baker')"]
+  })
+}
+
 test "a plan tells what decides a match from what drops rows" with scenarios {
   with_insurers(() => {
     query =

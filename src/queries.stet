@@ -288,6 +288,10 @@ pub fn Variable.is_contradictory(self) -> Bool {
   false
 }
 
+pub fn Query.is_contradictory(self) -> Bool {
+  @variables.any(variable => variable.is_contradictory())
+}
+
 pub fn Relation.column_text(self, column: Size) -> Text {
   "{@alias}.{@source.columns[column].name}"
 }

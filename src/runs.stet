@@ -3,16 +3,17 @@
 import ./answers { is_answer, is_right }
 import ./calls
 import ./counts { Counts }
+import ./gates
 import ./joins { Join }
 import ./journals { Edition, History, Journal, Start }
 import ./ordering
-import ./plans
+import ./plans { Step }
 import ./problems { Problem }
 import ./replies
 import ./reports
 import ./sizes
 import ./sources { Key, Name }
-import ./stages { Stages, resolve }
+import ./stages { LeftJoin, Stages, resolve }
 import ./store { Store, no_query }
 import ./syntax
 import ./tables { Table }
@@ -120,52 +121,58 @@ fn journaled_rows(journal: Journal, source: Name, lookup: Size, keys: [Key]) -> 
   rows
 }
 
-// Makes the calls that the query still needs, and returns its answer.
-pub fn Run.answer(edit self, stages: Stages, is_traced: Bool) -> Join {
-  proved require @journal.is_saved()
-  proved require every mention in stages.mentions {
-    @journal.history.start.has_source(mention.source)
+spec fn Run.is_ready_for(self, stages: Stages) -> Bool {
+  @journal.is_saved()
+    and every mention in stages.mentions { @journal.history.start.has_source(mention.source) }
+}
+
+// Returns the rows that the step's source has for the keys, after any calls that are still needed.
+fn Run.ask(edit self, stages: Stages, step: Step, keys: [Key], is_traced: Bool) -> List<Row> {
+  source = stages.mentions[step.relation].source
+  if not @journal.history.is_finished {
+    table = @open_tables.first_where(table => table.source == source)
+      else panic("the same edition has the same terms")
+    filters = stages.filters_to_send(step.relation, step.lookup)
+    calls.fetch(edit @journal, table, step.lookup, keys, filters, is_traced)
   }
 
-  claim if succeeds { @journal.is_saved() and @journal.history.is_finished }
-  claim if old @journal.history.is_finished { Table.call never called }
+  journaled_rows(@journal, source.name, step.lookup, keys)
+}
+
+fn Run.join_plain(edit self, stages: Stages, is_traced: Bool) -> Join {
+  proved require @is_ready_for(stages)
+  claim if succeeds { @is_ready_for(stages) }
+  claim if old @journal.history.is_finished {
+    Table.call never called and @journal.history.is_finished
+  }
+
   claim if succeeds {
     is_answer(result.combinations(), stages.plain, @journal.history.replies.all)
   }
 
-  claim before calls.fetch(journal, table, lookup, keys, filters, _) {
+  claim before calls.fetch(journal, table, lookup, keys, _, _) {
     history = journal.history
     answers.are_needed(
       stages.plain, history.replies.all, history.start.order, table.source, lookup, keys,
-    ) and stages.loses_nothing(table.source, filters)
+    )
   }
 
-  if not stages.left_joins.is_empty() { fail Problem.invalid("a left join can't be run yet") }
   query = stages.plain
-  is_finished = @journal.history.is_finished
   order = @journal.history.start.order
   if not ordering.has_each_once(query, order) { fail journals.damage(@journal.name()) }
 
   var join = Join(query)
   for turn, at in order {
-    invariant @journal.is_saved() and identical(join.query, query)
+    invariant @is_ready_for(stages) and identical(join.query, query)
     invariant is_right(join, order[..turn], @journal.history.replies.all)
 
     spec before = join
     spec had = @journal.history.replies.all
     earlier = order[..turn]
     step = plans.step(query, earlier, at)
-    source = query.relations[at].source
     keys = join.keys(step)
-    if not is_finished {
-      table = @open_tables.first_where(table => table.source == source)
-        else panic("the same edition has the same terms")
-      proof answers.turn_asks_rightly(join, order, turn, step, keys, had)
-      filters = stages.filters_to_send(at, step.lookup)
-      calls.fetch(edit @journal, table, step.lookup, keys, filters, is_traced)
-    }
-
-    rows = journaled_rows(@journal, source.name, step.lookup, keys)
+    proof answers.turn_asks_rightly(join, order, turn, step, keys, had)
+    rows = @ask(stages, step, keys, is_traced)
     spec given = rows
     spec now = @journal.history.replies
     proof plans.matched_columns_are_alike(query, earlier, step)
@@ -175,6 +182,36 @@ pub fn Run.answer(edit self, stages: Stages, is_traced: Bool) -> Join {
   }
 
   proof answers.last_turn_is_the_answer(join, order, @journal.history.replies.all)
+  join
+}
+
+fn Run.join_left(edit self, stages: Stages, left: LeftJoin, edit join: Join, is_traced: Bool) {
+  step = plans.step(left.query, left.earlier, left.relation)
+  gate = gates.gate(left.query, left.earlier)
+  keys: List<Key> = if left.query.is_contradictory() { [] } else { join.keys(step, gate) }
+  rows = @ask(stages, step, keys, is_traced)
+  join.add_left(step, gate, left.null_tests, rows)
+}
+
+// Makes the calls that the query still needs, and returns its answer.
+pub fn Run.answer(edit self, stages: Stages, is_traced: Bool) -> Join {
+  proved require @is_ready_for(stages)
+  claim if succeeds { @journal.is_saved() and @journal.history.is_finished }
+  claim if old @journal.history.is_finished { Table.call never called }
+  claim if succeeds and stages.left_joins.is_empty() {
+    is_answer(result.combinations(), stages.plain, @journal.history.replies.all)
+  }
+
+  claim before calls.fetch(_, table, _, _, filters, _) {
+    stages.loses_nothing(table.source, filters)
+  }
+
+  var join = @join_plain(stages, is_traced)
+  for left in stages.left_joins {
+    join = join.widen(left.query)
+    @join_left(stages, left, edit join, is_traced)
+  }
+
   @journal.finish()
   join
 }

@@ -81,6 +81,8 @@ pub fn Source.passes(self, row: Row, filters: [Filter]) -> Bool {
   filters.all(filter => filter.condition.holds(@columns[filter.column].kind, row[filter.column]))
 }
 
+pub fn Source.blank_row(self) -> Row { List.filled(@columns.size, "") }
+
 // Returns the values in these columns of a row, or none if one of them is blank.
 pub fn Source.key(self, row: Row, columns: [Size]) -> Key? {
   claim if result is some(key) { spelling(key) == @values_in(row, columns) }
