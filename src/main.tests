@@ -371,6 +371,17 @@ test "sources aren't joined early on a column with few values" with scenarios {
   })
 }
 
+test "a left join doesn't change the order, even if its source has no counts" with scenarios {
+  with_bakers(() => {
+    expect_silent("s add depots towns.csv --lookup town --batch 50 --charge 0.10")
+    write_file("s/sources/towns.table", codec.from_base64(uncounted_table) else panic("it's valid"))
+    query = shops_and_depots
+      .replace("towns t", "depots t")
+      .replace("where", "left join towns x on x.town = c.town where")
+    expect explained_order(query) == "1. clients c 2. depots t 3. rates a 4. rates b 5. towns x"
+  })
+}
+
 test "a join that's small still goes before a paid source" with scenarios {
   with_bakers(() => {
     expect_silent("s add rates smiths.csv --number premium --replace")

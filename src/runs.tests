@@ -33,6 +33,9 @@ data World {
   null_tests: List<ModelNullTest> = [],
 }
 
+// `on` has the mentions up to this one, and only the conditions of its `on`.
+data ModelLeftJoin { mention: Int, on: World, where_tests: List<ModelNullTest> }
+
 // These have pairs that sort one way as text and the other as numbers, that differ only in case or
 // in zeros, and that an F64 can't tell apart.
 const all_texts: List<Text> = [
@@ -174,7 +177,8 @@ fn World.conditions(self, edit rng: Rng) -> List<Text> {
   @clauses.map(clause => clause.text(rng.below(3) == 0)) + @null_tests.map(test => test.text())
 }
 
-fn World.query(self, edit rng: Rng) -> Text {
+// `tests` are the conditions that `where` has for the left joins.
+fn World.query(self, edit rng: Rng, left_joins: Str = "", tests: [Text] = []) -> Text {
   columns = if @selected.is_empty() { "*" } else { @selected.map(spot => spot.text()).join(", ") }
   var clauses = @conditions(edit rng)
   var text = "select {columns} from s{@mentions[0]} m0"
@@ -187,6 +191,8 @@ fn World.query(self, edit rng: Rng) -> Text {
     }
   }
 
+  text += left_joins
+  clauses.extend(tests)
   if clauses.is_empty() { text } else { "{text} where {clauses.join(" and ")}" }
 }
 
@@ -263,32 +269,47 @@ fn World.sequences(self, called: [Int]) -> List<List<Int>> {
   found
 }
 
-// The refusal has a line for each input that no sequence supplies, of each mention that none calls.
-fn World.check_refusal(self, message: Str) {
-  sequences = @sequences([])
-  var lines = message.lines().reversed()
-  expect lines.pop() == "no ordering of the query's sources works"
-  for mention, source in @mentions {
-    if sequences.any(called => called.has(mention)) { continue }
-    for lookup in @sources[source].lookups {
-      for column in lookup {
-        spot = Spot { mention, column }
-        if sequences.any(called => @is_known(spot, called)) { continue }
-        others = @group(spot).filter(other => other.mention != mention).map(other => other.text())
-        reason = if others.is_empty() {
-          "nothing supplies {spot.text()}"
-        } else {
-          columns = others.sorted().join(" or ")
-          "{spot.text()} could only come from {columns}, whose source can't be called either"
-        }
-
-        inputs = lookup.map(input => "c{input}").join(" and ")
-        expect lines.pop() == "  to call m{mention} by {inputs}: {reason}"
+// Returns a line for each of the mention's inputs that none of the sequences supplies.
+fn World.missing_inputs(self, mention: Int, sequences: [List<Int>]) -> List<Text> {
+  var lines = List<Text>()
+  for lookup in @sources[@mentions[mention]].lookups {
+    for column in lookup {
+      spot = Spot { mention, column }
+      if sequences.any(called => @is_known(spot, called)) { continue }
+      others = @group(spot).filter(other => other.mention != mention).map(other => other.text())
+      reason = if others.is_empty() {
+        "nothing supplies {spot.text()}"
+      } else {
+        columns = others.sorted().join(" or ")
+        "{spot.text()} could only come from {columns}, whose source can't be called either"
       }
+
+      inputs = lookup.map(input => "c{input}").join(" and ")
+      lines.push("  to call m{mention} by {inputs}: {reason}")
     }
   }
 
-  expect lines.is_empty()
+  lines
+}
+
+// The refusal has the missing inputs of each mention that no sequence calls.
+fn World.check_refusal(self, message: Str, left_joins: [ModelLeftJoin] = []) {
+  var sequences = @sequences([]), lines: List<Text> = ["no ordering of the query's sources works"]
+  for mention in 0..@mentions.size {
+    if sequences.any(called => called.has(mention)) { continue }
+    lines += @missing_inputs(mention, sequences)
+  }
+
+  for ModelLeftJoin { mention, on, .. } in left_joins {
+    for edit called in sequences {
+      if on.usable_lookup(mention, called) is not none { called.push(mention) }
+    }
+
+    if sequences.any(called => called.has(mention)) { continue }
+    lines += on.missing_inputs(mention, sequences)
+  }
+
+  expect message == lines.join("\n")
 }
 
 // Cells are in the order of these, in which a blank comes first.
@@ -315,16 +336,16 @@ fn World.outputs(self) -> List<Spot> {
 }
 
 // Tries every combination of rows that starts with `chosen`, which has each row's position.
-fn World.rows(self, edit chosen: List<Int>) -> List<List<Cell>> {
+fn World.combinations(self, edit chosen: List<Int>) -> List<List<Int>> {
   if chosen.size < @mentions.size {
-    var rows = List<List<Cell>>()
+    var found = List<List<Int>>()
     for row in 0..@sources[@mentions[chosen.size]].rows.size {
       chosen.push(row)
-      rows += @rows(edit chosen)
+      found += @combinations(edit chosen)
       _ = chosen.pop()
     }
 
-    return rows
+    return found
   }
 
   is_kept = @null_tests.all(test => @passes(chosen, test)) and @clauses.all(clause => {
@@ -336,10 +357,14 @@ fn World.rows(self, edit chosen: List<Int>) -> List<List<Cell>> {
     }
   })
 
-  if is_kept { [@outputs().map(spot => @cell(chosen, spot))] } else { [] }
+  if is_kept { [copy chosen] } else { [] }
 }
 
+const no_match = -1
+const blank = Cell { text: "" }
+
 fn World.cell(self, chosen: [Int], spot: Spot) -> read Cell {
+  if chosen[spot.mention] == no_match { return blank }
   @sources[@mentions[spot.mention]].rows[chosen[spot.mention]][spot.column]
 }
 
@@ -348,15 +373,20 @@ fn World.passes(self, chosen: [Int], test: ModelNullTest) -> Bool {
 }
 
 // Rows are sorted by their values, and those that tie in every column by their spellings.
-fn World.answer(self) -> List<List<Text>> {
+fn World.printed(self, combinations: [List<Int>]) -> List<List<Text>> {
   outputs = @outputs()
-  var chosen = List<Int>()
-  keyed = @rows(edit chosen).map(row => {
+  keyed = combinations.map(chosen => {
+    row = outputs.map(spot => @cell(chosen, spot))
     keys = List.filled_by(row.size, at => row[at].sort_key(outputs[at].column))
     (keys, row.map(cell => cell.text))
   })
 
   keyed.sorted().map(entry => entry.1)
+}
+
+fn World.answer(self) -> List<List<Text>> {
+  var chosen = List<Int>()
+  @printed(@combinations(edit chosen))
 }
 
 fn answered(store: Store, text: Str) -> (List<List<Text>>, History) {
@@ -413,6 +443,10 @@ fn World.rows_left(self, called: [Int]) -> List<List<Int>> {
     }))
   }
 
+  @narrowed(left, called)
+}
+
+fn World.narrowed(self, take left: List<List<Int>>, called: [Int]) -> List<List<Int>> {
   for test in @null_tests {
     if called.has(test.spot.mention) { left.retain(chosen => @passes(chosen, test)) }
   }
@@ -440,7 +474,13 @@ fn World.rows_left(self, called: [Int]) -> List<List<Int>> {
 
 // Tries every key that the palette can make. One is needed if its values are allowed by the
 // constants, and agree with each other and with some combination of rows that's left.
-fn World.needed_keys(self, mention: Int, lookup: [Int], called: [Int]) -> List<List<Text>> {
+fn World.needed_keys(
+  self,
+  mention: Int,
+  lookup: [Int],
+  called: [Int],
+  left: [List<Int>],
+) -> List<List<Text>> {
   groups = lookup.map(column => @group(Spot { mention, column }))
   var keys: List<List<Cell>> = [[]]
   for at, column in lookup {
@@ -451,7 +491,6 @@ fn World.needed_keys(self, mention: Int, lookup: [Int], called: [Int]) -> List<L
     }
   }
 
-  left = @rows_left(called)
   keys.retain(key => left.any(chosen => {
     for at, column in lookup {
       for spot in groups[at] {
@@ -466,18 +505,29 @@ fn World.needed_keys(self, mention: Int, lookup: [Int], called: [Int]) -> List<L
   keys.map(key => key.map(cell => cell.text))
 }
 
-// Each turn has to ask for just the keys that it needs and that no earlier turn asked for, in the
-// fewest calls. The model takes the order of the turns from the program.
-fn World.check_calls(self, history: History) {
-  (order, replies) = (history.start.order.map(mention => Int(mention)), history.replies.all)
+data Turn { source: Int, lookup: Int, keys: List<List<Text>> }
+
+// The model takes the order of the turns from the program.
+fn World.turns(self, history: History) -> List<Turn> {
+  order = history.start.order.map(mention => Int(mention))
   expect order.sorted() == List.filled_by(@mentions.size, mention => Int(mention))
-  var asked = Set<(Int, Int, List<Text>)>(), calls = 0, total = 0
-  for turn, mention in order {
+  List.filled_by(order.size, turn => {
+    (mention, called) = (order[turn], order[..turn])
     source = @mentions[mention]
+    lookup = @usable_lookup(mention, called) else panic("the order doesn't work")
+    keys = @needed_keys(mention, @sources[source].lookups[lookup], called, @rows_left(called))
+    Turn { source, lookup, keys }
+  })
+}
+
+// Each turn has to ask for just the keys that it needs and that no earlier turn asked for, in the
+// fewest calls.
+fn World.check_calls(self, history: History, left_turns: [Turn] = []) {
+  replies = history.replies.all
+  var asked = Set<(Int, Int, List<Text>)>(), calls = 0, total = 0
+  for Turn { source, lookup, keys } in @turns(history) + left_turns {
     model = @sources[source]
-    lookup = @usable_lookup(mention, order[..turn]) else panic("the order doesn't work")
-    wanted = @needed_keys(mention, model.lookups[lookup], order[..turn])
-      .filter(key => not asked.has((source, lookup, key)))
+    wanted = keys.filter(key => not asked.has((source, lookup, key)))
 
     var sent = List<List<Text>>()
     for reply in replies[calls..].first_items(wanted.size.ceil_div(model.batch)) {
@@ -494,6 +544,15 @@ fn World.check_calls(self, history: History) {
 
   expect calls == replies.size
   expect bills.bill(history.start.sources(), replies).total == total
+}
+
+// Stopped at any byte, a query gives the same rows, and ends with the very same journal.
+fn check_resuming(folder: Path, query: Str, rows: List<List<Text>>, edit rng: Rng) {
+  path: Path = "{folder}/queries/q.journal"
+  whole = io.read(path)
+  io.save(path, whole[..whole.size - rng.below(whole.size / 2)])
+  expect answered(Store(folder), query).0 == rows
+  expect io.read(path) == whole
 }
 
 // Returns how many rows the query had, or none if it was unanswerable.
@@ -515,13 +574,7 @@ fn check_world(seed: u64) -> Size? {
   (rows, history) = answered(store, query)
   expect rows == world.answer()
   world.check_calls(history)
-
-  // Stopped at any byte, it gives the same rows, and ends with the very same journal.
-  path: Path = "./w{seed}/queries/q.journal"
-  whole = io.read(path)
-  io.save(path, whole[..whole.size - rng.below(whole.size / 2)])
-  expect answered(store, query).0 == rows
-  expect io.read(path) == whole
+  check_resuming("./w{seed}", query, rows, edit rng)
   rows.size
 }
 
@@ -533,6 +586,113 @@ test "these seeds reach unanswerable queries, empty answers and others" {
   expect outcomes.count(rows => rows is none) >= 100
   expect outcomes.count(rows => rows == 0) >= 60
   expect outcomes.count(rows => (rows else 0) > 1) >= 60
+}
+
+fn random_left_join(edit rng: Rng, before: World) -> ModelLeftJoin {
+  (mention, source) = (before.mentions.size, rng.below(3))
+  var on = World { ..before, mentions: before.mentions + [source], clauses: [] }
+  lookups = before.sources[source].lookups
+  for column in lookups[rng.below(lookups.size)] {
+    on.clauses.push(on.random_clause(edit rng, Spot { mention, column }, "="))
+  }
+
+  while on.clauses.is_empty() or rng.below(2) == 0 {
+    (left, symbol) =
+      (on.random_spot(edit rng), ["=", "=", "!=", "<", "<=", ">", ">="][rng.below(7)])
+    on.clauses.push(on.random_clause(edit rng, left, symbol))
+  }
+
+  on.null_tests = on.random_null_tests(edit rng)
+  where_tests = on.random_null_tests(edit rng)
+    .map(test => ModelNullTest { spot: Spot { ..test.spot, mention }, is_null: rng.below(3) > 0 })
+
+  ModelLeftJoin { mention, on, where_tests }
+}
+
+fn ModelLeftJoin.text(self, edit rng: Rng) -> Text {
+  " left join s{@on.mentions[@mention]} m{@mention} on {@on.conditions(edit rng).join(" and ")}"
+}
+
+// Tries each combination with every row of the whole table.
+fn ModelLeftJoin.joined(self, combinations: [List<Int>]) -> List<List<Int>> {
+  longer = combinations.flat_map(start => {
+    var chosen = copy start
+    matches = @on.combinations(edit chosen)
+    if matches.is_empty() { [start + [no_match]] } else { matches }
+  })
+
+  longer.filter(chosen => @where_tests.all(test => @on.passes(chosen, test)))
+}
+
+// Returns none if the `on` supplies no lookup. The keys are those of a plain join with that `on`.
+fn ModelLeftJoin.turn(self, plain: World, combinations: [List<Int>]) -> Turn? {
+  (source, called) = (@on.mentions[@mention], List.filled_by(@mention, at => Int(at)))
+  lookup = try @on.usable_lookup(@mention, called)
+  world = World { ..@on, clauses: plain.clauses + @on.clauses }
+  if world.is_contradictory() { return Turn { source, lookup, keys: [] } }
+  left = world.narrowed(combinations, called)
+  keys = world.needed_keys(@mention, world.sources[source].lookups[lookup], called, left)
+  Turn { source, lookup, keys }
+}
+
+// Most random queries have no rows, so this mostly draws again until one has some.
+fn random_start(edit rng: Rng) -> (World, List<List<Int>>) {
+  loop {
+    var chosen = List<Int>()
+    world = random_world(edit rng)
+    if world.mentions.size > 2 { continue }
+    combinations = world.combinations(edit chosen)
+    has_rows = world.has_order([]) and not combinations.is_empty()
+    if has_rows or rng.below(20) == 0 { return (world, combinations) }
+  }
+}
+
+type Outcome = unanswerable | partly_matched | other
+
+fn check_left_joins(seed: u64) -> Outcome {
+  var rng = random.new(seed)
+  var (plain, combinations) = random_start(edit rng)
+  var whole = copy plain, left_joins = List<ModelLeftJoin>(), turns = List<Turn>()
+  for _ in 0..1 + rng.below(4 - plain.mentions.size) {
+    left = random_left_join(edit rng, whole)
+    if left.turn(plain, combinations) is some(turn) { turns.push(turn) }
+    combinations = left.joined(combinations)
+    whole = copy left.on
+    left_joins.push(left)
+  }
+
+  whole.selected = List.filled_by(rng.below(5), _ => whole.random_spot(edit rng))
+  joins_text = left_joins.map(left => left.text(edit rng)).join("")
+  tests = left_joins.flat_map(left => left.where_tests.map(test => test.text()))
+  query = World { ..plain, selected: whole.selected }.query(edit rng, joins_text, tests)
+  store = Store("./w{seed}")
+  plain.fill(store, edit rng)
+  if not plain.has_order([]) or turns.size < left_joins.size {
+    _ = answered(store, query) catch Problem.unanswerable(message) {
+      plain.check_refusal(message, left_joins)
+      return :unanswerable
+    }
+
+    panic("it was answered, though an input is missing")
+  }
+
+  (rows, history) = answered(store, query)
+  expect rows == whole.printed(combinations)
+  expect history.start.order == plan(store, plain.query(edit rng)).start.order
+  plain.check_calls(history, turns)
+  check_resuming("./w{seed}", query, rows, edit rng)
+
+  missing = combinations.count(chosen => chosen.has(no_match))
+  if 0 < missing < combinations.size { :partly_matched } else { :other }
+}
+
+test "random left joins agree with the model" (seed: u64) { _ = check_left_joins(seed) }
+
+test "these seeds reach left joins that are unanswerable, and that match only some rows" {
+  set_time_limit(120s)
+  outcomes = List.filled_by(1500, seed => check_left_joins(u64(seed)))
+  expect outcomes.count(outcome => outcome is :unanswerable) >= 150
+  expect outcomes.count(outcome => outcome is :partly_matched) >= 100
 }
 
 // Counts that have nothing to do with the rows, and that often make the usual order look large.
