@@ -475,6 +475,21 @@ test "Brio is asked only about those whom Acme declined, wherever a run is stopp
   })
 }
 
+test "whatever fails, a reply that two left joins share hides no match" with scenarios {
+  set_time_limit(120s)
+  again = brio.replace("Brio", "Acme")
+  query =
+    "{both_premiums} {acme} and a.premium < 500 {again} and b.premium > 500 where broker = 'b1'"
+  with_insurers(() => {
+    first = simulate(() => run_command("s run q - --trace", input: query))
+    second = run_command("s run q - --trace", input: query)
+    expect second.stdout
+      == "name,acme,brio\nAnn,120.50,\nBob,120.50,\nCy,,1000\nDi,,\nEd,,\nFlo,,\n"
+    expect second.stdout.starts_with(first.stdout) and second.stderr.ends_with(" 0.50\n")
+    expect_no_repeats([first, second])
+  })
+}
+
 test "null tests list who got no quote, and later sources aren't paid for the rest" with scenarios {
   with_insurers(() => {
     from = "clients c {acme} {brio.replace("left", "left outer")}"

@@ -1,0 +1,44 @@
+#!/bin/sh
+# Left-joins 200,000 clients to two insurers with the built program, and compares with awk's answers.
+set -eu
+export LC_ALL=C
+
+# Acme declines every third client, and Brio every fourth. Neither covers the trade j19.
+awk 'BEGIN {
+  print "name,postal,trade" > "clients.csv"
+  print "insurer,postal,trade,premium" > "rates.csv"
+  for (i = 0; i < 200000; i++) {
+    key = "p" int(i / 20) ",j" (i % 20)
+    acme = i % 3 && i % 20 < 19 ? i : ""
+    brio = i % 4 && i % 20 < 19 ? i ".50" : ""
+    print "c" i "," key > "clients.csv"
+    if (acme != "") print "Acme," key "," acme > "rates.csv"
+    if (brio != "") print "Brio," key "," brio > "rates.csv"
+    print "c" i "," acme "," brio
+  }
+}' | sort -t, -k1,1 > quotes
+
+expect_rows() {
+  [ -s expected ]
+  "$PROGRAM" store run q "$1" 2> bill | tail -n +2 | cmp - expected
+  "$PROGRAM" store forget q
+}
+
+acme="left join rates a on a.insurer = 'Acme' and a.postal = c.postal and a.trade = c.trade"
+brio="left join rates b on b.insurer = 'Brio' and b.postal = c.postal and b.trade = c.trade"
+"$PROGRAM" store add clients clients.csv
+for lookup in insurer,postal,trade ''; do
+  "$PROGRAM" store add rates rates.csv --lookup "$lookup" --batch 500 --number premium --replace
+  cp quotes expected
+  expect_rows "select name, a.premium, b.premium from clients c $acme $brio"
+
+  awk -F, '{ print $1 "," ($2 == "" ? $3 : "") }' quotes > expected
+  expect_rows "select name, b.premium from clients c $acme $brio and a.premium is null"
+done
+
+# Each of these would take billions of steps if it went through the pairs that share a trade.
+by_trade='select name from clients c left join rates r on r.trade = c.trade'
+awk -F, 'substr($1, 2) % 20 == 19 { print $1 }' quotes > expected
+expect_rows "$by_trade where premium is null"
+cut -d, -f1 quotes > expected
+expect_rows "$by_trade and name is null"
