@@ -2,12 +2,12 @@
 import ./plans { Input, Step, supplies }
 import ./queries { Query }
 import ./scopes {
-  NullTest, Output, Place, Rule, cell_at, is_wanted, obeys_all, passes_tests, value_at,
+  NullTest, Output, Place, Rule, cell_at, is_wanted, meets_tests, obeys_all, passes_tests, value_at,
 }
 import ./sources { Key, Source, spelling }
 import ./values { Kind, Row, Value }
 
-part left_joins, proofs/joins
+part left_joins, proofs/joins, proofs/left_joins
 
 // Both lists have an item for each relation, which is empty until it's called. Combination n has
 // the row `rows[relation][picks[relation][n]]` of each.

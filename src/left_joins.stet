@@ -2,10 +2,39 @@
 // tell it from a row of the table.
 part of joins
 
+// Returns the matches, or else one blank row, less those that `where` drops by these tests.
+pub spec fn shown_rows(source: Source, matches: [Row], tests: [NullTest]) -> [Row] {
+  if not matches.is_empty() { return matches.filter(row => meets_tests(row, tests)) }
+  if meets_tests(source.blanks(), tests) { [source.blanks()] } else { [] }
+}
+
+pub spec fn matching_rows(query: Query, step: Step, combination: [Row], rows: [Row]) -> [Row] {
+  rows.filter(row => step.keeps(query, with_row(combination, step.relation, row)))
+}
+
+// Tries the combination with each of the rows, if it passes the gate.
+pub spec fn left_extensions(
+  query: Query,
+  step: Step,
+  gate: [Rule],
+  tests: [NullTest],
+  combination: [Row],
+  rows: [Row],
+) -> [[Row]] {
+  relation = query.relations.get(step.relation) else return []
+  can_match = obeys_all(query.scope.mentions, combination, gate)
+  matches = if can_match { matching_rows(query, step, combination, rows) } else { [] }
+  shown_rows(relation.source, matches, tests).map(row => with_row(combination, step.relation, row))
+}
+
 // Some rows of a step's source, by the values that they have to share with these earlier places.
 data Index { rows: List<Row>, places: List<Place>, by_key: Map<Key, List<Size>> }
 
 fn Index.new(query: Query, step: Step, take rows: List<Row>) -> Index {
+  proved require step.relation < query.relations.size
+    and every row in rows { step.lets_through(query, row) }
+  claim result.rows == old rows and result.is_for(query, step)
+
   source = query.relations[step.relation].source
   by_key = index_rows(source, rows, step.matches.map(each => each.column))
   Index { rows, places: step.matches.map(each => each.earlier), by_key }
@@ -13,12 +42,23 @@ fn Index.new(query: Query, step: Step, take rows: List<Row>) -> Index {
 
 // `where` drops the rows in `hidden`, so all that matters is whether one of them matches. Keeping
 // them apart saves making every pair, only to find who has none.
-data Sides { shown: Index, hidden: Index, shows_blank: Bool }
+data Sides {
+  shown: Index,
+  hidden: Index,
+  shows_blank: Bool,
+  tests: ProofOnly<List<NullTest>>,
+  rows: ProofOnly<List<Row>>,
+}
 
 fn Sides.new(query: Query, step: Step, tests: [NullTest], take rows: List<Row>) -> Sides {
+  claim result.are_for(query, step) and result.tests == tests and result.rows == old rows
+
   source = query.relations[step.relation].source
   var shown = List<Row>(), hidden = List<Row>()
-  for row in take rows {
+  for at, row in take rows {
+    invariant shown == side(query, step, tests, (old rows)[..at], true)
+    invariant hidden == side(query, step, tests, (old rows)[..at], false)
+
     if not source.passes(row, step.filters) or not passes_tests(row, step.null_tests) { continue }
     if passes_tests(row, tests) { shown.push(row) } else { hidden.push(row) }
   }
@@ -27,18 +67,40 @@ fn Sides.new(query: Query, step: Step, tests: [NullTest], take rows: List<Row>) 
     shown: Index(query, step, shown),
     hidden: Index(query, step, hidden),
     shows_blank: passes_tests(source.blank_row(), tests),
+    tests: proof_only(tests),
+    rows: proof_only(old rows),
   }
 }
 
-// Returns the positions of the rows that match the combination.
+// Returns the positions of the rows that have the combination's values.
+fn Join.candidates(self, step: Step, combination: Size, index: Index) -> [Size] {
+  proved require step.matches_alike(@query) and index.is_for(@query, step)
+  claim every at in result { at < index.rows.size }
+  claim matching_rows(@query, step, @combination(combination), index.rows)
+    == rows_at(index.rows, passing(@query, step, @combination(combination), index.rows, result))
+
+  key = @values_at(combination, index.places)
+  proof candidates_are_enough(@query, step, @combination(combination), index.rows, key)
+  index.by_key.get(key) else []
+}
+
 fn Join.matches(self, step: Step, combination: Size, index: Index) -> List<Size> {
-  found = index.by_key.get(@values_at(combination, index.places)) else return []
-  found.filter(at => @passes_checks(step, combination, index.rows[at]))
+  proved require step.matches_alike(@query) and index.is_for(@query, step)
+  claim every at in result { at < index.rows.size }
+  claim rows_at(index.rows, result)
+    == matching_rows(@query, step, @combination(combination), index.rows)
+
+  found = @candidates(step, combination, index)
+  passed = found.filter(at => @passes_checks(step, combination, index.rows[at]))
+  prove passed == passing(@query, step, @combination(combination), index.rows, found)
+  passed
 }
 
 fn Join.has_match(self, step: Step, combination: Size, index: Index) -> Bool {
-  found = index.by_key.get(@values_at(combination, index.places)) else return false
-  found.any(at => @passes_checks(step, combination, index.rows[at]))
+  proved require step.matches_alike(@query) and index.is_for(@query, step)
+  claim result != matching_rows(@query, step, @combination(combination), index.rows).is_empty()
+
+  @candidates(step, combination, index).any(at => @passes_checks(step, combination, index.rows[at]))
 }
 
 // Returns positions among the shown rows, which the blank one follows.
@@ -49,6 +111,13 @@ fn Join.left_partners(
   combination: Size,
   sides: Sides,
 ) -> List<Size> {
+  proved require step.matches_alike(@query) and sides.are_for(@query, step)
+  claim every at in result { at <= sides.shown.rows.size }
+  claim left_extensions(@query, step, gate, sides.tests, @combination(combination), sides.rows)
+    == rows_at(sides.with_blank(@query, step), result)
+      .map(row => with_row(@combination(combination), step.relation, row))
+
+  proof sides_have_the_matches(@query, step, sides.tests, @combination(combination), sides.rows)
   if @passes_gate(combination, gate) {
     found = @matches(step, combination, sides.shown)
     if not found.is_empty() or not sides.shows_blank { return found }
@@ -60,9 +129,24 @@ fn Join.left_partners(
 
 // Joins in the rows that the step's source has for its keys, and applies `where`'s tests of them.
 pub fn Join.add_left(edit self, step: Step, gate: [Rule], tests: [NullTest], take rows: List<Row>) {
+  proved require step.matches_alike(@query)
+  claim identical(@query, old @query)
+  claim @combinations() == (old self).combinations()
+    .flat_map(each => left_extensions(@query, step, gate, tests, each, old rows))
+
   sides = Sides(@query, step, tests, rows)
   var kept = List<Size>(), partners = List<Size>()
   for combination in 0..@count {
+    invariant are_pairs(
+      self,
+      step,
+      sides.with_blank(@query, step),
+      kept,
+      partners,
+      @combinations()[..combination]
+        .flat_map(each => left_extensions(@query, step, gate, tests, each, old rows)),
+    )
+
     found = @left_partners(step, gate, combination, sides)
     kept.grow_by(found.size, combination)
     partners += found

@@ -13,7 +13,7 @@ import ./replies
 import ./reports
 import ./sizes
 import ./sources { Key, Name }
-import ./stages { LeftJoin, Stages, resolve }
+import ./stages { Stages, resolve }
 import ./store { Store, no_query }
 import ./syntax
 import ./tables { Table }
@@ -128,6 +128,33 @@ spec fn Run.is_ready_for(self, stages: Stages) -> Bool {
 
 // Returns the rows that the step's source has for the keys, after any calls that are still needed.
 fn Run.ask(edit self, stages: Stages, step: Step, keys: [Key], is_traced: Bool) -> List<Row> {
+  proved require @is_ready_for(stages) and step.relation < stages.mentions.size
+  proved require stages.mentions[step.relation].source.lookups.get(step.lookup) is some(inputs)
+    and every key in keys { key.size == inputs.size }
+  spec name = stages.mentions[step.relation].source.name
+  claim @journal.history.start == old @journal.history.start
+  claim if old @journal.history.is_finished {
+    Table.call never called and @journal.history.is_finished
+  }
+
+  claim if succeeds {
+    @journal.is_saved()
+      and (old @journal.history.replies.all).is_prefix_of(@journal.history.replies.all)
+      and result == keys.flat_map(key => @journal.history.replies.rows_for(name, step.lookup, key))
+      and every key in keys {
+        replies.is_answered(@journal.history.replies.all, name, step.lookup, key)
+      }
+  }
+
+  claim before calls.fetch(journal, table, lookup, asked, filters, _) {
+    journal.history.start == old @journal.history.start
+      and journal.history.replies.all == old @journal.history.replies.all
+      and table.source == stages.mentions[step.relation].source
+      and lookup == step.lookup
+      and asked == keys
+      and stages.loses_nothing(table.source, filters)
+  }
+
   source = stages.mentions[step.relation].source
   if not @journal.history.is_finished {
     table = @open_tables.first_where(table => table.source == source)
@@ -150,11 +177,11 @@ fn Run.join_plain(edit self, stages: Stages, is_traced: Bool) -> Join {
     is_answer(result.combinations(), stages.plain, @journal.history.replies.all)
   }
 
-  claim before calls.fetch(journal, table, lookup, keys, _, _) {
+  claim before calls.fetch(journal, table, lookup, keys, filters, _) {
     history = journal.history
     answers.are_needed(
       stages.plain, history.replies.all, history.start.order, table.source, lookup, keys,
-    )
+    ) and stages.loses_nothing(table.source, filters)
   }
 
   query = stages.plain
@@ -185,11 +212,24 @@ fn Run.join_plain(edit self, stages: Stages, is_traced: Bool) -> Join {
   join
 }
 
-fn Run.join_left(edit self, stages: Stages, left: LeftJoin, edit join: Join, is_traced: Bool) {
+fn Run.join_left(edit self, stages: Stages, number: Size, edit join: Join, is_traced: Bool) {
+  proved require @is_ready_for(stages) and number < stages.left_joins.size
+  proved require identical(join.query, stages.left_joins[number].query)
+  claim if succeeds { @is_ready_for(stages) }
+  claim if old @journal.history.is_finished {
+    Table.call never called and @journal.history.is_finished
+  }
+
+  claim before calls.fetch(_, table, _, _, filters, _) {
+    stages.loses_nothing(table.source, filters)
+  }
+
+  left = stages.left_joins[number]
   step = plans.step(left.query, left.earlier, left.relation)
   gate = gates.gate(left.query, left.earlier)
   keys: List<Key> = if left.query.is_contradictory() { [] } else { join.keys(step, gate) }
   rows = @ask(stages, step, keys, is_traced)
+  proof plans.matched_columns_are_alike(left.query, left.earlier, step)
   join.add_left(step, gate, left.null_tests, rows)
 }
 
@@ -207,9 +247,11 @@ pub fn Run.answer(edit self, stages: Stages, is_traced: Bool) -> Join {
   }
 
   var join = @join_plain(stages, is_traced)
-  for left in stages.left_joins {
+  for number, left in stages.left_joins {
+    invariant @is_ready_for(stages)
+
     join = join.widen(left.query)
-    @join_left(stages, left, edit join, is_traced)
+    @join_left(stages, number, edit join, is_traced)
   }
 
   @journal.finish()

@@ -81,7 +81,13 @@ pub fn Source.passes(self, row: Row, filters: [Filter]) -> Bool {
   filters.all(filter => filter.condition.holds(@columns[filter.column].kind, row[filter.column]))
 }
 
-pub fn Source.blank_row(self) -> Row { List.filled(@columns.size, "") }
+pub spec fn Source.blanks(self) -> Row { @columns.map(_ => "") }
+
+pub fn Source.blank_row(self) -> Row {
+  claim result == @blanks()
+
+  List.filled(@columns.size, "")
+}
 
 // Returns the values in these columns of a row, or none if one of them is blank.
 pub fn Source.key(self, row: Row, columns: [Size]) -> Key? {
