@@ -1,13 +1,15 @@
 // What it means for a query's calls and its answer to be right. Only claims use this.
-import ./joins { Join, agree_on, extensions, with_row }
+import ./gates
+import ./joins { Join, agree_on, extensions, left_extensions, shown_rows, widened, with_row }
 import ./plans { Step, supplies }
 import ./queries { Query }
 import ./replies { Replies, Reply }
-import ./scopes { Combination, is_wanted }
+import ./scopes { Combination, Rule, is_wanted, meets_tests, obeys_all }
 import ./sources { Key, Source, spelling }
+import ./stages { LeftJoin, Stages }
 import ./values { Row }
 
-part proofs/answers
+part proofs/answers, proofs/left_answers
 
 // The source's replies have only rows that have the keys that were asked for.
 spec fn gave_only_asked(source: Source, all: [Reply]) -> Bool {
@@ -97,6 +99,147 @@ pub spec fn are_needed(
   not all_gave_only_asked(query, all) or any turn, at in order {
     query.relations.get(at)?.source == source and every key in keys {
       is_needed_in_turn(query, all, order[..turn], plans.input_ids(query, at, lookup), key)
+    }
+  }
+}
+
+spec fn meets_on(left: LeftJoin, start: [Row], row: Row) -> Bool {
+  is_wanted(left.query.scope, with_row(start, left.relation, row))
+}
+
+spec fn gave(source: Source, all: [Reply], row: Row) -> Bool {
+  any reply in all {
+    reply.source == source.name and any answer in reply.answers { answer.rows.has(row) }
+  }
+}
+
+// The source gave each of the rows, and it has no other that meets the `on`.
+spec fn has_all_matches(left: LeftJoin, starts: [[Row]], all: [Reply], rows: [Row]) -> Bool {
+  opaque
+  (every row in rows { gave(left.source(), all, row) }) and every start in starts {
+    every row: Row {
+      if meets_on(left, start, row) and gave_when_asked(left.source(), all, row) { rows.has(row) }
+    }
+  }
+}
+
+// What a left join with these rows makes of one combination.
+spec fn left_joined(left: LeftJoin, start: [Row], rows: [Row]) -> [[Row]] {
+  matches = rows.filter(row => meets_on(left, start, row))
+  shown_rows(left.source(), matches, left.null_tests)
+    .map(row => with_row(start, left.relation, row))
+}
+
+spec data Returned { rows: List<Row> }
+
+// If the source answered what it was asked, `after` is what the left join makes of `starts`.
+pub spec fn is_left_join(left: LeftJoin, starts: [[Row]], after: [[Row]], all: [Reply]) -> Bool {
+  opaque
+  not gave_only_asked(left.source(), all) or any returned: Returned {
+    has_all_matches(left, starts, all, returned.rows)
+      and after == starts.flat_map(start => left_joined(left, start, returned.rows))
+  }
+}
+
+// The combinations that each stage of a query has left.
+spec data Trail { results: List<List<List<Row>>> }
+
+pub spec fn is_trail(results: [[[Row]]], stages: Stages, all: [Reply]) -> Bool {
+  opaque
+  1 <= results.size <= stages.left_joins.size + 1
+    and is_answer(results[0], stages.plain, all)
+    and every at in 0..results.size - 1 {
+      is_left_join(stages.left_joins[at], widened(results[at]), results[at + 1], all)
+    }
+}
+
+// These are what the left joins, one after another, make of the plain joins' answer.
+pub spec fn is_whole_answer(combinations: [[Row]], stages: Stages, all: [Reply]) -> Bool {
+  any trail: Trail {
+    is_trail(trail.results, stages, all)
+      and trail.results.get(stages.left_joins.size) == combinations
+  }
+}
+
+// Each key is needed by a combination that the `on` doesn't rule out, as a plain join's is.
+pub spec fn are_needed_by_on(left: LeftJoin, starts: [[Row]], lookup: Size, keys: [Key]) -> Bool {
+  opaque
+  ids = plans.input_ids(left.query, left.relation, lookup)
+  every key in keys {
+    any start in starts {
+      left.query.fits(left.earlier, start)
+        and plans.is_needed(left.query, left.earlier, start, ids, spelling(key))
+    }
+  }
+}
+
+spec fn has_same_start(left: LeftJoin, longer: [Row], start: [Row]) -> Bool {
+  every at in 0..left.relation { longer.get(at) == start.get(at) }
+}
+
+// A client only goes if `where` drops each of its matches, or the blanks if it has none.
+pub proof fn no_combination_is_lost(
+  left: LeftJoin,
+  starts: [[Row]],
+  after: [[Row]],
+  all: [Reply],
+  start: [Row],
+) {
+  require is_left_join(left, starts, after, all),
+    gave_only_asked(left.source(), all),
+    starts.has(start)
+
+  spec source = left.source()
+  claim if left.null_tests.is_empty() {
+    any longer in after { has_same_start(left, longer, start) }
+  }
+
+  claim every row: Row {
+    if meets_on(left, start, row)
+        and gave_when_asked(source, all, row)
+        and meets_tests(row, left.null_tests) {
+      after.has(with_row(start, left.relation, row))
+    }
+  }
+
+  claim after.has(with_row(start, left.relation, source.blanks()))
+    or not meets_tests(source.blanks(), left.null_tests)
+    or any returned: Returned {
+      any row in returned.rows { gave(source, all, row) and meets_on(left, start, row) }
+    }
+
+  prove every returned: Returned {
+    if after == starts.flat_map(each => left_joined(left, each, returned.rows)) {
+      keeps_start(left, start, after, returned.rows)
+    }
+  } by {
+    start_is_kept(left, starts, start, returned.rows)
+  }
+
+  prove has_same_start(left, with_row(start, left.relation, source.blanks()), start)
+  prove every returned: Returned {
+    every row in returned.rows {
+      has_same_start(left, with_row(start, left.relation, row), start)
+    }
+  }
+}
+
+// Nobody is shown without a quote, if the source has one for them.
+pub proof fn no_match_is_missed(
+  left: LeftJoin,
+  starts: [[Row]],
+  after: [[Row]],
+  all: [Reply],
+  shown: [Row],
+) {
+  require is_left_join(left, starts, after, all),
+    gave_only_asked(left.source(), all),
+    after.has(shown)
+  claim every row: Row {
+    if meets_on(left, shown, row)
+        and gave_when_asked(left.source(), all, row)
+        and left.relation < shown.size {
+      gave(left.source(), all, shown[left.relation]) and is_wanted(left.query.scope, shown)
     }
   }
 }

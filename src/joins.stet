@@ -69,7 +69,9 @@ pub fn Join.new(query: Query) -> Join {
   claim every rows: List<Row> {
     if is_wanted(query.scope, rows) { result.has_start_of(rows, []) }
   } by {
-    if result.count == 0 { queries.contradiction_leaves_nothing(query, rows) }
+    if result.count == 0 {
+      prove not is_wanted(query.scope, scopes.Combination { rows }.rows)
+    }
   }
 
   size = query.relations.size

@@ -1,7 +1,8 @@
 // A query with its names looked up. Columns that it equates, even indirectly, share one variable,
 // so whatever supplies or limits one of them does the same for the rest.
 import ./scopes {
-  cell_at, value_at, Mention, NullTest, Place, Rule, Scope, are_equated, has_place, kind_of,
+  cell_at, value_at, Combination, Mention, NullTest, Place, Rule, Scope, are_equated, has_place,
+  kind_of,
 }
 import ./sources { Source }
 import ./values { Comparison, Condition, Kind, Row, Value, compares, meets, value_of }
@@ -178,26 +179,23 @@ pub proof fn only_called_rows_matter(query: Query, called: [Size], rows: [Row], 
   claim query.fits(called, others)
 }
 
-pub proof fn contradiction_leaves_nothing(query: Query, rows: [Row]) {
-  require any variable in query.variables {
-    every cell: List<u8> { not variable.admits(cell) }
-  }
+// Unlike a List<u8>, this has no limit on its size.
+spec data Cell { bytes: List<u8> }
 
+proof fn contradiction_leaves_nothing(query: Query, id: Size, rows: [Row]) {
+  require id < query.variables.size, every cell: Cell { not query.variables[id].admits(cell.bytes) }
   claim not scopes.is_wanted(query.scope, rows)
 
-  prove every id, variable in query.variables {
-    if scopes.is_wanted(query.scope, rows) {
-      any cell: List<u8> { variable.admits(cell) }
-    }
-  } by {
-    if query.scope.rules.first_where(
-      rule => rule is :on(place, _) and id_at(query.relations, place) == id
-    ) is some(:on(place, _)) {
-      fits_as_written(query, [place.relation], rows)
-    } else {
-      // No rule is on it, so it has no conditions, and admits any cell.
-      prove has_its_rules(variable, id, query.relations, query.scope.rules)
-    }
+  variable = query.variables[id]
+  if query.scope.rules.first_where(
+    rule => rule is :on(place, _) and id_at(query.relations, place) == id
+  ) is some(:on(place, _)) {
+    fits_as_written(query, [place.relation], rows)
+    prove not variable.admits(Cell { bytes: cell_at(rows, place) }.bytes)
+  } else {
+    // No rule is on it, so it has no conditions, and admits any cell.
+    prove has_its_rules(variable, id, query.relations, query.scope.rules)
+    prove variable.admits(Cell { bytes: [] }.bytes)
   }
 }
 
@@ -256,14 +254,14 @@ pub fn Variable.choices(self) -> List<Value>? {
 // Returns whether the conditions rule out each listed value, or have bounds that leave no value.
 pub fn Variable.is_contradictory(self) -> Bool {
   claim if result {
-    every cell: List<u8> { not @admits(cell) }
+    every cell: Cell { not @admits(cell.bytes) }
   }
 
   if @choices() is some(choices) {
-    prove every cell: List<u8> {
-      if @admits(cell) { not choices.is_empty() }
+    prove every cell: Cell {
+      if @admits(cell.bytes) { not choices.is_empty() }
     } by {
-      no_choice_is_missing(self, choices, cell)
+      no_choice_is_missing(self, choices, cell.bytes)
     }
 
     return choices.is_empty()
@@ -274,10 +272,10 @@ pub fn Variable.is_contradictory(self) -> Bool {
     for upper in @conditions {
       :compare(:less | :at_most, high) = upper else continue
       if @kind.is_less(low, high) or @allows(low) { continue }
-      prove every cell: List<u8> { not @admits(cell) } by {
-        if @admits(cell) {
-          values.nothing_is_between(@kind, low, cell, high)
-          values.only_values_matter(@kind, cell, low)
+      prove every cell: Cell { not @admits(cell.bytes) } by {
+        if @admits(cell.bytes) {
+          values.nothing_is_between(@kind, low, cell.bytes, high)
+          values.only_values_matter(@kind, cell.bytes, low)
         }
       }
 
@@ -289,7 +287,20 @@ pub fn Variable.is_contradictory(self) -> Bool {
 }
 
 pub fn Query.is_contradictory(self) -> Bool {
-  @variables.any(variable => variable.is_contradictory())
+  claim every each: Combination {
+    if result { not scopes.is_wanted(@scope, each.rows) }
+  }
+
+  for id, variable in @variables {
+    if not variable.is_contradictory() { continue }
+    prove every each: Combination { not scopes.is_wanted(@scope, each.rows) } by {
+      contradiction_leaves_nothing(self, id, each.rows)
+    }
+
+    return true
+  }
+
+  false
 }
 
 pub fn Relation.column_text(self, column: Size) -> Text {

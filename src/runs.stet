@@ -1,6 +1,6 @@
 // Runs a query. There's no separate way to resume one: it's run from the top, and whatever its
 // journal has already answered isn't requested.
-import ./answers { is_answer, is_right }
+import ./answers { is_answer, is_right, is_trail, is_whole_answer }
 import ./calls
 import ./counts { Counts }
 import ./gates
@@ -220,17 +220,37 @@ fn Run.join_left(edit self, stages: Stages, number: Size, edit join: Join, is_tr
     Table.call never called and @journal.history.is_finished
   }
 
-  claim before calls.fetch(_, table, _, _, filters, _) {
-    stages.loses_nothing(table.source, filters)
+  claim if succeeds {
+    all = @journal.history.replies.all
+    (old @journal.history.replies.all).is_prefix_of(all)
+      and answers.is_left_join(
+        stages.left_joins[number],
+        (old join).combinations(),
+        join.combinations(),
+        all,
+      )
   }
 
+  claim before calls.fetch(_, table, lookup, keys, filters, _) {
+    left = stages.left_joins[number]
+    table.source == left.source()
+      and ordering.lookup_after(left.query, left.earlier, left.relation) == lookup
+      and answers.are_needed_by_on(left, (old join).combinations(), lookup, keys)
+      and stages.loses_nothing(table.source, filters)
+  }
+
+  spec before = join
   left = stages.left_joins[number]
   step = plans.step(left.query, left.earlier, left.relation)
   gate = gates.gate(left.query, left.earlier)
   keys: List<Key> = if left.query.is_contradictory() { [] } else { join.keys(step, gate) }
+  proof answers.left_turn_asks_rightly(left, join, step, gate, keys)
   rows = @ask(stages, step, keys, is_traced)
+  spec given = rows
   proof plans.matched_columns_are_alike(left.query, left.earlier, step)
   join.add_left(step, gate, left.null_tests, rows)
+  spec now = @journal.history.replies
+  proof answers.left_turn_is_right(left, before, join.combinations(), step, gate, keys, given, now)
 }
 
 // Makes the calls that the query still needs, and returns its answer.
@@ -238,22 +258,37 @@ pub fn Run.answer(edit self, stages: Stages, is_traced: Bool) -> Join {
   proved require @is_ready_for(stages)
   claim if succeeds { @journal.is_saved() and @journal.history.is_finished }
   claim if old @journal.history.is_finished { Table.call never called }
-  claim if succeeds and stages.left_joins.is_empty() {
-    is_answer(result.combinations(), stages.plain, @journal.history.replies.all)
+  claim if succeeds {
+    is_whole_answer(result.combinations(), stages, @journal.history.replies.all)
   }
 
+  // These two claim that each key they send is needed.
+  claim never uses calls.fetch except [Run.join_plain, Run.join_left]
   claim before calls.fetch(_, table, _, _, filters, _) {
     stages.loses_nothing(table.source, filters)
   }
 
   var join = @join_plain(stages, is_traced)
+  spec var results: [[[Row]]] = [join.combinations()]
   for number, left in stages.left_joins {
     invariant @is_ready_for(stages)
+    invariant is_trail(results, stages, @journal.history.replies.all)
+    invariant results.size == number + 1 and results[number] == join.combinations()
 
+    spec had = @journal.history.replies.all
     join = join.widen(left.query)
     @join_left(stages, number, edit join, is_traced)
+    proof answers.trail_goes_on(
+      results,
+      join.combinations(),
+      stages,
+      had,
+      @journal.history.replies.all,
+    )
+    spec results += [join.combinations()]
   }
 
+  proof answers.trail_ends(results, stages, @journal.history.replies.all)
   @journal.finish()
   join
 }

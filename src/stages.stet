@@ -21,6 +21,8 @@ pub data LeftJoin {
   null_tests: List<NullTest>,  // those that `where` has for this source
 } where query.relations.size == relation + 1
 
+pub spec fn LeftJoin.source(self) -> Source { @query.relations[@relation].source }
+
 // `whole` is the query as it was written. The claims say that the stages have just its rules.
 pub type Stages {
   pub readonly mentions: List<Mention>,
