@@ -49,14 +49,7 @@ fn place_rules(query: Query, place: Place, others: [Place]) -> List<Rule> {
   }
 
   var rules = cell_rules(query, place)
-  for at, other in others {
-    invariant every each: Combination {
-      obeys_all(query.scope.mentions, each.rows, rules)
-        == place_fits(query, each.rows, place, others[..at])
-    }
-
-    rules += pair_rules(query, place, other)
-  }
+  for other in others { rules += pair_rules(query, place, other) }
 
   rules
 }

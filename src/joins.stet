@@ -68,10 +68,6 @@ pub fn Join.new(query: Query) -> Join {
   claim result.count <= 1 and result.has_only_fitting([])
   claim every rows: List<Row> {
     if is_wanted(query.scope, rows) { result.has_start_of(rows, []) }
-  } by {
-    if result.count == 0 {
-      prove not is_wanted(query.scope, scopes.Combination { rows }.rows)
-    }
   }
 
   size = query.relations.size
@@ -366,19 +362,6 @@ fn Join.keep_pairs(
   @count = kept.size
   @picks[step.relation] = partners
   @rows[step.relation] = rows
-  prove every number in 0..@count {
-    @combination(number) == with_row(
-      (old self).combination(kept[number]),
-      step.relation,
-      @rows[step.relation][@picks[step.relation][number]],
-    )
-  } by {
-    prove every at in 0..@rows.size {
-      at == step.relation
-        or picked(@rows[at], @picks[at], number)
-          == picked((old @rows)[at], (old @picks)[at], kept[number])
-    }
-  }
 }
 
 // Joins in the rows that the step's source has for its keys.

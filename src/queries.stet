@@ -191,11 +191,9 @@ proof fn contradiction_leaves_nothing(query: Query, id: Size, rows: [Row]) {
     rule => rule is :on(place, _) and id_at(query.relations, place) == id
   ) is some(:on(place, _)) {
     fits_as_written(query, [place.relation], rows)
-    prove not variable.admits(Cell { bytes: cell_at(rows, place) }.bytes)
   } else {
     // No rule is on it, so it has no conditions, and admits any cell.
     prove has_its_rules(variable, id, query.relations, query.scope.rules)
-    prove variable.admits(Cell { bytes: [] }.bytes)
   }
 }
 

@@ -202,6 +202,11 @@ fn Run.join_plain(edit self, stages: Stages, is_traced: Bool) -> Join {
     rows = @ask(stages, step, keys, is_traced)
     spec given = rows
     spec now = @journal.history.replies
+
+    // `ask` names the source by its mention, and the lemmas by its relation.
+    spec name = before.query.relations[step.relation].source.name
+    prove name == stages.mentions[step.relation].source.name
+    prove given == keys.flat_map(key => now.rows_for(name, step.lookup, key))
     proof plans.matched_columns_are_alike(query, earlier, step)
     join.add(step, rows)
     proof answers.turn_keeps_it_right(before, join, earlier, step, keys, given, had, now)
@@ -271,7 +276,7 @@ pub fn Run.answer(edit self, stages: Stages, is_traced: Bool) -> Join {
   var join = @join_plain(stages, is_traced)
   spec var results: [[[Row]]] = [join.combinations()]
   for number, left in stages.left_joins {
-    invariant @is_ready_for(stages)
+    // Each stage so far has made the right combinations from those of the one before it.
     invariant is_trail(results, stages, @journal.history.replies.all)
     invariant results.size == number + 1 and results[number] == join.combinations()
 
@@ -288,7 +293,6 @@ pub fn Run.answer(edit self, stages: Stages, is_traced: Bool) -> Join {
     spec results += [join.combinations()]
   }
 
-  proof answers.trail_ends(results, stages, @journal.history.replies.all)
   @journal.finish()
   join
 }

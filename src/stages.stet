@@ -226,6 +226,7 @@ fn Stages.filters_on(self, at: Size) -> List<Filter> {
   claim every filter: Filter {
     if result.has(filter) { @can_filter(at, filter) }
   } by {
+    prove @query_for(at).relations[at].source == @mentions[at].source
     plans.filter_loses_nothing(@query_for(at), at, filter)
   }
 

@@ -32,7 +32,6 @@ proof fn match_is_kept(left: LeftJoin, step: Step, gate: [Rule], start: [Row], r
   wanted_pair_is_kept(left.query, left.earlier, step, start, longer)
   queries.fits_as_written(left.query, left.earlier, longer)
   queries.only_called_rows_matter(left.query, left.earlier, longer, start)
-  prove left.query.fits(left.earlier, Combination { rows: start }.rows)
 }
 
 proof fn kept_row_is_a_match(
@@ -48,8 +47,6 @@ proof fn kept_row_is_a_match(
   require step.keeps(left.query, with_row(start, step.relation, row))
   require supplies(left.query, asker, step.inputs, step.key_of(left.query, row))
   claim meets_on(left, start, row)
-
-  prove left.query.fits(left.earlier, Combination { rows: start }.rows)
 
   kept_pair_fits(left.query, left.earlier, step, start, row, asker)
   queries.fits_as_written(
@@ -110,8 +107,6 @@ proof fn step_makes_the_left_join(
   if starts.last() is some(last) {
     step_makes_the_left_join(left, step, gate, askers, starts[..starts.size - 1], rows)
     step_finds_the_matches(left, step, gate, askers, last, rows)
-    prove left_extensions(left.query, step, gate, left.null_tests, last, rows)
-      == left_joined(left, last, rows)
   }
 }
 
@@ -197,18 +192,8 @@ pub proof fn left_turn_is_right(
 
   prove has_all_matches(left, starts, had.all, Returned { rows }.rows)
   if gave_only_asked(source, had.all) {
-    prove every key in keys {
-      every row in had.rows_for(source.name, step.lookup, key) {
-        step.key_of(left.query, row) == spelling(key)
-      }
-    }
-
     prove every row in rows {
       any key in keys { step.key_of(left.query, row) == spelling(key) }
-    }
-
-    prove every key in keys {
-      any asker in starts { supplies(left.query, asker, step.inputs, spelling(key)) }
     }
 
     step_makes_the_left_join(left, step, gate, starts, starts, rows)
@@ -224,12 +209,6 @@ proof fn more_replies_keep_the_matches(
 ) {
   require is_left_join(left, starts, after, fewer), fewer.is_prefix_of(all)
   claim is_left_join(left, starts, after, all)
-
-  prove every returned: Returned {
-    if has_all_matches(left, starts, fewer, returned.rows) {
-      has_all_matches(left, starts, all, returned.rows)
-    }
-  }
 }
 
 pub proof fn trail_goes_on(
@@ -261,13 +240,6 @@ pub proof fn trail_goes_on(
       all,
     )
   }
-}
-
-pub proof fn trail_ends(results: [[[Row]]], stages: Stages, all: [Reply]) {
-  require is_trail(results, stages, all), results.size == stages.left_joins.size + 1
-  claim is_whole_answer(results[stages.left_joins.size], stages, all)
-
-  prove is_trail(Trail { results }.results, stages, all)
 }
 
 spec fn keeps_start(left: LeftJoin, start: [Row], after: [[Row]], rows: [Row]) -> Bool {

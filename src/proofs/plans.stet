@@ -250,8 +250,6 @@ proof fn kept_cell_is_tied(query: Query, earlier: [Size], step: Step, rows: [Row
   } else {
     true
   }
-
-  prove are_matches(query, earlier, step.relation, step.matches)
 }
 
 proof fn kept_cell_fits(
