@@ -100,7 +100,8 @@ fn check_on(mentions: [Mention], rule: Rule, count: Size) {
 fn check_where(mentions: [Mention], rule: Rule, plain_count: Size) {
   place = last_place(rule)
   if place.relation < plain_count or rule is :null_test(_) { return }
-  harm = "comparing {place_text(mentions, place)} in \"where\" would drop the rows that its left join keeps"
+  column = place_text(mentions, place)
+  harm = "comparing {column} in \"where\" would drop the rows that its left join keeps"
   fail Problem.invalid("{harm}. Move the condition to the \"on\", or use \"join\"")
 }
 
