@@ -76,9 +76,11 @@ None.
   sources play no part in that, or in the guess.
 - `explain` prints the order that a new run would use. A query that has started keeps its own.
 - No more calls are made once no rows are left, and none if a column's constants contradict each other.
+  If those are in a left join's `on`, just that mention makes none.
 - A key is sent only if the query's constants and a combination of rows that's left supply it. A row
   that's blank in a compared column isn't left. A comparison such as `a.x < b.y` is made once both
-  sources have answered, so it doesn't narrow the values that `in` lists for `b.y`.
+  sources have answered, so it doesn't narrow the values that `in` lists for `b.y`. What a left
+  join's `on` rules out in these ways supplies no key to that mention, but stays in the answer.
 - Each mention of a source makes the fewest calls that its new keys fit in. Two mentions don't share
   a call.
 - A call with no rows is billed like any other. Another query pays again for the same keys.

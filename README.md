@@ -69,15 +69,37 @@ file or a failing disk.
 ## Queries
 A query is a small part of SQL. Give `-` in its place to read it from standard input.
 - `select` takes `*` or columns, each with an optional `as NAME`. Put an unusual name in double quotes.
-- `from` takes sources with optional aliases, separated by commas or by `join … on`.
+- `from` takes sources with optional aliases, separated by commas or by `join … on` (or `inner join`).
+  Any number of `left join … on` (or `left outer join`) may follow them.
 - `where` and `on` take conditions joined by `and`. Each compares a column with another or with a
-  constant, by `=`, `!=`, `<`, `<=`, `>` or `>=`, or is `column in (constants)`.
+  constant, by `=`, `!=`, `<`, `<=`, `>` or `>=`, or is `column in (constants)`, `column is null` or
+  `column is not null`.
 
-Rows are sorted by the selected columns, and duplicates are kept. A blank cell meets no condition,
-and is never sent as an input.
+Rows are sorted by the selected columns, and duplicates are kept. A blank cell meets no condition but
+`is null`, and is never sent as an input. A null test supplies no input, and is never sent to a source.
 
+### Left joins
+A left join pairs each combination of the sources before it with every row that meets its whole `on`.
+If there's none, the combination is kept once, with that source's cells blank. This lists all of a
+broker's clients, and asks Brio only about those whom Acme declined:
+```sql
+select name, a.premium as acme, b.premium as brio from clients c
+left join acme a on a.postal = c.postal and a.trade = c.trade
+left join brio b on b.postal = c.postal and b.trade = c.trade and a.premium is null
+where broker = 'b1'
+```
+- Left-joined sources are called last, as they're listed. Each takes its inputs from the `=` and `in`
+  of its own `on`, and is asked for the keys that a plain join with that `on` would send. Its `on` never
+  supplies or narrows an earlier source, and no `on` can name a left-joined source that's listed later.
+- `where` can only name a left-joined column in a null test, which applies as soon as that source has
+  answered. Adding `and a.premium is null and b.premium is null` above lists who got no quote.
+- `explain` prints each condition of the `on` after `matches only if:`, and each of those null tests
+  after `drops rows unless:`.
+
+### Size
 A call reads only the blocks of a source that have its keys, but a query holds its replies and joined
-rows in memory. Joining 200,000 clients to a million rates takes about 2 s and 500 MB.
+rows in memory. Joining 200,000 clients to a million rates takes about 2 s and 500 MB, with plain or
+left joins.
 
 `add` counts each column's values. The usual order calls cheap sources first. If the counts suggest
 that it would hold more than a million combinations of rows, the planner looks for one that holds far
@@ -99,19 +121,24 @@ charges. They don't rule out a crash or a hang.
 Proved:
 - **Calls.** Every call has at least one key and no more than the source's batch size, and every key
   has a value for each input of one of its lookups. For each mention of a source, every call but the
-  last is full. The filters that are sent never drop a row that the answer needs.
+  last is full. The filters that are sent never drop a row that the answer needs, or that a left join
+  would match.
 - **Keys.** A mention's keys are just those that the query's constants and the rows that are left
   supply. No call has a key twice, or one that the journal already answers by that lookup. If the
   sources return only rows that have the keys they were asked for, every key that's sent meets the
-  query's constants, and is needed by a combination of returned rows that isn't ruled out yet.
+  query's constants, and is needed by a combination of returned rows that isn't ruled out yet. For
+  a left-joined mention, those are the constants and conditions of its `on`. For the others, they're
+  those of the query without its left joins.
 - **Unanswerable queries.** The planner only gives up if no ordering of the sources works, and any
   order that it returns does work. An input counts as supplied just when the query's `=` conditions
   lead from it to a column that an earlier source returns, or that `=` or `in` gives values to. The
   refusal lists just the inputs that no sequence of calls supplies, of the sources that none reaches.
-  Its wording is only tested.
-- **The order.** If there's a workable order in which `=` conditions tie each source after the first
-  to an earlier one, the chosen order is like that too. Whatever the counts are, each paid source is
-  planned with the lookup that it has in the usual order. None of this bounds the size of a join.
+  Its wording, and its lines for left-joined sources, are only tested. A left-joined source's inputs
+  count as supplied only by its own `on`.
+- **The order of the plain joins.** If there's a workable order in which `=` conditions tie each source
+  after the first to an earlier one, the chosen order is like that too. Whatever the counts are, each
+  paid source is planned with the lookup that it has in the usual order. None of this bounds the size
+  of a join.
 - **The journal.** Each reply is written and synced before the next call is made. Opening a journal
   gives back just the replies that were written to it, even if the last write was cut short at any
   byte. So a run that opens it after a kill requests none of them again. That a query's name always
@@ -120,12 +147,16 @@ Proved:
   another is seen to follow, or one that has its line break and no zero byte. That the disk keeps what
   was synced is assumed.
 - **The rows.** Each name in the query stands for the one column that it could mean. Each combination
-  in the answer is made of rows from the replies. If the sources answered what they were asked, each
-  meets all of the query's conditions, and none that does is missing. That they do answer so is only
-  tested. Each join pairs rows just as trying every pair would, duplicates included, but the number of
-  duplicates in a whole answer is only tested.
+  that the plain joins leave is made of rows from the replies. If the sources answered what they were
+  asked, each meets all of those joins' conditions, and none that does is missing. That they do answer
+  so is only tested. Each join pairs rows just as trying every pair would, duplicates included, but the
+  number of duplicates in a whole answer is only tested.
+- **Left joins.** If the source answered what it was asked, each earlier combination is paired with
+  just the rows that meet the `on`, or else kept once with blanks, and only `where`'s null tests drop
+  any. A match is missing only if no row that the source would give for its key meets the `on`, whether
+  that key was sent by this mention, by another, before a kill or not at all.
 - **Numbers.** They compare by their values, with any number of digits. Cells with equal numbers make
-  the same key, however they're spelled. A blank cell meets no condition. That the numbers in a query's
+  the same key, however they're spelled. A blank cell meets no comparison. That the numbers in a query's
   `=` and `in` match however they're spelled is only tested.
 - **The bill.** Its total is the sum of the charges for the query's replies. Each reply's source is
   listed just once, with the terms that it was called on. Its counts of keys and rows, and printing
@@ -137,18 +168,20 @@ Only tested:
 - Counting, guessing a join's size, keeping the usual order up to a million combinations, and finding
   a smaller one beyond that. A table and a journal from the version that didn't count are tried too.
 - Selecting, sorting and printing the rows, and the exit codes.
-- That a query whose constants contradict each other makes no call. It's proved that a query which is
-  taken for one has no rows.
+- That a query or a left join whose constants contradict each other makes no call. It's proved that one
+  which is taken for such has no rows, or no matches.
+- That adding a left join leaves the order of the other sources as it was.
 - Whole runs. Random queries are compared with a model that tries every ordering, every key and every
   combination of rows. It checks the rows and their order, each key that's sent, the number of calls,
-  the bill and each line of a refusal. One large query is compared with awk.
+  the bill and each line of a refusal. Some large queries are compared with awk.
 - Power cuts, disk errors, the locks that let commands run at once, and the refusal to go on with a
   source that has changed. These run on a simulated machine, as kills do. A script also kills the real
   program.
 
 Checked as it runs:
 - No input is blank, and a source is sent only filters that it can apply.
-- The order that's saved in a journal has each of the query's sources once, and supplies their inputs.
+- The order that's saved in a journal has each source that isn't left-joined once, and supplies their
+  inputs.
 - Every block of a source and every record of a journal has a checksum, and damage is reported. But a
   journal whose end is lost or has become zeros looks like one whose last write was cut short, and so
   does one with a zero in its last record or without its last line break. Those records are dropped,
