@@ -8,15 +8,19 @@ None.
 2. A query is declared unanswerable only when no ordering of its sources works.
 3. A reply that's been journaled is never requested again during that query, even after a kill,
    and whichever version of the program began the query.
-4. The answer has just the rows that joining and filtering the whole tables would give.
+4. The answer has just the rows that joining and filtering the whole tables would give. A run that's
+   stopped by its limit prints only rows of that answer.
 5. The bill has each journaled call once, at its source's charge, and nothing else.
 6. A kill, a power cut or a damaged file never leads to a wrong answer.
 7. Counts never change a query's rows, or whether it's answerable.
 8. Counts never move a paid source, which is one whose charge isn't 0, to a different lookup.
 9. A left join never loses a combination of the sources before it, unless `where` drops it, and never
-   changes the keys that they're asked for.
+   changes the keys that they're asked for. A stopped run may hold one back until its keys are answered.
 10. A match is shown as missing only if no row of the whole table meets the `on`, even with shared
-    replies or after a kill.
+    replies, after a kill or in a stopped run.
+11. A run with a limit never makes a paid call that leaves the query's bill above that limit.
+12. However often it was stopped, a query ends with the same calls, rows and bill as if it had never
+    had a limit.
 
 ## Other rules
 - A reply is journaled once its sync has succeeded. A call that's killed before then is made again, and
@@ -84,13 +88,20 @@ None.
 - Each mention of a source makes the fewest calls that its new keys fit in. Two mentions don't share
   a call.
 - A call with no rows is billed like any other. Another query pays again for the same keys.
+- A stopped run shows each left-join match that its replies have. It shows a combination with blanks
+  only once every key that it supplies to that mention is answered, or if it supplies none. Until then,
+  one with no match is left out, so no null test or later left join takes it for unmatched.
+- After a stop, later mentions still use the replies that they share with earlier ones.
+- A free call never stops a run, even if the bill is already above the limit. `--trace` doesn't print
+  the call that a run stops before.
 - A query's name can't be used for a different query until it's forgotten. Spacing, the case of
   keywords, `inner` and `outer` don't make it different. A query that's unanswerable or invalid doesn't
   take the name.
 - A finished query keeps its rows and its bill, even if its sources are replaced or removed.
 - `run`, `bill`, `journal` and `forget` wait for a run of the same query that's under way. A `forget`
   also waits for any other `forget`.
-- `run` exits with 3 if it can't write the bill, unless its reader has gone away.
+- `run` exits with 3 if it can't write the bill or the line about its limit, unless its reader has gone
+  away.
 - `queries` lists a query as finished, unfinished, running or damaged, and exits with 0 for all four.
 - The name of a source or a query is a letter, and then letters, digits or `_`. Case matters in
   names, and not in keywords.
