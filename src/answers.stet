@@ -126,7 +126,7 @@ spec fn has_all_matches(left: LeftJoin, starts: [[Row]], all: [Reply], rows: [Ro
 // What a left join with these rows makes of one combination.
 spec fn left_joined(left: LeftJoin, start: [Row], rows: [Row]) -> [[Row]] {
   matches = rows.filter(row => meets_on(left, start, row))
-  shown_rows(left.source(), matches, left.null_tests)
+  shown_rows(left.source(), matches, left.null_tests, false)
     .map(row => with_row(start, left.relation, row))
 }
 

@@ -78,12 +78,14 @@ test "a null test drops rows before they supply keys" {
   expect joined("{query} not null", ["Ann,b,x,1 Di,b,y,", "x,2"]) == ["b", "x", "Ann"]
 }
 
+const four_clients = "Ann,b,x,x Bob,b,y,x Cy,b,z, Di,b,,x"
+
 // Returns the towns that are asked for by a left join with this `on`.
 fn left_keys(on: Str) -> Text {
   stages = sample_stages("select * from clients c left join towns t on {on} where broker = 'b'")
   left = stages.left_joins[0]
   var plain = Join(stages.plain)
-  plain.add(plans.step(stages.plain, [], 0), rows_of("Ann,b,x,x Bob,b,y,x Cy,b,z, Di,b,,x"))
+  plain.add(plans.step(stages.plain, [], 0), rows_of(four_clients))
   join = plain.widen(left.query)
   keys = join.keys(plans.step(left.query, [0], 1), gates.gate(left.query, [0]))
   keys.map(key => key.join(",")).join(" ")
@@ -98,4 +100,27 @@ test "a left join asks only about the combinations that its on doesn't rule out"
   expect left_keys("t.town = c.town and t.town = trade") == "x"
   expect left_keys("t.town = c.town and t.town > trade") == "y"
   expect left_keys("t.town = 'w' and name = 'Ed'") == ""
+}
+
+// Left-joins these rates to the clients, while some of the keys have no answer.
+fn quotes_so_far(rates: Str, unanswered: Str, tests: Str = "") -> Text {
+  from = "clients c left join rates r on postal in ('1', '2') and r.trade = c.town"
+  stages = sample_stages("select name, premium from {from} where broker = 'b' {tests}")
+  left = stages.left_joins[0]
+  var plain = Join(stages.plain), lines = List<Text>()
+  plain.add(plans.step(stages.plain, [], 0), rows_of(four_clients))
+  var join = plain.widen(left.query)
+  (step, gate) = (plans.step(left.query, [0], 1), gates.gate(left.query, [0]))
+  keys = join.keys(step, gate).filter(key => unanswered.contains(key.join(",")))
+  join.add_left(step, gate, left.null_tests, rows_of(rates), keys)
+  join.each_row(stages.outputs, cells => lines.push(cells.join(",")))
+  lines.join(" ")
+}
+
+test "a match is only shown as missing once all of the combination's keys are answered" {
+  expect quotes_so_far("", "1,x 1,y 1,z 2,x 2,y 2,z") == "Di,"
+  expect quotes_so_far("1,x,Acme,5", "2,x 2,y 2,z") == "Ann,5 Di,"
+  expect quotes_so_far("1,x,Acme,5", "2,z") == "Ann,5 Bob, Di,"
+  expect quotes_so_far("1,x,Acme,5", "2,z", "and premium is null") == "Bob, Di,"
+  expect quotes_so_far("1,x,Acme,5", "") == "Ann,5 Bob, Cy, Di,"
 }

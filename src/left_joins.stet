@@ -2,14 +2,31 @@
 // tell it from a row of the table.
 part of joins
 
-// Returns the matches, or else one blank row, less those that `where` drops by these tests.
-pub spec fn shown_rows(source: Source, matches: [Row], tests: [NullTest]) -> [Row] {
-  if not matches.is_empty() { return matches.filter(row => meets_tests(row, tests)) }
+// Returns the matches, or else one blank row, less those that `where` drops by these tests. A
+// combination that's waiting for an answer may yet have a match, so it gets no blank row.
+pub spec fn shown_rows(
+  source: Source,
+  matches: [Row],
+  tests: [NullTest],
+  is_waiting: Bool,
+) -> [Row] {
+  if is_waiting or not matches.is_empty() { return matches.filter(row => meets_tests(row, tests)) }
   if meets_tests(source.blanks(), tests) { [source.blanks()] } else { [] }
 }
 
 pub spec fn matching_rows(query: Query, step: Step, combination: [Row], rows: [Row]) -> [Row] {
   rows.filter(row => step.keeps(query, with_row(combination, step.relation, row)))
+}
+
+// One of the keys has the combination's values for the inputs that earlier sources supply.
+pub spec fn awaits(query: Query, step: Step, combination: [Row], keys: [Key]) -> Bool {
+  any key in keys {
+    every at, input in step.inputs {
+      if input is :earlier(place) {
+        key.get(at)?.bytes == value_at(query.scope.mentions, combination, place)
+      }
+    }
+  }
 }
 
 // Tries the combination with each of the rows, if it passes the gate.
@@ -20,11 +37,14 @@ pub spec fn left_extensions(
   tests: [NullTest],
   combination: [Row],
   rows: [Row],
+  unanswered: [Key],
 ) -> [[Row]] {
   relation = query.relations.get(step.relation) else return []
   can_match = obeys_all(query.scope.mentions, combination, gate)
   matches = if can_match { matching_rows(query, step, combination, rows) } else { [] }
-  shown_rows(relation.source, matches, tests).map(row => with_row(combination, step.relation, row))
+  is_waiting = can_match and awaits(query, step, combination, unanswered)
+  shown_rows(relation.source, matches, tests, is_waiting)
+    .map(row => with_row(combination, step.relation, row))
 }
 
 // Some rows of a step's source, by the values that they have to share with these earlier places.
@@ -72,6 +92,26 @@ fn Sides.new(query: Query, step: Step, tests: [NullTest], take rows: List<Row>) 
   }
 }
 
+// The values that a step's unanswered keys took from these earlier places. Their listed values are
+// left out, so that a combination is looked up once, however many keys it supplies.
+data Awaited { places: List<Place>, values: Set<Key>, keys: ProofOnly<List<Key>> }
+
+fn Awaited.new(step: Step, unanswered: [Key]) -> Awaited {
+  var places = List<Place>(), positions = List<Size>()
+  for position, input in step.inputs {
+    :earlier(place) = input else continue
+    places.push(place)
+    positions.push(position)
+  }
+
+  supplied = unanswered.map(key => positions.map(at => key[at]))
+  Awaited { places, values: Set.of(supplied), keys: proof_only(unanswered) }
+}
+
+fn Join.is_waiting(self, combination: Size, awaited: Awaited) -> Bool {
+  not awaited.values.is_empty() and awaited.values.has(@values_at(combination, awaited.places))
+}
+
 // Returns the positions of the rows that have the combination's values.
 fn Join.candidates(self, step: Step, combination: Size, index: Index) -> [Size] {
   proved require step.matches_alike(@query) and index.is_for(@query, step)
@@ -110,10 +150,19 @@ fn Join.left_partners(
   gate: [Rule],
   combination: Size,
   sides: Sides,
+  awaited: Awaited,
 ) -> List<Size> {
   proved require step.matches_alike(@query) and sides.are_for(@query, step)
   claim every at in result { at <= sides.shown.rows.size }
-  claim left_extensions(@query, step, gate, sides.tests, @combination(combination), sides.rows)
+  claim left_extensions(
+    @query,
+    step,
+    gate,
+    sides.tests,
+    @combination(combination),
+    sides.rows,
+    awaited.keys,
+  )
     == rows_at(sides.with_blank(@query, step), result)
       .map(row => with_row(@combination(combination), step.relation, row))
 
@@ -121,20 +170,31 @@ fn Join.left_partners(
   if @passes_gate(combination, gate) {
     found = @matches(step, combination, sides.shown)
     if not found.is_empty() or not sides.shows_blank { return found }
-    if @has_match(step, combination, sides.hidden) { return [] }
+    if @has_match(step, combination, sides.hidden) or @is_waiting(combination, awaited) {
+      return []
+    }
   }
 
   if sides.shows_blank { [sides.shown.rows.size] } else { [] }
 }
 
 // Joins in the rows that the step's source has for its keys, and applies `where`'s tests of them.
-pub fn Join.add_left(edit self, step: Step, gate: [Rule], tests: [NullTest], take rows: List<Row>) {
+// `unanswered` has those of the keys that the source hasn't been asked for.
+pub fn Join.add_left(
+  edit self,
+  step: Step,
+  gate: [Rule],
+  tests: [NullTest],
+  take rows: List<Row>,
+  unanswered: [Key],
+) {
   proved require step.matches_alike(@query)
   claim identical(@query, old @query)
   claim @combinations() == (old self).combinations()
-    .flat_map(each => left_extensions(@query, step, gate, tests, each, old rows))
+    .flat_map(each => left_extensions(@query, step, gate, tests, each, old rows, unanswered))
 
   sides = Sides(@query, step, tests, rows)
+  awaited = Awaited(step, unanswered)
   var kept = List<Size>(), partners = List<Size>()
   for combination in 0..@count {
     invariant are_pairs(
@@ -144,10 +204,10 @@ pub fn Join.add_left(edit self, step: Step, gate: [Rule], tests: [NullTest], tak
       kept,
       partners,
       @combinations()[..combination]
-        .flat_map(each => left_extensions(@query, step, gate, tests, each, old rows)),
+        .flat_map(each => left_extensions(@query, step, gate, tests, each, old rows, unanswered)),
     )
 
-    found = @left_partners(step, gate, combination, sides)
+    found = @left_partners(step, gate, combination, sides, awaited)
     kept.grow_by(found.size, combination)
     partners += found
   }

@@ -253,7 +253,7 @@ fn Run.join_left(edit self, stages: Stages, number: Size, edit join: Join, is_tr
   rows = @ask(stages, step, keys, is_traced)
   spec given = rows
   proof plans.matched_columns_are_alike(left.query, left.earlier, step)
-  join.add_left(step, gate, left.null_tests, rows)
+  join.add_left(step, gate, left.null_tests, rows, [])
   spec now = @journal.history.replies
   proof answers.left_turn_is_right(left, before, join.combinations(), step, gate, keys, given, now)
 }

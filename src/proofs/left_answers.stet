@@ -101,7 +101,7 @@ proof fn step_makes_the_left_join(
   require is_left_plan(left, step, gate), every start in starts { start.size == left.relation + 1 }
   require were_asked_for(left.query, step, askers, rows)
   claim starts.flat_map(
-    each => left_extensions(left.query, step, gate, left.null_tests, each, rows)
+    each => left_extensions(left.query, step, gate, left.null_tests, each, rows, [])
   ) == starts.flat_map(start => left_joined(left, start, rows))
 
   if starts.last() is some(last) {
@@ -174,7 +174,7 @@ pub proof fn left_turn_is_right(
 
   require rows == keys.flat_map(key => had.rows_for(left.source().name, step.lookup, key))
   require after == join.combinations()
-    .flat_map(each => left_extensions(left.query, step, gate, left.null_tests, each, rows))
+    .flat_map(each => left_extensions(left.query, step, gate, left.null_tests, each, rows, []))
   claim is_left_join(left, join.combinations(), after, had.all)
 
   (source, starts) = (left.source(), join.combinations())
