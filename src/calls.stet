@@ -1,5 +1,6 @@
 // The only place where a source is called.
 import io
+import ./budgets { Budget }
 import ./journals { Journal }
 import ./replies { Reply, is_answered }
 import ./reports
@@ -52,9 +53,11 @@ fn call_and_record(edit journal: Journal, table: Table, request: Request, is_tra
   journal.record(Reply { source: table.source.name, lookup: request.lookup, answers })
 }
 
-// Requests those of the keys that the journal has no answer for, in full batches.
+// Requests those of the keys that the journal has no answer for, in full batches, until the budget
+// refuses one.
 pub fn fetch(
   edit journal: Journal,
+  edit budget: Budget,
   table: Table,
   lookup: Size,
   keys: [Key],
@@ -70,7 +73,7 @@ pub fn fetch(
     (old journal.history.replies.all).is_prefix_of(journal.history.replies.all)
   }
 
-  claim if succeeds {
+  claim if succeeds and not budget.is_stopped() {
     every key in keys {
       is_answered(journal.history.replies.all, table.source.name, lookup, key)
     }
@@ -113,10 +116,11 @@ pub fn fetch(
     if journal.history.replies.has(table.source.name, lookup, key) { continue }
     batch.add(key)
     if batch.size < table.source.batch_size { continue }
+    if not budget.spend(table.source) { return }
     call_and_record(edit journal, table, Request { lookup, keys: batch.keys(), filters }, is_traced)
     batch = Set()
   }
 
-  if batch.is_empty() { return }
+  if batch.is_empty() or not budget.spend(table.source) { return }
   call_and_record(edit journal, table, Request { lookup, keys: batch.keys(), filters }, is_traced)
 }

@@ -1,6 +1,7 @@
 // Runs a query. There's no separate way to resume one: it's run from the top, and whatever its
 // journal has already answered isn't requested.
 import ./answers { is_answer, is_right, is_trail, is_whole_answer }
+import ./budgets { Budget }
 import ./calls
 import ./counts { Counts }
 import ./gates
@@ -76,7 +77,11 @@ fn open_same_editions(store: Store, start: Start) -> List<Table> {
 }
 
 // A finished query needs no more calls, so it has no open tables and doesn't depend on its sources.
-pub type Run { pub readonly journal: Journal, open_tables: List<Table> }
+pub type Run {
+  pub readonly journal: Journal,
+  pub readonly budget: Budget,
+  open_tables: List<Table>,
+}
 
 // `text` may be left out for a query that has already started.
 pub fn open(store: Store, name: Name, text: Text?) -> Run {
@@ -101,7 +106,7 @@ pub fn open(store: Store, name: Name, text: Text?) -> Run {
     open_tables = open_same_editions(store, journal.history.start)
   }
 
-  Run { journal, open_tables }
+  Run { budget: Budget(none, journal.history), journal, open_tables }
 }
 
 fn journaled_rows(journal: Journal, source: Name, lookup: Size, keys: [Key]) -> List<Row> {
@@ -146,7 +151,7 @@ fn Run.ask(edit self, stages: Stages, step: Step, keys: [Key], is_traced: Bool) 
       }
   }
 
-  claim before calls.fetch(journal, table, lookup, asked, filters, _) {
+  claim before calls.fetch(journal, _, table, lookup, asked, filters, _) {
     journal.history.start == old @journal.history.start
       and journal.history.replies.all == old @journal.history.replies.all
       and table.source == stages.mentions[step.relation].source
@@ -160,7 +165,7 @@ fn Run.ask(edit self, stages: Stages, step: Step, keys: [Key], is_traced: Bool) 
     table = @open_tables.first_where(table => table.source == source)
       else panic("the same edition has the same terms")
     filters = stages.filters_to_send(step.relation, step.lookup)
-    calls.fetch(edit @journal, table, step.lookup, keys, filters, is_traced)
+    calls.fetch(edit @journal, edit @budget, table, step.lookup, keys, filters, is_traced)
   }
 
   journaled_rows(@journal, source.name, step.lookup, keys)
@@ -177,7 +182,7 @@ fn Run.join_plain(edit self, stages: Stages, is_traced: Bool) -> Join {
     is_answer(result.combinations(), stages.plain, @journal.history.replies.all)
   }
 
-  claim before calls.fetch(journal, table, lookup, keys, filters, _) {
+  claim before calls.fetch(journal, _, table, lookup, keys, filters, _) {
     history = journal.history
     answers.are_needed(
       stages.plain, history.replies.all, history.start.order, table.source, lookup, keys,
@@ -236,7 +241,7 @@ fn Run.join_left(edit self, stages: Stages, number: Size, edit join: Join, is_tr
       )
   }
 
-  claim before calls.fetch(_, table, lookup, keys, filters, _) {
+  claim before calls.fetch(_, _, table, lookup, keys, filters, _) {
     left = stages.left_joins[number]
     table.source == left.source()
       and ordering.lookup_after(left.query, left.earlier, left.relation) == lookup
@@ -269,7 +274,7 @@ pub fn Run.answer(edit self, stages: Stages, is_traced: Bool) -> Join {
 
   // These two claim that each key they send is needed.
   claim never uses calls.fetch except [Run.join_plain, Run.join_left]
-  claim before calls.fetch(_, table, _, _, filters, _) {
+  claim before calls.fetch(_, _, table, _, _, filters, _) {
     stages.loses_nothing(table.source, filters)
   }
 
