@@ -100,8 +100,7 @@ None.
 - A finished query keeps its rows and its bill, even if its sources are replaced or removed.
 - `run`, `bill`, `journal` and `forget` wait for a run of the same query that's under way. A `forget`
   also waits for any other `forget`.
-- `run` exits with 3 if it can't write the bill or the line about its limit, unless its reader has gone
-  away.
+- `run` exits with 3 if it can't write the bill, unless its reader has gone away.
 - `queries` lists a query as finished, unfinished, running or damaged, and exits with 0 for all four.
 - The name of a source or a query is a letter, and then letters, digits or `_`. Case matters in
   names, and not in keywords.

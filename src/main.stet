@@ -36,7 +36,8 @@ type Command =
   | forget(name: Name)                           // remove a query's journal
 
 data RunOptions {
-  trace: Bool,  // print each call on standard error, before it's made
+  trace: Bool,     // print each call on standard error, before it's made
+  limit: Charge?,  // stop before a paid call would take the query's bill above this
 }
 
 data AddOptions {
@@ -49,6 +50,7 @@ data AddOptions {
 }
 
 Options is cli.Cli { store as "STORE", command as "COMMAND" }
+RunOptions is cli.Cli { limit as "--limit AMOUNT" }
 
 AddOptions is cli.Cli {
   lookups as "--lookup COLUMNS"
@@ -123,12 +125,14 @@ fn print_bill(history: History) {
 }
 
 fn run_query(store: Store, name: Name, text: Text?, options: RunOptions) {
-  var run = runs.open(store, name, text)
+  var run = runs.open(store, name, text, options.limit)
   stages = runs.stages_of(run.journal.history.start)
   join = run.answer(stages, options.trace)
+  stop = reports.stop_text(run.budget)
   history = run.close()  // A slow reader of the rows mustn't hold up other commands.
   print_rows(stages.outputs, join)
   print_bill(history)
+  if stop is some(message) { fail Problem.stopped(message) }
 }
 
 fn history_of(store: Store, name: Name) -> History {
@@ -180,6 +184,7 @@ fn main() -> u8 {
       Problem(:unanswerable(message)) => report(1, message)
       Problem(:invalid(message)) => report(2, message)
       Problem(:damaged(message)) => report(3, message)
+      Problem(:stopped(message)) => report(4, message)
 
       // A path goes through a file, or a name is too long for one.
       io.Error(e) if e.reason is :not_folder | :invalid => report(2, e.unquoted())

@@ -3,3 +3,4 @@ pub type Problem =
   | unanswerable(Text)  // No ordering of the query's sources works.
   | invalid(Text)       // Something that the user gave is wrong.
   | damaged(Text)       // A file of the store isn't as it was written.
+  | stopped(Text)       // A run's next call would take the bill above its limit.

@@ -3,6 +3,7 @@ import decimal
 import printf
 import unicode
 import ./bills
+import ./budgets { Budget }
 import ./journals { History }
 import ./ordering { Need }
 import ./plans { Step }
@@ -204,6 +205,13 @@ pub fn bill_text(history: History) -> Text {
     money_text(bill.total),
   ])
   unicode.format_table(rows, [:left, :right, :right, :right, :right])
+}
+
+// Returns none if the run didn't have to stop.
+pub fn stop_text(budget: Budget) -> Text? {
+  (limit, source) = (try budget.limit, try budget.refused)
+  call = "the next call is to {source.name}, and costs {money_text(source.charge.units)}"
+  "stopped by the limit of {money_text(limit.units)}: {call}"
 }
 
 pub fn status_text(history: History) -> Text {

@@ -1,5 +1,6 @@
 // Runs a query. There's no separate way to resume one: it's run from the top, and whatever its
-// journal has already answered isn't requested.
+// journal has already answered isn't requested. A run that's stopped by its limit still takes every
+// turn, with just the replies that it has.
 import ./answers { is_answer, is_right, is_trail, is_whole_answer }
 import ./budgets { Budget }
 import ./calls
@@ -13,7 +14,7 @@ import ./problems { Problem }
 import ./replies
 import ./reports
 import ./sizes
-import ./sources { Key, Name }
+import ./sources { Charge, Key, Name }
 import ./stages { Stages, resolve }
 import ./store { Store, no_query }
 import ./syntax
@@ -84,7 +85,7 @@ pub type Run {
 }
 
 // `text` may be left out for a query that has already started.
-pub fn open(store: Store, name: Name, text: Text?) -> Run {
+pub fn open(store: Store, name: Name, text: Text?, limit: Charge?) -> Run {
   claim if succeeds { result.journal.is_saved() }
 
   // A query that can't start leaves nothing behind.
@@ -106,24 +107,26 @@ pub fn open(store: Store, name: Name, text: Text?) -> Run {
     open_tables = open_same_editions(store, journal.history.start)
   }
 
-  Run { budget: Budget(none, journal.history), journal, open_tables }
+  Run { budget: Budget(limit, journal.history), journal, open_tables }
 }
 
-fn journaled_rows(journal: Journal, source: Name, lookup: Size, keys: [Key]) -> List<Row> {
-  claim if succeeds {
-    result == keys.flat_map(key => journal.history.replies.rows_for(source, lookup, key))
-      and every key in keys {
-        replies.is_answered(journal.history.replies.all, source, lookup, key)
-      }
-  }
+// The rows that a journal has for some keys, and those of the keys that it has no answer for.
+data Journaled { rows: List<Row>, unanswered: List<Key> }
 
-  var rows = List<Row>()
+fn journaled_rows(journal: Journal, source: Name, lookup: Size, keys: [Key]) -> Journaled {
+  claim result.rows == keys.flat_map(key => journal.history.replies.rows_for(source, lookup, key))
+  claim result.unanswered
+    == keys.filter(key => not replies.is_answered(journal.history.replies.all, source, lookup, key))
+
+  var rows = List<Row>(), unanswered = List<Key>()
   for key in keys {
-    answer = journal.history.replies.rows(source, lookup, key)
-    rows.extend(answer else fail journals.damage(journal.name()))
+    match journal.history.replies.rows(source, lookup, key) {
+      some(answer) => rows.extend(answer)
+      none => unanswered.push(key)
+    }
   }
 
-  rows
+  Journaled { rows, unanswered }
 }
 
 spec fn Run.is_ready_for(self, stages: Stages) -> Bool {
@@ -132,7 +135,8 @@ spec fn Run.is_ready_for(self, stages: Stages) -> Bool {
 }
 
 // Returns the rows that the step's source has for the keys, after any calls that are still needed.
-fn Run.ask(edit self, stages: Stages, step: Step, keys: [Key], is_traced: Bool) -> List<Row> {
+// Only a stopped run leaves a key unanswered.
+fn Run.ask(edit self, stages: Stages, step: Step, keys: [Key], is_traced: Bool) -> Journaled {
   proved require @is_ready_for(stages) and step.relation < stages.mentions.size
   proved require stages.mentions[step.relation].source.lookups.get(step.lookup) is some(inputs)
     and every key in keys { key.size == inputs.size }
@@ -145,9 +149,12 @@ fn Run.ask(edit self, stages: Stages, step: Step, keys: [Key], is_traced: Bool) 
   claim if succeeds {
     @journal.is_saved()
       and (old @journal.history.replies.all).is_prefix_of(@journal.history.replies.all)
-      and result == keys.flat_map(key => @journal.history.replies.rows_for(name, step.lookup, key))
+      and result.rows
+        == keys.flat_map(key => @journal.history.replies.rows_for(name, step.lookup, key))
+      and (@budget.is_stopped() or result.unanswered.is_empty())
       and every key in keys {
-        replies.is_answered(@journal.history.replies.all, name, step.lookup, key)
+        result.unanswered.has(key)
+          or replies.is_answered(@journal.history.replies.all, name, step.lookup, key)
       }
   }
 
@@ -168,7 +175,12 @@ fn Run.ask(edit self, stages: Stages, step: Step, keys: [Key], is_traced: Bool) 
     calls.fetch(edit @journal, edit @budget, table, step.lookup, keys, filters, is_traced)
   }
 
-  journaled_rows(@journal, source.name, step.lookup, keys)
+  found = journaled_rows(@journal, source.name, step.lookup, keys)
+  if not found.unanswered.is_empty() and not @budget.is_stopped() {
+    fail journals.damage(@journal.name())
+  }
+
+  found
 }
 
 fn Run.join_plain(edit self, stages: Stages, is_traced: Bool) -> Join {
@@ -204,7 +216,7 @@ fn Run.join_plain(edit self, stages: Stages, is_traced: Bool) -> Join {
     step = plans.step(query, earlier, at)
     keys = join.keys(step)
     proof answers.turn_asks_rightly(join, order, turn, step, keys, had)
-    rows = @ask(stages, step, keys, is_traced)
+    Journaled { rows, .. } = @ask(stages, step, keys, is_traced)
     spec given = rows
     spec now = @journal.history.replies
 
@@ -255,20 +267,24 @@ fn Run.join_left(edit self, stages: Stages, number: Size, edit join: Join, is_tr
   gate = gates.gate(left.query, left.earlier)
   keys: List<Key> = if left.query.is_contradictory() { [] } else { join.keys(step, gate) }
   proof answers.left_turn_asks_rightly(left, join, step, gate, keys)
-  rows = @ask(stages, step, keys, is_traced)
+  Journaled { rows, unanswered } = @ask(stages, step, keys, is_traced)
   spec given = rows
   proof plans.matched_columns_are_alike(left.query, left.earlier, step)
-  join.add_left(step, gate, left.null_tests, rows, [])
+  join.add_left(step, gate, left.null_tests, rows, unanswered)
   spec now = @journal.history.replies
   proof answers.left_turn_is_right(left, before, join.combinations(), step, gate, keys, given, now)
 }
 
-// Makes the calls that the query still needs, and returns its answer.
+// Makes the calls that the query still needs, and returns its answer. If the limit stops it, this
+// returns the part of the answer that's known, and the query stays unfinished.
 pub fn Run.answer(edit self, stages: Stages, is_traced: Bool) -> Join {
   proved require @is_ready_for(stages)
-  claim if succeeds { @journal.is_saved() and @journal.history.is_finished }
-  claim if old @journal.history.is_finished { Table.call never called }
   claim if succeeds {
+    @journal.is_saved() and (@budget.is_stopped() or @journal.history.is_finished)
+  }
+
+  claim if old @journal.history.is_finished { Table.call never called }
+  claim if succeeds and not @budget.is_stopped() {
     is_whole_answer(result.combinations(), stages, @journal.history.replies.all)
   }
 
@@ -298,7 +314,7 @@ pub fn Run.answer(edit self, stages: Stages, is_traced: Bool) -> Join {
     spec results += [join.combinations()]
   }
 
-  @journal.finish()
+  if not @budget.is_stopped() { @journal.finish() }
   join
 }
 

@@ -390,7 +390,7 @@ fn World.answer(self) -> List<List<Text>> {
 }
 
 fn answered(store: Store, text: Str) -> (List<List<Text>>, History) {
-  var run = open(store, "q", text), rows = List<List<Text>>()
+  var run = open(store, "q", text, none), rows = List<List<Text>>()
   stages = stages_of(run.journal.history.start)
   join = run.answer(stages, false)
   join.each_row(stages.outputs, cells => rows.push(cells.map(cell => copy cell)))
