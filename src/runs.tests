@@ -5,6 +5,7 @@ import random { Rng }
 import system { FakeDisk }
 import ./bills
 import ./counts { ColumnCounts }
+import ./replies { Reply }
 import ./sources { Terms }
 
 with Fs, Disk, FileInfo, FileControl = FakeDisk.new()
@@ -389,8 +390,8 @@ fn World.answer(self) -> List<List<Text>> {
   @printed(@combinations(edit chosen))
 }
 
-fn answered(store: Store, text: Str) -> (List<List<Text>>, History) {
-  var run = open(store, "q", text, none), rows = List<List<Text>>()
+fn answered(store: Store, text: Str, limit: Charge? = none) -> (List<List<Text>>, History) {
+  var run = open(store, "q", text, limit), rows = List<List<Text>>()
   stages = stages_of(run.journal.history.start)
   join = run.answer(stages, false)
   join.each_row(stages.outputs, cells => rows.push(cells.map(cell => copy cell)))
@@ -555,6 +556,66 @@ fn check_resuming(folder: Path, query: Str, rows: List<List<Text>>, edit rng: Rn
   expect io.read(path) == whole
 }
 
+fn has_answer(replies: [Reply], source: Int, lookup: Int, key: List<Text>) -> Bool {
+  replies.any(reply => {
+    keys = reply.answers.map(answer => answer.key.map(value => "{value}"))
+    reply.source == "s{source}" and reply.lookup == lookup and keys.has(key)
+  })
+}
+
+// Returns whether the replies answer the key of the mention's row, if it's called after these.
+fn World.has_row(self, replies: [Reply], chosen: [Int], mention: Int, called: [Int]) -> Bool {
+  lookup = @usable_lookup(mention, called) else panic("the order doesn't work")
+  key = @sources[@mentions[mention]].lookups[lookup].map(column => {
+    cell = @cell(chosen, Spot { mention, column })
+    if is_number(column) { plain_number(cell.thousandths).text } else { cell.text }
+  })
+
+  has_answer(replies, @mentions[mention], lookup, key)
+}
+
+// Starts the query again, and runs it with random limits and then with none. `whole` is the history
+// of a run that had no limit, and `answer` has the model's combinations.
+fn World.check_limits(
+  self,
+  folder: Path,
+  whole: History,
+  answer: [List<Int>],
+  edit rng: Rng,
+  left_joins: [ModelLeftJoin] = [],
+) {
+  path: Path = "{folder}/queries/q.journal"
+  journal = io.read(path)
+  io.remove(path)
+
+  order = whole.start.order.map(mention => Int(mention))
+  charges = whole.replies.all.map(reply => @sources[Int(reply.source[1] - '0')].charge)
+  shown = World { ..self, mentions: left_joins.last()?.on.mentions else @mentions }
+  var made = 0
+  for _ in 0..2 {
+    limit = rng.below(charges.sum() + 1)
+    while made < charges.size and (charges[made] == 0 or charges[..made + 1].sum() <= limit) {
+      made += 1
+    }
+
+    paid = whole.replies.all[..made]
+    known = answer.filter(chosen => {
+      for turn, mention in order {
+        if not @has_row(paid, chosen, mention, order[..turn]) { return false }
+      }
+
+      left_joins.all(left => left.is_settled(self, paid, chosen))
+    })
+
+    (rows, history) = answered(Store(folder), whole.start.query, sources.Money.units(limit))
+    expect history.replies.all == paid and history.is_finished == (made == charges.size)
+    expect rows == shown.printed(known)
+  }
+
+  expect answered(Store(folder), whole.start.query).0 == shown.printed(answer)
+  expect io.read(path) == journal
+}
+
 // Returns how many rows the query had, or none if it was unanswerable.
 fn check_world(seed: u64) -> Size? {
   var rng = random.new(seed)
@@ -575,6 +636,8 @@ fn check_world(seed: u64) -> Size? {
   expect rows == world.answer()
   world.check_calls(history)
   check_resuming("./w{seed}", query, rows, edit rng)
+  var chosen = List<Int>()
+  world.check_limits("./w{seed}", history, world.combinations(edit chosen), edit rng)
   rows.size
 }
 
@@ -635,6 +698,16 @@ fn ModelLeftJoin.turn(self, plain: World, combinations: [List<Int>]) -> Turn? {
   Turn { source, lookup, keys }
 }
 
+// A match is known once its key is answered, and a missing one once all that could match are.
+fn ModelLeftJoin.is_settled(self, plain: World, replies: [Reply], chosen: [Int]) -> Bool {
+  if chosen[@mention] != no_match {
+    return @on.has_row(replies, chosen, @mention, List.filled_by(@mention, at => Int(at)))
+  }
+
+  turn = @turn(plain, [copy chosen[..@mention]]) else panic("the query was answered")
+  turn.keys.all(key => has_answer(replies, turn.source, turn.lookup, key))
+}
+
 // Most random queries have no rows, so this mostly draws again until one has some.
 fn random_start(edit rng: Rng) -> (World, List<List<Int>>) {
   loop {
@@ -664,7 +737,8 @@ fn check_left_joins(seed: u64) -> Outcome {
   whole.selected = List.filled_by(rng.below(5), _ => whole.random_spot(edit rng))
   joins_text = left_joins.map(left => left.text(edit rng)).join("")
   tests = left_joins.flat_map(left => left.where_tests.map(test => test.text()))
-  query = World { ..plain, selected: whole.selected }.query(edit rng, joins_text, tests)
+  plain.selected = whole.selected
+  query = plain.query(edit rng, joins_text, tests)
   store = Store("./w{seed}")
   plain.fill(store, edit rng)
   if not plain.has_order([]) or turns.size < left_joins.size {
@@ -678,9 +752,11 @@ fn check_left_joins(seed: u64) -> Outcome {
 
   (rows, history) = answered(store, query)
   expect rows == whole.printed(combinations)
-  expect history.start.order == plan(store, plain.query(edit rng)).start.order
+  expect history.start.order
+    == plan(store, World { ..plain, selected: [] }.query(edit rng)).start.order
   plain.check_calls(history, turns)
   check_resuming("./w{seed}", query, rows, edit rng)
+  plain.check_limits("./w{seed}", history, combinations, edit rng, left_joins)
 
   missing = combinations.count(chosen => chosen.has(no_match))
   if 0 < missing < combinations.size { :partly_matched } else { :other }
