@@ -813,7 +813,9 @@ fn expect_no_repeats(runs: [CommandResult]) {
   for run in runs {
     made = calls_in(run)
     expect not made.any(call => settled.has(call))
-    settled.extend(if run.exit_code == 0 { made } else { made.first_items(max(made.size - 1, 0)) })
+    settled.extend(
+      if run.exit_code is 0 | 4 { made } else { made.first_items(max(made.size - 1, 0)) }
+    )
   }
 }
 
@@ -822,10 +824,10 @@ fn has_unsaved_bytes() -> Bool { main_host().edit_disk(disk => disk.has_lost_wri
 // A record whose sync fails is cut off again, unless a kill or a second error stops that. Then it
 // reads back as if it were saved, until the power is cut. It never counted as journaled, so only
 // its own call may be made again, or else the journal may be reported as damaged.
-fn expect_to_resume(first: CommandResult) {
-  expect first.exit_code is 0 | 3 | 137 | 143  // done, a disk error, SIGKILL or SIGTERM
+fn expect_to_resume(first: CommandResult, usual_code: Int = 0) {
+  expect [usual_code, 3, 137, 143].has(first.exit_code)  // done, a disk error, SIGKILL or SIGTERM
   expect quote_rows.starts_with(first.stdout)
-  if first.exit_code == 0 { expect first.stdout == quote_rows }
+  if first.exit_code == usual_code { expect first.stdout == quote_rows }
 
   failed_twice = first.exit_code is 137 | 143 or Sim.disk_error_count() >= 2
   was_left_unsaved = failed_twice and has_unsaved_bytes()
@@ -918,6 +920,43 @@ test "three runs of one query at once make each call once" with scenarios {
       result => result.stdout == quote_rows and result.stderr.ends_with(quote_bill)
     )
     expect results.flat_map(result => calls_in(result)) == quote_calls
+  })
+}
+
+test "runs of one query at once share its bill, whatever their limits" with scenarios {
+  set_time_limit(120s)
+  limits = ["0.255", "0.50", "0.005"]
+  with_sources(() => {
+    results = simulate(only: [], () => tasks.map_index(3, at => {
+      run_command("s run q - --trace --limit {limits[at]}", input: quotes)
+    }))
+
+    expect results.all(result => result.exit_code == 4)
+    expect results.flat_map(result => calls_in(result)).sorted() == quote_calls[..3].sorted()
+  })
+}
+
+// This allows all but the last call, which returns no rows.
+fn run_limited() -> CommandResult { run_command("s run q - --trace --limit 0.50", input: quotes) }
+
+test "whatever fails, a limit isn't passed, and the query ends as if it had none" with scenarios {
+  set_time_limit(120s)
+  with_sources(() => {
+    first = simulate(() => run_limited())
+    expect not calls_in(first).has(quote_calls[3])
+    expect_to_resume(first, usual_code: 4)
+  })
+}
+
+// The power cut zeroes the whole journal, as it would after a run with no limit (see NOTES.md).
+test "a stopped run that went on from an unsaved record leaves the rows and bill right"
+    with scenarios {
+  faults = unsaved_reply.replace("sync_yielding, 6", "sync_yielding, 5")
+  with_sources(() => {
+    expect calls_in(simulate(replay: faults, () => run_limited())).is_empty()
+    expect calls_in(run_limited()) == quote_calls[..3]
+    last = run_quotes()
+    expect last.stdout == quote_rows and last.stderr == "{quote_calls.join("\n")}\n{quote_bill}"
   })
 }
 

@@ -34,6 +34,16 @@ tail -n +2 rows | cmp - expected
 grep -q '^total  *401\.01$' bill
 "$PROGRAM" store run q 2> /dev/null | cmp - rows
 
+# A run that stops halfway prints only rows of the answer, and the query ends with the same journal.
+code=0
+"$PROGRAM" store run limited "$query" --limit 201.01 > part 2> bill || code=$?
+[ $code = 4 ]
+grep -q '^so far  *201\.01$' bill
+[ "$(wc -l < part)" -gt 200000 ]
+grep -Fxf part rows | cmp - part
+"$PROGRAM" store run limited --limit 401.01 2> bill | cmp - rows
+cmp store/queries/limited.journal store/queries/q.journal
+
 # Rates that need no input could be joined to the clients by trade alone, in billions of pairs.
 "$PROGRAM" store add rates rates.csv --number premium --replace
 "$PROGRAM" store explain "$query" | grep -q '^3\. rates'

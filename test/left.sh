@@ -42,3 +42,12 @@ awk -F, 'substr($1, 2) % 20 == 19 { print $1 }' quotes > expected
 expect_rows "$by_trade where premium is null"
 cut -d, -f1 quotes > expected
 expect_rows "$by_trade and name is null"
+
+# A run that stops halfway lists just the clients that Acme has been asked about.
+"$PROGRAM" store add rates rates.csv --lookup insurer,postal,trade --batch 500 --charge 1 --replace
+code=0
+"$PROGRAM" store run q "select name, premium from clients c $acme" --limit 200 > rows 2> bill || code=$?
+[ $code = 4 ]
+tail -n +2 clients.csv | sort -t, -k2,2 -k3,3 | sed -n '1,100000p' > asked
+awk -F, 'NR == FNR { asked[$1]; next } $1 in asked { print $1 "," $2 }' asked quotes > expected
+tail -n +2 rows | cmp - expected
