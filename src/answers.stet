@@ -56,7 +56,8 @@ spec fn was_returned(query: Query, all: [Reply], called: [Int], rows: [Row]) -> 
 }
 
 // If the sources answered what they were asked, these are the combinations that obey the query.
-pub spec fn is_answer(combinations: [[Row]], query: Query, all: [Reply]) -> Bool {
+// A stopped run may lack some.
+pub spec fn is_answer(combinations: [[Row]], query: Query, all: [Reply], is_stopped: Bool) -> Bool {
   opaque
   (every rows in combinations {
     was_returned(query, all, range_list(0, query.relations.size), rows)
@@ -65,7 +66,7 @@ pub spec fn is_answer(combinations: [[Row]], query: Query, all: [Reply]) -> Bool
       or every rows in combinations { is_wanted(query.scope, rows) })
     and every rows: List<Row> {
       if is_wanted(query.scope, rows) and all_gave_when_asked(query, all, rows) {
-        combinations.has(rows)
+        is_stopped or combinations.has(rows)
       }
     }
 }
@@ -113,50 +114,65 @@ spec fn gave(source: Source, all: [Reply], row: Row) -> Bool {
   }
 }
 
+// `waiting` has the combinations that may have more matches than these rows.
+spec data Returned { rows: List<Row>, waiting: List<List<Row>> }
+
 // The source gave each of the rows, and it has no other that meets the `on`.
-spec fn has_all_matches(left: LeftJoin, starts: [[Row]], all: [Reply], rows: [Row]) -> Bool {
+spec fn has_all_matches(left: LeftJoin, starts: [[Row]], all: [Reply], returned: Returned) -> Bool {
   opaque
-  (every row in rows { gave(left.source(), all, row) }) and every start in starts {
+  (every row in returned.rows { gave(left.source(), all, row) }) and every start in starts {
     every row: Row {
-      if meets_on(left, start, row) and gave_when_asked(left.source(), all, row) { rows.has(row) }
+      if meets_on(left, start, row) and gave_when_asked(left.source(), all, row) {
+        returned.waiting.has(start) or returned.rows.has(row)
+      }
     }
   }
 }
 
 // What a left join with these rows makes of one combination.
-spec fn left_joined(left: LeftJoin, start: [Row], rows: [Row]) -> [[Row]] {
-  matches = rows.filter(row => meets_on(left, start, row))
-  shown_rows(left.source(), matches, left.null_tests, false)
+spec fn left_joined(left: LeftJoin, start: [Row], returned: Returned) -> [[Row]] {
+  matches = returned.rows.filter(row => meets_on(left, start, row))
+  shown_rows(left.source(), matches, left.null_tests, returned.waiting.has(start))
     .map(row => with_row(start, left.relation, row))
 }
 
-spec data Returned { rows: List<Row> }
-
 // If the source answered what it was asked, `after` is what the left join makes of `starts`.
-pub spec fn is_left_join(left: LeftJoin, starts: [[Row]], after: [[Row]], all: [Reply]) -> Bool {
+pub spec fn is_left_join(
+  left: LeftJoin,
+  starts: [[Row]],
+  after: [[Row]],
+  all: [Reply],
+  is_stopped: Bool,
+) -> Bool {
   opaque
   not gave_only_asked(left.source(), all) or any returned: Returned {
-    has_all_matches(left, starts, all, returned.rows)
-      and after == starts.flat_map(start => left_joined(left, start, returned.rows))
+    (is_stopped or returned.waiting.is_empty())
+      and has_all_matches(left, starts, all, returned)
+      and after == starts.flat_map(start => left_joined(left, start, returned))
   }
 }
 
 // The combinations that each stage of a query has left.
 spec data Trail { results: List<List<List<Row>>> }
 
-pub spec fn is_trail(results: [[[Row]]], stages: Stages, all: [Reply]) -> Bool {
+pub spec fn is_trail(results: [[[Row]]], stages: Stages, all: [Reply], is_stopped: Bool) -> Bool {
   opaque
   1 <= results.size <= stages.left_joins.size + 1
-    and is_answer(results[0], stages.plain, all)
+    and is_answer(results[0], stages.plain, all, is_stopped)
     and every at in 0..results.size - 1 {
-      is_left_join(stages.left_joins[at], widened(results[at]), results[at + 1], all)
+      is_left_join(stages.left_joins[at], widened(results[at]), results[at + 1], all, is_stopped)
     }
 }
 
 // These are what the left joins, one after another, make of the plain joins' answer.
-pub spec fn is_whole_answer(combinations: [[Row]], stages: Stages, all: [Reply]) -> Bool {
+pub spec fn is_whole_answer(
+  combinations: [[Row]],
+  stages: Stages,
+  all: [Reply],
+  is_stopped: Bool,
+) -> Bool {
   any trail: Trail {
-    is_trail(trail.results, stages, all)
+    is_trail(trail.results, stages, all, is_stopped)
       and trail.results.get(stages.left_joins.size) == combinations
   }
 }
@@ -185,7 +201,7 @@ pub proof fn no_combination_is_lost(
   all: [Reply],
   start: [Row],
 ) {
-  require is_left_join(left, starts, after, all),
+  require is_left_join(left, starts, after, all, is_stopped: false),
     gave_only_asked(left.source(), all),
     starts.has(start)
 
@@ -209,11 +225,12 @@ pub proof fn no_combination_is_lost(
     }
 
   prove every returned: Returned {
-    if after == starts.flat_map(each => left_joined(left, each, returned.rows)) {
+    if returned.waiting.is_empty()
+        and after == starts.flat_map(each => left_joined(left, each, returned)) {
       keeps_start(left, start, after, returned.rows)
     }
   } by {
-    start_is_kept(left, starts, start, returned.rows)
+    start_is_kept(left, starts, start, returned)
   }
 
   prove has_same_start(left, with_row(start, left.relation, source.blanks()), start)
@@ -224,15 +241,16 @@ pub proof fn no_combination_is_lost(
   }
 }
 
-// Nobody is shown without a quote, if the source has one for them.
+// Nobody is shown without a quote, if the source has one for them, even in a stopped run.
 pub proof fn no_match_is_missed(
   left: LeftJoin,
   starts: [[Row]],
   after: [[Row]],
   all: [Reply],
+  is_stopped: Bool,
   shown: [Row],
 ) {
-  require is_left_join(left, starts, after, all),
+  require is_left_join(left, starts, after, all, is_stopped),
     gave_only_asked(left.source(), all),
     after.has(shown)
   claim every row: Row {
@@ -241,5 +259,16 @@ pub proof fn no_match_is_missed(
         and left.relation < shown.size {
       gave(left.source(), all, shown[left.relation]) and is_wanted(left.query.scope, shown)
     }
+  }
+
+  prove every returned: Returned {
+    every start in starts {
+      if has_all_matches(left, starts, all, returned)
+          and left_joined(left, start, returned).has(shown) {
+        hides_no_match(left, all, shown)
+      }
+    }
+  } by {
+    start_hides_no_match(left, starts, all, returned, start, shown)
   }
 }

@@ -12,7 +12,7 @@ spec fn source_of(reply: Reply, sources: [Source]) -> Source? {
   sources.first_where(source => source.name == reply.source)
 }
 
-spec fn price_of(reply: Reply, sources: [Source]) -> Int {
+pub spec fn price_of(reply: Reply, sources: [Source]) -> Int {
   if source_of(reply, sources) is some(source) { source.charge.units } else { 0 }
 }
 

@@ -1,6 +1,6 @@
 // The only place where a source is called.
 import io
-import ./budgets { Budget }
+import ./budgets { Budget, billed, would_overspend }
 import ./journals { Journal }
 import ./replies { Reply, is_answered }
 import ./reports
@@ -31,6 +31,10 @@ fn call_and_record(edit journal: Journal, table: Table, request: Request, is_tra
 
   claim before Journal.record(_, reply) { Table.call returned reply.answers }
   claim if succeeds { Journal.record returned _ and journal.is_saved() }
+  claim if succeeds {
+    billed(journal.history) == billed(old journal.history) + table.source.charge.units
+  }
+
   claim if succeeds {
     journal.history.replies.all.last() is some(reply)
       and journal.history.replies.all == old journal.history.replies.all + [reply]
@@ -67,6 +71,7 @@ pub fn fetch(
   proved require journal.is_saved() and journal.history.start.has_source(table.source)
   proved require table.source.lookups.get(lookup) is some(inputs)
     and every key in keys { key.size == inputs.size }
+  proved require budget.spent == billed(journal.history)
   claim journal.history.start == old journal.history.start
   claim if succeeds { journal.is_saved() }
   claim if succeeds {
@@ -77,6 +82,18 @@ pub fn fetch(
     every key in keys {
       is_answered(journal.history.replies.all, table.source.name, lookup, key)
     }
+  }
+
+  claim budget.limit == old budget.limit
+  claim if succeeds { budget.spent == billed(journal.history) }
+  claim before Table.call(_, _) { not Budget.spend returned false }
+  claim if Budget.spend returned false { budget.is_stopped() }
+  claim if (old budget).is_stopped() {
+    Table.call never called and budget.refused == old budget.refused
+  }
+
+  claim before call_and_record(so_far, callee, _, _) {
+    not would_overspend(old budget.limit, so_far.history, callee.source)
   }
 
   // It sends nothing else, and every call but its last is full. No key is sent twice, so no fewer
@@ -96,7 +113,7 @@ pub fn fetch(
 
   var batch = Set<Key>()
   for at, key in keys {
-    invariant journal.is_saved()
+    invariant journal.is_saved() and budget.spent == billed(journal.history)
     invariant (old journal.history.replies.all).is_prefix_of(journal.history.replies.all)
     invariant every reply in journal.history.replies.all[(old journal.history.replies.all).size..] {
       reply.answers.size == table.source.batch_size

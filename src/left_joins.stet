@@ -18,15 +18,17 @@ pub spec fn matching_rows(query: Query, step: Step, combination: [Row], rows: [R
   rows.filter(row => step.keeps(query, with_row(combination, step.relation, row)))
 }
 
-// One of the keys has the combination's values for the inputs that earlier sources supply.
-pub spec fn awaits(query: Query, step: Step, combination: [Row], keys: [Key]) -> Bool {
-  any key in keys {
-    every at, input in step.inputs {
-      if input is :earlier(place) {
-        key.get(at)?.bytes == value_at(query.scope.mentions, combination, place)
-      }
+// The key has the combination's values for the inputs that earlier sources supply.
+spec fn has_earlier_values(query: Query, step: Step, combination: [Row], key: Key) -> Bool {
+  every at, input in step.inputs {
+    if input is :earlier(place) {
+      key.get(at)?.bytes == value_at(query.scope.mentions, combination, place)
     }
   }
+}
+
+pub spec fn awaits(query: Query, step: Step, combination: [Row], keys: [Key]) -> Bool {
+  any key in keys { has_earlier_values(query, step, combination, key) }
 }
 
 // Tries the combination with each of the rows, if it passes the gate.
@@ -97,18 +99,32 @@ fn Sides.new(query: Query, step: Step, tests: [NullTest], take rows: List<Row>) 
 data Awaited { places: List<Place>, values: Set<Key>, keys: ProofOnly<List<Key>> }
 
 fn Awaited.new(step: Step, unanswered: [Key]) -> Awaited {
+  claim result.keys == unanswered and result.is_for(step)
+
   var places = List<Place>(), positions = List<Size>()
   for position, input in step.inputs {
+    invariant are_earlier_inputs(step.inputs[..position], positions, places)
+
     :earlier(place) = input else continue
     places.push(place)
     positions.push(position)
   }
 
   supplied = unanswered.map(key => positions.map(at => key[at]))
+  prove every query: Query, each: scopes.Combination {
+    every at, key in unanswered {
+      has_earlier_values(query, step, each.rows, key)
+        == (spelling(supplied[at])
+          == places.map(place => value_at(query.scope.mentions, each.rows, place)))
+    }
+  }
+
   Awaited { places, values: Set.of(supplied), keys: proof_only(unanswered) }
 }
 
 fn Join.is_waiting(self, combination: Size, awaited: Awaited) -> Bool {
+  claim result == awaited.holds(@query, @combination(combination))
+
   not awaited.values.is_empty() and awaited.values.has(@values_at(combination, awaited.places))
 }
 
@@ -152,7 +168,7 @@ fn Join.left_partners(
   sides: Sides,
   awaited: Awaited,
 ) -> List<Size> {
-  proved require step.matches_alike(@query) and sides.are_for(@query, step)
+  proved require step.matches_alike(@query) and sides.are_for(@query, step) and awaited.is_for(step)
   claim every at in result { at <= sides.shown.rows.size }
   claim left_extensions(
     @query,

@@ -4,6 +4,7 @@
 import cli
 import csv
 import io
+import ./budgets
 import ./calls
 import ./joins { Join }
 import ./journals { History }
@@ -125,6 +126,10 @@ fn print_bill(history: History) {
 }
 
 fn run_query(store: Store, name: Name, text: Text?, options: RunOptions) {
+  claim before calls.call_and_record(journal, table, _, _) {
+    not budgets.would_overspend(options.limit, journal.history, table.source)
+  }
+
   var run = runs.open(store, name, text, options.limit)
   stages = runs.stages_of(run.journal.history.start)
   join = run.answer(stages, options.trace)

@@ -54,6 +54,7 @@ pub spec fn Replies.rows_for(self, source: Name, lookup: Size, key: Key) -> [Row
   opaque
 
   claim if is_answered(@all, source, lookup, key) { was_given(@all, source, lookup, key, result) }
+  claim is_answered(@all, source, lookup, key) or result.is_empty()
 
   position = @index.get(Question { source, lookup, key }) else return []
   @all[position.reply].answers[position.answer].rows

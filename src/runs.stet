@@ -2,7 +2,7 @@
 // journal has already answered isn't requested. A run that's stopped by its limit still takes every
 // turn, with just the replies that it has.
 import ./answers { is_answer, is_right, is_trail, is_whole_answer }
-import ./budgets { Budget }
+import ./budgets { Budget, billed, would_overspend }
 import ./calls
 import ./counts { Counts }
 import ./gates
@@ -87,6 +87,11 @@ pub type Run {
 // `text` may be left out for a query that has already started.
 pub fn open(store: Store, name: Name, text: Text?, limit: Charge?) -> Run {
   claim if succeeds { result.journal.is_saved() }
+  claim if succeeds {
+    result.budget.limit == limit
+      and not result.budget.is_stopped()
+      and result.budget.spent == billed(result.journal.history)
+  }
 
   // A query that can't start leaves nothing behind.
   if not store.has_journal(name) { _ = plan(store, text else fail no_query(name)) }
@@ -131,6 +136,8 @@ fn journaled_rows(journal: Journal, source: Name, lookup: Size, keys: [Key]) -> 
 
 spec fn Run.is_ready_for(self, stages: Stages) -> Bool {
   @journal.is_saved()
+    and @budget.spent == billed(@journal.history)
+    and not (@budget.is_stopped() and @journal.history.is_finished)
     and every mention in stages.mentions { @journal.history.start.has_source(mention.source) }
 }
 
@@ -147,7 +154,7 @@ fn Run.ask(edit self, stages: Stages, step: Step, keys: [Key], is_traced: Bool) 
   }
 
   claim if succeeds {
-    @journal.is_saved()
+    @is_ready_for(stages)
       and (old @journal.history.replies.all).is_prefix_of(@journal.history.replies.all)
       and result.rows
         == keys.flat_map(key => @journal.history.replies.rows_for(name, step.lookup, key))
@@ -156,6 +163,12 @@ fn Run.ask(edit self, stages: Stages, step: Step, keys: [Key], is_traced: Bool) 
         result.unanswered.has(key)
           or replies.is_answered(@journal.history.replies.all, name, step.lookup, key)
       }
+  }
+
+  claim if (old @budget).is_stopped() { Table.call never called and @budget.is_stopped() }
+  claim @budget.limit == old @budget.limit
+  claim before calls.call_and_record(journal, table, _, _) {
+    not would_overspend(old @budget.limit, journal.history, table.source)
   }
 
   claim before calls.fetch(journal, _, table, lookup, asked, filters, _) {
@@ -186,12 +199,20 @@ fn Run.ask(edit self, stages: Stages, step: Step, keys: [Key], is_traced: Bool) 
 fn Run.join_plain(edit self, stages: Stages, is_traced: Bool) -> Join {
   proved require @is_ready_for(stages)
   claim if succeeds { @is_ready_for(stages) }
+  claim @budget.limit == old @budget.limit
+  claim before Table.call(_, _) { not Budget.spend returned false }
+  claim if Budget.spend returned false { @budget.is_stopped() }
   claim if old @journal.history.is_finished {
     Table.call never called and @journal.history.is_finished
   }
 
   claim if succeeds {
-    is_answer(result.combinations(), stages.plain, @journal.history.replies.all)
+    is_answer(
+      result.combinations(),
+      stages.plain,
+      @journal.history.replies.all,
+      @budget.is_stopped(),
+    )
   }
 
   claim before calls.fetch(journal, _, table, lookup, keys, filters, _) {
@@ -208,14 +229,16 @@ fn Run.join_plain(edit self, stages: Stages, is_traced: Bool) -> Join {
   var join = Join(query)
   for turn, at in order {
     invariant @is_ready_for(stages) and identical(join.query, query)
-    invariant is_right(join, order[..turn], @journal.history.replies.all)
+    invariant if Budget.spend returned false { @budget.is_stopped() }
+    invariant is_right(join, order[..turn], @journal.history.replies.all, @budget.is_stopped())
 
     spec before = join
     spec had = @journal.history.replies.all
+    spec was_stopped = @budget.is_stopped()
     earlier = order[..turn]
     step = plans.step(query, earlier, at)
     keys = join.keys(step)
-    proof answers.turn_asks_rightly(join, order, turn, step, keys, had)
+    proof answers.turn_asks_rightly(join, order, turn, step, keys, had, was_stopped)
     Journaled { rows, .. } = @ask(stages, step, keys, is_traced)
     spec given = rows
     spec now = @journal.history.replies
@@ -226,11 +249,27 @@ fn Run.join_plain(edit self, stages: Stages, is_traced: Bool) -> Join {
     prove given == keys.flat_map(key => now.rows_for(name, step.lookup, key))
     proof plans.matched_columns_are_alike(query, earlier, step)
     join.add(step, rows)
-    proof answers.turn_keeps_it_right(before, join, earlier, step, keys, given, had, now)
+    proof answers.turn_keeps_it_right(
+      before,
+      join,
+      earlier,
+      step,
+      keys,
+      given,
+      had,
+      now,
+      was_stopped,
+      @budget.is_stopped(),
+    )
     prove earlier + [at] == order[..turn + 1]
   }
 
-  proof answers.last_turn_is_the_answer(join, order, @journal.history.replies.all)
+  proof answers.last_turn_is_the_answer(
+    join,
+    order,
+    @journal.history.replies.all,
+    @budget.is_stopped(),
+  )
   join
 }
 
@@ -238,6 +277,9 @@ fn Run.join_left(edit self, stages: Stages, number: Size, edit join: Join, is_tr
   proved require @is_ready_for(stages) and number < stages.left_joins.size
   proved require identical(join.query, stages.left_joins[number].query)
   claim if succeeds { @is_ready_for(stages) }
+  claim @budget.limit == old @budget.limit
+  claim if (old @budget).is_stopped() { Table.call never called and @budget.is_stopped() }
+  claim if Budget.spend returned false { @budget.is_stopped() }
   claim if old @journal.history.is_finished {
     Table.call never called and @journal.history.is_finished
   }
@@ -250,6 +292,7 @@ fn Run.join_left(edit self, stages: Stages, number: Size, edit join: Join, is_tr
         (old join).combinations(),
         join.combinations(),
         all,
+        @budget.is_stopped(),
       )
   }
 
@@ -272,7 +315,18 @@ fn Run.join_left(edit self, stages: Stages, number: Size, edit join: Join, is_tr
   proof plans.matched_columns_are_alike(left.query, left.earlier, step)
   join.add_left(step, gate, left.null_tests, rows, unanswered)
   spec now = @journal.history.replies
-  proof answers.left_turn_is_right(left, before, join.combinations(), step, gate, keys, given, now)
+  proof answers.left_turn_is_right(
+    left,
+    before,
+    join.combinations(),
+    step,
+    gate,
+    keys,
+    given,
+    unanswered,
+    now,
+    @budget.is_stopped(),
+  )
 }
 
 // Makes the calls that the query still needs, and returns its answer. If the limit stops it, this
@@ -280,13 +334,30 @@ fn Run.join_left(edit self, stages: Stages, number: Size, edit join: Join, is_tr
 pub fn Run.answer(edit self, stages: Stages, is_traced: Bool) -> Join {
   proved require @is_ready_for(stages)
   claim if succeeds {
-    @journal.is_saved() and (@budget.is_stopped() or @journal.history.is_finished)
+    @journal.is_saved() and @journal.history.is_finished != @budget.is_stopped()
+  }
+
+  claim if succeeds and @budget.refused is some(source) {
+    would_overspend(old @budget.limit, @journal.history, source)
   }
 
   claim if old @journal.history.is_finished { Table.call never called }
-  claim if succeeds and not @budget.is_stopped() {
-    is_whole_answer(result.combinations(), stages, @journal.history.replies.all)
+  claim if succeeds {
+    is_whole_answer(
+      result.combinations(),
+      stages,
+      @journal.history.replies.all,
+      @budget.is_stopped(),
+    )
   }
+
+  claim @budget.limit == old @budget.limit
+  claim before calls.call_and_record(journal, table, _, _) {
+    not would_overspend(old @budget.limit, journal.history, table.source)
+  }
+
+  // Once a call is refused, no other is made.
+  claim before Table.call(_, _) { not Budget.spend returned false }
 
   // These two claim that each key they send is needed.
   claim never uses calls.fetch except [Run.join_plain, Run.join_left]
@@ -298,10 +369,12 @@ pub fn Run.answer(edit self, stages: Stages, is_traced: Bool) -> Join {
   spec var results: [[[Row]]] = [join.combinations()]
   for number, left in stages.left_joins {
     // Each stage so far has made the right combinations from those of the one before it.
-    invariant is_trail(results, stages, @journal.history.replies.all)
+    invariant is_trail(results, stages, @journal.history.replies.all, @budget.is_stopped())
     invariant results.size == number + 1 and results[number] == join.combinations()
+    invariant if Budget.spend returned false { @budget.is_stopped() }
 
     spec had = @journal.history.replies.all
+    spec was_stopped = @budget.is_stopped()
     join = join.widen(left.query)
     @join_left(stages, number, edit join, is_traced)
     proof answers.trail_goes_on(
@@ -310,6 +383,8 @@ pub fn Run.answer(edit self, stages: Stages, is_traced: Bool) -> Join {
       stages,
       had,
       @journal.history.replies.all,
+      was_stopped,
+      @budget.is_stopped(),
     )
     spec results += [join.combinations()]
   }

@@ -157,21 +157,27 @@ proof fn turn_loses_nothing(
 }
 
 // After the turns of `called`, the join has no combination that's ruled out, and lacks none that's
-// wanted.
-pub spec fn is_right(join: Join, called: [Size], all: [Reply]) -> Bool {
+// wanted unless the run has stopped.
+pub spec fn is_right(join: Join, called: [Size], all: [Reply], is_stopped: Bool) -> Bool {
   opaque
   (every rows in join.combinations() { was_returned(join.query, all, called, rows) })
     and (not all_gave_only_asked(join.query, all) or join.has_only_fitting(called))
     and every rows: List<Row> {
       if is_wanted(join.query.scope, rows) and all_gave_when_asked(join.query, all, rows) {
-        join.has_start_of(rows, called)
+        is_stopped or join.has_start_of(rows, called)
       }
     }
 }
 
-proof fn more_replies_keep_it_right(join: Join, called: [Size], fewer: [Reply], all: [Reply]) {
-  require is_right(join, called, fewer), fewer.is_prefix_of(all)
-  claim is_right(join, called, all)
+proof fn more_replies_keep_it_right(
+  join: Join,
+  called: [Size],
+  fewer: [Reply],
+  all: [Reply],
+  is_stopped: Bool,
+) {
+  require is_right(join, called, fewer, is_stopped), fewer.is_prefix_of(all)
+  claim is_right(join, called, all, is_stopped)
 }
 
 pub proof fn turn_keeps_it_right(
@@ -183,11 +189,14 @@ pub proof fn turn_keeps_it_right(
   rows: [Row],
   fewer: [Reply],
   had: Replies,
+  was_stopped: Bool,
+  is_stopped: Bool,
 ) {
-  require is_right(before, earlier, fewer), fewer.is_prefix_of(had.all)
+  require is_right(before, earlier, fewer, was_stopped), fewer.is_prefix_of(had.all)
+  require is_stopped or not was_stopped
   require is_turn(before, after, earlier, step, keys, rows)
   require step.lookup < before.query.relations[step.relation].source.lookups.size
-  require every key in keys {
+  require is_stopped or every key in keys {
     replies.is_answered(
       had.all,
       before.query.relations[step.relation].source.name,
@@ -199,9 +208,9 @@ pub proof fn turn_keeps_it_right(
   require rows == keys.flat_map(
     key => had.rows_for(before.query.relations[step.relation].source.name, step.lookup, key)
   )
-  claim is_right(after, earlier + [step.relation], had.all)
+  claim is_right(after, earlier + [step.relation], had.all, is_stopped)
 
-  more_replies_keep_it_right(before, earlier, fewer, had.all)
+  more_replies_keep_it_right(before, earlier, fewer, had.all, was_stopped)
   query = before.query
   source = query.relations[step.relation].source
   prove every row in rows {
@@ -229,7 +238,9 @@ pub proof fn turn_keeps_it_right(
   }
 
   prove every wanted: List<Row> {
-    if is_wanted(query.scope, wanted) and all_gave_when_asked(query, had.all, wanted) {
+    if not is_stopped
+        and is_wanted(query.scope, wanted)
+        and all_gave_when_asked(query, had.all, wanted) {
       after.has_start_of(wanted, earlier + [step.relation])
     }
   } by {
@@ -242,9 +253,10 @@ pub proof fn turn_keeps_it_right(
   }
 }
 
-pub proof fn last_turn_is_the_answer(join: Join, order: [Size], all: [Reply]) {
-  require is_right(join, order, all), every at in 0..join.query.relations.size { order.has(at) }
-  claim is_answer(join.combinations(), join.query, all)
+pub proof fn last_turn_is_the_answer(join: Join, order: [Size], all: [Reply], is_stopped: Bool) {
+  require is_right(join, order, all, is_stopped),
+    every at in 0..join.query.relations.size { order.has(at) }
+  claim is_answer(join.combinations(), join.query, all, is_stopped)
 
   prove every rows in join.combinations() {
     if all_gave_only_asked(join.query, all) { is_wanted(join.query.scope, rows) }
@@ -260,11 +272,13 @@ pub proof fn turn_asks_rightly(
   step: Step,
   keys: [Key],
   all: [Reply],
+  is_stopped: Bool,
 ) {
   require 0 <= turn < order.size,
     step.relation == order[turn],
     step.relation < join.query.relations.size
-  require is_right(join, order[..turn], all), plans.is_plan(join.query, order[..turn], step)
+  require is_right(join, order[..turn], all, is_stopped),
+    plans.is_plan(join.query, order[..turn], step)
   require every key in keys { join.asks_for(join.count, step.inputs, [], key) }
   claim are_needed(
     join.query,

@@ -90,23 +90,43 @@ proof fn step_finds_the_matches(
   }
 }
 
+spec fn waits(left: LeftJoin, step: Step, gate: [Rule], start: [Row], unanswered: [Key]) -> Bool {
+  obeys_all(left.query.scope.mentions, start, gate)
+    and joins.awaits(left.query, step, start, unanswered)
+}
+
 proof fn step_makes_the_left_join(
   left: LeftJoin,
   step: Step,
   gate: [Rule],
   askers: [[Row]],
   starts: [[Row]],
-  rows: [Row],
+  returned: Returned,
+  unanswered: [Key],
 ) {
   require is_left_plan(left, step, gate), every start in starts { start.size == left.relation + 1 }
-  require were_asked_for(left.query, step, askers, rows)
+  require were_asked_for(left.query, step, askers, returned.rows)
+  require every start in starts {
+    returned.waiting.has(start) == waits(left, step, gate, start, unanswered)
+  }
+
   claim starts.flat_map(
-    each => left_extensions(left.query, step, gate, left.null_tests, each, rows, [])
-  ) == starts.flat_map(start => left_joined(left, start, rows))
+    each => left_extensions(
+      left.query, step, gate, left.null_tests, each, returned.rows, unanswered,
+    )
+  ) == starts.flat_map(start => left_joined(left, start, returned))
 
   if starts.last() is some(last) {
-    step_makes_the_left_join(left, step, gate, askers, starts[..starts.size - 1], rows)
-    step_finds_the_matches(left, step, gate, askers, last, rows)
+    step_makes_the_left_join(
+      left,
+      step,
+      gate,
+      askers,
+      starts[..starts.size - 1],
+      returned,
+      unanswered,
+    )
+    step_finds_the_matches(left, step, gate, askers, last, returned.rows)
   }
 }
 
@@ -123,6 +143,8 @@ proof fn match_is_asked_for(
   require 0 <= number < join.count, meets_on(left, join.combination(number), row)
   require every cell in row { cell.size <= Size.max_items() }
   claim any key in keys { step.key_of(left.query, row) == spelling(key) }
+  claim obeys_all(left.query.scope.mentions, join.combination(number), gate)
+  claim supplies(left.query, join.combination(number), step.inputs, step.key_of(left.query, row))
 
   longer = Combination { rows: with_row(join.combination(number), step.relation, row) }
   match_is_kept(left, step, gate, join.combination(number), row)
@@ -165,23 +187,34 @@ pub proof fn left_turn_is_right(
   gate: [Rule],
   keys: [Key],
   rows: [Row],
+  unanswered: [Key],
   had: Replies,
+  is_stopped: Bool,
 ) {
   require is_left_plan(left, step, gate), are_left_keys(left, join, step, gate, keys)
+  require is_stopped or unanswered.is_empty()
   require every key in keys {
-    replies.is_answered(had.all, left.source().name, step.lookup, key)
+    unanswered.has(key) or replies.is_answered(had.all, left.source().name, step.lookup, key)
   }
 
   require rows == keys.flat_map(key => had.rows_for(left.source().name, step.lookup, key))
-  require after == join.combinations()
-    .flat_map(each => left_extensions(left.query, step, gate, left.null_tests, each, rows, []))
-  claim is_left_join(left, join.combinations(), after, had.all)
+  require after == join.combinations().flat_map(
+    each => left_extensions(left.query, step, gate, left.null_tests, each, rows, unanswered)
+  )
+  claim is_left_join(left, join.combinations(), after, had.all, is_stopped)
 
   (source, starts) = (left.source(), join.combinations())
+  returned = Returned {
+    rows,
+    waiting: starts.filter(start => waits(left, step, gate, start, unanswered)),
+  }
+
   prove every row in rows { gave(source, had.all, row) }
   prove every number in 0..join.count {
     every row: Row {
-      if meets_on(left, join.combination(number), row) and gave_when_asked(source, had.all, row) {
+      if meets_on(left, join.combination(number), row)
+          and gave_when_asked(source, had.all, row)
+          and not waits(left, step, gate, join.combination(number), unanswered) {
         rows.has(row)
       }
     }
@@ -190,13 +223,13 @@ pub proof fn left_turn_is_right(
     prove any key in keys { had.rows_for(source.name, step.lookup, key).has(row) }
   }
 
-  prove has_all_matches(left, starts, had.all, Returned { rows }.rows)
+  prove has_all_matches(left, starts, had.all, returned)
   if gave_only_asked(source, had.all) {
     prove every row in rows {
       any key in keys { step.key_of(left.query, row) == spelling(key) }
     }
 
-    step_makes_the_left_join(left, step, gate, starts, starts, rows)
+    step_makes_the_left_join(left, step, gate, starts, starts, returned, unanswered)
   }
 }
 
@@ -206,9 +239,12 @@ proof fn more_replies_keep_the_matches(
   after: [[Row]],
   fewer: [Reply],
   all: [Reply],
+  was_stopped: Bool,
+  is_stopped: Bool,
 ) {
-  require is_left_join(left, starts, after, fewer), fewer.is_prefix_of(all)
-  claim is_left_join(left, starts, after, all)
+  require is_left_join(left, starts, after, fewer, was_stopped), fewer.is_prefix_of(all)
+  require is_stopped or not was_stopped
+  claim is_left_join(left, starts, after, all, is_stopped)
 }
 
 pub proof fn trail_goes_on(
@@ -217,20 +253,23 @@ pub proof fn trail_goes_on(
   stages: Stages,
   fewer: [Reply],
   all: [Reply],
+  was_stopped: Bool,
+  is_stopped: Bool,
 ) {
   require 1 <= results.size <= stages.left_joins.size, fewer.is_prefix_of(all)
-  require is_trail(results, stages, fewer)
+  require is_trail(results, stages, fewer, was_stopped), is_stopped or not was_stopped
   require is_left_join(
     stages.left_joins[results.size - 1],
     widened(results[results.size - 1]),
     after,
     all,
+    is_stopped,
   )
-  claim is_trail(results + [after], stages, all)
+  claim is_trail(results + [after], stages, all, is_stopped)
 
-  prove is_answer(results[0], stages.plain, all)
+  prove is_answer(results[0], stages.plain, all, is_stopped)
   prove every at in 0..results.size - 1 {
-    is_left_join(stages.left_joins[at], widened(results[at]), results[at + 1], all)
+    is_left_join(stages.left_joins[at], widened(results[at]), results[at + 1], all, is_stopped)
   } by {
     more_replies_keep_the_matches(
       stages.left_joins[at],
@@ -238,6 +277,8 @@ pub proof fn trail_goes_on(
       results[at + 1],
       fewer,
       all,
+      was_stopped,
+      is_stopped,
     )
   }
 }
@@ -253,12 +294,44 @@ spec fn keeps_start(left: LeftJoin, start: [Row], after: [[Row]], rows: [Row]) -
       or any row in rows { meets_on(left, start, row) })
 }
 
-proof fn start_is_kept(left: LeftJoin, starts: [[Row]], start: [Row], rows: [Row]) {
-  require starts.has(start)
-  claim keeps_start(left, start, starts.flat_map(each => left_joined(left, each, rows)), rows)
+proof fn start_is_kept(left: LeftJoin, starts: [[Row]], start: [Row], returned: Returned) {
+  require starts.has(start), returned.waiting.is_empty()
+  claim keeps_start(
+    left,
+    start,
+    starts.flat_map(each => left_joined(left, each, returned)),
+    returned.rows,
+  )
 
-  prove keeps_start(left, start, left_joined(left, start, rows), rows)
-  prove every longer in left_joined(left, start, rows) {
-    starts.flat_map(each => left_joined(left, each, rows)).has(longer)
+  prove keeps_start(left, start, left_joined(left, start, returned), returned.rows)
+  prove every longer in left_joined(left, start, returned) {
+    starts.flat_map(each => left_joined(left, each, returned)).has(longer)
+  }
+}
+
+spec fn hides_no_match(left: LeftJoin, all: [Reply], shown: [Row]) -> Bool {
+  every row: Row {
+    if meets_on(left, shown, row)
+        and gave_when_asked(left.source(), all, row)
+        and left.relation < shown.size {
+      gave(left.source(), all, shown[left.relation]) and is_wanted(left.query.scope, shown)
+    }
+  }
+}
+
+proof fn start_hides_no_match(
+  left: LeftJoin,
+  starts: [[Row]],
+  all: [Reply],
+  returned: Returned,
+  start: [Row],
+  shown: [Row],
+) {
+  require has_all_matches(left, starts, all, returned), starts.has(start)
+  require left_joined(left, start, returned).has(shown)
+  claim hides_no_match(left, all, shown)
+
+  prove every row: Row {
+    with_row(shown, left.relation, row) == with_row(start, left.relation, row)
   }
 }

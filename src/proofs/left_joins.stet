@@ -29,6 +29,24 @@ spec fn Sides.with_blank(self, query: Query, step: Step) -> [Row] {
   @shown.rows + [relation.source.blanks()]
 }
 
+spec fn are_earlier_inputs(inputs: [Input], positions: [Size], places: [Place]) -> Bool {
+  positions.size == places.size
+    and (every at, position in positions { inputs.get(position) == :earlier(places[at]) })
+    and every position, input in inputs { input is not :earlier(_) or positions.has(position) }
+}
+
+spec fn Awaited.holds(self, query: Query, combination: [Row]) -> Bool {
+  any values in @values {
+    spelling(values) == @places.map(place => value_at(query.scope.mentions, combination, place))
+  }
+}
+
+spec fn Awaited.is_for(self, step: Step) -> Bool {
+  every query: Query, each: scopes.Combination {
+    @holds(query, each.rows) == awaits(query, step, each.rows, @keys)
+  }
+}
+
 spec fn rows_at(rows: [Row], positions: [Int]) -> [Row] {
   positions.map(at => rows.get(at) else [])
 }
