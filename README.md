@@ -49,7 +49,7 @@ Each is `planner STORE COMMAND`, where STORE is a folder that the first `add` cr
 | `add NAME FILE` | Copies in a CSV file whose first line names its columns. `--replace` replaces a source |
 | `sources`, `remove NAME` | Lists the sources and their terms, or removes one |
 | `explain QUERY` | Prints the plan, and calls nothing |
-| `run NAME [QUERY]` | Runs a query, resumes it or prints its answer again. `--trace` prints each call |
+| `run NAME [QUERY]` | Runs a query, resumes it or prints its answer again. `--trace` prints each call, and `--limit AMOUNT` caps the bill |
 | `bill NAME`, `journal NAME` | Prints a query's bill, or each of its calls |
 | `queries`, `forget NAME` | Lists the queries, or removes one's journal |
 
@@ -63,8 +63,21 @@ These options of `add` declare a source's terms:
 | `--number A,B` | Columns that compare as numbers. The rest are text |
 | `--filter A,B` | Columns that the source can filter on |
 
-The exit code is 1 for an unanswerable query, 2 for a mistake in what was given, and 3 for a damaged
-file or a failing disk.
+The exit code is 1 for an unanswerable query, 2 for a mistake in what was given, 3 for a damaged
+file or a failing disk, and 4 for a run that was stopped by its limit.
+
+### Limiting what a query spends
+`run --limit AMOUNT` stops before the first paid call that would leave the query's bill above AMOUNT,
+counting its earlier runs. AMOUNT is written as a `--charge` is, and may be 0. A stopped run makes no
+further call. It prints the rows and the bill so far, and then a line such as:
+```
+planner: stopped by the limit of 0.20: the next call is to rates, and costs 0.25
+```
+Each of those rows is in the final answer too. So a left join leaves out a client whose quote is still
+to be asked for, rather than show them as declined.
+
+The query stays unfinished. `run` resumes it, with another limit or none, and it ends with the same
+calls, rows and bill as if it had never been stopped.
 
 ## Queries
 A query is a small part of SQL. Give `-` in its place to read it from standard input.
@@ -123,6 +136,9 @@ Proved:
   has a value for each input of one of its lookups. For each mention of a source, every call but the
   last is full. The filters that are sent never drop a row that the answer needs, or that a left join
   would match.
+- **The limit.** No paid call leaves the query's bill above the run's limit. A run only stops before a
+  call that would, and then it makes no other, and the query stays unfinished. Reading AMOUNT is only
+  tested.
 - **Keys.** A mention's keys are just those that the query's constants and the rows that are left
   supply. No call has a key twice, or one that the journal already answers by that lookup. If the
   sources return only rows that have the keys they were asked for, every key that's sent meets the
@@ -155,6 +171,10 @@ Proved:
   just the rows that meet the `on`, or else kept once with blanks, and only `where`'s null tests drop
   any. A match is missing only if no row that the source would give for its key meets the `on`, whether
   that key was sent by this mention, by another, before a kill or not at all.
+- **Stopped runs.** The last two points hold for a run that finishes, however often the query was
+  stopped before. A stopped run may lack rows, but those that it has meet the conditions, and no match
+  is wrongly shown as missing. That it has every row that its replies give is only tested. So is that
+  the query ends with the same calls and bill as with no limit.
 - **Numbers.** They compare by their values, with any number of digits. Cells with equal numbers make
   the same key, however they're spelled. A blank cell meets no comparison. That the numbers in a query's
   `=` and `in` match however they're spelled is only tested.
@@ -173,7 +193,8 @@ Only tested:
 - That adding a left join leaves the order of the other sources as it was.
 - Whole runs. Random queries are compared with a model that tries every ordering, every key and every
   combination of rows. It checks the rows and their order, each key that's sent, the number of calls,
-  the bill and each line of a refusal. Some large queries are compared with awk.
+  the bill and each line of a refusal. Each is also stopped by random limits, and has to end with the
+  very same journal. Some large queries are compared with awk.
 - Power cuts, disk errors, the locks that let commands run at once, and the refusal to go on with a
   source that has changed. These run on a simulated machine, as kills do. A script also kills the real
   program.
