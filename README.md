@@ -128,68 +128,66 @@ memory if:
 - a smaller order exists, but taking the smallest join at each turn doesn't lead to it.
 
 ## What's proved, and what's only tested
-The proofs start from a query that has been parsed, and end at its combinations of rows and the bill's
-charges. They don't rule out a crash or a hang.
+The proofs start from a query that has been parsed, and end at its joined rows and the bill's charges.
+They don't rule out a crash, a hang or a slow query. A *mention* is one use of a source in a query, and
+a *combination* has one row from each mention so far.
+
+What's said below about rows, and about which keys are needed, holds if each source returns just the
+rows that it's asked for. That the sources do so is only tested, and so is how many times a duplicate
+row appears in the answer.
 
 Proved:
 - **Calls.** Every call has at least one key and no more than the source's batch size, and every key
-  has a value for each input of one of its lookups. For each mention of a source, every call but the
-  last is full. The filters that are sent never drop a row that the answer needs, or that a left join
-  would match.
-- **The limit.** No paid call leaves the query's bill above the run's limit. A run only stops before a
-  call that would, and then it makes no other, and the query stays unfinished. Reading AMOUNT is only
-  tested.
-- **Keys.** A mention's keys are just those that the query's constants and the rows that are left
-  supply. No call has a key twice, or one that the journal already answers by that lookup. If the
-  sources return only rows that have the keys they were asked for, every key that's sent meets the
-  query's constants, and is needed by a combination of returned rows that isn't ruled out yet. For
-  a left-joined mention, those are the constants and conditions of its `on`. For the others, they're
-  those of the query without its left joins.
+  has a value for each input of one of its lookups. For each mention, every call but the last is full.
+  The filters that are sent never drop a row that the answer needs, or that a left join would match.
+- **Keys.** No call has a key twice, or one that the journal already answers by that lookup. A key is
+  sent only if it meets the query's constants, and a combination that isn't ruled out yet needs it. A
+  left-joined mention goes by its own `on`, and the others by the query without its left joins.
+- **The limit.** No paid call leaves the query's bill above the run's limit. A run stops only if one
+  more call to the source that it names would do so. It then makes no other call, and the query stays
+  unfinished. That the query really needed one more call is only tested. So is that it ends with the
+  same calls and bill as with no limit.
+- **The bill.** Its total has each journaled call once, at the charge that its source had when it was
+  called. A call whose reply never reached the journal, or was lost from it, isn't in the bill, so the
+  limit doesn't count it either.
 - **Unanswerable queries.** The planner only gives up if no ordering of the sources works, and any
-  order that it returns does work. An input counts as supplied just when the query's `=` conditions
-  lead from it to a column that an earlier source returns, or that `=` or `in` gives values to. The
-  refusal lists just the inputs that no sequence of calls supplies, of the sources that none reaches.
-  Its wording, and its lines for left-joined sources, are only tested. A left-joined source's inputs
-  count as supplied only by its own `on`.
-- **The order of the plain joins.** If there's a workable order in which `=` conditions tie each source
+  order that it chooses does work. An input counts as supplied just when it, or a column that `=` ties
+  it to, comes from an earlier source or is given values by `=` or `in`. For a left-joined source, only
+  its own `on` counts. For plain joins, the planner finds just the inputs that nothing can supply, of
+  the sources that can't be called. That the refusal lists those, and a left join's, is only tested.
+- **Choosing the order of the plain joins.** If there's a workable order in which `=` ties each source
   after the first to an earlier one, the chosen order is like that too. Whatever the counts are, each
-  paid source is planned with the lookup that it has in the usual order. None of this bounds the size
-  of a join.
+  paid source keeps the lookup that it has in the usual order. That a run follows the chosen order is
+  only tested, and none of this bounds the size of a join.
 - **The journal.** Each reply is written and synced before the next call is made. Opening a journal
   gives back just the replies that were written to it, even if the last write was cut short at any
-  byte. So a run that opens it after a kill requests none of them again. That a query's name always
-  leads to that file, and that only `forget` removes it, is only tested. Whatever else follows the
-  records, scanning the file loses none of them unless it reports damage. It never drops a record that
-  another is seen to follow, or one that has its line break and no zero byte. That the disk keeps what
-  was synced is assumed.
-- **The rows.** Each name in the query stands for the one column that it could mean. Each combination
-  that the plain joins leave is made of rows from the replies. If the sources answered what they were
-  asked, each meets all of those joins' conditions, and none that does is missing. That they do answer
-  so is only tested. Each join pairs rows just as trying every pair would, duplicates included, but the
-  number of duplicates in a whole answer is only tested.
-- **Left joins.** If the source answered what it was asked, each earlier combination is paired with
-  just the rows that meet the `on`, or else kept once with blanks, and only `where`'s null tests drop
-  any. A match is missing only if no row that the source would give for its key meets the `on`, whether
-  that key was sent by this mention, by another, before a kill or not at all.
-- **Stopped runs.** The last two points hold for a run that finishes, however often the query was
-  stopped before. A stopped run may lack rows, but those that it has meet the conditions, and no match
-  is wrongly shown as missing. That it has every row that its replies give is only tested. So is that
-  the query ends with the same calls and bill as with no limit.
+  byte. So a run that opens it after a kill requests none of them again. Reading a damaged journal
+  either reports the damage, or drops only an end that looks like one unfinished write (see "Checked
+  as it runs"). That the disk keeps what was synced is assumed.
+- **Plain joins.** Each name in the query stands for the one column that it could mean. Each
+  combination is made of rows from the replies, and meets all of those joins' conditions. In a run that
+  finishes, none that meets them is missing, however often the query was stopped before.
+- **Left joins.** In a run that finishes, each earlier combination is paired with just the rows that
+  meet the `on`, or else kept once with blanks, and only `where`'s null tests drop any. It gets blanks
+  only if the source has no row that meets the `on`, even with shared replies or after a kill.
+- **Stopped runs.** A run that's stopped by its limit may lack rows, but those that it has meet the
+  conditions, and no match is wrongly shown as missing. That it has every row that its replies give is
+  only tested.
 - **Numbers.** They compare by their values, with any number of digits. Cells with equal numbers make
   the same key, however they're spelled. A blank cell meets no comparison. That the numbers in a query's
   `=` and `in` match however they're spelled is only tested.
-- **The bill.** Its total is the sum of the charges for the query's replies. Each reply's source is
-  listed just once, with the terms that it was called on. Its counts of keys and rows, and printing
-  it, are only tested.
 
 Only tested:
 - Parsing a query, accepting one that's valid, reading a CSV file, turning the options of `add` into a
   source's terms, and storing its rows and finding them again.
 - Counting, guessing a join's size, keeping the usual order up to a million combinations, and finding
   a smaller one beyond that. A table and a journal from the version that didn't count are tried too.
-- Selecting, sorting and printing the rows, and the exit codes.
-- That a query or a left join whose constants contradict each other makes no call. It's proved that one
-  which is taken for such has no rows, or no matches.
+- Selecting, sorting and printing the rows, printing the bill with its counts of keys and rows, reading
+  the AMOUNT of `--limit`, and the messages and exit codes.
+- That a query's name always leads to its journal and can't be used for a different query, and that
+  only `forget` removes a journal.
+- That a query or a left join whose constants contradict each other makes no call. It's proved that no
+  row or match is lost by skipping those calls.
 - That adding a left join leaves the order of the other sources as it was.
 - Whole runs. Random queries are compared with a model that tries every ordering, every key and every
   combination of rows. It checks the rows and their order, each key that's sent, the number of calls,
