@@ -398,6 +398,40 @@ test "a join that's small still goes before a paid source" with scenarios {
   })
 }
 
+// Six of the clients have a home, and each has a rate.
+fn with_homes(scene: fn()) {
+  var clients = "name,broker,trade,postal\n", homes = "name,left_of,right_of\n"
+  for n in 0..233 {
+    clients += "c{n},b{n % 3},j{n % 2},p{n}\n"
+    homes += "c{n * 40},c{(n * 40 + 2) % 233},c{(n * 40 + 4) % 233}\n"
+  }
+
+  rates = "postal,region,premium\n" + List.filled_by(234, n => "p{n},n,{100 + n}\n").join("")
+  files: [(Str, [u8])] = [("clients.csv", clients), ("homes.csv", homes), ("rates.csv", rates)]
+  scenarios.run(main, autostart: false, files: files, () => {
+    expect_silent("s add clients clients.csv")
+    expect_silent("s add homes homes.csv --lookup name --charge 0.01")
+    expect_silent("s add rates rates.csv {rate_terms}")
+    scene()
+  })
+}
+
+const rate_terms = "--lookup postal --lookup region --charge 1 --number premium"
+
+test "a tie in size goes to the cheap source, which is usually earlier" with scenarios {
+  query = """
+    select c.name, premium from clients c, homes h, rates r, clients x, clients y
+    where c.broker = 'b1' and h.name = c.name and r.postal = c.postal
+    and x.name = h.left_of and x.trade = c.trade and y.name = h.right_of and y.trade = c.trade
+    """
+
+  with_homes(() => {
+    result = run_command("s run tie - --limit 2.78", input: query)
+    expect result.exit_code == 0 and result.stdout == "name,premium\nc160,260\nc40,140\n"
+    expect result.stderr.ends_with(" 2.78\n")
+  })
+}
+
 fn with_insurers(scene: fn()) {
   clients = """
     name,broker,postal,trade

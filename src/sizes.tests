@@ -59,6 +59,21 @@ test "the usual order is kept unless another holds under half as much" {
   }
 }
 
+test "a tie goes to the source that's usually earlier, however many rows the other has" {
+  (cheap, dear) =
+    (Terms { lookups: [["name"]], charge: 0.01 }, Terms { lookups: [["name"]], charge: 1 })
+  rows = each(5000..5100)
+  samples = [
+    Sample { name: "c", header: "name,broker,trade", rows: 5000, values: [5000, 3, 20] },
+    Sample { name: "h", header: "name,postal", rows: 10_000, values: [10_000; 2], terms: cheap },
+    Sample { name: "k", header: "name", rows, values: [rows], terms: dear },
+    rates(),
+  ]
+
+  joins = "h.name = c.name and k.name = c.name and r.postal = h.postal and r.trade = c.trade"
+  expect order_of(samples, "c, h, k, r where broker = 'b1' and {joins}") == "c h r k"
+}
+
 test "a free source may move to another lookup, and a paid one may not" {
   lookups: List<List<Text>> = [["postal", "trade"], ["trade"]]
   cheap = Terms { lookups, batch_size: 500, charge: 0.0001 }
