@@ -75,6 +75,7 @@ None.
   - If `=` or `in` lists values for a column, k of them meet all of its constants and k < V, multiply
     by k / V, and take V to be k, or 1 if k is 0.
   - For each group of columns that `=` ties together, divide by each one's V except the smallest.
+- Charges per key and expected combinations are compared exactly, with no rounding.
 - `add` does the counting, which isn't a call, so it's never billed, traced or journaled. A query
   keeps the usual order if any of its sources was added by a version that didn't count. Left-joined
   sources play no part in that, or in the guess.

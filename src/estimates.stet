@@ -1,26 +1,28 @@
 // Guesses from the sources' counts how many combinations of rows a join will hold. NOTES.md has the
-// rule. The numbers are floats, since a product of a few sources' rows can overflow an Int.
+// rule. The numbers are exact, since rounding would decide the rule's ties and boundaries.
 import ./counts { ColumnCounts, Counts }
+import ./fractions { Fraction }
 import ./queries { Query, Relation }
 import ./sources { Name }
 
 // `values` has how many different values each variable is taken to have.
-pub type Estimate { pub readonly combinations: F64, values: Map<Size, F64> }
+pub type Estimate { pub readonly combinations: Fraction, values: Map<Size, Fraction> }
 
 // There's one combination of no sources.
-pub fn Estimate.new() -> Estimate { Estimate { combinations: 1.0, values: Map() } }
+pub fn Estimate.new() -> Estimate { Estimate { combinations: Fraction(1), values: Map() } }
 
 // How many equally common values would make as many pairs. So rare values add little to it.
-fn value_count(column: ColumnCounts) -> F64 {
-  if column.filled == 0 { return 1.0 }
-  F64(column.filled) * F64(column.filled) / F64(column.pairs)
+fn value_count(column: ColumnCounts) -> Fraction {
+  if column.filled == 0 { return Fraction(1) }
+  Fraction(column.filled).times(Fraction(column.filled, column.pairs))
 }
 
 // Of two columns that have to be equal, the one with more values is taken to have all the other's.
-pub fn Estimate.combinations_with(self, other: Estimate) -> F64 {
-  var pairs = @combinations * other.combinations
+pub fn Estimate.combinations_with(self, other: Estimate) -> Fraction {
+  var pairs = @combinations.times(other.combinations)
   for id, theirs in other.values {
-    if @values.get(id) is some(ours) { pairs /= max(ours, theirs) }
+    ours = @values.get(id) else continue
+    pairs = pairs.over(if ours.is_less(theirs) { theirs } else { ours })
   }
 
   pairs
@@ -28,27 +30,30 @@ pub fn Estimate.combinations_with(self, other: Estimate) -> F64 {
 
 pub fn Estimate.join(edit self, other: Estimate) {
   @combinations = @combinations_with(other)
-  for id, theirs in other.values { @values[id] = min(@values.get(id) else theirs, theirs) }
+  for id, theirs in other.values {
+    if @values.get(id) is some(ours) and ours.is_less(theirs) { continue }
+    @values[id] = theirs
+  }
 }
 
 // The rows of one mention that meet the query's conditions on it alone.
 fn estimate_of(query: Query, relation: Relation, counted: Counts) -> Estimate {
-  var estimate = Estimate { combinations: F64(counted.rows), values: Map() }
+  var estimate = Estimate { combinations: Fraction(counted.rows), values: Map() }
   for at, id in relation.variables {
     (variable, column) = (query.variables[id], counted.columns[at])
     if not variable.needs_value and variable.conditions.is_empty() { continue }
     if column.filled < counted.rows {
-      estimate.combinations = estimate.combinations * F64(column.filled) / F64(counted.rows)
+      estimate.combinations = estimate.combinations.times(Fraction(column.filled, counted.rows))
     }
 
     var values = value_count(column)
-    if variable.choices() is some(choices) and F64(choices.size) < values {
-      estimate.combinations = estimate.combinations * F64(choices.size) / values
-      values = F64(max(choices.size, 1))
+    if variable.choices() is some(choices) and Fraction(choices.size).is_less(values) {
+      estimate.combinations = estimate.combinations.times(Fraction(choices.size)).over(values)
+      values = Fraction(max(choices.size, 1))
     }
 
     // The query may equate two of the mention's own columns.
-    estimate.join(Estimate { combinations: 1.0, values: Map.of_pairs([(id, values)]) })
+    estimate.join(Estimate { combinations: Fraction(1), values: Map.of_pairs([(id, values)]) })
   }
 
   estimate
@@ -65,11 +70,11 @@ pub fn for_relations(query: Query, counted: Map<Name, Counts>) -> List<Estimate>
 }
 
 // Returns the most combinations that the order is expected to hold after any turn.
-pub fn peak(estimates: [Estimate], order: [Size]) -> F64 {
-  var held = Estimate(), most = 0.0
+pub fn peak(estimates: [Estimate], order: [Size]) -> Fraction {
+  var held = Estimate(), most = Fraction(0)
   for at in order {
     held.join(estimates[at])
-    if held.combinations > most { most = held.combinations }
+    if most.is_less(held.combinations) { most = held.combinations }
   }
 
   most

@@ -5,7 +5,7 @@
 // need to search: if calling whatever is ready gets stuck, every other order does too.
 import ./queries { Query, id_at }
 import ./scopes { Place, are_equated, has_place }
-import ./sources { Lookup }
+import ./sources { BatchSize, Lookup }
 
 // The query lists the variable's values, or an earlier source returns them.
 pub spec fn supplied(query: Query, earlier: [Size], id: Size) -> Bool {
@@ -129,11 +129,18 @@ pub fn is_joined(query: Query, earlier: [Size], at: Size) -> Bool {
   earlier.any(other => query.relations[other].variables.any(id => variables.has(id)))
 }
 
+// This many of Money's smallest unit, for this many keys.
+data Price { units: Int, keys: BatchSize }
+
+fn Price.is_less(self, other: Price) -> Bool {
+  i128(@units) * other.keys < i128(other.units) * @keys
+}
+
 // One that needs no earlier answer costs the same at any turn.
-fn price_per_key(query: Query, at: Size) -> F64 {
-  if usable_lookup(query, [], at) is not none { return 0.0 }
+fn price_of(query: Query, at: Size) -> Price {
   source = query.relations[at].source
-  F64(source.charge.units) / F64(source.batch_size)
+  is_free = usable_lookup(query, [], at) is not none
+  Price { units: if is_free { 0 } else { source.charge.units }, keys: source.batch_size }
 }
 
 // No other source is both ready and joined to one of these.
@@ -156,7 +163,7 @@ fn cheapest_joined(query: Query, earlier: [Size]) -> Size? {
   for at in 0..query.relations.size {
     if earlier.has(at) or not is_joined(query, earlier, at) { continue }
     if usable_lookup(query, earlier, at) is none { continue }
-    if best is some(other) and price_per_key(query, other) <= price_per_key(query, at) { continue }
+    if best is some(other) and not price_of(query, at).is_less(price_of(query, other)) { continue }
     best = at
   }
 

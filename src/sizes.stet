@@ -1,6 +1,7 @@
 // Looks for another order if the usual one is expected to hold too many combinations of rows.
 import ./counts { Counts }
 import ./estimates { Estimate, peak }
+import ./fractions { Fraction }
 import ./ordering {
   are_distinct, callable, each_callable, each_joined, is_joined, joined, lookup_after,
   usable_lookup, works,
@@ -8,7 +9,7 @@ import ./ordering {
 import ./queries { Query }
 import ./sources { Name }
 
-const most_combinations = 1_000_000.0
+const most_combinations = 1_000_000
 
 spec fn is_paid(query: Query, at: Size) -> Bool {
   query.relations.get(at) is some(relation) and relation.source.charge > 0
@@ -100,11 +101,11 @@ fn Usual.smallest_next(
   proved require @is_for(query)
   claim if result is some(at) { not earlier.has(at) and @may_follow(query, earlier, at) }
 
-  var best: Size? = none, fewest = 0.0
+  var best: Size? = none, fewest = Fraction(0)
   for at in @order {
     if earlier.has(at) { continue }
     left = held.combinations_with(sizes[at])
-    if (best is none or left < fewest) and @allows_next(query, earlier, at) {
+    if (best is none or left.is_less(fewest)) and @allows_next(query, earlier, at) {
       (best, fewest) = (at, left)
     }
   }
@@ -141,7 +142,7 @@ pub fn choose_order(query: Query, counted: Map<Name, Counts>, usual: [Size]) -> 
 
   sizes = estimates.for_relations(query, counted) else return usual
   var best = copy usual, least = peak(sizes, usual)
-  if least <= most_combinations { return best }
+  if not Fraction(most_combinations).is_less(least) { return best }
 
   kept = Usual(query, usual)
   for first in usual {
@@ -149,7 +150,7 @@ pub fn choose_order(query: Query, counted: Map<Name, Counts>, usual: [Size]) -> 
 
     // A small gain is within the error of a guess, and isn't worth a bill that may be higher.
     most = peak(sizes, order)
-    if most < least / 2.0 { (best, least) = (order, most) }
+    if most.times(Fraction(2)).is_less(least) { (best, least) = (order, most) }
   }
 
   best

@@ -188,7 +188,7 @@ fn is_guessed_small(planned: runs.Planned) -> Bool {
   counted =
     Map.of_pairs(planned.open_tables.filter_map(each => (each.source.name, try each.counts)))
   sizes = estimates.for_relations(query, counted) else panic("they were all counted")
-  peak(sizes, ordering.find_order(query)) <= 1_000_000.0
+  not Fraction(1_000_000).is_less(peak(sizes, ordering.find_order(query)))
 }
 
 // A usual order that's guessed to hold up to a million has to be kept, though the guess may be low.
