@@ -432,6 +432,23 @@ test "a tie in size goes to the cheap source, which is usually earlier" with sce
   })
 }
 
+test "a source isn't taken for free because of a lookup that it won't use" with scenarios {
+  query = """
+    select c.name, premium from clients c, rates r, homes h
+    where region = 'n' and r.postal = c.postal and h.name = c.name
+    """
+
+  with_homes(() => {
+    if each(false, true) {
+      expect_silent("s add rates rates.csv {rate_terms.replace("region", "''")} --replace")
+    }
+
+    result = run_command("s run keyed - --limit 8.33", input: query)
+    expect result.exit_code == 0 and result.stderr.ends_with(" 8.33\n")
+    expect result.stdout == "name,premium\nc0,100\nc120,220\nc160,260\nc200,300\nc40,140\nc80,180\n"
+  })
+}
+
 fn with_insurers(scene: fn()) {
   clients = """
     name,broker,postal,trade
