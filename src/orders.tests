@@ -133,9 +133,11 @@ fn World.lookup(self, called: [Size], at: Size) -> Int? {
   }))
 }
 
-fn World.price(self, at: Size) -> Product {
-  Price { charge, batch } = @mentions[at].price
-  Product { above: [if @lookup([], at) is none { charge } else { 0 }], below: [batch] }
+fn World.price(self, called: [Size], at: Size) -> Product {
+  Mention { columns, lookups, price, .. } = @mentions[at]
+  inputs = lookups[@lookup(called, at) else panic("it's ready")]
+  needs_an_answer = inputs.any(position => @listed[columns[position].group] == 0)
+  Product { above: [if needs_an_answer { price.charge } else { 0 }], below: [price.batch] }
 }
 
 // Returns the first of the choices that has the least product.
@@ -150,7 +152,7 @@ fn World.check_usual(self, usual: [Size]) {
     ready = usual[turn..]
       .filter(at => @is_joined(called, at) and @lookup(called, at) is not none)
       .sorted()
-    expect (first_least(ready, at => @price(at)) else chosen) == chosen
+    expect (first_least(ready, at => @price(called, at)) else chosen) == chosen
   }
 }
 
