@@ -51,8 +51,9 @@ None.
 - `is` and `null` aren't reserved. `x = null` compares x with a column that's called null.
 - A name without an alias has to mean one column of all the query's sources, even in an `on`.
 - In the usual order, of the sources that are ready, one that's joined to an earlier source goes
-  first, then the one with the lowest charge per key, and then the first in the query. One that needs
-  no earlier answer counts as free. If none is joined, the first in the query goes, unless joining on
+  first, then the one with the lowest charge per key, and then the first in the query. One counts as
+  free if the lookup that it would use at that turn needs no earlier answer, because the query lists
+  the values of all its inputs. If none is joined, the first in the query goes, unless joining on
   from a later one would get to it, and not the other way round.
 - The usual order is used unless it's expected to hold more than a million combinations of rows after
   some turn. The most that an order is expected to hold is its peak. Above a million, memory comes

@@ -136,10 +136,10 @@ fn Price.is_less(self, other: Price) -> Bool {
   i128(@units) * other.keys < i128(other.units) * @keys
 }
 
-// One that needs no earlier answer costs the same at any turn.
-fn price_of(query: Query, at: Size) -> Price {
+// A lookup that needs no earlier answer counts as free, since it costs the same at any turn.
+fn price_of(query: Query, at: Size, lookup: Size) -> Price {
   source = query.relations[at].source
-  is_free = usable_lookup(query, [], at) is not none
+  is_free = can_use(query, [], at, source.lookups[lookup])
   Price { units: if is_free { 0 } else { source.charge.units }, keys: source.batch_size }
 }
 
@@ -159,12 +159,12 @@ fn cheapest_joined(query: Query, earlier: [Size]) -> Size? {
     is_dead_end(query, earlier)
   }
 
-  var best: Size? = none
+  var best: Size? = none, least = Price { units: 0, keys: 1 }
   for at in 0..query.relations.size {
     if earlier.has(at) or not is_joined(query, earlier, at) { continue }
-    if usable_lookup(query, earlier, at) is none { continue }
-    if best is some(other) and not price_of(query, at).is_less(price_of(query, other)) { continue }
-    best = at
+    lookup = usable_lookup(query, earlier, at) else continue
+    price = price_of(query, at, lookup)
+    if best is none or price.is_less(least) { (best, least) = (at, price) }
   }
 
   best
