@@ -778,6 +778,31 @@ test "an unfinished query goes on only while its sources are as they were" with 
   })
 }
 
+test "a run with a limit still prints what was paid for, once a source has changed" with scenarios {
+  query = """
+    select name, premium from clients c left join rates r on r.postal = c.postal and premium > 101
+    where name in ('c1', 'c2', 'c3', 'c4')
+    """
+
+  changed = "the source \"rates\" has changed since this query started"
+  refused = refusal(2, "{changed}. Add it again as it was, or start a new query")
+  with_homes(() => {
+    first = run_command("s run part - --limit 2", input: query)
+    expect first.exit_code == 4 and first.stdout == "name,premium\nc1,\nc2,102\n"
+    bill = run_command("s bill part").stdout
+
+    write_file("new.csv", "postal,region,premium\np1,n,901\np2,n,902\np3,n,903\np4,n,904\n")
+    expect_silent(each("s remove rates", "s add rates new.csv {rate_terms} --replace"))
+    for limit in ["0", "2", "100"] {
+      expect run_command("s run part --trace --limit {limit}")
+        == CommandResult { exit_code: 2, stdout: first.stdout, stderr: bill + refused.stderr }
+    }
+
+    expect run_command("s run part") == refused
+    expect run_command("s queries").stdout == "part: unfinished, 3 calls, 2.00\n"
+  })
+}
+
 // The release that kept no counts wrote this table, and this journal of a query that has made one
 // of its two calls.
 const uncounted_table = """
