@@ -574,8 +574,53 @@ fn World.has_row(self, replies: [Reply], chosen: [Int], mention: Int, called: [I
   has_answer(replies, @mentions[mention], lookup, key)
 }
 
-// Starts the query again, and runs it with random limits and then with none. `whole` is the history
-// of a run that had no limit, and `answer` has the model's combinations.
+// Returns the rows of the answer that these replies give.
+fn World.rows_so_far(
+  self,
+  start: Start,
+  paid: [Reply],
+  answer: [List<Int>],
+  left_joins: [ModelLeftJoin],
+) -> List<List<Text>> {
+  order = start.order.map(mention => Int(mention))
+  known = answer.filter(chosen => {
+    for turn, mention in order {
+      if not @has_row(paid, chosen, mention, order[..turn]) { return false }
+    }
+
+    left_joins.all(left => left.is_settled(self, paid, chosen))
+  })
+
+  World { ..self, mentions: left_joins.last()?.on.mentions else @mentions }.printed(known)
+}
+
+// Leaves a finished query as a kill would have after `made` calls, and replaces or removes one of
+// its sources. Returns what a run with a limit then prints, which has to add nothing to the
+// journal.
+fn rows_after_change(folder: Path, start: Start, made: Int, edit rng: Rng) -> List<List<Text>> {
+  store = Store(folder)
+  path: Path = "{folder}/queries/q.journal"
+  whole = io.read_text(path)
+  kept = "{whole.lines()[..made + 1].join("\n")}\n"
+  io.save(path, kept)
+
+  name = start.editions[rng.below(start.editions.size)].source.name
+  table = io.read("{folder}/sources/{name}.table")
+  (source, rows) = sources.read_csv(name, "c0,c1,c2,c3\nnew,new,1,1", Terms {})
+  if rng.below(2) == 0 { store.remove_source(name) } else { store.add_source(source, rows, true) }
+  printed = answered(store, start.query, sources.Money.units([0, 3, 9999][rng.below(3)])).0
+  expect answered(store, start.query) fails Problem.invalid(_)
+  expect io.read_text(path) == kept
+
+  io.save("{folder}/sources/{name}.table", table)
+  _ = answered(store, start.query)
+  expect io.read_text(path) == whole
+  printed
+}
+
+// Starts the query again, and runs it with random limits, then with none, and then with a limit and
+// a changed source. `whole` is the history of a run that had no limit, and `answer` has the model's
+// combinations.
 fn World.check_limits(
   self,
   folder: Path,
@@ -588,7 +633,6 @@ fn World.check_limits(
   journal = io.read(path)
   io.remove(path)
 
-  order = whole.start.order.map(mention => Int(mention))
   charges = whole.replies.all.map(reply => @sources[Int(reply.source[1] - '0')].charge)
   shown = World { ..self, mentions: left_joins.last()?.on.mentions else @mentions }
   var made = 0
@@ -599,21 +643,17 @@ fn World.check_limits(
     }
 
     paid = whole.replies.all[..made]
-    known = answer.filter(chosen => {
-      for turn, mention in order {
-        if not @has_row(paid, chosen, mention, order[..turn]) { return false }
-      }
-
-      left_joins.all(left => left.is_settled(self, paid, chosen))
-    })
-
     (rows, history) = answered(Store(folder), whole.start.query, sources.Money.units(limit))
     expect history.replies.all == paid and history.is_finished == (made == charges.size)
-    expect rows == shown.printed(known)
+    expect rows == @rows_so_far(whole.start, paid, answer, left_joins)
   }
 
   expect answered(Store(folder), whole.start.query).0 == shown.printed(answer)
   expect io.read(path) == journal
+
+  made = rng.below(charges.size + 1)
+  expect rows_after_change(folder, whole.start, made, edit rng)
+    == @rows_so_far(whole.start, whole.replies.all[..made], answer, left_joins)
 }
 
 // Returns how many rows the query had, or none if it was unanswerable.
