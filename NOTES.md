@@ -9,7 +9,7 @@ None.
 3. A reply that's been journaled is never requested again during that query, even after a kill,
    and whichever version of the program began the query.
 4. The answer has just the rows that joining and filtering the whole tables would give. A run that's
-   stopped by its limit prints only rows of that answer.
+   stopped prints only rows of that answer.
 5. The bill has each journaled call once, at its source's charge, and nothing else.
 6. A kill, a power cut or a damaged file never leads to a wrong answer.
 7. Counts never change a query's rows, or whether it's answerable.
@@ -21,6 +21,7 @@ None.
 11. A run with a limit never makes a paid call that leaves the query's bill above that limit.
 12. However often it was stopped, a query ends with the same calls, rows and bill as if it had never
     had a limit.
+13. No run prints a row that mixes a source's old table with its new one.
 
 ## Other rules
 - A reply is journaled once its sync has succeeded. A call that's killed before then is made again, and
@@ -36,7 +37,8 @@ None.
   damage stops the query until it's forgotten. So does a power cut on a disk that leaves stale bytes,
   and not zeros, in a write that it loses.
 - An unfinished query refuses to go on with a source that has changed. Adding the table again as it
-  was lets it finish, even if another version first added it.
+  was lets it finish, even if another version first added it. Until then it stays unfinished, even if
+  it has every reply that it needs, and a run with a limit takes its rows from the journal alone.
 - The order needn't be the cheapest.
 - Only `=` and `in` supply an input. `x >= 1 and x <= 1` doesn't.
 - A request is the same if its source, lookup and key are. So two mentions of a source share replies

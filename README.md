@@ -79,6 +79,10 @@ to be asked for, rather than show them as declined.
 The query stays unfinished. `run` resumes it, with another limit or none, and it ends with the same
 calls, rows and bill as if it had never been stopped.
 
+An unfinished query can't go on once one of its sources has been replaced or removed, so `run` says
+that the source has changed, and exits with 2. With `--limit`, of any amount, it first prints the rows
+and the bill so far. It makes no call, even a free one.
+
 ## Queries
 A query is a small part of SQL. Give `-` in its place to read it from standard input.
 - `select` takes `*` or columns, each with an optional `as NAME`. Put an unusual name in double quotes.

@@ -88,9 +88,7 @@ pub fn fetch(
   claim if succeeds { budget.spent == billed(journal.history) }
   claim before Table.call(_, _) { not Budget.spend returned false }
   claim if Budget.spend returned false { budget.is_stopped() }
-  claim if (old budget).is_stopped() {
-    Table.call never called and budget.refused == old budget.refused
-  }
+  claim if (old budget).is_stopped() { Table.call never called and budget.stop == old budget.stop }
 
   claim before call_and_record(so_far, callee, _, _) {
     not would_overspend(old budget.limit, so_far.history, callee.source)

@@ -133,11 +133,11 @@ fn run_query(store: Store, name: Name, text: Text?, options: RunOptions) {
   var run = runs.open(store, name, text, options.limit)
   stages = runs.stages_of(run.journal.history.start)
   join = run.answer(stages, options.trace)
-  stop = reports.stop_text(run.budget)
+  stop = run.why_stopped()
   history = run.close()  // A slow reader of the rows mustn't hold up other commands.
   print_rows(stages.outputs, join)
   print_bill(history)
-  if stop is some(message) { fail Problem.stopped(message) }
+  if stop is some(problem) { fail problem }
 }
 
 fn history_of(store: Store, name: Name) -> History {

@@ -3,13 +3,12 @@ import decimal
 import printf
 import unicode
 import ./bills
-import ./budgets { Budget }
 import ./journals { History }
 import ./ordering { Need }
 import ./plans { Step }
 import ./queries { Query, Relation }
 import ./scopes { NullTest, Place, Rule }
-import ./sources { Filter, Key, Lookup, Money, Source }
+import ./sources { Filter, Key, Lookup, Money, Name, Source }
 import ./stages { LeftJoin, Stages }
 import ./values { Comparison, Kind, Value }
 
@@ -207,11 +206,14 @@ pub fn bill_text(history: History) -> Text {
   unicode.format_table(rows, [:left, :right, :right, :right, :right])
 }
 
-// Returns none if the run didn't have to stop.
-pub fn stop_text(budget: Budget) -> Text? {
-  (limit, source) = (try budget.limit, try budget.refused)
-  call = "the next call is to {source.name}, and costs {money_text(source.charge.units)}"
+pub fn limit_text(limit: Money, next: Source) -> Text {
+  call = "the next call is to {next.name}, and costs {money_text(next.charge.units)}"
   "stopped by the limit of {money_text(limit.units)}: {call}"
+}
+
+pub fn change_text(source: Name) -> Text {
+  changed = "the source \"{source}\" has changed since this query started"
+  "{changed}. Add it again as it was, or start a new query"
 }
 
 pub fn status_text(history: History) -> Text {

@@ -1,6 +1,6 @@
 // Runs a query. There's no separate way to resume one: it's run from the top, and whatever its
-// journal has already answered isn't requested. A run that's stopped by its limit still takes every
-// turn, with just the replies that it has.
+// journal has already answered isn't requested. A run that's stopped, by its limit or by a source
+// that has changed, still takes every turn, with just the replies that it has.
 import ./answers { is_answer, is_right, is_trail, is_whole_answer }
 import ./budgets { Budget, billed, would_overspend }
 import ./calls
@@ -61,6 +61,8 @@ pub fn stages_of(start: Start) -> Stages {
   resolve(syntax.parse(start.query), start.sources())
 }
 
+data Changed { source: Name }
+
 // An answer mustn't mix two editions of a source. All are checked before any call is paid for.
 fn open_same_editions(store: Store, start: Start) -> List<Table> {
   var found = List<Table>()
@@ -69,28 +71,30 @@ fn open_same_editions(store: Store, start: Start) -> List<Table> {
     if take table is some(same) and same.edition == edition {
       found.push(same)
     } else {
-      changed = "the source \"{source.name}\" has changed since this query started"
-      fail Problem.invalid("{changed}. Add it again as it was, or start a new query")
+      fail Changed { source: source.name }
     }
   }
 
   found
 }
 
-// A finished query needs no more calls, so it has no open tables and doesn't depend on its sources.
+// It has no open tables if its query is finished or a source has changed, since it makes no call.
 pub type Run {
   pub readonly journal: Journal,
   pub readonly budget: Budget,
   open_tables: List<Table>,
 }
 
-// `text` may be left out for a query that has already started.
+// `text` may be left out for a query that has already started. If one of its sources has changed,
+// only a run with a limit can be opened, and that's stopped from the start.
 pub fn open(store: Store, name: Name, text: Text?, limit: Charge?) -> Run {
   claim if succeeds { result.journal.is_saved() }
   claim if succeeds {
-    result.budget.limit == limit
-      and not result.budget.is_stopped()
-      and result.budget.spent == billed(result.journal.history)
+    result.budget.limit == limit and result.budget.spent == billed(result.journal.history)
+  }
+
+  claim if succeeds and result.budget.stop is some(stop) {
+    stop is :changed(_) and limit is not none and not result.journal.history.is_finished
   }
 
   // A query that can't start leaves nothing behind.
@@ -108,11 +112,16 @@ pub fn open(store: Store, name: Name, text: Text?, limit: Charge?) -> Run {
     fail Problem.invalid("\"{name}\" is already the name of a different query")
   }
 
+  var budget = Budget(limit, journal.history)
   if open_tables.is_empty() and not journal.history.is_finished {
-    open_tables = open_same_editions(store, journal.history.start)
+    open_tables = open_same_editions(store, journal.history.start) catch Changed { source } {
+      if limit is none { fail Problem.invalid(reports.change_text(source)) }
+      budget.stop_for_change(source)
+      []
+    }
   }
 
-  Run { budget: Budget(limit, journal.history), journal, open_tables }
+  Run { budget, journal, open_tables }
 }
 
 // The rows that a journal has for some keys, and those of the keys that it has no answer for.
@@ -181,7 +190,7 @@ fn Run.ask(edit self, stages: Stages, step: Step, keys: [Key], is_traced: Bool) 
   }
 
   source = stages.mentions[step.relation].source
-  if not @journal.history.is_finished {
+  if not @journal.history.is_finished and not @budget.is_stopped() {
     table = @open_tables.first_where(table => table.source == source)
       else panic("the same edition has the same terms")
     filters = stages.filters_to_send(step.relation, step.lookup)
@@ -200,6 +209,7 @@ fn Run.join_plain(edit self, stages: Stages, is_traced: Bool) -> Join {
   proved require @is_ready_for(stages)
   claim if succeeds { @is_ready_for(stages) }
   claim @budget.limit == old @budget.limit
+  claim if (old @budget).is_stopped() { Table.call never called and @budget.is_stopped() }
   claim before Table.call(_, _) { not Budget.spend returned false }
   claim if Budget.spend returned false { @budget.is_stopped() }
   claim if old @journal.history.is_finished {
@@ -230,6 +240,7 @@ fn Run.join_plain(edit self, stages: Stages, is_traced: Bool) -> Join {
   for turn, at in order {
     invariant @is_ready_for(stages) and identical(join.query, query)
     invariant if Budget.spend returned false { @budget.is_stopped() }
+    invariant if (old @budget).is_stopped() { @budget.is_stopped() }
     invariant is_right(join, order[..turn], @journal.history.replies.all, @budget.is_stopped())
 
     spec before = join
@@ -329,7 +340,7 @@ fn Run.join_left(edit self, stages: Stages, number: Size, edit join: Join, is_tr
   )
 }
 
-// Makes the calls that the query still needs, and returns its answer. If the limit stops it, this
+// Makes the calls that the query still needs, and returns its answer. If the run is stopped, this
 // returns the part of the answer that's known, and the query stays unfinished.
 pub fn Run.answer(edit self, stages: Stages, is_traced: Bool) -> Join {
   proved require @is_ready_for(stages)
@@ -337,11 +348,12 @@ pub fn Run.answer(edit self, stages: Stages, is_traced: Bool) -> Join {
     @journal.is_saved() and @journal.history.is_finished != @budget.is_stopped()
   }
 
-  claim if succeeds and @budget.refused is some(source) {
+  claim if succeeds and @budget.stop is some(:at_limit(source)) {
     would_overspend(old @budget.limit, @journal.history, source)
   }
 
   claim if old @journal.history.is_finished { Table.call never called }
+  claim if (old @budget).is_stopped() { Table.call never called and @budget.is_stopped() }
   claim if succeeds {
     is_whole_answer(
       result.combinations(),
@@ -372,6 +384,7 @@ pub fn Run.answer(edit self, stages: Stages, is_traced: Bool) -> Join {
     invariant is_trail(results, stages, @journal.history.replies.all, @budget.is_stopped())
     invariant results.size == number + 1 and results[number] == join.combinations()
     invariant if Budget.spend returned false { @budget.is_stopped() }
+    invariant if (old @budget).is_stopped() { @budget.is_stopped() }
 
     spec had = @journal.history.replies.all
     spec was_stopped = @budget.is_stopped()
@@ -391,6 +404,15 @@ pub fn Run.answer(edit self, stages: Stages, is_traced: Bool) -> Join {
 
   if not @budget.is_stopped() { @journal.finish() }
   join
+}
+
+// Returns none if the run didn't have to stop.
+pub fn Run.why_stopped(self) -> Problem? {
+  match try @budget.stop {
+    :at_limit(next) =>
+      :stopped(reports.limit_text(@budget.limit else panic("it has reached its limit"), next))
+    :changed(source) => :invalid(reports.change_text(source))
+  }
 }
 
 pub fn Run.close(take self) -> History { (take @journal).close() }
