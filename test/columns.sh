@@ -14,10 +14,25 @@ expect_rows() {
   "$PROGRAM" store forget q
 }
 
-awk 'BEGIN {
-  print "trade,product,premium,was"
-  for (i = 0; i < 100000; i++) print 50 + i % 20 ",p" i "," (i < 20 ? 90 : 110) ",100"
-}' > products.csv
-"$PROGRAM" store add products products.csv --lookup trade --batch 20 --number premium,was
-expect_rows "clients c join products p on p.trade = c.trade where premium < was"
-expect_rows "clients c left join products p on p.trade = c.trade and premium < was"
+# `premium` is $2 above `was` in one product of each trade, which passes, and $3 above it in the rest.
+try_comparison() {
+  awk -v passing="$2" -v failing="$3" 'BEGIN {
+    print "trade,product,premium,was"
+    for (i = 0; i < 100000; i++) {
+      was = 50 + i % 20
+      print was ",p" i "," was + (i < 20 ? passing : failing) "," was
+    }
+  }' > products.csv
+  for numbers in premium,was ''; do
+    "$PROGRAM" store add products products.csv --lookup trade --batch 20 --number "$numbers" --replace
+    expect_rows "clients c join products p on p.trade = c.trade where premium $1 was"
+    expect_rows "clients c left join products p on p.trade = c.trade and premium $1 was"
+  done
+}
+
+try_comparison '=' 0 1
+try_comparison '!=' 1 0
+try_comparison '<' -1 0
+try_comparison '<=' 0 1
+try_comparison '>' 1 0
+try_comparison '>=' 0 -1
