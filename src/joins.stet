@@ -373,8 +373,7 @@ pub fn Join.add(edit self, step: Step, take rows: List<Row>) {
   claim @combinations()
     == (old self).combinations().flat_map(each => extensions(@query, step, each, old rows))
 
-  source = @query.relations[step.relation].source
-  rows.retain(row => source.passes(row, step.filters) and passes_tests(row, step.null_tests))
+  rows.retain(row => step.passes_alone(@query, row))
   prove rows == (old rows).filter(row => step.lets_through(@query, row))
   proof filtering_first(@query, step, @combinations(), old rows)
 

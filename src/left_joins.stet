@@ -81,7 +81,7 @@ fn Sides.new(query: Query, step: Step, tests: [NullTest], take rows: List<Row>) 
     invariant shown == side(query, step, tests, (old rows)[..at], true)
     invariant hidden == side(query, step, tests, (old rows)[..at], false)
 
-    if not source.passes(row, step.filters) or not passes_tests(row, step.null_tests) { continue }
+    if not step.passes_alone(query, row) { continue }
     if passes_tests(row, tests) { shown.push(row) } else { hidden.push(row) }
   }
 

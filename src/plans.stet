@@ -2,7 +2,7 @@
 import ./ordering
 import ./queries { Query, id_at }
 import ./scopes { NullTest, Place, cell_at, has_place, kind_of, value_at }
-import ./sources { Filter }
+import ./sources { Filter, cell_of }
 import ./values { Comparison, Row, Value, compares, meets }
 
 part proofs/plans
@@ -137,11 +137,33 @@ pub spec fn Step.keeps(self, query: Query, rows: [Row]) -> Bool {
     and @passes_checks(query, rows)
 }
 
+// Returns whether the check compares two columns of the step's own source.
+fn Step.is_own(self, check: Check) -> Bool {
+  check.left.relation == @relation and check.right.relation == @relation
+}
+
 // The row passes those of the step's tests that need no other row.
 pub spec fn Step.lets_through(self, query: Query, row: Row) -> Bool {
   query.relations.get(@relation) is some(relation)
     and relation.source.lets_through(row, @filters)
     and scopes.meets_tests(row, @null_tests)
+    and every check in @checks {
+      (left, right) = (cell_of(row, check.left.column), cell_of(row, check.right.column))
+      not @is_own(check)
+        or compares(kind_of(query.scope.mentions, check.left), left, check.comparison, right)
+    }
+}
+
+pub fn Step.passes_alone(self, query: Query, row: Row) -> Bool {
+  claim result == @lets_through(query, row)
+
+  query.relations[@relation].source.passes(row, @filters)
+    and scopes.passes_tests(row, @null_tests)
+    and @checks.all(check => {
+      Check { left, comparison, right } = check
+      not @is_own(check)
+        or comparison.holds(query.kind_at(left), row[left.column], row[right.column])
+    })
 }
 
 // Each column of the step's source is matched with one of another source, which is of its kind.

@@ -63,7 +63,7 @@ pub fn Source.can_apply(self, filter: Filter) -> Bool {
 
 spec fn Source.kind_of(self, column: Int) -> Kind { @columns.get(column)?.kind else :text }
 
-spec fn cell_of(row: Row, column: Int) -> [u8] { row.get(column)?.bytes else [] }
+pub spec fn cell_of(row: Row, column: Int) -> [u8] { row.get(column)?.bytes else [] }
 
 pub spec fn Source.lets_through(self, row: Row, filters: [Filter]) -> Bool {
   every filter in filters {
