@@ -1,0 +1,83 @@
+// Finds the rows that meet some comparisons, without trying them all. The rows are halved again and
+// again, by each compared column in turn, and a search skips any part whose spans rule it out.
+import ./spans { Span }
+import ./values { Comparison, Kind, Row }
+
+const leaf_rows = 8
+
+// Compares one of a row's columns, on the left, with a cell. A search has a cell for each bound.
+pub data Bound { column: Size, kind: Kind, comparison: Comparison }
+
+pub fn is_within(row: Row, bounds: [Bound], cells: [Str]) -> Bool {
+  for at, bound in bounds {
+    if not bound.comparison.holds(bound.kind, row[bound.column], cells[at]) { return false }
+  }
+
+  true
+}
+
+// It has positions among the rows, and a span of their cells for each bound.
+pub type Tree = leaf(List<Span>, List<Size>) | fork(List<Span>, Tree, Tree)
+
+fn Tree.spans(self) -> [Span] {
+  match self {
+    :leaf(spans, _) | :fork(spans, _, _) => spans
+  }
+}
+
+fn span_of(rows: [Row], positions: [Size], bound: Bound) -> Span {
+  var span = Span(rows[positions[0]][bound.column])
+  for at in positions[1..] { span = span.merged(bound.kind, Span(rows[at][bound.column])) }
+  span
+}
+
+pub fn Tree.new(rows: [Row], bounds: [Bound], take positions: List<Size>, depth: Size = 0) -> Tree {
+  require not bounds.is_empty() and not positions.is_empty()
+
+  if positions.size <= leaf_rows {
+    return :leaf(bounds.map(bound => span_of(rows, positions, bound)), positions)
+  }
+
+  Bound { column, kind, .. } = bounds[depth % bounds.size]
+  positions.sort_with((a, b) => kind.is_less(rows[a][column], rows[b][column]))
+  later = positions.split_off(positions.size / 2)
+  low = Tree(rows, bounds, positions, depth + 1)
+  high = Tree(rows, bounds, later, depth + 1)
+  both =
+    List.filled_by(bounds.size, at => low.spans()[at].merged(bounds[at].kind, high.spans()[at]))
+  :fork(both, low, high)
+}
+
+fn Tree.may_match(self, bounds: [Bound], cells: [Str]) -> Bool {
+  for at, bound in bounds {
+    if not @spans()[at].may_hold(bound.kind, bound.comparison, cells[at]) { return false }
+  }
+
+  true
+}
+
+fn Tree.collect(self, rows: [Row], bounds: [Bound], cells: [Str], edit found: List<Size>) {
+  if not @may_match(bounds, cells) { return }
+  match self {
+    :leaf(_, positions) => found += positions.filter(at => is_within(rows[at], bounds, cells))
+    :fork(_, low, high) => {
+      low.collect(rows, bounds, cells, edit found)
+      high.collect(rows, bounds, cells, edit found)
+    }
+  }
+}
+
+// Returns the positions of the rows that are within the bounds, in order.
+pub fn Tree.matches(self, rows: [Row], bounds: [Bound], cells: [Str]) -> List<Size> {
+  var found = List<Size>()
+  @collect(rows, bounds, cells, edit found)
+  found.sort()
+  found
+}
+
+pub fn Tree.has_match(self, rows: [Row], bounds: [Bound], cells: [Str]) -> Bool {
+  @may_match(bounds, cells) and match self {
+    :leaf(_, positions) => positions.any(at => is_within(rows[at], bounds, cells))
+    :fork(_, low, high) => low.has_match(rows, bounds, cells) or high.has_match(rows, bounds, cells)
+  }
+}
