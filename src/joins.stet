@@ -7,7 +7,7 @@ import ./scopes {
 import ./sources { Key, Source, spelling }
 import ./values { Kind, Row, Value }
 
-part left_joins, proofs/joins, proofs/left_joins
+part indexes, left_joins, proofs/indexes, proofs/joins, proofs/left_joins
 
 // Both lists have an item for each relation, which is empty until it's called. Combination n has
 // the row `rows[relation][picks[relation][n]]` of each.
@@ -245,91 +245,33 @@ pub fn Join.keys(self, step: Step, gate: [Rule] = []) -> List<Key> {
   keys
 }
 
-// Returns whether a combination and a row of the step's source meet the step's comparisons.
-fn Join.passes_checks(self, step: Step, combination: Size, row: Row) -> Bool {
-  proved require step.relation < @rows.size
-  claim result
-    == step.passes_checks(@query, with_row(@combination(combination), step.relation, row))
-
-  step.checks.all(check => {
-    left = @cell_beside(combination, step.relation, row, check.left)
-    right = @cell_beside(combination, step.relation, row, check.right)
-    check.comparison.holds(@query.kind_at(check.left), left, right)
-  })
-}
-
-fn Join.cell_beside(self, combination: Size, relation: Size, row: Row, place: Place) -> Str {
-  proved require relation < @rows.size
-  claim result.bytes == cell_at(with_row(@combination(combination), relation, row), place)
-
-  if place.relation == relation { row[place.column] } else { @cell(combination, place) }
-}
-
-// Returns the positions of the rows, by their values in these columns.
-fn index_rows(source: Source, rows: [Row], columns: [Size]) -> Map<Key, List<Size>> {
-  claim every key: Key {
-    (result.get(key) else []) == positions_of(source, rows, columns, spelling(key))
-  }
-
-  var by_key = Map<Key, List<Size>>()
-  for at, row in rows {
-    invariant every key: Key {
-      (by_key.get(key) else []) == positions_of(source, rows[..at], columns, spelling(key))
-    }
-
-    if source.key(row, columns) is some(key) { by_key.get_or_insert(key, []).push(at) }
-  }
-
-  by_key
-}
-
 // Returns the combinations that have a partner among the rows, once for each, and those partners.
-fn Join.pair_up(self, step: Step, rows: [Row]) -> (List<Size>, List<Size>) {
-  proved require step.matches_alike(@query)
-  proved require every row in rows { step.lets_through(@query, row) }
-
+fn Join.pair_up(self, step: Step, index: Index) -> (List<Size>, List<Size>) {
+  proved require step.matches_alike(@query) and index.is_for(@query, step)
   claim are_pairs(
     self,
     step,
-    rows,
+    index.rows,
     result.0,
     result.1,
-    @combinations().flat_map(each => extensions(@query, step, each, rows)),
+    @combinations().flat_map(each => extensions(@query, step, each, index.rows)),
   )
 
-  source = @query.relations[step.relation].source
-  by_key = index_rows(source, rows, step.matches.map(each => each.column))
-  places = step.matches.map(each => each.earlier)
   var kept = List<Size>(), partners = List<Size>()
   for combination in 0..@count {
     invariant are_pairs(
       self,
       step,
-      rows,
+      index.rows,
       kept,
       partners,
-      @combinations()[..combination].flat_map(each => extensions(@query, step, each, rows)),
+      @combinations()[..combination].flat_map(each => extensions(@query, step, each, index.rows)),
     )
 
-    spec done =
-      @combinations()[..combination].flat_map(each => extensions(@query, step, each, rows))
-    key = @values_at(combination, places)
-    proof matching_rows_are_enough(@query, step, @combination(combination), rows, key)
-    found = by_key.get(key) else continue
-    for tried, at in found {
-      invariant are_pairs(
-        self,
-        step,
-        rows,
-        kept,
-        partners,
-        done + checked(@query, step, @combination(combination), rows, found[..tried]),
-      )
-
-      if not @passes_checks(step, combination, rows[at]) { continue }
-      kept.push(combination)
-      partners.push(at)
-    }
+    found = @matches(step, combination, index)
+    proof matches_make_the_extensions(@query, step, @combination(combination), index.rows)
+    kept.grow_by(found.size, combination)
+    partners += found
   }
 
   (kept, partners)
@@ -377,8 +319,9 @@ pub fn Join.add(edit self, step: Step, take rows: List<Row>) {
   prove rows == (old rows).filter(row => step.lets_through(@query, row))
   proof filtering_first(@query, step, @combinations(), old rows)
 
-  (kept, partners) = @pair_up(step, rows)
-  @keep_pairs(step, rows, kept, partners)
+  index = Index(@query, step, rows)
+  (kept, partners) = @pair_up(step, index)
+  @keep_pairs(step, take index.rows, kept, partners)
 }
 
 // Numbers the rows of the place's relation, so that they sort as their cells there do, when those

@@ -49,19 +49,6 @@ pub spec fn left_extensions(
     .map(row => with_row(combination, step.relation, row))
 }
 
-// Some rows of a step's source, by the values that they have to share with these earlier places.
-data Index { rows: List<Row>, places: List<Place>, by_key: Map<Key, List<Size>> }
-
-fn Index.new(query: Query, step: Step, take rows: List<Row>) -> Index {
-  proved require step.relation < query.relations.size
-    and every row in rows { step.lets_through(query, row) }
-  claim result.rows == old rows and result.is_for(query, step)
-
-  source = query.relations[step.relation].source
-  by_key = index_rows(source, rows, step.matches.map(each => each.column))
-  Index { rows, places: step.matches.map(each => each.earlier), by_key }
-}
-
 // `where` drops the rows in `hidden`, so all that matters is whether one of them matches. Keeping
 // them apart saves making every pair, only to find who has none.
 data Sides {
@@ -126,37 +113,6 @@ fn Join.is_waiting(self, combination: Size, awaited: Awaited) -> Bool {
   claim result == awaited.holds(@query, @combination(combination))
 
   not awaited.values.is_empty() and awaited.values.has(@values_at(combination, awaited.places))
-}
-
-// Returns the positions of the rows that have the combination's values.
-fn Join.candidates(self, step: Step, combination: Size, index: Index) -> [Size] {
-  proved require step.matches_alike(@query) and index.is_for(@query, step)
-  claim every at in result { at < index.rows.size }
-  claim matching_rows(@query, step, @combination(combination), index.rows)
-    == rows_at(index.rows, passing(@query, step, @combination(combination), index.rows, result))
-
-  key = @values_at(combination, index.places)
-  proof candidates_are_enough(@query, step, @combination(combination), index.rows, key)
-  index.by_key.get(key) else []
-}
-
-fn Join.matches(self, step: Step, combination: Size, index: Index) -> List<Size> {
-  proved require step.matches_alike(@query) and index.is_for(@query, step)
-  claim every at in result { at < index.rows.size }
-  claim rows_at(index.rows, result)
-    == matching_rows(@query, step, @combination(combination), index.rows)
-
-  found = @candidates(step, combination, index)
-  passed = found.filter(at => @passes_checks(step, combination, index.rows[at]))
-  prove passed == passing(@query, step, @combination(combination), index.rows, found)
-  passed
-}
-
-fn Join.has_match(self, step: Step, combination: Size, index: Index) -> Bool {
-  proved require step.matches_alike(@query) and index.is_for(@query, step)
-  claim result != matching_rows(@query, step, @combination(combination), index.rows).is_empty()
-
-  @candidates(step, combination, index).any(at => @passes_checks(step, combination, index.rows[at]))
 }
 
 // Returns positions among the shown rows, which the blank one follows.

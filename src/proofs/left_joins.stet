@@ -1,16 +1,6 @@
 // Why looking a combination up on both sides finds what trying every row would.
 part of joins
 
-spec fn Index.is_for(self, query: Query, step: Step) -> Bool {
-  relation = query.relations.get(step.relation) else return false
-  columns = step.matches.map(each => each.column)
-  @places == step.matches.map(each => each.earlier)
-    and (every row in @rows { step.lets_through(query, row) })
-    and every key: Key {
-      (@by_key.get(key) else []) == positions_of(relation.source, @rows, columns, spelling(key))
-    }
-}
-
 spec fn side(query: Query, step: Step, tests: [NullTest], rows: [Row], is_shown: Bool) -> [Row] {
   rows.filter(row => step.lets_through(query, row) and meets_tests(row, tests) == is_shown)
 }
@@ -44,71 +34,6 @@ spec fn Awaited.holds(self, query: Query, combination: [Row]) -> Bool {
 spec fn Awaited.is_for(self, step: Step) -> Bool {
   every query: Query, each: scopes.Combination {
     @holds(query, each.rows) == awaits(query, step, each.rows, @keys)
-  }
-}
-
-spec fn rows_at(rows: [Row], positions: [Int]) -> [Row] {
-  positions.map(at => rows.get(at) else [])
-}
-
-spec fn passing(
-  query: Query,
-  step: Step,
-  combination: [Row],
-  rows: [Row],
-  positions: [Int],
-) -> [Int] {
-  positions.filter(
-    at => step.passes_checks(query, with_row(combination, step.relation, rows.get(at) else []))
-  )
-}
-
-proof fn same_rows_pass(
-  query: Query,
-  step: Step,
-  combination: [Row],
-  rows: [Row],
-  others: [Row],
-  positions: [Int],
-) {
-  require every at in positions { rows.get(at) == others.get(at) }
-  claim passing(query, step, combination, rows, positions)
-    == passing(query, step, combination, others, positions)
-
-  if positions.size > 0 {
-    same_rows_pass(query, step, combination, rows, others, positions[..positions.size - 1])
-  }
-}
-
-proof fn candidates_are_enough(
-  query: Query,
-  step: Step,
-  combination: [Row],
-  rows: [Row],
-  key: Key,
-) {
-  require step.matches_alike(query), combination.size == query.relations.size
-  require spelling(key)
-    == step.matches.map(each => value_at(query.scope.mentions, combination, each.earlier))
-  require every row in rows { step.lets_through(query, row) }
-
-  spec source = query.relations[step.relation].source
-  spec columns = step.matches.map(each => each.column)
-  claim matching_rows(query, step, combination, rows) == rows_at(
-    rows,
-    passing(query, step, combination, rows, positions_of(source, rows, columns, spelling(key))),
-  )
-
-  if rows.last() is some(last) {
-    others = rows[..rows.size - 1]
-    candidates_are_enough(query, step, combination, others, key)
-    keeps_by_parts(query, step, combination, last, key)
-    positions = positions_of(source, others, columns, spelling(key))
-    passed = passing(query, step, combination, others, positions)
-    prove every at in positions { rows.get(at) == others.get(at) }
-    same_rows_pass(query, step, combination, rows, others, positions)
-    prove passing(query, step, combination, rows, positions) == passed
-    prove rows_at(rows, passed) == rows_at(others, passed)
   }
 }
 
