@@ -19,8 +19,17 @@ fn index_rows(source: Source, rows: [Row], columns: [Size]) -> Map<Key, List<Siz
   by_key
 }
 
-// Some rows of a step's source, by the values that they have to share with these earlier places.
-data Index { rows: List<Row>, places: List<Place>, by_key: Map<Key, List<Size>> }
+// Some rows of a step's source, by the values that they have to share with earlier `places`. Each
+// bound compares them with one of the `compared` places.
+data Index {
+  rows: List<Row>,
+  places: List<Place>,
+  by_key: Map<Key, List<Size>>,
+  bounds: List<Bound>,
+  compared: List<Place>,
+  tries: Map<Key, Int> = Map(),  // how many rows have been tried one by one
+  trees: Map<Key, Tree> = Map(),
+}
 
 fn Index.new(query: Query, step: Step, take rows: List<Row>) -> Index {
   proved require step.relation < query.relations.size
@@ -29,56 +38,65 @@ fn Index.new(query: Query, step: Step, take rows: List<Row>) -> Index {
 
   source = query.relations[step.relation].source
   by_key = index_rows(source, rows, step.matches.map(each => each.column))
-  Index { rows, places: step.matches.map(each => each.earlier), by_key }
+  checks = step.pair_checks()
+  Index {
+    rows,
+    places: step.matches.map(each => each.earlier),
+    by_key,
+    bounds: checks.map(check => step.bound_for(query, check)),
+    compared: checks.map(check => step.earlier_side(check)),
+  }
 }
 
-// Returns whether a combination and a row of the step's source meet the step's comparisons.
-fn Join.passes_checks(self, step: Step, combination: Size, row: Row) -> Bool {
-  proved require step.relation < @rows.size
-  claim result
-    == step.passes_checks(@query, with_row(@combination(combination), step.relation, row))
+// Making a tree takes about as long as trying all of its rows this many times. So a key only gets
+// one after that, and a join that's quick without one never pays for it.
+const passes_for_a_tree = 64
 
-  step.checks.all(check => {
-    left = @cell_beside(combination, step.relation, row, check.left)
-    right = @cell_beside(combination, step.relation, row, check.right)
-    check.comparison.holds(@query.kind_at(check.left), left, right)
-  })
+// A tree would be no quicker than trying this many rows.
+const few_tries = 16
+
+fn Index.count_tries(edit self, key: Key, count: Size) {
+  if count <= few_tries or @bounds.is_empty() { return }
+  @tries.get_or_insert(key, 0) += count
+  positions = @by_key[key]
+  if @tries[key] / positions.size >= passes_for_a_tree {
+    @trees[key] = Tree(@rows, @bounds, positions)
+  }
 }
 
-fn Join.cell_beside(self, combination: Size, relation: Size, row: Row, place: Place) -> Str {
-  proved require relation < @rows.size
-  claim result.bytes == cell_at(with_row(@combination(combination), relation, row), place)
-
-  if place.relation == relation { row[place.column] } else { @cell(combination, place) }
+fn Index.matches(edit self, key: Key, cells: [Str]) -> List<Size> {
+  if @trees.get(key) is some(tree) { return tree.matches(@rows, @bounds, cells) }
+  positions = @by_key.get(key) else return []
+  found = positions.filter(at => is_within(@rows[at], @bounds, cells))
+  @count_tries(key, positions.size)
+  found
 }
 
-// Returns the positions of the rows that have the combination's values.
-fn Join.candidates(self, step: Step, combination: Size, index: Index) -> [Size] {
-  proved require step.matches_alike(@query) and index.is_for(@query, step)
-  claim every at in result { at < index.rows.size }
-  claim matching_rows(@query, step, @combination(combination), index.rows)
-    == rows_at(index.rows, passing(@query, step, @combination(combination), index.rows, result))
-
-  key = @values_at(combination, index.places)
-  proof candidates_are_enough(@query, step, @combination(combination), index.rows, key)
-  index.by_key.get(key) else []
+fn Index.has_match(edit self, key: Key, cells: [Str]) -> Bool {
+  if @trees.get(key) is some(tree) { return tree.has_match(@rows, @bounds, cells) }
+  positions = @by_key.get(key) else return false
+  first = positions.find_where(at => is_within(@rows[at], @bounds, cells))
+  @count_tries(key, first else positions.size)
+  first is not none
 }
 
-fn Join.matches(self, step: Step, combination: Size, index: Index) -> List<Size> {
+// Returns the positions of the rows that the step keeps with this combination.
+fn Join.matches(self, step: Step, combination: Size, edit index: Index) -> List<Size> {
   proved require step.matches_alike(@query) and index.is_for(@query, step)
   claim every at in result { at < index.rows.size }
   claim rows_at(index.rows, result)
     == matching_rows(@query, step, @combination(combination), index.rows)
 
-  found = @candidates(step, combination, index)
-  passed = found.filter(at => @passes_checks(step, combination, index.rows[at]))
-  prove passed == passing(@query, step, @combination(combination), index.rows, found)
-  passed
+  key = @values_at(combination, index.places)
+  cells = index.compared.map(place => @cell(combination, place))
+  index.matches(key, cells)
 }
 
-fn Join.has_match(self, step: Step, combination: Size, index: Index) -> Bool {
+fn Join.has_match(self, step: Step, combination: Size, edit index: Index) -> Bool {
   proved require step.matches_alike(@query) and index.is_for(@query, step)
   claim result != matching_rows(@query, step, @combination(combination), index.rows).is_empty()
 
-  @candidates(step, combination, index).any(at => @passes_checks(step, combination, index.rows[at]))
+  key = @values_at(combination, index.places)
+  cells = index.compared.map(place => @cell(combination, place))
+  index.has_match(key, cells)
 }

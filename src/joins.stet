@@ -5,6 +5,7 @@ import ./scopes {
   NullTest, Output, Place, Rule, cell_at, is_wanted, meets_tests, obeys_all, passes_tests, value_at,
 }
 import ./sources { Key, Source, spelling }
+import ./trees { Bound, Tree, is_within }
 import ./values { Kind, Row, Value }
 
 part indexes, left_joins, proofs/indexes, proofs/joins, proofs/left_joins
@@ -246,7 +247,7 @@ pub fn Join.keys(self, step: Step, gate: [Rule] = []) -> List<Key> {
 }
 
 // Returns the combinations that have a partner among the rows, once for each, and those partners.
-fn Join.pair_up(self, step: Step, index: Index) -> (List<Size>, List<Size>) {
+fn Join.pair_up(self, step: Step, edit index: Index) -> (List<Size>, List<Size>) {
   proved require step.matches_alike(@query) and index.is_for(@query, step)
   claim are_pairs(
     self,
@@ -268,7 +269,7 @@ fn Join.pair_up(self, step: Step, index: Index) -> (List<Size>, List<Size>) {
       @combinations()[..combination].flat_map(each => extensions(@query, step, each, index.rows)),
     )
 
-    found = @matches(step, combination, index)
+    found = @matches(step, combination, edit index)
     proof matches_make_the_extensions(@query, step, @combination(combination), index.rows)
     kept.grow_by(found.size, combination)
     partners += found
@@ -319,25 +320,9 @@ pub fn Join.add(edit self, step: Step, take rows: List<Row>) {
   prove rows == (old rows).filter(row => step.lets_through(@query, row))
   proof filtering_first(@query, step, @combinations(), old rows)
 
-  index = Index(@query, step, rows)
-  (kept, partners) = @pair_up(step, index)
+  var index = Index(@query, step, rows)
+  (kept, partners) = @pair_up(step, edit index)
   @keep_pairs(step, take index.rows, kept, partners)
-}
-
-// Numbers the rows of the place's relation, so that they sort as their cells there do, when those
-// are compared as `kind`. Equal cells have the same number, however they're spelled.
-fn Join.ranks(self, place: Place, kind: Kind) -> List<Size> {
-  rows = @rows[place.relation]
-  var cells = Set.of(rows.map(row => row[place.column])).keys()
-  if kind is :text { cells.sort() } else { cells.sort_with((a, b) => kind.is_less(a, b)) }
-
-  var rank_of = Map<Text, Size>(), rank: Size = 0
-  for at, cell in cells {
-    if kind.is_less(cells[rank], cell) { rank = at }
-    rank_of[cell] = rank
-  }
-
-  rows.map(row => rank_of[row[place.column]])
 }
 
 // Passes on the selected cells of each combination, sorted by the first, then the second and so on.
@@ -347,7 +332,8 @@ pub fn Join.each_row<E>(self, outputs: [Output], handle: fn([Str]) fails E) {
   by_spelling = by_value.filter(key => key.1 is :number).map(key => (key.0, Kind.text))
   var order: List<Size> = List.filled_by(@count, combination => combination)
   for (place, kind) in reverse by_value + by_spelling {
-    (ranks, picks) = (@ranks(place, kind), @picks[place.relation])
+    ranks = kind.ranks(@rows[place.relation].map(row => row[place.column][..]))
+    picks = @picks[place.relation]
     order.sort_by_int(combination => ranks[picks[combination]])
   }
 

@@ -121,7 +121,7 @@ fn Join.left_partners(
   step: Step,
   gate: [Rule],
   combination: Size,
-  sides: Sides,
+  edit sides: Sides,
   awaited: Awaited,
 ) -> List<Size> {
   proved require step.matches_alike(@query) and sides.are_for(@query, step) and awaited.is_for(step)
@@ -140,9 +140,9 @@ fn Join.left_partners(
 
   proof sides_have_the_matches(@query, step, sides.tests, @combination(combination), sides.rows)
   if @passes_gate(combination, gate) {
-    found = @matches(step, combination, sides.shown)
+    found = @matches(step, combination, edit sides.shown)
     if not found.is_empty() or not sides.shows_blank { return found }
-    if @has_match(step, combination, sides.hidden) or @is_waiting(combination, awaited) {
+    if @has_match(step, combination, edit sides.hidden) or @is_waiting(combination, awaited) {
       return []
     }
   }
@@ -165,7 +165,7 @@ pub fn Join.add_left(
   claim @combinations() == (old self).combinations()
     .flat_map(each => left_extensions(@query, step, gate, tests, each, old rows, unanswered))
 
-  sides = Sides(@query, step, tests, rows)
+  var sides = Sides(@query, step, tests, rows)
   awaited = Awaited(step, unanswered)
   var kept = List<Size>(), partners = List<Size>()
   for combination in 0..@count {
@@ -179,7 +179,7 @@ pub fn Join.add_left(
         .flat_map(each => left_extensions(@query, step, gate, tests, each, old rows, unanswered)),
     )
 
-    found = @left_partners(step, gate, combination, sides, awaited)
+    found = @left_partners(step, gate, combination, edit sides, awaited)
     kept.grow_by(found.size, combination)
     partners += found
   }

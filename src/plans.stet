@@ -3,7 +3,8 @@ import ./ordering
 import ./queries { Query, id_at }
 import ./scopes { NullTest, Place, cell_at, has_place, kind_of, value_at }
 import ./sources { Filter, cell_of }
-import ./values { Comparison, Row, Value, compares, meets }
+import ./trees { Bound }
+import ./values { Comparison, Row, Value, compares, meets, mirrored }
 
 part proofs/plans
 
@@ -140,6 +141,21 @@ pub spec fn Step.keeps(self, query: Query, rows: [Row]) -> Bool {
 // Returns whether the check compares two columns of the step's own source.
 fn Step.is_own(self, check: Check) -> Bool {
   check.left.relation == @relation and check.right.relation == @relation
+}
+
+// Returns the checks that compare a column of the step's source with an earlier one.
+pub fn Step.pair_checks(self) -> List<Check> { @checks.filter(check => not @is_own(check)) }
+
+pub fn Step.earlier_side(self, check: Check) -> Place {
+  if check.left.relation == @relation { check.right } else { check.left }
+}
+
+// Returns what the check asks of a row of the step's source, given the cell on its earlier side.
+pub fn Step.bound_for(self, query: Query, check: Check) -> Bound {
+  Check { left, comparison, right } = check
+  kind = query.kind_at(left)
+  if left.relation == @relation { return Bound { column: left.column, kind, comparison } }
+  Bound { column: right.column, kind, comparison: mirrored(comparison) }
 }
 
 // The row passes those of the step's tests that need no other row.

@@ -86,14 +86,14 @@ fn random_columns(edit rng: Rng) -> List<Int> {
   columns.first_items([0, 1, 1, 1, 1, 2][rng.below(6)])
 }
 
-fn random_source(edit rng: Rng, palette: Palette) -> ModelSource {
-  rows = List.filled_by(
-    [0, 6, 8, 10, 10, 12][rng.below(6)],
-    _ => List.filled_by(column_count, column => {
-      if rng.below(10) == 0 { Cell { text: "" } } else { palette.random_value(edit rng, column) }
-    }),
-  )
+fn Palette.random_row(self, edit rng: Rng) -> List<Cell> {
+  List.filled_by(column_count, column => {
+    if rng.below(10) == 0 { Cell { text: "" } } else { @random_value(edit rng, column) }
+  })
+}
 
+fn random_source(edit rng: Rng, palette: Palette) -> ModelSource {
+  rows = List.filled_by([0, 6, 8, 10, 10, 12][rng.below(6)], _ => palette.random_row(edit rng))
   lookups = List.filled_by(1 + rng.below(2), _ => random_columns(edit rng))
   ModelSource { rows, lookups, batch: 1 + rng.below(3), charge: rng.below(4) }
 }
@@ -809,6 +809,39 @@ test "these seeds reach left joins that are unanswerable, and that match only so
   outcomes = List.filled_by(1500, seed => check_left_joins(u64(seed)))
   expect outcomes.count(outcome => outcome is :unanswerable) >= 150
   expect outcomes.count(outcome => outcome is :partly_matched) >= 100
+}
+
+// The worlds above seldom have enough rows for a join to make a tree of them.
+test "random joins of longer tables by comparisons agree with the model" (seed: u64) {
+  set_time_limit(120s)
+  var rng = random.new(seed)
+  palette = Palette { texts: all_texts.first_items(2 + rng.below(2) * 9), numbers: all_numbers }
+  models = List.filled_by(2, at => {
+    rows = List.filled_by([250, 50][at], _ => palette.random_row(edit rng))
+    ModelSource { rows, lookups: [[]], batch: 1, charge: 0 }
+  })
+
+  var both = World { palette, sources: models, mentions: [0, 1], clauses: [], selected: [] }
+  first = World { ..both, mentions: [0] }
+  for _ in 0..1 + rng.below(4) {
+    left = both.random_spot(edit rng)
+    mention = if rng.below(5) == 0 { left.mention } else { 1 - left.mention }
+    right = Spot { mention, column: left.column / 2 * 2 + rng.below(2) }
+    symbol = ["=", "!=", "<", "<=", ">", ">="][rng.below(6)]
+    both.clauses.push(ModelClause { left, symbol, right: :spot(right) })
+  }
+
+  store = Store("./w{seed}")
+  both.fill(store, edit rng)
+  expect answered(store, both.query(edit rng)).0 == both.answer()
+  store.forget_query("q")
+
+  unmatched = ModelNullTest { spot: Spot { mention: 1, column: 0 }, is_null: true }
+  left = ModelLeftJoin { mention: 1, on: both, where_tests: List.filled(rng.below(2), unmatched) }
+  on = left.text(edit rng)
+  query = first.query(edit rng, on, left.where_tests.map(test => test.text()))
+  var chosen = List<Int>()
+  expect answered(store, query).0 == both.printed(left.joined(first.combinations(edit chosen)))
 }
 
 // Counts that have nothing to do with the rows, and that often make the usual order look large.

@@ -31,21 +31,45 @@ fn span_of(rows: [Row], positions: [Size], bound: Bound) -> Span {
   span
 }
 
-pub fn Tree.new(rows: [Row], bounds: [Bound], take positions: List<Size>, depth: Size = 0) -> Tree {
-  require not bounds.is_empty() and not positions.is_empty()
+// Sorts the numbers by one bound's ranks, then each half by the next one's, and so on.
+fn arrange(edit numbers: [Size], ranks: [[Size]], depth: Size) {
+  if numbers.size <= leaf_rows { return }
+  numbers.sort_by_int(number => ranks[depth % ranks.size][number])
+  half = numbers.size / 2
+  arrange(edit numbers[..half], ranks, depth + 1)
+  arrange(edit numbers[half..], ranks, depth + 1)
+}
 
+// The order only decides how much a search can skip, and not what it finds.
+fn arranged(rows: [Row], bounds: [Bound], positions: [Size]) -> List<Size> {
+  var by_column = Map<Size, List<Size>>()
+  for Bound { column, kind, .. } in bounds {
+    if by_column.has(column) { continue }
+    by_column[column] = kind.ranks(positions.map(at => rows[at][column][..]))
+  }
+
+  var numbers: List<Size> = List.filled_by(positions.size, number => number)
+  arrange(edit numbers, bounds.map(bound => by_column[bound.column][..]), 0)
+  numbers.map(number => positions[number])
+}
+
+fn halved(rows: [Row], bounds: [Bound], positions: [Size]) -> Tree {
   if positions.size <= leaf_rows {
     return :leaf(bounds.map(bound => span_of(rows, positions, bound)), positions)
   }
 
-  Bound { column, kind, .. } = bounds[depth % bounds.size]
-  positions.sort_with((a, b) => kind.is_less(rows[a][column], rows[b][column]))
-  later = positions.split_off(positions.size / 2)
-  low = Tree(rows, bounds, positions, depth + 1)
-  high = Tree(rows, bounds, later, depth + 1)
+  half = positions.size / 2
+  low = halved(rows, bounds, positions[..half])
+  high = halved(rows, bounds, positions[half..])
   both =
     List.filled_by(bounds.size, at => low.spans()[at].merged(bounds[at].kind, high.spans()[at]))
   :fork(both, low, high)
+}
+
+pub fn Tree.new(rows: [Row], bounds: [Bound], positions: [Size]) -> Tree {
+  require not bounds.is_empty() and not positions.is_empty()
+
+  halved(rows, bounds, arranged(rows, bounds, positions))
 }
 
 fn Tree.may_match(self, bounds: [Bound], cells: [Str]) -> Bool {

@@ -99,6 +99,21 @@ pub fn Kind.is_less(self, left: Str, right: Str) -> Bool {
   }
 }
 
+// Gives each cell a number, which sorts as the cell does. Equal cells have the same one, however
+// they're spelled.
+pub fn Kind.ranks(self, cells: [Str]) -> List<Size> {
+  var distinct = Set.of(cells.map(cell => copy cell)).keys()
+  if self is :text { distinct.sort() } else { distinct.sort_with((a, b) => @is_less(a, b)) }
+
+  var rank_of = Map<Text, Size>(), rank: Size = 0
+  for at, cell in distinct {
+    if @is_less(distinct[rank], cell) { rank = at }
+    rank_of[cell] = rank
+  }
+
+  cells.map(cell => rank_of[cell])
+}
+
 pub fn Comparison.holds(self, kind: Kind, left: Str, right: Str) -> Bool {
   claim result == compares(kind, left, self, right)
 

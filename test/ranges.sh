@@ -77,7 +77,7 @@ sed -n 's/,z0$/,/p' zoned > expected
 expect_join 'clients left join zones on high < postal where zone is null'
 
 # One band overlaps all the others, and thousands are empty or have a blank end.
-awk -v OFS=, 'BEGIN { print "all", 100000, 999999 }
+awk -F, -v OFS=, 'BEGIN { print "all", 100000, 999999 }
   NR > 1 { print $1, $2, $3; print "empty", $3, $2; print "open", $2, ""; print "open", "", $3 }
 ' zones.csv | { echo zone,low,high; cat; } > odd.csv
 "$PROGRAM" store add zones odd.csv --number low,high --replace
