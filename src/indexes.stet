@@ -38,13 +38,12 @@ fn Index.new(query: Query, step: Step, take rows: List<Row>) -> Index {
 
   source = query.relations[step.relation].source
   by_key = index_rows(source, rows, step.matches.map(each => each.column))
-  checks = step.pair_checks()
   Index {
     rows,
     places: step.matches.map(each => each.earlier),
     by_key,
-    bounds: checks.map(check => step.bound_for(query, check)),
-    compared: checks.map(check => step.earlier_side(check)),
+    bounds: step.bounds(query),
+    compared: step.compared_places(),
   }
 }
 
@@ -56,6 +55,9 @@ const passes_for_a_tree = 64
 const few_tries = 16
 
 fn Index.count_tries(edit self, key: Key, count: Size) {
+  proved require @has_right_trees()
+  claim @has_right_trees() and @is_like(old self)
+
   if count <= few_tries or @bounds.is_empty() { return }
   @tries.get_or_insert(key, 0) += count
   positions = @by_key[key]
@@ -65,14 +67,23 @@ fn Index.count_tries(edit self, key: Key, count: Size) {
 }
 
 fn Index.matches(edit self, key: Key, cells: [Str]) -> List<Size> {
+  proved require @has_right_trees()
+  claim @has_right_trees() and @is_like(old self)
+  claim result == tried(@rows, @bounds, cells, @by_key.get(key) else [])
+
   if @trees.get(key) is some(tree) { return tree.matches(@rows, @bounds, cells) }
   positions = @by_key.get(key) else return []
   found = positions.filter(at => is_within(@rows[at], @bounds, cells))
+  prove found == tried(@rows, @bounds, cells, positions)
   @count_tries(key, positions.size)
   found
 }
 
 fn Index.has_match(edit self, key: Key, cells: [Str]) -> Bool {
+  proved require @has_right_trees()
+  claim @has_right_trees() and @is_like(old self)
+  claim result != tried(@rows, @bounds, cells, @by_key.get(key) else []).is_empty()
+
   if @trees.get(key) is some(tree) { return tree.has_match(@rows, @bounds, cells) }
   positions = @by_key.get(key) else return false
   first = positions.find_where(at => is_within(@rows[at], @bounds, cells))
@@ -82,21 +93,25 @@ fn Index.has_match(edit self, key: Key, cells: [Str]) -> Bool {
 
 // Returns the positions of the rows that the step keeps with this combination.
 fn Join.matches(self, step: Step, combination: Size, edit index: Index) -> List<Size> {
-  proved require step.matches_alike(@query) and index.is_for(@query, step)
+  proved require step.is_well_formed(@query) and index.is_for(@query, step)
+  claim index.rows == old index.rows and index.is_for(@query, step)
   claim every at in result { at < index.rows.size }
   claim rows_at(index.rows, result)
     == matching_rows(@query, step, @combination(combination), index.rows)
 
   key = @values_at(combination, index.places)
   cells = index.compared.map(place => @cell(combination, place))
+  proof candidates_are_enough(@query, step, @combination(combination), index.rows, key, cells)
   index.matches(key, cells)
 }
 
 fn Join.has_match(self, step: Step, combination: Size, edit index: Index) -> Bool {
-  proved require step.matches_alike(@query) and index.is_for(@query, step)
+  proved require step.is_well_formed(@query) and index.is_for(@query, step)
+  claim index.rows == old index.rows and index.is_for(@query, step)
   claim result != matching_rows(@query, step, @combination(combination), index.rows).is_empty()
 
   key = @values_at(combination, index.places)
   cells = index.compared.map(place => @cell(combination, place))
+  proof candidates_are_enough(@query, step, @combination(combination), index.rows, key, cells)
   index.has_match(key, cells)
 }

@@ -5,7 +5,7 @@ import ./scopes {
   NullTest, Output, Place, Rule, cell_at, is_wanted, meets_tests, obeys_all, passes_tests, value_at,
 }
 import ./sources { Key, Source, spelling }
-import ./trees { Bound, Tree, is_within }
+import ./trees { Bound, Tree, is_within, meets_bounds, tried }
 import ./values { Kind, Row, Value }
 
 part indexes, left_joins, proofs/indexes, proofs/joins, proofs/left_joins
@@ -248,7 +248,8 @@ pub fn Join.keys(self, step: Step, gate: [Rule] = []) -> List<Key> {
 
 // Returns the combinations that have a partner among the rows, once for each, and those partners.
 fn Join.pair_up(self, step: Step, edit index: Index) -> (List<Size>, List<Size>) {
-  proved require step.matches_alike(@query) and index.is_for(@query, step)
+  proved require step.is_well_formed(@query) and index.is_for(@query, step)
+  claim index.rows == old index.rows
   claim are_pairs(
     self,
     step,
@@ -260,6 +261,7 @@ fn Join.pair_up(self, step: Step, edit index: Index) -> (List<Size>, List<Size>)
 
   var kept = List<Size>(), partners = List<Size>()
   for combination in 0..@count {
+    invariant index.rows == old index.rows and index.is_for(@query, step)
     invariant are_pairs(
       self,
       step,
@@ -309,7 +311,7 @@ fn Join.keep_pairs(
 
 // Joins in the rows that the step's source has for its keys.
 pub fn Join.add(edit self, step: Step, take rows: List<Row>) {
-  proved require step.matches_alike(@query)
+  proved require step.is_well_formed(@query)
   claim identical(@query, old @query)
 
   // It's as if every combination were tried with every row.

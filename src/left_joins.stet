@@ -124,7 +124,12 @@ fn Join.left_partners(
   edit sides: Sides,
   awaited: Awaited,
 ) -> List<Size> {
-  proved require step.matches_alike(@query) and sides.are_for(@query, step) and awaited.is_for(step)
+  proved require step.is_well_formed(@query)
+    and sides.are_for(@query, step)
+    and awaited.is_for(step)
+  claim sides.are_for(@query, step)
+    and sides.tests == old sides.tests
+    and sides.rows == old sides.rows
   claim every at in result { at <= sides.shown.rows.size }
   claim left_extensions(
     @query,
@@ -160,7 +165,7 @@ pub fn Join.add_left(
   take rows: List<Row>,
   unanswered: [Key],
 ) {
-  proved require step.matches_alike(@query)
+  proved require step.is_well_formed(@query)
   claim identical(@query, old @query)
   claim @combinations() == (old self).combinations()
     .flat_map(each => left_extensions(@query, step, gate, tests, each, old rows, unanswered))
@@ -169,6 +174,7 @@ pub fn Join.add_left(
   awaited = Awaited(step, unanswered)
   var kept = List<Size>(), partners = List<Size>()
   for combination in 0..@count {
+    invariant sides.are_for(@query, step) and sides.tests == tests and sides.rows == old rows
     invariant are_pairs(
       self,
       step,

@@ -4,7 +4,7 @@ import ./queries { Query, id_at }
 import ./scopes { NullTest, Place, cell_at, has_place, kind_of, value_at }
 import ./sources { Filter, cell_of }
 import ./trees { Bound }
-import ./values { Comparison, Row, Value, compares, meets, mirrored }
+import ./values { Comparison, Kind, Row, Value, compares, meets, mirrored }
 
 part proofs/plans
 
@@ -144,18 +144,29 @@ fn Step.is_own(self, check: Check) -> Bool {
 }
 
 // Returns the checks that compare a column of the step's source with an earlier one.
-pub fn Step.pair_checks(self) -> List<Check> { @checks.filter(check => not @is_own(check)) }
-
-pub fn Step.earlier_side(self, check: Check) -> Place {
-  if check.left.relation == @relation { check.right } else { check.left }
-}
+fn Step.pair_checks(self) -> List<Check> { @checks.filter(check => not @is_own(check)) }
 
 // Returns what the check asks of a row of the step's source, given the cell on its earlier side.
-pub fn Step.bound_for(self, query: Query, check: Check) -> Bound {
+fn Step.bound_for(self, check: Check, kind: Kind) -> Bound {
   Check { left, comparison, right } = check
-  kind = query.kind_at(left)
   if left.relation == @relation { return Bound { column: left.column, kind, comparison } }
   Bound { column: right.column, kind, comparison: mirrored(comparison) }
+}
+
+pub spec fn Step.bounds_in(self, query: Query) -> [Bound] {
+  @pair_checks().map(check => @bound_for(check, kind_of(query.scope.mentions, check.left)))
+}
+
+pub fn Step.bounds(self, query: Query) -> List<Bound> {
+  claim result == @bounds_in(query)
+
+  @pair_checks().map(check => @bound_for(check, query.kind_at(check.left)))
+}
+
+// Returns the earlier column that each bound compares with.
+pub fn Step.compared_places(self) -> List<Place> {
+  @pair_checks()
+    .map(check => if check.left.relation == @relation { check.right } else { check.left })
 }
 
 // The row passes those of the step's tests that need no other row.
@@ -182,13 +193,20 @@ pub fn Step.passes_alone(self, query: Query, row: Row) -> Bool {
     })
 }
 
-// Each column of the step's source is matched with one of another source, which is of its kind.
-pub spec fn Step.matches_alike(self, query: Query) -> Bool {
-  @relation < query.relations.size and every each in @matches {
-    each.earlier.relation != @relation
-      and kind_of(query.scope.mentions, each.earlier)
-        == kind_of(query.scope.mentions, @place(each.column))
-  }
+// Each column of the step's source is matched with one of another source, which is of its kind. And
+// each check has one of its columns.
+pub spec fn Step.is_well_formed(self, query: Query) -> Bool {
+  @relation < query.relations.size
+    and (every each in @matches {
+      each.earlier.relation != @relation
+        and kind_of(query.scope.mentions, each.earlier)
+          == kind_of(query.scope.mentions, @place(each.column))
+    })
+    and every check in @checks { names(check, @relation) }
+}
+
+spec fn names(check: Check, relation: Size) -> Bool {
+  check.left.relation == relation or check.right.relation == relation
 }
 
 // Returns the first column that holds the variable, among the sources that have been called.
@@ -256,7 +274,7 @@ fn checks_at(query: Query, earlier: [Size], at: Size) -> List<Check> {
   }
 
   for position, link in query.links {
-    invariant every check in checks { is_check(query, called, check) }
+    invariant every check in checks { is_check(query, called, check) and names(check, at) }
 
     invariant every done in query.links[..position] {
       checks_link(query, earlier, at, checks, done)
@@ -301,7 +319,7 @@ pub fn step(query: Query, earlier: [Size], at: Size) -> Step {
 
 pub proof fn matched_columns_are_alike(query: Query, earlier: [Size], step: Step) {
   require is_plan(query, earlier, step)
-  claim step.matches_alike(query)
+  claim step.is_well_formed(query)
   claim every input in step.inputs {
     if input is :earlier(place) { earlier.has(place.relation) }
   }

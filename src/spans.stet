@@ -1,11 +1,29 @@
 // The least and the greatest of some cells, which can show that none of them meets a comparison.
-import ./values { Comparison, Kind }
+import ./values { Comparison, Kind, are_in_order, compares }
 
 pub type Span { least: Text, most: Text }
 
-pub fn Span.new(cell: Str) -> Span { Span { least: cell, most: cell } }
+pub spec fn Span.covers(self, kind: Kind, cell: [u8]) -> Bool {
+  opaque
+  are_in_order(kind, @least, cell) and are_in_order(kind, cell, @most)
+}
+
+pub fn Span.new(cell: Str) -> Span {
+  claim every kind: Kind { result.covers(kind, cell) }
+
+  Span { least: cell, most: cell }
+}
 
 pub fn Span.merged(self, kind: Kind, other: Span) -> Span {
+  claim every cell: Text {
+    if @covers(kind, cell) or other.covers(kind, cell) { result.covers(kind, cell) }
+  } by {
+    values.order_is_transitive(kind, @least, other.least, cell)
+    values.order_is_transitive(kind, other.least, @least, cell)
+    values.order_is_transitive(kind, cell, @most, other.most)
+    values.order_is_transitive(kind, cell, other.most, @most)
+  }
+
   Span {
     least: if kind.is_less(other.least, @least) { other.least } else { @least },
     most: if kind.is_less(@most, other.most) { other.most } else { @most },
@@ -14,6 +32,17 @@ pub fn Span.merged(self, kind: Kind, other: Span) -> Span {
 
 // Returns false only if the comparison fails with each of the cells on its left.
 pub fn Span.may_hold(self, kind: Kind, comparison: Comparison, right: Str) -> Bool {
+  claim every cell: Text {
+    if @covers(kind, cell) and compares(kind, cell, comparison, right) { result }
+  } by {
+    values.order_is_transitive(kind, @least, cell, right)
+    values.order_is_transitive(kind, right, @least, cell)
+    values.order_is_transitive(kind, right, cell, @most)
+    values.order_is_transitive(kind, cell, @most, right)
+    values.order_goes_one_way(kind, cell, right)
+    values.order_goes_one_way(kind, right, cell)
+  }
+
   match comparison {
     :equal => not kind.is_less(right, @least) and not kind.is_less(@most, right)
     :not_equal => kind.is_less(@least, right) or kind.is_less(right, @most)

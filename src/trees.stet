@@ -1,14 +1,32 @@
 // Finds the rows that meet some comparisons, without trying them all. The rows are halved again and
 // again, by each compared column in turn, and a search skips any part whose spans rule it out.
 import ./spans { Span }
-import ./values { Comparison, Kind, Row }
+import ./values { Comparison, Kind, Row, compares }
+
+part proofs/trees
 
 const leaf_rows = 8
 
 // Compares one of a row's columns, on the left, with a cell. A search has a cell for each bound.
 pub data Bound { column: Size, kind: Kind, comparison: Comparison }
 
+pub spec fn meets_bounds(row: Row, bounds: [Bound], cells: [Str]) -> Bool {
+  opaque
+  every at, bound in bounds {
+    at < cells.size
+      and bound.column < row.size
+      and compares(bound.kind, row[bound.column], bound.comparison, cells[at])
+  }
+}
+
+// Tries the row at each of the positions.
+pub spec fn tried(rows: [Row], bounds: [Bound], cells: [Str], positions: [Int]) -> [Int] {
+  positions.filter(at => meets_bounds(rows.get(at) else [], bounds, cells))
+}
+
 pub fn is_within(row: Row, bounds: [Bound], cells: [Str]) -> Bool {
+  claim result == meets_bounds(row, bounds, cells)
+
   for at, bound in bounds {
     if not bound.comparison.holds(bound.kind, row[bound.column], cells[at]) { return false }
   }
@@ -26,6 +44,8 @@ fn Tree.spans(self) -> [Span] {
 }
 
 fn span_of(rows: [Row], positions: [Size], bound: Bound) -> Span {
+  claim every at in positions { covers(result, bound, rows.get(at) else []) }
+
   var span = Span(rows[positions[0]][bound.column])
   for at in positions[1..] { span = span.merged(bound.kind, Span(rows[at][bound.column])) }
   span
@@ -33,6 +53,8 @@ fn span_of(rows: [Row], positions: [Size], bound: Bound) -> Span {
 
 // Sorts the numbers by one bound's ranks, then each half by the next one's, and so on.
 fn arrange(edit numbers: [Size], ranks: [[Size]], depth: Size) {
+  claim is_permutation(numbers, old numbers)
+
   if numbers.size <= leaf_rows { return }
   numbers.sort_by_int(number => ranks[depth % ranks.size][number])
   half = numbers.size / 2
@@ -42,6 +64,8 @@ fn arrange(edit numbers: [Size], ranks: [[Size]], depth: Size) {
 
 // The order only decides how much a search can skip, and not what it finds.
 fn arranged(rows: [Row], bounds: [Bound], positions: [Size]) -> List<Size> {
+  claim is_permutation(result, positions)
+
   var by_column = Map<Size, List<Size>>()
   for Bound { column, kind, .. } in bounds {
     if by_column.has(column) { continue }
@@ -54,6 +78,8 @@ fn arranged(rows: [Row], bounds: [Bound], positions: [Size]) -> List<Size> {
 }
 
 fn halved(rows: [Row], bounds: [Bound], positions: [Size]) -> Tree {
+  claim result.positions() == positions and result.is_for(rows, bounds)
+
   if positions.size <= leaf_rows {
     return :leaf(bounds.map(bound => span_of(rows, positions, bound)), positions)
   }
@@ -68,11 +94,16 @@ fn halved(rows: [Row], bounds: [Bound], positions: [Size]) -> Tree {
 
 pub fn Tree.new(rows: [Row], bounds: [Bound], positions: [Size]) -> Tree {
   require not bounds.is_empty() and not positions.is_empty()
+  claim is_permutation(result.positions(), positions) and result.is_for(rows, bounds)
 
   halved(rows, bounds, arranged(rows, bounds, positions))
 }
 
 fn Tree.may_match(self, bounds: [Bound], cells: [Str]) -> Bool {
+  claim every row: Row {
+    if all_cover(@spans(), bounds, row) and meets_bounds(row, bounds, cells) { result }
+  }
+
   for at, bound in bounds {
     if not @spans()[at].may_hold(bound.kind, bound.comparison, cells[at]) { return false }
   }
@@ -81,6 +112,9 @@ fn Tree.may_match(self, bounds: [Bound], cells: [Str]) -> Bool {
 }
 
 fn Tree.collect(self, rows: [Row], bounds: [Bound], cells: [Str], edit found: List<Size>) {
+  proved require @is_for(rows, bounds)
+  claim found == old found + tried(rows, bounds, cells, @positions())
+
   if not @may_match(bounds, cells) { return }
   match self {
     :leaf(_, positions) => found += positions.filter(at => is_within(rows[at], bounds, cells))
@@ -93,6 +127,20 @@ fn Tree.collect(self, rows: [Row], bounds: [Bound], cells: [Str], edit found: Li
 
 // Returns the positions of the rows that are within the bounds, in order.
 pub fn Tree.matches(self, rows: [Row], bounds: [Bound], cells: [Str]) -> List<Size> {
+  proved require @is_for(rows, bounds)
+  claim every positions: List<Size> {
+    if positions.sorted((a, b) => a < b) and is_permutation(@positions(), positions) {
+      result == tried(rows, bounds, cells, positions)
+    }
+  } by {
+    permutation_filter(
+      @positions(),
+      positions,
+      at => meets_bounds(rows.get(at) else [], bounds, cells),
+    )
+    permutation_sorted(result, tried(rows, bounds, cells, positions), (a, b) => a < b)
+  }
+
   var found = List<Size>()
   @collect(rows, bounds, cells, edit found)
   found.sort()
@@ -100,6 +148,9 @@ pub fn Tree.matches(self, rows: [Row], bounds: [Bound], cells: [Str]) -> List<Si
 }
 
 pub fn Tree.has_match(self, rows: [Row], bounds: [Bound], cells: [Str]) -> Bool {
+  proved require @is_for(rows, bounds)
+  claim result != tried(rows, bounds, cells, @positions()).is_empty()
+
   @may_match(bounds, cells) and match self {
     :leaf(_, positions) => positions.any(at => is_within(rows[at], bounds, cells))
     :fork(_, low, high) => low.has_match(rows, bounds, cells) or high.has_match(rows, bounds, cells)

@@ -55,6 +55,11 @@ pub spec fn compares(kind: Kind, left: [u8], comparison: Comparison, right: [u8]
   }
 }
 
+// The two cells are sorted, with a blank first.
+pub spec fn are_in_order(kind: Kind, left: [u8], right: [u8]) -> Bool {
+  left.is_empty() or compares(kind, left, :at_most, right)
+}
+
 pub spec fn meets(kind: Kind, cell: [u8], condition: Condition) -> Bool {
   match condition {
     :compare(comparison, value) => compares(kind, cell, comparison, value)
@@ -92,7 +97,13 @@ pub fn Kind.is_less(self, left: Str, right: Str) -> Bool {
       precedes(self, left, right)
     }
 
+  claim result != are_in_order(self, right, left)
+
   if left.is_empty() or right.is_empty() { return not right.is_empty() }
+  proof if self is :number and numbers.is_number(left) and numbers.is_number(right) {
+    numbers.one_spelling(left, right)
+  }
+
   match self {
     :text => left < right
     :number => numbers.is_less(left, right)
@@ -219,5 +230,24 @@ pub proof fn nothing_is_between(kind: Kind, low: [u8], cell: [u8], high: [u8]) {
     equal_cells_compare_alike(kind, cell, high, low)
   } else if kind is :number and precedes(kind, low, cell) {
     numbers.smaller_is_transitive(low, high, cell)
+  }
+}
+
+pub proof fn order_goes_one_way(kind: Kind, left: [u8], right: [u8]) {
+  claim if precedes(kind, left, right) { not are_in_order(kind, right, left) }
+
+  if numbers.is_number(left) and numbers.is_number(right) { numbers.one_spelling(left, right) }
+}
+
+pub proof fn order_is_transitive(kind: Kind, a: [u8], b: [u8], c: [u8]) {
+  claim if are_in_order(kind, a, b) and are_in_order(kind, b, c) { are_in_order(kind, a, c) }
+
+  if value_of(kind, a) == value_of(kind, b) {
+    equal_cells_compare_alike(kind, a, b, c)
+  } else if value_of(kind, b) == value_of(kind, c) {
+    equal_cells_compare_alike(kind, b, c, a)
+  } else if kind is :number and precedes(kind, a, b) and precedes(kind, b, c) {
+    numbers.smaller_is_transitive(a, c, b)
+    order_goes_one_way(kind, b, c)
   }
 }

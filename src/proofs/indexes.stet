@@ -3,16 +3,33 @@ part of joins
 
 spec fn positions_of(source: Source, rows: [Row], columns: [Size], values: [[u8]]) -> [Int] {
   claim every at in result { 0 <= at < rows.size }
+  claim result.sorted((a, b) => a < b)
 
   last = rows.last() else return []
   others = positions_of(source, rows[..rows.size - 1], columns, values)
   if source.values_in(last, columns) == values { others + [rows.size - 1] } else { others }
 }
 
+spec fn Index.has_right_trees(self) -> Bool {
+  (every _, positions in @by_key { positions.sorted((a, b) => a < b) })
+    and every key, tree in @trees {
+      tree.is_for(@rows, @bounds)
+        and @by_key.get(key) is some(positions)
+        and is_permutation(tree.positions(), positions)
+    }
+}
+
+spec fn Index.is_like(self, other: Index) -> Bool {
+  identical(self, Index { ..other, tries: @tries, trees: @trees })
+}
+
 spec fn Index.is_for(self, query: Query, step: Step) -> Bool {
   relation = query.relations.get(step.relation) else return false
   columns = step.matches.map(each => each.column)
   @places == step.matches.map(each => each.earlier)
+    and @bounds == step.bounds_in(query)
+    and @compared == step.compared_places()
+    and @has_right_trees()
     and (every row in @rows { step.lets_through(query, row) })
     and every key: Key {
       (@by_key.get(key) else []) == positions_of(relation.source, @rows, columns, spelling(key))
@@ -20,7 +37,7 @@ spec fn Index.is_for(self, query: Query, step: Step) -> Bool {
 }
 
 proof fn keeps_by_parts(query: Query, step: Step, combination: [Row], row: Row, key: Key) {
-  require step.matches_alike(query), combination.size == query.relations.size
+  require step.is_well_formed(query), combination.size == query.relations.size
   require spelling(key)
     == step.matches.map(each => value_at(query.scope.mentions, combination, each.earlier))
   require step.lets_through(query, row)
@@ -34,33 +51,21 @@ spec fn rows_at(rows: [Row], positions: [Int]) -> [Row] {
   positions.map(at => rows.get(at) else [])
 }
 
-spec fn passing(
-  query: Query,
-  step: Step,
-  combination: [Row],
-  rows: [Row],
-  positions: [Int],
-) -> [Int] {
-  positions.filter(
-    at => step.passes_checks(query, with_row(combination, step.relation, rows.get(at) else []))
-  )
+spec fn are_compared(step: Step, combination: [Row], cells: [Str]) -> Bool {
+  cells.map(cell => cell.bytes) == step.compared_places().map(place => cell_at(combination, place))
 }
 
-proof fn same_rows_pass(
+proof fn bounds_are_the_checks(
   query: Query,
   step: Step,
   combination: [Row],
-  rows: [Row],
-  others: [Row],
-  positions: [Int],
+  row: Row,
+  cells: [Str],
 ) {
-  require every at in positions { rows.get(at) == others.get(at) }
-  claim passing(query, step, combination, rows, positions)
-    == passing(query, step, combination, others, positions)
-
-  if positions.size > 0 {
-    same_rows_pass(query, step, combination, rows, others, positions[..positions.size - 1])
-  }
+  require step.is_well_formed(query), combination.size == query.relations.size
+  require step.lets_through(query, row), are_compared(step, combination, cells)
+  claim step.passes_checks(query, with_row(combination, step.relation, row))
+    == meets_bounds(row, step.bounds_in(query), cells)
 }
 
 proof fn candidates_are_enough(
@@ -69,28 +74,34 @@ proof fn candidates_are_enough(
   combination: [Row],
   rows: [Row],
   key: Key,
+  cells: [Str],
 ) {
-  require step.matches_alike(query), combination.size == query.relations.size
+  require step.is_well_formed(query), combination.size == query.relations.size
   require spelling(key)
     == step.matches.map(each => value_at(query.scope.mentions, combination, each.earlier))
+  require are_compared(step, combination, cells)
   require every row in rows { step.lets_through(query, row) }
 
   spec source = query.relations[step.relation].source
   spec columns = step.matches.map(each => each.column)
-  claim matching_rows(query, step, combination, rows) == rows_at(
-    rows,
-    passing(query, step, combination, rows, positions_of(source, rows, columns, spelling(key))),
-  )
+  spec bounds = step.bounds_in(query)
+  claim matching_rows(query, step, combination, rows)
+    == rows_at(rows, tried(rows, bounds, cells, positions_of(source, rows, columns, spelling(key))))
 
   if rows.last() is some(last) {
     others = rows[..rows.size - 1]
-    candidates_are_enough(query, step, combination, others, key)
+    candidates_are_enough(query, step, combination, others, key, cells)
     keeps_by_parts(query, step, combination, last, key)
+    bounds_are_the_checks(query, step, combination, last, cells)
     positions = positions_of(source, others, columns, spelling(key))
-    passed = passing(query, step, combination, others, positions)
+    passed = tried(others, bounds, cells, positions)
     prove every at in positions { rows.get(at) == others.get(at) }
-    same_rows_pass(query, step, combination, rows, others, positions)
-    prove passing(query, step, combination, rows, positions) == passed
+    filter_same(
+      positions,
+      at => meets_bounds(rows.get(at) else [], bounds, cells),
+      at => meets_bounds(others.get(at) else [], bounds, cells),
+    )
+    prove tried(rows, bounds, cells, positions) == passed
     prove rows_at(rows, passed) == rows_at(others, passed)
   }
 }

@@ -101,7 +101,7 @@ spec fn checks_link(
 spec fn are_checks(query: Query, earlier: [Size], at: Size, checks: [Check]) -> Bool {
   opaque
   at < query.relations.size
-    and (every check in checks { is_check(query, earlier + [at], check) })
+    and (every check in checks { is_check(query, earlier + [at], check) and names(check, at) })
     and (every column in 0..query.relations[at].variables.size {
       ties_column(query, earlier, checks, Place { relation: at, column })
     })
