@@ -261,7 +261,6 @@ fn Join.pair_up(self, step: Step, edit index: Index) -> (List<Size>, List<Size>)
 
   var kept = List<Size>(), partners = List<Size>()
   for combination in 0..@count {
-    invariant index.rows == old index.rows and index.is_for(@query, step)
     invariant are_pairs(
       self,
       step,

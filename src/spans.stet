@@ -18,10 +18,7 @@ pub fn Span.merged(self, kind: Kind, other: Span) -> Span {
   claim every cell: Text {
     if @covers(kind, cell) or other.covers(kind, cell) { result.covers(kind, cell) }
   } by {
-    values.order_is_transitive(kind, @least, other.least, cell)
     values.order_is_transitive(kind, other.least, @least, cell)
-    values.order_is_transitive(kind, cell, @most, other.most)
-    values.order_is_transitive(kind, cell, other.most, @most)
   }
 
   Span {
@@ -36,9 +33,6 @@ pub fn Span.may_hold(self, kind: Kind, comparison: Comparison, right: Str) -> Bo
     if @covers(kind, cell) and compares(kind, cell, comparison, right) { result }
   } by {
     values.order_is_transitive(kind, @least, cell, right)
-    values.order_is_transitive(kind, right, @least, cell)
-    values.order_is_transitive(kind, right, cell, @most)
-    values.order_is_transitive(kind, cell, @most, right)
     values.order_goes_one_way(kind, cell, right)
     values.order_goes_one_way(kind, right, cell)
   }

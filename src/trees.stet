@@ -133,11 +133,6 @@ pub fn Tree.matches(self, rows: [Row], bounds: [Bound], cells: [Str]) -> List<Si
       result == tried(rows, bounds, cells, positions)
     }
   } by {
-    permutation_filter(
-      @positions(),
-      positions,
-      at => meets_bounds(rows.get(at) else [], bounds, cells),
-    )
     permutation_sorted(result, tried(rows, bounds, cells, positions), (a, b) => a < b)
   }
 

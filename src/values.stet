@@ -129,9 +129,6 @@ pub fn Comparison.holds(self, kind: Kind, left: Str, right: Str) -> Bool {
   claim result == compares(kind, left, self, right)
 
   if left.is_empty() or right.is_empty() { return false }
-  proof if kind is :number and numbers.is_number(left) and numbers.is_number(right) {
-    numbers.one_spelling(left, right)
-  }
 
   match self {
     :equal => not kind.is_less(left, right) and not kind.is_less(right, left)
@@ -248,6 +245,5 @@ pub proof fn order_is_transitive(kind: Kind, a: [u8], b: [u8], c: [u8]) {
     equal_cells_compare_alike(kind, b, c, a)
   } else if kind is :number and precedes(kind, a, b) and precedes(kind, b, c) {
     numbers.smaller_is_transitive(a, c, b)
-    order_goes_one_way(kind, b, c)
   }
 }
