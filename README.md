@@ -118,6 +118,19 @@ A call reads only the blocks of a source that have its keys, but a query holds i
 rows in memory. Joining 200,000 clients to a million rates takes about 2 s and 500 MB, with plain or
 left joins.
 
+A comparison of two columns of one source is made once for each of its rows. A join by comparisons
+searches for its matches, with or without an `=` beside them. So putting 200,000 clients into 5,000
+zones by `low <= postal and postal <= high` takes about a second, whichever is listed first, and even if
+some zones overlap, are empty or have a blank end.
+
+These joins still take time for every pair of rows, or for every pair that their `=` leaves:
+- One with no other condition between its sources, or with only conditions that most pairs meet, as a
+  lone `!=` or `<` usually is. Each of those pairs is held in memory, even if a later source then rules
+  it out. But a left join doesn't make the pairs that `where`'s null tests of it would drop.
+- At worst, one with three or more comparisons besides `=`, since the search can only skip rows that
+  all fail the same one. It's usually far quicker: a second range that every pair meets takes the join
+  above to 2.5 s, and a third to 7 s.
+
 `add` counts each column's values. The usual order calls cheap sources first. If the counts suggest
 that it would hold more than a million combinations of rows, the planner looks for one that holds far
 fewer, even at a higher bill. NOTES.md has the rule. It's a guess, so a query can still run out of
@@ -147,10 +160,12 @@ Proved:
 - **Keys.** No call has a key twice, or one that the journal already answers by that lookup. A key is
   sent only if it meets the query's constants, and a combination that isn't ruled out yet needs it. A
   left-joined mention goes by its own `on`, and the others by the query without its left joins.
-- **The limit.** No paid call leaves the query's bill above the run's limit. A run stops only if one
-  more call to the source that it names would do so. It then makes no other call, and the query stays
-  unfinished. That the query really needed one more call is only tested. So is that it ends with the
-  same calls and bill as with no limit.
+- **The limit.** No paid call leaves the query's bill above the run's limit. The limit stops a run only
+  if one more call to the source that it names would do so. The run then makes no other call, and the
+  query stays unfinished. That the query really needed one more call is only tested. So is that it ends
+  with the same calls and bill as with no limit.
+- **Changed sources.** A run that's stopped because a source has changed makes no call, and the query
+  stays unfinished. That a change is noticed, and stops the run, is only tested.
 - **The bill.** Its total has each journaled call once, at the charge that its source had when it was
   called. A call whose reply never reached the journal, or was lost from it, isn't in the bill, so the
   limit doesn't count it either.
@@ -174,9 +189,11 @@ Proved:
 - **Left joins.** In a run that finishes, each earlier combination is paired with just the rows that
   meet the `on`, or else kept once with blanks, and only `where`'s null tests drop any. It gets blanks
   only if the source has no row that meets the `on`, even with shared replies or after a kill.
-- **Stopped runs.** A run that's stopped by its limit may lack rows, but those that it has meet the
-  conditions, and no match is wrongly shown as missing. That it has every row that its replies give is
-  only tested.
+- **Stopped runs.** A run that's stopped by its limit or by a changed source may lack rows, but those
+  that it has meet the conditions, and no match is wrongly shown as missing. That it has every row that
+  its replies give is only tested.
+- **Ranges.** Searching for the rows that meet a join's comparisons finds just those that trying every
+  row would. That it's quicker is only tested.
 - **Numbers.** They compare by their values, with any number of digits. Cells with equal numbers make
   the same key, however they're spelled. A blank cell meets no comparison. That the numbers in a query's
   `=` and `in` match however they're spelled is only tested.
@@ -186,6 +203,8 @@ Only tested:
   source's terms, and storing its rows and finding them again.
 - Counting, guessing a join's size, keeping the usual order up to a million combinations, and finding
   a smaller one beyond that. A table and a journal from the version that didn't count are tried too.
+- That the cheapest of the joined sources goes first in the usual order. Both that and the order by size
+  are compared with a model of NOTES.md's rules that never rounds, on random terms and counts.
 - Selecting, sorting and printing the rows, printing the bill with its counts of keys and rows, reading
   the AMOUNT of `--limit`, and the messages and exit codes.
 - That a query's name always leads to its journal and can't be used for a different query, and that
@@ -195,8 +214,8 @@ Only tested:
 - That adding a left join leaves the order of the other sources as it was.
 - Whole runs. Random queries are compared with a model that tries every ordering, every key and every
   combination of rows. It checks the rows and their order, each key that's sent, the number of calls,
-  the bill and each line of a refusal. Each is also stopped by random limits, and has to end with the
-  very same journal. Some large queries are compared with awk.
+  the bill and each line of a refusal. Each is also stopped by random limits and by a changed
+  source, and has to end with the very same journal. Some large queries are compared with awk.
 - Power cuts, disk errors, the locks that let commands run at once, and the refusal to go on with a
   source that has changed. These run on a simulated machine, as kills do. A script also kills the real
   program.
