@@ -1,8 +1,5 @@
 # Notes
 
-## Open questions about the spec
-None.
-
 ## Rules that must always hold
 1. No source is called without its required inputs, or with too large a batch.
 2. A query is declared unanswerable only when no ordering of its sources works.
@@ -24,34 +21,39 @@ None.
 13. No run prints a row that mixes a source's old table with its new one.
 
 ## Other rules
-- A reply is journaled once its sync has succeeded. A call that's killed before then is made again, and
-  billed once.
-- A record whose sync fails is cut off again. If a kill or a second error stops that, `journal` and
-  `bill` list it. After a power cut, that one call may then be made again, or the journal may be
-  reported as damaged.
-- A run may go on from such a record, since it can't tell that it was never saved. If the power is then
-  cut, and the record began a new 4 KB block, the disk may zero the later replies in that block too. If
-  the journal goes on past the block, that's reported as damage. If not, those calls are made again.
-  The rows and the bill stay right.
-- A journal that has lost its end is taken for a crash, and the lost calls are made again. Any other
-  damage stops the query until it's forgotten. So does a power cut on a disk that leaves stale bytes,
-  and not zeros, in a write that it loses.
-- An unfinished query refuses to go on with a source that has changed. Adding the table again as it
-  was lets it finish, even if another version first added it. Until then it stays unfinished, even if
-  it has every reply that it needs, and a run with a limit takes its rows from the journal alone.
-- The order needn't be the cheapest.
-- Only `=` and `in` supply an input. `x >= 1 and x <= 1` doesn't.
+
+### Names and values
+- The name of a source or a query is a letter, and then letters, digits or `_`. Case matters in
+  names, and not in keywords.
+- A name without an alias has to mean one column of all the query's sources, even in an `on`.
+- A number is written as `-12.50` is, with no exponent or separators. A charge has at most four decimal
+  places.
+- Text is compared by its bytes. Comparing text with a number, or with `''`, is refused.
+- Rows are sorted by their numbers' values, with blanks first. Spelling, as in `1.5` and `1.50`, only
+  decides between rows that tie in every column.
+- Empty lines in a CSV file are skipped.
+
+### Keys and calls
 - A request is the same if its source, lookup and key are. So two mentions of a source share replies
-  if they use the same lookup, and a reply by one lookup never stands in for another's.
+  if they use the same lookup, though they never share a call. A reply by one lookup never stands in
+  for another's, and another query pays again for the same keys.
+- A row that's blank in a compared column supplies no key. A comparison such as `a.x < b.y` is made
+  once both sources have answered, so it doesn't narrow the values that `in` lists for `b.y`.
+- No call is made if a column's constants contradict each other. If those are in a left join's `on`,
+  just that mention makes none.
+- A null test is about its own column, and isn't a constant. So it isn't shared by `=`, and
+  `x = 1 and x is null` still calls the source, and then drops every row. `x = null` isn't a null test,
+  but compares x with a column that's called null.
+- A call with no rows is billed like any other.
+
+### Filters
 - A source that's mentioned twice is sent only the filters that both mentions have, even if one is
-  left-joined. So a left join can add to the rows that an earlier mention is sent, but not to its keys.
+  left-joined. So a left join can add to the rows that an earlier mention is sent.
 - A left-joined mention has the filters that a plain join with its `on` would have. So `on a.trade =
   c.trade` gives `a.trade` the conditions that `where` puts on `c.trade`. It gets none from the `on`
   of another left join.
-- A null test is about its own column, and isn't a constant. So it isn't shared by `=`, and
-  `x = 1 and x is null` still calls the source, and then drops every row.
-- `is` and `null` aren't reserved. `x = null` compares x with a column that's called null.
-- A name without an alias has to mean one column of all the query's sources, even in an `on`.
+
+### The order of the sources
 - In the usual order, of the sources that are ready, one that's joined to an earlier source goes
   first, then the one with the lowest charge per key, and then the first in the query. One counts as
   free if the lookup that it would use at that turn needs no earlier answer, because the query lists
@@ -79,37 +81,39 @@ None.
     by k / V, and take V to be k, or 1 if k is 0.
   - For each group of columns that `=` ties together, divide by each one's V except the smallest.
 - Charges per key and expected combinations are compared exactly, with no rounding.
-- `add` does the counting, which isn't a call, so it's never billed, traced or journaled. A query
-  keeps the usual order if any of its sources was added by a version that didn't count. Left-joined
-  sources play no part in that, or in the guess.
-- `explain` prints the order that a new run would use. A query that has started keeps its own.
-- No more calls are made once no rows are left, and none if a column's constants contradict each other.
-  If those are in a left join's `on`, just that mention makes none.
-- A key is sent only if the query's constants and a combination of rows that's left supply it. A row
-  that's blank in a compared column isn't left. A comparison such as `a.x < b.y` is made once both
-  sources have answered, so it doesn't narrow the values that `in` lists for `b.y`. What a left
-  join's `on` rules out in these ways supplies no key to that mention, but stays in the answer.
-- Each mention of a source makes the fewest calls that its new keys fit in. Two mentions don't share
-  a call.
-- A call with no rows is billed like any other. Another query pays again for the same keys.
+- Counting isn't a call, so it's never billed, traced or journaled. A query keeps the usual order if
+  any of its sources was added by a version that didn't count. Left-joined sources play no part in
+  that, or in the guess.
+- `explain` prints the order that a new run would use, which may not be that of a query that has started.
+
+### Stopped runs
+- A free call never stops a run, even if the bill is already above the limit. `--trace` doesn't print
+  the call that a run stops before.
+- After a stop, later mentions still use the replies that they share with earlier ones.
 - A stopped run shows each left-join match that its replies have. It shows a combination with blanks
   only once every key that it supplies to that mention is answered, or if it supplies none. Until then,
   one with no match is left out, so no null test or later left join takes it for unmatched.
-- After a stop, later mentions still use the replies that they share with earlier ones.
-- A free call never stops a run, even if the bill is already above the limit. `--trace` doesn't print
-  the call that a run stops before.
-- A query's name can't be used for a different query until it's forgotten. Spacing, the case of
-  keywords, `inner` and `outer` don't make it different. A query that's unanswerable or invalid doesn't
-  take the name.
+
+### Changed sources
+- An unfinished query whose source has changed stays unfinished, even if it has every reply that it
+  needs. Adding the table again as it was lets it finish, even if another version first added it.
 - A finished query keeps its rows and its bill, even if its sources are replaced or removed.
+
+### Crashes and damage
+- A reply is journaled once its sync has succeeded. A call that's killed before then is made again, and
+  billed once. So is one that's lost from the journal's end, which can also happen in this way:
+  - A record whose sync fails is cut off again. If a kill or a second error stops that, the record looks
+    saved, so `journal` and `bill` list it, and a run may go on from it.
+  - A power cut may then lose that record. If it began a new 4 KB block, the disk may zero the later
+    replies in that block too. Whatever doesn't then look like a lost end is damage, as when the
+    journal goes on past the block.
+- Damage to a journal stops its query until it's forgotten. So does a power cut on a disk that leaves
+  stale bytes, and not zeros, in a write that it loses.
+
+### Commands
+- A query's name is free again once the query is forgotten, and one that's unanswerable or invalid
+  doesn't take the name. Spacing, the case of keywords, `inner` and `outer` don't make it a different query.
 - `run`, `bill`, `journal` and `forget` wait for a run of the same query that's under way. A `forget`
   also waits for any other `forget`.
 - `run` exits with 3 if it can't write the bill, unless its reader has gone away.
 - `queries` lists a query as finished, unfinished, running or damaged, and exits with 0 for all four.
-- The name of a source or a query is a letter, and then letters, digits or `_`. Case matters in
-  names, and not in keywords.
-- A number is written as `-12.50` is, with no exponent or separators, and may have any number of
-  digits. Text is compared by its bytes. Comparing text with a number, or with `''`, is refused.
-- Rows are sorted by their numbers' values, with blanks first. Spelling, as in `1.5` and `1.50`, only
-  decides between rows that tie in every column.
-- A charge has at most four decimal places. Empty lines in a CSV file are skipped.
