@@ -7,56 +7,68 @@ import server/scenarios {
   read_file_bytes, run_command, start_command, write_file,
 }
 
-const clients_csv = """
-  name,broker,town,trade
-  Ann,b1,Alton,baker
-  Bob,b1,Alton,baker
-  Cy,b1,Bree,smith
-  Di,b1,Cobb,baker
-  Ed,b1,Alton,
-  Flo,b2,Bree,baker
-  """
+// The file NAME.csv, and the options that `add` is given for it.
+data Sample { name: Text, csv: Text, terms: Text = "" }
 
-const towns_csv = "town,postal\nAlton,0101\nBree,0202\nCobb,0303\n"
+fn Sample.add_command(self) -> Text { "s add {@name} {@name}.csv {@terms}" }
 
-const rates_csv = """
-  postal,trade,insurer,premium
-  0101,baker,Acme,120.50
-  0101,baker,Zenith,99
-  0202,smith,Acme,1000
-  0202,baker,Zenith,80
-  """
-
-const add_rates =
-  "s add rates rates.csv --lookup postal,trade --batch 2 --charge 0.25 --number premium"
-
-fn with_files(scene: fn()) {
-  files: [(Str, [u8])] = [
-    ("clients.csv", clients_csv),
-    ("towns.csv", towns_csv),
-    ("rates.csv", rates_csv),
-  ]
-
+fn with_files(samples: [Sample], scene: fn()) {
+  names = samples.map(sample => "{sample.name}.csv")
+  files = List.filled_by(samples.size, at => (names[at][..], samples[at].csv.bytes))
   scenarios.run(main, autostart: false, files: files, scene)
+}
+
+// Also adds the files to the store s.
+fn with_sources(samples: [Sample], scene: fn()) {
+  with_files(samples, () => {
+    for sample in samples { expect_silent(sample.add_command()) }
+    scene()
+  })
 }
 
 fn expect_silent(arguments: Str) { expect run_command(arguments) == CommandResult {} }
 
-fn with_sources(scene: fn()) {
-  with_files(() => {
-    expect_silent("s add clients clients.csv --lookup broker --lookup name --filter trade")
-    expect_silent("s add towns towns.csv --lookup town --batch 10 --charge 0.005")
-    expect_silent(add_rates)
-    scene()
-  })
+const quote_clients = Sample {
+  name: "clients",
+  terms: "--lookup broker --lookup name --filter trade",
+  csv: """
+    name,broker,town,trade
+    Ann,b1,Alton,baker
+    Bob,b1,Alton,baker
+    Cy,b1,Bree,smith
+    Di,b1,Cobb,baker
+    Ed,b1,Alton,
+    Flo,b2,Bree,baker
+    """,
 }
+
+const quote_towns = Sample {
+  name: "towns",
+  terms: "--lookup town --batch 10 --charge 0.005",
+  csv: "town,postal\nAlton,0101\nBree,0202\nCobb,0303\n",
+}
+
+const quote_rates = Sample {
+  name: "rates",
+  terms: "--lookup postal,trade --batch 2 --charge 0.25 --number premium",
+  csv: """
+    postal,trade,insurer,premium
+    0101,baker,Acme,120.50
+    0101,baker,Zenith,99
+    0202,smith,Acme,1000
+    0202,baker,Zenith,80
+    """,
+}
+
+const quote_tables: List<Sample> = [quote_clients, quote_towns, quote_rates]
+const add_rates = quote_rates.add_command()
 
 fn refusal(exit_code: Int, message: Str) -> CommandResult {
   CommandResult { exit_code, stderr: "planner: {message}\n" }
 }
 
 test "sources are added, listed, replaced and removed" with scenarios {
-  with_sources(() => {
+  with_sources(quote_tables, () => {
     expect_silent("s remove towns")
     expect run_command("s sources").stdout == """
       clients: 6 rows
@@ -78,7 +90,7 @@ test "sources are added, listed, replaced and removed" with scenarios {
 }
 
 test "a source with bad terms isn't added" with scenarios {
-  with_files(() => {
+  with_files(quote_tables, () => {
     expect run_command("s add a x.csv") == refusal(2, "x.csv: no such file or folder")
     expect run_command("s add a towns.csv --lookup zip") == refusal(2, "there's no column \"zip\"")
     expect run_command("s remove a") == refusal(2, "there's no source \"a\"")
@@ -91,25 +103,25 @@ test "a source with bad terms isn't added" with scenarios {
 }
 
 test "a disk that fails to read the CSV file isn't the user's mistake" with scenarios {
-  with_files(() => {
+  with_files(quote_tables, () => {
     result = simulate(replay: "error(Fs.read, 1, failed(other))", () => run_command(add_rates))
     expect result == refusal(3, "rates.csv: the system reported an error")
   })
 }
 
 test "a store that's a file isn't a failing disk" with scenarios {
-  with_files(() => {
+  with_files(quote_tables, () => {
     expect run_command("towns.csv add a rates.csv")
       == refusal(2, "towns.csv/sources: it isn't a folder")
   })
 }
 
 test "whatever fails, a new source is there whole or not at all" with scenarios {
-  with_files(() => check_all_or_nothing(add_rates, reads: ["s sources"]))
+  with_files(quote_tables, () => check_all_or_nothing(add_rates, reads: ["s sources"]))
 }
 
 test "whatever fails, a replaced source is the old one or the new one" with scenarios {
-  with_files(() => {
+  with_files(quote_tables, () => {
     expect_silent(add_rates)
     check_all_or_nothing("s add rates towns.csv --replace", reads: ["s sources"])
   })
@@ -125,7 +137,7 @@ table Concurrent | arguments: Str {
 
 test "two commands at once act as if one ran after the other" with scenarios {
   (first, second) = (each(Concurrent.all), each(Concurrent.all))
-  with_files(() => {
+  with_files(quote_tables, () => {
     expect_silent("s add towns towns.csv")
     check_concurrent(first.arguments, second.arguments, reads: ["s sources"])
   })
@@ -137,7 +149,7 @@ const quotes = """
   """
 
 test "a plan says where each input comes from, and who applies each filter" with scenarios {
-  with_sources(() => {
+  with_sources(quote_tables, () => {
     query = "{quotes} and r.trade != 'it''s' and premium < 500.0 and insurer != name"
     expect run_command("s explain -", input: query).stdout == """
       1. clients c, by broker
@@ -159,7 +171,7 @@ test "a plan says where each input comes from, and who applies each filter" with
 }
 
 test "a source that's mentioned twice is sent only the filters that both have" with scenarios {
-  with_sources(() => {
+  with_sources(quote_tables, () => {
     query = """
       select * from clients, clients b where clients.name in ('Ann', 'Cy') and b.town = clients.town
       and b.broker = clients.broker and b.trade < 'x' and clients.trade < 'x' and b.trade > 'c'
@@ -182,7 +194,7 @@ test "a source that's mentioned twice is sent only the filters that both have" w
 }
 
 test "a plan shows inputs that are equated, and a list that's only a filter" with scenarios {
-  with_sources(() => {
+  with_sources(quote_tables, () => {
     query = "select * from rates where postal = trade and trade = 'x' and premium in (1.50, 2)"
     expect run_command("s explain -", input: query).stdout == """
       1. rates, by postal and trade
@@ -197,7 +209,7 @@ test "a plan shows inputs that are equated, and a list that's only a filter" wit
 }
 
 test "a null test supplies no input, and isn't sent to a source" with scenarios {
-  with_sources(() => {
+  with_sources(quote_tables, () => {
     query = "select * from clients where broker is not null and trade is null"
     expect run_command("s explain -", input: query).exit_code == 1
     expect run_command("s explain -", input: "{query} and name = 'Ed'").stdout == """
@@ -212,7 +224,7 @@ test "a null test supplies no input, and isn't sent to a source" with scenarios 
 }
 
 test "a quoted source's name can't be a path" with scenarios {
-  with_sources(() => {
+  with_sources(quote_tables, () => {
     expect run_command("s explain -", input: `select * from "../sources/rates"`)
       == refusal(2, `there's no source "../sources/rates"`)
   })
@@ -230,7 +242,7 @@ const missing_inputs = """
   """
 
 test "an unanswerable query names the inputs that nothing supplies" with scenarios {
-  with_sources(() => {
+  with_sources(quote_tables, () => {
     expect run_command("s explain -", input: unanswerable) == refusal(1, missing_inputs)
     expect run_command("s explain 'select * from zones'")
       == refusal(2, "there's no source \"zones\"")
@@ -261,7 +273,7 @@ fn calls_in(result: CommandResult) -> List<Text> {
 }
 
 test "a query returns its rows, and asks for each key once" with scenarios {
-  with_sources(() => {
+  with_sources(quote_tables, () => {
     result = run_quotes()
     expect result.exit_code == 0 and result.stdout == quote_rows
     expect calls_in(result) == quote_calls
@@ -278,7 +290,7 @@ const quote_bill = """
   """
 
 test "the bill has each call once, at the charge that held when it was made" with scenarios {
-  with_sources(() => {
+  with_sources(quote_tables, () => {
     expect run_command("s bill q") == refusal(2, "there's no query \"q\"")
     answered = CommandResult { stdout: quote_rows, stderr: quote_bill }
     expect run_command("s run q -", input: quotes) == answered
@@ -289,14 +301,14 @@ test "the bill has each call once, at the charge that held when it was made" wit
 }
 
 test "the largest charge adds up exactly" with scenarios {
-  with_sources(() => {
+  with_sources(quote_tables, () => {
     expect_silent("{add_rates.replace("0.25", "922337203685477.5807")} --replace")
     expect run_quotes().stderr.ends_with(" 1844674407370955.1664\n")
   })
 }
 
 test "a finished query is answered from its journal, even without its sources" with scenarios {
-  with_sources(() => {
+  with_sources(quote_tables, () => {
     _ = run_quotes()
     expect_silent("s remove rates")
     for result in [run_quotes(), run_command("s run q --trace")] {
@@ -306,7 +318,7 @@ test "a finished query is answered from its journal, even without its sources" w
 }
 
 test "two mentions of a source share its replies" with scenarios {
-  with_sources(() => {
+  with_sources(quote_tables, () => {
     query = """
       select a.name, b.name as other from clients a join clients b on b.broker = a.broker
       where a.broker = 'b1' and a.trade = 'smith' and b.trade = 'baker' and b.town != 'Alton'
@@ -325,28 +337,22 @@ const shops_and_depots = """
   and b.postal = t.depot and b.trade = c.trade
   """
 
+const smith_rates = "p499,smith,900\np500,smith,950\n"
+
 // Nearly all of the clients and the rates are for bakers, and the rates need no input.
-fn with_bakers(scene: fn()) {
-  var clients = "name,town,trade\n", bakers = ""
+fn bakers() -> List<Sample> {
+  var clients = "name,town,trade\n", rates = "postal,trade,premium\n"
   for n in 1..=500 {
     clients += "c{n},t{n},{if n < 499 { "baker" } else { "smith" }}\n"
-    bakers += "p{n},baker,{100 + n}\n"
+    rates += "p{n},baker,{100 + n}\n"
   }
 
-  smiths = "p499,smith,900\np500,smith,950\n"
-  files: [(Str, [u8])] = [
-    ("clients.csv", clients),
-    ("towns.csv", "town,postal,depot\nt1,p1,p2\nt2,p2,p500\nt499,p499,p500\nt500,p500,p1\n"),
-    ("rates.csv", "postal,trade,premium\n{bakers}{smiths}"),
-    ("smiths.csv", "postal,trade,premium\n{smiths}"),
+  towns = "town,postal,depot\nt1,p1,p2\nt2,p2,p500\nt499,p499,p500\nt500,p500,p1\n"
+  [
+    Sample { name: "clients", csv: clients },
+    Sample { name: "towns", csv: towns, terms: "--lookup town --batch 50 --charge 0.10" },
+    Sample { name: "rates", csv: rates + smith_rates, terms: "--number premium" },
   ]
-
-  scenarios.run(main, autostart: false, files: files, () => {
-    expect_silent("s add clients clients.csv")
-    expect_silent("s add towns towns.csv --lookup town --batch 50 --charge 0.10")
-    expect_silent("s add rates rates.csv --number premium")
-    scene()
-  })
 }
 
 // Returns the sources in the order that `explain` prints them.
@@ -356,7 +362,7 @@ fn explained_order(query: Str) -> Text {
 }
 
 test "sources aren't joined early on a column with few values" with scenarios {
-  with_bakers(() => {
+  with_sources(bakers(), () => {
     expect explained_order(shops_and_depots) == "1. clients c 2. towns t 3. rates a 4. rates b"
     expect run_command("s run wide -", input: shops_and_depots).stdout
       == "name,shop,depot\nc1,101,102\nc2,102,600\nc499,900,950\n"
@@ -372,7 +378,7 @@ test "sources aren't joined early on a column with few values" with scenarios {
 }
 
 test "a left join doesn't change the order, even if its source has no counts" with scenarios {
-  with_bakers(() => {
+  with_sources(bakers(), () => {
     expect_silent("s add depots towns.csv --lookup town --batch 50 --charge 0.10")
     write_file("s/sources/towns.table", codec.from_base64(uncounted_table) else panic("it's valid"))
     query = shops_and_depots
@@ -383,7 +389,8 @@ test "a left join doesn't change the order, even if its source has no counts" wi
 }
 
 test "a join that's small still goes before a paid source" with scenarios {
-  with_bakers(() => {
+  with_sources(bakers(), () => {
+    write_file("smiths.csv", "postal,trade,premium\n{smith_rates}")
     expect_silent("s add rates smiths.csv --number premium --replace")
     expect run_command("s run narrow -", input: shops_and_depots).stdout
       == "name,shop,depot\nc499,900,950\n"
@@ -398,8 +405,10 @@ test "a join that's small still goes before a paid source" with scenarios {
   })
 }
 
+const home_rate_terms = "--lookup postal --lookup region --charge 1 --number premium"
+
 // Six of the clients have a home, and each has a rate.
-fn with_homes(scene: fn()) {
+fn homeowners() -> List<Sample> {
   var clients = "name,broker,trade,postal\n", homes = "name,left_of,right_of\n"
   for n in 0..233 {
     clients += "c{n},b{n % 3},j{n % 2},p{n}\n"
@@ -407,16 +416,12 @@ fn with_homes(scene: fn()) {
   }
 
   rates = "postal,region,premium\n" + List.filled_by(234, n => "p{n},n,{100 + n}\n").join("")
-  files: [(Str, [u8])] = [("clients.csv", clients), ("homes.csv", homes), ("rates.csv", rates)]
-  scenarios.run(main, autostart: false, files: files, () => {
-    expect_silent("s add clients clients.csv")
-    expect_silent("s add homes homes.csv --lookup name --charge 0.01")
-    expect_silent("s add rates rates.csv {rate_terms}")
-    scene()
-  })
+  [
+    Sample { name: "clients", csv: clients },
+    Sample { name: "homes", csv: homes, terms: "--lookup name --charge 0.01" },
+    Sample { name: "rates", csv: rates, terms: home_rate_terms },
+  ]
 }
-
-const rate_terms = "--lookup postal --lookup region --charge 1 --number premium"
 
 test "a tie in size goes to the cheap source, which is usually earlier" with scenarios {
   query = """
@@ -425,7 +430,7 @@ test "a tie in size goes to the cheap source, which is usually earlier" with sce
     and x.name = h.left_of and x.trade = c.trade and y.name = h.right_of and y.trade = c.trade
     """
 
-  with_homes(() => {
+  with_sources(homeowners(), () => {
     result = run_command("s run tie - --limit 2.78", input: query)
     expect result.exit_code == 0 and result.stdout == "name,premium\nc160,260\nc40,140\n"
     expect result.stderr.ends_with(" 2.78\n")
@@ -438,9 +443,9 @@ test "a source isn't taken for free because of a lookup that it won't use" with 
     where region = 'n' and r.postal = c.postal and h.name = c.name
     """
 
-  with_homes(() => {
+  with_sources(homeowners(), () => {
     if each(false, true) {
-      expect_silent("s add rates rates.csv {rate_terms.replace("region", "''")} --replace")
+      expect_silent("s add rates rates.csv {home_rate_terms.replace("region", "''")} --replace")
     }
 
     result = run_command("s run keyed - --limit 8.33", input: query)
@@ -449,7 +454,7 @@ test "a source isn't taken for free because of a lookup that it won't use" with 
   })
 }
 
-fn with_insurers(scene: fn()) {
+fn insurers() -> List<Sample> {
   clients = """
     name,broker,postal,trade
     Ann,b1,0101,baker
@@ -472,13 +477,11 @@ fn with_insurers(scene: fn()) {
     Brio,0303,baker,300
     """
 
-  files: [(Str, [u8])] = [("clients.csv", clients), ("rates.csv", rates)]
   terms = "--lookup insurer,postal,trade --batch 3 --charge 0.25 --number premium --filter premium"
-  scenarios.run(main, autostart: false, files: files, () => {
-    expect_silent("s add clients clients.csv --lookup broker")
-    expect_silent("s add rates rates.csv {terms}")
-    scene()
-  })
+  [
+    Sample { name: "clients", csv: clients, terms: "--lookup broker" },
+    Sample { name: "rates", csv: rates, terms },
+  ]
 }
 
 const both_premiums = "select name, a.premium as acme, b.premium as brio from clients c"
@@ -486,7 +489,7 @@ const acme = "left join rates a on a.insurer = 'Acme' and a.postal = c.postal an
 const brio = "left join rates b on b.insurer = 'Brio' and b.postal = c.postal and b.trade = c.trade"
 
 test "a left join keeps the clients that an insurer declines" with scenarios {
-  with_insurers(() => {
+  with_sources(insurers(), () => {
     result = run_command("s run side -", input: "{both_premiums} {acme} {brio} where broker = 'b1'")
     expect result.exit_code == 0 and result.stdout == """
       name,acme,brio
@@ -513,7 +516,7 @@ test "Brio is asked only about those whom Acme declined, wherever a run is stopp
 
     """
 
-  with_insurers(() => {
+  with_sources(insurers(), () => {
     first = run_command("s run q - --trace", input: "{query} where broker = 'b1'")
     expect first.exit_code == 0 and first.stdout == rows
     expect run_command("s bill q") == CommandResult { stdout: bill }
@@ -531,7 +534,7 @@ test "whatever fails, a reply that two left joins share hides no match" with sce
   again = brio.replace("Brio", "Acme")
   query =
     "{both_premiums} {acme} and a.premium < 500 {again} and b.premium > 500 where broker = 'b1'"
-  with_insurers(() => {
+  with_sources(insurers(), () => {
     first = simulate(() => run_command("s run q - --trace", input: query))
     second = run_command("s run q - --trace", input: query)
     expect second.stdout
@@ -542,7 +545,7 @@ test "whatever fails, a reply that two left joins share hides no match" with sce
 }
 
 test "null tests list who got no quote, and later sources aren't paid for the rest" with scenarios {
-  with_insurers(() => {
+  with_sources(insurers(), () => {
     from = "clients c {acme} {brio.replace("left", "left outer")}"
     tests = "broker = 'b1' and a.premium is null and b.premium is null"
     result =
@@ -553,7 +556,7 @@ test "null tests list who got no quote, and later sources aren't paid for the re
 }
 
 test "constants that contradict each other in an on stop just that mention's calls" with scenarios {
-  with_insurers(() => {
+  with_sources(insurers(), () => {
     query = "{both_premiums} {acme} and a.premium < 5 and a.premium > 7 {brio}"
     result = run_command("s run q - --trace", input: "{query} where broker = 'b1' and name = 'Ann'")
     expect result.stdout == "name,acme,brio\nAnn,,99\n"
@@ -563,7 +566,7 @@ test "constants that contradict each other in an on stop just that mention's cal
 }
 
 test "a plan tells what decides a match from what drops rows" with scenarios {
-  with_insurers(() => {
+  with_sources(insurers(), () => {
     query =
       "select name from clients c {acme} and premium < 500 and name != 'Di' and name is not null"
     tests = "where broker = 'b1' and premium is null and c.trade is not null"
@@ -591,7 +594,7 @@ test "a plan tells what decides a match from what drops rows" with scenarios {
 }
 
 test "an on supplies no earlier source" with scenarios {
-  with_insurers(() => {
+  with_sources(insurers(), () => {
     query = "select name, premium from clients c {acme} and c.broker = 'b1'"
     expect run_command("s run stuck -", input: query) == refusal(1, """
       no ordering of the query's sources works
@@ -603,7 +606,7 @@ test "an on supplies no earlier source" with scenarios {
 }
 
 test "a left join that lacks an input is unanswerable, whatever a later on says" with scenarios {
-  with_insurers(() => {
+  with_sources(insurers(), () => {
     first = "left join rates a on a.postal = c.postal and a.trade = c.trade"
     query = "{both_premiums} {first} {brio} and a.insurer = 'Acme' where broker = 'b1'"
     expect run_command("s run stuck - --trace", input: query) == refusal(1, """
@@ -614,7 +617,7 @@ test "a left join that lacks an input is unanswerable, whatever a later on says"
 }
 
 test "comparing a left-joined column in where is a mistake" with scenarios {
-  with_insurers(() => {
+  with_sources(insurers(), () => {
     query = "select name, premium from clients c {acme} where broker = 'b1' and a.premium < 500"
     result = run_command("s run trap -", input: query)
     expect result.exit_code == 2 and result.stdout == "" and result.stderr.contains("left join")
@@ -652,10 +655,12 @@ test "a run stops at its limit, and prints what has been paid for" with scenario
 
     """
 
-  files: [(Str, [u8])] = [("clients.csv", clients), ("rates.csv", rates)]
-  scenarios.run(main, autostart: false, files: files, () => {
-    expect_silent("s add clients clients.csv --lookup broker")
-    expect_silent(add_rates)
+  samples = [
+    Sample { name: "clients", csv: clients, terms: "--lookup broker" },
+    Sample { ..quote_rates, csv: rates },
+  ]
+
+  with_sources(samples, () => {
     expect run_command("s run q - --limit 0", input: query)
       == stopped("name,premium\n", run_command("s bill q").stdout, "0.00")
     expect run_command("s run q --limit 0.49")
@@ -673,7 +678,7 @@ test "a run stops at its limit, and prints what has been paid for" with scenario
 }
 
 test "a limit that isn't an amount calls nothing, and doesn't take the name" with scenarios {
-  with_sources(() => {
+  with_sources(quote_tables, () => {
     for amount in [
       "-1", "-0.01", "0.00001", "1,000", "$1", "ten", "''", "922337203685477.5808", "",
     ] {
@@ -686,7 +691,7 @@ test "a limit that isn't an amount calls nothing, and doesn't take the name" wit
 }
 
 test "a stopped run shows nobody as declined by an insurer that wasn't asked" with scenarios {
-  with_insurers(() => {
+  with_sources(insurers(), () => {
     query = "{both_premiums} {acme} {brio} where broker = 'b1'"
     expect run_command("s run q - --limit 0.50", input: query).stdout == "name,acme,brio\nEd,,\n"
     expect run_command("s run q --limit 0.75").stdout
@@ -699,7 +704,7 @@ test "a stopped run shows nobody as declined by an insurer that wasn't asked" wi
 }
 
 test "after a stop, a later mention still uses the replies that it shares" with scenarios {
-  with_insurers(() => {
+  with_sources(insurers(), () => {
     query = "{both_premiums} {acme} {brio.replace("Brio", "Acme")} where broker = 'b1'"
     result = run_command("s run q - --limit 0.25", input: query.replace("left join", "join"))
     expect result.exit_code == 4
@@ -709,7 +714,7 @@ test "after a stop, a later mention still uses the replies that it shares" with 
 
 test "a free call is made even above the limit, but not after a stop" with scenarios {
   query = quotes.replace("where", "left join clients x on x.name = c.name where")
-  with_sources(() => {
+  with_sources(quote_tables, () => {
     first = run_command("s run q - --trace --limit 0.5", input: query)
     expect first.exit_code == 4 and calls_in(first) == quote_calls[..3]
 
@@ -721,7 +726,7 @@ test "a free call is made even above the limit, but not after a stop" with scena
 }
 
 test "a name stands for one query, and one that can't start doesn't take it" with scenarios {
-  with_sources(() => {
+  with_sources(quote_tables, () => {
     expect run_command("s run q - --trace", input: unanswerable) == refusal(1, missing_inputs)
     expect run_command("s run q") == refusal(2, "there's no query \"q\"")
     expect read_file("s/queries/q.journal") is none
@@ -740,7 +745,7 @@ fn keep_only_calls(count: Int) {
 }
 
 test "queries are listed, shown and forgotten" with scenarios {
-  with_sources(() => {
+  with_sources(quote_tables, () => {
     expect_silent("s queries")
     expect run_command("s forget q") == refusal(2, "there's no query \"q\"")
     _ = run_quotes()
@@ -764,10 +769,10 @@ test "queries are listed, shown and forgotten" with scenarios {
 }
 
 test "an unfinished query goes on only while its sources are as they were" with scenarios {
-  with_sources(() => {
+  with_sources(quote_tables, () => {
     _ = run_quotes()
     keep_only_calls(1)
-    write_file("newer.csv", rates_csv.replace("99", "98"))
+    write_file("newer.csv", quote_rates.csv.replace("99", "98"))
     expect_silent(each("s remove rates", "{add_rates.replace("rates.csv", "newer.csv")} --replace"))
     changed = "the source \"rates\" has changed since this query started"
     expect run_quotes() == refusal(2, "{changed}. Add it again as it was, or start a new query")
@@ -786,13 +791,13 @@ test "a run with a limit still prints what was paid for, once a source has chang
 
   changed = "the source \"rates\" has changed since this query started"
   refused = refusal(2, "{changed}. Add it again as it was, or start a new query")
-  with_homes(() => {
+  with_sources(homeowners(), () => {
     first = run_command("s run part - --limit 2", input: query)
     expect first.exit_code == 4 and first.stdout == "name,premium\nc1,\nc2,102\n"
     bill = run_command("s bill part").stdout
 
     write_file("new.csv", "postal,region,premium\np1,n,901\np2,n,902\np3,n,903\np4,n,904\n")
-    expect_silent(each("s remove rates", "s add rates new.csv {rate_terms} --replace"))
+    expect_silent(each("s remove rates", "s add rates new.csv {home_rate_terms} --replace"))
     for limit in ["0", "2", "100"] {
       expect run_command("s run part --trace --limit {limit}")
         == CommandResult { exit_code: 2, stdout: first.stdout, stderr: bill + refused.stderr }
@@ -824,7 +829,7 @@ const earlier_records: List<Text> = [
 
 test "an earlier release's query goes on, even if its table is added again" with scenarios {
   is_added_again = each(false, true)
-  with_files(() => {
+  with_files(quote_tables, () => {
     write_file("s/sources/towns.table", codec.from_base64(uncounted_table) else panic("it's valid"))
     write_file("s/queries/q.journal", earlier_records.map(line => "\u{1e}{line}\n").join(""))
     if is_added_again {
@@ -844,7 +849,7 @@ test "an earlier release's query goes on, even if its table is added again" with
 }
 
 test "a source's file isn't used under another's name" with scenarios {
-  with_sources(() => {
+  with_sources(quote_tables, () => {
     towns = read_file_bytes("s/sources/towns.table") else panic("it was added")
     write_file("s/sources/rates.table", towns)
     expect run_quotes() == refusal(3, "s/sources/rates.table holds the source \"towns\"")
@@ -861,21 +866,21 @@ fn expect_damage_is_reported(damage: fn(Str) -> Text) {
 }
 
 test "a damaged journal is reported and kept, and no call is made" with scenarios {
-  with_sources(() => {
+  with_sources(quote_tables, () => {
     _ = run_quotes()
     expect_damage_is_reported(journal => journal.replace("120.50", "120.51"))
   })
 }
 
 test "a journal whose line endings were converted isn't taken for an empty one" with scenarios {
-  with_sources(() => {
+  with_sources(quote_tables, () => {
     _ = run_quotes()
     expect_damage_is_reported(journal => journal.replace("\n", each("\r\n", "\r")))
   })
 }
 
 test "damage to a killed query's last reply isn't taken for an unfinished write" with scenarios {
-  with_sources(() => {
+  with_sources(quote_tables, () => {
     _ = run_quotes()
     keep_only_calls(3)
     expect_damage_is_reported(journal => journal.replace("120.50", "120.51"))
@@ -928,7 +933,7 @@ fn expect_to_resume(first: CommandResult, usual_code: Int = 0) {
 
 test "whatever fails, no journaled reply is requested again" with scenarios {
   set_time_limit(120s)
-  with_sources(() => expect_to_resume(simulate(() => run_quotes())))
+  with_sources(quote_tables, () => expect_to_resume(simulate(() => run_quotes())))
 }
 
 // Only a long search gets to these in the test above. Syncs 5 to 10 are those of the six records.
@@ -937,7 +942,7 @@ test "a record that's left unsaved costs no other reply" with scenarios {
   failed_cut =
     each("crash(Disk.truncate_and_reopen, 1)", "error(Disk.truncate_and_reopen, 1, failed(other))")
   faults = "{failed_sync}, {failed_cut}, late_power_loss(after_failed_sync, 1)"
-  with_sources(() => {
+  with_sources(quote_tables, () => {
     first = simulate(replay: faults, () => run_quotes())
     expect has_unsaved_bytes()
     expect_to_resume(first)
@@ -950,7 +955,7 @@ const unsaved_reply = "error(Disk.sync_yielding, 6, failed(other)), "
 
 test "a reply that the disk only seemed to keep is requested again, and billed once"
     with scenarios {
-  with_sources(() => {
+  with_sources(quote_tables, () => {
     expect calls_in(simulate(replay: unsaved_reply, () => run_quotes())) == quote_calls[..1]
     expect run_command("s queries").stdout == "q: unfinished, 1 call, 0.00\n"
     result = run_quotes()
@@ -964,7 +969,7 @@ test "a reply that the disk only seemed to keep is requested again, and billed o
 test "a query that went on from an unsaved record still has the right rows and bill"
     with scenarios {
   faults = unsaved_reply.replace("sync_yielding, 6", "sync_yielding, 5")
-  with_sources(() => {
+  with_sources(quote_tables, () => {
     expect calls_in(simulate(replay: faults, () => run_quotes())).is_empty()
     for result in [run_quotes(), run_quotes()] {
       expect result.stdout == quote_rows and result.stderr.ends_with(quote_bill)
@@ -974,7 +979,7 @@ test "a query that went on from an unsaved record still has the right rows and b
 
 test "a query that's resumed from a torn journal can fail again" with scenarios {
   set_time_limit(120s)
-  with_sources(() => {
+  with_sources(quote_tables, () => {
     _ = run_quotes()
     keep_only_calls(2)
     torn = read_file("s/queries/q.journal") else panic("the query has run")
@@ -990,7 +995,7 @@ test "a query that's resumed from a torn journal can fail again" with scenarios 
 
 test "three runs of one query at once make each call once" with scenarios {
   set_time_limit(120s)
-  with_sources(() => {
+  with_sources(quote_tables, () => {
     results = simulate(only: [], () => tasks.map_index(3, _ => run_quotes()))
     expect results.all(
       result => result.stdout == quote_rows and result.stderr.ends_with(quote_bill)
@@ -1002,7 +1007,7 @@ test "three runs of one query at once make each call once" with scenarios {
 test "runs of one query at once share its bill, whatever their limits" with scenarios {
   set_time_limit(120s)
   limits = ["0.255", "0.50", "0.005"]
-  with_sources(() => {
+  with_sources(quote_tables, () => {
     results = simulate(only: [], () => tasks.map_index(3, at => {
       run_command("s run q - --trace --limit {limits[at]}", input: quotes)
     }))
@@ -1017,7 +1022,7 @@ fn run_limited() -> CommandResult { run_command("s run q - --trace --limit 0.50"
 
 test "whatever fails, a limit isn't passed, and the query ends as if it had none" with scenarios {
   set_time_limit(120s)
-  with_sources(() => {
+  with_sources(quote_tables, () => {
     first = simulate(() => run_limited())
     expect not calls_in(first).has(quote_calls[3])
     expect_to_resume(first, usual_code: 4)
@@ -1028,7 +1033,7 @@ test "whatever fails, a limit isn't passed, and the query ends as if it had none
 test "a stopped run that went on from an unsaved record leaves the rows and bill right"
     with scenarios {
   faults = unsaved_reply.replace("sync_yielding, 6", "sync_yielding, 5")
-  with_sources(() => {
+  with_sources(quote_tables, () => {
     expect calls_in(simulate(replay: faults, () => run_limited())).is_empty()
     expect calls_in(run_limited()) == quote_calls[..3]
     last = run_quotes()
@@ -1048,7 +1053,7 @@ table QueryCommand | arguments: Str {
 test "two commands on one query act as if one ran after the other" with scenarios {
   set_time_limit(600s)
   (first, second, has_run) = (each(QueryCommand.all), each(QueryCommand.all), each(false, true))
-  with_files(() => {
+  with_files(quote_tables, () => {
     expect_silent("s add towns towns.csv --lookup town --charge 1")
     if has_run {
       expect run_command(QueryCommand.run.arguments).exit_code == 0
@@ -1074,7 +1079,7 @@ table AnyCommand | arguments: Str {
 test "whatever fails, a command that was rightly given isn't blamed" with scenarios {
   set_time_limit(120s)
   command = each(AnyCommand.all)
-  with_files(() => {
+  with_files(quote_tables, () => {
     expect_silent("s add towns towns.csv")
     expect run_command("s run q 'select * from towns'").exit_code == 0
     expect simulate(() => run_command("s {command.arguments}")).exit_code is 0 | 3 | 137 | 143
@@ -1083,13 +1088,13 @@ test "whatever fails, a command that was rightly given isn't blamed" with scenar
 
 test "every command takes an impossible store for a mistake" with scenarios {
   store = each("towns.csv", "towns.csv/s", "s".repeat(300))
-  with_files(() => {
+  with_files(quote_tables, () => {
     expect run_command("{store} {each(AnyCommand.all).arguments}").exit_code == 2
   })
 }
 
 test "a reader that goes away ends the tool with 141" with scenarios {
-  with_sources(() => {
+  with_sources(quote_tables, () => {
     process = start_command("s sources")
     process.close_output()
     expect process.wait_for_exit(1m) == 141
