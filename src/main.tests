@@ -936,12 +936,32 @@ test "whatever fails, no journaled reply is requested again" with scenarios {
   with_sources(quote_tables, () => expect_to_resume(simulate(() => run_quotes())))
 }
 
-// Only a long search gets to these in the test above. Syncs 5 to 10 are those of the six records.
+// The records that a new run of `quotes` writes, and which of that run's syncs saves each.
+table Record   | sync: Int {
+  start        | 5
+  first_reply  | 6
+  second_reply | 7
+  third_reply  | 8
+  last_reply   | 9
+  finish       | 10
+}
+
+// The ways in which a run can fail to cut a record off again.
+table FailedCut | fault: Str {
+  kill          | "crash(Disk.truncate_and_reopen, 1)"
+  disk_error    | "error(Disk.truncate_and_reopen, 1, failed(other))"
+}
+
+// Returns the faults by which the record's sync fails, it isn't cut off, and the power is later
+// cut.
+fn left_unsaved(record: Record, cut: FailedCut = :kill) -> Text {
+  failed_sync = "error(Disk.sync_yielding, {record.sync}, failed(other))"
+  "{failed_sync}, {cut.fault}, late_power_loss(after_failed_sync, 1)"
+}
+
+// Only a long search gets to these in the test above.
 test "a record that's left unsaved costs no other reply" with scenarios {
-  failed_sync = "error(Disk.sync_yielding, {each(5..=10)}, failed(other))"
-  failed_cut =
-    each("crash(Disk.truncate_and_reopen, 1)", "error(Disk.truncate_and_reopen, 1, failed(other))")
-  faults = "{failed_sync}, {failed_cut}, late_power_loss(after_failed_sync, 1)"
+  faults = left_unsaved(each(Record.all), each(FailedCut.all))
   with_sources(quote_tables, () => {
     first = simulate(replay: faults, () => run_quotes())
     expect has_unsaved_bytes()
@@ -949,14 +969,11 @@ test "a record that's left unsaved costs no other reply" with scenarios {
   })
 }
 
-// The disk fails to sync the first reply, and a kill comes before it's cut off again.
-const unsaved_reply = "error(Disk.sync_yielding, 6, failed(other)), "
-  + "crash(Disk.truncate_and_reopen, 1), late_power_loss(after_failed_sync, 1)"
-
 test "a reply that the disk only seemed to keep is requested again, and billed once"
     with scenarios {
+  faults = left_unsaved(:first_reply)
   with_sources(quote_tables, () => {
-    expect calls_in(simulate(replay: unsaved_reply, () => run_quotes())) == quote_calls[..1]
+    expect calls_in(simulate(replay: faults, () => run_quotes())) == quote_calls[..1]
     expect run_command("s queries").stdout == "q: unfinished, 1 call, 0.00\n"
     result = run_quotes()
     expect result.stdout == quote_rows and result.stderr.ends_with(quote_bill)
@@ -968,7 +985,7 @@ test "a reply that the disk only seemed to keep is requested again, and billed o
 // zeroes the whole journal, which is taken for one that has lost its end (see NOTES.md).
 test "a query that went on from an unsaved record still has the right rows and bill"
     with scenarios {
-  faults = unsaved_reply.replace("sync_yielding, 6", "sync_yielding, 5")
+  faults = left_unsaved(:start)
   with_sources(quote_tables, () => {
     expect calls_in(simulate(replay: faults, () => run_quotes())).is_empty()
     for result in [run_quotes(), run_quotes()] {
@@ -1032,7 +1049,7 @@ test "whatever fails, a limit isn't passed, and the query ends as if it had none
 // The power cut zeroes the whole journal, as it would after a run with no limit (see NOTES.md).
 test "a stopped run that went on from an unsaved record leaves the rows and bill right"
     with scenarios {
-  faults = unsaved_reply.replace("sync_yielding, 6", "sync_yielding, 5")
+  faults = left_unsaved(:start)
   with_sources(quote_tables, () => {
     expect calls_in(simulate(replay: faults, () => run_limited())).is_empty()
     expect calls_in(run_limited()) == quote_calls[..3]
