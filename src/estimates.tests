@@ -1,7 +1,6 @@
 import ./counts
+import ./samples { Declared, stages_over }
 import ./sources { Terms }
-import ./stages
-import ./syntax
 
 const files: List<(Text, Text)> = [
   ("even", "k,n\na,1\na,2\nb,3\nb,4\nc,5\nc,6\nd,7\nd,8"),
@@ -13,10 +12,10 @@ const files: List<(Text, Text)> = [
 
 // Returns how many combinations the whole query is expected to have, if that's a whole number.
 fn expected(from_and_where: Str) -> Int? {
-  read = files.map(file => sources.read_csv(file.0, file.1, Terms { numbers: ["n"] }))
+  declared = files.map(file => Declared(file.0, file.1, Terms { numbers: ["n"] }))
+  read = declared.map(each => each.read())
   counted = Map.of(read, each => (each.0.name, counts.count(each.0, each.1)))
-  statement = syntax.parse("select * from {from_and_where}")
-  query = stages.resolve(statement, read.map(each => each.0)).plain
+  query = stages_over(declared, "select * from {from_and_where}").plain
   var held = Estimate()
   for size in for_relations(query, counted) else panic("they're all counted") { held.join(size) }
   whole = 100.partition_point(count => Fraction(count).is_less(held.combinations))

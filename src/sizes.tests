@@ -2,10 +2,9 @@ import random { Rng }
 import system { FakeDisk }
 import ./counts { ColumnCounts }
 import ./runs
+import ./samples { Declared, stages_over }
 import ./sources { Terms }
 import ./store { Store }
-import ./stages
-import ./syntax
 
 with Fs, Disk, FileInfo, FileControl = FakeDisk.new()
 
@@ -19,8 +18,8 @@ fn order_of(samples: [Sample], from_and_where: Str) -> Text {
     if not columns.is_empty() { counted[name] = Counts { rows, columns } }
   }
 
-  known = samples.map(each => sources.read_csv(each.name, each.header, each.terms).0)
-  query = stages.resolve(syntax.parse("select * from {from_and_where}"), known).plain
+  declared = samples.map(each => Declared(each.name, each.header, each.terms))
+  query = stages_over(declared, "select * from {from_and_where}").plain
   order = choose_order(query, counted, ordering.find_order(query))
   order.map(at => query.relations[at].alias).join(" ")
 }

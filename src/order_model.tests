@@ -4,10 +4,9 @@ import big { Integer }
 import random { Rng }
 import ./counts { ColumnCounts, Counts }
 import ./ordering
+import ./samples { Declared, stages_over }
 import ./sizes
 import ./sources { Money, Name, Terms }
-import ./stages
-import ./syntax
 
 // A product of whole numbers, over another.
 data Product { above: List<Int>, below: List<Int> = [] }
@@ -97,7 +96,7 @@ fn World.query(self) -> Text {
 
 // Returns the program's usual order and the one that it chooses, or none if no order works.
 fn World.planned(self) -> (List<Size>, List<Size>)? {
-  var known = List<sources.Source>(), counted = Map<Name, Counts>()
+  var declared = List<Declared>(), counted = Map<Name, Counts>()
   for at, Mention { rows, columns, lookups, price } in @mentions {
     terms = Terms {
       lookups: lookups.map(lookup => lookup.map(position => "c{position}")),
@@ -106,14 +105,14 @@ fn World.planned(self) -> (List<Size>, List<Size>)? {
     }
 
     header = List.filled_by(columns.size, position => "c{position}").join(",")
-    known.push(sources.read_csv("s{at}", header, terms).0)
+    declared.push(Declared("s{at}", header, terms))
     counted["s{at}"] = Counts {
       rows,
       columns: columns.map(column => ColumnCounts { filled: column.filled, pairs: column.pairs }),
     }
   }
 
-  query = stages.resolve(syntax.parse(@query()), known).plain
+  query = stages_over(declared, @query()).plain
   usual = ordering.find_order(query) catch _ { return none }
   (usual, sizes.choose_order(query, counted, usual))
 }
