@@ -3,16 +3,12 @@
 # Each query takes under a second, or minutes if it compares them again for each client.
 set -eu
 export LC_ALL=C
+. "$(dirname "$0")/helpers.sh"
+time_limit=20
 
 awk 'BEGIN { print "name,trade"; for (i = 0; i < 200000; i++) print "c" i "," 50 + i % 20 }' > clients.csv
 awk 'BEGIN { for (i = 0; i < 200000; i++) print "c" i ",p" i % 20 }' | sort -t, -k1,1 > expected
 "$PROGRAM" store add clients clients.csv
-
-expect_rows() {
-  timeout 20 "$PROGRAM" store run q "select name, product from $1" 2> bill | tail -n +2 |
-    cmp -s - expected || { echo "too slow, or the wrong rows: $1"; exit 1; }
-  "$PROGRAM" store forget q
-}
 
 # `premium` is $2 above `was` in one product of each trade, which passes, and $3 above it in the rest.
 try_comparison() {
@@ -25,8 +21,8 @@ try_comparison() {
   }' > products.csv
   for numbers in premium,was ''; do
     "$PROGRAM" store add products products.csv --lookup trade --batch 20 --number "$numbers" --replace
-    expect_rows "clients c join products p on p.trade = c.trade where premium $1 was"
-    expect_rows "clients c left join products p on p.trade = c.trade and premium $1 was"
+    expect_rows "select name, product from clients c join products p on p.trade = c.trade where premium $1 was"
+    expect_rows "select name, product from clients c left join products p on p.trade = c.trade and premium $1 was"
   done
 }
 

@@ -2,6 +2,7 @@
 # Left-joins 200,000 clients to two insurers with the built program, and compares with awk's answers.
 set -eu
 export LC_ALL=C
+. "$(dirname "$0")/helpers.sh"
 
 # Acme declines every third client, and Brio every fourth. Neither covers the trade j19.
 awk 'BEGIN {
@@ -17,12 +18,6 @@ awk 'BEGIN {
     print "c" i "," acme "," brio
   }
 }' | sort -t, -k1,1 > quotes
-
-expect_rows() {
-  [ -s expected ]
-  "$PROGRAM" store run q "$1" 2> bill | tail -n +2 | cmp - expected
-  "$PROGRAM" store forget q
-}
 
 acme="left join rates a on a.insurer = 'Acme' and a.postal = c.postal and a.trade = c.trade"
 brio="left join rates b on b.insurer = 'Brio' and b.postal = c.postal and b.trade = c.trade"

@@ -3,6 +3,8 @@
 # Each query takes a second or two, or minutes if it tries every client with every zone.
 set -eu
 export LC_ALL=C
+. "$(dirname "$0")/helpers.sh"
+time_limit=30
 
 # A column's numbers are all of one length, so they're in the same order as text. Each zone is also
 # one square of a grid, by age and by cover.
@@ -28,14 +30,8 @@ awk -v OFS=, 'BEGIN {
   }
 }' | sort -t, -k1,1 > zoned
 
-expect_rows() {
-  timeout 30 "$PROGRAM" store run q "select name, zone from $1" 2> bill | tail -n +2 |
-    cmp -s - expected || { echo "too slow, or the wrong rows: $1"; exit 1; }
-}
-
 expect_join() {
-  expect_rows "$1"
-  "$PROGRAM" store forget q
+  expect_rows "select name, zone from $1"
 }
 
 expect_either_way() {
@@ -61,7 +57,7 @@ numbers=low,high,below,above,young,old,least,most,since
 try_each_comparison
 
 # The second time, it's printed from its journal.
-expect_rows "clients join zones on $within"
+expect_rows_and_keep "select name, zone from clients join zones on $within"
 expect_join "clients join zones on $within"
 
 # No one comparison, or pair of them, can be relied on to rule out most zones.
