@@ -25,17 +25,26 @@ data ModelNullTest { spot: Spot, is_null: Bool }
 // A world has only a few values, so that its rows and constants often have the same one.
 data Palette { texts: List<Text>, numbers: List<Int> }
 
+data Conditions { clauses: List<ModelClause> = [], null_tests: List<ModelNullTest> = [] }
+
+data ModelLeftJoin { mention: Int, on: Conditions, where_tests: List<ModelNullTest> }
+
+// Some sources, and one whole query of them.
 data World {
   palette: Palette,
   sources: List<ModelSource>,
-  mentions: List<Int>,  // the source for each of the query's aliases
-  clauses: List<ModelClause>,
-  selected: List<Spot>,  // empty for *
-  null_tests: List<ModelNullTest> = [],
+  // the source for each of the query's aliases, with the left-joined ones last
+  mentions: List<Int>,
+  plain: Conditions = Conditions {},  // those of the query without its left joins
+  left_joins: List<ModelLeftJoin> = [],
+  selected: List<Spot> = [],  // empty for *
 }
 
-// `on` has the mentions up to this one, and only the conditions of its `on`.
-data ModelLeftJoin { mention: Int, on: World, where_tests: List<ModelNullTest> }
+fn World.plain_count(self) -> Int { @mentions.size - @left_joins.size }
+
+fn World.without_left_joins(self) -> World {
+  World { ..self, mentions: @mentions[..@plain_count()], left_joins: [], selected: [] }
+}
 
 // These have pairs that sort one way as text and the other as numbers, that differ only in case or
 // in zeros, and that an F64 can't tell apart.
@@ -125,29 +134,29 @@ fn random_world(edit rng: Rng) -> World {
   palette = random_palette(edit rng)
   models = List.filled_by(3, _ => random_source(edit rng, palette))
   mentions = List.filled_by(1 + rng.below(4), _ => rng.below(3))
-  var world = World { palette, sources: models, mentions, clauses: [], selected: [] }
+  var world = World { palette, sources: models, mentions }
 
   // Without an = on most inputs, few queries would be answerable.
   for mention, source in mentions {
     for column in models[source].lookups[rng.below(models[source].lookups.size)] {
-      world.clauses.push(world.random_clause(edit rng, Spot { mention, column }, "="))
+      world.plain.clauses.push(world.random_clause(edit rng, Spot { mention, column }, "="))
     }
   }
 
   for _ in 0..1 + rng.below(2) {
     left = world.random_spot(edit rng)
     symbol = ["=", "=", "!=", "<", "<=", ">", ">="][rng.below(7)]
-    world.clauses.push(world.random_clause(edit rng, left, symbol))
+    world.plain.clauses.push(world.random_clause(edit rng, left, symbol))
     if rng.below(5) > 0 { continue }
 
     // A second clause on the same column may make a range, or contradict the first.
     other = ["!=", "<", "<=", ">", ">="][rng.below(5)]
-    world.clauses.push(world.random_clause(edit rng, left, other))
+    world.plain.clauses.push(world.random_clause(edit rng, left, other))
   }
 
-  rng.shuffle(edit world.clauses)
+  rng.shuffle(edit world.plain.clauses)
   world.selected = List.filled_by(rng.below(5), _ => world.random_spot(edit rng))
-  world.null_tests = world.random_null_tests(edit rng)
+  world.plain.null_tests = world.random_null_tests(edit rng)
   world
 }
 
@@ -174,16 +183,15 @@ fn ModelClause.text(self, is_reversed: Bool) -> Text {
 
 fn ModelNullTest.text(self) -> Text { "{@spot.text()} is {if @is_null { "" } else { "not " }}null" }
 
-fn World.conditions(self, edit rng: Rng) -> List<Text> {
+fn Conditions.texts(self, edit rng: Rng) -> List<Text> {
   @clauses.map(clause => clause.text(rng.below(3) == 0)) + @null_tests.map(test => test.text())
 }
 
-// `tests` are the conditions that `where` has for the left joins.
-fn World.query(self, edit rng: Rng, left_joins: Str = "", tests: [Text] = []) -> Text {
+fn World.query(self, edit rng: Rng) -> Text {
   columns = if @selected.is_empty() { "*" } else { @selected.map(spot => spot.text()).join(", ") }
-  var clauses = @conditions(edit rng)
+  var clauses = @plain.texts(edit rng)
   var text = "select {columns} from s{@mentions[0]} m0"
-  for at in 1..@mentions.size {
+  for at in 1..@plain_count() {
     mention = "s{@mentions[at]} m{at}"
     if rng.below(3) == 0 and clauses.pop() is some(clause) {
       text += " join {mention} on {clause}"
@@ -192,8 +200,11 @@ fn World.query(self, edit rng: Rng, left_joins: Str = "", tests: [Text] = []) ->
     }
   }
 
-  text += left_joins
-  clauses.extend(tests)
+  for ModelLeftJoin { mention, on, where_tests } in @left_joins {
+    text += " left join s{@mentions[mention]} m{mention} on {on.texts(edit rng).join(" and ")}"
+    clauses += where_tests.map(test => test.text())
+  }
+
   if clauses.is_empty() { text } else { "{text} where {clauses.join(" and ")}" }
 }
 
@@ -218,7 +229,7 @@ fn World.fill(self, store: Store, edit rng: Rng) {
 }
 
 // Returns the column, and those that a chain of = leads to.
-fn World.group(self, spot: Spot) -> List<Spot> {
+fn Conditions.group(self, spot: Spot) -> List<Spot> {
   var group: List<Spot> = [spot]
   for _ in @clauses {
     for clause in @clauses {
@@ -234,23 +245,28 @@ fn World.group(self, spot: Spot) -> List<Spot> {
 }
 
 // A column is known if one in its group has been returned, or is given constants by = or `in`.
-fn World.is_known(self, spot: Spot, called: [Int]) -> Bool {
+fn Conditions.is_known(self, spot: Spot, called: [Int]) -> Bool {
   group = @group(spot)
   group.any(member => called.has(member.mention)) or @clauses.any(clause => {
     clause.symbol == "=" and clause.right is :constants(_) and group.has(clause.left)
   })
 }
 
+// Returns the conditions that may supply the mention's inputs.
+fn World.suppliers(self, mention: Int) -> read Conditions {
+  if mention < @plain_count() { @plain } else { @left_joins[mention - @plain_count()].on }
+}
+
 fn World.usable_lookup(self, mention: Int, called: [Int]) -> Int? {
   @sources[@mentions[mention]].lookups.find_where(lookup => {
-    lookup.all(column => @is_known(Spot { mention, column }, called))
+    lookup.all(column => @suppliers(mention).is_known(Spot { mention, column }, called))
   })
 }
 
-// Tries every ordering that starts with `called`.
+// Tries every ordering of the plain joins that starts with `called`.
 fn World.has_order(self, called: [Int]) -> Bool {
-  if called.size == @mentions.size { return true }
-  for mention in 0..@mentions.size {
+  if called.size == @plain_count() { return true }
+  for mention in 0..@plain_count() {
     if called.has(mention) or @usable_lookup(mention, called) is none { continue }
     if @has_order(called + [mention]) { return true }
   }
@@ -258,11 +274,19 @@ fn World.has_order(self, called: [Int]) -> Bool {
   false
 }
 
+fn mentions_before(mention: Int) -> List<Int> { List.filled_by(mention, at => Int(at)) }
+
+fn is_answerable(world: World) -> Bool {
+  world.has_order([]) and world.left_joins.all(left => {
+    world.usable_lookup(left.mention, mentions_before(left.mention)) is not none
+  })
+}
+
 // Returns each sequence of calls that starts with `called`, whether or not it gets to every
-// mention.
+// plain join.
 fn World.sequences(self, called: [Int]) -> List<List<Int>> {
   var found: List<List<Int>> = [copy called]
-  for mention in 0..@mentions.size {
+  for mention in 0..@plain_count() {
     if called.has(mention) or @usable_lookup(mention, called) is none { continue }
     found += @sequences(called + [mention])
   }
@@ -272,12 +296,14 @@ fn World.sequences(self, called: [Int]) -> List<List<Int>> {
 
 // Returns a line for each of the mention's inputs that none of the sequences supplies.
 fn World.missing_inputs(self, mention: Int, sequences: [List<Int>]) -> List<Text> {
+  conditions = @suppliers(mention)
   var lines = List<Text>()
   for lookup in @sources[@mentions[mention]].lookups {
     for column in lookup {
       spot = Spot { mention, column }
-      if sequences.any(called => @is_known(spot, called)) { continue }
-      others = @group(spot).filter(other => other.mention != mention).map(other => other.text())
+      if sequences.any(called => conditions.is_known(spot, called)) { continue }
+      others =
+        conditions.group(spot).filter(other => other.mention != mention).map(other => other.text())
       reason = if others.is_empty() {
         "nothing supplies {spot.text()}"
       } else {
@@ -294,23 +320,22 @@ fn World.missing_inputs(self, mention: Int, sequences: [List<Int>]) -> List<Text
 }
 
 // The refusal has the missing inputs of each mention that no sequence calls.
-fn World.check_refusal(self, message: Str, left_joins: [ModelLeftJoin] = []) {
-  var sequences = @sequences([]), lines: List<Text> = ["no ordering of the query's sources works"]
-  for mention in 0..@mentions.size {
-    if sequences.any(called => called.has(mention)) { continue }
-    lines += @missing_inputs(mention, sequences)
-  }
-
-  for ModelLeftJoin { mention, on, .. } in left_joins {
+fn refusal(world: World) -> Text {
+  var sequences = world.sequences([])
+  var lines: List<Text> = ["no ordering of the query's sources works"]
+  for mention in 0..world.mentions.size {
+    is_left_joined = mention >= world.plain_count()
     for edit called in sequences {
-      if on.usable_lookup(mention, called) is not none { called.push(mention) }
+      if is_left_joined and world.usable_lookup(mention, called) is not none {
+        called.push(mention)
+      }
     }
 
     if sequences.any(called => called.has(mention)) { continue }
-    lines += on.missing_inputs(mention, sequences)
+    lines += world.missing_inputs(mention, sequences)
   }
 
-  expect message == lines.join("\n")
+  lines.join("\n")
 }
 
 // Cells are in the order of these, in which a blank comes first.
@@ -336,20 +361,26 @@ fn World.outputs(self) -> List<Spot> {
   })
 }
 
-// Tries every combination of rows that starts with `chosen`, which has each row's position.
-fn World.combinations(self, edit chosen: List<Int>) -> List<List<Int>> {
-  if chosen.size < @mentions.size {
+// Tries every combination of `count` rows that starts with `chosen`, which has each row's position.
+fn World.meeting(
+  self,
+  conditions: Conditions,
+  count: Int,
+  edit chosen: List<Int>,
+) -> List<List<Int>> {
+  if chosen.size < count {
     var found = List<List<Int>>()
     for row in 0..@sources[@mentions[chosen.size]].rows.size {
       chosen.push(row)
-      found += @combinations(edit chosen)
+      found += @meeting(conditions, count, edit chosen)
       _ = chosen.pop()
     }
 
     return found
   }
 
-  is_kept = @null_tests.all(test => @passes(chosen, test)) and @clauses.all(clause => {
+  Conditions { clauses, null_tests } = conditions
+  is_kept = null_tests.all(test => @passes(chosen, test)) and clauses.all(clause => {
     column = clause.left.column
     left = @cell(chosen, clause.left)
     match clause.right {
@@ -374,10 +405,10 @@ fn World.passes(self, chosen: [Int], test: ModelNullTest) -> Bool {
 }
 
 // Rows are sorted by their values, and those that tie in every column by their spellings.
-fn World.printed(self, combinations: [List<Int>]) -> List<List<Text>> {
-  outputs = @outputs()
+fn printed(world: World, combinations: [List<Int>]) -> List<List<Text>> {
+  outputs = world.outputs()
   keyed = combinations.map(chosen => {
-    row = outputs.map(spot => @cell(chosen, spot))
+    row = outputs.map(spot => world.cell(chosen, spot))
     keys = List.filled_by(row.size, at => row[at].sort_key(outputs[at].column))
     (keys, row.map(cell => cell.text))
   })
@@ -385,9 +416,27 @@ fn World.printed(self, combinations: [List<Int>]) -> List<List<Text>> {
   keyed.sorted().map(entry => entry.1)
 }
 
-fn World.answer(self) -> List<List<Text>> {
+// Tries each combination with every row of the whole table.
+fn World.left_joined(self, left: ModelLeftJoin, starts: [List<Int>]) -> List<List<Int>> {
+  longer = starts.flat_map(start => {
+    var chosen = copy start
+    matches = @meeting(left.on, left.mention + 1, edit chosen)
+    if matches.is_empty() { [start + [no_match]] } else { matches }
+  })
+
+  longer.filter(chosen => left.where_tests.all(test => @passes(chosen, test)))
+}
+
+fn World.plain_combinations(self) -> List<List<Int>> {
   var chosen = List<Int>()
-  @printed(@combinations(edit chosen))
+  @meeting(@plain, @plain_count(), edit chosen)
+}
+
+// Returns the combinations that the whole tables give.
+fn answer_of(world: World) -> List<List<Int>> {
+  var combinations = world.plain_combinations()
+  for left in world.left_joins { combinations = world.left_joined(left, combinations) }
+  combinations
 }
 
 fn answered(store: Store, text: Str, limit: Charge? = none) -> (List<List<Text>>, History) {
@@ -399,7 +448,7 @@ fn answered(store: Store, text: Str, limit: Charge? = none) -> (List<List<Text>>
 }
 
 // Returns whether the cell meets the constants of each column in the group.
-fn World.allows(self, group: [Spot], cell: Cell) -> Bool {
+fn Conditions.allows(self, group: [Spot], cell: Cell) -> Bool {
   @clauses.all(clause => {
     :constants(constants) = clause.right else return true
     not group.has(clause.left)
@@ -415,9 +464,9 @@ fn Palette.values(self, column: Int) -> List<Cell> {
 
 // Returns whether some column's constants allow no value at all. This tries each value of the
 // palette, one that's just above each, and one that's below them all.
-fn World.is_contradictory(self) -> Bool {
+fn Conditions.are_contradictory(self, palette: Palette) -> Bool {
   @clauses.any(clause => {
-    listed = @palette.values(clause.left.column)
+    listed = palette.values(clause.left.column)
     step = Int(is_number(clause.left.column))
     above = listed.map(cell => Cell { text: "{cell.text} ", thousandths: cell.thousandths + step })
     lowest = Cell { text: " ", thousandths: -99_999 * step }
@@ -429,12 +478,8 @@ fn World.is_contradictory(self) -> Bool {
 // Returns the combinations of the called mentions' rows that no clause rules out yet, where a
 // column stands for all of its group. Each has the position of a row for every mention.
 fn World.rows_left(self, called: [Int]) -> List<List<Int>> {
-  var left: List<List<Int>> = if @is_contradictory() {
-    []
-  } else {
-    [List.filled(@mentions.size, 0)]
-  }
-
+  if @plain.are_contradictory(@palette) { return [] }
+  var left: List<List<Int>> = [List.filled(@plain_count(), 0)]
   for mention in called {
     count = @sources[@mentions[mention]].rows.size
     left = left.flat_map(chosen => List.filled_by(count, row => {
@@ -444,23 +489,28 @@ fn World.rows_left(self, called: [Int]) -> List<List<Int>> {
     }))
   }
 
-  @narrowed(left, called)
+  @narrowed(@plain, left, called)
 }
 
-fn World.narrowed(self, take left: List<List<Int>>, called: [Int]) -> List<List<Int>> {
-  for test in @null_tests {
+fn World.narrowed(
+  self,
+  conditions: Conditions,
+  take left: List<List<Int>>,
+  called: [Int],
+) -> List<List<Int>> {
+  for test in conditions.null_tests {
     if called.has(test.spot.mention) { left.retain(chosen => @passes(chosen, test)) }
   }
 
-  for clause in @clauses {
+  for clause in conditions.clauses {
     column = clause.left.column
-    firsts = @group(clause.left).filter(spot => called.has(spot.mention))
+    firsts = conditions.group(clause.left).filter(spot => called.has(spot.mention))
     match clause.right {
       :constants(constants) => left.retain(chosen => firsts.all(first => {
         constants.any(cell => compares(column, @cell(chosen, first), clause.symbol, cell))
       }))
       :spot(right) => {
-        seconds = @group(right).filter(spot => called.has(spot.mention))
+        seconds = conditions.group(right).filter(spot => called.has(spot.mention))
         named = firsts + seconds
         left.retain(chosen => named.all(spot => not @cell(chosen, spot).text.is_empty()))
         left.retain(chosen => firsts.all(first => seconds.all(second => {
@@ -477,15 +527,16 @@ fn World.narrowed(self, take left: List<List<Int>>, called: [Int]) -> List<List<
 // constants, and agree with each other and with some combination of rows that's left.
 fn World.needed_keys(
   self,
+  conditions: Conditions,
   mention: Int,
   lookup: [Int],
   called: [Int],
   left: [List<Int>],
 ) -> List<List<Text>> {
-  groups = lookup.map(column => @group(Spot { mention, column }))
+  groups = lookup.map(column => conditions.group(Spot { mention, column }))
   var keys: List<List<Cell>> = [[]]
   for at, column in lookup {
-    allowed = @palette.values(column).filter(cell => @allows(groups[at], cell))
+    allowed = @palette.values(column).filter(cell => conditions.allows(groups[at], cell))
     keys = keys.flat_map(key => allowed.map(cell => key + [cell]))
     for other in 0..at {
       if groups[other].has(Spot { mention, column }) { keys.retain(key => key[at] == key[other]) }
@@ -508,26 +559,55 @@ fn World.needed_keys(
 
 data Turn { source: Int, lookup: Int, keys: List<List<Text>> }
 
-// The model takes the order of the turns from the program.
-fn World.turns(self, history: History) -> List<Turn> {
-  order = history.start.order.map(mention => Int(mention))
-  expect order.sorted() == List.filled_by(@mentions.size, mention => Int(mention))
-  List.filled_by(order.size, turn => {
-    (mention, called) = (order[turn], order[..turn])
-    source = @mentions[mention]
-    lookup = @usable_lookup(mention, called) else panic("the order doesn't work")
-    keys = @needed_keys(mention, @sources[source].lookups[lookup], called, @rows_left(called))
-    Turn { source, lookup, keys }
-  })
+// `left` has the combinations that are left once `called` have answered.
+fn World.turn(
+  self,
+  conditions: Conditions,
+  mention: Int,
+  called: [Int],
+  left: [List<Int>],
+) -> Turn {
+  source = @mentions[mention]
+  lookup = @usable_lookup(mention, called) else panic("the order doesn't work")
+  inputs = @sources[source].lookups[lookup]
+  Turn { source, lookup, keys: @needed_keys(conditions, mention, inputs, called, left) }
 }
+
+// The keys are those of a plain join with the same `on`.
+fn World.left_turn(self, left: ModelLeftJoin, starts: [List<Int>]) -> Turn {
+  called = mentions_before(left.mention)
+  both = Conditions { ..left.on, clauses: @plain.clauses + left.on.clauses }
+  if both.are_contradictory(@palette) { return @turn(both, left.mention, called, []) }
+  @turn(both, left.mention, called, @narrowed(both, starts, called))
+}
+
+// The model takes the order of the plain joins from the program.
+fn turns_of(world: World, order: [Int]) -> List<Turn> {
+  var turns = List.filled_by(order.size, turn => {
+    world.turn(world.plain, order[turn], order[..turn], world.rows_left(order[..turn]))
+  })
+
+  if world.left_joins.is_empty() { return turns }
+  var combinations = world.plain_combinations()
+  for left in world.left_joins {
+    turns.push(world.left_turn(left, combinations))
+    combinations = world.left_joined(left, combinations)
+  }
+
+  turns
+}
+
+fn order_of(start: Start) -> List<Int> { start.order.map(mention => Int(mention)) }
 
 // Each turn has to ask for just the keys that it needs and that no earlier turn asked for, in the
 // fewest calls.
-fn World.check_calls(self, history: History, left_turns: [Turn] = []) {
-  replies = history.replies.all
+fn check_calls(world: World, history: History) {
+  (order, replies) = (order_of(history.start), history.replies.all)
+  expect order.sorted() == List.filled_by(world.plain_count(), mention => Int(mention))
+
   var asked = Set<(Int, Int, List<Text>)>(), calls = 0, total = 0
-  for Turn { source, lookup, keys } in @turns(history) + left_turns {
-    model = @sources[source]
+  for Turn { source, lookup, keys } in turns_of(world, order) {
+    model = world.sources[source]
     wanted = keys.filter(key => not asked.has((source, lookup, key)))
 
     var sent = List<List<Text>>()
@@ -574,24 +654,27 @@ fn World.has_row(self, replies: [Reply], chosen: [Int], mention: Int, called: [I
   has_answer(replies, @mentions[mention], lookup, key)
 }
 
+// A match is known once its key is answered, and a missing one once all that could match are.
+fn World.is_settled(self, left: ModelLeftJoin, replies: [Reply], chosen: [Int]) -> Bool {
+  if chosen[left.mention] != no_match {
+    return @has_row(replies, chosen, left.mention, mentions_before(left.mention))
+  }
+
+  turn = @left_turn(left, [copy chosen[..left.mention]])
+  turn.keys.all(key => has_answer(replies, turn.source, turn.lookup, key))
+}
+
 // Returns the rows of the answer that these replies give.
-fn World.rows_so_far(
-  self,
-  start: Start,
-  paid: [Reply],
-  answer: [List<Int>],
-  left_joins: [ModelLeftJoin],
-) -> List<List<Text>> {
-  order = start.order.map(mention => Int(mention))
+fn rows_so_far(world: World, order: [Int], paid: [Reply], answer: [List<Int>]) -> List<List<Text>> {
   known = answer.filter(chosen => {
     for turn, mention in order {
-      if not @has_row(paid, chosen, mention, order[..turn]) { return false }
+      if not world.has_row(paid, chosen, mention, order[..turn]) { return false }
     }
 
-    left_joins.all(left => left.is_settled(self, paid, chosen))
+    world.left_joins.all(left => world.is_settled(left, paid, chosen))
   })
 
-  World { ..self, mentions: left_joins.last()?.on.mentions else @mentions }.printed(known)
+  printed(world, known)
 }
 
 // Leaves a finished query as a kill would have after `made` calls, and replaces or removes one of
@@ -608,33 +691,25 @@ fn rows_after_change(folder: Path, start: Start, made: Int, edit rng: Rng) -> Li
   table = io.read("{folder}/sources/{name}.table")
   (source, rows) = sources.read_csv(name, "c0,c1,c2,c3\nnew,new,1,1", Terms {})
   if rng.below(2) == 0 { store.remove_source(name) } else { store.add_source(source, rows, true) }
-  printed = answered(store, start.query, sources.Money.units([0, 3, 9999][rng.below(3)])).0
+  shown = answered(store, start.query, sources.Money.units([0, 3, 9999][rng.below(3)])).0
   expect answered(store, start.query) fails Problem.invalid(_)
   expect io.read_text(path) == kept
 
   io.save("{folder}/sources/{name}.table", table)
   _ = answered(store, start.query)
   expect io.read_text(path) == whole
-  printed
+  shown
 }
 
 // Starts the query again, and runs it with random limits, then with none, and then with a limit and
 // a changed source. `whole` is the history of a run that had no limit, and `answer` has the model's
 // combinations.
-fn World.check_limits(
-  self,
-  folder: Path,
-  whole: History,
-  answer: [List<Int>],
-  edit rng: Rng,
-  left_joins: [ModelLeftJoin] = [],
-) {
+fn check_limits(world: World, folder: Path, whole: History, answer: [List<Int>], edit rng: Rng) {
   path: Path = "{folder}/queries/q.journal"
   journal = io.read(path)
   io.remove(path)
 
-  charges = whole.replies.all.map(reply => @sources[Int(reply.source[1] - '0')].charge)
-  shown = World { ..self, mentions: left_joins.last()?.on.mentions else @mentions }
+  charges = whole.replies.all.map(reply => world.sources[Int(reply.source[1] - '0')].charge)
   var made = 0
   for _ in 0..2 {
     limit = rng.below(charges.sum() + 1)
@@ -645,203 +720,142 @@ fn World.check_limits(
     paid = whole.replies.all[..made]
     (rows, history) = answered(Store(folder), whole.start.query, sources.Money.units(limit))
     expect history.replies.all == paid and history.is_finished == (made == charges.size)
-    expect rows == @rows_so_far(whole.start, paid, answer, left_joins)
+    expect rows == rows_so_far(world, order_of(whole.start), paid, answer)
   }
 
-  expect answered(Store(folder), whole.start.query).0 == shown.printed(answer)
+  expect answered(Store(folder), whole.start.query).0 == printed(world, answer)
   expect io.read(path) == journal
 
   made = rng.below(charges.size + 1)
   expect rows_after_change(folder, whole.start, made, edit rng)
-    == @rows_so_far(whole.start, whole.replies.all[..made], answer, left_joins)
+    == rows_so_far(world, order_of(whole.start), whole.replies.all[..made], answer)
 }
 
-// Returns how many rows the query had, or none if it was unanswerable.
-fn check_world(seed: u64) -> Size? {
+// Returns the combinations that the query had, or none if it was unanswerable.
+fn check_world(seed: u64, draw: fn(edit Rng) -> World) -> List<List<Int>>? {
   var rng = random.new(seed)
-  world = random_world(edit rng)
-  store = Store("./w{seed}")
+  world = draw(edit rng)
+  folder: Path = "./w{seed}"
+  store = Store(folder)
   world.fill(store, edit rng)
   query = world.query(edit rng)
-  if not world.has_order([]) {
+  if not is_answerable(world) {
     _ = answered(store, query) catch Problem.unanswerable(message) {
-      world.check_refusal(message)
+      expect message == refusal(world)
       return none
     }
 
     panic("it was answered, though no ordering works")
   }
 
+  answer = answer_of(world)
   (rows, history) = answered(store, query)
-  expect rows == world.answer()
-  world.check_calls(history)
-  check_resuming("./w{seed}", query, rows, edit rng)
-  var chosen = List<Int>()
-  world.check_limits("./w{seed}", history, world.combinations(edit chosen), edit rng)
-  rows.size
+  expect rows == printed(world, answer)
+  expect history.start.order == plan(store, world.without_left_joins().query(edit rng)).start.order
+  check_calls(world, history)
+  check_resuming(folder, query, rows, edit rng)
+  check_limits(world, folder, history, answer, edit rng)
+  answer
 }
 
-test "random queries agree with the model" (seed: u64) { _ = check_world(seed) }
+test "random queries agree with the model" (seed: u64) { _ = check_world(seed, random_world) }
 
 test "these seeds reach unanswerable queries, empty answers and others" {
   set_time_limit(120s)
-  outcomes = List.filled_by(600, seed => check_world(u64(seed)))
+  outcomes = List.filled_by(600, seed => check_world(u64(seed), random_world)?.size)
   expect outcomes.count(rows => rows is none) >= 100
   expect outcomes.count(rows => rows == 0) >= 60
   expect outcomes.count(rows => (rows else 0) > 1) >= 60
 }
 
-fn random_left_join(edit rng: Rng, before: World) -> ModelLeftJoin {
-  (mention, source) = (before.mentions.size, rng.below(3))
-  var on = World { ..before, mentions: before.mentions + [source], clauses: [] }
-  lookups = before.sources[source].lookups
+fn World.add_random_left_join(edit self, edit rng: Rng) {
+  (mention, source) = (@mentions.size, rng.below(3))
+  @mentions.push(source)
+  var on = Conditions {}
+  lookups = @sources[source].lookups
   for column in lookups[rng.below(lookups.size)] {
-    on.clauses.push(on.random_clause(edit rng, Spot { mention, column }, "="))
+    on.clauses.push(@random_clause(edit rng, Spot { mention, column }, "="))
   }
 
   while on.clauses.is_empty() or rng.below(2) == 0 {
-    (left, symbol) =
-      (on.random_spot(edit rng), ["=", "=", "!=", "<", "<=", ">", ">="][rng.below(7)])
-    on.clauses.push(on.random_clause(edit rng, left, symbol))
+    (left, symbol) = (@random_spot(edit rng), ["=", "=", "!=", "<", "<=", ">", ">="][rng.below(7)])
+    on.clauses.push(@random_clause(edit rng, left, symbol))
   }
 
-  on.null_tests = on.random_null_tests(edit rng)
-  where_tests = on.random_null_tests(edit rng)
+  on.null_tests = @random_null_tests(edit rng)
+  where_tests = @random_null_tests(edit rng)
     .map(test => ModelNullTest { spot: Spot { ..test.spot, mention }, is_null: rng.below(3) > 0 })
 
-  ModelLeftJoin { mention, on, where_tests }
-}
-
-fn ModelLeftJoin.text(self, edit rng: Rng) -> Text {
-  " left join s{@on.mentions[@mention]} m{@mention} on {@on.conditions(edit rng).join(" and ")}"
-}
-
-// Tries each combination with every row of the whole table.
-fn ModelLeftJoin.joined(self, combinations: [List<Int>]) -> List<List<Int>> {
-  longer = combinations.flat_map(start => {
-    var chosen = copy start
-    matches = @on.combinations(edit chosen)
-    if matches.is_empty() { [start + [no_match]] } else { matches }
-  })
-
-  longer.filter(chosen => @where_tests.all(test => @on.passes(chosen, test)))
-}
-
-// Returns none if the `on` supplies no lookup. The keys are those of a plain join with that `on`.
-fn ModelLeftJoin.turn(self, plain: World, combinations: [List<Int>]) -> Turn? {
-  (source, called) = (@on.mentions[@mention], List.filled_by(@mention, at => Int(at)))
-  lookup = try @on.usable_lookup(@mention, called)
-  world = World { ..@on, clauses: plain.clauses + @on.clauses }
-  if world.is_contradictory() { return Turn { source, lookup, keys: [] } }
-  left = world.narrowed(combinations, called)
-  keys = world.needed_keys(@mention, world.sources[source].lookups[lookup], called, left)
-  Turn { source, lookup, keys }
-}
-
-// A match is known once its key is answered, and a missing one once all that could match are.
-fn ModelLeftJoin.is_settled(self, plain: World, replies: [Reply], chosen: [Int]) -> Bool {
-  if chosen[@mention] != no_match {
-    return @on.has_row(replies, chosen, @mention, List.filled_by(@mention, at => Int(at)))
-  }
-
-  turn = @turn(plain, [copy chosen[..@mention]]) else panic("the query was answered")
-  turn.keys.all(key => has_answer(replies, turn.source, turn.lookup, key))
+  @left_joins.push(ModelLeftJoin { mention, on, where_tests })
 }
 
 // Most random queries have no rows, so this mostly draws again until one has some.
-fn random_start(edit rng: Rng) -> (World, List<List<Int>>) {
+fn random_start(edit rng: Rng) -> World {
   loop {
-    var chosen = List<Int>()
     world = random_world(edit rng)
     if world.mentions.size > 2 { continue }
-    combinations = world.combinations(edit chosen)
-    has_rows = world.has_order([]) and not combinations.is_empty()
-    if has_rows or rng.below(20) == 0 { return (world, combinations) }
+    has_rows = is_answerable(world) and not answer_of(world).is_empty()
+    if has_rows or rng.below(20) == 0 { return world }
   }
 }
 
-type Outcome = unanswerable | partly_matched | other
-
-fn check_left_joins(seed: u64) -> Outcome {
-  var rng = random.new(seed)
-  var (plain, combinations) = random_start(edit rng)
-  var whole = copy plain, left_joins = List<ModelLeftJoin>(), turns = List<Turn>()
-  for _ in 0..1 + rng.below(4 - plain.mentions.size) {
-    left = random_left_join(edit rng, whole)
-    if left.turn(plain, combinations) is some(turn) { turns.push(turn) }
-    combinations = left.joined(combinations)
-    whole = copy left.on
-    left_joins.push(left)
-  }
-
-  whole.selected = List.filled_by(rng.below(5), _ => whole.random_spot(edit rng))
-  joins_text = left_joins.map(left => left.text(edit rng)).join("")
-  tests = left_joins.flat_map(left => left.where_tests.map(test => test.text()))
-  plain.selected = whole.selected
-  query = plain.query(edit rng, joins_text, tests)
-  store = Store("./w{seed}")
-  plain.fill(store, edit rng)
-  if not plain.has_order([]) or turns.size < left_joins.size {
-    _ = answered(store, query) catch Problem.unanswerable(message) {
-      plain.check_refusal(message, left_joins)
-      return :unanswerable
-    }
-
-    panic("it was answered, though an input is missing")
-  }
-
-  (rows, history) = answered(store, query)
-  expect rows == whole.printed(combinations)
-  expect history.start.order
-    == plan(store, World { ..plain, selected: [] }.query(edit rng)).start.order
-  plain.check_calls(history, turns)
-  check_resuming("./w{seed}", query, rows, edit rng)
-  plain.check_limits("./w{seed}", history, combinations, edit rng, left_joins)
-
-  missing = combinations.count(chosen => chosen.has(no_match))
-  if 0 < missing < combinations.size { :partly_matched } else { :other }
+fn random_left_world(edit rng: Rng) -> World {
+  var world = random_start(edit rng)
+  for _ in 0..1 + rng.below(4 - world.plain_count()) { world.add_random_left_join(edit rng) }
+  world.selected = List.filled_by(rng.below(5), _ => world.random_spot(edit rng))
+  world
 }
 
-test "random left joins agree with the model" (seed: u64) { _ = check_left_joins(seed) }
+test "random left joins agree with the model" (seed: u64) {
+  _ = check_world(seed, random_left_world)
+}
+
+fn is_partly_matched(answer: [List<Int>]) -> Bool {
+  0 < answer.count(chosen => chosen.has(no_match)) < answer.size
+}
 
 test "these seeds reach left joins that are unanswerable, and that match only some rows" {
   set_time_limit(120s)
-  outcomes = List.filled_by(1500, seed => check_left_joins(u64(seed)))
-  expect outcomes.count(outcome => outcome is :unanswerable) >= 150
-  expect outcomes.count(outcome => outcome is :partly_matched) >= 100
+  outcomes = List.filled_by(1500, seed => check_world(u64(seed), random_left_world))
+  expect outcomes.count(answer => answer is none) >= 150
+  expect outcomes.count(answer => answer is some(found) and is_partly_matched(found)) >= 100
 }
 
-// The worlds above seldom have enough rows for a join to make a tree of them.
-test "random joins of longer tables by comparisons agree with the model" (seed: u64) {
-  set_time_limit(120s)
-  var rng = random.new(seed)
+// The other worlds seldom have enough rows for a join to make a tree of them. This one joins two
+// longer tables by comparisons.
+fn random_long_world(edit rng: Rng) -> World {
   palette = Palette { texts: all_texts.first_items(2 + rng.below(2) * 9), numbers: all_numbers }
   models = List.filled_by(2, at => {
     rows = List.filled_by([250, 50][at], _ => palette.random_row(edit rng))
     ModelSource { rows, lookups: [[]], batch: 1, charge: 0 }
   })
 
-  var both = World { palette, sources: models, mentions: [0, 1], clauses: [], selected: [] }
-  first = World { ..both, mentions: [0] }
+  var world = World { palette, sources: models, mentions: [0, 1] }
   for _ in 0..1 + rng.below(4) {
-    left = both.random_spot(edit rng)
+    left = world.random_spot(edit rng)
     mention = if rng.below(5) == 0 { left.mention } else { 1 - left.mention }
     right = Spot { mention, column: left.column / 2 * 2 + rng.below(2) }
     symbol = ["=", "!=", "<", "<=", ">", ">="][rng.below(6)]
-    both.clauses.push(ModelClause { left, symbol, right: :spot(right) })
+    world.plain.clauses.push(ModelClause { left, symbol, right: :spot(right) })
   }
 
+  world
+}
+
+test "random joins of longer tables by comparisons agree with the model" (seed: u64) {
+  set_time_limit(120s)
+  var rng = random.new(seed)
+  drawn = random_long_world(edit rng)
   store = Store("./w{seed}")
-  both.fill(store, edit rng)
-  expect answered(store, both.query(edit rng)).0 == both.answer()
-  store.forget_query("q")
+  drawn.fill(store, edit rng)
 
   unmatched = ModelNullTest { spot: Spot { mention: 1, column: 0 }, is_null: true }
-  left = ModelLeftJoin { mention: 1, on: both, where_tests: List.filled(rng.below(2), unmatched) }
-  on = left.text(edit rng)
-  query = first.query(edit rng, on, left.where_tests.map(test => test.text()))
-  var chosen = List<Int>()
-  expect answered(store, query).0 == both.printed(left.joined(first.combinations(edit chosen)))
+  where_tests = List.filled(rng.below(2), unmatched)
+  left = ModelLeftJoin { mention: 1, on: drawn.plain, where_tests }
+  for world in [drawn, World { ..drawn, plain: Conditions {}, left_joins: [left] }] {
+    expect answered(store, world.query(edit rng)).0 == printed(world, answer_of(world))
+    store.forget_query("q")
+  }
 }
 
 // Counts that have nothing to do with the rows, and that often make the usual order look large.
@@ -855,11 +869,11 @@ fn random_counts(edit rng: Rng) -> Counts {
   Counts { rows, columns }
 }
 
-fn World.paid_lookups(self, order: [Size]) -> Map<Int, Int?> {
+fn paid_lookups(world: World, order: [Size]) -> Map<Int, Int?> {
   var lookups = Map<Int, Int?>()
   for turn, mention in order {
-    if @sources[@mentions[mention]].charge == 0 { continue }
-    lookups[mention] = @usable_lookup(mention, order[..turn].map(earlier => Int(earlier)))
+    if world.sources[world.mentions[mention]].charge == 0 { continue }
+    lookups[mention] = world.usable_lookup(mention, order[..turn].map(earlier => Int(earlier)))
   }
 
   lookups
@@ -869,7 +883,7 @@ fn World.paid_lookups(self, order: [Size]) -> Map<Int, Int?> {
 fn check_misleading_counts(seed: u64) -> Bool {
   var rng = random.new(seed)
   world = random_world(edit rng)
-  if not world.has_order([]) { return false }
+  if not is_answerable(world) { return false }
   store = Store("./w{seed}")
   world.fill(store, edit rng)
   planned = plan(store, world.query(edit rng))
@@ -878,11 +892,11 @@ fn check_misleading_counts(seed: u64) -> Bool {
   order = workable_order(stages_of(usual), counted)
   if order == usual.order { return false }
 
-  expect world.paid_lookups(order) == world.paid_lookups(usual.order)
+  expect paid_lookups(world, order) == paid_lookups(world, usual.order)
   _ = store.open_journal("q", () => Start(usual.query, usual.editions, order)).close()
   (rows, history) = answered(store, usual.query)
-  expect rows == world.answer() and history.start.order == order
-  world.check_calls(history)
+  expect rows == printed(world, answer_of(world)) and history.start.order == order
+  check_calls(world, history)
   true
 }
 
