@@ -677,33 +677,8 @@ fn rows_so_far(world: World, order: [Int], paid: [Reply], answer: [List<Int>]) -
   printed(world, known)
 }
 
-// Leaves a finished query as a kill would have after `made` calls, and replaces or removes one of
-// its sources. Returns what a run with a limit then prints, which has to add nothing to the
-// journal.
-fn rows_after_change(folder: Path, start: Start, made: Int, edit rng: Rng) -> List<List<Text>> {
-  store = Store(folder)
-  path: Path = "{folder}/queries/q.journal"
-  whole = io.read_text(path)
-  kept = "{whole.lines()[..made + 1].join("\n")}\n"
-  io.save(path, kept)
-
-  name = start.editions[rng.below(start.editions.size)].source.name
-  table = io.read("{folder}/sources/{name}.table")
-  (source, rows) = sources.read_csv(name, "c0,c1,c2,c3\nnew,new,1,1", Terms {})
-  if rng.below(2) == 0 { store.remove_source(name) } else { store.add_source(source, rows, true) }
-  shown = answered(store, start.query, sources.Money.units([0, 3, 9999][rng.below(3)])).0
-  expect answered(store, start.query) fails Problem.invalid(_)
-  expect io.read_text(path) == kept
-
-  io.save("{folder}/sources/{name}.table", table)
-  _ = answered(store, start.query)
-  expect io.read_text(path) == whole
-  shown
-}
-
-// Starts the query again, and runs it with random limits, then with none, and then with a limit and
-// a changed source. `whole` is the history of a run that had no limit, and `answer` has the model's
-// combinations.
+// Starts the query again, and runs it with random limits and then with none. `whole` is the history
+// of a run that had no limit, and `answer` has the model's combinations.
 fn check_limits(world: World, folder: Path, whole: History, answer: [List<Int>], edit rng: Rng) {
   path: Path = "{folder}/queries/q.journal"
   journal = io.read(path)
@@ -725,10 +700,37 @@ fn check_limits(world: World, folder: Path, whole: History, answer: [List<Int>],
 
   expect answered(Store(folder), whole.start.query).0 == printed(world, answer)
   expect io.read(path) == journal
+}
 
-  made = rng.below(charges.size + 1)
-  expect rows_after_change(folder, whole.start, made, edit rng)
-    == rows_so_far(world, order_of(whole.start), whole.replies.all[..made], answer)
+// Leaves a finished query as a kill would have, and replaces or removes one of its sources. A run
+// with a limit then has to print the rows so far, and add nothing to the journal.
+fn check_changed_source(
+  world: World,
+  folder: Path,
+  whole: History,
+  answer: [List<Int>],
+  edit rng: Rng,
+) {
+  (store, start) = (Store(folder), whole.start)
+  path: Path = "{folder}/queries/q.journal"
+  journal = io.read_text(path)
+  made = rng.below(whole.replies.all.size + 1)
+  kept = "{journal.lines()[..made + 1].join("\n")}\n"
+  io.save(path, kept)
+
+  name = start.editions[rng.below(start.editions.size)].source.name
+  table = io.read("{folder}/sources/{name}.table")
+  (source, rows) = sources.read_csv(name, "c0,c1,c2,c3\nnew,new,1,1", Terms {})
+  if rng.below(2) == 0 { store.remove_source(name) } else { store.add_source(source, rows, true) }
+  limit = sources.Money.units([0, 3, 9999][rng.below(3)])
+  expect answered(store, start.query, limit).0
+    == rows_so_far(world, order_of(start), whole.replies.all[..made], answer)
+  expect answered(store, start.query) fails Problem.invalid(_)
+  expect io.read_text(path) == kept
+
+  io.save("{folder}/sources/{name}.table", table)
+  _ = answered(store, start.query)
+  expect io.read_text(path) == journal
 }
 
 // Returns the combinations that the query had, or none if it was unanswerable.
@@ -755,6 +757,7 @@ fn check_world(seed: u64, draw: fn(edit Rng) -> World) -> List<List<Int>>? {
   check_calls(world, history)
   check_resuming(folder, query, rows, edit rng)
   check_limits(world, folder, history, answer, edit rng)
+  check_changed_source(world, folder, history, answer, edit rng)
   answer
 }
 
@@ -911,12 +914,12 @@ fn answered_from(order: [Size], is_finished: Bool) -> List<List<Text>> {
   store = Store("./forged")
   (source, rows) = sources.read_csv("s", "c\n1\n", Terms {})
   store.add_source(source, rows, false)
-  planned_2 = plan(store, "select * from s a, s b")
-  planned = planned_2.start
-  var journal = store.open_journal("q", () => Start(planned.query, planned.editions, order))
+  planned = plan(store, "select * from s a, s b")
+  start = planned.start
+  var journal = store.open_journal("q", () => Start(start.query, start.editions, order))
   if is_finished { journal.finish() }
   _ = journal.close()
-  answered(store, planned.query).0
+  answered(store, start.query).0
 }
 
 test "a journal's order is followed" { expect answered_from([1, 0], false) == [["1", "1"]] }
