@@ -4,7 +4,7 @@ import ./joins { Join, agree_on, extensions, left_extensions, shown_rows, widene
 import ./plans { Step, supplies }
 import ./queries { Query }
 import ./replies { Replies, Reply }
-import ./scopes { Combination, Rule, is_wanted, meets_tests, obeys_all }
+import ./scopes { Combination, Rule, meets_tests, obeys_all }
 import ./sources { Key, Source, spelling }
 import ./stages { LeftJoin, Stages }
 import ./values { Row }
@@ -35,21 +35,21 @@ spec fn gave_when_asked(source: Source, all: [Reply], row: Row) -> Bool {
 
 spec fn all_gave_only_asked(query: Query, all: [Reply]) -> Bool {
   opaque
-  every relation in query.relations { gave_only_asked(relation.source, all) }
+  every relation in query.mentions { gave_only_asked(relation.source, all) }
 }
 
 spec fn all_gave_when_asked(query: Query, all: [Reply], rows: [Row]) -> Bool {
   opaque
-  rows.size == query.relations.size
-    and every at, relation in query.relations { gave_when_asked(relation.source, all, rows[at]) }
+  rows.size == query.mentions.size
+    and every at, relation in query.mentions { gave_when_asked(relation.source, all, rows[at]) }
 }
 
 // The combination's row of each called relation is in a reply from that relation's source.
 spec fn was_returned(query: Query, all: [Reply], called: [Int], rows: [Row]) -> Bool {
   opaque
   every at in called {
-    0 <= at < rows.size and at < query.relations.size and any reply in all {
-      reply.source == query.relations[at].source.name
+    0 <= at < rows.size and at < query.mentions.size and any reply in all {
+      reply.source == query.mentions[at].source.name
         and any answer in reply.answers { answer.rows.has(rows[at]) }
     }
   }
@@ -60,12 +60,11 @@ spec fn was_returned(query: Query, all: [Reply], called: [Int], rows: [Row]) -> 
 pub spec fn is_answer(combinations: [[Row]], query: Query, all: [Reply], is_stopped: Bool) -> Bool {
   opaque
   (every rows in combinations {
-    was_returned(query, all, range_list(0, query.relations.size), rows)
+    was_returned(query, all, range_list(0, query.mentions.size), rows)
   })
-    and (not all_gave_only_asked(query, all)
-      or every rows in combinations { is_wanted(query.scope, rows) })
+    and (not all_gave_only_asked(query, all) or every rows in combinations { query.wants(rows) })
     and every rows: List<Row> {
-      if is_wanted(query.scope, rows) and all_gave_when_asked(query, all, rows) {
+      if query.wants(rows) and all_gave_when_asked(query, all, rows) {
         is_stopped or combinations.has(rows)
       }
     }
@@ -98,14 +97,14 @@ pub spec fn are_needed(
 ) -> Bool {
   opaque
   not all_gave_only_asked(query, all) or any turn, at in order {
-    query.relations.get(at)?.source == source and every key in keys {
+    query.mentions.get(at)?.source == source and every key in keys {
       is_needed_in_turn(query, all, order[..turn], plans.input_ids(query, at, lookup), key)
     }
   }
 }
 
 spec fn meets_on(left: LeftJoin, start: [Row], row: Row) -> Bool {
-  is_wanted(left.query.scope, with_row(start, left.relation, row))
+  left.query.wants(with_row(start, left.relation, row))
 }
 
 spec fn gave(source: Source, all: [Reply], row: Row) -> Bool {
@@ -257,7 +256,7 @@ pub proof fn no_match_is_missed(
     if meets_on(left, shown, row)
         and gave_when_asked(left.source(), all, row)
         and left.relation < shown.size {
-      gave(left.source(), all, shown[left.relation]) and is_wanted(left.query.scope, shown)
+      gave(left.source(), all, shown[left.relation]) and left.query.wants(shown)
     }
   }
 

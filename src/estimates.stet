@@ -2,7 +2,7 @@
 // rule. The numbers are exact, since rounding would decide the rule's ties and boundaries.
 import ./counts { ColumnCounts, Counts }
 import ./fractions { Fraction }
-import ./queries { Query, Relation }
+import ./queries { Ids, Query }
 import ./sources { Name }
 
 // `values` has how many different values each variable is taken to have.
@@ -37,9 +37,9 @@ pub fn Estimate.join(edit self, other: Estimate) {
 }
 
 // The rows of one mention that meet the query's conditions on it alone.
-fn estimate_of(query: Query, relation: Relation, counted: Counts) -> Estimate {
+fn estimate_of(query: Query, ids: Ids, counted: Counts) -> Estimate {
   var estimate = Estimate { combinations: Fraction(counted.rows), values: Map() }
-  for at, id in relation.variables {
+  for at, id in ids {
     (variable, column) = (query.variables[id], counted.columns[at])
     if not variable.needs_value and variable.conditions.is_empty() { continue }
     if column.filled < counted.rows {
@@ -62,8 +62,8 @@ fn estimate_of(query: Query, relation: Relation, counted: Counts) -> Estimate {
 // Returns an estimate for each of the query's relations, or none if a source has no counts.
 pub fn for_relations(query: Query, counted: Map<Name, Counts>) -> List<Estimate>? {
   var estimates = List<Estimate>()
-  for relation in query.relations {
-    estimates.push(estimate_of(query, relation, try counted.get(relation.source.name)))
+  for at, relation in query.mentions {
+    estimates.push(estimate_of(query, query.ids[at], try counted.get(relation.source.name)))
   }
 
   estimates

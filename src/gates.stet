@@ -8,13 +8,13 @@ import ./values { Row }
 pub spec fn is_gate(query: Query, earlier: [Size], gate: [Rule]) -> Bool {
   opaque
   every each: Combination {
-    obeys_all(query.scope.mentions, each.rows, gate) == query.fits(earlier, each.rows)
+    obeys_all(query.mentions, each.rows, gate) == query.fits(earlier, each.rows)
   }
 }
 
 fn cell_rules(query: Query, place: Place) -> List<Rule> {
   claim every each: Combination {
-    obeys_all(query.scope.mentions, each.rows, result) == query.cell_fits(each.rows, place)
+    obeys_all(query.mentions, each.rows, result) == query.cell_fits(each.rows, place)
   }
 
   variable = query.variables[query.variable_at(place)]
@@ -26,7 +26,7 @@ fn cell_rules(query: Query, place: Place) -> List<Rule> {
 fn pair_rules(query: Query, a: Place, b: Place) -> List<Rule> {
   claim every each: Combination {
     if query.cell_fits(each.rows, a) {
-      obeys_all(query.scope.mentions, each.rows, result) == query.cells_agree(each.rows, a, b)
+      obeys_all(query.mentions, each.rows, result) == query.cells_agree(each.rows, a, b)
     }
   }
 
@@ -44,8 +44,7 @@ spec fn place_fits(query: Query, rows: [Row], place: Place, others: [Place]) -> 
 
 fn place_rules(query: Query, place: Place, others: [Place]) -> List<Rule> {
   claim every each: Combination {
-    obeys_all(query.scope.mentions, each.rows, result)
-      == place_fits(query, each.rows, place, others)
+    obeys_all(query.mentions, each.rows, result) == place_fits(query, each.rows, place, others)
   }
 
   var rules = cell_rules(query, place)
@@ -58,12 +57,12 @@ fn place_rules(query: Query, place: Place, others: [Place]) -> List<Rule> {
 pub fn gate(query: Query, earlier: [Size]) -> List<Rule> {
   claim is_gate(query, earlier, result)
 
-  places = query.places().filter(place => earlier.has(place.relation))
+  places = scopes.places(query.mentions).filter(place => earlier.has(place.relation))
   tests = query.null_tests.filter(test => earlier.has(test.place.relation))
   var rules = tests.map(test => Rule.null_test(test))
   for at, place in places {
     invariant every each: Combination {
-      obeys_all(query.scope.mentions, each.rows, rules)
+      obeys_all(query.mentions, each.rows, rules)
         == ((every test in tests { test.is_met(each.rows) })
           and every done in places[..at] { place_fits(query, each.rows, done, places) })
     }

@@ -2,7 +2,7 @@
 import ./plans { Input, Step, supplies }
 import ./queries { Query }
 import ./scopes {
-  NullTest, Output, Place, Rule, cell_at, is_wanted, meets_tests, obeys_all, passes_tests, value_at,
+  NullTest, Output, Place, Rule, cell_at, meets_tests, obeys_all, passes_tests, value_at,
 }
 import ./sources { Key, Source, spelling }
 import ./trees { Bound, Tree, is_within, meets_bounds, tried }
@@ -18,7 +18,7 @@ pub type Join {
   picks: List<List<Size>>,
   pub readonly count: Size,
 }
-  claim @rows.size == @query.relations.size and @picks.size == @query.relations.size
+  claim @rows.size == @query.mentions.size and @picks.size == @query.mentions.size
 
 spec fn picked(rows: [Row], picks: [Size], combination: Int) -> Row {
   pick = picks.get(combination) else return []
@@ -68,10 +68,10 @@ pub fn Join.new(query: Query) -> Join {
   claim identical(result.query, query)
   claim result.count <= 1 and result.has_only_fitting([])
   claim every rows: List<Row> {
-    if is_wanted(query.scope, rows) { result.has_start_of(rows, []) }
+    if query.wants(rows) { result.has_start_of(rows, []) }
   }
 
-  size = query.relations.size
+  size = query.mentions.size
   Join {
     query,
     rows: List.filled(size, List<Row>()),
@@ -84,7 +84,7 @@ pub spec fn widened(combinations: [[Row]]) -> [[Row]] { combinations.map(each =>
 
 // Goes on to a query that has one more relation.
 pub fn Join.widen(take self, query: Query) -> Join {
-  require query.relations.size == @query.relations.size + 1
+  require query.mentions.size == @query.mentions.size + 1
   claim identical(result.query, query)
   claim result.combinations() == widened((old self).combinations())
 
@@ -101,14 +101,14 @@ fn Join.cell(self, combination: Size, place: Place) -> Str {
 }
 
 fn Join.value(self, combination: Size, place: Place) -> Value {
-  claim result.bytes == value_at(@query.scope.mentions, @combination(combination), place)
+  claim result.bytes == value_at(@query.mentions, @combination(combination), place)
 
   @query.kind_at(place).value(@cell(combination, place))
     else panic("a row is dropped if it's blank in a joined column")
 }
 
 spec fn Join.spelled_at(self, combination: Int, places: [Place]) -> [[u8]] {
-  places.map(place => value_at(@query.scope.mentions, @combination(combination), place))
+  places.map(place => value_at(@query.mentions, @combination(combination), place))
 }
 
 fn Join.values_at(self, combination: Size, places: [Place]) -> Key {
@@ -150,8 +150,7 @@ fn Join.lengthen(self, keys: [Key], combination: Size, input: Input) -> List<Key
 spec fn Join.can_end(self, combination: Int, input: Input, key: [Value]) -> Bool {
   last = key.last() else return false
   match input {
-    :earlier(place) =>
-      last.bytes == value_at(@query.scope.mentions, @combination(combination), place)
+    :earlier(place) => last.bytes == value_at(@query.mentions, @combination(combination), place)
     :listed(choices) => choices.has(last)
     :same_as(other) => other < key.size - 1 and last == key[other]
   }
@@ -179,7 +178,7 @@ fn Join.keys_from(self, combination: Size, inputs: [Input]) -> List<Key> {
 }
 
 fn Join.obeys(self, combination: Size, rule: Rule) -> Bool {
-  claim result == scopes.obeys(@query.scope.mentions, @combination(combination), rule)
+  claim result == scopes.obeys(@query.mentions, @combination(combination), rule)
 
   match rule {
     :between(left, comparison, right) =>
@@ -190,7 +189,7 @@ fn Join.obeys(self, combination: Size, rule: Rule) -> Bool {
 }
 
 fn Join.passes_gate(self, combination: Size, gate: [Rule]) -> Bool {
-  claim result == obeys_all(@query.scope.mentions, @combination(combination), gate)
+  claim result == obeys_all(@query.mentions, @combination(combination), gate)
 
   gate.all(rule => @obeys(combination, rule))
 }
@@ -198,7 +197,7 @@ fn Join.passes_gate(self, combination: Size, gate: [Rule]) -> Bool {
 // One of the first `count` combinations passes the gate, and supplies the key.
 pub spec fn Join.asks_for(self, count: Int, inputs: [Input], gate: [Rule], key: [Value]) -> Bool {
   any combination in 0..count {
-    obeys_all(@query.scope.mentions, @combination(combination), gate)
+    obeys_all(@query.mentions, @combination(combination), gate)
       and supplies(@query, @combination(combination), inputs, spelling(key))
   }
 }
@@ -218,7 +217,7 @@ pub fn Join.keys(self, step: Step, gate: [Rule] = []) -> List<Key> {
 
     invariant every values: Key {
       seen.has(values) == any done in 0..combination {
-        obeys_all(@query.scope.mentions, @combination(done), gate)
+        obeys_all(@query.mentions, @combination(done), gate)
           and spelling(values) == @spelled_at(done, places)
       }
     }
@@ -230,7 +229,7 @@ pub fn Join.keys(self, step: Step, gate: [Rule] = []) -> List<Key> {
     more = @keys_from(combination, step.inputs)
     prove every key in more { not keys.has(key) } by {
       prove every done in 0..combination {
-        not obeys_all(@query.scope.mentions, @combination(done), gate)
+        not obeys_all(@query.mentions, @combination(done), gate)
           or not supplies(@query, @combination(done), step.inputs, spelling(key))
       } by {
         prove if supplies(@query, @combination(done), step.inputs, spelling(key)) {

@@ -22,7 +22,7 @@ pub spec fn matching_rows(query: Query, step: Step, combination: [Row], rows: [R
 spec fn has_earlier_values(query: Query, step: Step, combination: [Row], key: Key) -> Bool {
   every at, input in step.inputs {
     if input is :earlier(place) {
-      key.get(at)?.bytes == value_at(query.scope.mentions, combination, place)
+      key.get(at)?.bytes == value_at(query.mentions, combination, place)
     }
   }
 }
@@ -41,8 +41,8 @@ pub spec fn left_extensions(
   rows: [Row],
   unanswered: [Key],
 ) -> [[Row]] {
-  relation = query.relations.get(step.relation) else return []
-  can_match = obeys_all(query.scope.mentions, combination, gate)
+  relation = query.mentions.get(step.relation) else return []
+  can_match = obeys_all(query.mentions, combination, gate)
   matches = if can_match { matching_rows(query, step, combination, rows) } else { [] }
   is_waiting = can_match and awaits(query, step, combination, unanswered)
   shown_rows(relation.source, matches, tests, is_waiting)
@@ -62,7 +62,7 @@ data Sides {
 fn Sides.new(query: Query, step: Step, tests: [NullTest], take rows: List<Row>) -> Sides {
   claim result.are_for(query, step) and result.tests == tests and result.rows == old rows
 
-  source = query.relations[step.relation].source
+  source = query.mentions[step.relation].source
   var shown = List<Row>(), hidden = List<Row>()
   for at, row in take rows {
     invariant shown == side(query, step, tests, (old rows)[..at], true)
@@ -102,7 +102,7 @@ fn Awaited.new(step: Step, unanswered: [Key]) -> Awaited {
     every at, key in unanswered {
       has_earlier_values(query, step, each.rows, key)
         == (spelling(supplied[at])
-          == places.map(place => value_at(query.scope.mentions, each.rows, place)))
+          == places.map(place => value_at(query.mentions, each.rows, place)))
     }
   }
 
@@ -191,6 +191,6 @@ pub fn Join.add_left(
   }
 
   var shown = take sides.shown.rows
-  shown.push(@query.relations[step.relation].source.blank_row())
+  shown.push(@query.mentions[step.relation].source.blank_row())
   @keep_pairs(step, shown, kept, partners)
 }

@@ -9,47 +9,45 @@ import ./sources { BatchSize, Lookup }
 
 // The query lists the variable's values, or an earlier source returns them.
 pub spec fn supplied(query: Query, earlier: [Size], id: Size) -> Bool {
-  (query.variables.get(id) is some(variable) and variable.is_given()) or any at in earlier {
-    at < query.relations.size and query.relations[at].variables.has(id)
-  }
+  (query.variables.get(id) is some(variable) and variable.is_given())
+    or any at in earlier { at < query.mentions.size and query.ids[at].has(id) }
 }
 
 // An earlier source returns the column, or the user gave it values, by = or `in`.
 spec fn has_own_values(query: Query, earlier: [Size], place: Place) -> Bool {
-  has_place(query.scope.mentions, place)
+  has_place(query.mentions, place)
     and (earlier.has(place.relation)
-      or any rule in query.scope.rules { rule is :on(given, :one_of(_)) and given == place })
+      or any rule in query.rules { rule is :on(given, :one_of(_)) and given == place })
 }
 
 // A column is supplied just when the user's = conditions lead from it to one of those.
 pub proof fn supplied_as_written(query: Query, earlier: [Size], place: Place) {
-  require has_place(query.scope.mentions, place)
+  require has_place(query.mentions, place)
   claim supplied(query, earlier, query.variable_at(place)) == any other: Place {
-    are_equated(query.scope.rules, place, other) and has_own_values(query, earlier, other)
+    are_equated(query.rules, place, other) and has_own_values(query, earlier, other)
   }
 
   id = query.variable_at(place)
-  if earlier.first_where(at => at < query.relations.size and query.relations[at].variables.has(id))
-        is some(relation)
-      and query.relations[relation].variables.find(id) is some(column) {
+  if earlier.first_where(at => at < query.mentions.size and query.ids[at].has(id)) is some(relation)
+      and query.ids[relation].find(id) is some(column) {
     other = Place { relation, column }
-    prove are_equated(query.scope.rules, place, other) and has_own_values(query, earlier, other)
+    prove are_equated(query.rules, place, other) and has_own_values(query, earlier, other)
   } else if query.variables[id].is_given() {
-    prove any rule in query.scope.rules {
-      rule is :on(other, :one_of(_)) and id_at(query.relations, other) == id
+    prove any rule in query.rules {
+      rule is :on(other, :one_of(_)) and id_at(query.ids, other) == id
     }
   }
 }
 
 pub spec fn has_inputs(query: Query, earlier: [Size], at: Size, lookup: [Size]) -> Bool {
-  at < query.relations.size and every column in lookup {
-    query.relations[at].variables.get(column) is some(id) and supplied(query, earlier, id)
+  at < query.mentions.size and every column in lookup {
+    query.ids[at].get(column) is some(id) and supplied(query, earlier, id)
   }
 }
 
 pub spec fn callable(query: Query, earlier: [Size], at: Size) -> Bool {
-  at < query.relations.size
-    and any lookup in query.relations[at].source.lookups { has_inputs(query, earlier, at, lookup) }
+  at < query.mentions.size
+    and any lookup in query.mentions[at].source.lookups { has_inputs(query, earlier, at, lookup) }
 }
 
 pub spec fn each_callable(query: Query, order: [Size]) -> Bool {
@@ -57,14 +55,13 @@ pub spec fn each_callable(query: Query, order: [Size]) -> Bool {
 }
 
 pub spec fn works(query: Query, order: [Size]) -> Bool {
-  each_callable(query, order) and every at in 0..query.relations.size { order.has(at) }
+  each_callable(query, order) and every at in 0..query.mentions.size { order.has(at) }
 }
 
 // The query equates one of the source's columns with one of an earlier source.
 pub spec fn joined(query: Query, earlier: [Size], at: Size) -> Bool {
-  at < query.relations.size and any other in earlier {
-    other < query.relations.size
-      and any id in query.relations[other].variables { query.relations[at].variables.has(id) }
+  at < query.mentions.size and any other in earlier {
+    other < query.mentions.size and any id in query.ids[other] { query.ids[at].has(id) }
   }
 }
 
@@ -75,13 +72,13 @@ pub spec fn each_joined(query: Query, order: [Size]) -> Bool {
 pub fn has_each_once(query: Query, order: [Size]) -> Bool {
   claim result
     == ((every turn in 0..order.size { not order[..turn].has(order[turn]) })
-      and every at in 0..query.relations.size { order.has(at) })
+      and every at in 0..query.mentions.size { order.has(at) })
 
   for turn, at in order {
     if order[..turn].has(at) { return false }
   }
 
-  for at in 0..query.relations.size {
+  for at in 0..query.mentions.size {
     if not order.has(at) { return false }
   }
 
@@ -91,18 +88,18 @@ pub fn has_each_once(query: Query, order: [Size]) -> Bool {
 pub fn is_supplied(query: Query, earlier: [Size], id: Size) -> Bool {
   claim result == supplied(query, earlier, id)
 
-  query.variables[id].is_given() or earlier.any(at => query.relations[at].variables.has(id))
+  query.variables[id].is_given() or earlier.any(at => query.ids[at].has(id))
 }
 
 fn can_use(query: Query, earlier: [Size], at: Size, lookup: Lookup) -> Bool {
-  require at < query.relations.size
+  require at < query.mentions.size
   claim result == has_inputs(query, earlier, at, lookup)
 
-  lookup.all(column => is_supplied(query, earlier, query.relations[at].variables[column]))
+  lookup.all(column => is_supplied(query, earlier, query.ids[at][column]))
 }
 
 pub spec fn lookup_after(query: Query, earlier: [Size], at: Size) -> Int? {
-  lookups = query.relations.get(at)?.source.lookups else return none
+  lookups = query.mentions.get(at)?.source.lookups else return none
   lookups.find_where(lookup => has_inputs(query, earlier, at, lookup))
 }
 
@@ -111,11 +108,11 @@ pub fn usable_lookup(query: Query, earlier: [Size], at: Size) -> Size? {
   claim result == lookup_after(query, earlier, at)
   claim (result is not none) == callable(query, earlier, at)
   claim if result is some(chosen) {
-    query.relations[at].source.lookups.get(chosen) is some(lookup)
+    query.mentions[at].source.lookups.get(chosen) is some(lookup)
       and has_inputs(query, earlier, at, lookup)
   }
 
-  for position, lookup in query.relations[at].source.lookups {
+  for position, lookup in query.mentions[at].source.lookups {
     if can_use(query, earlier, at, lookup) { return position }
   }
 
@@ -125,8 +122,8 @@ pub fn usable_lookup(query: Query, earlier: [Size], at: Size) -> Size? {
 pub fn is_joined(query: Query, earlier: [Size], at: Size) -> Bool {
   claim result == joined(query, earlier, at)
 
-  variables = query.relations[at].variables
-  earlier.any(other => query.relations[other].variables.any(id => variables.has(id)))
+  variables = query.ids[at]
+  earlier.any(other => query.ids[other].any(id => variables.has(id)))
 }
 
 // This many of Money's smallest unit, for this many keys.
@@ -138,14 +135,14 @@ fn Price.is_less(self, other: Price) -> Bool {
 
 // A lookup that needs no earlier answer counts as free, since it costs the same at any turn.
 fn price_of(query: Query, at: Size, lookup: Size) -> Price {
-  source = query.relations[at].source
+  source = query.mentions[at].source
   is_free = can_use(query, [], at, source.lookups[lookup])
   Price { units: if is_free { 0 } else { source.charge.units }, keys: source.batch_size }
 }
 
 // No other source is both ready and joined to one of these.
 spec fn is_dead_end(query: Query, called: [Size]) -> Bool {
-  every at in 0..query.relations.size {
+  every at in 0..query.mentions.size {
     called.has(at) or not (joined(query, called, at) and callable(query, called, at))
   }
 }
@@ -160,7 +157,7 @@ fn cheapest_joined(query: Query, earlier: [Size]) -> Size? {
   }
 
   var best: Size? = none, least = Price { units: 0, keys: 1 }
-  for at in 0..query.relations.size {
+  for at in 0..query.mentions.size {
     if earlier.has(at) or not is_joined(query, earlier, at) { continue }
     lookup = usable_lookup(query, earlier, at) else continue
     price = price_of(query, at, lookup)
@@ -198,7 +195,7 @@ fn join_on(query: Query, start: [Size]) -> List<Size> {
 spec fn leads_to_all(query: Query, first: Size) -> Bool {
   every end: List<Size> {
     if is_dead_end(query, end) and end.has(first) {
-      every at in 0..query.relations.size { end.has(at) }
+      every at in 0..query.mentions.size { end.has(at) }
     }
   }
 }
@@ -208,17 +205,17 @@ spec fn leads_to_all(query: Query, first: Size) -> Bool {
 fn choose_start(query: Query, earlier: [Size]) -> Size? {
   claim if result is some(at) { not earlier.has(at) and callable(query, earlier, at) }
   claim if result is none {
-    every at in 0..query.relations.size { earlier.has(at) or not callable(query, earlier, at) }
+    every at in 0..query.mentions.size { earlier.has(at) or not callable(query, earlier, at) }
   }
 
-  claim every first in 0..query.relations.size {
+  claim every first in 0..query.mentions.size {
     if earlier.is_empty() and callable(query, earlier, first) and leads_to_all(query, first) {
       result is some(at) and leads_to_all(query, at)
     }
   }
 
   var best: Size? = none, reached = List<Size>()
-  for at in 0..query.relations.size {
+  for at in 0..query.mentions.size {
     invariant if best is some(chosen) {
       not earlier.has(chosen) and callable(query, earlier, chosen)
     } else {
@@ -254,14 +251,13 @@ fn choose_start(query: Query, earlier: [Size]) -> Size? {
 pub data Need { relation: Size, lookup: Size, column: Size }
 
 spec fn is_need(query: Query, need: Need) -> Bool {
-  query.relations.get(need.relation) is some(relation)
+  query.mentions.get(need.relation) is some(relation)
     and relation.source.lookups.get(need.lookup) is some(columns)
     and columns.has(need.column)
 }
 
 spec fn is_met(query: Query, called: [Size], need: Need) -> Bool {
-  called.has(need.relation)
-    or supplied(query, called, query.relations[need.relation].variables[need.column])
+  called.has(need.relation) or supplied(query, called, query.ids[need.relation][need.column])
 }
 
 // No sequence of calls supplies this input, or gets to its source by another lookup.
@@ -276,16 +272,16 @@ pub fn unmet_needs(query: Query, called: [Size]) -> List<Need> {
     result.has(need) == (is_need(query, need) and not is_met(query, called, need))
   }
 
-  claim every at in 0..query.relations.size {
+  claim every at in 0..query.mentions.size {
     if result.is_empty() { called.has(at) or callable(query, called, at) }
   } by {
-    prove every column in query.relations[at].source.lookups[0] {
+    prove every column in query.mentions[at].source.lookups[0] {
       is_need(query, Need { relation: at, lookup: 0, column })
     }
   }
 
   var needs = List<Need>()
-  for at, relation in query.relations {
+  for at, relation in query.mentions {
     if called.has(at) { continue }
     for lookup, columns in relation.source.lookups {
       invariant every need: Need {
@@ -295,7 +291,7 @@ pub fn unmet_needs(query: Query, called: [Size]) -> List<Need> {
             and not is_met(query, called, need))
       }
 
-      missing = columns.filter(column => not is_supplied(query, called, relation.variables[column]))
+      missing = columns.filter(column => not is_supplied(query, called, query.ids[at][column]))
       needs += missing.map(column => Need { relation: at, lookup, column })
     }
   }
@@ -330,9 +326,9 @@ pub fn find_order(query: Query) -> List<Size> {
   var order = List<Size>()
   while choose_start(query, order) is some(at) {
     invariant each_callable(query, order) and are_distinct(order)
-    invariant every first in 0..query.relations.size {
+    invariant every first in 0..query.mentions.size {
       if callable(query, [], first) and leads_to_all(query, first) and not order.is_empty() {
-        each_joined(query, order) and every other in 0..query.relations.size { order.has(other) }
+        each_joined(query, order) and every other in 0..query.mentions.size { order.has(other) }
       }
     }
 
@@ -351,7 +347,7 @@ pub fn find_order(query: Query) -> List<Size> {
     }
   }
 
-  for at in 0..query.relations.size {
+  for at in 0..query.mentions.size {
     if order.has(at) { continue }
     prove every other: List<Size> {
       if each_callable(query, other) {
@@ -370,7 +366,7 @@ pub fn find_order(query: Query) -> List<Size> {
 // If nothing more can be called after `reachable`, no order ever gets beyond those sources.
 proof fn stays_within(query: Query, reachable: [Size], other: [Size], turns: Int) {
   require 0 <= turns <= other.size
-  require every at in 0..query.relations.size {
+  require every at in 0..query.mentions.size {
     reachable.has(at) or not callable(query, reachable, at)
   }
 

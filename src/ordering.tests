@@ -3,11 +3,11 @@ import ./samples { sample_query }
 fn order_of(from_and_where: Str) -> Text {
   query = sample_query("select * from {from_and_where}")
   order = find_order(query) catch stuck {
-    inputs = stuck.missing.map(need => query.relations[need.relation].column_text(need.column))
+    inputs = stuck.missing.map(need => query.mentions[need.relation].column_text(need.column))
     return "needs {inputs.join(" ")}"
   }
 
-  order.map(at => query.relations[at].alias).join(" ")
+  order.map(at => query.mentions[at].alias).join(" ")
 }
 
 const chain = "r.postal = t.postal and r.trade = c.trade and t.town = c.town"

@@ -31,7 +31,7 @@ pub data Step {
 
 // Returns the columns of the step's lookup.
 pub spec fn Step.columns(self, query: Query) -> [Size] {
-  relation = query.relations.get(@relation) else return []
+  relation = query.mentions.get(@relation) else return []
   relation.source.lookups.get(@lookup) else []
 }
 
@@ -40,12 +40,12 @@ pub spec fn Step.place(self, column: Size) -> Place { Place { relation: @relatio
 // The combination's row of the step's source has this key. A claim spells a key in bytes.
 pub spec fn Step.has_key(self, query: Query, rows: [Row], key: [[u8]]) -> Bool {
   key.size == @columns(query).size and every position, column in @columns(query) {
-    key[position] == value_at(query.scope.mentions, rows, @place(column))
+    key[position] == value_at(query.mentions, rows, @place(column))
   }
 }
 
 pub spec fn Step.key_of(self, query: Query, row: Row) -> [[u8]] {
-  relation = query.relations.get(@relation) else return []
+  relation = query.mentions.get(@relation) else return []
   relation.source.values_in(row, @columns(query))
 }
 
@@ -58,7 +58,7 @@ pub spec fn lists_each_once(inputs: [Input]) -> Bool {
 pub spec fn supplies(query: Query, rows: [Row], inputs: [Input], key: [[u8]]) -> Bool {
   key.size == inputs.size and every position, input in inputs {
     match input {
-      :earlier(place) => key[position] == value_at(query.scope.mentions, rows, place)
+      :earlier(place) => key[position] == value_at(query.mentions, rows, place)
       :listed(choices) => any choice in choices { choice.bytes == key[position] }
       :same_as(other) => other < position and key[position] == key[other]
     }
@@ -88,7 +88,7 @@ spec fn is_needed_at(
     and (every other in 0..position { ids[other] != id or key[other] == key[position] })
     and (every place: Place {
       if holds_id(query, earlier, place, id) {
-        key[position] == value_at(query.scope.mentions, rows, place)
+        key[position] == value_at(query.mentions, rows, place)
       }
     })
     and (variable.is_given() or is_held(query, earlier, id))
@@ -96,14 +96,14 @@ spec fn is_needed_at(
 
 // Returns the variables of the columns of one of a relation's lookups.
 pub spec fn input_ids(query: Query, at: Size, lookup: Size) -> [Int] {
-  columns = query.relations.get(at)?.source.lookups.get(lookup) else []
-  columns.map(column => id_at(query.relations, Place { relation: at, column }))
+  columns = query.mentions.get(at)?.source.lookups.get(lookup) else []
+  columns.map(column => id_at(query.ids, Place { relation: at, column }))
 }
 
 pub spec fn passes(query: Query, rows: [Row], relation: Size, filters: [Filter]) -> Bool {
   every filter in filters {
     place = Place { relation, column: filter.column }
-    meets(kind_of(query.scope.mentions, place), cell_at(rows, place), filter.condition)
+    meets(kind_of(query.mentions, place), cell_at(rows, place), filter.condition)
   }
 }
 
@@ -114,12 +114,7 @@ pub spec fn holds(
   comparison: Comparison,
   right: Place,
 ) -> Bool {
-  compares(
-    kind_of(query.scope.mentions, left),
-    cell_at(rows, left),
-    comparison,
-    cell_at(rows, right),
-  )
+  compares(kind_of(query.mentions, left), cell_at(rows, left), comparison, cell_at(rows, right))
 }
 
 pub spec fn Step.passes_checks(self, query: Query, rows: [Row]) -> Bool {
@@ -154,7 +149,7 @@ fn Step.bound_for(self, check: Check, kind: Kind) -> Bound {
 }
 
 pub spec fn Step.bounds_in(self, query: Query) -> [Bound] {
-  @pair_checks().map(check => @bound_for(check, kind_of(query.scope.mentions, check.left)))
+  @pair_checks().map(check => @bound_for(check, kind_of(query.mentions, check.left)))
 }
 
 pub fn Step.bounds(self, query: Query) -> List<Bound> {
@@ -171,20 +166,20 @@ pub fn Step.compared_places(self) -> List<Place> {
 
 // The row passes those of the step's tests that need no other row.
 pub spec fn Step.lets_through(self, query: Query, row: Row) -> Bool {
-  query.relations.get(@relation) is some(relation)
+  query.mentions.get(@relation) is some(relation)
     and relation.source.lets_through(row, @filters)
     and scopes.meets_tests(row, @null_tests)
     and every check in @checks {
       (left, right) = (cell_of(row, check.left.column), cell_of(row, check.right.column))
       not @is_own(check)
-        or compares(kind_of(query.scope.mentions, check.left), left, check.comparison, right)
+        or compares(kind_of(query.mentions, check.left), left, check.comparison, right)
     }
 }
 
 pub fn Step.passes_alone(self, query: Query, row: Row) -> Bool {
   claim result == @lets_through(query, row)
 
-  query.relations[@relation].source.passes(row, @filters)
+  query.mentions[@relation].source.passes(row, @filters)
     and scopes.passes_tests(row, @null_tests)
     and @checks.all(check => {
       Check { left, comparison, right } = check
@@ -196,11 +191,10 @@ pub fn Step.passes_alone(self, query: Query, row: Row) -> Bool {
 // Each column of the step's source is matched with one of another source, which is of its kind. And
 // each check has one of its columns.
 pub spec fn Step.is_well_formed(self, query: Query) -> Bool {
-  @relation < query.relations.size
+  @relation < query.mentions.size
     and (every each in @matches {
       each.earlier.relation != @relation
-        and kind_of(query.scope.mentions, each.earlier)
-          == kind_of(query.scope.mentions, @place(each.column))
+        and kind_of(query.mentions, each.earlier) == kind_of(query.mentions, @place(each.column))
     })
     and every check in @checks { names(check, @relation) }
 }
@@ -214,9 +208,7 @@ fn origin(query: Query, called: [Size], id: Size) -> Place? {
   claim is_origin(query, called, id, result)
 
   for relation in called {
-    if query.relations[relation].variables.find(id) is some(column) {
-      return Place { relation, column }
-    }
+    if query.ids[relation].find(id) is some(column) { return Place { relation, column } }
   }
 
   none
@@ -233,10 +225,10 @@ fn input_for(query: Query, earlier: [Size], ids: [Size], position: Size) -> Inpu
 
 pub fn filters_on(query: Query, at: Size) -> List<Filter> {
   claim every filter in result { is_filter(query, at, filter) }
-  claim every column, id in query.relations[at].variables { has_filters(query, result, column, id) }
+  claim every column, id in query.ids[at] { has_filters(query, result, column, id) }
 
   var filters = List<Filter>()
-  for column, id in query.relations[at].variables {
+  for column, id in query.ids[at] {
     for condition in query.variables[id].conditions { filters.push(Filter { column, condition }) }
   }
 
@@ -247,7 +239,7 @@ fn matches_at(query: Query, earlier: [Size], at: Size) -> List<Match> {
   claim are_matches(query, earlier, at, result)
 
   var matches = List<Match>()
-  for column, id in query.relations[at].variables {
+  for column, id in query.ids[at] {
     if origin(query, earlier, id) is some(place) { matches.push(Match { column, earlier: place }) }
   }
 
@@ -260,7 +252,7 @@ fn checks_at(query: Query, earlier: [Size], at: Size) -> List<Check> {
 
   called = earlier + [at]
   var checks = List<Check>()
-  for column, id in query.relations[at].variables {
+  for column, id in query.ids[at] {
     invariant every done in 0..column {
       ties_column(query, earlier, checks, Place { relation: at, column: done })
     }
@@ -293,15 +285,15 @@ fn checks_at(query: Query, earlier: [Size], at: Size) -> List<Check> {
 // Plans the call of the relation at `at`, after those in `earlier`.
 pub fn step(query: Query, earlier: [Size], at: Size) -> Step {
   claim result.relation == at and ordering.lookup_after(query, earlier, at) == result.lookup
-  claim query.relations[at].source.lookups.get(result.lookup) is some(columns)
+  claim query.mentions[at].source.lookups.get(result.lookup) is some(columns)
     and result.inputs.size == columns.size
   claim lists_each_once(result.inputs)
   claim if not earlier.has(at) { is_plan(query, earlier, result) }
 
-  relation = query.relations[at]
+  relation = query.mentions[at]
   lookup = ordering.usable_lookup(query, earlier, at) else panic("the order works")
   input_columns = relation.source.lookups[lookup]
-  ids = input_columns.map(column => relation.variables[column])
+  ids = input_columns.map(column => query.ids[at][column])
 
   matches = matches_at(query, earlier, at)
 
@@ -374,8 +366,8 @@ pub proof fn fitting_rows_have_a_key(query: Query, earlier: [Size], step: Step, 
 pub proof fn filter_loses_nothing(query: Query, at: Size, filter: Filter) {
   require is_filter(query, at, filter)
   claim every rows: List<Row> {
-    if at < rows.size and scopes.is_wanted(query.scope, rows) {
-      query.relations[at].source.lets_through(rows[at], [filter])
+    if at < rows.size and query.wants(rows) {
+      query.mentions[at].source.lets_through(rows[at], [filter])
     }
   } by {
     queries.fits_as_written(query, [at], rows)

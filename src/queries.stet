@@ -1,17 +1,15 @@
 // A query with its names looked up. Columns that it equates, even indirectly, share one variable,
 // so whatever supplies or limits one of them does the same for the rest.
 import ./scopes {
-  cell_at, value_at, Combination, Mention, NullTest, Place, Rule, Scope, are_equated, has_place,
-  kind_of,
+  cell_at, value_at, Combination, Mention, NullTest, Place, Rule, are_equated, has_place, kind_of,
 }
 import ./sources { Source }
 import ./values { Comparison, Condition, Kind, Row, Value, compares, meets, value_of }
 
 part proofs/queries
 
-// One mention of a source. `variables` has the variable of each of its columns.
-pub data Relation { alias: Text, source: Source, variables: List<Size> }
-  where variables.size == source.columns.size
+// The variable of each of a mention's columns, as its position in the query's variables.
+pub type Ids = List<Size>
 
 pub data Variable {
   kind: Kind,
@@ -22,88 +20,84 @@ pub data Variable {
 // A comparison between two variables, other than =.
 pub data Link { left: Size, comparison: Comparison, right: Size }
 
-// `scope` is the query as it was written. The claims say that the rest has that, and nothing else.
+// `mentions` and `rules` are the query as it was written. The claims say that the rest has that,
+// and nothing else.
 pub type Query {
-  pub readonly relations: List<Relation>,
+  pub readonly mentions: List<Mention>,
+  pub readonly rules: ProofOnly<List<Rule>>,
+  pub readonly ids: List<Ids>,  // for each mention
   pub readonly variables: List<Variable>,
   pub readonly links: List<Link>,
   pub readonly null_tests: List<NullTest>,
-  pub readonly scope: ProofOnly<Scope>,
 }
-  claim are_mentions(@relations, @scope.mentions)
-  claim every rule in @scope.rules { scopes.is_well_formed(@scope.mentions, rule) }
-  claim have_kinds(@relations, @scope.mentions, @variables.map(variable => variable.kind))
-  claim share_if_equated(@relations, @scope.mentions, @scope.rules)
-  claim every id, variable in @variables { has_its_rules(variable, id, @relations, @scope.rules) }
-  claim are_links(@links, @relations, @scope.rules)
-  claim are_null_tests(@null_tests, @scope.rules)
+  claim cover_columns(@ids, @mentions)
+  claim every rule in @rules { scopes.is_well_formed(@mentions, rule) }
+  claim have_kinds(@ids, @mentions, @variables.map(variable => variable.kind))
+  claim share_if_equated(@ids, @mentions, @rules)
+  claim every id, variable in @variables { has_its_rules(variable, id, @ids, @rules) }
+  claim are_links(@links, @ids, @rules)
+  claim are_null_tests(@null_tests, @rules)
 
 // Returns the place's variable, or -1 if there's no such place.
-pub spec fn id_at(relations: [Relation], place: Place) -> Int {
-  relation = relations.get(place.relation) else return -1
-  id = relation.variables.get(place.column) else return -1
+pub spec fn id_at(ids: [Ids], place: Place) -> Int {
+  columns = ids.get(place.relation) else return -1
+  id = columns.get(place.column) else return -1
   id
 }
 
-spec fn are_mentions(relations: [Relation], mentions: [Mention]) -> Bool {
-  relations.size == mentions.size and every at, relation in relations {
-    relation.alias == mentions[at].alias and relation.source == mentions[at].source
-  }
+spec fn cover_columns(ids: [Ids], mentions: [Mention]) -> Bool {
+  ids.size == mentions.size
+    and every at, mention in mentions { ids[at].size == mention.source.columns.size }
 }
 
-spec fn have_kinds(relations: [Relation], mentions: [Mention], kinds: [Kind]) -> Bool {
+spec fn have_kinds(ids: [Ids], mentions: [Mention], kinds: [Kind]) -> Bool {
   every place: Place {
-    if has_place(mentions, place) {
-      kinds.get(id_at(relations, place)) == kind_of(mentions, place)
-    }
+    if has_place(mentions, place) { kinds.get(id_at(ids, place)) == kind_of(mentions, place) }
   }
 }
 
-spec fn share_if_equated(relations: [Relation], mentions: [Mention], rules: [Rule]) -> Bool {
+spec fn share_if_equated(ids: [Ids], mentions: [Mention], rules: [Rule]) -> Bool {
   opaque
   every a: Place, b: Place {
     if has_place(mentions, a) and has_place(mentions, b) {
-      (id_at(relations, a) == id_at(relations, b)) == are_equated(rules, a, b)
+      (id_at(ids, a) == id_at(ids, b)) == are_equated(rules, a, b)
     }
   }
 }
 
-spec fn has_its_rules(variable: Variable, id: Int, relations: [Relation], rules: [Rule]) -> Bool {
+spec fn has_its_rules(variable: Variable, id: Int, ids: [Ids], rules: [Rule]) -> Bool {
   opaque
   (every rule in rules {
-    if rule is :on(place, condition) and id_at(relations, place) == id {
+    if rule is :on(place, condition) and id_at(ids, place) == id {
       any kept in variable.conditions { identical(kept, condition) }
     }
   })
     and (every kept in variable.conditions {
       any rule in rules {
-        rule is :on(place, condition)
-          and id_at(relations, place) == id
-          and identical(kept, condition)
+        rule is :on(place, condition) and id_at(ids, place) == id and identical(kept, condition)
       }
     })
     and variable.needs_value == any rule in rules {
-      rule is :between(left, _, right)
-        and (id_at(relations, left) == id or id_at(relations, right) == id)
+      rule is :between(left, _, right) and (id_at(ids, left) == id or id_at(ids, right) == id)
     }
 }
 
-spec fn is_link_for(link: Link, relations: [Relation], rule: Rule) -> Bool {
+spec fn is_link_for(link: Link, ids: [Ids], rule: Rule) -> Bool {
   rule is :between(left, comparison, right)
     and comparison is not :equal
-    and link.left == id_at(relations, left)
+    and link.left == id_at(ids, left)
     and link.comparison == comparison
-    and link.right == id_at(relations, right)
+    and link.right == id_at(ids, right)
 }
 
-spec fn are_links(links: [Link], relations: [Relation], rules: [Rule]) -> Bool {
+spec fn are_links(links: [Link], ids: [Ids], rules: [Rule]) -> Bool {
   opaque
   (every link in links {
-    any rule in rules { is_link_for(link, relations, rule) }
+    any rule in rules { is_link_for(link, ids, rule) }
   })
     and every rule in rules {
       if rule is :between(_, comparison, _) and comparison is not :equal {
-        any link in links { is_link_for(link, relations, rule) }
+        any link in links { is_link_for(link, ids, rule) }
       }
     }
 }
@@ -140,22 +134,25 @@ pub proof fn no_choice_is_missing(variable: Variable, choices: [Value], cell: [u
   values.value_stands_for_cell(variable.kind, cell)
 }
 
+// The combination belongs in the query's answer.
+pub spec fn Query.wants(self, rows: [Row]) -> Bool { scopes.obeys_all(@mentions, rows, @rules) }
+
 pub spec fn Query.has_called(self, called: [Size], place: Place) -> Bool {
-  has_place(@scope.mentions, place) and called.has(place.relation)
+  has_place(@mentions, place) and called.has(place.relation)
 }
 
 pub spec fn Query.cell_fits(self, rows: [Row], place: Place) -> Bool {
-  @variables.get(id_at(@relations, place)) is some(variable)
+  @variables.get(id_at(@ids, place)) is some(variable)
     and variable.admits(cell_at(rows, place))
     and not (variable.needs_value and cell_at(rows, place).is_empty())
 }
 
 pub spec fn Query.cells_agree(self, rows: [Row], a: Place, b: Place) -> Bool {
-  (left, right) = (id_at(@relations, a), id_at(@relations, b))
-  (left != right or value_at(@scope.mentions, rows, a) == value_at(@scope.mentions, rows, b))
+  (left, right) = (id_at(@ids, a), id_at(@ids, b))
+  (left != right or value_at(@mentions, rows, a) == value_at(@mentions, rows, b))
     and every link in @links {
       if link.left == left and link.right == right {
-        compares(kind_of(@scope.mentions, a), cell_at(rows, a), link.comparison, cell_at(rows, b))
+        compares(kind_of(@mentions, a), cell_at(rows, a), link.comparison, cell_at(rows, b))
       }
     }
 }
@@ -184,26 +181,25 @@ spec data Cell { bytes: List<u8> }
 
 proof fn contradiction_leaves_nothing(query: Query, id: Size, rows: [Row]) {
   require id < query.variables.size, every cell: Cell { not query.variables[id].admits(cell.bytes) }
-  claim not scopes.is_wanted(query.scope, rows)
+  claim not query.wants(rows)
 
   variable = query.variables[id]
-  if query.scope.rules.first_where(
-    rule => rule is :on(place, _) and id_at(query.relations, place) == id
-  ) is some(:on(place, _)) {
+  if query.rules.first_where(rule => rule is :on(place, _) and id_at(query.ids, place) == id)
+      is some(:on(place, _)) {
     fits_as_written(query, [place.relation], rows)
   } else {
     // No rule is on it, so it has no conditions, and admits any cell.
-    prove has_its_rules(variable, id, query.relations, query.scope.rules)
+    prove has_its_rules(variable, id, query.ids, query.rules)
   }
 }
 
 // What a variable's columns have in common.
 pub proof fn about_places(query: Query, a: Place, b: Place) {
-  require has_place(query.scope.mentions, a), has_place(query.scope.mentions, b)
-  require id_at(query.relations, a) == id_at(query.relations, b)
-  claim query.variables.get(id_at(query.relations, a)) is some(variable)
-    and variable.kind == kind_of(query.scope.mentions, a)
-    and variable.kind == kind_of(query.scope.mentions, b)
+  require has_place(query.mentions, a), has_place(query.mentions, b)
+  require id_at(query.ids, a) == id_at(query.ids, b)
+  claim query.variables.get(id_at(query.ids, a)) is some(variable)
+    and variable.kind == kind_of(query.mentions, a)
+    and variable.kind == kind_of(query.mentions, b)
     and (a == b or variable.needs_value)
 }
 
@@ -217,14 +213,14 @@ pub proof fn about_links(query: Query) {
 
 // A combination that's wanted is never ruled out, and in the end every other one is.
 pub proof fn fits_as_written(query: Query, called: [Size], rows: [Row]) {
-  claim if scopes.is_wanted(query.scope, rows) { query.fits(called, rows) } by {
+  claim if query.wants(rows) { query.fits(called, rows) } by {
     wanted_rows_fit(query, called, rows)
   }
 
-  claim if query.fits(called, rows) and every at in 0..query.relations.size { called.has(at) } {
-    scopes.is_wanted(query.scope, rows)
+  claim if query.fits(called, rows) and every at in 0..query.mentions.size { called.has(at) } {
+    query.wants(rows)
   } by {
-    prove every rule in query.scope.rules { scopes.obeys(query.scope.mentions, rows, rule) } by {
+    prove every rule in query.rules { scopes.obeys(query.mentions, rows, rule) } by {
       fitting_rows_obey(query, called, rows, rule)
     }
   }
@@ -286,12 +282,12 @@ pub fn Variable.is_contradictory(self) -> Bool {
 
 pub fn Query.is_contradictory(self) -> Bool {
   claim every each: Combination {
-    if result { not scopes.is_wanted(@scope, each.rows) }
+    if result { not @wants(each.rows) }
   }
 
   for id, variable in @variables {
     if not variable.is_contradictory() { continue }
-    prove every each: Combination { not scopes.is_wanted(@scope, each.rows) } by {
+    prove every each: Combination { not @wants(each.rows) } by {
       contradiction_leaves_nothing(self, id, each.rows)
     }
 
@@ -301,92 +297,58 @@ pub fn Query.is_contradictory(self) -> Bool {
   false
 }
 
-pub fn Relation.column_text(self, column: Size) -> Text {
-  "{@alias}.{@source.columns[column].name}"
-}
+pub fn Query.variable_at(self, place: Place) -> Size { @ids[place.relation][place.column] }
 
-pub fn Query.variable_at(self, place: Place) -> Size {
-  @relations[place.relation].variables[place.column]
-}
-
-pub fn Query.kind_at(self, place: Place) -> Kind {
-  @relations[place.relation].source.columns[place.column].kind
-}
-
-pub fn Query.place_text(self, place: Place) -> Text {
-  @relations[place.relation].column_text(place.column)
-}
-
-pub fn Query.places(self) -> List<Place> {
-  claim every place: Place { result.has(place) == has_place(@scope.mentions, place) }
-
-  var places = List<Place>()
-  for at, relation in @relations {
-    for column in 0..relation.variables.size {
-      invariant every place: Place {
-        places.has(place)
-          == (has_place(@scope.mentions, place) and (place.relation, place.column) < (at, column))
-      }
-
-      places.push(Place { relation: at, column })
-    }
-  }
-
-  places
-}
+pub fn Query.kind_at(self, place: Place) -> Kind { scopes.column_at(@mentions, place).kind }
 
 // Gives each column a variable of its own, and returns the variables' kinds too.
-fn separate_variables(mentions: [Mention]) -> (List<Relation>, List<Kind>) {
-  claim are_mentions(result.0, mentions) and have_kinds(result.0, mentions, result.1)
+fn separate_variables(mentions: [Mention]) -> (List<Ids>, List<Kind>) {
+  claim cover_columns(result.0, mentions) and have_kinds(result.0, mentions, result.1)
   claim share_if_equated(result.0, mentions, [])
 
-  var relations = List<Relation>(), kinds = List<Kind>()
-  for at, Mention { alias, source } in mentions {
-    invariant have_kinds(relations, mentions[..at], kinds)
-    invariant share_if_equated(relations, mentions[..at], [])
+  var ids = List<Ids>(), kinds = List<Kind>()
+  for at, Mention { source, .. } in mentions {
+    invariant have_kinds(ids, mentions[..at], kinds)
+    invariant share_if_equated(ids, mentions[..at], [])
 
-    variables: List<Size> = List.filled_by(source.columns.size, column => kinds.size + column)
-    relations.push(Relation { alias, source, variables })
+    ids.push(List.filled_by(source.columns.size, column => kinds.size + column))
     kinds += source.columns.map(column => column.kind)
   }
 
-  (relations, kinds)
+  (ids, kinds)
 }
 
-fn variable_at(relations: [Relation], place: Place) -> Size {
-  claim result == id_at(relations, place)
+fn variable_at(ids: [Ids], place: Place) -> Size {
+  claim result == id_at(ids, place)
 
-  relations[place.relation].variables[place.column]
+  ids[place.relation][place.column]
 }
 
 // This leaves the second variable unused.
-fn merge(edit relations: List<Relation>, kept: Size, dropped: Size) {
-  claim relations.size == (old relations).size
-  claim every at, relation in old relations {
-    relations[at].alias == relation.alias and relations[at].source == relation.source
-  }
-
+fn merge(edit ids: List<Ids>, kept: Size, dropped: Size) {
+  claim ids.size == (old ids).size
+  claim every at, columns in old ids { ids[at].size == columns.size }
   claim every place: Place {
-    id = id_at(old relations, place)
-    id_at(relations, place) == if id == dropped { kept } else { id }
+    id = id_at(old ids, place)
+    id_at(ids, place) == if id == dropped { kept } else { id }
   }
 
-  for edit relation in relations {
-    relation.variables = relation.variables.map(id => if id == dropped { kept } else { id })
+  for edit columns in ids {
+    columns = columns.map(id => if id == dropped { kept } else { id })
   }
 }
 
-fn gather(id: Size, kind: Kind, relations: [Relation], rules: [Rule]) -> Variable {
-  claim result.kind == kind and has_its_rules(result, id, relations, rules)
+fn gather(id: Size, kind: Kind, ids: [Ids], rules: [Rule]) -> Variable {
+  claim result.kind == kind and has_its_rules(result, id, ids, rules)
 
   var variable = Variable { kind }
   for rule in rules {
     match rule {
       :on(place, condition) => {
-        if variable_at(relations, place) == id { variable.conditions.push(condition) }
+        if variable_at(ids, place) == id { variable.conditions.push(condition) }
       }
       :between(left, _, right) => {
-        if variable_at(relations, left) == id or variable_at(relations, right) == id {
+        if variable_at(ids, left) == id or variable_at(ids, right) == id {
           variable.needs_value = true
         }
       }
@@ -397,14 +359,14 @@ fn gather(id: Size, kind: Kind, relations: [Relation], rules: [Rule]) -> Variabl
   variable
 }
 
-fn links_of(relations: [Relation], rules: [Rule]) -> List<Link> {
-  claim are_links(result, relations, rules)
+fn links_of(ids: [Ids], rules: [Rule]) -> List<Link> {
+  claim are_links(result, ids, rules)
 
   var links = List<Link>()
   for rule in rules {
     :between(first, comparison, second) = rule else continue
     if comparison is :equal { continue }
-    (left, right) = (variable_at(relations, first), variable_at(relations, second))
+    (left, right) = (variable_at(ids, first), variable_at(ids, second))
     links.push(Link { left, comparison, right })
   }
 
@@ -419,22 +381,22 @@ pub fn null_tests_of(rules: [Rule]) -> List<NullTest> {
 
 pub fn Query.new(mentions: [Mention], rules: [Rule]) -> Query {
   proved require scopes.are_well_formed(mentions, rules)
-  claim identical(result.scope.mentions, mentions) and identical(result.scope.rules, rules)
+  claim identical(result.mentions, mentions) and identical(result.rules, rules)
 
-  var (relations, kinds) = separate_variables(mentions)
+  var (ids, kinds) = separate_variables(mentions)
   for at, rule in rules {
-    invariant have_kinds(relations, mentions, kinds)
+    invariant have_kinds(ids, mentions, kinds)
 
     // Merging two variables joins their chains of =, and no others.
-    invariant share_if_equated(relations, mentions, rules[..at])
+    invariant share_if_equated(ids, mentions, rules[..at])
 
     :between(left, :equal, right) = rule else continue
-    (kept, dropped) = (variable_at(relations, left), variable_at(relations, right))
-    merge(edit relations, kept, dropped)
+    (kept, dropped) = (variable_at(ids, left), variable_at(ids, right))
+    merge(edit ids, kept, dropped)
   }
 
-  variables = List.filled_by(kinds.size, id => gather(id, kinds[id], relations, rules))
-  links = links_of(relations, rules)
+  variables = List.filled_by(kinds.size, id => gather(id, kinds[id], ids, rules))
+  links = links_of(ids, rules)
   null_tests = null_tests_of(rules)
-  Query { relations, variables, links, null_tests, scope: proof_only(Scope { mentions, rules }) }
+  Query { mentions, rules: proof_only(rules), ids, variables, links, null_tests }
 }

@@ -7,8 +7,8 @@ test "columns that are equated through a third share a variable, and its conditi
     """)
 
   query = stages.plain
-  id = query.relations[0].variables[3]
-  expect query.relations[1].variables[1] == id and query.relations[2].variables[0] == id
+  id = query.ids[0][3]
+  expect query.ids[1][1] == id and query.ids[2][0] == id
   expect query.variables[id]
     == Variable { kind: :text, conditions: [:compare(:greater, "b")], needs_value: true }
   expect query.links == [Link { left: 9, comparison: :less, right: 7 }]

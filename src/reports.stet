@@ -6,8 +6,8 @@ import ./bills
 import ./journals { History }
 import ./ordering { Need }
 import ./plans { Step }
-import ./queries { Query, Relation }
-import ./scopes { NullTest, Place, Rule }
+import ./queries { Query }
+import ./scopes { Mention, NullTest, Place, Rule, place_text, places }
 import ./sources { Filter, Key, Lookup, Money, Name, Source }
 import ./stages { LeftJoin, Stages }
 import ./values { Comparison, Kind, Value }
@@ -68,7 +68,7 @@ fn choices_text(kind: Kind, choices: [Value]) -> Text {
   "in ({choices.map(value => value_text(kind, value)).join(", ")})"
 }
 
-fn filter_text(relation: Relation, filter: Filter) -> Text {
+fn filter_text(relation: Mention, filter: Filter) -> Text {
   kind = relation.source.columns[filter.column].kind
   condition = match filter.condition {
     :compare(comparison, value) => "{comparison.symbol} {value_text(kind, value)}"
@@ -79,29 +79,29 @@ fn filter_text(relation: Relation, filter: Filter) -> Text {
 }
 
 fn null_test_text(query: Query, test: NullTest) -> Text {
-  "{query.place_text(test.place)} is {if test.is_null { "null" } else { "not null" }}"
+  "{place_text(query.mentions, test.place)} is {if test.is_null { "null" } else { "not null" }}"
 }
 
 fn comparison_text(query: Query, left: Place, comparison: Comparison, right: Place) -> Text {
-  "{query.place_text(left)} {comparison.symbol} {query.place_text(right)}"
+  "{place_text(query.mentions, left)} {comparison.symbol} {place_text(query.mentions, right)}"
 }
 
 fn rule_text(query: Query, rule: Rule) -> Text {
   match rule {
     :between(left, comparison, right) => comparison_text(query, left, comparison, right)
     :on(place, condition) =>
-      filter_text(query.relations[place.relation], Filter { column: place.column, condition })
+      filter_text(query.mentions[place.relation], Filter { column: place.column, condition })
     :null_test(test) => null_test_text(query, test)
   }
 }
 
 fn request_lines(query: Query, step: Step, sent_filters: [Filter]) -> List<Text> {
-  relation = query.relations[step.relation]
+  relation = query.mentions[step.relation]
   lookup = relation.source.lookups[step.lookup]
   var lines = List<Text>()
   for position, input in step.inputs {
     supply = match input {
-      :earlier(place) => "= {query.place_text(place)}"
+      :earlier(place) => "= {place_text(query.mentions, place)}"
       :listed(choices) => choices_text(relation.source.columns[lookup[position]].kind, choices)
       :same_as(other) => "= {relation.column_text(lookup[other])}"
     }
@@ -117,7 +117,7 @@ fn request_lines(query: Query, step: Step, sent_filters: [Filter]) -> List<Text>
 }
 
 fn plain_join_lines(query: Query, step: Step, sent_filters: [Filter]) -> List<Text> {
-  relation = query.relations[step.relation]
+  relation = query.mentions[step.relation]
   lookup = relation.source.lookups[step.lookup]
   var own = step.filters
     .filter(filter => not sent_filters.has(filter))
@@ -125,7 +125,7 @@ fn plain_join_lines(query: Query, step: Step, sent_filters: [Filter]) -> List<Te
   own += step.null_tests.map(test => null_test_text(query, test))
   for each in step.matches {
     if lookup.has(each.column) { continue }
-    own.push("{relation.column_text(each.column)} = {query.place_text(each.earlier)}")
+    own.push("{relation.column_text(each.column)} = {place_text(query.mentions, each.earlier)}")
   }
 
   for check in step.checks {
@@ -142,7 +142,7 @@ fn left_join_lines(left: LeftJoin) -> List<Text> {
 }
 
 fn turn_lines(stages: Stages, turn: Size, query: Query, step: Step) -> List<Text> {
-  Relation { alias, source, .. } = query.relations[step.relation]
+  Mention { alias, source } = query.mentions[step.relation]
   name = if alias == source.name { alias } else { "{source.name} {alias}" }
   sent_filters = stages.filters_to_send(step.relation, step.lookup)
   (ending, conditions) = match stages.left_join_at(step.relation) {
@@ -169,11 +169,12 @@ pub fn plan_text(stages: Stages, order: [Size]) -> Text {
 }
 
 fn missing_input_text(query: Query, at: Size, column: Size) -> Text {
-  input = query.relations[at].column_text(column)
-  id = query.relations[at].variables[column]
-  others = query.places().filter(place => place.relation != at and query.variable_at(place) == id)
+  input = query.mentions[at].column_text(column)
+  id = query.ids[at][column]
+  others =
+    places(query.mentions).filter(place => place.relation != at and query.variable_at(place) == id)
   if others.is_empty() { return "nothing supplies {input}" }
-  columns = others.map(place => query.place_text(place)).join(" or ")
+  columns = others.map(place => place_text(query.mentions, place)).join(" or ")
   "{input} could only come from {columns}, whose source can't be called either"
 }
 
@@ -181,7 +182,7 @@ pub fn stuck_text(stages: Stages, missing: [Need]) -> Text {
   var lines: List<Text> = ["no ordering of the query's sources works"]
   for need in missing {
     query = if stages.left_join_at(need.relation) is some(left) { left.query } else { stages.plain }
-    Relation { alias, source, .. } = query.relations[need.relation]
+    Mention { alias, source } = query.mentions[need.relation]
     call = "{alias} {lookup_text(source, source.lookups[need.lookup])}"
     lines.push("  to call {call}: {missing_input_text(query, need.relation, need.column)}")
   }

@@ -254,8 +254,8 @@ fn Run.join_plain(edit self, stages: Stages, is_traced: Bool) -> Join {
     spec given = rows
     spec now = @journal.history.replies
 
-    // `ask` names the source by its mention, and the lemmas by its relation.
-    spec name = before.query.relations[step.relation].source.name
+    // `ask` names the source by way of the stages, and the lemmas by way of the query.
+    spec name = before.query.mentions[step.relation].source.name
     prove name == stages.mentions[step.relation].source.name
     prove given == keys.flat_map(key => now.rows_for(name, step.lookup, key))
     proof plans.matched_columns_are_alike(query, earlier, step)

@@ -4,6 +4,7 @@ import ./sources { Column, Source }
 import ./syntax { Clause, ColumnName, Constant, From, Selected, Statement }
 import ./values { Comparison, Condition, Kind, Row, compares, meets, value_of }
 
+// One use of a source in a query.
 pub data Mention { alias: Text, source: Source }
 
 // A column of one of the mentions.
@@ -16,9 +17,6 @@ pub data NullTest { place: Place, is_null: Bool }
 pub type Rule = between(Place, Comparison, Place) | on(Place, Condition) | null_test(NullTest)
 
 pub data Output { title: Text, place: Place }
-
-// Some mentions, and the rules that a combination of their rows has to obey.
-pub data Scope { mentions: List<Mention>, rules: List<Rule> }
 
 // A statement, with its names looked up.
 pub data Whole {
@@ -159,11 +157,6 @@ pub spec fn obeys_all(mentions: [Mention], rows: [Row], rules: [Rule]) -> Bool {
   every rule in rules { obeys(mentions, rows, rule) }
 }
 
-// The combination belongs in the query's answer.
-pub spec fn is_wanted(scope: Scope, rows: [Row]) -> Bool {
-  every rule in scope.rules { obeys(scope.mentions, rows, rule) }
-}
-
 pub spec fn meets_tests(row: Row, tests: [NullTest]) -> Bool {
   every test in tests {
     (row.get(test.place.column)?.bytes else []).is_empty() == test.is_null
@@ -195,12 +188,14 @@ pub fn places(mentions: [Mention]) -> List<Place> {
   found
 }
 
-fn column_at(mentions: [Mention], place: Place) -> read Column {
+pub fn column_at(mentions: [Mention], place: Place) -> read Column {
   mentions[place.relation].source.columns[place.column]
 }
 
+pub fn Mention.column_text(self, column: Size) -> Text { "{@alias}.{@source.columns[column].name}" }
+
 pub fn place_text(mentions: [Mention], place: Place) -> Text {
-  "{mentions[place.relation].alias}.{column_at(mentions, place).name}"
+  mentions[place.relation].column_text(place.column)
 }
 
 fn find(mentions: [Mention], wanted: ColumnName) -> Place {

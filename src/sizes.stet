@@ -12,7 +12,7 @@ import ./sources { Name }
 const most_combinations = 1_000_000
 
 spec fn is_paid(query: Query, at: Size) -> Bool {
-  query.relations.get(at) is some(relation) and relation.source.charge > 0
+  query.mentions.get(at) is some(relation) and relation.source.charge > 0
 }
 
 // If the source is paid for, these earlier calls leave it with the lookup that it usually has.
@@ -55,7 +55,7 @@ fn Usual.new(query: Query, order: [Size]) -> Usual {
   var paid_lookups = Map<Size, Size>(), is_each_joined = true
   for turn, at in order {
     if turn > 0 and not is_joined(query, order[..turn], at) { is_each_joined = false }
-    if query.relations[at].source.charge > 0 {
+    if query.mentions[at].source.charge > 0 {
       paid_lookups[at] = usable_lookup(query, order[..turn], at) else panic("the order works")
     }
   }

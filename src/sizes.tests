@@ -21,7 +21,7 @@ fn order_of(samples: [Sample], from_and_where: Str) -> Text {
   declared = samples.map(each => Declared(each.name, each.header, each.terms))
   query = stages_over(declared, "select * from {from_and_where}").plain
   order = choose_order(query, counted, ordering.find_order(query))
-  order.map(at => query.relations[at].alias).join(" ")
+  order.map(at => query.mentions[at].alias).join(" ")
 }
 
 fn clients(rows: Size) -> Sample {

@@ -4,9 +4,7 @@ import ./ordering { Need, Stuck, callable, usable_lookup }
 import ./plans
 import ./problems { Problem }
 import ./queries { Query }
-import ./scopes {
-  Mention, NullTest, Output, Place, Rule, Whole, are_well_formed, is_wanted, place_text,
-}
+import ./scopes { Mention, NullTest, Output, Place, Rule, Whole, are_well_formed, place_text }
 import ./sources { Filter, Source }
 import ./syntax { Statement }
 import ./values { Row }
@@ -19,9 +17,9 @@ pub data LeftJoin {
   query: Query,                // with the rules of the `on` alone
   as_plain: Query,             // with those of the plain joins too, which may give it more filters
   null_tests: List<NullTest>,  // those that `where` has for this source
-} where query.relations.size == relation + 1
+} where query.mentions.size == relation + 1
 
-pub spec fn LeftJoin.source(self) -> Source { @query.relations[@relation].source }
+pub spec fn LeftJoin.source(self) -> Source { @query.mentions[@relation].source }
 
 // `whole` is the query as it was written. The claims say that the stages have just its rules.
 pub type Stages {
@@ -33,15 +31,15 @@ pub type Stages {
 }
   claim @mentions == @whole.mentions and @outputs == @whole.outputs
   claim @left_joins.size == @whole.left_ons.size
-    and @plain.relations.size + @left_joins.size == @mentions.size
+    and @plain.mentions.size + @left_joins.size == @mentions.size
   claim has_just(
     @plain,
     @whole,
-    @plain.relations.size,
-    rules_before(@whole.rules, @plain.relations.size),
+    @plain.mentions.size,
+    rules_before(@whole.rules, @plain.mentions.size),
   )
   claim every rule in @whole.rules {
-    is_before(rule, @plain.relations.size) or rule is :null_test(_)
+    is_before(rule, @plain.mentions.size) or rule is :null_test(_)
   }
   claim every number, left in @left_joins { is_stage(left, @whole, number) }
 
@@ -61,8 +59,8 @@ spec fn rules_before(rules: [Rule], count: Int) -> [Rule] {
 // The query has the first `count` mentions, and these rules.
 spec fn has_just(query: Query, whole: Whole, count: Int, rules: [Rule]) -> Bool {
   0 <= count <= whole.mentions.size
-    and query.scope.mentions == whole.mentions[..count]
-    and identical(query.scope.rules, rules)
+    and query.mentions == whole.mentions[..count]
+    and identical(query.rules, rules)
 }
 
 spec fn is_stage(left: LeftJoin, whole: Whole, number: Int) -> Bool {
@@ -197,12 +195,12 @@ pub fn Stages.find_order(self) -> List<Size> {
 
 // Returns none for a mention that isn't left-joined.
 pub fn Stages.left_join_at(self, at: Size) -> read LeftJoin? {
-  @left_joins.get(at - @plain.relations.size)
+  @left_joins.get(at - @plain.mentions.size)
 }
 
 // Returns a query whose rules every combination obeys, if it has one of the mention's rows.
 spec fn Stages.query_for(self, at: Size) -> Query {
-  if @left_joins.get(at - @plain.relations.size) is some(left) { left.as_plain } else { @plain }
+  if @left_joins.get(at - @plain.mentions.size) is some(left) { left.as_plain } else { @plain }
 }
 
 // The filters let through every row that the answer needs, for any mention of the source.
@@ -217,7 +215,7 @@ pub spec fn Stages.loses_nothing(self, source: Source, filters: [Filter]) -> Boo
 
 spec fn Stages.can_filter(self, at: Size, filter: Filter) -> Bool {
   every rows: List<Row> {
-    if at < @mentions.size and at < rows.size and is_wanted(@query_for(at).scope, rows) {
+    if at < @mentions.size and at < rows.size and @query_for(at).wants(rows) {
       @mentions[at].source.lets_through(rows[at], [filter])
     }
   }
@@ -227,7 +225,7 @@ fn Stages.filters_on(self, at: Size) -> List<Filter> {
   claim every filter: Filter {
     if result.has(filter) { @can_filter(at, filter) }
   } by {
-    prove @query_for(at).relations[at].source == @mentions[at].source
+    prove @query_for(at).mentions[at].source == @mentions[at].source
     plans.filter_loses_nothing(@query_for(at), at, filter)
   }
 

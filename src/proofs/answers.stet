@@ -11,7 +11,7 @@ spec fn is_turn(
   rows: [Row],
 ) -> Bool {
   plans.is_plan(before.query, earlier, step)
-    and step.relation < before.query.relations.size
+    and step.relation < before.query.mentions.size
     and step.columns(before.query).size <= Size.max_items()
     and identical(after.query, before.query)
     and (every key: Key {
@@ -39,7 +39,7 @@ proof fn kept_pair_fits(
 ) {
   require plans.is_plan(query, earlier, step),
     query.fits(earlier, start),
-    start.size == query.relations.size
+    start.size == query.mentions.size
   require supplies(query, asker, step.inputs, step.key_of(query, row))
   require step.keeps(query, with_row(start, step.relation, row))
   claim query.fits(earlier + [step.relation], with_row(start, step.relation, row))
@@ -56,10 +56,8 @@ proof fn wanted_pair_is_kept(
   start: [Row],
   wanted: [Row],
 ) {
-  require plans.is_plan(query, earlier, step),
-    is_wanted(query.scope, wanted),
-    step.relation < wanted.size
-  require start.size == query.relations.size, wanted.size == query.relations.size
+  require plans.is_plan(query, earlier, step), query.wants(wanted), step.relation < wanted.size
+  require start.size == query.mentions.size, wanted.size == query.mentions.size
   require agree_on(earlier, start, wanted)
   claim step.keeps(query, with_row(start, step.relation, wanted[step.relation]))
   claim supplies(query, start, step.inputs, step.key_of(query, wanted[step.relation]))
@@ -73,15 +71,15 @@ proof fn wanted_pair_is_kept(
 }
 
 proof fn wanted_row_has_a_key(query: Query, earlier: [Size], step: Step, wanted: [Row]) {
-  require plans.is_plan(query, earlier, step), is_wanted(query.scope, wanted)
-  require step.relation < wanted.size, wanted.size == query.relations.size
+  require plans.is_plan(query, earlier, step), query.wants(wanted)
+  require step.relation < wanted.size, wanted.size == query.mentions.size
   require step.columns(query).size <= Size.max_items(),
     every cell in wanted[step.relation] { cell.size <= Size.max_items() }
   claim any key: Key { spelling(key) == step.key_of(query, wanted[step.relation]) }
 
   queries.fits_as_written(query, earlier + [step.relation], wanted)
   plans.fitting_rows_have_a_key(query, earlier, step, wanted)
-  source = query.relations[step.relation].source
+  source = query.mentions[step.relation].source
   sources.values_make_a_key(source, wanted[step.relation], step.columns(query))
 }
 
@@ -131,7 +129,7 @@ proof fn turn_loses_nothing(
   wanted: [Row],
 ) {
   require is_turn(before, after, earlier, step, keys, rows), before.has_start_of(wanted, earlier)
-  require wanted.size == before.query.relations.size, is_wanted(before.query.scope, wanted)
+  require wanted.size == before.query.mentions.size, before.query.wants(wanted)
   require every cell in wanted[step.relation] { cell.size <= Size.max_items() }
   claim any key in keys {
     step.key_of(before.query, wanted[step.relation]) == spelling(key)
@@ -163,7 +161,7 @@ pub spec fn is_right(join: Join, called: [Size], all: [Reply], is_stopped: Bool)
   (every rows in join.combinations() { was_returned(join.query, all, called, rows) })
     and (not all_gave_only_asked(join.query, all) or join.has_only_fitting(called))
     and every rows: List<Row> {
-      if is_wanted(join.query.scope, rows) and all_gave_when_asked(join.query, all, rows) {
+      if join.query.wants(rows) and all_gave_when_asked(join.query, all, rows) {
         is_stopped or join.has_start_of(rows, called)
       }
     }
@@ -195,24 +193,19 @@ pub proof fn turn_keeps_it_right(
   require is_right(before, earlier, fewer, was_stopped), fewer.is_prefix_of(had.all)
   require is_stopped or not was_stopped
   require is_turn(before, after, earlier, step, keys, rows)
-  require step.lookup < before.query.relations[step.relation].source.lookups.size
+  require step.lookup < before.query.mentions[step.relation].source.lookups.size
   require is_stopped or every key in keys {
-    replies.is_answered(
-      had.all,
-      before.query.relations[step.relation].source.name,
-      step.lookup,
-      key,
-    )
+    replies.is_answered(had.all, before.query.mentions[step.relation].source.name, step.lookup, key)
   }
 
   require rows == keys.flat_map(
-    key => had.rows_for(before.query.relations[step.relation].source.name, step.lookup, key)
+    key => had.rows_for(before.query.mentions[step.relation].source.name, step.lookup, key)
   )
   claim is_right(after, earlier + [step.relation], had.all, is_stopped)
 
   more_replies_keep_it_right(before, earlier, fewer, had.all, was_stopped)
   query = before.query
-  source = query.relations[step.relation].source
+  source = query.mentions[step.relation].source
   prove every row in rows {
     any reply in had.all {
       reply.source == source.name and any answer in reply.answers { answer.rows.has(row) }
@@ -238,9 +231,7 @@ pub proof fn turn_keeps_it_right(
   }
 
   prove every wanted: List<Row> {
-    if not is_stopped
-        and is_wanted(query.scope, wanted)
-        and all_gave_when_asked(query, had.all, wanted) {
+    if not is_stopped and query.wants(wanted) and all_gave_when_asked(query, had.all, wanted) {
       after.has_start_of(wanted, earlier + [step.relation])
     }
   } by {
@@ -255,11 +246,11 @@ pub proof fn turn_keeps_it_right(
 
 pub proof fn last_turn_is_the_answer(join: Join, order: [Size], all: [Reply], is_stopped: Bool) {
   require is_right(join, order, all, is_stopped),
-    every at in 0..join.query.relations.size { order.has(at) }
+    every at in 0..join.query.mentions.size { order.has(at) }
   claim is_answer(join.combinations(), join.query, all, is_stopped)
 
   prove every rows in join.combinations() {
-    if all_gave_only_asked(join.query, all) { is_wanted(join.query.scope, rows) }
+    if all_gave_only_asked(join.query, all) { join.query.wants(rows) }
   } by {
     queries.fits_as_written(join.query, order, rows)
   }
@@ -276,7 +267,7 @@ pub proof fn turn_asks_rightly(
 ) {
   require 0 <= turn < order.size,
     step.relation == order[turn],
-    step.relation < join.query.relations.size
+    step.relation < join.query.mentions.size
   require is_right(join, order[..turn], all, is_stopped),
     plans.is_plan(join.query, order[..turn], step)
   require every key in keys { join.asks_for(join.count, step.inputs, [], key) }
@@ -284,7 +275,7 @@ pub proof fn turn_asks_rightly(
     join.query,
     all,
     order,
-    join.query.relations[step.relation].source,
+    join.query.mentions[step.relation].source,
     step.lookup,
     keys,
   )

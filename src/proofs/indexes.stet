@@ -24,7 +24,7 @@ spec fn Index.is_like(self, other: Index) -> Bool {
 }
 
 spec fn Index.is_for(self, query: Query, step: Step) -> Bool {
-  relation = query.relations.get(step.relation) else return false
+  relation = query.mentions.get(step.relation) else return false
   columns = step.matches.map(each => each.column)
   @places == step.matches.map(each => each.earlier)
     and @bounds == step.bounds_in(query)
@@ -37,12 +37,12 @@ spec fn Index.is_for(self, query: Query, step: Step) -> Bool {
 }
 
 proof fn keeps_by_parts(query: Query, step: Step, combination: [Row], row: Row, key: Key) {
-  require step.is_well_formed(query), combination.size == query.relations.size
+  require step.is_well_formed(query), combination.size == query.mentions.size
   require spelling(key)
-    == step.matches.map(each => value_at(query.scope.mentions, combination, each.earlier))
+    == step.matches.map(each => value_at(query.mentions, combination, each.earlier))
   require step.lets_through(query, row)
   claim step.keeps(query, with_row(combination, step.relation, row))
-    == (query.relations[step.relation].source.values_in(row, step.matches.map(each => each.column))
+    == (query.mentions[step.relation].source.values_in(row, step.matches.map(each => each.column))
         == spelling(key)
       and step.passes_checks(query, with_row(combination, step.relation, row)))
 }
@@ -62,7 +62,7 @@ proof fn bounds_are_the_checks(
   row: Row,
   cells: [Str],
 ) {
-  require step.is_well_formed(query), combination.size == query.relations.size
+  require step.is_well_formed(query), combination.size == query.mentions.size
   require step.lets_through(query, row), are_compared(step, combination, cells)
   claim step.passes_checks(query, with_row(combination, step.relation, row))
     == meets_bounds(row, step.bounds_in(query), cells)
@@ -76,13 +76,13 @@ proof fn candidates_are_enough(
   key: Key,
   cells: [Str],
 ) {
-  require step.is_well_formed(query), combination.size == query.relations.size
+  require step.is_well_formed(query), combination.size == query.mentions.size
   require spelling(key)
-    == step.matches.map(each => value_at(query.scope.mentions, combination, each.earlier))
+    == step.matches.map(each => value_at(query.mentions, combination, each.earlier))
   require are_compared(step, combination, cells)
   require every row in rows { step.lets_through(query, row) }
 
-  spec source = query.relations[step.relation].source
+  spec source = query.mentions[step.relation].source
   spec columns = step.matches.map(each => each.column)
   spec bounds = step.bounds_in(query)
   claim matching_rows(query, step, combination, rows)

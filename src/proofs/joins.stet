@@ -27,7 +27,7 @@ proof fn matches_make_the_extensions(query: Query, step: Step, combination: [Row
 }
 
 proof fn filtering_one(query: Query, step: Step, combination: [Row], rows: [Row]) {
-  require step.relation < query.relations.size, combination.size == query.relations.size
+  require step.relation < query.mentions.size, combination.size == query.mentions.size
   claim extensions(query, step, combination, rows)
     == extensions(query, step, combination, rows.filter(row => step.lets_through(query, row)))
 
@@ -37,8 +37,8 @@ proof fn filtering_one(query: Query, step: Step, combination: [Row], rows: [Row]
 }
 
 proof fn filtering_first(query: Query, step: Step, combinations: [[Row]], rows: [Row]) {
-  require step.relation < query.relations.size
-  require every each in combinations { each.size == query.relations.size }
+  require step.relation < query.mentions.size
+  require every each in combinations { each.size == query.mentions.size }
   claim combinations.flat_map(each => extensions(query, step, each, rows)) == combinations.flat_map(
     each => extensions(query, step, each, rows.filter(row => step.lets_through(query, row)))
   )

@@ -14,17 +14,16 @@ spec fn is_left_plan(left: LeftJoin, step: Step, gate: [Rule]) -> Bool {
 spec fn are_left_keys(left: LeftJoin, join: Join, step: Step, gate: [Rule], keys: [Key]) -> Bool {
   identical(join.query, left.query)
     and (every key in keys { join.asks_for(join.count, step.inputs, gate, key) })
-    and ((every each: Combination { not is_wanted(left.query.scope, each.rows) })
-      or every key: Key {
-        keys.has(key) == join.asks_for(join.count, step.inputs, gate, key)
-      })
+    and ((every each: Combination { not left.query.wants(each.rows) }) or every key: Key {
+      keys.has(key) == join.asks_for(join.count, step.inputs, gate, key)
+    })
 }
 
 proof fn match_is_kept(left: LeftJoin, step: Step, gate: [Rule], start: [Row], row: Row) {
   require is_left_plan(left, step, gate),
     start.size == left.relation + 1,
     meets_on(left, start, row)
-  claim obeys_all(left.query.scope.mentions, start, gate)
+  claim obeys_all(left.query.mentions, start, gate)
   claim step.keeps(left.query, with_row(start, step.relation, row))
   claim supplies(left.query, start, step.inputs, step.key_of(left.query, row))
 
@@ -43,7 +42,7 @@ proof fn kept_row_is_a_match(
   asker: [Row],
 ) {
   require is_left_plan(left, step, gate), start.size == left.relation + 1
-  require obeys_all(left.query.scope.mentions, start, gate)
+  require obeys_all(left.query.mentions, start, gate)
   require step.keeps(left.query, with_row(start, step.relation, row))
   require supplies(left.query, asker, step.inputs, step.key_of(left.query, row))
   claim meets_on(left, start, row)
@@ -73,7 +72,7 @@ proof fn step_finds_the_matches(
   require is_left_plan(left, step, gate), start.size == left.relation + 1
   require were_asked_for(left.query, step, askers, rows)
 
-  spec can_match = obeys_all(left.query.scope.mentions, start, gate)
+  spec can_match = obeys_all(left.query.mentions, start, gate)
   claim rows.filter(row => meets_on(left, start, row))
     == if can_match { joins.matching_rows(left.query, step, start, rows) } else { [] }
 
@@ -91,8 +90,7 @@ proof fn step_finds_the_matches(
 }
 
 spec fn waits(left: LeftJoin, step: Step, gate: [Rule], start: [Row], unanswered: [Key]) -> Bool {
-  obeys_all(left.query.scope.mentions, start, gate)
-    and joins.awaits(left.query, step, start, unanswered)
+  obeys_all(left.query.mentions, start, gate) and joins.awaits(left.query, step, start, unanswered)
 }
 
 proof fn step_makes_the_left_join(
@@ -143,7 +141,7 @@ proof fn match_is_asked_for(
   require 0 <= number < join.count, meets_on(left, join.combination(number), row)
   require every cell in row { cell.size <= Size.max_items() }
   claim any key in keys { step.key_of(left.query, row) == spelling(key) }
-  claim obeys_all(left.query.scope.mentions, join.combination(number), gate)
+  claim obeys_all(left.query.mentions, join.combination(number), gate)
   claim supplies(left.query, join.combination(number), step.inputs, step.key_of(left.query, row))
 
   longer = Combination { rows: with_row(join.combination(number), step.relation, row) }
@@ -165,7 +163,7 @@ pub proof fn left_turn_asks_rightly(
   ids = plans.input_ids(query, left.relation, step.lookup)
   prove every key in keys {
     every number in 0..join.count {
-      if obeys_all(query.scope.mentions, join.combination(number), gate)
+      if obeys_all(query.mentions, join.combination(number), gate)
           and supplies(query, join.combination(number), step.inputs, spelling(key)) {
         any start in join.combinations() {
           query.fits(left.earlier, start)
@@ -314,7 +312,7 @@ spec fn hides_no_match(left: LeftJoin, all: [Reply], shown: [Row]) -> Bool {
     if meets_on(left, shown, row)
         and gave_when_asked(left.source(), all, row)
         and left.relation < shown.size {
-      gave(left.source(), all, shown[left.relation]) and is_wanted(left.query.scope, shown)
+      gave(left.source(), all, shown[left.relation]) and left.query.wants(shown)
     }
   }
 }

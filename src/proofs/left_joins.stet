@@ -6,7 +6,7 @@ spec fn side(query: Query, step: Step, tests: [NullTest], rows: [Row], is_shown:
 }
 
 spec fn Sides.are_for(self, query: Query, step: Step) -> Bool {
-  relation = query.relations.get(step.relation) else return false
+  relation = query.mentions.get(step.relation) else return false
   @shown.is_for(query, step)
     and @hidden.is_for(query, step)
     and @shown.rows == side(query, step, @tests, @rows, true)
@@ -15,7 +15,7 @@ spec fn Sides.are_for(self, query: Query, step: Step) -> Bool {
 }
 
 spec fn Sides.with_blank(self, query: Query, step: Step) -> [Row] {
-  relation = query.relations.get(step.relation) else return []
+  relation = query.mentions.get(step.relation) else return []
   @shown.rows + [relation.source.blanks()]
 }
 
@@ -27,7 +27,7 @@ spec fn are_earlier_inputs(inputs: [Input], positions: [Size], places: [Place]) 
 
 spec fn Awaited.holds(self, query: Query, combination: [Row]) -> Bool {
   any values in @values {
-    spelling(values) == @places.map(place => value_at(query.scope.mentions, combination, place))
+    spelling(values) == @places.map(place => value_at(query.mentions, combination, place))
   }
 }
 
@@ -44,7 +44,7 @@ proof fn sides_have_the_matches(
   combination: [Row],
   rows: [Row],
 ) {
-  require step.relation < query.relations.size, combination.size == query.relations.size
+  require step.relation < query.mentions.size, combination.size == query.mentions.size
 
   spec matches = matching_rows(query, step, combination, rows)
   spec shown = matching_rows(query, step, combination, side(query, step, tests, rows, true))

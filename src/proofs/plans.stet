@@ -2,7 +2,7 @@
 part of plans
 
 spec fn holds_id(query: Query, called: [Size], place: Place, id: Int) -> Bool {
-  query.has_called(called, place) and id_at(query.relations, place) == id
+  query.has_called(called, place) and id_at(query.ids, place) == id
 }
 
 spec fn is_held(query: Query, called: [Size], id: Int) -> Bool {
@@ -13,7 +13,7 @@ spec fn is_held(query: Query, called: [Size], id: Int) -> Bool {
 spec fn is_origin(query: Query, called: [Size], id: Int, found: Place?) -> Bool {
   place = found else return not is_held(query, called, id)
   holds_id(query, called, place, id)
-    and query.relations[place.relation].variables.find_where(each => each == id) == place.column
+    and query.ids[place.relation].find_where(each => each == id) == place.column
     and every turn in 0..called.size {
       called[..turn].has(place.relation) or not is_held(query, called[..turn], id)
     }
@@ -36,8 +36,8 @@ spec fn is_input(query: Query, earlier: [Size], ids: [Size], position: Int, inpu
 
 spec fn is_filter(query: Query, at: Size, filter: Filter) -> Bool {
   place = Place { relation: at, column: filter.column }
-  has_place(query.scope.mentions, place)
-    and query.variables.get(id_at(query.relations, place)) is some(variable)
+  has_place(query.mentions, place)
+    and query.variables.get(id_at(query.ids, place)) is some(variable)
     and variable.conditions.has(filter.condition)
 }
 
@@ -50,7 +50,7 @@ spec fn has_filters(query: Query, filters: [Filter], column: Size, id: Int) -> B
 }
 
 spec fn is_check(query: Query, called: [Size], check: Check) -> Bool {
-  (left, right) = (id_at(query.relations, check.left), id_at(query.relations, check.right))
+  (left, right) = (id_at(query.ids, check.left), id_at(query.ids, check.right))
   query.has_called(called, check.left)
     and query.has_called(called, check.right)
     and ((check.comparison is :equal
@@ -64,7 +64,7 @@ spec fn is_check(query: Query, called: [Size], check: Check) -> Bool {
 
 // A new variable's columns are all compared with one of them.
 spec fn ties_column(query: Query, earlier: [Size], checks: [Check], place: Place) -> Bool {
-  id = id_at(query.relations, place)
+  id = id_at(query.ids, place)
   if query.variables.get(id) is some(variable)
       and variable.needs_value
       and not is_held(query, earlier, id) {
@@ -72,8 +72,7 @@ spec fn ties_column(query: Query, earlier: [Size], checks: [Check], place: Place
       check.comparison is :equal
         and check.right == place
         and check.left.relation == place.relation
-        and query.relations[place.relation].variables.find_where(each => each == id)
-          == check.left.column
+        and query.ids[place.relation].find_where(each => each == id) == check.left.column
     }
   } else {
     true
@@ -92,17 +91,17 @@ spec fn checks_link(
     or not is_held(query, called, link.right)
     or (is_held(query, earlier, link.left) and is_held(query, earlier, link.right))
     or any check in checks {
-      id_at(query.relations, check.left) == link.left
+      id_at(query.ids, check.left) == link.left
         and check.comparison == link.comparison
-        and id_at(query.relations, check.right) == link.right
+        and id_at(query.ids, check.right) == link.right
     }
 }
 
 spec fn are_checks(query: Query, earlier: [Size], at: Size, checks: [Check]) -> Bool {
   opaque
-  at < query.relations.size
+  at < query.mentions.size
     and (every check in checks { is_check(query, earlier + [at], check) and names(check, at) })
-    and (every column in 0..query.relations[at].variables.size {
+    and (every column in 0..query.ids[at].size {
       ties_column(query, earlier, checks, Place { relation: at, column })
     })
     and every link in query.links { checks_link(query, earlier, at, checks, link) }
@@ -110,11 +109,11 @@ spec fn are_checks(query: Query, earlier: [Size], at: Size, checks: [Check]) -> 
 
 spec fn are_matches(query: Query, earlier: [Size], at: Size, matches: [Match]) -> Bool {
   opaque
-  relation = query.relations.get(at) else return false
+  ids = query.ids.get(at) else return false
   (every each in matches {
-    relation.variables.get(each.column) is some(id) and holds_id(query, earlier, each.earlier, id)
+    ids.get(each.column) is some(id) and holds_id(query, earlier, each.earlier, id)
   })
-    and every column, id in relation.variables {
+    and every column, id in ids {
       if is_held(query, earlier, id) {
         any each in matches { each.column == column }
       }
@@ -129,18 +128,17 @@ spec fn are_filters(
   filters: [Filter],
 ) -> Bool {
   opaque
-  relation = query.relations.get(at) else return false
-  (every filter in filters { is_filter(query, at, filter) })
-    and every column, id in relation.variables {
-      inputs.has(column) or is_held(query, earlier, id) or has_filters(query, filters, column, id)
-    }
+  ids = query.ids.get(at) else return false
+  (every filter in filters { is_filter(query, at, filter) }) and every column, id in ids {
+    inputs.has(column) or is_held(query, earlier, id) or has_filters(query, filters, column, id)
+  }
 }
 
 spec fn are_inputs(query: Query, earlier: [Size], at: Size, lookup: Size, inputs: [Input]) -> Bool {
   opaque
-  relation = query.relations.get(at) else return false
+  relation = query.mentions.get(at) else return false
   columns = relation.source.lookups.get(lookup) else return false
-  ids = columns.map(column => relation.variables[column])
+  ids = columns.map(column => query.ids[at][column])
   inputs.size == ids.size
     and every position, input in inputs { is_input(query, earlier, ids, position, input) }
 }
@@ -175,14 +173,13 @@ proof fn input_is_needed(
     position,
   )
 
-  relation = query.relations[step.relation]
-  ids = step.columns(query).map(column => relation.variables[column])
+  ids = step.columns(query).map(column => query.ids[step.relation][column])
   prove every at, input in step.inputs { is_input(query, earlier, ids, at, input) }
 
   match step.inputs[position] {
     :earlier(place) => {
       queries.about_places(query, place, place)
-      values.value_stands_for_cell(kind_of(query.scope.mentions, place), cell_at(rows, place))
+      values.value_stands_for_cell(kind_of(query.mentions, place), cell_at(rows, place))
     }
     :same_as(other) => prove step.inputs[other] is :listed(_)
     :listed(_) => {}
@@ -202,7 +199,7 @@ proof fn fitting_key_is_supplied(
   claim supplies(query, rows, step.inputs, key)
 
   columns = step.columns(query)
-  ids = columns.map(column => query.relations[step.relation].variables[column])
+  ids = columns.map(column => query.ids[step.relation][column])
   prove every position, input in step.inputs {
     here = step.place(columns[position])
     is_input(query, earlier, ids, position, input)
@@ -236,17 +233,16 @@ proof fn fitting_rows_pass(query: Query, earlier: [Size], step: Step, rows: [Row
 // A column of the step's source equals an earlier one, or else it's tied to the first of its own.
 proof fn kept_cell_is_tied(query: Query, earlier: [Size], step: Step, rows: [Row], place: Place) {
   require is_plan(query, earlier, step), step.keeps(query, rows)
-  require has_place(query.scope.mentions, place), place.relation == step.relation
-  claim if is_held(query, earlier, id_at(query.relations, place)) {
+  require has_place(query.mentions, place), place.relation == step.relation
+  claim if is_held(query, earlier, id_at(query.ids, place)) {
     any other: Place {
-      holds_id(query, earlier, other, id_at(query.relations, place))
+      holds_id(query, earlier, other, id_at(query.ids, place))
         and holds(query, rows, place, :equal, other)
     }
-  } else if query.variables.get(id_at(query.relations, place)) is some(variable)
+  } else if query.variables.get(id_at(query.ids, place)) is some(variable)
       and variable.needs_value {
-    query.relations[place.relation].variables.find_where(
-      each => each == id_at(query.relations, place)
-    ) is some(first) and holds(query, rows, step.place(first), :equal, place)
+    query.ids[place.relation].find_where(each => each == id_at(query.ids, place)) is some(first)
+      and holds(query, rows, step.place(first), :equal, place)
   } else {
     true
   }
@@ -267,8 +263,8 @@ proof fn kept_cell_fits(
   claim query.cell_fits(rows, place)
 
   if place.relation == step.relation {
-    id = id_at(query.relations, place)
-    (kind, cell) = (kind_of(query.scope.mentions, place), cell_at(rows, place))
+    id = id_at(query.ids, place)
+    (kind, cell) = (kind_of(query.mentions, place), cell_at(rows, place))
     queries.about_places(query, place, place)
     kept_cell_is_tied(query, earlier, step, rows, place)
     if is_held(query, earlier, id) {
@@ -282,7 +278,7 @@ proof fn kept_cell_fits(
         values.only_values_matter(kind, cell, cell_at(rows, other))
       }
     } else if step.columns(query).find(place.column) is some(position) {
-      ids = step.columns(query).map(column => query.relations[step.relation].variables[column])
+      ids = step.columns(query).map(column => query.ids[step.relation][column])
       prove are_inputs(query, earlier, step.relation, step.lookup, step.inputs)
       prove is_input(query, earlier, ids, position, step.inputs[position])
       if step.inputs[position] is :same_as(first) {
@@ -308,10 +304,10 @@ proof fn kept_cells_are_equal(
   require is_plan(query, earlier, step), query.fits(earlier, rows), step.keeps(query, rows)
   require query.has_called(earlier + [step.relation], a),
     query.has_called(earlier + [step.relation], b)
-  require id_at(query.relations, a) == id_at(query.relations, b)
-  claim value_at(query.scope.mentions, rows, a) == value_at(query.scope.mentions, rows, b)
+  require id_at(query.ids, a) == id_at(query.ids, b)
+  claim value_at(query.mentions, rows, a) == value_at(query.mentions, rows, b)
 
-  id = id_at(query.relations, a)
+  id = id_at(query.ids, a)
   if a.relation == step.relation { kept_cell_is_tied(query, earlier, step, rows, a) }
   if b.relation == step.relation { kept_cell_is_tied(query, earlier, step, rows, b) }
 
@@ -336,7 +332,7 @@ proof fn kept_cells_agree(
   claim query.cells_agree(rows, a, b)
 
   called = earlier + [step.relation]
-  (left, right) = (id_at(query.relations, a), id_at(query.relations, b))
+  (left, right) = (id_at(query.ids, a), id_at(query.ids, b))
   if left == right { kept_cells_are_equal(query, earlier, step, rows, a, b) }
   prove every link in query.links {
     if link.left == left and link.right == right { holds(query, rows, a, link.comparison, b) }
@@ -355,7 +351,7 @@ proof fn kept_cells_agree(
         holds(query, rows, c, link.comparison, d) == holds(query, rows, a, link.comparison, b)
       }
     } by {
-      kind = kind_of(query.scope.mentions, a)
+      kind = kind_of(query.mentions, a)
       queries.about_links(query)
       kept_cells_are_equal(query, earlier, step, rows, a, c)
       kept_cells_are_equal(query, earlier, step, rows, b, d)

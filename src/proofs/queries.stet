@@ -16,25 +16,25 @@ proof fn equated_cells_are_equal(mentions: [Mention], rules: [Rule], rows: [Row]
 }
 
 spec fn has_one_value_each(query: Query, rows: [Row]) -> Bool {
-  mentions = query.scope.mentions
+  mentions = query.mentions
   every a: Place, b: Place {
     if has_place(mentions, a)
         and has_place(mentions, b)
-        and id_at(query.relations, a) == id_at(query.relations, b) {
+        and id_at(query.ids, a) == id_at(query.ids, b) {
       value_at(mentions, rows, a) == value_at(mentions, rows, b)
     }
   }
 }
 
 proof fn wanted_cell_fits(query: Query, rows: [Row], place: Place) {
-  require scopes.is_wanted(query.scope, rows), has_one_value_each(query, rows)
-  require has_place(query.scope.mentions, place)
+  require query.wants(rows), has_one_value_each(query, rows)
+  require has_place(query.mentions, place)
   claim query.cell_fits(rows, place)
 
-  id = id_at(query.relations, place)
+  id = id_at(query.ids, place)
   variable = query.variables[id]
-  prove every rule in query.scope.rules {
-    if rule is :on(other, condition) and id_at(query.relations, other) == id {
+  prove every rule in query.rules {
+    if rule is :on(other, condition) and id_at(query.ids, other) == id {
       meets(variable.kind, cell_at(rows, place), condition)
     }
   } by {
@@ -45,15 +45,15 @@ proof fn wanted_cell_fits(query: Query, rows: [Row], place: Place) {
 }
 
 proof fn wanted_cells_agree(query: Query, rows: [Row], a: Place, b: Place) {
-  require scopes.is_wanted(query.scope, rows), has_one_value_each(query, rows)
-  require has_place(query.scope.mentions, a), has_place(query.scope.mentions, b)
+  require query.wants(rows), has_one_value_each(query, rows)
+  require has_place(query.mentions, a), has_place(query.mentions, b)
   claim query.cells_agree(rows, a, b)
 
-  kind = kind_of(query.scope.mentions, a)
-  prove every rule in query.scope.rules {
+  kind = kind_of(query.mentions, a)
+  prove every rule in query.rules {
     if rule is :between(left, comparison, right)
-        and id_at(query.relations, left) == id_at(query.relations, a)
-        and id_at(query.relations, right) == id_at(query.relations, b) {
+        and id_at(query.ids, left) == id_at(query.ids, a)
+        and id_at(query.ids, right) == id_at(query.ids, b) {
       compares(kind, cell_at(rows, a), comparison, cell_at(rows, b))
     }
   } by {
@@ -65,10 +65,10 @@ proof fn wanted_cells_agree(query: Query, rows: [Row], a: Place, b: Place) {
 }
 
 proof fn wanted_rows_fit(query: Query, called: [Size], rows: [Row]) {
-  require scopes.is_wanted(query.scope, rows)
+  require query.wants(rows)
   claim query.fits(called, rows)
 
-  equated_cells_are_equal(query.scope.mentions, query.scope.rules, rows)
+  equated_cells_are_equal(query.mentions, query.rules, rows)
   prove every place: Place {
     if query.has_called(called, place) { query.cell_fits(rows, place) }
   } by {
@@ -92,11 +92,11 @@ proof fn each_rule_equates(rules: [Rule]) {
 }
 
 proof fn fitting_rows_obey(query: Query, called: [Size], rows: [Row], rule: Rule) {
-  require query.fits(called, rows), every at in 0..query.relations.size { called.has(at) }
-  require any written in query.scope.rules { identical(written, rule) }
-  claim scopes.obeys(query.scope.mentions, rows, rule)
+  require query.fits(called, rows), every at in 0..query.mentions.size { called.has(at) }
+  require any written in query.rules { identical(written, rule) }
+  claim scopes.obeys(query.mentions, rows, rule)
 
-  each_rule_equates(query.scope.rules)
+  each_rule_equates(query.rules)
   match rule {
     :between(left, _, right) => {
       prove query.cell_fits(rows, left) and query.cell_fits(rows, right)
