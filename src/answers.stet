@@ -35,16 +35,16 @@ spec fn gave_when_asked(source: Source, all: [Reply], row: Row) -> Bool {
 
 spec fn all_gave_only_asked(query: Query, all: [Reply]) -> Bool {
   opaque
-  every relation in query.mentions { gave_only_asked(relation.source, all) }
+  every mention in query.mentions { gave_only_asked(mention.source, all) }
 }
 
 spec fn all_gave_when_asked(query: Query, all: [Reply], rows: [Row]) -> Bool {
   opaque
   rows.size == query.mentions.size
-    and every at, relation in query.mentions { gave_when_asked(relation.source, all, rows[at]) }
+    and every at, mention in query.mentions { gave_when_asked(mention.source, all, rows[at]) }
 }
 
-// The combination's row of each called relation is in a reply from that relation's source.
+// The combination's row of each called mention is in a reply from that mention's source.
 spec fn was_returned(query: Query, all: [Reply], called: [Int], rows: [Row]) -> Bool {
   opaque
   every at in called {
@@ -104,7 +104,7 @@ pub spec fn are_needed(
 }
 
 spec fn meets_on(left: LeftJoin, start: [Row], row: Row) -> Bool {
-  left.query.wants(with_row(start, left.relation, row))
+  left.query.wants(with_row(start, left.mention, row))
 }
 
 spec fn gave(source: Source, all: [Reply], row: Row) -> Bool {
@@ -132,7 +132,7 @@ spec fn has_all_matches(left: LeftJoin, starts: [[Row]], all: [Reply], returned:
 spec fn left_joined(left: LeftJoin, start: [Row], returned: Returned) -> [[Row]] {
   matches = returned.rows.filter(row => meets_on(left, start, row))
   shown_rows(left.source(), matches, left.null_tests, returned.waiting.has(start))
-    .map(row => with_row(start, left.relation, row))
+    .map(row => with_row(start, left.mention, row))
 }
 
 // If the source answered what it was asked, `after` is what the left join makes of `starts`.
@@ -179,7 +179,7 @@ pub spec fn is_whole_answer(
 // Each key is needed by a combination that the `on` doesn't rule out, as a plain join's is.
 pub spec fn are_needed_by_on(left: LeftJoin, starts: [[Row]], lookup: Size, keys: [Key]) -> Bool {
   opaque
-  ids = plans.input_ids(left.query, left.relation, lookup)
+  ids = plans.input_ids(left.query, left.mention, lookup)
   every key in keys {
     any start in starts {
       left.query.fits(left.earlier, start)
@@ -189,7 +189,7 @@ pub spec fn are_needed_by_on(left: LeftJoin, starts: [[Row]], lookup: Size, keys
 }
 
 spec fn has_same_start(left: LeftJoin, longer: [Row], start: [Row]) -> Bool {
-  every at in 0..left.relation { longer.get(at) == start.get(at) }
+  every at in 0..left.mention { longer.get(at) == start.get(at) }
 }
 
 // A client only goes if `where` drops each of its matches, or the blanks if it has none.
@@ -213,11 +213,11 @@ pub proof fn no_combination_is_lost(
     if meets_on(left, start, row)
         and gave_when_asked(source, all, row)
         and meets_tests(row, left.null_tests) {
-      after.has(with_row(start, left.relation, row))
+      after.has(with_row(start, left.mention, row))
     }
   }
 
-  claim after.has(with_row(start, left.relation, source.blanks()))
+  claim after.has(with_row(start, left.mention, source.blanks()))
     or not meets_tests(source.blanks(), left.null_tests)
     or any returned: Returned {
       any row in returned.rows { gave(source, all, row) and meets_on(left, start, row) }
@@ -232,10 +232,10 @@ pub proof fn no_combination_is_lost(
     start_is_kept(left, starts, start, returned)
   }
 
-  prove has_same_start(left, with_row(start, left.relation, source.blanks()), start)
+  prove has_same_start(left, with_row(start, left.mention, source.blanks()), start)
   prove every returned: Returned {
     every row in returned.rows {
-      has_same_start(left, with_row(start, left.relation, row), start)
+      has_same_start(left, with_row(start, left.mention, row), start)
     }
   }
 }
@@ -255,8 +255,8 @@ pub proof fn no_match_is_missed(
   claim every row: Row {
     if meets_on(left, shown, row)
         and gave_when_asked(left.source(), all, row)
-        and left.relation < shown.size {
-      gave(left.source(), all, shown[left.relation]) and left.query.wants(shown)
+        and left.mention < shown.size {
+      gave(left.source(), all, shown[left.mention]) and left.query.wants(shown)
     }
   }
 

@@ -59,11 +59,11 @@ fn estimate_of(query: Query, ids: Ids, counted: Counts) -> Estimate {
   estimate
 }
 
-// Returns an estimate for each of the query's relations, or none if a source has no counts.
-pub fn for_relations(query: Query, counted: Map<Name, Counts>) -> List<Estimate>? {
+// Returns an estimate for each of the query's mentions, or none if a source has no counts.
+pub fn for_mentions(query: Query, counted: Map<Name, Counts>) -> List<Estimate>? {
   var estimates = List<Estimate>()
-  for at, relation in query.mentions {
-    estimates.push(estimate_of(query, query.ids[at], try counted.get(relation.source.name)))
+  for at, mention in query.mentions {
+    estimates.push(estimate_of(query, query.ids[at], try counted.get(mention.source.name)))
   }
 
   estimates

@@ -17,7 +17,7 @@ fn expected(from_and_where: Str) -> Int? {
   counted = Map.of(read, each => (each.0.name, counts.count(each.0, each.1)))
   query = stages_over(declared, "select * from {from_and_where}").plain
   var held = Estimate()
-  for size in for_relations(query, counted) else panic("they're all counted") { held.join(size) }
+  for size in for_mentions(query, counted) else panic("they're all counted") { held.join(size) }
   whole = 100.partition_point(count => Fraction(count).is_less(held.combinations))
   if held.combinations.is_less(Fraction(whole)) { none } else { whole }
 }

@@ -53,12 +53,12 @@ fn place_rules(query: Query, place: Place, others: [Place]) -> List<Rule> {
   rules
 }
 
-// Returns all that the query asks of the earlier relations, even by way of a later one's columns.
+// Returns all that the query asks of the earlier mentions, even by way of a later one's columns.
 pub fn gate(query: Query, earlier: [Size]) -> List<Rule> {
   claim is_gate(query, earlier, result)
 
-  places = scopes.places(query.mentions).filter(place => earlier.has(place.relation))
-  tests = query.null_tests.filter(test => earlier.has(test.place.relation))
+  places = scopes.places(query.mentions).filter(place => earlier.has(place.mention))
+  tests = query.null_tests.filter(test => earlier.has(test.place.mention))
   var rules = tests.map(test => Rule.null_test(test))
   for at, place in places {
     invariant every each: Combination {

@@ -32,11 +32,11 @@ data Index {
 }
 
 fn Index.new(query: Query, step: Step, take rows: List<Row>) -> Index {
-  proved require step.relation < query.mentions.size
+  proved require step.mention < query.mentions.size
     and every row in rows { step.lets_through(query, row) }
   claim result.rows == old rows and result.is_for(query, step)
 
-  source = query.mentions[step.relation].source
+  source = query.mentions[step.mention].source
   by_key = index_rows(source, rows, step.matches.map(each => each.column))
   Index {
     rows,

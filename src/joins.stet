@@ -10,8 +10,8 @@ import ./values { Kind, Row, Value }
 
 part indexes, left_joins, proofs/indexes, proofs/joins, proofs/left_joins
 
-// Both lists have an item for each relation, which is empty until it's called. Combination n has
-// the row `rows[relation][picks[relation][n]]` of each.
+// Both lists have an item for each mention, which is empty until it's called. Combination n has
+// the row `rows[mention][picks[mention][n]]` of each.
 pub type Join {
   pub readonly query: read Query,
   rows: List<List<Row>>,
@@ -25,7 +25,7 @@ spec fn picked(rows: [Row], picks: [Size], combination: Int) -> Row {
   rows.get(pick) else []
 }
 
-// Returns its row of each relation, which is empty for one that hasn't been called.
+// Returns its row of each mention, which is empty for one that hasn't been called.
 pub spec fn Join.combination(self, number: Int) -> [Row] {
   range_list(0, @rows.size).map(at => picked(@rows[at], @picks[at], number))
 }
@@ -38,7 +38,7 @@ pub spec fn Join.has_only_fitting(self, called: [Size]) -> Bool {
   every combination in @combinations() { @query.fits(called, combination) }
 }
 
-// Some combination has these rows of the relations in `called`.
+// Some combination has these rows of the mentions in `called`.
 pub spec fn Join.has_start_of(self, rows: [Row], called: [Size]) -> Bool {
   any combination in @combinations() { agree_on(called, combination, rows) }
 }
@@ -50,16 +50,12 @@ pub spec fn agree_on(called: [Size], rows: [Row], others: [Row]) -> Bool {
 // Tries the combination with each of the rows.
 pub spec fn extensions(query: Query, step: Step, combination: [Row], rows: [Row]) -> [[Row]] {
   rows
-    .map(row => with_row(combination, step.relation, row))
+    .map(row => with_row(combination, step.mention, row))
     .filter(longer => step.keeps(query, longer))
 }
 
-pub spec fn with_row(combination: [Row], relation: Int, row: Row) -> [Row] {
-  if 0 <= relation < combination.size {
-    combination.with_item_at(relation, row)
-  } else {
-    combination
-  }
+pub spec fn with_row(combination: [Row], mention: Int, row: Row) -> [Row] {
+  if 0 <= mention < combination.size { combination.with_item_at(mention, row) } else { combination }
 }
 
 // Starts with the one combination of no sources. If the query's constants contradict each other it
@@ -82,7 +78,7 @@ pub fn Join.new(query: Query) -> Join {
 
 pub spec fn widened(combinations: [[Row]]) -> [[Row]] { combinations.map(each => each + [[]]) }
 
-// Goes on to a query that has one more relation.
+// Goes on to a query that has one more mention.
 pub fn Join.widen(take self, query: Query) -> Join {
   require query.mentions.size == @query.mentions.size + 1
   claim identical(result.query, query)
@@ -97,7 +93,7 @@ pub fn Join.widen(take self, query: Query) -> Join {
 fn Join.cell(self, combination: Size, place: Place) -> Str {
   claim result.bytes == cell_at(@combination(combination), place)
 
-  @rows[place.relation][@picks[place.relation][combination]][place.column]
+  @rows[place.mention][@picks[place.mention][combination]][place.column]
 }
 
 fn Join.value(self, combination: Size, place: Place) -> Value {
@@ -296,15 +292,15 @@ fn Join.keep_pairs(
   claim every number in 0..@count {
     @combination(number) == with_row(
       (old self).combination(kept[number]),
-      step.relation,
+      step.mention,
       (old rows)[(old partners)[number]],
     )
   }
 
   for edit picks in @picks { keep_picks(edit picks, kept) }
   @count = kept.size
-  @picks[step.relation] = partners
-  @rows[step.relation] = rows
+  @picks[step.mention] = partners
+  @rows[step.mention] = rows
 }
 
 // Joins in the rows that the step's source has for its keys.
@@ -332,8 +328,8 @@ pub fn Join.each_row<E>(self, outputs: [Output], handle: fn([Str]) fails E) {
   by_spelling = by_value.filter(key => key.1 is :number).map(key => (key.0, Kind.text))
   var order: List<Size> = List.filled_by(@count, combination => combination)
   for (place, kind) in reverse by_value + by_spelling {
-    ranks = kind.ranks(@rows[place.relation].map(row => row[place.column][..]))
-    picks = @picks[place.relation]
+    ranks = kind.ranks(@rows[place.mention].map(row => row[place.column][..]))
+    picks = @picks[place.mention]
     order.sort_by_int(combination => ranks[picks[combination]])
   }
 

@@ -15,7 +15,7 @@ pub spec fn shown_rows(
 }
 
 pub spec fn matching_rows(query: Query, step: Step, combination: [Row], rows: [Row]) -> [Row] {
-  rows.filter(row => step.keeps(query, with_row(combination, step.relation, row)))
+  rows.filter(row => step.keeps(query, with_row(combination, step.mention, row)))
 }
 
 // The key has the combination's values for the inputs that earlier sources supply.
@@ -41,12 +41,12 @@ pub spec fn left_extensions(
   rows: [Row],
   unanswered: [Key],
 ) -> [[Row]] {
-  relation = query.mentions.get(step.relation) else return []
+  mention = query.mentions.get(step.mention) else return []
   can_match = obeys_all(query.mentions, combination, gate)
   matches = if can_match { matching_rows(query, step, combination, rows) } else { [] }
   is_waiting = can_match and awaits(query, step, combination, unanswered)
-  shown_rows(relation.source, matches, tests, is_waiting)
-    .map(row => with_row(combination, step.relation, row))
+  shown_rows(mention.source, matches, tests, is_waiting)
+    .map(row => with_row(combination, step.mention, row))
 }
 
 // `where` drops the rows in `hidden`, so all that matters is whether one of them matches. Keeping
@@ -62,7 +62,7 @@ data Sides {
 fn Sides.new(query: Query, step: Step, tests: [NullTest], take rows: List<Row>) -> Sides {
   claim result.are_for(query, step) and result.tests == tests and result.rows == old rows
 
-  source = query.mentions[step.relation].source
+  source = query.mentions[step.mention].source
   var shown = List<Row>(), hidden = List<Row>()
   for at, row in take rows {
     invariant shown == side(query, step, tests, (old rows)[..at], true)
@@ -141,7 +141,7 @@ fn Join.left_partners(
     awaited.keys,
   )
     == rows_at(sides.with_blank(@query, step), result)
-      .map(row => with_row(@combination(combination), step.relation, row))
+      .map(row => with_row(@combination(combination), step.mention, row))
 
   proof sides_have_the_matches(@query, step, sides.tests, @combination(combination), sides.rows)
   if @passes_gate(combination, gate) {
@@ -191,6 +191,6 @@ pub fn Join.add_left(
   }
 
   var shown = take sides.shown.rows
-  shown.push(@query.mentions[step.relation].source.blank_row())
+  shown.push(@query.mentions[step.mention].source.blank_row())
   @keep_pairs(step, shown, kept, partners)
 }

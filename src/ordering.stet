@@ -1,5 +1,5 @@
 // Finds an order in which earlier answers supply later inputs. An order is a list of positions in
-// the query's relations.
+// the query's mentions.
 //
 // Calling a source only ever adds to what's supplied. So no choice can be regretted, and there's no
 // need to search: if calling whatever is ready gets stuck, every other order does too.
@@ -16,7 +16,7 @@ pub spec fn supplied(query: Query, earlier: [Size], id: Size) -> Bool {
 // An earlier source returns the column, or the user gave it values, by = or `in`.
 spec fn has_own_values(query: Query, earlier: [Size], place: Place) -> Bool {
   has_place(query.mentions, place)
-    and (earlier.has(place.relation)
+    and (earlier.has(place.mention)
       or any rule in query.rules { rule is :on(given, :one_of(_)) and given == place })
 }
 
@@ -28,9 +28,9 @@ pub proof fn supplied_as_written(query: Query, earlier: [Size], place: Place) {
   }
 
   id = query.variable_at(place)
-  if earlier.first_where(at => at < query.mentions.size and query.ids[at].has(id)) is some(relation)
-      and query.ids[relation].find(id) is some(column) {
-    other = Place { relation, column }
+  if earlier.first_where(at => at < query.mentions.size and query.ids[at].has(id)) is some(mention)
+      and query.ids[mention].find(id) is some(column) {
+    other = Place { mention, column }
     prove are_equated(query.rules, place, other) and has_own_values(query, earlier, other)
   } else if query.variables[id].is_given() {
     prove any rule in query.rules {
@@ -247,17 +247,17 @@ fn choose_start(query: Query, earlier: [Size]) -> Size? {
   best
 }
 
-// One of the columns of one of a relation's lookups.
-pub data Need { relation: Size, lookup: Size, column: Size }
+// One of the columns of one of a mention's lookups.
+pub data Need { mention: Size, lookup: Size, column: Size }
 
 spec fn is_need(query: Query, need: Need) -> Bool {
-  query.mentions.get(need.relation) is some(relation)
-    and relation.source.lookups.get(need.lookup) is some(columns)
+  query.mentions.get(need.mention) is some(mention)
+    and mention.source.lookups.get(need.lookup) is some(columns)
     and columns.has(need.column)
 }
 
 spec fn is_met(query: Query, called: [Size], need: Need) -> Bool {
-  called.has(need.relation) or supplied(query, called, query.ids[need.relation][need.column])
+  called.has(need.mention) or supplied(query, called, query.ids[need.mention][need.column])
 }
 
 // No sequence of calls supplies this input, or gets to its source by another lookup.
@@ -276,23 +276,23 @@ pub fn unmet_needs(query: Query, called: [Size]) -> List<Need> {
     if result.is_empty() { called.has(at) or callable(query, called, at) }
   } by {
     prove every column in query.mentions[at].source.lookups[0] {
-      is_need(query, Need { relation: at, lookup: 0, column })
+      is_need(query, Need { mention: at, lookup: 0, column })
     }
   }
 
   var needs = List<Need>()
-  for at, relation in query.mentions {
+  for at, mention in query.mentions {
     if called.has(at) { continue }
-    for lookup, columns in relation.source.lookups {
+    for lookup, columns in mention.source.lookups {
       invariant every need: Need {
         needs.has(need)
-          == ((need.relation, need.lookup) < (at, lookup)
+          == ((need.mention, need.lookup) < (at, lookup)
             and is_need(query, need)
             and not is_met(query, called, need))
       }
 
       missing = columns.filter(column => not is_supplied(query, called, query.ids[at][column]))
-      needs += missing.map(column => Need { relation: at, lookup, column })
+      needs += missing.map(column => Need { mention: at, lookup, column })
     }
   }
 

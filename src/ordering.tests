@@ -3,7 +3,7 @@ import ./samples { sample_query }
 fn order_of(from_and_where: Str) -> Text {
   query = sample_query("select * from {from_and_where}")
   order = find_order(query) catch stuck {
-    inputs = stuck.missing.map(need => query.mentions[need.relation].column_text(need.column))
+    inputs = stuck.missing.map(need => query.mentions[need.mention].column_text(need.column))
     return "needs {inputs.join(" ")}"
   }
 

@@ -20,7 +20,7 @@ pub data Match { column: Size, earlier: Place }
 pub data Check { left: Place, comparison: Comparison, right: Place }
 
 pub data Step {
-  relation: Size,
+  mention: Size,
   lookup: Size,
   inputs: List<Input>,
   filters: List<Filter>,  // for the planner, which doesn't rely on what the source applied
@@ -31,11 +31,11 @@ pub data Step {
 
 // Returns the columns of the step's lookup.
 pub spec fn Step.columns(self, query: Query) -> [Size] {
-  relation = query.mentions.get(@relation) else return []
-  relation.source.lookups.get(@lookup) else []
+  mention = query.mentions.get(@mention) else return []
+  mention.source.lookups.get(@lookup) else []
 }
 
-pub spec fn Step.place(self, column: Size) -> Place { Place { relation: @relation, column } }
+pub spec fn Step.place(self, column: Size) -> Place { Place { mention: @mention, column } }
 
 // The combination's row of the step's source has this key. A claim spells a key in bytes.
 pub spec fn Step.has_key(self, query: Query, rows: [Row], key: [[u8]]) -> Bool {
@@ -45,8 +45,8 @@ pub spec fn Step.has_key(self, query: Query, rows: [Row], key: [[u8]]) -> Bool {
 }
 
 pub spec fn Step.key_of(self, query: Query, row: Row) -> [[u8]] {
-  relation = query.mentions.get(@relation) else return []
-  relation.source.values_in(row, @columns(query))
+  mention = query.mentions.get(@mention) else return []
+  mention.source.values_in(row, @columns(query))
 }
 
 pub spec fn lists_each_once(inputs: [Input]) -> Bool {
@@ -94,15 +94,15 @@ spec fn is_needed_at(
     and (variable.is_given() or is_held(query, earlier, id))
 }
 
-// Returns the variables of the columns of one of a relation's lookups.
+// Returns the variables of the columns of one of a mention's lookups.
 pub spec fn input_ids(query: Query, at: Size, lookup: Size) -> [Int] {
   columns = query.mentions.get(at)?.source.lookups.get(lookup) else []
-  columns.map(column => id_at(query.ids, Place { relation: at, column }))
+  columns.map(column => id_at(query.ids, Place { mention: at, column }))
 }
 
-pub spec fn passes(query: Query, rows: [Row], relation: Size, filters: [Filter]) -> Bool {
+pub spec fn passes(query: Query, rows: [Row], mention: Size, filters: [Filter]) -> Bool {
   every filter in filters {
-    place = Place { relation, column: filter.column }
+    place = Place { mention, column: filter.column }
     meets(kind_of(query.mentions, place), cell_at(rows, place), filter.condition)
   }
 }
@@ -125,8 +125,8 @@ pub spec fn Step.passes_checks(self, query: Query, rows: [Row]) -> Bool {
 
 // The combination passes all of the step's tests.
 pub spec fn Step.keeps(self, query: Query, rows: [Row]) -> Bool {
-  passes(query, rows, @relation, @filters)
-    and scopes.meets_tests(rows.get(@relation) else [], @null_tests)
+  passes(query, rows, @mention, @filters)
+    and scopes.meets_tests(rows.get(@mention) else [], @null_tests)
     and (every each in @matches {
       holds(query, rows, @place(each.column), :equal, each.earlier)
     })
@@ -135,7 +135,7 @@ pub spec fn Step.keeps(self, query: Query, rows: [Row]) -> Bool {
 
 // Returns whether the check compares two columns of the step's own source.
 fn Step.is_own(self, check: Check) -> Bool {
-  check.left.relation == @relation and check.right.relation == @relation
+  check.left.mention == @mention and check.right.mention == @mention
 }
 
 // Returns the checks that compare a column of the step's source with an earlier one.
@@ -144,7 +144,7 @@ fn Step.pair_checks(self) -> List<Check> { @checks.filter(check => not @is_own(c
 // Returns what the check asks of a row of the step's source, given the cell on its earlier side.
 fn Step.bound_for(self, check: Check, kind: Kind) -> Bound {
   Check { left, comparison, right } = check
-  if left.relation == @relation { return Bound { column: left.column, kind, comparison } }
+  if left.mention == @mention { return Bound { column: left.column, kind, comparison } }
   Bound { column: right.column, kind, comparison: mirrored(comparison) }
 }
 
@@ -160,14 +160,13 @@ pub fn Step.bounds(self, query: Query) -> List<Bound> {
 
 // Returns the earlier column that each bound compares with.
 pub fn Step.compared_places(self) -> List<Place> {
-  @pair_checks()
-    .map(check => if check.left.relation == @relation { check.right } else { check.left })
+  @pair_checks().map(check => if check.left.mention == @mention { check.right } else { check.left })
 }
 
 // The row passes those of the step's tests that need no other row.
 pub spec fn Step.lets_through(self, query: Query, row: Row) -> Bool {
-  query.mentions.get(@relation) is some(relation)
-    and relation.source.lets_through(row, @filters)
+  query.mentions.get(@mention) is some(mention)
+    and mention.source.lets_through(row, @filters)
     and scopes.meets_tests(row, @null_tests)
     and every check in @checks {
       (left, right) = (cell_of(row, check.left.column), cell_of(row, check.right.column))
@@ -179,7 +178,7 @@ pub spec fn Step.lets_through(self, query: Query, row: Row) -> Bool {
 pub fn Step.passes_alone(self, query: Query, row: Row) -> Bool {
   claim result == @lets_through(query, row)
 
-  query.mentions[@relation].source.passes(row, @filters)
+  query.mentions[@mention].source.passes(row, @filters)
     and scopes.passes_tests(row, @null_tests)
     and @checks.all(check => {
       Check { left, comparison, right } = check
@@ -191,24 +190,24 @@ pub fn Step.passes_alone(self, query: Query, row: Row) -> Bool {
 // Each column of the step's source is matched with one of another source, which is of its kind. And
 // each check has one of its columns.
 pub spec fn Step.is_well_formed(self, query: Query) -> Bool {
-  @relation < query.mentions.size
+  @mention < query.mentions.size
     and (every each in @matches {
-      each.earlier.relation != @relation
+      each.earlier.mention != @mention
         and kind_of(query.mentions, each.earlier) == kind_of(query.mentions, @place(each.column))
     })
-    and every check in @checks { names(check, @relation) }
+    and every check in @checks { names(check, @mention) }
 }
 
-spec fn names(check: Check, relation: Size) -> Bool {
-  check.left.relation == relation or check.right.relation == relation
+spec fn names(check: Check, mention: Size) -> Bool {
+  check.left.mention == mention or check.right.mention == mention
 }
 
 // Returns the first column that holds the variable, among the sources that have been called.
 fn origin(query: Query, called: [Size], id: Size) -> Place? {
   claim is_origin(query, called, id, result)
 
-  for relation in called {
-    if query.ids[relation].find(id) is some(column) { return Place { relation, column } }
+  for mention in called {
+    if query.ids[mention].find(id) is some(column) { return Place { mention, column } }
   }
 
   none
@@ -254,14 +253,14 @@ fn checks_at(query: Query, earlier: [Size], at: Size) -> List<Check> {
   var checks = List<Check>()
   for column, id in query.ids[at] {
     invariant every done in 0..column {
-      ties_column(query, earlier, checks, Place { relation: at, column: done })
+      ties_column(query, earlier, checks, Place { mention: at, column: done })
     }
 
     // For the first column that holds the variable, this just rules out a blank.
     if query.variables[id].needs_value
         and origin(query, called, id) is some(left)
-        and left.relation == at {
-      checks.push(Check { left, comparison: :equal, right: Place { relation: at, column } })
+        and left.mention == at {
+      checks.push(Check { left, comparison: :equal, right: Place { mention: at, column } })
     }
   }
 
@@ -274,7 +273,7 @@ fn checks_at(query: Query, earlier: [Size], at: Size) -> List<Check> {
 
     left = origin(query, called, link.left) else continue
     right = origin(query, called, link.right) else continue
-    if left.relation == at or right.relation == at {
+    if left.mention == at or right.mention == at {
       checks.push(Check { left, comparison: link.comparison, right })
     }
   }
@@ -282,17 +281,17 @@ fn checks_at(query: Query, earlier: [Size], at: Size) -> List<Check> {
   checks
 }
 
-// Plans the call of the relation at `at`, after those in `earlier`.
+// Plans the call of the mention at `at`, after those in `earlier`.
 pub fn step(query: Query, earlier: [Size], at: Size) -> Step {
-  claim result.relation == at and ordering.lookup_after(query, earlier, at) == result.lookup
+  claim result.mention == at and ordering.lookup_after(query, earlier, at) == result.lookup
   claim query.mentions[at].source.lookups.get(result.lookup) is some(columns)
     and result.inputs.size == columns.size
   claim lists_each_once(result.inputs)
   claim if not earlier.has(at) { is_plan(query, earlier, result) }
 
-  relation = query.mentions[at]
+  mention = query.mentions[at]
   lookup = ordering.usable_lookup(query, earlier, at) else panic("the order works")
-  input_columns = relation.source.lookups[lookup]
+  input_columns = mention.source.lookups[lookup]
   ids = input_columns.map(column => query.ids[at][column])
 
   matches = matches_at(query, earlier, at)
@@ -302,21 +301,21 @@ pub fn step(query: Query, earlier: [Size], at: Size) -> Step {
     not input_columns.has(filter.column) and not matches.any(each => each.column == filter.column)
   })
 
-  null_tests = query.null_tests.filter(test => test.place.relation == at)
+  null_tests = query.null_tests.filter(test => test.place.mention == at)
   inputs = List.filled_by(ids.size, position => input_for(query, earlier, ids, position))
   checks = checks_at(query, earlier, at)
   prove are_inputs(query, earlier, at, lookup, inputs)
-  Step { relation: at, lookup, inputs, filters, null_tests, matches, checks }
+  Step { mention: at, lookup, inputs, filters, null_tests, matches, checks }
 }
 
 pub proof fn matched_columns_are_alike(query: Query, earlier: [Size], step: Step) {
   require is_plan(query, earlier, step)
   claim step.is_well_formed(query)
   claim every input in step.inputs {
-    if input is :earlier(place) { earlier.has(place.relation) }
+    if input is :earlier(place) { earlier.has(place.mention) }
   }
 
-  claim not earlier.has(step.relation)
+  claim not earlier.has(step.mention)
 }
 
 // A key that a combination supplies is needed.
@@ -329,10 +328,10 @@ pub proof fn supplied_keys_are_needed(
 ) {
   require is_plan(query, earlier, step), query.fits(earlier, rows)
   require supplies(query, rows, step.inputs, key)
-  claim is_needed(query, earlier, rows, input_ids(query, step.relation, step.lookup), key)
+  claim is_needed(query, earlier, rows, input_ids(query, step.mention, step.lookup), key)
 
   prove every position in 0..key.size {
-    is_needed_at(query, earlier, rows, input_ids(query, step.relation, step.lookup), key, position)
+    is_needed_at(query, earlier, rows, input_ids(query, step.mention, step.lookup), key, position)
   } by {
     input_is_needed(query, earlier, step, rows, key, position)
   }
@@ -347,7 +346,7 @@ pub proof fn fitting_rows_are_kept(
   rows: [Row],
   key: [[u8]],
 ) {
-  require is_plan(query, earlier, step), query.fits(earlier + [step.relation], rows)
+  require is_plan(query, earlier, step), query.fits(earlier + [step.mention], rows)
   require step.has_key(query, rows, key)
   claim query.fits(earlier, rows)
   claim supplies(query, rows, step.inputs, key) by {
@@ -359,7 +358,7 @@ pub proof fn fitting_rows_are_kept(
 
 // A row that fits isn't blank in any of the lookup's columns.
 pub proof fn fitting_rows_have_a_key(query: Query, earlier: [Size], step: Step, rows: [Row]) {
-  require is_plan(query, earlier, step), query.fits(earlier + [step.relation], rows)
+  require is_plan(query, earlier, step), query.fits(earlier + [step.mention], rows)
   claim every column in step.columns(query) { not cell_at(rows, step.place(column)).is_empty() }
 }
 
@@ -371,7 +370,7 @@ pub proof fn filter_loses_nothing(query: Query, at: Size, filter: Filter) {
     }
   } by {
     queries.fits_as_written(query, [at], rows)
-    prove query.cell_fits(rows, Place { relation: at, column: filter.column })
+    prove query.cell_fits(rows, Place { mention: at, column: filter.column })
   }
 }
 
@@ -387,9 +386,9 @@ pub proof fn kept_rows_fit(
 ) {
   require is_plan(query, earlier, step), query.fits(earlier, rows), step.keeps(query, rows)
   require step.has_key(query, rows, key), supplies(query, asker, step.inputs, key)
-  claim query.fits(earlier + [step.relation], rows)
+  claim query.fits(earlier + [step.mention], rows)
 
-  called = earlier + [step.relation]
+  called = earlier + [step.mention]
   prove every place: Place {
     if query.has_called(called, place) { query.cell_fits(rows, place) }
   } by {

@@ -40,7 +40,7 @@ pub type Query {
 
 // Returns the place's variable, or -1 if there's no such place.
 pub spec fn id_at(ids: [Ids], place: Place) -> Int {
-  columns = ids.get(place.relation) else return -1
+  columns = ids.get(place.mention) else return -1
   id = columns.get(place.column) else return -1
   id
 }
@@ -138,7 +138,7 @@ pub proof fn no_choice_is_missing(variable: Variable, choices: [Value], cell: [u
 pub spec fn Query.wants(self, rows: [Row]) -> Bool { scopes.obeys_all(@mentions, rows, @rules) }
 
 pub spec fn Query.has_called(self, called: [Size], place: Place) -> Bool {
-  has_place(@mentions, place) and called.has(place.relation)
+  has_place(@mentions, place) and called.has(place.mention)
 }
 
 pub spec fn Query.cell_fits(self, rows: [Row], place: Place) -> Bool {
@@ -157,7 +157,7 @@ pub spec fn Query.cells_agree(self, rows: [Row], a: Place, b: Place) -> Bool {
     }
 }
 
-// Nothing rules the combination out yet, to judge by the rows of the relations in `called`.
+// Nothing rules the combination out yet, to judge by the rows of the mentions in `called`.
 pub spec fn Query.fits(self, called: [Size], rows: [Row]) -> Bool {
   opaque
   (every place: Place {
@@ -167,7 +167,7 @@ pub spec fn Query.fits(self, called: [Size], rows: [Row]) -> Bool {
       if @has_called(called, a) and @has_called(called, b) { @cells_agree(rows, a, b) }
     }
     and every test in @null_tests {
-      if called.has(test.place.relation) { test.is_met(rows) }
+      if called.has(test.place.mention) { test.is_met(rows) }
     }
 }
 
@@ -186,7 +186,7 @@ proof fn contradiction_leaves_nothing(query: Query, id: Size, rows: [Row]) {
   variable = query.variables[id]
   if query.rules.first_where(rule => rule is :on(place, _) and id_at(query.ids, place) == id)
       is some(:on(place, _)) {
-    fits_as_written(query, [place.relation], rows)
+    fits_as_written(query, [place.mention], rows)
   } else {
     // No rule is on it, so it has no conditions, and admits any cell.
     prove has_its_rules(variable, id, query.ids, query.rules)
@@ -297,7 +297,7 @@ pub fn Query.is_contradictory(self) -> Bool {
   false
 }
 
-pub fn Query.variable_at(self, place: Place) -> Size { @ids[place.relation][place.column] }
+pub fn Query.variable_at(self, place: Place) -> Size { @ids[place.mention][place.column] }
 
 pub fn Query.kind_at(self, place: Place) -> Kind { scopes.column_at(@mentions, place).kind }
 
@@ -321,7 +321,7 @@ fn separate_variables(mentions: [Mention]) -> (List<Ids>, List<Kind>) {
 fn variable_at(ids: [Ids], place: Place) -> Size {
   claim result == id_at(ids, place)
 
-  ids[place.relation][place.column]
+  ids[place.mention][place.column]
 }
 
 // This leaves the second variable unused.

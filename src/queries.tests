@@ -12,8 +12,7 @@ test "columns that are equated through a third share a variable, and its conditi
   expect query.variables[id]
     == Variable { kind: :text, conditions: [:compare(:greater, "b")], needs_value: true }
   expect query.links == [Link { left: 9, comparison: :less, right: 7 }]
-  expect stages.outputs
-    == [scopes.Output { title: "risk", place: Place { relation: 2, column: 1 } }]
+  expect stages.outputs == [scopes.Output { title: "risk", place: Place { mention: 2, column: 1 } }]
 }
 
 test "a star selects every column" {

@@ -68,14 +68,14 @@ fn choices_text(kind: Kind, choices: [Value]) -> Text {
   "in ({choices.map(value => value_text(kind, value)).join(", ")})"
 }
 
-fn filter_text(relation: Mention, filter: Filter) -> Text {
-  kind = relation.source.columns[filter.column].kind
+fn filter_text(mention: Mention, filter: Filter) -> Text {
+  kind = mention.source.columns[filter.column].kind
   condition = match filter.condition {
     :compare(comparison, value) => "{comparison.symbol} {value_text(kind, value)}"
     :one_of(choices) => choices_text(kind, choices.keys())
   }
 
-  "{relation.column_text(filter.column)} {condition}"
+  "{mention.column_text(filter.column)} {condition}"
 }
 
 fn null_test_text(query: Query, test: NullTest) -> Text {
@@ -90,42 +90,40 @@ fn rule_text(query: Query, rule: Rule) -> Text {
   match rule {
     :between(left, comparison, right) => comparison_text(query, left, comparison, right)
     :on(place, condition) =>
-      filter_text(query.mentions[place.relation], Filter { column: place.column, condition })
+      filter_text(query.mentions[place.mention], Filter { column: place.column, condition })
     :null_test(test) => null_test_text(query, test)
   }
 }
 
 fn request_lines(query: Query, step: Step, sent_filters: [Filter]) -> List<Text> {
-  relation = query.mentions[step.relation]
-  lookup = relation.source.lookups[step.lookup]
+  mention = query.mentions[step.mention]
+  lookup = mention.source.lookups[step.lookup]
   var lines = List<Text>()
   for position, input in step.inputs {
     supply = match input {
       :earlier(place) => "= {place_text(query.mentions, place)}"
-      :listed(choices) => choices_text(relation.source.columns[lookup[position]].kind, choices)
-      :same_as(other) => "= {relation.column_text(lookup[other])}"
+      :listed(choices) => choices_text(mention.source.columns[lookup[position]].kind, choices)
+      :same_as(other) => "= {mention.column_text(lookup[other])}"
     }
 
-    lines.push("input: {relation.column_text(lookup[position])} {supply}")
+    lines.push("input: {mention.column_text(lookup[position])} {supply}")
   }
 
-  for filter in sent_filters {
-    lines.push("source filters: {filter_text(relation, filter)}")
-  }
+  for filter in sent_filters { lines.push("source filters: {filter_text(mention, filter)}") }
 
   lines
 }
 
 fn plain_join_lines(query: Query, step: Step, sent_filters: [Filter]) -> List<Text> {
-  relation = query.mentions[step.relation]
-  lookup = relation.source.lookups[step.lookup]
+  mention = query.mentions[step.mention]
+  lookup = mention.source.lookups[step.lookup]
   var own = step.filters
     .filter(filter => not sent_filters.has(filter))
-    .map(filter => filter_text(relation, filter))
+    .map(filter => filter_text(mention, filter))
   own += step.null_tests.map(test => null_test_text(query, test))
   for each in step.matches {
     if lookup.has(each.column) { continue }
-    own.push("{relation.column_text(each.column)} = {place_text(query.mentions, each.earlier)}")
+    own.push("{mention.column_text(each.column)} = {place_text(query.mentions, each.earlier)}")
   }
 
   for check in step.checks {
@@ -142,10 +140,10 @@ fn left_join_lines(left: LeftJoin) -> List<Text> {
 }
 
 fn turn_lines(stages: Stages, turn: Size, query: Query, step: Step) -> List<Text> {
-  Mention { alias, source } = query.mentions[step.relation]
+  Mention { alias, source } = query.mentions[step.mention]
   name = if alias == source.name { alias } else { "{source.name} {alias}" }
-  sent_filters = stages.filters_to_send(step.relation, step.lookup)
-  (ending, conditions) = match stages.left_join_at(step.relation) {
+  sent_filters = stages.filters_to_send(step.mention, step.lookup)
+  (ending, conditions) = match stages.left_join_at(step.mention) {
     some(left) => (" (left join)", left_join_lines(left))
     none => ("", plain_join_lines(query, step, sent_filters))
   }
@@ -161,8 +159,8 @@ pub fn plan_text(stages: Stages, order: [Size]) -> Text {
     lines += turn_lines(stages, turn, stages.plain, plans.step(stages.plain, order[..turn], at))
   }
 
-  for LeftJoin { query, earlier, relation, .. } in stages.left_joins {
-    lines += turn_lines(stages, earlier.size, query, plans.step(query, earlier, relation))
+  for LeftJoin { query, earlier, mention, .. } in stages.left_joins {
+    lines += turn_lines(stages, earlier.size, query, plans.step(query, earlier, mention))
   }
 
   page(lines)
@@ -172,7 +170,7 @@ fn missing_input_text(query: Query, at: Size, column: Size) -> Text {
   input = query.mentions[at].column_text(column)
   id = query.ids[at][column]
   others =
-    places(query.mentions).filter(place => place.relation != at and query.variable_at(place) == id)
+    places(query.mentions).filter(place => place.mention != at and query.variable_at(place) == id)
   if others.is_empty() { return "nothing supplies {input}" }
   columns = others.map(place => place_text(query.mentions, place)).join(" or ")
   "{input} could only come from {columns}, whose source can't be called either"
@@ -181,10 +179,10 @@ fn missing_input_text(query: Query, at: Size, column: Size) -> Text {
 pub fn stuck_text(stages: Stages, missing: [Need]) -> Text {
   var lines: List<Text> = ["no ordering of the query's sources works"]
   for need in missing {
-    query = if stages.left_join_at(need.relation) is some(left) { left.query } else { stages.plain }
-    Mention { alias, source } = query.mentions[need.relation]
+    query = if stages.left_join_at(need.mention) is some(left) { left.query } else { stages.plain }
+    Mention { alias, source } = query.mentions[need.mention]
     call = "{alias} {lookup_text(source, source.lookups[need.lookup])}"
-    lines.push("  to call {call}: {missing_input_text(query, need.relation, need.column)}")
+    lines.push("  to call {call}: {missing_input_text(query, need.mention, need.column)}")
   }
 
   page(lines).trim_end()

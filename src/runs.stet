@@ -153,10 +153,10 @@ spec fn Run.is_ready_for(self, stages: Stages) -> Bool {
 // Returns the rows that the step's source has for the keys, after any calls that are still needed.
 // Only a stopped run leaves a key unanswered.
 fn Run.ask(edit self, stages: Stages, step: Step, keys: [Key], is_traced: Bool) -> Journaled {
-  proved require @is_ready_for(stages) and step.relation < stages.mentions.size
-  proved require stages.mentions[step.relation].source.lookups.get(step.lookup) is some(inputs)
+  proved require @is_ready_for(stages) and step.mention < stages.mentions.size
+  proved require stages.mentions[step.mention].source.lookups.get(step.lookup) is some(inputs)
     and every key in keys { key.size == inputs.size }
-  spec name = stages.mentions[step.relation].source.name
+  spec name = stages.mentions[step.mention].source.name
   claim @journal.history.start == old @journal.history.start
   claim if old @journal.history.is_finished {
     Table.call never called and @journal.history.is_finished
@@ -183,17 +183,17 @@ fn Run.ask(edit self, stages: Stages, step: Step, keys: [Key], is_traced: Bool) 
   claim before calls.fetch(journal, _, table, lookup, asked, filters, _) {
     journal.history.start == old @journal.history.start
       and journal.history.replies.all == old @journal.history.replies.all
-      and table.source == stages.mentions[step.relation].source
+      and table.source == stages.mentions[step.mention].source
       and lookup == step.lookup
       and asked == keys
       and stages.loses_nothing(table.source, filters)
   }
 
-  source = stages.mentions[step.relation].source
+  source = stages.mentions[step.mention].source
   if not @journal.history.is_finished and not @budget.is_stopped() {
     table = @open_tables.first_where(table => table.source == source)
       else panic("the same edition has the same terms")
-    filters = stages.filters_to_send(step.relation, step.lookup)
+    filters = stages.filters_to_send(step.mention, step.lookup)
     calls.fetch(edit @journal, edit @budget, table, step.lookup, keys, filters, is_traced)
   }
 
@@ -255,8 +255,8 @@ fn Run.join_plain(edit self, stages: Stages, is_traced: Bool) -> Join {
     spec now = @journal.history.replies
 
     // `ask` names the source by way of the stages, and the lemmas by way of the query.
-    spec name = before.query.mentions[step.relation].source.name
-    prove name == stages.mentions[step.relation].source.name
+    spec name = before.query.mentions[step.mention].source.name
+    prove name == stages.mentions[step.mention].source.name
     prove given == keys.flat_map(key => now.rows_for(name, step.lookup, key))
     proof plans.matched_columns_are_alike(query, earlier, step)
     join.add(step, rows)
@@ -310,14 +310,14 @@ fn Run.join_left(edit self, stages: Stages, number: Size, edit join: Join, is_tr
   claim before calls.fetch(_, _, table, lookup, keys, filters, _) {
     left = stages.left_joins[number]
     table.source == left.source()
-      and ordering.lookup_after(left.query, left.earlier, left.relation) == lookup
+      and ordering.lookup_after(left.query, left.earlier, left.mention) == lookup
       and answers.are_needed_by_on(left, (old join).combinations(), lookup, keys)
       and stages.loses_nothing(table.source, filters)
   }
 
   spec before = join
   left = stages.left_joins[number]
-  step = plans.step(left.query, left.earlier, left.relation)
+  step = plans.step(left.query, left.earlier, left.mention)
   gate = gates.gate(left.query, left.earlier)
   keys: List<Key> = if left.query.is_contradictory() { [] } else { join.keys(step, gate) }
   proof answers.left_turn_asks_rightly(left, join, step, gate, keys)

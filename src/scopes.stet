@@ -8,7 +8,7 @@ import ./values { Comparison, Condition, Kind, Row, compares, meets, value_of }
 pub data Mention { alias: Text, source: Source }
 
 // A column of one of the mentions.
-pub data Place { relation: Size, column: Size }
+pub data Place { mention: Size, column: Size }
 
 // `is null`, or else `is not null`. Unlike a condition, it's about its own column alone.
 pub data NullTest { place: Place, is_null: Bool }
@@ -27,18 +27,18 @@ pub data Whole {
 }
 
 pub spec fn has_place(mentions: [Mention], place: Place) -> Bool {
-  place.relation < mentions.size and place.column < mentions[place.relation].source.columns.size
+  place.mention < mentions.size and place.column < mentions[place.mention].source.columns.size
 }
 
 pub spec fn kind_of(mentions: [Mention], place: Place) -> Kind {
   if not has_place(mentions, place) { return :text }
-  mentions[place.relation].source.columns[place.column].kind
+  mentions[place.mention].source.columns[place.column].kind
 }
 
 spec fn could_mean(mentions: [Mention], name: ColumnName, place: Place) -> Bool {
   has_place(mentions, place)
-    and mentions[place.relation].source.columns[place.column].name == name.name
-    and (name.alias is none or name.alias == mentions[place.relation].alias)
+    and mentions[place.mention].source.columns[place.column].name == name.name
+    and (name.alias is none or name.alias == mentions[place.mention].alias)
 }
 
 // The name is that of this column, and of no other.
@@ -131,7 +131,7 @@ pub spec data Combination { rows: List<Row> }
 
 // `rows` is a combination, which has a row for each mention.
 pub spec fn cell_at(rows: [Row], place: Place) -> [u8] {
-  row = rows.get(place.relation) else return []
+  row = rows.get(place.mention) else return []
   cell = row.get(place.column) else return []
   cell.bytes
 }
@@ -174,14 +174,14 @@ pub fn places(mentions: [Mention]) -> List<Place> {
   claim every place: Place { result.has(place) == has_place(mentions, place) }
 
   var found = List<Place>()
-  for relation, mention in mentions {
+  for at, mention in mentions {
     for column in 0..mention.source.columns.size {
       invariant every place: Place {
         found.has(place)
-          == (has_place(mentions, place) and (place.relation, place.column) < (relation, column))
+          == (has_place(mentions, place) and (place.mention, place.column) < (at, column))
       }
 
-      found.push(Place { relation, column })
+      found.push(Place { mention: at, column })
     }
   }
 
@@ -189,13 +189,13 @@ pub fn places(mentions: [Mention]) -> List<Place> {
 }
 
 pub fn column_at(mentions: [Mention], place: Place) -> read Column {
-  mentions[place.relation].source.columns[place.column]
+  mentions[place.mention].source.columns[place.column]
 }
 
 pub fn Mention.column_text(self, column: Size) -> Text { "{@alias}.{@source.columns[column].name}" }
 
 pub fn place_text(mentions: [Mention], place: Place) -> Text {
-  mentions[place.relation].column_text(place.column)
+  mentions[place.mention].column_text(place.column)
 }
 
 fn find(mentions: [Mention], wanted: ColumnName) -> Place {
@@ -203,7 +203,7 @@ fn find(mentions: [Mention], wanted: ColumnName) -> Place {
 
   found = places(mentions).filter(place => {
     column_at(mentions, place).name == wanted.name
-      and (wanted.alias is none or wanted.alias == mentions[place.relation].alias)
+      and (wanted.alias is none or wanted.alias == mentions[place.mention].alias)
   })
 
   if found is [place] { return place }

@@ -12,7 +12,7 @@ import ./sources { Name }
 const most_combinations = 1_000_000
 
 spec fn is_paid(query: Query, at: Size) -> Bool {
-  query.mentions.get(at) is some(relation) and relation.source.charge > 0
+  query.mentions.get(at) is some(mention) and mention.source.charge > 0
 }
 
 // If the source is paid for, these earlier calls leave it with the lookup that it usually has.
@@ -140,7 +140,7 @@ pub fn choose_order(query: Query, counted: Map<Name, Counts>, usual: [Size]) -> 
 
   prove every turn in 0..usual.size { not usual[..turn].has(usual[turn]) }
 
-  sizes = estimates.for_relations(query, counted) else return usual
+  sizes = estimates.for_mentions(query, counted) else return usual
   var best = copy usual, least = peak(sizes, usual)
   if not Fraction(most_combinations).is_less(least) { return best }
 

@@ -186,7 +186,7 @@ fn is_guessed_small(planned: runs.Planned) -> Bool {
   query = runs.stages_of(planned.start).plain
   counted =
     Map.of_pairs(planned.open_tables.filter_map(each => (each.source.name, try each.counts)))
-  sizes = estimates.for_relations(query, counted) else panic("they were all counted")
+  sizes = estimates.for_mentions(query, counted) else panic("they were all counted")
   not Fraction(1_000_000).is_less(peak(sizes, ordering.find_order(query)))
 }
 

@@ -11,15 +11,15 @@ import ./values { Row }
 
 // Both queries have the left-joined source, and all of those before it.
 pub data LeftJoin {
-  relation: Size,
-  earlier: List<Size>,  // every relation before it
+  mention: Size,
+  earlier: List<Size>,  // every mention before it
   on: List<Rule>,
   query: Query,                // with the rules of the `on` alone
   as_plain: Query,             // with those of the plain joins too, which may give it more filters
   null_tests: List<NullTest>,  // those that `where` has for this source
-} where query.mentions.size == relation + 1
+} where query.mentions.size == mention + 1
 
-pub spec fn LeftJoin.source(self) -> Source { @query.mentions[@relation].source }
+pub spec fn LeftJoin.source(self) -> Source { @query.mentions[@mention].source }
 
 // `whole` is the query as it was written. The claims say that the stages have just its rules.
 pub type Stages {
@@ -46,9 +46,9 @@ pub type Stages {
 // The rule names only the first `count` mentions.
 spec fn is_before(rule: Rule, count: Int) -> Bool {
   match rule {
-    :between(left, _, right) => left.relation < count and right.relation < count
-    :on(place, _) => place.relation < count
-    :null_test(test) => test.place.relation < count
+    :between(left, _, right) => left.mention < count and right.mention < count
+    :on(place, _) => place.mention < count
+    :null_test(test) => test.place.mention < count
   }
 }
 
@@ -66,21 +66,21 @@ spec fn has_just(query: Query, whole: Whole, count: Int, rules: [Rule]) -> Bool 
 spec fn is_stage(left: LeftJoin, whole: Whole, number: Int) -> Bool {
   on = whole.left_ons.get(number) else return false
   first = whole.mentions.size - whole.left_ons.size
-  left.relation == first + number
-    and (every at: Size { left.earlier.has(at) == (at < left.relation) })
+  left.mention == first + number
+    and (every at: Size { left.earlier.has(at) == (at < left.mention) })
     and identical(left.on, on)
-    and has_just(left.query, whole, left.relation + 1, on)
-    and has_just(left.as_plain, whole, left.relation + 1, rules_before(whole.rules, first) + on)
+    and has_just(left.query, whole, left.mention + 1, on)
+    and has_just(left.as_plain, whole, left.mention + 1, rules_before(whole.rules, first) + on)
     and every test: NullTest {
       left.null_tests.has(test)
-        == (test.place.relation == left.relation and whole.rules.has(:null_test(test)))
+        == (test.place.mention == left.mention and whole.rules.has(:null_test(test)))
     }
 }
 
 // Returns the rule's column of the latest mention.
 fn last_place(rule: Rule) -> Place {
   match rule {
-    :between(left, _, right) => if left.relation < right.relation { right } else { left }
+    :between(left, _, right) => if left.mention < right.mention { right } else { left }
     :on(place, _) => place
     :null_test(test) => test.place
   }
@@ -89,7 +89,7 @@ fn last_place(rule: Rule) -> Place {
 // An `on` may name the first `count` mentions.
 fn check_on(mentions: [Mention], rule: Rule, count: Size) {
   place = last_place(rule)
-  if place.relation < count { return }
+  if place.mention < count { return }
   fail Problem.invalid(
     "an \"on\" can't name {place_text(mentions, place)}, whose left join comes later"
   )
@@ -97,7 +97,7 @@ fn check_on(mentions: [Mention], rule: Rule, count: Size) {
 
 fn check_where(mentions: [Mention], rule: Rule, plain_count: Size) {
   place = last_place(rule)
-  if place.relation < plain_count or rule is :null_test(_) { return }
+  if place.mention < plain_count or rule is :null_test(_) { return }
   column = place_text(mentions, place)
   harm = "comparing {column} in \"where\" would drop the rows that its left join keeps"
   fail Problem.invalid("{harm}. Move the condition to the \"on\", or use \"join\"")
@@ -113,16 +113,16 @@ fn left_join(whole: Whole, plain_rules: [Rule], number: Size) -> LeftJoin {
   )
   claim if succeeds { is_stage(result, whole, number) }
 
-  relation = whole.mentions.size - whole.left_ons.size + number
-  (mentions, on) = (whole.mentions[..relation + 1], whole.left_ons[number])
+  mention = whole.mentions.size - whole.left_ons.size + number
+  (mentions, on) = (whole.mentions[..mention + 1], whole.left_ons[number])
   for rule in on { check_on(whole.mentions, rule, mentions.size) }
   LeftJoin {
-    relation,
-    earlier: List.filled_by(relation, at => at),
+    mention,
+    earlier: List.filled_by(mention, at => at),
     on,
     query: Query(mentions, on),
     as_plain: Query(mentions, plain_rules + on),
-    null_tests: queries.null_tests_of(whole.rules).filter(test => test.place.relation == relation),
+    null_tests: queries.null_tests_of(whole.rules).filter(test => test.place.mention == mention),
   }
 }
 
@@ -142,7 +142,7 @@ pub fn resolve(statement: Statement, known: [Source]) -> Stages {
     }
   }
 
-  plain_rules = whole.rules.filter(rule => last_place(rule).relation < plain_count)
+  plain_rules = whole.rules.filter(rule => last_place(rule).mention < plain_count)
   plain = Query(whole.mentions[..plain_count], plain_rules)
   left_joins = List.filled_by(whole.left_ons.size, number => left_join(whole, plain_rules, number))
   Stages {
@@ -157,16 +157,16 @@ pub fn resolve(statement: Statement, known: [Source]) -> Stages {
 // A left-joined source comes after all that its `on` may name, so no order could supply it more.
 pub spec fn Stages.works(self, order: [Size]) -> Bool {
   ordering.works(@plain, order)
-    and every left in @left_joins { callable(left.query, left.earlier, left.relation) }
+    and every left in @left_joins { callable(left.query, left.earlier, left.mention) }
 }
 
 // Adds the inputs that the left joins lack to those that the plain ones do.
 fn Stages.stuck_for(self, take missing: List<Need>) -> Stuck {
   for left in @left_joins {
-    reached = left.earlier.filter(at => not missing.any(need => need.relation == at))
-    if usable_lookup(left.query, reached, left.relation) is not none { continue }
+    reached = left.earlier.filter(at => not missing.any(need => need.mention == at))
+    if usable_lookup(left.query, reached, left.mention) is not none { continue }
     missing += ordering.unmet_needs(left.query, reached)
-      .filter(need => need.relation == left.relation)
+      .filter(need => need.mention == left.mention)
   }
 
   Stuck { missing }
@@ -187,7 +187,7 @@ pub fn Stages.find_order(self) -> List<Size> {
 
   order = ordering.find_order(@plain) catch stuck { fail @stuck_for(stuck.missing) }
   for left in @left_joins {
-    if usable_lookup(left.query, left.earlier, left.relation) is none { fail @stuck_for([]) }
+    if usable_lookup(left.query, left.earlier, left.mention) is none { fail @stuck_for([]) }
   }
 
   order

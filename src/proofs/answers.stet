@@ -11,7 +11,7 @@ spec fn is_turn(
   rows: [Row],
 ) -> Bool {
   plans.is_plan(before.query, earlier, step)
-    and step.relation < before.query.mentions.size
+    and step.mention < before.query.mentions.size
     and step.columns(before.query).size <= Size.max_items()
     and identical(after.query, before.query)
     and (every key: Key {
@@ -24,7 +24,7 @@ spec fn is_turn(
 proof fn each_is_a_kept_pair(query: Query, step: Step, starts: [[Row]], rows: [Row]) {
   claim every longer in starts.flat_map(each => extensions(query, step, each, rows)) {
     step.keeps(query, longer) and any start in starts {
-      any row in rows { identical(longer, with_row(start, step.relation, row)) }
+      any row in rows { identical(longer, with_row(start, step.mention, row)) }
     }
   }
 }
@@ -41,10 +41,10 @@ proof fn kept_pair_fits(
     query.fits(earlier, start),
     start.size == query.mentions.size
   require supplies(query, asker, step.inputs, step.key_of(query, row))
-  require step.keeps(query, with_row(start, step.relation, row))
-  claim query.fits(earlier + [step.relation], with_row(start, step.relation, row))
+  require step.keeps(query, with_row(start, step.mention, row))
+  claim query.fits(earlier + [step.mention], with_row(start, step.mention, row))
 
-  longer = with_row(start, step.relation, row)
+  longer = with_row(start, step.mention, row)
   queries.only_called_rows_matter(query, earlier, start, longer)
   plans.kept_rows_fit(query, earlier, step, longer, step.key_of(query, row), asker)
 }
@@ -56,14 +56,14 @@ proof fn wanted_pair_is_kept(
   start: [Row],
   wanted: [Row],
 ) {
-  require plans.is_plan(query, earlier, step), query.wants(wanted), step.relation < wanted.size
+  require plans.is_plan(query, earlier, step), query.wants(wanted), step.mention < wanted.size
   require start.size == query.mentions.size, wanted.size == query.mentions.size
   require agree_on(earlier, start, wanted)
-  claim step.keeps(query, with_row(start, step.relation, wanted[step.relation]))
-  claim supplies(query, start, step.inputs, step.key_of(query, wanted[step.relation]))
+  claim step.keeps(query, with_row(start, step.mention, wanted[step.mention]))
+  claim supplies(query, start, step.inputs, step.key_of(query, wanted[step.mention]))
 
-  (called, row) = (earlier + [step.relation], wanted[step.relation])
-  longer = with_row(start, step.relation, row)
+  (called, row) = (earlier + [step.mention], wanted[step.mention])
+  longer = with_row(start, step.mention, row)
   plans.matched_columns_are_alike(query, earlier, step)
   queries.fits_as_written(query, called, wanted)
   queries.only_called_rows_matter(query, called, wanted, longer)
@@ -72,15 +72,15 @@ proof fn wanted_pair_is_kept(
 
 proof fn wanted_row_has_a_key(query: Query, earlier: [Size], step: Step, wanted: [Row]) {
   require plans.is_plan(query, earlier, step), query.wants(wanted)
-  require step.relation < wanted.size, wanted.size == query.mentions.size
+  require step.mention < wanted.size, wanted.size == query.mentions.size
   require step.columns(query).size <= Size.max_items(),
-    every cell in wanted[step.relation] { cell.size <= Size.max_items() }
-  claim any key: Key { spelling(key) == step.key_of(query, wanted[step.relation]) }
+    every cell in wanted[step.mention] { cell.size <= Size.max_items() }
+  claim any key: Key { spelling(key) == step.key_of(query, wanted[step.mention]) }
 
-  queries.fits_as_written(query, earlier + [step.relation], wanted)
+  queries.fits_as_written(query, earlier + [step.mention], wanted)
   plans.fitting_rows_have_a_key(query, earlier, step, wanted)
-  source = query.mentions[step.relation].source
-  sources.values_make_a_key(source, wanted[step.relation], step.columns(query))
+  source = query.mentions[step.mention].source
+  sources.values_make_a_key(source, wanted[step.mention], step.columns(query))
 }
 
 // If each of the rows has one of the keys, the step lets in no combination that it shouldn't.
@@ -97,14 +97,14 @@ proof fn turn_adds_nothing_wrong(
     any key in keys { step.key_of(before.query, row) == spelling(key) }
   }
 
-  claim after.has_only_fitting(earlier + [step.relation])
+  claim after.has_only_fitting(earlier + [step.mention])
 
   query = before.query
   each_is_a_kept_pair(query, step, before.combinations(), rows)
   prove every start in before.combinations() {
     every row in rows {
-      if step.keeps(query, with_row(start, step.relation, row)) {
-        query.fits(earlier + [step.relation], with_row(start, step.relation, row))
+      if step.keeps(query, with_row(start, step.mention, row)) {
+        query.fits(earlier + [step.mention], with_row(start, step.mention, row))
       }
     }
   } by {
@@ -130,26 +130,26 @@ proof fn turn_loses_nothing(
 ) {
   require is_turn(before, after, earlier, step, keys, rows), before.has_start_of(wanted, earlier)
   require wanted.size == before.query.mentions.size, before.query.wants(wanted)
-  require every cell in wanted[step.relation] { cell.size <= Size.max_items() }
+  require every cell in wanted[step.mention] { cell.size <= Size.max_items() }
   claim any key in keys {
-    step.key_of(before.query, wanted[step.relation]) == spelling(key)
+    step.key_of(before.query, wanted[step.mention]) == spelling(key)
   }
 
-  claim if rows.has(wanted[step.relation]) { after.has_start_of(wanted, earlier + [step.relation]) }
+  claim if rows.has(wanted[step.mention]) { after.has_start_of(wanted, earlier + [step.mention]) }
 
-  row = wanted[step.relation]
+  row = wanted[step.mention]
   wanted_row_has_a_key(before.query, earlier, step, wanted)
   prove every start in before.combinations() {
     if agree_on(earlier, start, wanted) {
       (any key in keys { step.key_of(before.query, row) == spelling(key) })
-        and (not rows.has(row) or after.has_start_of(wanted, earlier + [step.relation]))
+        and (not rows.has(row) or after.has_start_of(wanted, earlier + [step.mention]))
     }
   } by {
     wanted_pair_is_kept(before.query, earlier, step, start, wanted)
     if rows.has(row) {
-      longer = with_row(start, step.relation, row)
+      longer = with_row(start, step.mention, row)
       prove extensions(before.query, step, start, rows).has(longer)
-      prove after.combinations().has(longer) and agree_on(earlier + [step.relation], longer, wanted)
+      prove after.combinations().has(longer) and agree_on(earlier + [step.mention], longer, wanted)
     }
   }
 }
@@ -193,19 +193,19 @@ pub proof fn turn_keeps_it_right(
   require is_right(before, earlier, fewer, was_stopped), fewer.is_prefix_of(had.all)
   require is_stopped or not was_stopped
   require is_turn(before, after, earlier, step, keys, rows)
-  require step.lookup < before.query.mentions[step.relation].source.lookups.size
+  require step.lookup < before.query.mentions[step.mention].source.lookups.size
   require is_stopped or every key in keys {
-    replies.is_answered(had.all, before.query.mentions[step.relation].source.name, step.lookup, key)
+    replies.is_answered(had.all, before.query.mentions[step.mention].source.name, step.lookup, key)
   }
 
   require rows == keys.flat_map(
-    key => had.rows_for(before.query.mentions[step.relation].source.name, step.lookup, key)
+    key => had.rows_for(before.query.mentions[step.mention].source.name, step.lookup, key)
   )
-  claim is_right(after, earlier + [step.relation], had.all, is_stopped)
+  claim is_right(after, earlier + [step.mention], had.all, is_stopped)
 
   more_replies_keep_it_right(before, earlier, fewer, had.all, was_stopped)
   query = before.query
-  source = query.mentions[step.relation].source
+  source = query.mentions[step.mention].source
   prove every row in rows {
     any reply in had.all {
       reply.source == source.name and any answer in reply.answers { answer.rows.has(row) }
@@ -214,7 +214,7 @@ pub proof fn turn_keeps_it_right(
 
   prove every start in before.combinations() {
     every row in rows {
-      was_returned(query, had.all, earlier + [step.relation], with_row(start, step.relation, row))
+      was_returned(query, had.all, earlier + [step.mention], with_row(start, step.mention, row))
     }
   }
 
@@ -232,15 +232,15 @@ pub proof fn turn_keeps_it_right(
 
   prove every wanted: List<Row> {
     if not is_stopped and query.wants(wanted) and all_gave_when_asked(query, had.all, wanted) {
-      after.has_start_of(wanted, earlier + [step.relation])
+      after.has_start_of(wanted, earlier + [step.mention])
     }
   } by {
     turn_loses_nothing(before, after, earlier, step, keys, rows, wanted)
     prove any key in keys {
-      had.rows_for(source.name, step.lookup, key).has(wanted[step.relation])
+      had.rows_for(source.name, step.lookup, key).has(wanted[step.mention])
     }
 
-    prove rows.has(wanted[step.relation])
+    prove rows.has(wanted[step.mention])
   }
 }
 
@@ -266,8 +266,8 @@ pub proof fn turn_asks_rightly(
   is_stopped: Bool,
 ) {
   require 0 <= turn < order.size,
-    step.relation == order[turn],
-    step.relation < join.query.mentions.size
+    step.mention == order[turn],
+    step.mention < join.query.mentions.size
   require is_right(join, order[..turn], all, is_stopped),
     plans.is_plan(join.query, order[..turn], step)
   require every key in keys { join.asks_for(join.count, step.inputs, [], key) }
@@ -275,13 +275,13 @@ pub proof fn turn_asks_rightly(
     join.query,
     all,
     order,
-    join.query.mentions[step.relation].source,
+    join.query.mentions[step.mention].source,
     step.lookup,
     keys,
   )
 
   (query, earlier) = (join.query, order[..turn])
-  ids = plans.input_ids(query, step.relation, step.lookup)
+  ids = plans.input_ids(query, step.mention, step.lookup)
   prove every key in keys {
     every number in 0..join.count {
       if all_gave_only_asked(query, all)

@@ -24,7 +24,7 @@ spec fn Index.is_like(self, other: Index) -> Bool {
 }
 
 spec fn Index.is_for(self, query: Query, step: Step) -> Bool {
-  relation = query.mentions.get(step.relation) else return false
+  mention = query.mentions.get(step.mention) else return false
   columns = step.matches.map(each => each.column)
   @places == step.matches.map(each => each.earlier)
     and @bounds == step.bounds_in(query)
@@ -32,7 +32,7 @@ spec fn Index.is_for(self, query: Query, step: Step) -> Bool {
     and @has_right_trees()
     and (every row in @rows { step.lets_through(query, row) })
     and every key: Key {
-      (@by_key.get(key) else []) == positions_of(relation.source, @rows, columns, spelling(key))
+      (@by_key.get(key) else []) == positions_of(mention.source, @rows, columns, spelling(key))
     }
 }
 
@@ -41,10 +41,10 @@ proof fn keeps_by_parts(query: Query, step: Step, combination: [Row], row: Row, 
   require spelling(key)
     == step.matches.map(each => value_at(query.mentions, combination, each.earlier))
   require step.lets_through(query, row)
-  claim step.keeps(query, with_row(combination, step.relation, row))
-    == (query.mentions[step.relation].source.values_in(row, step.matches.map(each => each.column))
+  claim step.keeps(query, with_row(combination, step.mention, row))
+    == (query.mentions[step.mention].source.values_in(row, step.matches.map(each => each.column))
         == spelling(key)
-      and step.passes_checks(query, with_row(combination, step.relation, row)))
+      and step.passes_checks(query, with_row(combination, step.mention, row)))
 }
 
 spec fn rows_at(rows: [Row], positions: [Int]) -> [Row] {
@@ -64,7 +64,7 @@ proof fn bounds_are_the_checks(
 ) {
   require step.is_well_formed(query), combination.size == query.mentions.size
   require step.lets_through(query, row), are_compared(step, combination, cells)
-  claim step.passes_checks(query, with_row(combination, step.relation, row))
+  claim step.passes_checks(query, with_row(combination, step.mention, row))
     == meets_bounds(row, step.bounds_in(query), cells)
 }
 
@@ -82,7 +82,7 @@ proof fn candidates_are_enough(
   require are_compared(step, combination, cells)
   require every row in rows { step.lets_through(query, row) }
 
-  spec source = query.mentions[step.relation].source
+  spec source = query.mentions[step.mention].source
   spec columns = step.matches.map(each => each.column)
   spec bounds = step.bounds_in(query)
   claim matching_rows(query, step, combination, rows)

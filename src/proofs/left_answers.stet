@@ -2,8 +2,8 @@
 part of answers
 
 spec fn is_left_plan(left: LeftJoin, step: Step, gate: [Rule]) -> Bool {
-  step.relation == left.relation
-    and (every at: Size { left.earlier.has(at) == (at < left.relation) })
+  step.mention == left.mention
+    and (every at: Size { left.earlier.has(at) == (at < left.mention) })
     and step.lookup < left.source().lookups.size
     and step.columns(left.query).size <= Size.max_items()
     and plans.is_plan(left.query, left.earlier, step)
@@ -20,14 +20,12 @@ spec fn are_left_keys(left: LeftJoin, join: Join, step: Step, gate: [Rule], keys
 }
 
 proof fn match_is_kept(left: LeftJoin, step: Step, gate: [Rule], start: [Row], row: Row) {
-  require is_left_plan(left, step, gate),
-    start.size == left.relation + 1,
-    meets_on(left, start, row)
+  require is_left_plan(left, step, gate), start.size == left.mention + 1, meets_on(left, start, row)
   claim obeys_all(left.query.mentions, start, gate)
-  claim step.keeps(left.query, with_row(start, step.relation, row))
+  claim step.keeps(left.query, with_row(start, step.mention, row))
   claim supplies(left.query, start, step.inputs, step.key_of(left.query, row))
 
-  longer = with_row(start, step.relation, row)
+  longer = with_row(start, step.mention, row)
   wanted_pair_is_kept(left.query, left.earlier, step, start, longer)
   queries.fits_as_written(left.query, left.earlier, longer)
   queries.only_called_rows_matter(left.query, left.earlier, longer, start)
@@ -41,17 +39,17 @@ proof fn kept_row_is_a_match(
   row: Row,
   asker: [Row],
 ) {
-  require is_left_plan(left, step, gate), start.size == left.relation + 1
+  require is_left_plan(left, step, gate), start.size == left.mention + 1
   require obeys_all(left.query.mentions, start, gate)
-  require step.keeps(left.query, with_row(start, step.relation, row))
+  require step.keeps(left.query, with_row(start, step.mention, row))
   require supplies(left.query, asker, step.inputs, step.key_of(left.query, row))
   claim meets_on(left, start, row)
 
   kept_pair_fits(left.query, left.earlier, step, start, row, asker)
   queries.fits_as_written(
     left.query,
-    left.earlier + [step.relation],
-    with_row(start, step.relation, row),
+    left.earlier + [step.mention],
+    with_row(start, step.mention, row),
   )
 }
 
@@ -69,7 +67,7 @@ proof fn step_finds_the_matches(
   start: [Row],
   rows: [Row],
 ) {
-  require is_left_plan(left, step, gate), start.size == left.relation + 1
+  require is_left_plan(left, step, gate), start.size == left.mention + 1
   require were_asked_for(left.query, step, askers, rows)
 
   spec can_match = obeys_all(left.query.mentions, start, gate)
@@ -81,7 +79,7 @@ proof fn step_finds_the_matches(
     if meets_on(left, start, last) { match_is_kept(left, step, gate, start, last) }
     key = step.key_of(left.query, last)
     if can_match
-        and step.keeps(left.query, with_row(start, step.relation, last))
+        and step.keeps(left.query, with_row(start, step.mention, last))
         and askers.first_where(asker => supplies(left.query, asker, step.inputs, key))
           is some(asker) {
       kept_row_is_a_match(left, step, gate, start, last, asker)
@@ -102,7 +100,7 @@ proof fn step_makes_the_left_join(
   returned: Returned,
   unanswered: [Key],
 ) {
-  require is_left_plan(left, step, gate), every start in starts { start.size == left.relation + 1 }
+  require is_left_plan(left, step, gate), every start in starts { start.size == left.mention + 1 }
   require were_asked_for(left.query, step, askers, returned.rows)
   require every start in starts {
     returned.waiting.has(start) == waits(left, step, gate, start, unanswered)
@@ -144,7 +142,7 @@ proof fn match_is_asked_for(
   claim obeys_all(left.query.mentions, join.combination(number), gate)
   claim supplies(left.query, join.combination(number), step.inputs, step.key_of(left.query, row))
 
-  longer = Combination { rows: with_row(join.combination(number), step.relation, row) }
+  longer = Combination { rows: with_row(join.combination(number), step.mention, row) }
   match_is_kept(left, step, gate, join.combination(number), row)
   wanted_row_has_a_key(left.query, left.earlier, step, longer.rows)
 }
@@ -160,7 +158,7 @@ pub proof fn left_turn_asks_rightly(
   claim are_needed_by_on(left, join.combinations(), step.lookup, keys)
 
   query = left.query
-  ids = plans.input_ids(query, left.relation, step.lookup)
+  ids = plans.input_ids(query, left.mention, step.lookup)
   prove every key in keys {
     every number in 0..join.count {
       if obeys_all(query.mentions, join.combination(number), gate)
@@ -284,10 +282,10 @@ pub proof fn trail_goes_on(
 spec fn keeps_start(left: LeftJoin, start: [Row], after: [[Row]], rows: [Row]) -> Bool {
   (every row in rows {
     if meets_on(left, start, row) and meets_tests(row, left.null_tests) {
-      after.has(with_row(start, left.relation, row))
+      after.has(with_row(start, left.mention, row))
     }
   })
-    and (after.has(with_row(start, left.relation, left.source().blanks()))
+    and (after.has(with_row(start, left.mention, left.source().blanks()))
       or not meets_tests(left.source().blanks(), left.null_tests)
       or any row in rows { meets_on(left, start, row) })
 }
@@ -311,8 +309,8 @@ spec fn hides_no_match(left: LeftJoin, all: [Reply], shown: [Row]) -> Bool {
   every row: Row {
     if meets_on(left, shown, row)
         and gave_when_asked(left.source(), all, row)
-        and left.relation < shown.size {
-      gave(left.source(), all, shown[left.relation]) and left.query.wants(shown)
+        and left.mention < shown.size {
+      gave(left.source(), all, shown[left.mention]) and left.query.wants(shown)
     }
   }
 }
@@ -330,6 +328,6 @@ proof fn start_hides_no_match(
   claim hides_no_match(left, all, shown)
 
   prove every row: Row {
-    with_row(shown, left.relation, row) == with_row(start, left.relation, row)
+    with_row(shown, left.mention, row) == with_row(start, left.mention, row)
   }
 }

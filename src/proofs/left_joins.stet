@@ -6,17 +6,17 @@ spec fn side(query: Query, step: Step, tests: [NullTest], rows: [Row], is_shown:
 }
 
 spec fn Sides.are_for(self, query: Query, step: Step) -> Bool {
-  relation = query.mentions.get(step.relation) else return false
+  mention = query.mentions.get(step.mention) else return false
   @shown.is_for(query, step)
     and @hidden.is_for(query, step)
     and @shown.rows == side(query, step, @tests, @rows, true)
     and @hidden.rows == side(query, step, @tests, @rows, false)
-    and @shows_blank == meets_tests(relation.source.blanks(), @tests)
+    and @shows_blank == meets_tests(mention.source.blanks(), @tests)
 }
 
 spec fn Sides.with_blank(self, query: Query, step: Step) -> [Row] {
-  relation = query.mentions.get(step.relation) else return []
-  @shown.rows + [relation.source.blanks()]
+  mention = query.mentions.get(step.mention) else return []
+  @shown.rows + [mention.source.blanks()]
 }
 
 spec fn are_earlier_inputs(inputs: [Input], positions: [Size], places: [Place]) -> Bool {
@@ -44,7 +44,7 @@ proof fn sides_have_the_matches(
   combination: [Row],
   rows: [Row],
 ) {
-  require step.relation < query.mentions.size, combination.size == query.mentions.size
+  require step.mention < query.mentions.size, combination.size == query.mentions.size
 
   spec matches = matching_rows(query, step, combination, rows)
   spec shown = matching_rows(query, step, combination, side(query, step, tests, rows, true))

@@ -9,13 +9,13 @@ spec fn is_held(query: Query, called: [Size], id: Int) -> Bool {
   any place: Place { holds_id(query, called, place, id) }
 }
 
-// The last relation to be called is the origin only if no other holds the variable.
+// The last mention to be called is the origin only if no other holds the variable.
 spec fn is_origin(query: Query, called: [Size], id: Int, found: Place?) -> Bool {
   place = found else return not is_held(query, called, id)
   holds_id(query, called, place, id)
-    and query.ids[place.relation].find_where(each => each == id) == place.column
+    and query.ids[place.mention].find_where(each => each == id) == place.column
     and every turn in 0..called.size {
-      called[..turn].has(place.relation) or not is_held(query, called[..turn], id)
+      called[..turn].has(place.mention) or not is_held(query, called[..turn], id)
     }
 }
 
@@ -35,7 +35,7 @@ spec fn is_input(query: Query, earlier: [Size], ids: [Size], position: Int, inpu
 }
 
 spec fn is_filter(query: Query, at: Size, filter: Filter) -> Bool {
-  place = Place { relation: at, column: filter.column }
+  place = Place { mention: at, column: filter.column }
   has_place(query.mentions, place)
     and query.variables.get(id_at(query.ids, place)) is some(variable)
     and variable.conditions.has(filter.condition)
@@ -71,8 +71,8 @@ spec fn ties_column(query: Query, earlier: [Size], checks: [Check], place: Place
     any check in checks {
       check.comparison is :equal
         and check.right == place
-        and check.left.relation == place.relation
-        and query.ids[place.relation].find_where(each => each == id) == check.left.column
+        and check.left.mention == place.mention
+        and query.ids[place.mention].find_where(each => each == id) == check.left.column
     }
   } else {
     true
@@ -102,7 +102,7 @@ spec fn are_checks(query: Query, earlier: [Size], at: Size, checks: [Check]) -> 
   at < query.mentions.size
     and (every check in checks { is_check(query, earlier + [at], check) and names(check, at) })
     and (every column in 0..query.ids[at].size {
-      ties_column(query, earlier, checks, Place { relation: at, column })
+      ties_column(query, earlier, checks, Place { mention: at, column })
     })
     and every link in query.links { checks_link(query, earlier, at, checks, link) }
 }
@@ -136,8 +136,8 @@ spec fn are_filters(
 
 spec fn are_inputs(query: Query, earlier: [Size], at: Size, lookup: Size, inputs: [Input]) -> Bool {
   opaque
-  relation = query.mentions.get(at) else return false
-  columns = relation.source.lookups.get(lookup) else return false
+  mention = query.mentions.get(at) else return false
+  columns = mention.source.lookups.get(lookup) else return false
   ids = columns.map(column => query.ids[at][column])
   inputs.size == ids.size
     and every position, input in inputs { is_input(query, earlier, ids, position, input) }
@@ -145,12 +145,12 @@ spec fn are_inputs(query: Query, earlier: [Size], at: Size, lookup: Size, inputs
 
 pub spec fn is_plan(query: Query, earlier: [Size], step: Step) -> Bool {
   opaque
-  not earlier.has(step.relation)
-    and are_inputs(query, earlier, step.relation, step.lookup, step.inputs)
-    and are_filters(query, earlier, step.relation, step.columns(query), step.filters)
-    and step.null_tests == query.null_tests.filter(test => test.place.relation == step.relation)
-    and are_matches(query, earlier, step.relation, step.matches)
-    and are_checks(query, earlier, step.relation, step.checks)
+  not earlier.has(step.mention)
+    and are_inputs(query, earlier, step.mention, step.lookup, step.inputs)
+    and are_filters(query, earlier, step.mention, step.columns(query), step.filters)
+    and step.null_tests == query.null_tests.filter(test => test.place.mention == step.mention)
+    and are_matches(query, earlier, step.mention, step.matches)
+    and are_checks(query, earlier, step.mention, step.checks)
 }
 
 proof fn input_is_needed(
@@ -161,19 +161,19 @@ proof fn input_is_needed(
   key: [[u8]],
   position: Int,
 ) {
-  require are_inputs(query, earlier, step.relation, step.lookup, step.inputs),
+  require are_inputs(query, earlier, step.mention, step.lookup, step.inputs),
     query.fits(earlier, rows)
   require supplies(query, rows, step.inputs, key), 0 <= position < key.size
   claim is_needed_at(
     query,
     earlier,
     rows,
-    input_ids(query, step.relation, step.lookup),
+    input_ids(query, step.mention, step.lookup),
     key,
     position,
   )
 
-  ids = step.columns(query).map(column => query.ids[step.relation][column])
+  ids = step.columns(query).map(column => query.ids[step.mention][column])
   prove every at, input in step.inputs { is_input(query, earlier, ids, at, input) }
 
   match step.inputs[position] {
@@ -193,17 +193,17 @@ proof fn fitting_key_is_supplied(
   rows: [Row],
   key: [[u8]],
 ) {
-  require are_inputs(query, earlier, step.relation, step.lookup, step.inputs),
-    query.fits(earlier + [step.relation], rows)
+  require are_inputs(query, earlier, step.mention, step.lookup, step.inputs),
+    query.fits(earlier + [step.mention], rows)
   require step.has_key(query, rows, key)
   claim supplies(query, rows, step.inputs, key)
 
   columns = step.columns(query)
-  ids = columns.map(column => query.ids[step.relation][column])
+  ids = columns.map(column => query.ids[step.mention][column])
   prove every position, input in step.inputs {
     here = step.place(columns[position])
     is_input(query, earlier, ids, position, input)
-      and query.has_called(earlier + [step.relation], here)
+      and query.has_called(earlier + [step.mention], here)
       and query.cell_fits(rows, here)
       and match input {
         :earlier(there) => query.cells_agree(rows, here, there)
@@ -220,20 +220,20 @@ proof fn fitting_key_is_supplied(
 }
 
 proof fn fitting_rows_pass(query: Query, earlier: [Size], step: Step, rows: [Row]) {
-  require is_plan(query, earlier, step), query.fits(earlier + [step.relation], rows)
+  require is_plan(query, earlier, step), query.fits(earlier + [step.mention], rows)
   claim step.keeps(query, rows)
 
   prove every filter in step.filters {
-    is_filter(query, step.relation, filter) and query.cell_fits(rows, step.place(filter.column))
+    is_filter(query, step.mention, filter) and query.cell_fits(rows, step.place(filter.column))
   }
 
-  prove passes(query, rows, step.relation, step.filters)
+  prove passes(query, rows, step.mention, step.filters)
 }
 
 // A column of the step's source equals an earlier one, or else it's tied to the first of its own.
 proof fn kept_cell_is_tied(query: Query, earlier: [Size], step: Step, rows: [Row], place: Place) {
   require is_plan(query, earlier, step), step.keeps(query, rows)
-  require has_place(query.mentions, place), place.relation == step.relation
+  require has_place(query.mentions, place), place.mention == step.mention
   claim if is_held(query, earlier, id_at(query.ids, place)) {
     any other: Place {
       holds_id(query, earlier, other, id_at(query.ids, place))
@@ -241,7 +241,7 @@ proof fn kept_cell_is_tied(query: Query, earlier: [Size], step: Step, rows: [Row
     }
   } else if query.variables.get(id_at(query.ids, place)) is some(variable)
       and variable.needs_value {
-    query.ids[place.relation].find_where(each => each == id_at(query.ids, place)) is some(first)
+    query.ids[place.mention].find_where(each => each == id_at(query.ids, place)) is some(first)
       and holds(query, rows, step.place(first), :equal, place)
   } else {
     true
@@ -259,10 +259,10 @@ proof fn kept_cell_fits(
 ) {
   require is_plan(query, earlier, step), query.fits(earlier, rows), step.keeps(query, rows)
   require step.has_key(query, rows, key), supplies(query, asker, step.inputs, key)
-  require query.has_called(earlier + [step.relation], place)
+  require query.has_called(earlier + [step.mention], place)
   claim query.cell_fits(rows, place)
 
-  if place.relation == step.relation {
+  if place.mention == step.mention {
     id = id_at(query.ids, place)
     (kind, cell) = (kind_of(query.mentions, place), cell_at(rows, place))
     queries.about_places(query, place, place)
@@ -278,8 +278,8 @@ proof fn kept_cell_fits(
         values.only_values_matter(kind, cell, cell_at(rows, other))
       }
     } else if step.columns(query).find(place.column) is some(position) {
-      ids = step.columns(query).map(column => query.ids[step.relation][column])
-      prove are_inputs(query, earlier, step.relation, step.lookup, step.inputs)
+      ids = step.columns(query).map(column => query.ids[step.mention][column])
+      prove are_inputs(query, earlier, step.mention, step.lookup, step.inputs)
       prove is_input(query, earlier, ids, position, step.inputs[position])
       if step.inputs[position] is :same_as(first) {
         prove is_input(query, earlier, ids, first, step.inputs[first])
@@ -302,14 +302,14 @@ proof fn kept_cells_are_equal(
   b: Place,
 ) {
   require is_plan(query, earlier, step), query.fits(earlier, rows), step.keeps(query, rows)
-  require query.has_called(earlier + [step.relation], a),
-    query.has_called(earlier + [step.relation], b)
+  require query.has_called(earlier + [step.mention], a),
+    query.has_called(earlier + [step.mention], b)
   require id_at(query.ids, a) == id_at(query.ids, b)
   claim value_at(query.mentions, rows, a) == value_at(query.mentions, rows, b)
 
   id = id_at(query.ids, a)
-  if a.relation == step.relation { kept_cell_is_tied(query, earlier, step, rows, a) }
-  if b.relation == step.relation { kept_cell_is_tied(query, earlier, step, rows, b) }
+  if a.mention == step.mention { kept_cell_is_tied(query, earlier, step, rows, a) }
+  if b.mention == step.mention { kept_cell_is_tied(query, earlier, step, rows, b) }
 
   prove every c: Place, d: Place {
     if holds_id(query, earlier, c, id) and holds_id(query, earlier, d, id) {
@@ -327,17 +327,17 @@ proof fn kept_cells_agree(
   b: Place,
 ) {
   require is_plan(query, earlier, step), query.fits(earlier, rows), step.keeps(query, rows)
-  require query.has_called(earlier + [step.relation], a),
-    query.has_called(earlier + [step.relation], b)
+  require query.has_called(earlier + [step.mention], a),
+    query.has_called(earlier + [step.mention], b)
   claim query.cells_agree(rows, a, b)
 
-  called = earlier + [step.relation]
+  called = earlier + [step.mention]
   (left, right) = (id_at(query.ids, a), id_at(query.ids, b))
   if left == right { kept_cells_are_equal(query, earlier, step, rows, a, b) }
   prove every link in query.links {
     if link.left == left and link.right == right { holds(query, rows, a, link.comparison, b) }
   } by {
-    prove checks_link(query, earlier, step.relation, step.checks, link)
+    prove checks_link(query, earlier, step.mention, step.checks, link)
     prove any c: Place, d: Place {
       holds_id(query, called, c, left)
         and holds_id(query, called, d, right)
