@@ -12,7 +12,7 @@ spec fn source_of(reply: Reply, sources: [Source]) -> Source? {
   sources.first_where(source => source.name == reply.source)
 }
 
-pub spec fn price_of(reply: Reply, sources: [Source]) -> Int {
+pub spec fn charge_for(reply: Reply, sources: [Source]) -> Int {
   if source_of(reply, sources) is some(source) { source.charge.units } else { 0 }
 }
 
@@ -47,11 +47,11 @@ pub fn bill(sources: [Source], replies: [Reply]) -> Bill {
   claim every at, source in sources { result.lines[at] == line_for(source, replies) }
 
   // Each reply is paid for once, at its source's charge, and nothing else is.
-  claim result.total == replies.sum(reply => price_of(reply, sources))
+  claim result.total == replies.sum(reply => charge_for(reply, sources))
 
   var lines = List<Line>(), total: i128 = 0
   for at, source in sources {
-    invariant total == replies.sum(reply => price_of(reply, sources[..at]))
+    invariant total == replies.sum(reply => charge_for(reply, sources[..at]))
 
     proof one_more_source(sources, at, replies)
     line = line_for(source, replies)
@@ -64,8 +64,8 @@ pub fn bill(sources: [Source], replies: [Reply]) -> Bill {
 
 proof fn one_more_source(sources: [Source], at: Int, replies: [Reply]) {
   require 0 <= at < sources.size, sources.all_distinct(source => source.name)
-  claim replies.sum(reply => price_of(reply, sources[..at + 1]))
-    == replies.sum(reply => price_of(reply, sources[..at]))
+  claim replies.sum(reply => charge_for(reply, sources[..at + 1]))
+    == replies.sum(reply => charge_for(reply, sources[..at]))
       + replies.count(reply => reply.source == sources[at].name) * sources[at].charge.units
 
   if replies.size > 0 { one_more_source(sources, at, replies[..replies.size - 1]) }

@@ -4,7 +4,7 @@ import ./journals { History }
 import ./sources { Charge, Name, Source }
 
 pub spec fn billed(history: History) -> Int {
-  history.replies.all.sum(reply => bills.price_of(reply, history.start.sources()))
+  history.replies.all.sum(reply => bills.charge_for(reply, history.start.sources()))
 }
 
 // A call of the source would be paid for, and would leave the bill above the limit.

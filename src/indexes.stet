@@ -93,7 +93,7 @@ fn Index.has_match(edit self, key: Key, cells: [Str]) -> Bool {
 
 // Returns the positions of the rows that the step keeps with this combination.
 fn Join.matches(self, step: Step, combination: Size, edit index: Index) -> List<Size> {
-  proved require step.is_well_formed(@query) and index.is_for(@query, step)
+  proved require step.is_joinable(@query) and index.is_for(@query, step)
   claim index.rows == old index.rows and index.is_for(@query, step)
   claim every at in result { at < index.rows.size }
   claim rows_at(index.rows, result)
@@ -106,7 +106,7 @@ fn Join.matches(self, step: Step, combination: Size, edit index: Index) -> List<
 }
 
 fn Join.has_match(self, step: Step, combination: Size, edit index: Index) -> Bool {
-  proved require step.is_well_formed(@query) and index.is_for(@query, step)
+  proved require step.is_joinable(@query) and index.is_for(@query, step)
   claim index.rows == old index.rows and index.is_for(@query, step)
   claim result != matching_rows(@query, step, @combination(combination), index.rows).is_empty()
 

@@ -243,7 +243,7 @@ pub fn Join.keys(self, step: Step, gate: [Rule] = []) -> List<Key> {
 
 // Returns the combinations that have a partner among the rows, once for each, and those partners.
 fn Join.pair_up(self, step: Step, edit index: Index) -> (List<Size>, List<Size>) {
-  proved require step.is_well_formed(@query) and index.is_for(@query, step)
+  proved require step.is_joinable(@query) and index.is_for(@query, step)
   claim index.rows == old index.rows
   claim are_pairs(
     self,
@@ -305,7 +305,7 @@ fn Join.keep_pairs(
 
 // Joins in the rows that the step's source has for its keys.
 pub fn Join.add(edit self, step: Step, take rows: List<Row>) {
-  proved require step.is_well_formed(@query)
+  proved require step.is_joinable(@query)
   claim identical(@query, old @query)
 
   // It's as if every combination were tried with every row.

@@ -62,7 +62,7 @@ pub spec fn describes(payloads: [[u8]], history: History) -> Bool {
 
 // The file is what writing this history leaves, even if the next write was cut short.
 pub spec fn holds_history(contents: [u8], payloads: [[u8]], history: History) -> Bool {
-  records.has_just(contents, payloads) and describes(payloads, history)
+  records.has_only_records(contents, payloads) and describes(payloads, history)
 }
 
 pub spec fn is_same(found: History, written: History) -> Bool {

@@ -124,9 +124,7 @@ fn Join.left_partners(
   edit sides: Sides,
   awaited: Awaited,
 ) -> List<Size> {
-  proved require step.is_well_formed(@query)
-    and sides.are_for(@query, step)
-    and awaited.is_for(step)
+  proved require step.is_joinable(@query) and sides.are_for(@query, step) and awaited.is_for(step)
   claim sides.are_for(@query, step)
     and sides.tests == old sides.tests
     and sides.rows == old sides.rows
@@ -165,7 +163,7 @@ pub fn Join.add_left(
   take rows: List<Row>,
   unanswered: [Key],
 ) {
-  proved require step.is_well_formed(@query)
+  proved require step.is_joinable(@query)
   claim identical(@query, old @query)
   claim @combinations() == (old self).combinations()
     .flat_map(each => left_extensions(@query, step, gate, tests, each, old rows, unanswered))

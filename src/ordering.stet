@@ -134,7 +134,7 @@ fn Price.is_less(self, other: Price) -> Bool {
 }
 
 // A lookup that needs no earlier answer counts as free, since it costs the same at any turn.
-fn price_of(query: Query, at: Size, lookup: Size) -> Price {
+fn price_per_key(query: Query, at: Size, lookup: Size) -> Price {
   source = query.mentions[at].source
   is_free = can_use(query, [], at, source.lookups[lookup])
   Price { units: if is_free { 0 } else { source.charge.units }, keys: source.batch_size }
@@ -160,7 +160,7 @@ fn cheapest_joined(query: Query, earlier: [Size]) -> Size? {
   for at in 0..query.mentions.size {
     if earlier.has(at) or not is_joined(query, earlier, at) { continue }
     lookup = usable_lookup(query, earlier, at) else continue
-    price = price_of(query, at, lookup)
+    price = price_per_key(query, at, lookup)
     if best is none or price.is_less(least) { (best, least) = (at, price) }
   }
 

@@ -189,7 +189,7 @@ pub fn Step.passes_alone(self, query: Query, row: Row) -> Bool {
 
 // Each column of the step's source is matched with one of another source, which is of its kind. And
 // each check has one of its columns.
-pub spec fn Step.is_well_formed(self, query: Query) -> Bool {
+pub spec fn Step.is_joinable(self, query: Query) -> Bool {
   @mention < query.mentions.size
     and (every each in @matches {
       each.earlier.mention != @mention
@@ -310,7 +310,7 @@ pub fn step(query: Query, earlier: [Size], at: Size) -> Step {
 
 pub proof fn matched_columns_are_alike(query: Query, earlier: [Size], step: Step) {
   require is_plan(query, earlier, step)
-  claim step.is_well_formed(query)
+  claim step.is_joinable(query)
   claim every input in step.inputs {
     if input is :earlier(place) { earlier.has(place.mention) }
   }

@@ -49,7 +49,7 @@ spec fn is_unfinished(rest: [u8]) -> Bool {
 }
 
 // The file has these records, and after them at most one that was never finished.
-pub spec fn has_just(contents: [u8], payloads: [[u8]]) -> Bool {
+pub spec fn has_only_records(contents: [u8], payloads: [[u8]]) -> Bool {
   starts_with_records(contents, payloads) and is_unfinished(contents[file_of(payloads).size..])
 }
 
@@ -136,7 +136,9 @@ pub fn scan(contents: [u8]) -> Scanned? {
 
   // If that's only part of a record, it gives back just those, and reports no damage.
   claim every written: List<List<u8>> {
-    if has_just(contents, written) { result is some(scanned) and scanned.payloads == written }
+    if has_only_records(contents, written) {
+      result is some(scanned) and scanned.payloads == written
+    }
   }
 
   var payloads = List<[u8]>(), end: Size = 0
@@ -156,7 +158,7 @@ pub fn scan(contents: [u8]) -> Scanned? {
   }
 
   prove every written: List<List<u8>> {
-    if has_just(contents, written) { payloads == written }
+    if has_only_records(contents, written) { payloads == written }
   } by {
     none_is_added(contents, payloads, written)
   }
@@ -169,5 +171,5 @@ pub fn scan(contents: [u8]) -> Scanned? {
 pub proof fn cut_short(written: [[u8]], next: [u8], size: Int) {
   require are_lines(written + [next]), not next.has(mark)
   require 0 <= size < framed(written.size, next).size
-  claim has_just(file_of(written) + framed(written.size, next)[..size], written)
+  claim has_only_records(file_of(written) + framed(written.size, next)[..size], written)
 }

@@ -32,7 +32,7 @@ pub type Stages {
   claim @mentions == @whole.mentions and @outputs == @whole.outputs
   claim @left_joins.size == @whole.left_ons.size
     and @plain.mentions.size + @left_joins.size == @mentions.size
-  claim has_just(
+  claim is_query_of(
     @plain,
     @whole,
     @plain.mentions.size,
@@ -57,7 +57,7 @@ spec fn rules_before(rules: [Rule], count: Int) -> [Rule] {
 }
 
 // The query has the first `count` mentions, and these rules.
-spec fn has_just(query: Query, whole: Whole, count: Int, rules: [Rule]) -> Bool {
+spec fn is_query_of(query: Query, whole: Whole, count: Int, rules: [Rule]) -> Bool {
   0 <= count <= whole.mentions.size
     and query.mentions == whole.mentions[..count]
     and identical(query.rules, rules)
@@ -69,8 +69,8 @@ spec fn is_stage(left: LeftJoin, whole: Whole, number: Int) -> Bool {
   left.mention == first + number
     and (every at: Size { left.earlier.has(at) == (at < left.mention) })
     and identical(left.on, on)
-    and has_just(left.query, whole, left.mention + 1, on)
-    and has_just(left.as_plain, whole, left.mention + 1, rules_before(whole.rules, first) + on)
+    and is_query_of(left.query, whole, left.mention + 1, on)
+    and is_query_of(left.as_plain, whole, left.mention + 1, rules_before(whole.rules, first) + on)
     and every test: NullTest {
       left.null_tests.has(test)
         == (test.place.mention == left.mention and whole.rules.has(:null_test(test)))

@@ -37,7 +37,7 @@ spec fn Index.is_for(self, query: Query, step: Step) -> Bool {
 }
 
 proof fn keeps_by_parts(query: Query, step: Step, combination: [Row], row: Row, key: Key) {
-  require step.is_well_formed(query), combination.size == query.mentions.size
+  require step.is_joinable(query), combination.size == query.mentions.size
   require spelling(key)
     == step.matches.map(each => value_at(query.mentions, combination, each.earlier))
   require step.lets_through(query, row)
@@ -62,7 +62,7 @@ proof fn bounds_are_the_checks(
   row: Row,
   cells: [Str],
 ) {
-  require step.is_well_formed(query), combination.size == query.mentions.size
+  require step.is_joinable(query), combination.size == query.mentions.size
   require step.lets_through(query, row), are_compared(step, combination, cells)
   claim step.passes_checks(query, with_row(combination, step.mention, row))
     == meets_bounds(row, step.bounds_in(query), cells)
@@ -76,7 +76,7 @@ proof fn candidates_are_enough(
   key: Key,
   cells: [Str],
 ) {
-  require step.is_well_formed(query), combination.size == query.mentions.size
+  require step.is_joinable(query), combination.size == query.mentions.size
   require spelling(key)
     == step.matches.map(each => value_at(query.mentions, combination, each.earlier))
   require are_compared(step, combination, cells)

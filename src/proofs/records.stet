@@ -37,7 +37,7 @@ proof fn none_is_missed(contents: [u8], found: [[u8]], written: [[u8]]) {
 }
 
 proof fn none_is_added(contents: [u8], found: [[u8]], written: [[u8]]) {
-  require starts_with_records(contents, found), has_just(contents, written)
+  require starts_with_records(contents, found), has_only_records(contents, written)
   claim found.size <= written.size
 
   none_is_missed(contents, written, found)
