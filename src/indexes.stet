@@ -19,14 +19,12 @@ fn index_rows(source: Source, rows: [Row], columns: [Size]) -> Map<Key, List<Siz
   by_key
 }
 
-// Some rows of a step's source, by the values that they have to share with earlier `places`. Each
-// bound compares them with one of the `compared` places.
+// Some rows of a step's source, by the values that they have to share with earlier `places`.
 data Index {
   rows: List<Row>,
   places: List<Place>,
   by_key: Map<Key, List<Size>>,
   bounds: List<Bound>,
-  compared: List<Place>,
   tries: Map<Key, Int> = Map(),  // how many rows have been tried one by one
   trees: Map<Key, Tree> = Map(),
 }
@@ -38,13 +36,7 @@ fn Index.new(query: Query, step: Step, take rows: List<Row>) -> Index {
 
   source = query.mentions[step.mention].source
   by_key = index_rows(source, rows, step.matches.map(each => each.column))
-  Index {
-    rows,
-    places: step.matches.map(each => each.earlier),
-    by_key,
-    bounds: step.bounds(query),
-    compared: step.compared_places(),
-  }
+  Index { rows, places: step.matches.map(each => each.earlier), by_key, bounds: step.bounds }
 }
 
 // Making a tree takes about as long as trying all of its rows this many times. So a key only gets
@@ -100,8 +92,8 @@ fn Join.matches(self, step: Step, combination: Size, edit index: Index) -> List<
     == matching_rows(@query, step, @combination(combination), index.rows)
 
   key = @values_at(combination, index.places)
-  cells = index.compared.map(place => @cell(combination, place))
-  proof candidates_are_enough(@query, step, @combination(combination), index.rows, key, cells)
+  cells = index.bounds.map(bound => @cell(combination, bound.earlier))
+  proof index_finds_the_matches(@query, step, @combination(combination), index.rows, key, cells)
   index.matches(key, cells)
 }
 
@@ -111,7 +103,7 @@ fn Join.has_match(self, step: Step, combination: Size, edit index: Index) -> Boo
   claim result != matching_rows(@query, step, @combination(combination), index.rows).is_empty()
 
   key = @values_at(combination, index.places)
-  cells = index.compared.map(place => @cell(combination, place))
-  proof candidates_are_enough(@query, step, @combination(combination), index.rows, key, cells)
+  cells = index.bounds.map(bound => @cell(combination, bound.earlier))
+  proof index_finds_the_matches(@query, step, @combination(combination), index.rows, key, cells)
   index.has_match(key, cells)
 }

@@ -1,11 +1,11 @@
 // The combinations of rows that still meet the query, among the sources that have been called.
-import ./plans { Input, Step, supplies }
+import ./plans { Bound, Input, Step, supplies }
 import ./queries { Query }
 import ./scopes {
   NullTest, Output, Place, Rule, cell_at, meets_tests, obeys_all, passes_tests, value_at,
 }
 import ./sources { Key, Source, spelling }
-import ./trees { Bound, Tree, is_within, meets_bounds, tried }
+import ./trees { Tree, is_within, meets_bounds, tried }
 import ./values { Kind, Row, Value }
 
 part indexes, left_joins, proofs/indexes, proofs/joins, proofs/left_joins

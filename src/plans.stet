@@ -1,9 +1,8 @@
 // Works out what each source is asked, and what's done with its rows, for one order of calls.
 import ./ordering
 import ./queries { Query, id_at }
-import ./scopes { NullTest, Place, cell_at, has_place, kind_of, value_at }
+import ./scopes { Combination, NullTest, Place, cell_at, has_place, kind_of, value_at }
 import ./sources { Filter, cell_of }
-import ./trees { Bound }
 import ./values { Comparison, Kind, Row, Value, compares, meets, mirrored }
 
 part proofs/plans
@@ -17,16 +16,31 @@ pub type Input =
 // A column that has to equal one of an earlier source.
 pub data Match { column: Size, earlier: Place }
 
+// A column, on the left, that's compared in some other way with one of an earlier source.
+pub data Bound { column: Size, kind: Kind, comparison: Comparison, earlier: Place }
+
+// Compares two columns of one row.
+pub data RowCheck { left: Size, kind: Kind, comparison: Comparison, right: Size }
+
+// A bound or a row check, with its sides as the query has them.
 pub data Check { left: Place, comparison: Comparison, right: Place }
 
 pub data Step {
   mention: Size,
   lookup: Size,
   inputs: List<Input>,
+
+  // These test a row alone.
   filters: List<Filter>,  // for the planner, which doesn't rely on what the source applied
   null_tests: List<NullTest>,
+  filled: List<Size>,  // columns that can't be blank, since they're compared now or at a later turn
+  row_checks: List<RowCheck>,
+
+  // These test it against the earlier sources' rows.
   matches: List<Match>,
-  checks: List<Check>,  // comparisons that can be made once this source has answered
+  bounds: List<Bound>,
+
+  written_checks: List<Check>,  // in the query's order, for `explain`
 }
 
 // Returns the columns of the step's lookup.
@@ -117,50 +131,34 @@ pub spec fn holds(
   compares(kind_of(query.mentions, left), cell_at(rows, left), comparison, cell_at(rows, right))
 }
 
-pub spec fn Step.passes_checks(self, query: Query, rows: [Row]) -> Bool {
-  every check in @checks {
-    holds(query, rows, check.left, check.comparison, check.right)
+spec fn is_filled(row: Row, columns: [Size]) -> Bool {
+  every column in columns { not cell_of(row, column).is_empty() }
+}
+
+spec fn meets_checks(row: Row, checks: [RowCheck]) -> Bool {
+  every check in checks {
+    compares(check.kind, cell_of(row, check.left), check.comparison, cell_of(row, check.right))
+  }
+}
+
+// `rows` has the earlier sources' rows.
+pub spec fn is_in_bounds(row: Row, bounds: [Bound], rows: [Row]) -> Bool {
+  every bound in bounds {
+    compares(bound.kind, cell_of(row, bound.column), bound.comparison, cell_at(rows, bound.earlier))
   }
 }
 
 // The combination passes all of the step's tests.
 pub spec fn Step.keeps(self, query: Query, rows: [Row]) -> Bool {
+  row = rows.get(@mention) else []
   passes(query, rows, @mention, @filters)
-    and scopes.meets_tests(rows.get(@mention) else [], @null_tests)
+    and scopes.meets_tests(row, @null_tests)
+    and is_filled(row, @filled)
+    and meets_checks(row, @row_checks)
     and (every each in @matches {
       holds(query, rows, @place(each.column), :equal, each.earlier)
     })
-    and @passes_checks(query, rows)
-}
-
-// Returns whether the check compares two columns of the step's own source.
-fn Step.is_own(self, check: Check) -> Bool {
-  check.left.mention == @mention and check.right.mention == @mention
-}
-
-// Returns the checks that compare a column of the step's source with an earlier one.
-fn Step.pair_checks(self) -> List<Check> { @checks.filter(check => not @is_own(check)) }
-
-// Returns what the check asks of a row of the step's source, given the cell on its earlier side.
-fn Step.bound_for(self, check: Check, kind: Kind) -> Bound {
-  Check { left, comparison, right } = check
-  if left.mention == @mention { return Bound { column: left.column, kind, comparison } }
-  Bound { column: right.column, kind, comparison: mirrored(comparison) }
-}
-
-pub spec fn Step.bounds_in(self, query: Query) -> [Bound] {
-  @pair_checks().map(check => @bound_for(check, kind_of(query.mentions, check.left)))
-}
-
-pub fn Step.bounds(self, query: Query) -> List<Bound> {
-  claim result == @bounds_in(query)
-
-  @pair_checks().map(check => @bound_for(check, query.kind_at(check.left)))
-}
-
-// Returns the earlier column that each bound compares with.
-pub fn Step.compared_places(self) -> List<Place> {
-  @pair_checks().map(check => if check.left.mention == @mention { check.right } else { check.left })
+    and is_in_bounds(row, @bounds, rows)
 }
 
 // The row passes those of the step's tests that need no other row.
@@ -168,11 +166,8 @@ pub spec fn Step.lets_through(self, query: Query, row: Row) -> Bool {
   query.mentions.get(@mention) is some(mention)
     and mention.source.lets_through(row, @filters)
     and scopes.meets_tests(row, @null_tests)
-    and every check in @checks {
-      (left, right) = (cell_of(row, check.left.column), cell_of(row, check.right.column))
-      not @is_own(check)
-        or compares(kind_of(query.mentions, check.left), left, check.comparison, right)
-    }
+    and is_filled(row, @filled)
+    and meets_checks(row, @row_checks)
 }
 
 pub fn Step.passes_alone(self, query: Query, row: Row) -> Bool {
@@ -180,26 +175,19 @@ pub fn Step.passes_alone(self, query: Query, row: Row) -> Bool {
 
   query.mentions[@mention].source.passes(row, @filters)
     and scopes.passes_tests(row, @null_tests)
-    and @checks.all(check => {
-      Check { left, comparison, right } = check
-      not @is_own(check)
-        or comparison.holds(query.kind_at(left), row[left.column], row[right.column])
-    })
+    and @filled.all(column => not row[column].is_empty())
+    and @row_checks.all(each => each.comparison.holds(each.kind, row[each.left], row[each.right]))
 }
 
 // Each column of the step's source is matched with one of another source, which is of its kind. And
-// each check has one of its columns.
+// each bound compares with another source.
 pub spec fn Step.is_joinable(self, query: Query) -> Bool {
   @mention < query.mentions.size
     and (every each in @matches {
       each.earlier.mention != @mention
         and kind_of(query.mentions, each.earlier) == kind_of(query.mentions, @place(each.column))
     })
-    and every check in @checks { names(check, @mention) }
-}
-
-spec fn names(check: Check, mention: Size) -> Bool {
-  check.left.mention == mention or check.right.mention == mention
+    and every bound in @bounds { bound.earlier.mention != @mention }
 }
 
 // Returns the first column that holds the variable, among the sources that have been called.
@@ -245,6 +233,20 @@ fn matches_at(query: Query, earlier: [Size], at: Size) -> List<Match> {
   matches
 }
 
+// A column that's matched with an earlier one is left out, since a blank matches nothing.
+fn filled_at(query: Query, earlier: [Size], at: Size) -> List<Size> {
+  claim are_filled(query, earlier, at, result)
+
+  var filled = List<Size>()
+  for column, id in query.ids[at] {
+    if query.variables[id].needs_value and origin(query, earlier, id) is none {
+      filled.push(column)
+    }
+  }
+
+  filled
+}
+
 // Returns the comparisons whose last column comes from this source.
 fn checks_at(query: Query, earlier: [Size], at: Size) -> List<Check> {
   claim are_checks(query, earlier, at, result)
@@ -256,10 +258,11 @@ fn checks_at(query: Query, earlier: [Size], at: Size) -> List<Check> {
       ties_column(query, earlier, checks, Place { mention: at, column: done })
     }
 
-    // For the first column that holds the variable, this just rules out a blank.
+    // A new variable's other columns have to equal its first.
     if query.variables[id].needs_value
         and origin(query, called, id) is some(left)
-        and left.mention == at {
+        and left.mention == at
+        and left.column != column {
       checks.push(Check { left, comparison: :equal, right: Place { mention: at, column } })
     }
   }
@@ -281,6 +284,32 @@ fn checks_at(query: Query, earlier: [Size], at: Size) -> List<Check> {
   checks
 }
 
+fn split_checks(query: Query, at: Size, checks: [Check]) -> (List<RowCheck>, List<Bound>) {
+  proved require every check in checks { names(check, at) }
+  claim test_the_same(query, at, checks, result.0, result.1)
+
+  var row_checks = List<RowCheck>(), bounds = List<Bound>()
+  for position, Check { left, comparison, right } in checks {
+    invariant test_the_same(query, at, checks[..position], row_checks, bounds)
+
+    kind = query.kind_at(left)
+    if left.mention == right.mention {
+      row_checks.push(RowCheck { left: left.column, kind, comparison, right: right.column })
+    } else if left.mention == at {
+      bounds.push(Bound { column: left.column, kind, comparison, earlier: right })
+    } else {
+      bounds.push(Bound {
+        column: right.column,
+        kind,
+        comparison: mirrored(comparison),
+        earlier: left,
+      })
+    }
+  }
+
+  (row_checks, bounds)
+}
+
 // Plans the call of the mention at `at`, after those in `earlier`.
 pub fn step(query: Query, earlier: [Size], at: Size) -> Step {
   claim result.mention == at and ordering.lookup_after(query, earlier, at) == result.lookup
@@ -288,6 +317,7 @@ pub fn step(query: Query, earlier: [Size], at: Size) -> Step {
     and result.inputs.size == columns.size
   claim lists_each_once(result.inputs)
   claim if not earlier.has(at) { is_plan(query, earlier, result) }
+  claim if not earlier.has(at) { result.is_joinable(query) }
 
   mention = query.mentions[at]
   lookup = ordering.usable_lookup(query, earlier, at) else panic("the order works")
@@ -303,14 +333,26 @@ pub fn step(query: Query, earlier: [Size], at: Size) -> Step {
 
   null_tests = query.null_tests.filter(test => test.place.mention == at)
   inputs = List.filled_by(ids.size, position => input_for(query, earlier, ids, position))
-  checks = checks_at(query, earlier, at)
+  filled = filled_at(query, earlier, at)
+  written_checks = checks_at(query, earlier, at)
+  (row_checks, bounds) = split_checks(query, at, written_checks)
   prove are_inputs(query, earlier, at, lookup, inputs)
-  Step { mention: at, lookup, inputs, filters, null_tests, matches, checks }
+  Step {
+    mention: at,
+    lookup,
+    inputs,
+    filters,
+    null_tests,
+    filled,
+    row_checks,
+    matches,
+    bounds,
+    written_checks,
+  }
 }
 
-pub proof fn matched_columns_are_alike(query: Query, earlier: [Size], step: Step) {
+pub proof fn inputs_come_from_earlier(query: Query, earlier: [Size], step: Step) {
   require is_plan(query, earlier, step)
-  claim step.is_joinable(query)
   claim every input in step.inputs {
     if input is :earlier(place) { earlier.has(place.mention) }
   }

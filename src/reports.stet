@@ -126,8 +126,7 @@ fn plain_join_lines(query: Query, step: Step, sent_filters: [Filter]) -> List<Te
     own.push("{mention.column_text(each.column)} = {place_text(query.mentions, each.earlier)}")
   }
 
-  for check in step.checks {
-    if check.left == check.right and check.comparison is :equal { continue }
+  for check in step.written_checks {
     own.push(comparison_text(query, check.left, check.comparison, check.right))
   }
 

@@ -258,7 +258,6 @@ fn Run.join_plain(edit self, stages: Stages, is_traced: Bool) -> Join {
     spec name = before.query.mentions[step.mention].source.name
     prove name == stages.mentions[step.mention].source.name
     prove given == keys.flat_map(key => now.rows_for(name, step.lookup, key))
-    proof plans.matched_columns_are_alike(query, earlier, step)
     join.add(step, rows)
     proof answers.turn_keeps_it_right(
       before,
@@ -323,7 +322,6 @@ fn Run.join_left(edit self, stages: Stages, number: Size, edit join: Join, is_tr
   proof answers.left_turn_asks_rightly(left, join, step, gate, keys)
   Journaled { rows, unanswered } = @ask(stages, step, keys, is_traced)
   spec given = rows
-  proof plans.matched_columns_are_alike(left.query, left.earlier, step)
   join.add_left(step, gate, left.null_tests, rows, unanswered)
   spec now = @journal.history.replies
   proof answers.left_turn_is_right(

@@ -1,14 +1,13 @@
 // Finds the rows that meet some comparisons, without trying them all. The rows are halved again and
 // again, by each compared column in turn, and a search skips any part whose spans rule it out.
+// A search has the cell of each bound's earlier column.
+import ./plans { Bound }
 import ./spans { Span }
-import ./values { Comparison, Kind, Row, compares }
+import ./values { Row, compares }
 
 part proofs/trees
 
 const leaf_rows = 8
-
-// Compares one of a row's columns, on the left, with a cell. A search has a cell for each bound.
-pub data Bound { column: Size, kind: Kind, comparison: Comparison }
 
 pub spec fn meets_bounds(row: Row, bounds: [Bound], cells: [Str]) -> Bool {
   opaque

@@ -1,4 +1,6 @@
 import random { Rng }
+import ./scopes { Place }
+import ./values { Comparison, Kind }
 
 const kinds: List<Kind> = [:number, :number, :text, :text]
 
@@ -14,7 +16,8 @@ test "a search finds just what trying every row does" (seed: u64) {
   rows = List.filled_by(1 + rng.below(200), _ => kinds.map(_ => random_cell(edit rng, spread)))
   bounds = List.filled_by(1 + rng.below(4), _ => {
     column = rng.below(kinds.size)
-    Bound { column, kind: kinds[column], comparison: Comparison.all[rng.below(6)] }
+    comparison = Comparison.all[rng.below(6)]
+    Bound { column, kind: kinds[column], comparison, earlier: Place { mention: 0, column } }
   })
 
   all: List<Size> = List.filled_by(rows.size, at => at)

@@ -64,7 +64,7 @@ proof fn wanted_pair_is_kept(
 
   (called, row) = (earlier + [step.mention], wanted[step.mention])
   longer = with_row(start, step.mention, row)
-  plans.matched_columns_are_alike(query, earlier, step)
+  plans.inputs_come_from_earlier(query, earlier, step)
   queries.fits_as_written(query, called, wanted)
   queries.only_called_rows_matter(query, called, wanted, longer)
   plans.fitting_rows_are_kept(query, earlier, step, longer, step.key_of(query, row))

@@ -27,8 +27,7 @@ spec fn Index.is_for(self, query: Query, step: Step) -> Bool {
   mention = query.mentions.get(step.mention) else return false
   columns = step.matches.map(each => each.column)
   @places == step.matches.map(each => each.earlier)
-    and @bounds == step.bounds_in(query)
-    and @compared == step.compared_places()
+    and @bounds == step.bounds
     and @has_right_trees()
     and (every row in @rows { step.lets_through(query, row) })
     and every key: Key {
@@ -44,7 +43,7 @@ proof fn keeps_by_parts(query: Query, step: Step, combination: [Row], row: Row, 
   claim step.keeps(query, with_row(combination, step.mention, row))
     == (query.mentions[step.mention].source.values_in(row, step.matches.map(each => each.column))
         == spelling(key)
-      and step.passes_checks(query, with_row(combination, step.mention, row)))
+      and plans.is_in_bounds(row, step.bounds, combination))
 }
 
 spec fn rows_at(rows: [Row], positions: [Int]) -> [Row] {
@@ -52,23 +51,15 @@ spec fn rows_at(rows: [Row], positions: [Int]) -> [Row] {
 }
 
 spec fn are_compared(step: Step, combination: [Row], cells: [Str]) -> Bool {
-  cells.map(cell => cell.bytes) == step.compared_places().map(place => cell_at(combination, place))
+  cells.map(cell => cell.bytes) == step.bounds.map(bound => cell_at(combination, bound.earlier))
 }
 
-proof fn bounds_are_the_checks(
-  query: Query,
-  step: Step,
-  combination: [Row],
-  row: Row,
-  cells: [Str],
-) {
-  require step.is_joinable(query), combination.size == query.mentions.size
-  require step.lets_through(query, row), are_compared(step, combination, cells)
-  claim step.passes_checks(query, with_row(combination, step.mention, row))
-    == meets_bounds(row, step.bounds_in(query), cells)
+proof fn cells_stand_for_earlier_rows(step: Step, combination: [Row], row: Row, cells: [Str]) {
+  require are_compared(step, combination, cells)
+  claim plans.is_in_bounds(row, step.bounds, combination) == meets_bounds(row, step.bounds, cells)
 }
 
-proof fn candidates_are_enough(
+proof fn index_finds_the_matches(
   query: Query,
   step: Step,
   combination: [Row],
@@ -84,15 +75,15 @@ proof fn candidates_are_enough(
 
   spec source = query.mentions[step.mention].source
   spec columns = step.matches.map(each => each.column)
-  spec bounds = step.bounds_in(query)
+  spec bounds = step.bounds
   claim matching_rows(query, step, combination, rows)
     == rows_at(rows, tried(rows, bounds, cells, positions_of(source, rows, columns, spelling(key))))
 
   if rows.last() is some(last) {
     others = rows[..rows.size - 1]
-    candidates_are_enough(query, step, combination, others, key, cells)
+    index_finds_the_matches(query, step, combination, others, key, cells)
     keeps_by_parts(query, step, combination, last, key)
-    bounds_are_the_checks(query, step, combination, last, cells)
+    cells_stand_for_earlier_rows(step, combination, last, cells)
     positions = positions_of(source, others, columns, spelling(key))
     passed = tried(others, bounds, cells, positions)
     prove every at in positions { rows.get(at) == others.get(at) }

@@ -49,6 +49,10 @@ spec fn has_filters(query: Query, filters: [Filter], column: Size, id: Int) -> B
   }
 }
 
+spec fn names(check: Check, mention: Size) -> Bool {
+  check.left.mention == mention or check.right.mention == mention
+}
+
 spec fn is_check(query: Query, called: [Size], check: Check) -> Bool {
   (left, right) = (id_at(query.ids, check.left), id_at(query.ids, check.right))
   query.has_called(called, check.left)
@@ -62,17 +66,18 @@ spec fn is_check(query: Query, called: [Size], check: Check) -> Bool {
       })
 }
 
-// A new variable's columns are all compared with one of them.
+// A new variable's other columns are all compared with its first.
 spec fn ties_column(query: Query, earlier: [Size], checks: [Check], place: Place) -> Bool {
   id = id_at(query.ids, place)
   if query.variables.get(id) is some(variable)
       and variable.needs_value
       and not is_held(query, earlier, id) {
-    any check in checks {
+    first = query.ids[place.mention].find_where(each => each == id)
+    first == place.column or any check in checks {
       check.comparison is :equal
         and check.right == place
         and check.left.mention == place.mention
-        and query.ids[place.mention].find_where(each => each == id) == check.left.column
+        and first == check.left.column
     }
   } else {
     true
@@ -105,6 +110,38 @@ spec fn are_checks(query: Query, earlier: [Size], at: Size, checks: [Check]) -> 
       ties_column(query, earlier, checks, Place { mention: at, column })
     })
     and every link in query.links { checks_link(query, earlier, at, checks, link) }
+}
+
+spec fn all_hold(query: Query, rows: [Row], checks: [Check]) -> Bool {
+  every check in checks {
+    holds(query, rows, check.left, check.comparison, check.right)
+  }
+}
+
+spec fn test_the_same(
+  query: Query,
+  at: Size,
+  checks: [Check],
+  row_checks: [RowCheck],
+  bounds: [Bound],
+) -> Bool {
+  opaque
+  every each: Combination {
+    row = each.rows.get(at) else []
+    all_hold(query, each.rows, checks)
+      == (meets_checks(row, row_checks) and is_in_bounds(row, bounds, each.rows))
+  }
+}
+
+spec fn are_filled(query: Query, earlier: [Size], at: Size, filled: [Size]) -> Bool {
+  opaque
+  every column: Size {
+    id = id_at(query.ids, Place { mention: at, column })
+    filled.has(column)
+      == (query.variables.get(id) is some(variable)
+        and variable.needs_value
+        and not is_held(query, earlier, id))
+  }
 }
 
 spec fn are_matches(query: Query, earlier: [Size], at: Size, matches: [Match]) -> Bool {
@@ -150,7 +187,22 @@ pub spec fn is_plan(query: Query, earlier: [Size], step: Step) -> Bool {
     and are_filters(query, earlier, step.mention, step.columns(query), step.filters)
     and step.null_tests == query.null_tests.filter(test => test.place.mention == step.mention)
     and are_matches(query, earlier, step.mention, step.matches)
-    and are_checks(query, earlier, step.mention, step.checks)
+    and are_checks(query, earlier, step.mention, step.written_checks)
+    and test_the_same(query, step.mention, step.written_checks, step.row_checks, step.bounds)
+    and are_filled(query, earlier, step.mention, step.filled)
+}
+
+proof fn checks_are_as_written(query: Query, earlier: [Size], step: Step, rows: [Row]) {
+  require is_plan(query, earlier, step)
+
+  spec row = rows.get(step.mention) else []
+  claim all_hold(query, rows, step.written_checks)
+    == (meets_checks(row, step.row_checks) and is_in_bounds(row, step.bounds, rows))
+
+  each = Combination { rows }
+  prove test_the_same(query, step.mention, step.written_checks, step.row_checks, step.bounds)
+  prove all_hold(query, each.rows, step.written_checks)
+    == (meets_checks(row, step.row_checks) and is_in_bounds(row, step.bounds, each.rows))
 }
 
 proof fn input_is_needed(
@@ -228,6 +280,10 @@ proof fn fitting_rows_pass(query: Query, earlier: [Size], step: Step, rows: [Row
   }
 
   prove passes(query, rows, step.mention, step.filters)
+  prove every column in step.filled { query.cell_fits(rows, step.place(column)) }
+  prove all_hold(query, rows, step.written_checks)
+
+  checks_are_as_written(query, earlier, step, rows)
 }
 
 // A column of the step's source equals an earlier one, or else it's tied to the first of its own.
@@ -246,6 +302,8 @@ proof fn kept_cell_is_tied(query: Query, earlier: [Size], step: Step, rows: [Row
   } else {
     true
   }
+
+  checks_are_as_written(query, earlier, step, rows)
 }
 
 proof fn kept_cell_fits(
@@ -333,17 +391,18 @@ proof fn kept_cells_agree(
 
   called = earlier + [step.mention]
   (left, right) = (id_at(query.ids, a), id_at(query.ids, b))
+  checks_are_as_written(query, earlier, step, rows)
   if left == right { kept_cells_are_equal(query, earlier, step, rows, a, b) }
   prove every link in query.links {
     if link.left == left and link.right == right { holds(query, rows, a, link.comparison, b) }
   } by {
-    prove checks_link(query, earlier, step.mention, step.checks, link)
+    prove checks_link(query, earlier, step.mention, step.written_checks, link)
     prove any c: Place, d: Place {
       holds_id(query, called, c, left)
         and holds_id(query, called, d, right)
         and holds(query, rows, c, link.comparison, d)
     } by {
-      prove every check in step.checks { is_check(query, called, check) }
+      prove every check in step.written_checks { is_check(query, called, check) }
     }
 
     prove every c: Place, d: Place {
