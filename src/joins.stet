@@ -17,8 +17,12 @@ pub type Join {
   rows: List<List<Row>>,
   picks: List<List<Size>>,
   pub readonly count: Size,
+  is_contradictory: Bool,  // whether the query's constants contradict each other
 }
   claim @rows.size == @query.mentions.size and @picks.size == @query.mentions.size
+  claim every each: scopes.Combination {
+    if @is_contradictory { not @query.wants(each.rows) }
+  }
 
 spec fn picked(rows: [Row], picks: [Size], combination: Int) -> Row {
   pick = picks.get(combination) else return []
@@ -58,11 +62,10 @@ pub spec fn with_row(combination: [Row], mention: Int, row: Row) -> [Row] {
   if 0 <= mention < combination.size { combination.with_item_at(mention, row) } else { combination }
 }
 
-// Starts with the one combination of no sources. If the query's constants contradict each other it
-// starts with none, so that nothing is paid for an answer that has to be empty.
+// Starts with the one combination of no sources.
 pub fn Join.new(query: Query) -> Join {
   claim identical(result.query, query)
-  claim result.count <= 1 and result.has_only_fitting([])
+  claim result.count == 1 and result.has_only_fitting([])
   claim every rows: List<Row> {
     if query.wants(rows) { result.has_start_of(rows, []) }
   }
@@ -72,7 +75,8 @@ pub fn Join.new(query: Query) -> Join {
     query,
     rows: List.filled(size, List<Row>()),
     picks: List.filled(size, List<Size>()),
-    count: if query.is_contradictory() { 0 } else { 1 },
+    count: 1,
+    is_contradictory: query.is_contradictory(),
   }
 }
 
@@ -87,7 +91,7 @@ pub fn Join.widen(take self, query: Query) -> Join {
   var rows = take @rows, picks = take @picks
   rows.push([])
   picks.push([])
-  Join { query, rows, picks, count: @count }
+  Join { query, rows, picks, count: @count, is_contradictory: query.is_contradictory() }
 }
 
 fn Join.cell(self, combination: Size, place: Place) -> Str {
@@ -190,9 +194,10 @@ fn Join.passes_gate(self, combination: Size, gate: [Rule]) -> Bool {
   gate.all(rule => @obeys(combination, rule))
 }
 
-// One of the first `count` combinations passes the gate, and supplies the key.
+// The constants allow some row, and one of the first `count` combinations passes the gate, and
+// supplies the key.
 pub spec fn Join.asks_for(self, count: Int, inputs: [Input], gate: [Rule], key: [Value]) -> Bool {
-  any combination in 0..count {
+  not @is_contradictory and any combination in 0..count {
     obeys_all(@query.mentions, @combination(combination), gate)
       and supplies(@query, @combination(combination), inputs, spelling(key))
   }
@@ -203,6 +208,8 @@ pub fn Join.keys(self, step: Step, gate: [Rule] = []) -> List<Key> {
   claim every key in result { key.size == step.inputs.size }
   claim every key: Key { result.has(key) == @asks_for(@count, step.inputs, gate, key) }
   claim if plans.lists_each_once(step.inputs) { result.all_distinct(key => key) }
+
+  if @is_contradictory { return [] }  // No row could match, so none is paid for.
 
   places = step.inputs.filter_map(input => if input is :earlier(place) { place } else { none })
   var seen = Set<Key>(), keys = List<Key>()

@@ -55,13 +55,18 @@ test "nothing is asked for once the answer has to be empty" {
   expect joined("{query} and postal = '1' and postal > '1'", ["", ""]) == ["", ""]
 }
 
+fn first_key_count(text: Str) -> Size {
+  query = sample_query(text)
+  Join(query).keys(plans.step(query, [], 0)).size
+}
+
 test "bounds that no value meets cost no call" {
   query = "select risk from trades where risk >= 5 and"
   for bound in ["risk < 3", "risk < 5.0", "risk <= 5 and risk != 5", "risk <= 5 and risk > 5"] {
-    expect Join(sample_query("{query} {bound}")).count == 0
+    expect first_key_count("{query} {bound}") == 0
   }
 
-  expect Join(sample_query("{query} {each("risk <= 5", "risk < 10", "risk != 5")}")).count == 1
+  expect first_key_count("{query} {each("risk <= 5", "risk < 10", "risk != 5")}") == 1
 }
 
 test "a row that's blank in a compared column supplies no key" {
@@ -100,6 +105,7 @@ test "a left join asks only about the combinations that its on doesn't rule out"
   expect left_keys("t.town = c.town and t.town = trade") == "x"
   expect left_keys("t.town = c.town and t.town > trade") == "y"
   expect left_keys("t.town = 'w' and name = 'Ed'") == ""
+  expect left_keys("t.town = c.town and postal = '1' and postal > '1'") == ""
 }
 
 // Left-joins these rates to the clients, while some of the keys have no answer.

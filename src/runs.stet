@@ -318,7 +318,7 @@ fn Run.join_left(edit self, stages: Stages, number: Size, edit join: Join, is_tr
   left = stages.left_joins[number]
   step = plans.step(left.query, left.earlier, left.mention)
   gate = gates.gate(left.query, left.earlier)
-  keys: List<Key> = if left.query.is_contradictory() { [] } else { join.keys(step, gate) }
+  keys = join.keys(step, gate)
   proof answers.left_turn_asks_rightly(left, join, step, gate, keys)
   Journaled { rows, unanswered } = @ask(stages, step, keys, is_traced)
   spec given = rows

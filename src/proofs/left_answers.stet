@@ -10,13 +10,11 @@ spec fn is_left_plan(left: LeftJoin, step: Step, gate: [Rule]) -> Bool {
     and gates.is_gate(left.query, left.earlier, gate)
 }
 
-// The keys are those that the join asks for. If nothing can meet the `on`, there needn't be any.
+// The keys are those that the join asks for.
 spec fn are_left_keys(left: LeftJoin, join: Join, step: Step, gate: [Rule], keys: [Key]) -> Bool {
-  identical(join.query, left.query)
-    and (every key in keys { join.asks_for(join.count, step.inputs, gate, key) })
-    and ((every each: Combination { not left.query.wants(each.rows) }) or every key: Key {
-      keys.has(key) == join.asks_for(join.count, step.inputs, gate, key)
-    })
+  identical(join.query, left.query) and every key: Key {
+    keys.has(key) == join.asks_for(join.count, step.inputs, gate, key)
+  }
 }
 
 proof fn match_is_kept(left: LeftJoin, step: Step, gate: [Rule], start: [Row], row: Row) {
