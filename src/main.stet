@@ -8,11 +8,12 @@ import ./budgets
 import ./calls
 import ./joins { Join }
 import ./journals { History }
+import ./opening
 import ./problems { Problem }
 import ./reports
-import ./runs
 import ./scopes { Output }
 import ./sources { BatchSize, Charge, Name, Terms }
+import ./starts
 import ./store { Store, no_query }
 import ./tables
 
@@ -102,8 +103,8 @@ fn query_text(argument: Str) -> Text {
 }
 
 fn explain(store: Store, text: Str) {
-  planned = runs.plan(store, text)
-  print(reports.plan_text(runs.stages_of(planned.start), planned.start.order))
+  planned = starts.plan(store, text)
+  print(reports.plan_text(starts.stages_of(planned.start), planned.start.order))
 }
 
 fn print_rows(outputs: [Output], join: Join) {
@@ -130,8 +131,8 @@ fn run_query(store: Store, name: Name, text: Text?, options: RunOptions) {
     not budgets.would_overspend(options.limit, journal.history, table.source)
   }
 
-  var run = runs.open(store, name, text, options.limit)
-  stages = runs.stages_of(run.journal.history.start)
+  var run = opening.open(store, name, text, options.limit)
+  stages = starts.stages_of(run.journal.history.start)
   join = run.answer(stages, options.trace)
   stop = run.why_stopped()
   history = run.close()  // A slow reader of the rows mustn't hold up other commands.

@@ -4,79 +4,18 @@
 import ./answers { is_answer, is_right, is_trail, is_whole_answer }
 import ./budgets { Budget, billed, would_overspend }
 import ./calls
-import ./counts { Counts }
 import ./gates
 import ./joins { Join }
-import ./journals { Edition, History, Journal, Start }
+import ./journals { History, Journal }
 import ./ordering
 import ./plans { Step }
 import ./problems { Problem }
 import ./replies
 import ./reports
-import ./sizes
-import ./sources { Charge, Key, Name }
-import ./stages { Stages, resolve }
-import ./store { Store, no_query }
-import ./syntax
+import ./sources { Key, Name }
+import ./stages { Stages }
 import ./tables { Table }
 import ./values { Row }
-
-// The counts only choose among the orders that work.
-fn workable_order(stages: Stages, counted: Map<Name, Counts>) -> List<Size> {
-  claim if succeeds { stages.works(result) }
-  claim if fails {
-    every order: List<Size> { not stages.works(order) }
-  }
-
-  claim every other: List<Size> {
-    if stages.works(other) and ordering.each_joined(stages.plain, other) {
-      succeeds and ordering.each_joined(stages.plain, result)
-    }
-  }
-
-  usual = stages.find_order() catch stuck {
-    fail Problem.unanswerable(reports.stuck_text(stages, stuck.missing))
-  }
-
-  sizes.choose_order(stages.plain, counted, usual)
-}
-
-pub data Planned { start: Start, open_tables: List<Table> }
-
-// Plans a query against the sources as they are now.
-pub fn plan(store: Store, text: Str) -> Planned {
-  statement = syntax.parse(text)
-  found = store.open_tables(statement)
-  counted = Map.of_pairs(found.filter_map(table => (table.source.name, try table.counts)))
-  order = workable_order(resolve(statement, found.map(table => table.source)), counted)
-  editions = found.map(table => Edition { source: table.source, edition: table.edition })
-  Planned { start: Start(text, editions, order), open_tables: found }
-}
-
-pub fn stages_of(start: Start) -> Stages {
-  claim if succeeds {
-    every mention in result.mentions { start.has_source(mention.source) }
-  }
-
-  resolve(syntax.parse(start.query), start.sources())
-}
-
-data Changed { source: Name }
-
-// An answer mustn't mix two editions of a source. All are checked before any call is paid for.
-fn open_same_editions(store: Store, start: Start) -> List<Table> {
-  var found = List<Table>()
-  for Edition { source, edition } in start.editions {
-    table = store.find_table(source.name)
-    if take table is some(same) and same.edition == edition {
-      found.push(same)
-    } else {
-      fail Changed { source: source.name }
-    }
-  }
-
-  found
-}
 
 // It has no open tables if its query is finished or a source has changed, since it makes no call.
 pub type Run {
@@ -85,43 +24,8 @@ pub type Run {
   open_tables: List<Table>,
 }
 
-// `text` may be left out for a query that has already started. If one of its sources has changed,
-// only a run with a limit can be opened, and that's stopped from the start.
-pub fn open(store: Store, name: Name, text: Text?, limit: Charge?) -> Run {
-  claim if succeeds { result.journal.is_saved() }
-  claim if succeeds {
-    result.budget.limit == limit and result.budget.spent == billed(result.journal.history)
-  }
-
-  claim if succeeds and result.budget.stop is some(stop) {
-    stop is :changed(_) and limit is not none and not result.journal.history.is_finished
-  }
-
-  // A query that can't start leaves nothing behind.
-  if not store.has_journal(name) { _ = plan(store, text else fail no_query(name)) }
-
-  // A new query keeps the tables that it was planned with, in case they're replaced meanwhile.
-  var open_tables = List<Table>()
-  journal = store.open_journal(name, () => {
-    planned = plan(store, text else fail no_query(name))
-    open_tables = take planned.open_tables
-    take planned.start
-  })
-
-  if text is some(given) and syntax.parse(given) != syntax.parse(journal.history.start.query) {
-    fail Problem.invalid("\"{name}\" is already the name of a different query")
-  }
-
-  var budget = Budget(limit, journal.history)
-  if open_tables.is_empty() and not journal.history.is_finished {
-    open_tables = open_same_editions(store, journal.history.start) catch Changed { source } {
-      if limit is none { fail Problem.invalid(reports.change_text(source)) }
-      budget.stop_for_change(source)
-      []
-    }
-  }
-
-  Run { budget, journal, open_tables }
+pub fn Run.new(take journal: Journal, take budget: Budget, take open_tables: List<Table>) -> Run {
+  Run { journal, budget, open_tables }
 }
 
 // The rows that a journal has for some keys, and those of the keys that it has no answer for.

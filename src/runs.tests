@@ -3,18 +3,22 @@ import io
 import random { Rng }
 import system { FakeDisk }
 import ./bills
+import ./journals { Start }
+import ./opening
 import ./random_worlds { random_counts, random_left_world, random_long_world, random_world }
 import ./run_model {
   Turn, answer_of, is_answerable, no_match, paid_lookups, printed, refusal, rows_so_far, turns_of,
 }
-import ./sources { Terms }
+import ./sources { Charge, Terms }
+import ./starts
+import ./store { Store }
 import ./worlds { Conditions, ModelLeftJoin, ModelNullTest, Spot, World }
 
 with Fs, Disk, FileInfo, FileControl = FakeDisk.new()
 
 fn answered(store: Store, text: Str, limit: Charge? = none) -> (List<List<Text>>, History) {
-  var run = open(store, "q", text, limit), rows = List<List<Text>>()
-  stages = stages_of(run.journal.history.start)
+  var run = opening.open(store, "q", text, limit), rows = List<List<Text>>()
+  stages = starts.stages_of(run.journal.history.start)
   join = run.answer(stages, false)
   join.each_row(stages.outputs, cells => rows.push(cells.map(cell => copy cell)))
   (rows, run.close())
@@ -135,7 +139,8 @@ fn check_world(seed: u64, draw: fn(edit Rng) -> World) -> List<List<Int>>? {
   answer = answer_of(world)
   (rows, history) = answered(store, query)
   expect rows == printed(world, answer)
-  expect history.start.order == plan(store, world.without_left_joins().query(edit rng)).start.order
+  expect history.start.order
+    == starts.plan(store, world.without_left_joins().query(edit rng)).start.order
   check_calls(world, history)
   check_resuming(folder, query, rows, edit rng)
   check_limits(world, folder, history, answer, edit rng)
@@ -191,10 +196,10 @@ fn check_misleading_counts(seed: u64) -> Bool {
   if not is_answerable(world) { return false }
   store = Store("./w{seed}")
   world.fill(store, edit rng)
-  planned = plan(store, world.query(edit rng))
+  planned = starts.plan(store, world.query(edit rng))
   usual = planned.start
   counted = Map.of(usual.sources(), source => (source.name, random_counts(edit rng)))
-  order = workable_order(stages_of(usual), counted)
+  order = starts.workable_order(starts.stages_of(usual), counted)
   if order == usual.order { return false }
 
   expect paid_lookups(world, order) == paid_lookups(world, usual.order)
@@ -216,7 +221,7 @@ fn answered_from(order: [Size], is_finished: Bool) -> List<List<Text>> {
   store = Store("./forged")
   (source, rows) = sources.read_csv("s", "c\n1\n", Terms {})
   store.add_source(source, rows, false)
-  planned = plan(store, "select * from s a, s b")
+  planned = starts.plan(store, "select * from s a, s b")
   start = planned.start
   var journal = store.open_journal("q", () => Start(start.query, start.editions, order))
   if is_finished { journal.finish() }

@@ -1,9 +1,9 @@
 import random { Rng }
 import system { FakeDisk }
 import ./counts { ColumnCounts }
-import ./runs
 import ./samples { Declared, stages_over }
 import ./sources { Terms }
+import ./starts
 import ./store { Store }
 
 with Fs, Disk, FileInfo, FileControl = FakeDisk.new()
@@ -143,7 +143,7 @@ fn random_sources(edit rng: Rng) -> List<Drawn> {
   drawn
 }
 
-fn plan_of(store: Store, drawn: [Drawn]) -> runs.Planned {
+fn plan_of(store: Store, drawn: [Drawn]) -> starts.Planned {
   var first_with = Map<Text, Size>(), clauses = List<Text>()
   for at, Drawn { columns, rows, terms } in drawn {
     lines = rows.map(row => "{row[0]},{row[1]}").join("\n")
@@ -156,7 +156,7 @@ fn plan_of(store: Store, drawn: [Drawn]) -> runs.Planned {
   }
 
   from = List.filled_by(drawn.size, at => "s{at}").join(", ")
-  runs.plan(store, "select * from {from} where {clauses.join(" and ")}")
+  starts.plan(store, "select * from {from} where {clauses.join(" and ")}")
 }
 
 // Joins the rows in this order, and counts each turn's combinations before it makes them.
@@ -182,8 +182,8 @@ fn expect_no_turn_over(limit: Int, drawn: [Drawn], order: [Size]) {
   }
 }
 
-fn is_guessed_small(planned: runs.Planned) -> Bool {
-  query = runs.stages_of(planned.start).plain
+fn is_guessed_small(planned: starts.Planned) -> Bool {
+  query = starts.stages_of(planned.start).plain
   counted =
     Map.of_pairs(planned.open_tables.filter_map(each => (each.source.name, try each.counts)))
   sizes = estimates.for_mentions(query, counted) else panic("they were all counted")
