@@ -23,6 +23,29 @@ pub type Run {
   pub readonly budget: Budget,
   open_tables: List<Table>,
 }
+  // No paid call takes the bill above the limit.
+  claim every method { @budget.limit == old @budget.limit }
+  claim every method {
+    before calls.call_and_record(journal, table, _, _) {
+      not would_overspend(old @budget.limit, journal.history, table.source)
+    }
+  }
+
+  // Once a call is refused, no other is made.
+  claim every method {
+    before Table.call(_, _) { not Budget.spend returned false }
+  }
+  claim every method {
+    if Budget.spend returned false { @budget.is_stopped() }
+  }
+
+  // A stopped run and a finished query make no call, and stay as they are.
+  claim every method {
+    if (old @budget).is_stopped() { Table.call never called and @budget.is_stopped() }
+  }
+  claim every method {
+    if old @journal.history.is_finished { Table.call never called and @journal.history.is_finished }
+  }
 
 pub fn Run.new(take journal: Journal, take budget: Budget, take open_tables: List<Table>) -> Run {
   Run { journal, budget, open_tables }
@@ -62,10 +85,6 @@ fn Run.ask(edit self, stages: Stages, step: Step, keys: [Key], is_traced: Bool) 
     and every key in keys { key.size == inputs.size }
   spec name = stages.mentions[step.mention].source.name
   claim @journal.history.start == old @journal.history.start
-  claim if old @journal.history.is_finished {
-    Table.call never called and @journal.history.is_finished
-  }
-
   claim if succeeds {
     @is_ready_for(stages)
       and (old @journal.history.replies.all).is_prefix_of(@journal.history.replies.all)
@@ -76,12 +95,6 @@ fn Run.ask(edit self, stages: Stages, step: Step, keys: [Key], is_traced: Bool) 
         result.unanswered.has(key)
           or replies.is_answered(@journal.history.replies.all, name, step.lookup, key)
       }
-  }
-
-  claim if (old @budget).is_stopped() { Table.call never called and @budget.is_stopped() }
-  claim @budget.limit == old @budget.limit
-  claim before calls.call_and_record(journal, table, _, _) {
-    not would_overspend(old @budget.limit, journal.history, table.source)
   }
 
   claim before calls.fetch(journal, _, table, lookup, asked, filters, _) {
@@ -112,14 +125,6 @@ fn Run.ask(edit self, stages: Stages, step: Step, keys: [Key], is_traced: Bool) 
 fn Run.join_plain(edit self, stages: Stages, is_traced: Bool) -> Join {
   proved require @is_ready_for(stages)
   claim if succeeds { @is_ready_for(stages) }
-  claim @budget.limit == old @budget.limit
-  claim if (old @budget).is_stopped() { Table.call never called and @budget.is_stopped() }
-  claim before Table.call(_, _) { not Budget.spend returned false }
-  claim if Budget.spend returned false { @budget.is_stopped() }
-  claim if old @journal.history.is_finished {
-    Table.call never called and @journal.history.is_finished
-  }
-
   claim if succeeds {
     is_answer(
       result.combinations(),
@@ -191,13 +196,6 @@ fn Run.join_left(edit self, stages: Stages, number: Size, edit join: Join, is_tr
   proved require @is_ready_for(stages) and number < stages.left_joins.size
   proved require identical(join.query, stages.left_joins[number].query)
   claim if succeeds { @is_ready_for(stages) }
-  claim @budget.limit == old @budget.limit
-  claim if (old @budget).is_stopped() { Table.call never called and @budget.is_stopped() }
-  claim if Budget.spend returned false { @budget.is_stopped() }
-  claim if old @journal.history.is_finished {
-    Table.call never called and @journal.history.is_finished
-  }
-
   claim if succeeds {
     all = @journal.history.replies.all
     (old @journal.history.replies.all).is_prefix_of(all)
@@ -254,8 +252,6 @@ pub fn Run.answer(edit self, stages: Stages, is_traced: Bool) -> Join {
     would_overspend(old @budget.limit, @journal.history, source)
   }
 
-  claim if old @journal.history.is_finished { Table.call never called }
-  claim if (old @budget).is_stopped() { Table.call never called and @budget.is_stopped() }
   claim if succeeds {
     is_whole_answer(
       result.combinations(),
@@ -264,14 +260,6 @@ pub fn Run.answer(edit self, stages: Stages, is_traced: Bool) -> Join {
       @budget.is_stopped(),
     )
   }
-
-  claim @budget.limit == old @budget.limit
-  claim before calls.call_and_record(journal, table, _, _) {
-    not would_overspend(old @budget.limit, journal.history, table.source)
-  }
-
-  // Once a call is refused, no other is made.
-  claim before Table.call(_, _) { not Budget.spend returned false }
 
   // These two claim that each key they send is needed.
   claim never uses calls.fetch except [Run.join_plain, Run.join_left]
