@@ -60,6 +60,11 @@ pub spec fn Replies.rows_for(self, source: Name, lookup: Size, key: Key) -> [Row
   @all[position.reply].answers[position.answer].rows
 }
 
+pub spec fn Replies.rows_for_all(self, source: Name, lookup: Size, keys: [Key]) -> [Row] {
+  opaque
+  keys.flat_map(key => @rows_for(source, lookup, key))
+}
+
 pub fn Replies.rows(self, source: Name, lookup: Size, key: Key) -> [Row]? {
   claim (result is not none) == is_answered(@all, source, lookup, key)
   claim if result is some(rows) { rows == @rows_for(source, lookup, key) }

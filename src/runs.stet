@@ -1,7 +1,7 @@
 // Runs a query. There's no separate way to resume one: it's run from the top, and whatever its
 // journal has already answered isn't requested. A run that's stopped, by its limit or by a source
 // that has changed, still takes every turn, with just the replies that it has.
-import ./answers { is_answer, is_right, is_trail, is_whole_answer }
+import ./answers { Progress, is_answer, is_right, is_trail, is_whole_answer }
 import ./budgets { Budget, billed, would_overspend }
 import ./calls
 import ./gates
@@ -55,7 +55,7 @@ pub fn Run.new(take journal: Journal, take budget: Budget, take open_tables: Lis
 data Journaled { rows: List<Row>, unanswered: List<Key> }
 
 fn journaled_rows(journal: Journal, source: Name, lookup: Size, keys: [Key]) -> Journaled {
-  claim result.rows == keys.flat_map(key => journal.history.replies.rows_for(source, lookup, key))
+  claim result.rows == journal.history.replies.rows_for_all(source, lookup, keys)
   claim result.unanswered
     == keys.filter(key => not replies.is_answered(journal.history.replies.all, source, lookup, key))
 
@@ -77,6 +77,15 @@ spec fn Run.is_ready_for(self, stages: Stages) -> Bool {
     and every mention in stages.mentions { @journal.history.start.has_source(mention.source) }
 }
 
+spec fn Run.progress(self) -> Progress {
+  Progress { replies: @journal.history.replies, is_stopped: @budget.is_stopped() }
+}
+
+// The join is what the turns of these mentions should leave.
+spec fn Run.has_joined(self, called: [Size], join: Join) -> Bool {
+  is_right(join, called, @journal.history.replies.all, @budget.is_stopped())
+}
+
 // Returns the rows that the step's source has for the keys, after any calls that are still needed.
 // Only a stopped run leaves a key unanswered.
 fn Run.ask(edit self, stages: Stages, step: Step, keys: [Key], is_traced: Bool) -> Journaled {
@@ -88,8 +97,7 @@ fn Run.ask(edit self, stages: Stages, step: Step, keys: [Key], is_traced: Bool) 
   claim if succeeds {
     @is_ready_for(stages)
       and (old @journal.history.replies.all).is_prefix_of(@journal.history.replies.all)
-      and result.rows
-        == keys.flat_map(key => @journal.history.replies.rows_for(name, step.lookup, key))
+      and result.rows == @journal.history.replies.rows_for_all(name, step.lookup, keys)
       and (@budget.is_stopped() or result.unanswered.is_empty())
       and every key in keys {
         result.unanswered.has(key)
@@ -122,6 +130,43 @@ fn Run.ask(edit self, stages: Stages, step: Step, keys: [Key], is_traced: Bool) 
   found
 }
 
+// Takes one turn of the plain joins.
+fn Run.join_next(
+  edit self,
+  stages: Stages,
+  order: [Size],
+  turn: Size,
+  edit join: Join,
+  is_traced: Bool,
+) {
+  proved require @is_ready_for(stages) and identical(join.query, stages.plain)
+  proved require order == @journal.history.start.order
+    and ordering.has_each_once(stages.plain, order)
+  proved require turn < order.size and @has_joined(order[..turn], join)
+  claim @journal.history.start == old @journal.history.start and identical(join.query, stages.plain)
+  claim if succeeds {
+    @is_ready_for(stages) and @has_joined(order[..turn + 1], join)
+  }
+
+  claim before calls.fetch(journal, _, table, lookup, keys, filters, _) {
+    history = journal.history
+    answers.are_needed(
+      stages.plain, history.replies.all, history.start.order, table.source, lookup, keys,
+    ) and stages.loses_nothing(table.source, filters)
+  }
+
+  step = plans.step(stages.plain, order[..turn], order[turn])
+  keys = join.keys(step)
+  proof answers.turn_asks_rightly(join, order, turn, step, keys, @progress())
+  Journaled { rows, .. } = @ask(stages, step, keys, is_traced)
+  join.add(step, rows)
+
+  spec then = (old self).progress()
+  proof answers.turn_keeps_it_right(old join, join, order[..turn], step, keys, then, @progress())
+  prove order[..turn] + [order[turn]] == order[..turn + 1]
+}
+
+// Joins the sources that aren't left-joined, in the order that the query started with.
 fn Run.join_plain(edit self, stages: Stages, is_traced: Bool) -> Join {
   proved require @is_ready_for(stages)
   claim if succeeds { @is_ready_for(stages) }
@@ -141,57 +186,25 @@ fn Run.join_plain(edit self, stages: Stages, is_traced: Bool) -> Join {
     ) and stages.loses_nothing(table.source, filters)
   }
 
-  query = stages.plain
   order = @journal.history.start.order
-  if not ordering.has_each_once(query, order) { fail journals.damage(@journal.name()) }
+  if not ordering.has_each_once(stages.plain, order) { fail journals.damage(@journal.name()) }
 
-  var join = Join(query)
-  for turn, at in order {
-    invariant @is_ready_for(stages) and identical(join.query, query)
+  var join = Join(stages.plain)
+  for turn in 0..order.size {
+    invariant @is_ready_for(stages) and identical(join.query, stages.plain)
+    invariant @journal.history.start.order == order
     invariant if Budget.spend returned false { @budget.is_stopped() }
     invariant if (old @budget).is_stopped() { @budget.is_stopped() }
-    invariant is_right(join, order[..turn], @journal.history.replies.all, @budget.is_stopped())
+    invariant @has_joined(order[..turn], join)
 
-    spec before = join
-    spec had = @journal.history.replies.all
-    spec was_stopped = @budget.is_stopped()
-    earlier = order[..turn]
-    step = plans.step(query, earlier, at)
-    keys = join.keys(step)
-    proof answers.turn_asks_rightly(join, order, turn, step, keys, had, was_stopped)
-    Journaled { rows, .. } = @ask(stages, step, keys, is_traced)
-    spec given = rows
-    spec now = @journal.history.replies
-
-    // `ask` names the source by way of the stages, and the lemmas by way of the query.
-    spec name = before.query.mentions[step.mention].source.name
-    prove name == stages.mentions[step.mention].source.name
-    prove given == keys.flat_map(key => now.rows_for(name, step.lookup, key))
-    join.add(step, rows)
-    proof answers.turn_keeps_it_right(
-      before,
-      join,
-      earlier,
-      step,
-      keys,
-      given,
-      had,
-      now,
-      was_stopped,
-      @budget.is_stopped(),
-    )
-    prove earlier + [at] == order[..turn + 1]
+    @join_next(stages, order, turn, edit join, is_traced)
   }
 
-  proof answers.last_turn_is_the_answer(
-    join,
-    order,
-    @journal.history.replies.all,
-    @budget.is_stopped(),
-  )
+  proof answers.last_turn_is_the_answer(join, order, @progress())
   join
 }
 
+// Takes the turn of one of the left joins.
 fn Run.join_left(edit self, stages: Stages, number: Size, edit join: Join, is_traced: Bool) {
   proved require @is_ready_for(stages) and number < stages.left_joins.size
   proved require identical(join.query, stages.left_joins[number].query)
@@ -216,28 +229,16 @@ fn Run.join_left(edit self, stages: Stages, number: Size, edit join: Join, is_tr
       and stages.loses_nothing(table.source, filters)
   }
 
-  spec before = join
   left = stages.left_joins[number]
   step = plans.step(left.query, left.earlier, left.mention)
   gate = gates.gate(left.query, left.earlier)
   keys = join.keys(step, gate)
   proof answers.left_turn_asks_rightly(left, join, step, gate, keys)
   Journaled { rows, unanswered } = @ask(stages, step, keys, is_traced)
-  spec given = rows
   join.add_left(step, gate, left.null_tests, rows, unanswered)
-  spec now = @journal.history.replies
-  proof answers.left_turn_is_right(
-    left,
-    before,
-    join.combinations(),
-    step,
-    gate,
-    keys,
-    given,
-    unanswered,
-    now,
-    @budget.is_stopped(),
-  )
+
+  spec after = join.combinations()
+  proof answers.left_turn_is_right(left, old join, after, step, gate, keys, unanswered, @progress())
 }
 
 // Makes the calls that the query still needs, and returns its answer. If the run is stopped, this
@@ -276,19 +277,10 @@ pub fn Run.answer(edit self, stages: Stages, is_traced: Bool) -> Join {
     invariant if Budget.spend returned false { @budget.is_stopped() }
     invariant if (old @budget).is_stopped() { @budget.is_stopped() }
 
-    spec had = @journal.history.replies.all
-    spec was_stopped = @budget.is_stopped()
+    spec then = @progress()
     join = join.widen(left.query)
     @join_left(stages, number, edit join, is_traced)
-    proof answers.trail_goes_on(
-      results,
-      join.combinations(),
-      stages,
-      had,
-      @journal.history.replies.all,
-      was_stopped,
-      @budget.is_stopped(),
-    )
+    proof answers.trail_goes_on(results, join.combinations(), stages, then, @progress())
     spec results += [join.combinations()]
   }
 

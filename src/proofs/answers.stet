@@ -1,6 +1,9 @@
 // Why each turn keeps the join right, so that the last one leaves the answer.
 part of answers
 
+// How far a run has got, at some moment.
+pub spec data Progress { replies: Replies, is_stopped: Bool }
+
 // `after` is what `before` becomes when the step asks for these keys, and is given these rows.
 spec fn is_turn(
   before: Join,
@@ -184,28 +187,33 @@ pub proof fn turn_keeps_it_right(
   earlier: [Size],
   step: Step,
   keys: [Key],
-  rows: [Row],
-  fewer: [Reply],
-  had: Replies,
-  was_stopped: Bool,
-  is_stopped: Bool,
+  then: Progress,
+  now: Progress,
 ) {
-  require is_right(before, earlier, fewer, was_stopped), fewer.is_prefix_of(had.all)
-  require is_stopped or not was_stopped
-  require is_turn(before, after, earlier, step, keys, rows)
-  require step.lookup < before.query.mentions[step.mention].source.lookups.size
-  require is_stopped or every key in keys {
-    replies.is_answered(had.all, before.query.mentions[step.mention].source.name, step.lookup, key)
-  }
+  require is_right(before, earlier, then.replies.all, then.is_stopped)
+  require then.replies.all.is_prefix_of(now.replies.all), now.is_stopped or not then.is_stopped
+  require before.query.mentions.get(step.mention)?.source is some(source)
+    and step.lookup < source.lookups.size
+    and is_turn(
+      before,
+      after,
+      earlier,
+      step,
+      keys,
+      now.replies.rows_for_all(source.name, step.lookup, keys),
+    )
+    and (now.is_stopped or every key in keys {
+      replies.is_answered(now.replies.all, source.name, step.lookup, key)
+    })
 
-  require rows == keys.flat_map(
-    key => had.rows_for(before.query.mentions[step.mention].source.name, step.lookup, key)
-  )
-  claim is_right(after, earlier + [step.mention], had.all, is_stopped)
+  claim is_right(after, earlier + [step.mention], now.replies.all, now.is_stopped)
 
-  more_replies_keep_it_right(before, earlier, fewer, had.all, was_stopped)
+  Progress { replies: had, is_stopped } = now
+  more_replies_keep_it_right(before, earlier, then.replies.all, had.all, then.is_stopped)
   query = before.query
   source = query.mentions[step.mention].source
+  rows = had.rows_for_all(source.name, step.lookup, keys)
+  prove rows == keys.flat_map(key => had.rows_for(source.name, step.lookup, key))
   prove every row in rows {
     any reply in had.all {
       reply.source == source.name and any answer in reply.answers { answer.rows.has(row) }
@@ -244,13 +252,13 @@ pub proof fn turn_keeps_it_right(
   }
 }
 
-pub proof fn last_turn_is_the_answer(join: Join, order: [Size], all: [Reply], is_stopped: Bool) {
-  require is_right(join, order, all, is_stopped),
+pub proof fn last_turn_is_the_answer(join: Join, order: [Size], now: Progress) {
+  require is_right(join, order, now.replies.all, now.is_stopped),
     every at in 0..join.query.mentions.size { order.has(at) }
-  claim is_answer(join.combinations(), join.query, all, is_stopped)
+  claim is_answer(join.combinations(), join.query, now.replies.all, now.is_stopped)
 
   prove every rows in join.combinations() {
-    if all_gave_only_asked(join.query, all) { join.query.wants(rows) }
+    if all_gave_only_asked(join.query, now.replies.all) { join.query.wants(rows) }
   } by {
     queries.fits_as_written(join.query, order, rows)
   }
@@ -262,18 +270,17 @@ pub proof fn turn_asks_rightly(
   turn: Int,
   step: Step,
   keys: [Key],
-  all: [Reply],
-  is_stopped: Bool,
+  now: Progress,
 ) {
   require 0 <= turn < order.size,
     step.mention == order[turn],
     step.mention < join.query.mentions.size
-  require is_right(join, order[..turn], all, is_stopped),
+  require is_right(join, order[..turn], now.replies.all, now.is_stopped),
     plans.is_plan(join.query, order[..turn], step)
   require every key in keys { join.asks_for(join.count, step.inputs, [], key) }
   claim are_needed(
     join.query,
-    all,
+    now.replies.all,
     order,
     join.query.mentions[step.mention].source,
     step.lookup,
@@ -284,9 +291,9 @@ pub proof fn turn_asks_rightly(
   ids = plans.input_ids(query, step.mention, step.lookup)
   prove every key in keys {
     every number in 0..join.count {
-      if all_gave_only_asked(query, all)
+      if all_gave_only_asked(query, now.replies.all)
           and supplies(query, join.combination(number), step.inputs, spelling(key)) {
-        is_needed_in_turn(query, all, earlier, ids, key)
+        is_needed_in_turn(query, now.replies.all, earlier, ids, key)
       }
     }
   } by {

@@ -180,24 +180,28 @@ pub proof fn left_turn_is_right(
   step: Step,
   gate: [Rule],
   keys: [Key],
-  rows: [Row],
   unanswered: [Key],
-  had: Replies,
-  is_stopped: Bool,
+  now: Progress,
 ) {
   require is_left_plan(left, step, gate), are_left_keys(left, join, step, gate, keys)
-  require is_stopped or unanswered.is_empty()
+  require now.is_stopped or unanswered.is_empty()
+
+  spec had = now.replies
+
   require every key in keys {
     unanswered.has(key) or replies.is_answered(had.all, left.source().name, step.lookup, key)
   }
 
-  require rows == keys.flat_map(key => had.rows_for(left.source().name, step.lookup, key))
+  spec rows = had.rows_for_all(left.source().name, step.lookup, keys)
+
   require after == join.combinations().flat_map(
     each => left_extensions(left.query, step, gate, left.null_tests, each, rows, unanswered)
   )
-  claim is_left_join(left, join.combinations(), after, had.all, is_stopped)
+
+  claim is_left_join(left, join.combinations(), after, had.all, now.is_stopped)
 
   (source, starts) = (left.source(), join.combinations())
+  prove rows == keys.flat_map(key => had.rows_for(source.name, step.lookup, key))
   returned = Returned {
     rows,
     waiting: starts.filter(start => waits(left, step, gate, start, unanswered)),
@@ -245,25 +249,27 @@ pub proof fn trail_goes_on(
   results: [[[Row]]],
   after: [[Row]],
   stages: Stages,
-  fewer: [Reply],
-  all: [Reply],
-  was_stopped: Bool,
-  is_stopped: Bool,
+  then: Progress,
+  now: Progress,
 ) {
+  spec fewer = then.replies.all
+  spec all = now.replies.all
+
   require 1 <= results.size <= stages.left_joins.size, fewer.is_prefix_of(all)
-  require is_trail(results, stages, fewer, was_stopped), is_stopped or not was_stopped
+  require is_trail(results, stages, fewer, then.is_stopped), now.is_stopped or not then.is_stopped
   require is_left_join(
     stages.left_joins[results.size - 1],
     widened(results[results.size - 1]),
     after,
     all,
-    is_stopped,
+    now.is_stopped,
   )
-  claim is_trail(results + [after], stages, all, is_stopped)
 
-  prove is_answer(results[0], stages.plain, all, is_stopped)
+  claim is_trail(results + [after], stages, all, now.is_stopped)
+
+  prove is_answer(results[0], stages.plain, all, now.is_stopped)
   prove every at in 0..results.size - 1 {
-    is_left_join(stages.left_joins[at], widened(results[at]), results[at + 1], all, is_stopped)
+    is_left_join(stages.left_joins[at], widened(results[at]), results[at + 1], all, now.is_stopped)
   } by {
     more_replies_keep_the_matches(
       stages.left_joins[at],
@@ -271,8 +277,8 @@ pub proof fn trail_goes_on(
       results[at + 1],
       fewer,
       all,
-      was_stopped,
-      is_stopped,
+      then.is_stopped,
+      now.is_stopped,
     )
   }
 }
