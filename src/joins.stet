@@ -129,14 +129,7 @@ fn Join.lengthen(self, keys: [Key], combination: Size, input: Input) -> List<Key
   }
 
   var longer = List<Key>()
-  for at, start in keys {
-    invariant every key: Key {
-      longer.has(key)
-        == (key.size > 0
-          and keys[..at].has(key[..key.size - 1])
-          and @can_end(combination, input, key))
-    }
-
+  for start in keys {
     match input {
       :earlier(place) => longer.push(start + [@value(combination, place)])
       :listed(choices) => longer += choices.map(choice => start + [choice])

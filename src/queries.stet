@@ -307,10 +307,7 @@ fn separate_variables(mentions: [Mention]) -> (List<Ids>, List<Kind>) {
   claim share_if_equated(result.0, mentions, [])
 
   var ids = List<Ids>(), kinds = List<Kind>()
-  for at, Mention { source, .. } in mentions {
-    invariant have_kinds(ids, mentions[..at], kinds)
-    invariant share_if_equated(ids, mentions[..at], [])
-
+  for Mention { source, .. } in mentions {
     ids.push(List.filled_by(source.columns.size, column => kinds.size + column))
     kinds += source.columns.map(column => column.kind)
   }

@@ -163,7 +163,6 @@ fn Run.join_next(
 
   spec then = (old self).progress()
   proof answers.turn_keeps_it_right(old join, join, order[..turn], step, keys, then, @progress())
-  prove order[..turn] + [order[turn]] == order[..turn + 1]
 }
 
 // Joins the sources that aren't left-joined, in the order that the query started with.
@@ -191,11 +190,10 @@ fn Run.join_plain(edit self, stages: Stages, is_traced: Bool) -> Join {
 
   var join = Join(stages.plain)
   for turn in 0..order.size {
-    invariant @is_ready_for(stages) and identical(join.query, stages.plain)
-    invariant @journal.history.start.order == order
+    // The join is right after each turn, so the last one leaves the answer.
+    invariant @has_joined(order[..turn], join)
     invariant if Budget.spend returned false { @budget.is_stopped() }
     invariant if (old @budget).is_stopped() { @budget.is_stopped() }
-    invariant @has_joined(order[..turn], join)
 
     @join_next(stages, order, turn, edit join, is_traced)
   }
@@ -275,7 +273,6 @@ pub fn Run.answer(edit self, stages: Stages, is_traced: Bool) -> Join {
     invariant is_trail(results, stages, @journal.history.replies.all, @budget.is_stopped())
     invariant results.size == number + 1 and results[number] == join.combinations()
     invariant if Budget.spend returned false { @budget.is_stopped() }
-    invariant if (old @budget).is_stopped() { @budget.is_stopped() }
 
     spec then = @progress()
     join = join.widen(left.query)

@@ -34,7 +34,6 @@ pub fn Span.may_hold(self, kind: Kind, comparison: Comparison, right: Str) -> Bo
   } by {
     values.order_is_transitive(kind, @least, cell, right)
     values.order_goes_one_way(kind, cell, right)
-    values.order_goes_one_way(kind, right, cell)
   }
 
   match comparison {

@@ -220,12 +220,6 @@ pub proof fn turn_keeps_it_right(
     }
   }
 
-  prove every start in before.combinations() {
-    every row in rows {
-      was_returned(query, had.all, earlier + [step.mention], with_row(start, step.mention, row))
-    }
-  }
-
   each_is_a_kept_pair(query, step, before.combinations(), rows)
 
   if all_gave_only_asked(query, had.all) {

@@ -198,11 +198,6 @@ proof fn checks_are_as_written(query: Query, earlier: [Size], step: Step, rows: 
   spec row = rows.get(step.mention) else []
   claim all_hold(query, rows, step.written_checks)
     == (meets_checks(row, step.row_checks) and is_in_bounds(row, step.bounds, rows))
-
-  each = Combination { rows }
-  prove test_the_same(query, step.mention, step.written_checks, step.row_checks, step.bounds)
-  prove all_hold(query, each.rows, step.written_checks)
-    == (meets_checks(row, step.row_checks) and is_in_bounds(row, step.bounds, each.rows))
 }
 
 proof fn input_is_needed(
@@ -230,7 +225,6 @@ proof fn input_is_needed(
 
   match step.inputs[position] {
     :earlier(place) => {
-      queries.about_places(query, place, place)
       values.value_stands_for_cell(kind_of(query.mentions, place), cell_at(rows, place))
     }
     :same_as(other) => prove step.inputs[other] is :listed(_)
@@ -264,7 +258,6 @@ proof fn fitting_key_is_supplied(
       }
   } by {
     place = step.place(columns[position])
-    queries.about_places(query, place, place)
     if input is :listed(choices) {
       queries.no_choice_is_missing(query.variables[ids[position]], choices, cell_at(rows, place))
     }
@@ -323,7 +316,6 @@ proof fn kept_cell_fits(
   if place.mention == step.mention {
     id = id_at(query.ids, place)
     (kind, cell) = (kind_of(query.mentions, place), cell_at(rows, place))
-    queries.about_places(query, place, place)
     kept_cell_is_tied(query, earlier, step, rows, place)
     if is_held(query, earlier, id) {
       prove every other: Place {
@@ -331,19 +323,12 @@ proof fn kept_cell_fits(
           query.cell_fits(rows, place)
         }
       } by {
-        queries.about_places(query, place, other)
-        prove query.cell_fits(rows, other)
         values.only_values_matter(kind, cell, cell_at(rows, other))
       }
     } else if step.columns(query).find(place.column) is some(position) {
       ids = step.columns(query).map(column => query.ids[step.mention][column])
-      prove are_inputs(query, earlier, step.mention, step.lookup, step.inputs)
       prove is_input(query, earlier, ids, position, step.inputs[position])
-      if step.inputs[position] is :same_as(first) {
-        prove is_input(query, earlier, ids, first, step.inputs[first])
-      }
 
-      prove query.variables[id].admits(key[position])
       values.value_stands_for_cell(kind, cell)
     } else {
       prove has_filters(query, step.filters, place.column, id)
