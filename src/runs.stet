@@ -178,13 +178,6 @@ fn Run.join_plain(edit self, stages: Stages, is_traced: Bool) -> Join {
     )
   }
 
-  claim before calls.fetch(journal, _, table, lookup, keys, filters, _) {
-    history = journal.history
-    answers.are_needed(
-      stages.plain, history.replies.all, history.start.order, table.source, lookup, keys,
-    ) and stages.loses_nothing(table.source, filters)
-  }
-
   order = @journal.history.start.order
   if not ordering.has_each_once(stages.plain, order) { fail journals.damage(@journal.name()) }
 
@@ -261,7 +254,7 @@ pub fn Run.answer(edit self, stages: Stages, is_traced: Bool) -> Join {
   }
 
   // These two claim that each key they send is needed.
-  claim never uses calls.fetch except [Run.join_plain, Run.join_left]
+  claim never uses calls.fetch except [Run.join_next, Run.join_left]
   claim before calls.fetch(_, _, table, _, _, filters, _) {
     stages.loses_nothing(table.source, filters)
   }
