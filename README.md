@@ -1,23 +1,33 @@
 # planner
 
-Joins sources that answer only when certain fields are supplied. It finds an order in which earlier
-answers supply later inputs, sends each key once, applies the filters that a source can't, and
-returns the rows and the bill. Every reply is journaled, so a query that's killed goes on from where
-it was.
+This program is for independent brokers who combine insurers' tables. Each table is a *source*, which
+answers only when it's given certain inputs, such as a postal code and a trade, and may charge for each
+call. Here the sources are local CSV files, whose terms you declare.
 
-Build it with `stet release -o out/planner`.
+You write a query in a small part of SQL. The planner finds an order in which earlier answers supply
+later inputs, applies the filters that a source can't, and prints the joined rows and the bill. If no
+order works, it says which input nothing can supply.
+
+A *key* is one set of values for a source's inputs, such as the postal code 0101 with the trade baker.
+A query sends each key once, and a call may take several. Each reply is *journaled*, which means that
+it's saved in the query's own file, its *journal*, before the next call is made. So a query that's
+killed goes on from where it was, and doesn't pay for those replies again.
 
 ## An example
+Run these commands in the project's folder. They build the program, add three sources to a new store
+in the folder `data`, and ask which of a broker's clients have a quote under 500.
 ```sh
+stet release -o out/planner
+
 printf 'name,broker,town,trade\nAnn,b1,Alton,baker\nBob,b1,Alton,baker\nCy,b1,Bree,smith\n' > clients.csv
 printf 'town,postal\nAlton,0101\nBree,0202\n' > towns.csv
 printf 'postal,trade,insurer,premium\n0101,baker,Acme,120.50\n0202,smith,Acme,1000\n' > rates.csv
 
-planner data add clients clients.csv --lookup broker --lookup name
-planner data add towns towns.csv --lookup town --batch 10 --charge 0.05
-planner data add rates rates.csv --lookup postal,trade --batch 2 --charge 0.25 --number premium
+out/planner data add clients clients.csv --lookup broker --lookup name
+out/planner data add towns towns.csv --lookup town --batch 10 --charge 0.05
+out/planner data add rates rates.csv --lookup postal,trade --batch 2 --charge 0.25 --number premium
 
-planner data run quotes "select name, insurer, premium from rates r, towns t, clients c
+out/planner data run quotes "select name, insurer, premium from rates r, towns t, clients c
   where r.postal = t.postal and r.trade = c.trade and t.town = c.town
   and broker = 'b1' and premium < 500"
 ```
@@ -32,9 +42,9 @@ towns        1     2     2    0.05
 clients      1     1     3    0.00
 total                         0.30
 ```
-If no order works, it calls nothing and says why:
+This query gives the rates no trade, so the planner calls nothing and says why:
 ```sh
-planner data run stuck "select premium from rates where postal = '0101'"
+out/planner data run stuck "select premium from rates where postal = '0101'"
 ```
 ```
 planner: no ordering of the query's sources works
@@ -42,7 +52,7 @@ planner: no ordering of the query's sources works
 ```
 
 ## Commands
-Each is `planner STORE COMMAND`, where STORE is a folder that the first `add` creates.
+Each command is written as `out/planner STORE COMMAND`, where STORE is a folder that the first `add` creates.
 
 | Command | What it does |
 |-|-|
@@ -95,6 +105,9 @@ A query is a small part of SQL. Give `-` in its place to read it from standard i
 Rows are sorted by the selected columns, and duplicates are kept. A blank cell meets no condition but
 `is null`, and is never sent as an input. A null test supplies no input, and is never sent to a source.
 
+The answer's cells are printed as they are, even spreadsheet formulas such as `=1+1` and a terminal's
+escape sequences. So take care where you open or show the rows of a table that you don't trust.
+
 ### Left joins
 A left join pairs each combination of the sources before it with every row that meets its whole `on`.
 If there's none, the combination is kept once, with that source's cells blank. This lists all of a
@@ -133,8 +146,19 @@ These joins still take time for every pair of rows, or for every pair that their
 
 `add` counts each column's values. The usual order calls cheap sources first. If the counts suggest
 that it would hold more than a million combinations of rows, the planner looks for one that holds far
-fewer, even at a higher bill. NOTES.md has the rule. It's a guess, so a query can still run out of
-memory if:
+fewer, even at a higher bill. NOTES.md has the rule.
+
+That guess ignores what `<`, `<=`, `>`, `>=`, `!=` and null tests rule out. A query that leans on one
+can run out of memory, or pay for an order that it didn't need. Listing the filtered source first can
+help. In this query, just two of 10,000 products have such a score:
+```sql
+select name, premium from clients c, rates r, scores s
+where r.trade = c.trade and s.product = r.product and score >= 100
+```
+With 5,000 clients and 200,000 rates in 20 trades, it takes 1.2 GB, or 98 MB with its sources listed in
+reverse.
+
+A query can also run out of memory if:
 - its answer, one source's replies or the keys that its `in` lists make are too large in any order.
 - a source was added by a version that didn't count. Add it again, with `--replace`. A query that has
   already started keeps its order until it's forgotten.
@@ -147,80 +171,91 @@ memory if:
 ## What's proved, and what's only tested
 The proofs start from a query that has been parsed, and end at its joined rows and the bill's charges.
 They don't rule out a crash, a hang or a slow query. A *mention* is one use of a source in a query, and
-a *combination* has one row from each mention so far.
+a *combination* has one row from each mention so far. A *plain* join is one that isn't a left join.
 
-What's said below about rows, and about which keys are needed, holds if each source returns just the
-rows that it's asked for. That the sources do so is only tested, and so is how many times a duplicate
-row appears in the answer.
+### What the proofs assume
+- What's proved about rows, and about which keys are needed, holds if each source returns just the rows
+  that it's asked for.
+- What's proved about the journal holds if the disk keeps what was synced.
 
-Proved:
+### Proved
+These rules are about what a query asks for and pays:
 - **Calls.** Every call has at least one key and no more than the source's batch size, and every key
   has a value for each input of one of its lookups. For each mention, every call but the last is full.
-  The filters that are sent never drop a row that the answer needs, or that a left join would match.
-- **Keys.** No call has a key twice, or one that the journal already answers by that lookup. A key is
-  sent only if it meets the query's constants, and a combination that isn't ruled out yet needs it. A
-  left-joined mention goes by its own `on`, and the others by the query without its left joins.
-- **The limit.** No paid call leaves the query's bill above the run's limit. The limit stops a run only
-  if one more call to the source that it names would do so. The run then makes no other call, and the
-  query stays unfinished. That the query really needed one more call is only tested. So is that it ends
-  with the same calls and bill as with no limit.
-- **Changed sources.** A run that's stopped because a source has changed makes no call, and the query
-  stays unfinished. That a change is noticed, and stops the run, is only tested.
+- **Filters.** Those that are sent never drop a row that the answer needs, or that a left join would match.
+- **No repeats.** No call has a key twice, or one that the journal already answers by that lookup.
+- **No needless keys.** A key is sent only if it meets the query's constants, and a combination that
+  isn't ruled out yet needs it. A left-joined mention goes by its own `on`, and the others by the query
+  without its left joins.
 - **The bill.** Its total has each journaled call once, at the charge that its source had when it was
   called. A call whose reply never reached the journal, or was lost from it, isn't in the bill, so the
   limit doesn't count it either.
+- **The limit.** No paid call leaves the query's bill above the run's limit. The limit stops a run only
+  if one more call to the source that it names would do so.
+- **Stopping.** Once a run is stopped, by its limit or by a changed source, it makes no call, and the
+  query stays unfinished.
+
+These are about the order of the sources:
 - **Unanswerable queries.** The planner only gives up if no ordering of the sources works, and any
-  order that it chooses does work. An input counts as supplied just when it, or a column that `=` ties
-  it to, comes from an earlier source or is given values by `=` or `in`. For a left-joined source, only
-  its own `on` counts. For plain joins, the planner finds just the inputs that nothing can supply, of
-  the sources that can't be called. That the refusal lists those, and a left join's, is only tested.
+  order that it chooses does work. For plain joins, it finds just the inputs that nothing can supply, of
+  the sources that can't be called.
+- **Inputs.** An input counts as supplied just when it, or a column that `=` ties it to, comes from an
+  earlier source or is given values by `=` or `in`. For a left-joined source, only its own `on` counts.
 - **Choosing the order of the plain joins.** If there's a workable order in which `=` ties each source
   after the first to an earlier one, the chosen order is like that too. Whatever the counts are, each
-  paid source keeps the lookup that it has in the usual order. That a run follows the chosen order is
-  only tested, and none of this bounds the size of a join.
-- **The journal.** Each reply is written and synced before the next call is made. Opening a journal
-  gives back just the replies that were written to it, even if the last write was cut short at any
-  byte. So a run that opens it after a kill requests none of them again. Reading a damaged journal
-  either reports the damage, or drops only an end that looks like one unfinished write (see "Checked
-  as it runs"). That the disk keeps what was synced is assumed.
-- **Plain joins.** Each name in the query stands for the one column that it could mean. Each
-  combination is made of rows from the replies, and meets all of those joins' conditions. In a run that
-  finishes, none that meets them is missing, however often the query was stopped before.
+  paid source keeps the lookup that it has in the usual order. Neither rule bounds the size of a join.
+
+These are about the rows:
+- **Names.** Each name in the query stands for the one column that it could mean.
+- **Plain joins.** Each combination is made of rows from the replies, and meets all of those joins'
+  conditions. In a run that finishes, none that meets them is missing, however often the query was
+  stopped before.
 - **Left joins.** In a run that finishes, each earlier combination is paired with just the rows that
   meet the `on`, or else kept once with blanks, and only `where`'s null tests drop any. It gets blanks
   only if the source has no row that meets the `on`, even with shared replies or after a kill.
-- **Stopped runs.** A run that's stopped by its limit or by a changed source may lack rows, but those
-  that it has meet the conditions, and no match is wrongly shown as missing. That it has every row that
-  its replies give is only tested.
+- **Contradictions.** No row or match is lost by skipping calls when constants contradict each other.
+- **Stopped runs.** A stopped run may lack rows, but those that it has meet the conditions, and no match
+  is wrongly shown as missing.
 - **Ranges.** Searching for the rows that meet a join's comparisons finds just those that trying every
-  row would. That it's quicker is only tested.
+  row would.
 - **Numbers.** They compare by their values, with any number of digits. Cells with equal numbers make
-  the same key, however they're spelled. A blank cell meets no comparison. That the numbers in a query's
-  `=` and `in` match however they're spelled is only tested.
+  the same key, however they're spelled. A blank cell meets no comparison.
 
-Only tested:
-- Parsing a query, accepting one that's valid, reading a CSV file, turning the options of `add` into a
-  source's terms, and storing its rows and finding them again.
-- Counting, guessing a join's size, keeping the usual order up to a million combinations, and finding
-  a smaller one beyond that. A table and a journal from the version that didn't count are tried too.
-- That the cheapest of the joined sources goes first in the usual order. Both that and the order by size
-  are compared with a model of NOTES.md's rules that never rounds, on random terms and counts.
-- Selecting, sorting and printing the rows, printing the bill with its counts of keys and rows, reading
-  the AMOUNT of `--limit`, and the messages and exit codes.
-- That a query's name always leads to its journal and can't be used for a different query, and that
-  only `forget` removes a journal.
-- That a query or a left join whose constants contradict each other makes no call. It's proved that no
-  row or match is lost by skipping those calls.
-- That adding a left join leaves the order of the other sources as it was.
-- Whole runs. Random queries are compared with a model that tries every ordering, every key and every
-  combination of rows. It checks the rows and their order, each key that's sent, the number of calls,
-  the bill and each line of a refusal. Each is also stopped by random limits and by a changed
-  source, and has to end with the very same journal. Some large queries are compared with awk.
-- Power cuts, disk errors, the locks that let commands run at once, and the refusal to go on with a
-  source that has changed. These run on a simulated machine, as kills do. A script also kills the real
-  program.
+These are about the journal:
+- **Resuming.** Each reply is written and synced before the next call is made. Opening a journal gives
+  back just the replies that were written to it, even if the last write was cut short at any byte. So a
+  run that opens it after a kill requests none of them again.
+- **Damage.** Reading a damaged journal either reports the damage, or drops only an end that looks like
+  one unfinished write (see "Checked as it runs").
 
-Checked as it runs:
+### Only tested
+- **What goes in.** Tests cover parsing a query, accepting one that's valid, reading a CSV file, turning
+  the options of `add` into a source's terms, and reading the AMOUNT of `--limit`. They check that the
+  numbers in a query's `=` and `in` match however they're spelled.
+- **Sources.** A source stores its rows, and returns just those that it's asked for.
+- **The order.** Tests cover counting, guessing a join's size, keeping the usual order up to a million
+  combinations, finding a smaller one beyond that, and putting the cheapest of the joined sources first
+  in the usual order. Both orders are compared with a model of NOTES.md's rules that never rounds, on
+  random terms and counts. A run follows the chosen order, and adding a left join leaves it as it was.
+- **Contradictions.** A query or a left join whose constants contradict each other makes no call.
+- **The limit.** A query that's stopped really needed one more call, and it ends with the same calls and
+  bill as with no limit. A stopped run has every row that its replies give.
+- **Changed sources.** A change is noticed, and the run then stops or refuses to go on.
+- **What comes out.** Tests cover selecting, sorting and printing the rows, how many times a duplicate
+  row appears, printing the bill with its counts of keys and rows, and the messages and exit codes. They
+  check that a refusal lists the missing inputs, of both plain and left joins.
+- **The store.** A query's name always leads to its journal and can't be used for a different query, and
+  only `forget` removes a journal. A table and a journal from the version that didn't count still open.
+- **Faults.** Power cuts, disk errors, kills and the locks that let commands run at once are tried on a
+  simulated machine. A script also kills the real program.
+- **Speed.** Scripts check that joins by comparisons are quick.
+
+Whole runs are tested too. Random queries are compared with a model that tries every ordering, every key
+and every combination of rows. It checks the rows and their order, each key that's sent, the number of
+calls, the bill and each line of a refusal. Each is also stopped by random limits and by a changed source,
+and has to end with the very same journal. Some large queries are compared with awk.
+
+### Checked as it runs
 - No input is blank, and a source is sent only filters that it can apply.
 - The order that's saved in a journal has each source that isn't left-joined once, and supplies their
   inputs.
